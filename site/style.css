@@ -18,3 +18,11 @@
 .sign-in-again > .row { order: -1 }
 .sign-in-again::backdrop { background: var(--background) }
 fieldset[name=code] { display: contents }
+
+/* Cards that each begin with a drawing. */
+.cards { display: grid; grid-template-columns: repeat(auto-fill, minmax(min(16rem, 100%), 1fr)); gap: 1.25rem; padding: 0; list-style: none }
+.cards > .card { position: relative; display: flex; flex-direction: column; gap: 0.5rem; margin: 0 }
+.cards h2, .cards h3 { font-size: 1.25rem }
+.cards footer { display: flex; align-items: center; justify-content: space-between; gap: 0.75rem; margin-top: auto; padding-top: 0.5rem }
+.badges { display: flex; flex-wrap: wrap; gap: 0.35rem }
+.price { font-size: 1.15rem; font-weight: 600; font-variant-numeric: tabular-nums }

@@ -5,6 +5,7 @@ import ./account
 import ./account_mail
 import ./skills
 import ./people
+import ./products
 import ./reset
 import ./state { database }
 
@@ -19,6 +20,7 @@ pub fn config() -> http.Config {
 pub fn add(edit router: backend.Router) {
   account.add_routes(edit router)
   people.add_routes(edit router)
+  products.add_routes(edit router)
   reset.add_routes(edit router)
   skills.add_routes(edit router)
   backend.add_sign_out(edit router, database)

@@ -6,7 +6,9 @@ import ./model/catalog { Name, Skill, Times }
 import ./state { State }
 
 pub data SkillDetails { name: Name, target: Times }
-pub data ListedSkill { key id: Text, skill: SkillDetails }
+
+// `products` names the listed products that exercise it.
+pub data ListedSkill { key id: Text, skill: SkillDetails, products: List<Text> }
 
 fn SkillDetails.new(skill: Skill) -> SkillDetails {
   SkillDetails { name: skill.name, target: skill.target }
@@ -14,7 +16,11 @@ fn SkillDetails.new(skill: Skill) -> SkillDetails {
 
 // Skills stay in the order that they were added, which is usually the order they're taught in.
 export query list(_: Staff, db: State) -> List<ListedSkill> {
-  db.skills.all().map(row => ListedSkill { id: row.key(), skill: SkillDetails(row.value()) })
+  db.skills.all().map(row => ListedSkill {
+    id: row.key(),
+    skill: SkillDetails(row.value()),
+    products: db.products_with(row.key()).filter(it => it.is_listed).map(it => Text(it.name)),
+  })
 }
 
 export mutation add(_: Staff, edit db: State, edit tx: Tx, details: SkillDetails) -> Text {
@@ -36,6 +42,10 @@ export mutation update(
 
 export mutation remove(_: Staff, edit db: State, id: Text, seen: Seen<SkillDetails>) {
   seen.check_unchanged(find(db, id))
+  if db.products_with(id).first() is some(product) {
+    fail calls.invalid("“{product.name}” exercises this skill. Take it off that product first.")
+  }
+
   db.skills.remove(id)
 }
 

@@ -3,7 +3,7 @@
 import server/members
 import server/saved_state
 import server/store
-import ./model/catalog { Skill }
+import ./model/catalog { Product, Skill }
 import ./roles { Role }
 
 pub type UserName = Text
@@ -13,6 +13,7 @@ pub type State {
   // By user id. Show these to others, and not email addresses.
   pub names: store.Table<Text, UserName> = store.Table(),
   pub skills: store.Table<Text, Skill> = store.Table(),
+  pub products: store.Table<Text, Product> = store.Table(),
 }
 
 pub State is store.Tables
@@ -36,14 +37,38 @@ pub State is saved_state.Stored {
   // This runs after every change, whichever mutation, job or sign-up made it. If a rule is broken,
   // nothing is saved. Each `proved require` has `stet prove` show that no change can break one.
   fn rules(before: State, after: State, edit tx: saved_state.Tx) {
-    State { names, skills } = after
+    State { names, skills, products } = after
     is_master = tx.role >= Role.master.rank()
 
     only_own_name = names.all_changes(before.names, (member_id, _, _) => member_id == tx.user_id)
     tx.guard_rule("only the master can set someone else's name", is_master or only_own_name)
 
     same_catalog = skills.all_changes(before.skills, (_, _, _) => false)
+      and products.all_changes(before.products, (_, _, _) => false)
     kept_catalog = tx.keeps_rule("only the master changes the catalog", is_master or same_catalog)
     proved require kept_catalog
   }
+
+  fn invariants(before: State, after: State, edit checks: saved_state.Checks) {
+    State { skills, products, .. } = after
+    skills_exist = products.all_new_values(
+      before.products,
+      product => product.skills,
+      ids => ids.all(id => skills.has(id)),
+    )
+    none_in_use_removed = skills.all_changes(before.skills, (id, _, _) => {
+      skills.has(id) or after.products_with(id).is_empty()
+    })
+
+    checks.guard_rule("a product's skills exist", skills_exist and none_in_use_removed)
+  }
+}
+
+pub fn State.products_with(self, skill_id: Str) -> List<Product> {
+  @products.all().values().filter(product => product.skills.has(skill_id))
+}
+
+// The names are in the order of the master's list, and leave out any skill that has been removed.
+pub fn State.skill_names(self, ids: [Text]) -> List<Text> {
+  ids.sorted().filter_map(id => @skills.get(id).map(skill => Text(skill.name)))
 }

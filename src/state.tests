@@ -4,7 +4,20 @@
 fn sample_state() -> State {
   var sample = State {}
   sample.skills.insert("saw", Skill { name: "Sawing", target: 2 })
+  sample.skills.insert("glue", Skill { name: "Gluing", target: 1 })
+  sample.products.insert("box", box())
   sample
+}
+
+fn box() -> Product {
+  Product {
+    name: "Box",
+    description: "",
+    drawing: :box,
+    price: 12,
+    skills: ["saw"],
+    is_listed: true,
+  }
 }
 
 table role_of(user_id: Str) -> Role {
@@ -29,7 +42,15 @@ test "only the master can set someone else's name" {
 }
 
 test "only the master changes the catalog" {
-  expect broken_rule(sample_state(), "master", db => db.skills.remove("saw")) == ""
-  expect broken_rule(sample_state(), each("ann", "lena"), db => db.skills.remove("saw"))
-    == "only the master changes the catalog"
+  rule = "only the master changes the catalog"
+  expect broken_rule(sample_state(), "master", db => db.skills.remove("glue")) == ""
+  expect broken_rule(sample_state(), each("ann", "lena"), db => db.skills.remove("glue")) == rule
+  expect broken_rule(sample_state(), "lena", db => db.products.put("box2", box())) == rule
+}
+
+test "a product's skills exist" {
+  rule = "a product's skills exist"
+  expect broken_rule(sample_state(), "master", db => db.skills.remove("saw")) == rule
+  odd = Product { ..box(), skills: ["saw", "juggle"] }
+  expect broken_rule(sample_state(), "master", db => db.products.put("box", odd)) == rule
 }

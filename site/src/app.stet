@@ -4,6 +4,8 @@ import site
 import ./layout { Heading, Shell }
 import ./account_screen
 import ./people_screen
+import ./product_editor
+import ./products_screen
 import ./reset_screens
 import ./sign_in { SignInForm }
 import ./skills_screen

@@ -48,7 +48,7 @@ pub view Shell(children: view()) in Layout {
 view Navigation(me: Me) {
   <nav>
     if me.role is :master {
-      <NavLink to="/catalog/skills"><Icon name={icons.ruler}/>"Catalog"</NavLink>
+      <NavLink to="/catalog"><Icon name={icons.ruler}/>"Catalog"</NavLink>
     }
   </nav>
 }

@@ -4,12 +4,13 @@ import editing { Draft }
 import icons { Icon }
 import widgets/dialog
 import ../../src/skills { ListedSkill }
-import ./layout { Field, Heading, Shell }
+import ./catalog_layout { Catalog }
+import ./layout { Field }
 
-view SkillsScreen() at "/catalog/skills" in Shell {
+view SkillsScreen() at "/catalog/skills" in Catalog {
   live listed = await Server.skills.list()
 
-  <Heading title="Skills" note="How many times each apprentice should practice every skill."/>
+  <p class="muted">"Say how many times each apprentice should practice every skill."</p>
   if @listed.is_empty() {
     <p class="empty">"No skills yet. Add the first one below, such as sawing or planing."</p>
   }
@@ -38,7 +39,14 @@ view SkillRow(row: ListedSkill) {
     if @is_editing {
       <SkillEditor row={row} on.close={@is_editing = false}/>
     } else {
-      <div><strong>{@name}</strong></div>
+      <div>
+        <strong>{@name}</strong>
+        if row.products.is_empty() {
+          <small class="warning">"No listed product exercises this yet."</small>
+        } else {
+          <small>{row.products.join(", ")}</small>
+        }
+      </div>
       <span class="skill-target number">{row.skill.target.with_noun("time", "times")}</span>
       <button class="ghost icon" aria-label="Edit {@name}" on.click={@is_editing = true}>
         <Icon name={icons.pencil}/>

@@ -1,0 +1,39 @@
+// The master's products.
+import icons { Icon }
+import ../../src/products { ListedProduct }
+import ./catalog_layout { Catalog }
+import ./drawings { Picture }
+import ./parts { euros, SkillBadges }
+
+view ProductsScreen() at "/catalog" in Catalog {
+  live listed = await Server.products.list()
+
+  <div class="row">
+    <p class="muted">"The shop offers a product only while an apprentice needs the practice."</p>
+    <a class="button primary end" href="/catalog/new"><Icon name={icons.plus}/>"Add a product"</a>
+  </div>
+  if @listed.is_empty() {
+    <p class="empty">
+      "No products yet. List the skills first, and then the products that exercise them."
+    </p>
+  }
+  <ul class="cards">
+    for product in @listed { <ProductCard product={product}/> }
+  </ul>
+}
+
+view ProductCard(product: ListedProduct) {
+  live details = product.details
+
+  <li class="card">
+    <Picture drawing={@details.drawing}/>
+    <h2>{@details.name}</h2>
+    <SkillBadges names={product.skill_names}/>
+    <footer>
+      <span class="price">{euros(@details.price)}</span>
+      <a class="button" href="/catalog/products/{product.id}" aria-label="Edit {@details.name}">
+        "Edit"
+      </a>
+    </footer>
+  </li>
+}

@@ -1,0 +1,70 @@
+// The master's catalog of products. shop.stet has the part of it that customers see.
+import calls { Edit, Seen }
+import server/backend { Staff, Tx }
+import ./model/catalog { Description, Drawing, Name, Price, Product, SkillIds }
+import ./state { State }
+
+pub data ProductDetails {
+  name: Name,
+  description: Description = "",
+  drawing: Drawing = :stool,
+  price: Price,
+  skills: SkillIds,
+  is_listed: Bool = true,
+}
+
+pub data ListedProduct { key id: Text, details: ProductDetails, skill_names: List<Text> }
+
+fn ProductDetails.new(product: Product) -> ProductDetails {
+  Product { name, description, drawing, price, skills, is_listed } = product
+  ProductDetails { name, description, drawing, price, skills, is_listed }
+}
+
+export query list(_: Staff, db: State) -> List<ListedProduct> {
+  db.products.all().map(row => listed(db, row.key(), row.value()))
+}
+
+fn listed(db: State, id: Str, product: Product) -> ListedProduct {
+  ListedProduct {
+    id,
+    details: ProductDetails(product),
+    skill_names: db.skill_names(product.skills),
+  }
+}
+
+export query one(_: Staff, db: State, id: Text) -> ProductDetails { find(db, id) }
+
+export mutation add(_: Staff, edit db: State, edit tx: Tx, details: ProductDetails) -> Text {
+  id = tx.new_id()
+  save(edit db, id, details)
+  id
+}
+
+export mutation update(
+  _: Staff,
+  edit db: State,
+  id: Text,
+  change: Edit<ProductDetails>,
+) -> ProductDetails {
+  details = change.over(find(db, id))
+  save(edit db, id, details)
+  details
+}
+
+export mutation remove(_: Staff, edit db: State, id: Text, seen: Seen<ProductDetails>) {
+  seen.check_unchanged(find(db, id))
+  db.products.remove(id)
+}
+
+fn find(db: State, id: Str) -> ProductDetails {
+  ProductDetails(db.products.get(id) else fail calls.not_found("That product has been removed."))
+}
+
+fn save(edit db: State, id: Str, details: ProductDetails) {
+  ProductDetails { name, description, drawing, price, skills, is_listed } = details
+  if not skills.all(skill_id => db.skills.has(skill_id)) {
+    fail calls.invalid("One of those skills has been removed. Choose the skills again.")
+  }
+
+  db.products.put(id, Product { name, description, drawing, price, skills, is_listed })
+}

@@ -1,0 +1,74 @@
+import test_tabs { css }
+import server/scenarios { TestClient }
+import ./account { signed_in }
+import ./main { play }
+import ./skills { add_skill, SkillDetails }
+
+with scenarios
+
+pub fn add_product(master: TestClient, name: Name, price: Price, skills: SkillIds) -> Text {
+  master.send(Server.products.add(ProductDetails { name, price, skills }))
+}
+
+pub fn change_product(master: TestClient, id: Str, change: fn(edit ProductDetails)) {
+  was = master.send(Server.products.one(id))
+  var now = copy was
+  change(edit now)
+  _ = master.send(Server.products.update(id, Edit.of(was, now)))
+}
+
+test "the master adds a product, edits it and removes it" with test_tabs {
+  play(() => {
+    master = signed_in("master")
+    _ = (add_skill(master, "Sawing", 2), add_skill(master, "Gluing", 1))
+    tab = master.open_tab("/catalog")
+    tab.click("Add a product")
+    tab.type("Name", "Stool")
+    tab.type("Cost of materials in euros", "18.50")
+    tab.click("Save")
+    expect tab.is_visible("Choose from 1 to 50 different skills.")
+    tab.click("Gluing")
+    tab.click("Save")
+    expect tab.texts(css(".badges .badge")) == ["Gluing"] and tab.texts(css(".price")) == ["€18.50"]
+
+    tab.click("Edit Stool")
+    tab.click("Sawing")
+    tab.click("Save")
+    expect tab.texts(css(".badges .badge")) == ["Sawing", "Gluing"]
+
+    tab.click("Edit Stool")
+    tab.click("Remove product")
+    tab.click("Remove")
+    expect tab.address() == "/catalog" and tab.has_text(css(".empty"), "No products yet")
+  })
+}
+
+test "a skill can't be removed while a product exercises it, or added to one afterward" {
+  play(() => {
+    master = signed_in("master")
+    (sawing, gluing) = (add_skill(master, "Sawing", 2), add_skill(master, "Gluing", 2))
+    _ = add_product(master, "Stool", 18, [sawing])
+    seen = Seen.of(SkillDetails { name: "Sawing", target: 2 })
+    expect master.send(Server.skills.remove(sawing, seen)) fails e
+      and e.message.contains("“Stool” exercises this skill")
+
+    master.send(Server.skills.remove(gluing, Seen.of(SkillDetails { name: "Gluing", target: 2 })))
+    expect add_product(master, "Box", 9, [gluing]) fails e and e.message.contains("been removed")
+  })
+}
+
+test "the master is warned of a skill that no listed product exercises" with test_tabs {
+  play(() => {
+    master = signed_in("master")
+    (sawing, gluing) = (add_skill(master, "Sawing", 2), add_skill(master, "Gluing", 2))
+    _ = add_product(master, "Stool", 18, [sawing])
+    change_product(master, add_product(master, "Box", 9, [sawing, gluing]), it => {
+      it.is_listed = false
+    })
+
+    expect master.open_tab("/catalog/skills").texts(css(".list small"))
+      == ["Stool", "No listed product exercises this yet."]
+  })
+}
+
+expect SkillIds.of(["saw", "saw"]) is none
