@@ -1,0 +1,30 @@
+// An order, and the stages that its piece goes through.
+import ./catalog { Drawing, Name, Price, SkillIds }
+
+pub type Stage = queued | started | finished | sent_back | passed | collected | canceled
+
+// An open piece is in its apprentice's queue, and counts as practice that's assigned.
+pub fn Stage.is_open(self) -> Bool { self is :queued | :started | :finished | :sent_back }
+
+pub fn Stage.has_passed(self) -> Bool { self is :passed | :collected }
+
+pub type Remark = Text where it.char_count() <= 500, "Keep this to 500 characters."
+
+// How an apprentice compared when an order was given out. `gain` is how many of its skills were
+// unmet for them, and `queue` is how many open pieces they had.
+pub data Standing { apprentice_id: Text, gain: Int, queue: Int }
+
+// The product is copied in, so that editing the catalog doesn't change what was agreed or learned.
+pub data Order {
+  number: Int,
+  customer_id: Text,
+  product_id: Text,
+  name: Name,
+  drawing: Drawing,
+  price: Price,
+  skills: SkillIds,
+  wishes: Remark,
+  placed_at: Moment,
+  standings: List<Standing>,
+  stage: Stage = :queued,
+}
