@@ -40,7 +40,10 @@ fn set_up_users(name: Str) -> Customer {
   Customer {
     people: [user, apprentice],
     staff: [copy master],  // They may see every user's data.
-    staff_only: ["/_calls/people/*", "/_calls/products/*", "/_calls/skills/*"],
+    staff_only: [
+      "/_calls/apprentices/*", "/_calls/people/*", "/_calls/records/everyone",
+      "/_calls/records/one", "/_calls/products/*", "/_calls/skills/*",
+    ],
     refused: [(signed_out, "/_calls/account/my_name")],
     leavers: [(leaver, master.new_call(Server.people.set_disabled(leaver_id, true)))],
   }

@@ -4,7 +4,9 @@ import server/http
 import ./account
 import ./account_mail
 import ./skills
+import ./apprentices
 import ./people
+import ./records
 import ./products
 import ./reset
 import ./state { database }
@@ -19,8 +21,10 @@ pub fn config() -> http.Config {
 // A file's add_routes serves its queries and mutations.
 pub fn add(edit router: backend.Router) {
   account.add_routes(edit router)
+  apprentices.add_routes(edit router)
   people.add_routes(edit router)
   products.add_routes(edit router)
+  records.add_routes(edit router)
   reset.add_routes(edit router)
   skills.add_routes(edit router)
   backend.add_sign_out(edit router, database)

@@ -1,19 +1,45 @@
 // What the server saves. Rows are held in memory, and each change is synced to a log on disk before
 // the reply is sent.
 import server/members
+import server/private_rows { Private, Reader }
 import server/saved_state
 import server/store
-import ./model/catalog { Product, Skill }
+import ./model/catalog { Product, Skill, Times }
+import ./model/order { Order }
+import ./model/practice { Trainee }
 import ./roles { Role }
 
 pub type UserName = Text
   where not it.is_blank() and it.char_count() <= 100, "Enter a name of up to 100 characters."
+
+// Only someone who is present is given orders. They've left once their account is disabled or has
+// another role.
+pub type Presence = present | away | left
+
+pub data Apprentice { enrolled_at: Moment, presence: Presence }
+
+// The practice numbers that the master has set for one apprentice, by skill id.
+pub data OwnTargets { by_skill: Map<Text, Times> = Map() }
+
+pub data OrderIndexes { apprentice: store.Index<Text>, customer: store.Index<Text> }
+
+pub OrderIndexes is store.Indexes<Text, Private<Order>> {
+  fn add_keys(edit self, _id: Text, stored: Private<Order>) {
+    @apprentice.add(stored.owner)
+    @customer.add(stored.read_for_index(@customer).customer_id)
+  }
+}
 
 pub type State {
   // By user id. Show these to others, and not email addresses.
   pub names: store.Table<Text, UserName> = store.Table(),
   pub skills: store.Table<Text, Skill> = store.Table(),
   pub products: store.Table<Text, Product> = store.Table(),
+  pub apprentices: store.Table<Text, Apprentice> = store.Table(),  // by user id
+
+  // A skill record is made from these two, so each row is private to its apprentice.
+  pub own_targets: store.Table<Text, Private<OwnTargets>> = store.Table(),  // by user id
+  pub orders: store.Table<Text, Private<Order>, store.InMemory, OrderIndexes> = store.Table(),
 }
 
 pub State is store.Tables
@@ -37,7 +63,7 @@ pub State is saved_state.Stored {
   // This runs after every change, whichever mutation, job or sign-up made it. If a rule is broken,
   // nothing is saved. Each `proved require` has `stet prove` show that no change can break one.
   fn rules(before: State, after: State, edit tx: saved_state.Tx) {
-    State { names, skills, products } = after
+    State { names, skills, products, apprentices, own_targets, orders: _ } = after
     is_master = tx.role >= Role.master.rank()
 
     only_own_name = names.all_changes(before.names, (member_id, _, _) => member_id == tx.user_id)
@@ -47,6 +73,14 @@ pub State is saved_state.Stored {
       and products.all_changes(before.products, (_, _, _) => false)
     kept_catalog = tx.keeps_rule("only the master changes the catalog", is_master or same_catalog)
     proved require kept_catalog
+
+    same_training = apprentices.all_changes(before.apprentices, (_, _, _) => false)
+      and own_targets.all_changes(before.own_targets, (_, _, _) => false)
+    kept_training = tx.keeps_rule(
+      "only the master enrolls apprentices and sets their numbers",
+      is_master or same_training,
+    )
+    proved require kept_training
   }
 
   fn invariants(before: State, after: State, edit checks: saved_state.Checks) {
@@ -71,4 +105,29 @@ pub fn State.products_with(self, skill_id: Str) -> List<Product> {
 // The names are in the order of the master's list, and leave out any skill that has been removed.
 pub fn State.skill_names(self, ids: [Text]) -> List<Text> {
   ids.sorted().filter_map(id => @skills.get(id).map(skill => Text(skill.name)))
+}
+
+// The ids of everyone who is or has been an apprentice, with the earliest enrolled first.
+pub fn State.enrolled(self) -> List<Text> {
+  @apprentices.all()
+    .to_list()
+    .sorted_by(((_, apprentice)) => apprentice.enrolled_at)
+    .map(it => copy it.0)
+}
+
+pub fn State.own_targets_of(self, reader: Reader) -> OwnTargets {
+  stored = @own_targets.get(reader.owner) else return OwnTargets {}
+  stored.read(reader) else panic("targets are saved under their owner's id")
+}
+
+// All that makes up the record of the apprentice whom `reader` is for.
+pub fn State.trainee(self, reader: Reader) -> Trainee {
+  own = @own_targets_of(reader)
+  var targets = Map<Text, Times>()
+  for row in @skills.all() {
+    targets[row.key()] = own.by_skill.get(row.key()) else row.value().target
+  }
+
+  stored_orders = @orders.all_with_key(it => it.apprentice, reader.owner).values()
+  Trainee { id: reader.owner, targets, orders: stored_orders.filter_map(it => it.read(reader)) }
 }

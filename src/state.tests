@@ -54,3 +54,17 @@ test "a product's skills exist" {
   odd = Product { ..box(), skills: ["saw", "juggle"] }
   expect broken_rule(sample_state(), "master", db => db.products.put("box", odd)) == rule
 }
+
+test "only the master enrolls apprentices and sets their numbers" {
+  user_id = each("master", "lena")
+  rule = if user_id == "master" {
+    ""
+  } else {
+    "only the master enrolls apprentices and sets their numbers"
+  }
+
+  away = Apprentice { enrolled_at: Moment.epoch(), presence: :away }
+  expect broken_rule(sample_state(), user_id, db => db.apprentices.put("lena", away)) == rule
+  targets = Private("lena", OwnTargets {})
+  expect broken_rule(sample_state(), user_id, db => db.own_targets.put("lena", targets)) == rule
+}

@@ -3,6 +3,7 @@ import calls { CallError }
 import site
 import ./layout { Heading, Shell }
 import ./account_screen
+import ./apprentice_screens
 import ./people_screen
 import ./product_editor
 import ./products_screen

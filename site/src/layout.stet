@@ -48,6 +48,7 @@ pub view Shell(children: view()) in Layout {
 view Navigation(me: Me) {
   <nav>
     if me.role is :master {
+      <NavLink to="/apprentices"><Icon name={icons.graduation_cap}/>"Apprentices"</NavLink>
       <NavLink to="/catalog"><Icon name={icons.ruler}/>"Catalog"</NavLink>
     }
   </nav>

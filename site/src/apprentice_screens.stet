@@ -1,0 +1,125 @@
+// The master's view of every apprentice's record, and of one at a time.
+import avatar { Avatar }
+import editing { Draft }
+import icons { Icon }
+import locale
+import ../../src/apprentices
+import ../../src/records { Record, RecordLine }
+import ./layout { Field, Heading, Shell }
+import ./record { Legend, SkillLine, Summary }
+
+view ApprenticesScreen() at "/apprentices" in Shell {
+  live everyone = await Server.records.everyone()
+  live current = @everyone.filter(it => it.presence is not :left)
+  live former = @everyone.filter(it => it.presence is :left)
+
+  <Heading title="Apprentices" note="What each has passed, has been given, and still needs.">
+    <a class="button" href="/people"><Icon name={icons.user_plus}/>"Invite an apprentice"</a>
+  </Heading>
+  if @current.is_empty() {
+    <p class="empty">"No apprentices yet. The shop opens once you've invited one."</p>
+  } else {
+    <Legend/>
+  }
+  <ul class="cards records">
+    for apprentice in @current { <RecordCard apprentice={apprentice}/> }
+  </ul>
+  if not @former.is_empty() {
+    <section>
+      <h2>"Former apprentices"</h2>
+      <ul class="list">
+        for apprentice in @former {
+          <li>
+            <div><a href="/apprentices/{apprentice.id}">{apprentice.name}</a></div>
+            <Summary record={apprentice}/>
+          </li>
+        }
+      </ul>
+    </section>
+  }
+}
+
+view RecordCard(apprentice: Record) {
+  <li class="card">
+    <div class="row">
+      <Avatar name={apprentice.name}/>
+      <h2><a href="/apprentices/{apprentice.id}">{apprentice.name}</a></h2>
+      if apprentice.presence is :away { <span class="badge warning end">"Away"</span> }
+    </div>
+    <Summary record={apprentice}/>
+    for line in apprentice.lines { <SkillLine line={line}/> }
+  </li>
+}
+
+view ApprenticeScreen(id: Text) at "/apprentices/{id}" in Shell {
+  live apprentice = await Server.records.one(id)
+
+  <Heading
+    title={@apprentice.name}
+    note="Enrolled on {locale.moment_date(@apprentice.enrolled_at)}"
+  >
+    match @apprentice.presence {
+      :present => <button on.click={await Server.apprentices.set_away(id, true)}>
+        "Mark as away"
+      </button>
+      :away => <button on.click={await Server.apprentices.set_away(id, false)}>
+        "Mark as back"
+      </button>
+      :left => <span class="badge">"Has left"</span>
+    }
+  </Heading>
+  if @apprentice.presence is :away {
+    <p class="alert warning">"{@apprentice.name} gets no new orders while they're away."</p>
+  }
+  <div class="columns">
+    <div class="card stack">
+      <h2>"Skill record"</h2>
+      <Summary record={@apprentice}/>
+      for line in @apprentice.lines { <AdjustableLine apprentice_id={id} line={line}/> }
+      <Legend/>
+    </div>
+  </div>
+}
+
+view AdjustableLine(apprentice_id: Str, line: RecordLine) {
+  var is_editing = false
+
+  <SkillLine line={line}>
+    if line.own_target is not none { <span class="badge">"Usually {line.usual_target}"</span> }
+    <button
+      class="ghost icon small"
+      aria-label="Change the number for {line.skill}"
+      on.click={@is_editing = true}
+    >
+      <Icon name={icons.pencil}/>
+    </button>
+  </SkillLine>
+  if @is_editing {
+    <TargetEditor apprentice_id={apprentice_id} line={line} on.close={@is_editing = false}/>
+  }
+}
+
+view TargetEditor(apprentice_id: Str, line: RecordLine, on.close) {
+  var draft = Draft.of(line.own_target)
+
+  <form
+    edits={edit @draft}
+    key={line.skill_id}
+    on.submit={
+      await Server.apprentices.set_target(apprentice_id, line.skill_id, form)
+      on.close()
+    }
+  >
+    <Field
+      label="Their own number"
+      inputmode="numeric"
+      value={edit @draft}
+      placeholder="Blank for the usual {line.usual_target}"
+      autofocus
+    />
+    <footer>
+      <button class="primary">"Save"</button>
+      <button type="button" on.click={on.close()}>"Cancel"</button>
+    </footer>
+  </form>
+}

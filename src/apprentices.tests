@@ -1,0 +1,83 @@
+import test_tabs { css }
+import server/scenarios
+import ./cast { assemble }
+import ./main { play }
+import ./people { invited }
+import ./records
+
+with scenarios
+
+test "an apprentice's record follows their account" {
+  play(() => {
+    shop = assemble()
+    (master, id) = (copy shop.master, copy shop.lena_id)
+    (_, bo_id) = invited("bo")
+    expect master.send(Server.records.everyone()).map(it => copy it.name) == ["lena", "jonas"]
+
+    master.send(Server.people.set_role(bo_id, :apprentice))
+    master.send(Server.apprentices.set_away(shop.jonas_id, true))
+    master.send(Server.people.set_role(shop.jonas_id, :apprentice))
+    master.send(each(Server.people.set_disabled(id, true), Server.people.set_role(id, :customer)))
+    expect master.send(Server.records.everyone()).map(it => it.presence) == [:left, :away, :present]
+    expect master.send(Server.apprentices.set_away(id, false)) fails e
+      and e.message.contains("They've left")
+
+    master.send(Server.people.set_disabled(id, false))
+    master.send(Server.people.set_role(id, :apprentice))
+    expect master.send(Server.records.one(id)).presence is :present
+  })
+}
+
+test "withdrawing an apprentice's invitation takes them off the list" {
+  play(() => {
+    master = assemble().master
+    master.send(Server.people.invite("Typo", "typo@example.com", :apprentice))
+    master.send(Server.people.withdraw(master.send(Server.records.everyone())[2].id))
+    expect master.send(Server.records.everyone()).size == 2
+  })
+}
+
+test "the master gives one apprentice a number of their own, and takes it back" with test_tabs {
+  play(() => {
+    shop = assemble()
+    tab = shop.master.open_tab("/apprentices")
+    tab.click("lena")
+    tab.click("Change the number for Sawing")
+    tab.type("Their own number", "5")
+    tab.click("Save")
+    expect tab.texts(css(".tally")) == ["0 of 5 passed", "0 of 1 passed"]
+    expect shop.jonas.send(Server.records.mine()).to_practice == 3
+
+    tab.click("Change the number for Sawing")
+    tab.type("Their own number", "")
+    tab.click("Save")
+    expect tab.texts(css(".tally")) == ["0 of 2 passed", "0 of 1 passed"]
+  })
+}
+
+test "the master marks an apprentice as away, and as back" with test_tabs {
+  play(() => {
+    shop = assemble()
+    tab = shop.master.open_tab("/apprentices/{shop.lena_id}")
+    tab.click("Mark as away")
+    expect shop.lena.send(Server.records.mine()).presence is :away
+    tab.click("Mark as back")
+    expect shop.lena.send(Server.records.mine()).presence is :present
+  })
+}
+
+test "an apprentice can't read another's record or change their own, and a customer reads none" {
+  play(() => {
+    shop = assemble()
+    for user in [copy shop.jonas, copy shop.ann] {
+      expect user.send(Server.records.one(shop.lena_id)) fails e and e.kind is :forbidden
+      expect user.send(Server.records.everyone()) fails e and e.kind is :forbidden
+    }
+
+    expect shop.ann.send(Server.records.mine()) fails e and e.kind is :forbidden
+    easier = Server.apprentices.set_target(shop.lena_id, shop.sawing, Edit.of(none, some(0)))
+    expect shop.lena.send(easier) fails e and e.kind is :forbidden
+    expect shop.lena.send(Server.apprentices.set_away(shop.lena_id, true)) fails e
+      and e.kind is :forbidden
+  })
+}
