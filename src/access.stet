@@ -2,8 +2,12 @@
 // the user themselves.
 import calls
 import server/backend { Staff, User }
-import server/private_rows { Reader }
+import server/private_rows { Private, Reader }
+import ./account
+import ./model/catalog { Drawing, Euros }
+import ./model/order { Order, Stage }
 import ./roles { Role }
+import ./state { State }
 
 // Who is asking. Only this module can make one, from what the server knows of their session.
 pub check Caller { pub readonly id: Text, pub readonly role: Role }
@@ -26,4 +30,48 @@ pub fn reader_for(asking: Caller, apprentice_id: Str) -> Reader {
   }
 
   private_rows.read_as(apprentice_id)
+}
+
+// ## Customers
+
+// The master orders for people who come to the counter, and so has no limit.
+pub fn may_order_for_others(asking: Caller) -> Bool { asking.role is :master }
+
+pub type Progress = ordered | being_made | ready | collected | canceled
+
+// A customer can't tell that a piece is waiting for inspection, or has been sent back.
+table progress(stage: Stage) -> Progress {
+  :queued                             => :ordered
+  :started or :finished or :sent_back => :being_made
+  :passed                             => :ready
+  :collected                          => :collected
+  :canceled                           => :canceled
+}
+
+// All that a customer may see of their order.
+pub data Receipt {
+  key id: Text,
+  name: Text,
+  drawing: Drawing,
+  price: Euros,
+  wishes: Text,
+  placed_at: Moment,
+  progress: Progress,
+  maker: Text?,
+}
+
+// Returns none if it's someone else's order.
+pub fn receipt(db: State, asking: Caller, id: Str, stored: Private<Order>) -> Receipt? {
+  order = try stored.read(private_rows.read_as(stored.owner))
+  if order.customer_id != asking.id { return none }
+  Receipt {
+    id,
+    name: order.name,
+    drawing: order.drawing,
+    price: order.price,
+    wishes: order.wishes,
+    placed_at: order.placed_at,
+    progress: progress(order.stage),
+    maker: if order.stage.has_passed() { account.name_of(db, stored.owner) } else { none },
+  }
 }

@@ -2,14 +2,17 @@ import server/access_test { Customer }
 import server/scenarios { anonymous }
 import server/two_worlds
 import ./account { joined, signed_in }
+import ./cast { assemble, Cast, order }
 import ./main { play }
 import ./people { invited }
+import ./products { add_product }
+import ./skills { add_skill }
 
 // This fails if a user can see or change what's another's, or use what's only for the master. It
 // finds each export by itself.
 test "each route keeps users apart" with scenarios {
   set_time_limit(5m)
-  access_test.run(play, set_up_users, [
+  access_test.run(play_with_workshop, set_up_users, [
     :shared("/_calls/account/join"),
     :shared("/_calls/reset/*"),
   ])
@@ -20,31 +23,50 @@ test "each route keeps users apart" with scenarios {
 test "only the master can tell what a member's email address is" with scenarios {
   set_time_limit(5m)
   two_worlds.run(play, worlds => {
-    (master, (bo, _)) = (signed_in("master"), invited("bo"))
+    Cast { master, ann, lena, .. } = assemble()
     _ = worlds.secretly_either(
       owner: master,
-      outsiders: [bo, anonymous()],
-      () => master.post_call(Server.people.invite("Ann", "ann@example.com", :customer)),
-      () => master.post_call(Server.people.invite("Ann", "amy@example.com", :customer)),
+      outsiders: [ann, lena, anonymous()],
+      () => master.post_call(Server.people.invite("Amy", "amelie@example.com", :customer)),
+      () => master.post_call(Server.people.invite("Amy", "amalia@example.com", :customer)),
     )
+
+    _ = order(ann, "Box")
   })
 }
+
+// The catalog and the apprentice belong to no one customer, so they're made before either comes.
+fn play_with_workshop(scene: fn()) {
+  play(() => {
+    master = signed_in("master")
+    _ = add_product(master, "Stool", 18, [add_skill(master, "Sawing", 99)])
+    _ = invited("lena", :apprentice)
+    scene()
+  })
+}
+
+// These list what each role may use, so that a route that's added later has to refuse them too.
+const for_customers =
+  "/_calls/account/* /_calls/reset/* /_calls/shop/* /_calls/session /_calls/sign_out"
+
+const for_apprentices = "{for_customers} /_calls/records/mine"
 
 // This is called for each of two users, on one server. If the test can't make an export work, it
 // prints a line to add here, and a release waits for that.
 fn set_up_users(name: Str) -> Customer {
-  (user, signed_out, master) = (joined(name), joined("old-{name}"), signed_in("master"))
+  (user, signed_out) = (joined(name), joined("old-{name}"))
+  (master, lena) = (signed_in("master"), signed_in("lena"))
   expect signed_out.post("/_calls/sign_out", "").status() == 204
-  ((apprentice, _), (leaver, leaver_id)) =
-    (invited("apprentice-{name}", :apprentice), invited("left-{name}", :master))
+  (leaver, leaver_id) = invited("left-{name}", :master)
+  _ = order(user, "Stool", "From {name}")
   Customer {
-    people: [user, apprentice],
-    staff: [copy master],  // They may see every user's data.
-    staff_only: [
-      "/_calls/apprentices/*", "/_calls/people/*", "/_calls/records/everyone",
-      "/_calls/records/one", "/_calls/products/*", "/_calls/skills/*",
+    people: [user],
+    staff: [copy master, copy lena],
+    staff_only: ["/_calls/* except {for_customers}"],
+    refused: [
+      (signed_out, "/_calls/account/my_name"),
+      (lena, "/_calls/* except {for_apprentices}"),
     ],
-    refused: [(signed_out, "/_calls/account/my_name")],
     leavers: [(leaver, master.new_call(Server.people.set_disabled(leaver_id, true)))],
   }
 }

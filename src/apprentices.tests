@@ -9,14 +9,14 @@ with scenarios
 
 test "an apprentice's record follows their account" {
   play(() => {
-    shop = assemble()
-    (master, id) = (copy shop.master, copy shop.lena_id)
+    cast = assemble()
+    (master, id) = (copy cast.master, copy cast.lena_id)
     (_, bo_id) = invited("bo")
     expect master.send(Server.records.everyone()).map(it => copy it.name) == ["lena", "jonas"]
 
     master.send(Server.people.set_role(bo_id, :apprentice))
-    master.send(Server.apprentices.set_away(shop.jonas_id, true))
-    master.send(Server.people.set_role(shop.jonas_id, :apprentice))
+    master.send(Server.apprentices.set_away(cast.jonas_id, true))
+    master.send(Server.people.set_role(cast.jonas_id, :apprentice))
     master.send(each(Server.people.set_disabled(id, true), Server.people.set_role(id, :customer)))
     expect master.send(Server.records.everyone()).map(it => it.presence) == [:left, :away, :present]
     expect master.send(Server.apprentices.set_away(id, false)) fails e
@@ -39,14 +39,14 @@ test "withdrawing an apprentice's invitation takes them off the list" {
 
 test "the master gives one apprentice a number of their own, and takes it back" with test_tabs {
   play(() => {
-    shop = assemble()
-    tab = shop.master.open_tab("/apprentices")
+    cast = assemble()
+    tab = cast.master.open_tab("/apprentices")
     tab.click("lena")
     tab.click("Change the number for Sawing")
     tab.type("Their own number", "5")
     tab.click("Save")
     expect tab.texts(css(".tally")) == ["0 of 5 passed", "0 of 1 passed"]
-    expect shop.jonas.send(Server.records.mine()).to_practice == 3
+    expect cast.jonas.send(Server.records.mine()).to_practice == 3
 
     tab.click("Change the number for Sawing")
     tab.type("Their own number", "")
@@ -57,27 +57,27 @@ test "the master gives one apprentice a number of their own, and takes it back" 
 
 test "the master marks an apprentice as away, and as back" with test_tabs {
   play(() => {
-    shop = assemble()
-    tab = shop.master.open_tab("/apprentices/{shop.lena_id}")
+    cast = assemble()
+    tab = cast.master.open_tab("/apprentices/{cast.lena_id}")
     tab.click("Mark as away")
-    expect shop.lena.send(Server.records.mine()).presence is :away
+    expect cast.lena.send(Server.records.mine()).presence is :away
     tab.click("Mark as back")
-    expect shop.lena.send(Server.records.mine()).presence is :present
+    expect cast.lena.send(Server.records.mine()).presence is :present
   })
 }
 
 test "an apprentice can't read another's record or change their own, and a customer reads none" {
   play(() => {
-    shop = assemble()
-    for user in [copy shop.jonas, copy shop.ann] {
-      expect user.send(Server.records.one(shop.lena_id)) fails e and e.kind is :forbidden
+    cast = assemble()
+    for user in [copy cast.jonas, copy cast.ann] {
+      expect user.send(Server.records.one(cast.lena_id)) fails e and e.kind is :forbidden
       expect user.send(Server.records.everyone()) fails e and e.kind is :forbidden
     }
 
-    expect shop.ann.send(Server.records.mine()) fails e and e.kind is :forbidden
-    easier = Server.apprentices.set_target(shop.lena_id, shop.sawing, Edit.of(none, some(0)))
-    expect shop.lena.send(easier) fails e and e.kind is :forbidden
-    expect shop.lena.send(Server.apprentices.set_away(shop.lena_id, true)) fails e
+    expect cast.ann.send(Server.records.mine()) fails e and e.kind is :forbidden
+    easier = Server.apprentices.set_target(cast.lena_id, cast.sawing, Edit.of(none, some(0)))
+    expect cast.lena.send(easier) fails e and e.kind is :forbidden
+    expect cast.lena.send(Server.apprentices.set_away(cast.lena_id, true)) fails e
       and e.kind is :forbidden
   })
 }

@@ -1,9 +1,12 @@
 // The small workshop that most scenes start from.
+import calls { Seen }
 import server/scenarios { TestClient }
 import ./account { joined, signed_in }
 import ./people { invited }
 import ./products { add_product }
+import ./shop
 import ./skills { add_skill }
+import ./records
 
 pub data Cast {
   master: TestClient,
@@ -28,4 +31,21 @@ pub fn assemble() -> Cast {
   (lena, lena_id) = invited("lena", :apprentice)
   (jonas, jonas_id) = invited("jonas", :apprentice)
   Cast { master, lena, jonas, ann: joined("ann"), lena_id, jonas_id, sawing, gluing, stool, box }
+}
+
+// Orders a product that's on offer, and returns the order's id.
+pub fn order(customer: TestClient, name: Str, wishes: Str = "") -> Text {
+  customer.send(Server.shop.place(seen_offer(customer, name), wishes))
+}
+
+pub fn seen_offer(customer: TestClient, name: Str) -> Seen<shop.Offer> {
+  offer = customer.send(Server.shop.offers()).first_where(it => it.name == name)
+  Seen.of(offer else panic("that isn't on offer"))
+}
+
+pub fn Cast.on_offer(self) -> List<Text> { @ann.send(Server.shop.offers()).map(it => copy it.name) }
+
+// How many open pieces each apprentice has, with Lena's first.
+pub fn Cast.queues(self) -> List<Int> {
+  @master.send(Server.records.everyone()).map(it => it.queue)
 }

@@ -13,12 +13,19 @@ import server/http
 import server/private_rows
 import server/saved_state
 import ./access
+import ./dispatch
 import ./people
 import ./routes
 import ./state { database }
 
 // These are the only ways to look inside an order or an apprentice's own numbers.
-claim never uses private_rows.read_as except [access.reader_for]
+claim never uses private_rows.read_as except [
+  access.reader_for,
+  access.receipt,
+  dispatch.offered,
+  dispatch.assign,
+  state.State.rules,
+]
 
 fn main() {
   system.private_file_modes()  // so that this machine's other users can't read what it saves

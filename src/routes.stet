@@ -3,6 +3,7 @@ import server/backend
 import server/http
 import ./account
 import ./account_mail
+import ./shop
 import ./skills
 import ./apprentices
 import ./people
@@ -26,6 +27,7 @@ pub fn add(edit router: backend.Router) {
   products.add_routes(edit router)
   records.add_routes(edit router)
   reset.add_routes(edit router)
+  shop.add_routes(edit router)
   skills.add_routes(edit router)
   backend.add_sign_out(edit router, database)
   router.background(() => account_mail.send_codes(database))

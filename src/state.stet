@@ -8,6 +8,7 @@ import ./model/catalog { Product, Skill, Times }
 import ./model/order { Order }
 import ./model/practice { Trainee }
 import ./roles { Role }
+import ./rules { open }
 
 pub type UserName = Text
   where not it.is_blank() and it.char_count() <= 100, "Enter a name of up to 100 characters."
@@ -63,7 +64,7 @@ pub State is saved_state.Stored {
   // This runs after every change, whichever mutation, job or sign-up made it. If a rule is broken,
   // nothing is saved. Each `proved require` has `stet prove` show that no change can break one.
   fn rules(before: State, after: State, edit tx: saved_state.Tx) {
-    State { names, skills, products, apprentices, own_targets, orders: _ } = after
+    State { names, skills, products, apprentices, own_targets, orders } = after
     is_master = tx.role >= Role.master.rank()
 
     only_own_name = names.all_changes(before.names, (member_id, _, _) => member_id == tx.user_id)
@@ -81,6 +82,25 @@ pub State is saved_state.Stored {
       is_master or same_training,
     )
     proved require kept_training
+
+    same_terms =
+      orders.all_changes(before.orders, (_, was, now) => rules.keeps_terms(open(was), open(now)))
+    kept_terms = tx.keeps_rule("an order keeps its terms, and is never deleted", same_terms)
+    proved require kept_terms
+
+    as_listed = orders.all_changes(before.orders, (_, was, now) => {
+      rules.is_placed_as_listed(before, tx.user_id, open(was), open(now))
+    })
+
+    kept_as_listed =
+      tx.keeps_rule("an order is its sender's, for a product as it's listed", as_listed)
+    proved require kept_as_listed
+
+    to_the_best = orders.all_changes(
+      before.orders,
+      (_, was, now) => rules.goes_to_the_best(before, open(was), open(now)),
+    )
+    tx.guard_rule("an order goes to the apprentice who gains the most", to_the_best)
   }
 
   fn invariants(before: State, after: State, edit checks: saved_state.Checks) {
@@ -113,6 +133,11 @@ pub fn State.enrolled(self) -> List<Text> {
     .to_list()
     .sorted_by(((_, apprentice)) => apprentice.enrolled_at)
     .map(it => copy it.0)
+}
+
+// The ids of the apprentices who are taking orders, in the same order.
+pub fn State.present(self) -> List<Text> {
+  @enrolled().filter(id => @apprentices.get(id)?.presence == :present)
 }
 
 pub fn State.own_targets_of(self, reader: Reader) -> OwnTargets {

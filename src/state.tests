@@ -1,12 +1,40 @@
 // These tests break each rule on purpose. The mutations never do, so nothing else would notice if
 // one were weakened.
+import ./model/order { Stage }
 
 fn sample_state() -> State {
   var sample = State {}
   sample.skills.insert("saw", Skill { name: "Sawing", target: 2 })
   sample.skills.insert("glue", Skill { name: "Gluing", target: 1 })
   sample.products.insert("box", box())
+  for id in ["jonas", "lena"] {
+    sample.apprentices.insert(id, Apprentice { enrolled_at: Moment.epoch(), presence: :present })
+  }
+
   sample
+}
+
+// Lena has Ann's order, whose id is "1".
+fn with_order(stage: Stage) -> State {
+  var sample = sample_state()
+  sample.orders.insert("1", Private("lena", anns_box(stage)))
+  sample
+}
+
+fn anns_box(stage: Stage = :queued) -> Order {
+  Order {
+    number: 1,
+    customer_id: "ann",
+    product_id: "box",
+    name: "Box",
+    drawing: :box,
+    price: 12,
+    skills: ["saw"],
+    wishes: "",
+    placed_at: Moment.epoch(),
+    standings: [],
+    stage,
+  }
 }
 
 fn box() -> Product {
@@ -67,4 +95,54 @@ test "only the master enrolls apprentices and sets their numbers" {
   expect broken_rule(sample_state(), user_id, db => db.apprentices.put("lena", away)) == rule
   targets = Private("lena", OwnTargets {})
   expect broken_rule(sample_state(), user_id, db => db.own_targets.put("lena", targets)) == rule
+}
+
+test "an order keeps its terms, and is never deleted" {
+  rule = "an order keeps its terms, and is never deleted"
+  expect broken_rule(with_order(:queued), "master", db => db.orders.remove("1")) == rule
+  altered = each(
+    Order { ..anns_box(), price: 99 },
+    Order { ..anns_box(), name: "Crate" },
+    Order { ..anns_box(), skills: ["glue"] },
+    Order { ..anns_box(), customer_id: "bo" },
+  )
+  expect broken_rule(
+    with_order(:queued),
+    "master",
+    db => db.orders.put("1", Private("lena", altered)),
+  ) == rule
+}
+
+fn placing(before: State, apprentice_id: Str, order: Order = anns_box()) -> Text {
+  broken_rule(before, "ann", db => db.orders.insert("2", Private(apprentice_id, order)))
+}
+
+test "an order is its sender's, for a product as it's listed" {
+  rule = "an order is its sender's, for a product as it's listed"
+  expect placing(sample_state(), "lena") == ""
+  odd = each(
+    Order { ..anns_box(), price: 0 },
+    Order { ..anns_box(), skills: ["glue"] },
+    Order { ..anns_box(), customer_id: "bo" },
+    Order { ..anns_box(), product_id: "throne" },
+    anns_box(:passed),
+  )
+  expect placing(sample_state(), "lena", odd) == rule
+
+  var unlisted = sample_state()
+  unlisted.products.put("box", Product { ..box(), is_listed: false })
+  expect placing(unlisted, "lena") == rule
+}
+
+test "an order goes to the apprentice who gains the most" {
+  rule = "an order goes to the apprentice who gains the most"
+  expect placing(with_order(:queued), "jonas") == ""
+  expect placing(with_order(:queued), each("lena", "ann")) == rule
+
+  // One passed box is now enough, so Lena has nothing to gain, even when she's the only one there.
+  var covered = with_order(:passed)
+  covered.skills.put("saw", Skill { name: "Sawing", target: 1 })
+  expect placing(covered, "lena") == rule
+  covered.apprentices.put("jonas", Apprentice { enrolled_at: Moment.epoch(), presence: :away })
+  expect placing(covered, each("lena", "jonas")) == rule
 }

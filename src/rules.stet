@@ -1,0 +1,51 @@
+// The tests that `State.rules` makes of each order that a change adds, edits or removes. They're
+// written apart from the code that does the work, so that one slip can't change both.
+import server/private_rows { Private }
+import ./model/order { Order }
+import ./state { State }
+
+// An order with its apprentice.
+pub data Piece { apprentice_id: Text, order: Order }
+
+// Only `State.rules` may call this, as the claim in main.stet makes sure.
+pub fn open(stored: Private<Order>?) -> Piece? {
+  row = try stored
+  Piece { apprentice_id: row.owner, order: try row.read(private_rows.read_as(row.owner)) }
+}
+
+pub fn keeps_terms(was: Piece?, now: Piece?) -> Bool {
+  old_order = (was else return true).order
+  order = (now else return false).order
+  order.customer_id == old_order.customer_id
+    and order.name == old_order.name
+    and order.price == old_order.price
+    and order.skills == old_order.skills
+}
+
+pub fn is_placed_as_listed(before: State, user_id: Str, was: Piece?, now: Piece?) -> Bool {
+  if was is not none { return true }
+  order = (now else return true).order
+  product = before.products.get(order.product_id) else return false
+  product.is_listed
+    and order.price == product.price
+    and order.skills == product.skills
+    and order.customer_id == user_id
+    and order.stage is :queued
+}
+
+pub fn goes_to_the_best(before: State, was: Piece?, now: Piece?) -> Bool {
+  Piece { apprentice_id, order } = now else return true
+  if was?.apprentice_id == apprentice_id { return true }
+
+  rivals = before.present().filter(id => was?.apprentice_id != id)
+  (gain, queue) = gain_and_queue(before, apprentice_id, order.skills)
+  rivals.has(apprentice_id) and gain > 0 and rivals.all(id => {
+    (their_gain, their_queue) = gain_and_queue(before, id, order.skills)
+    their_gain < gain or (their_gain == gain and their_queue >= queue)
+  })
+}
+
+fn gain_and_queue(db: State, apprentice_id: Str, skills: [Text]) -> (Int, Int) {
+  trainee = db.trainee(private_rows.read_as(apprentice_id))
+  (trainee.gain(skills), trainee.queue())
+}

@@ -1,0 +1,69 @@
+// What customers see and do. Nothing here says which skills are unmet, or whose they are.
+import calls { Seen }
+import server/backend { Tx, User }
+import ./access { Receipt }
+import ./dispatch
+import ./model/catalog { Drawing, Euros, Product }
+import ./model/order { Order, Remark }
+import ./state { State }
+
+const max_waiting_orders = 5
+
+pub data Offer { key id: Text, name: Text, description: Text, drawing: Drawing, price: Euros }
+
+fn Offer.new(id: Str, product: Product) -> Offer {
+  Product { name, description, drawing, price, .. } = product
+  Offer { id, name, description, drawing, price }
+}
+
+export query offers(_user: User?, db: State) -> List<Offer> by anyone {
+  dispatch.offered(db).map(((id, product)) => Offer(id, product))
+}
+
+// `seen` is the offer as it was shown, so nobody is bound to a price that they haven't read.
+export mutation place(
+  user: User,
+  edit db: State,
+  edit tx: Tx,
+  seen: Seen<Offer>,
+  wishes: Remark,
+) -> Text {
+  (product_id, product) = dispatch.offered(db).first_where(it => it.0 == seen.value.id)
+    else fail calls.invalid("Sorry, that's no longer on offer. Nothing has been ordered.")
+  seen.check_unchanged(Offer(product_id, product))
+  check_has_room(db, user)
+
+  id = tx.new_id()
+  dispatch.assign(edit db, id, Order {
+    number: db.orders.size() + 1,
+    customer_id: tx.user_id,
+    product_id,
+    name: product.name,
+    drawing: product.drawing,
+    price: product.price,
+    skills: product.skills,
+    wishes,
+    placed_at: tx.now,
+    standings: [],
+  })
+
+  id
+}
+
+fn check_has_room(db: State, user: User) {
+  if access.may_order_for_others(access.caller(user)) { return }
+  waiting = receipts(db, user).count(receipt => receipt.progress is :ordered | :being_made)
+  if waiting >= max_waiting_orders {
+    fail calls.invalid(
+      "You have {waiting} orders in the workshop. You can order again once one is ready."
+    )
+  }
+}
+
+// Gives the newest first.
+export query my_orders(user: User, db: State) -> List<Receipt> { receipts(db, user).reversed() }
+
+fn receipts(db: State, user: User) -> List<Receipt> {
+  rows = db.orders.all_with_key(it => it.customer, user.id).to_list()
+  rows.filter_map(((id, stored)) => access.receipt(db, access.caller(user), id, stored))
+}

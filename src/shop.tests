@@ -1,0 +1,97 @@
+import tasks
+import server/scenarios { anonymous, kill, start }
+import ./account { joined }
+import ./cast { assemble, order, seen_offer }
+import ./main { play }
+import ./products { add_product, change_product }
+import ./skills { add_skill }
+import ./apprentices
+
+with scenarios
+
+test "orders go to whoever gains the most, and each product closes once it's covered" {
+  play(() => {
+    cast = assemble()
+    _ = order(cast.ann, "Box")  // They tie, and Lena was enrolled first.
+    expect cast.queues() == [1, 0] and cast.on_offer() == ["Stool", "Box"]
+    _ = order(cast.ann, "Stool")  // Jonas lacks both skills, and Lena only sawing.
+    expect cast.queues() == [1, 1] and cast.on_offer() == ["Stool"]
+    _ = (order(cast.ann, "Stool"), order(cast.ann, "Stool"))
+    expect cast.queues() == [2, 2] and cast.on_offer() == ["Stool"]
+    _ = order(cast.ann, "Stool")  // Only Lena still has to saw.
+    expect cast.queues() == [3, 2] and cast.on_offer().is_empty()
+  })
+}
+
+test "a product that's unlisted, or only needed by someone who is away, can't be ordered" {
+  play(() => {
+    cast = assemble()
+    (stool, box) = (seen_offer(cast.ann, "Stool"), seen_offer(cast.ann, "Box"))
+    change_product(cast.master, cast.stool, it => { it.is_listed = false })
+    cast.master.send(Server.apprentices.set_away(cast.lena_id, true))
+    _ = order(cast.ann, "Box")
+    expect cast.queues() == [0, 1] and cast.on_offer().is_empty()
+    expect cast.ann.send(Server.shop.place(each(stool, box), "")) fails e
+      and e.message.contains("no longer on offer")
+
+    cast.master.send(Server.apprentices.set_away(cast.lena_id, false))
+    expect cast.on_offer() == ["Box"]
+  })
+}
+
+test "a price that has changed has to be seen again, and doesn't affect earlier orders" {
+  play(() => {
+    cast = assemble()
+    seen = seen_offer(cast.ann, "Stool")
+    _ = order(cast.ann, "Stool")
+    change_product(cast.master, cast.stool, it => { it.price = 40 })
+    expect cast.ann.send(Server.shop.place(seen, "")) fails e and e.code == "changed_elsewhere"
+    _ = order(cast.ann, "Stool")
+    expect cast.ann.send(Server.shop.my_orders()).map(it => "{it.price}") == ["40.00", "18.50"]
+  })
+}
+
+test "a visitor can look, but not order" {
+  play(() => {
+    _ = assemble()
+    expect order(anonymous(), "Box") fails e and e.kind is :signed_out
+  })
+}
+
+test "a customer may have five orders waiting, and the master any number" {
+  play(() => {
+    cast = assemble()
+    _ = add_product(cast.master, "Shelf", 20, [add_skill(cast.master, "Planing", 10)])
+    for _ in 0..5 { _ = order(cast.ann, "Shelf") }
+    expect order(cast.ann, "Shelf") fails e and e.message.contains("You have 5 orders")
+    for _ in 0..6 { _ = order(cast.master, "Shelf") }
+  })
+}
+
+test "five people race for the last two boxes, and each apprentice gets one" {
+  play(() => {
+    cast = assemble()
+    customers = ["bo", "cy", "di", "ed", "flo"].map(name => joined(name))
+    ordering = Server.shop.place(seen_offer(cast.ann, "Box"), "")
+    replies = simulate(
+      only: [],
+      () => tasks.map_index(customers.size, i => customers[i].post_call(ordering)),
+    )
+    expect replies.count(reply => reply.status() == 200) == 2
+    expect replies.count(reply => reply.contains("no longer on offer")) == 3
+    expect cast.queues() == [1, 1]
+  })
+}
+
+test "an order is saved once, even if the server crashes or its disk fails" {
+  play(() => {
+    cast = assemble()
+    ordering = Server.shop.place(seen_offer(cast.ann, "Box"), "")
+    same_call = cast.ann.with_header("idempotency-key", "first-order")
+    _ = simulate(() => same_call.post_call(ordering))
+    _ = same_call.send(ordering)
+    kill()
+    start([])
+    expect cast.ann.send(Server.shop.my_orders()).size == 1 and cast.queues() == [1, 0]
+  })
+}
