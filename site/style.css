@@ -26,3 +26,11 @@ fieldset[name=code] { display: contents }
 .cards footer { display: flex; align-items: center; justify-content: space-between; gap: 0.75rem; margin-top: auto; padding-top: 0.5rem }
 .badges { display: flex; flex-wrap: wrap; gap: 0.35rem }
 .price { font-size: 1.15rem; font-weight: 600; font-variant-numeric: tabular-nums }
+
+/* An order on a card of its own, with its drawing at the side. */
+.slips { display: grid; gap: 1rem; max-width: 52rem; padding: 0; list-style: none }
+.slip { display: grid; grid-template-columns: clamp(4rem, 18%, 9rem) minmax(0, 1fr); align-items: start; gap: 1.25rem; margin: 0 }
+.slip > .stack { --gap: 0.75rem }
+
+/* What a person wrote. */
+.quote { padding-inline-start: 0.75rem; border-inline-start: 3px solid var(--border); white-space: pre-line; overflow-wrap: anywhere }

@@ -1,6 +1,7 @@
 import tasks
-import server/scenarios { anonymous, kill, start }
-import ./account { joined }
+import test_tabs { css, open_tab }
+import server/scenarios { anonymous, becomes_true, kill, start, wait }
+import ./account { join_by_form, joined }
 import ./cast { assemble, order, seen_offer }
 import ./main { play }
 import ./products { add_product, change_product }
@@ -93,5 +94,57 @@ test "an order is saved once, even if the server crashes or its disk fails" {
     kill()
     start([])
     expect cast.ann.send(Server.shop.my_orders()).size == 1 and cast.queues() == [1, 0]
+  })
+}
+
+// ## Through the page
+
+test "a visitor picks a product, joins, orders it and sees their order" with test_tabs {
+  play(() => {
+    _ = assemble()
+    tab = open_tab("/")
+    expect tab.texts(css(".cards h3")) == ["Stool", "Box"]
+    expect tab.texts(css(".price")) == ["€18.50", "€9.00"]
+    tab.click("Order Stool")
+    join_by_form(tab, "bo")
+    tab.type(css("textarea"), "For a small child")
+    tab.click("Order for €18.50")
+    expect tab.address() == "/orders" and tab.texts(css(".slip h2")) == ["Stool"]
+    expect tab.is_visible("For a small child")
+      and tab.texts(css("[aria-current=step]")) == ["Ordered"]
+  })
+}
+
+test "a product leaves an open screen as soon as others have covered it" with test_tabs {
+  play(() => {
+    cast = assemble()
+    tab = open_tab("/")
+    _ = (order(cast.ann, "Box"), order(cast.ann, "Box"))
+    expect becomes_true(15s, () => tab.texts(css(".cards h3")) == ["Stool"])
+  })
+}
+
+test "whoever orders the last box gets it, and someone who is too late is told" with test_tabs {
+  play(() => {
+    cast = assemble()
+    _ = order(cast.ann, "Box")
+    (slow, quick) =
+      (joined("bo").open_tab("/products/{cast.box}"), cast.ann.open_tab("/products/{cast.box}"))
+    slow.set_network(:late_request(2s))
+    slow.click("Order for €9.00")
+    quick.click("Order for €9.00")
+    expect quick.address() == "/orders" and quick.count(css(".slip")) == 2
+    expect becomes_true(5s, () => slow.has_text(css("body"), "Nothing has been ordered."))
+  })
+}
+
+test "an order is placed once, whatever the network does" with test_tabs {
+  play(() => {
+    cast = assemble()
+    tab = cast.ann.open_tab("/products/{cast.stool}")
+    tab.set_network(each(:lost_request(1), :lost_reply(1), :repeat(5s)))
+    tab.click("Order for €18.50")
+    wait(45s)
+    expect tab.count(css(".slip")) == 1 and cast.queues() == [1, 0]
   })
 }

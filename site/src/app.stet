@@ -1,19 +1,19 @@
 // The page. Each screen is a view with an address, in one of the files that's imported here.
 import calls { CallError }
 import site
-import ./layout { Heading, Shell }
+import ./layout { Shell }
 import ./account_screen
 import ./apprentice_screens
+import ./my_orders_screen
 import ./people_screen
 import ./product_editor
 import ./products_screen
 import ./reset_screens
+import ./shop_screens
 import ./sign_in { SignInForm }
 import ./skills_screen
 
 const config = site.Config {}
-
-view Home() at "/" in Shell { <Heading title="Made by Our Apprentices"/> }
 
 // This takes a screen's place if there's no such address, or if a query that the screen awaits is
 // refused.

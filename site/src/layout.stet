@@ -50,6 +50,10 @@ view Navigation(me: Me) {
     if me.role is :master {
       <NavLink to="/apprentices"><Icon name={icons.graduation_cap}/>"Apprentices"</NavLink>
       <NavLink to="/catalog"><Icon name={icons.ruler}/>"Catalog"</NavLink>
+      <NavLink to="/"><Icon name={icons.store}/>"Shop"</NavLink>
+    } else {
+      <NavLink to="/"><Icon name={icons.store}/>"Shop"</NavLink>
+      <NavLink to="/orders"><Icon name={icons.package}/>"My orders"</NavLink>
     }
   </nav>
 }
@@ -70,7 +74,10 @@ view AccountMenu(me: Me) {
       <span class="wide-only">{me.name}</span>
     }
     <menus.MenuLink href="/account">"Your account"</menus.MenuLink>
-    if me.role is :master { <menus.MenuLink href="/people">"People"</menus.MenuLink> }
+    if me.role is :master {
+      <menus.MenuLink href="/people">"People"</menus.MenuLink>
+      <menus.MenuLink href="/orders">"My orders"</menus.MenuLink>
+    }
     <menus.MenuItem on.click={Server.sign_out("/")}>"Sign out"</menus.MenuItem>
   </menus.Menu>
 }

@@ -17,11 +17,11 @@ view SignInScreen() at "/sign-in" in Shell {
   if @me is none { <SignInForm/> }
 }
 
-pub view SignInForm() {
+pub view SignInForm(title: Str = "Welcome") {
   var is_joining = false
 
   <div class="card stack sign-in">
-    <h1>"Welcome"</h1>
+    <h2>{title}</h2>
     if @is_joining {
       <JoinForm/>
     } else {

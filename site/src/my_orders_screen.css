@@ -1,0 +1,5 @@
+.milestones { display: grid; grid-template-columns: repeat(4, 1fr); gap: 4px; padding: 0; list-style: none; font-size: 0.85rem }
+.milestones li { margin: 0; padding-top: 0.4rem; border-top: 5px solid var(--border); color: var(--muted-foreground) }
+.milestones .reached { border-color: var(--primary) }
+.milestones [aria-current] { color: var(--foreground); font-weight: 600 }
+.maker { font-family: var(--font-heading); font-style: italic; font-size: 1.1rem }

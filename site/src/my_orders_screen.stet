@@ -1,0 +1,65 @@
+// A customer's own orders.
+import locale
+import ../../src/access { Progress, Receipt }
+import ../../src/shop
+import ./drawings { Picture }
+import ./layout { Heading, Shell }
+import ./parts { euros }
+
+table label(progress: Progress) -> Str {
+  :ordered    => "Ordered"
+  :being_made => "Being made"
+  :ready      => "Ready to collect"
+  :collected  => "Collected"
+  :canceled   => "Canceled"
+}
+
+const milestones: List<Progress> = [:ordered, :being_made, :ready, :collected]
+
+view MyOrdersScreen() at "/orders" in Shell {
+  live receipts = await Server.shop.my_orders()
+
+  <Heading title="My orders"/>
+  if @receipts.is_empty() {
+    <div class="empty">
+      <p>"You haven't ordered anything yet."</p>
+      <a class="button primary" href="/">"See what's on offer"</a>
+    </div>
+  }
+  <ul class="slips">
+    for receipt in @receipts { <ReceiptCard receipt={receipt}/> }
+  </ul>
+}
+
+view ReceiptCard(receipt: Receipt) {
+  <li class="card slip">
+    <Picture drawing={receipt.drawing}/>
+    <div class="stack">
+      <div class="row">
+        <hgroup>
+          <h2>{receipt.name}</h2>
+          <p>"Ordered on {locale.moment_date(receipt.placed_at)}"</p>
+        </hgroup>
+        <span class="price end">{euros(receipt.price)}</span>
+      </div>
+      if not receipt.wishes.is_blank() { <p class="quote">{receipt.wishes}</p> }
+      if receipt.progress is not :canceled { <Milestones reached={receipt.progress}/> }
+      if receipt.maker is some(maker) {
+        <p class="maker">"Made by {maker}, and passed by the master."</p>
+      }
+    </div>
+  </li>
+}
+
+view Milestones(reached: Progress) {
+  <ol class="milestones">
+    for milestone in milestones key milestone {
+      <li
+        class.reached={Int(milestone) <= Int(reached)}
+        aria-current={if milestone == reached { "step" }}
+      >
+        {label(milestone)}
+      </li>
+    }
+  </ol>
+}
