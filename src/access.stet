@@ -1,11 +1,11 @@
 // Who may see and do what. Exports get their private rows through these functions, and don't test
 // the user themselves.
 import calls
-import server/backend { Staff, User }
+import server/backend { Staff, Tx, User }
 import server/private_rows { Private, Reader }
 import ./account
 import ./model/catalog { Drawing, Euros }
-import ./model/order { Order, Stage }
+import ./model/order { Order, Piece, Stage, Step }
 import ./roles { Role }
 import ./state { State }
 
@@ -14,6 +14,11 @@ pub check Caller { pub readonly id: Text, pub readonly role: Role }
 
 pub fn caller(user: User) -> Caller { Caller { id: user.id, role: roles.with_rank(user.role) } }
 pub fn master(staff: Staff) -> Caller { Caller { id: staff.id, role: roles.with_rank(staff.role) } }
+
+// Inside a mutation, this is the caller as `State.rules` knows them.
+pub fn author(tx: Tx) -> Caller { Caller { id: tx.user_id, role: roles.with_rank(tx.role) } }
+
+// ## The workshop
 
 // The key to one apprentice's pieces and skill record.
 pub fn reader_for(asking: Caller, apprentice_id: Str) -> Reader {
@@ -30,6 +35,31 @@ pub fn reader_for(asking: Caller, apprentice_id: Str) -> Reader {
   }
 
   private_rows.read_as(apprentice_id)
+}
+
+pub fn piece(db: State, asking: Caller, id: Str) -> Piece {
+  // A piece that doesn't exist is refused in the same way as someone else's.
+  stored = db.orders.get(id)
+  reader = reader_for(asking, stored?.owner else "")
+  row = stored else fail calls.not_found("There's no such piece.")
+  Piece {
+    apprentice_id: row.owner,
+    order: row.read(reader) else panic("the reader is its owner's"),
+  }
+}
+
+// Returns why the caller may not take this step, or none if they may. The buttons on the page come
+// from this too.
+pub fn step_refusal(asking: Caller, of: Piece, step: Step) -> Str? {
+  step_rules(step, is_master: asking.role is :master, is_maker: asking.id == of.apprentice_id)
+}
+
+table step_rules(step: Step, is_master: Bool, is_maker: Bool) -> Str? {
+  :start or :finish   | _    | true => none
+  :start or :finish   | _    | _    => "Only the apprentice who has this piece can do that."
+  _                   | true | _    => none
+  :pass or :send_back | _    | _    => "Only the master can pass a piece or send it back."
+  _                   | _    | _    => "Only the master can do that."
 }
 
 // ## Customers

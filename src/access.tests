@@ -49,7 +49,7 @@ fn play_with_workshop(scene: fn()) {
 const for_customers =
   "/_calls/account/* /_calls/reset/* /_calls/shop/* /_calls/session /_calls/sign_out"
 
-const for_apprentices = "{for_customers} /_calls/records/mine"
+const for_apprentices = "{for_customers} /_calls/records/mine /_calls/pieces/*"
 
 // This is called for each of two users, on one server. If the test can't make an export work, it
 // prints a line to add here, and a release waits for that.

@@ -2,7 +2,9 @@
 import calls { Seen }
 import server/scenarios { TestClient }
 import ./account { joined, signed_in }
+import ./model/order { Step }
 import ./people { invited }
+import ./pieces { Ticket }
 import ./products { add_product }
 import ./shop
 import ./skills { add_skill }
@@ -48,4 +50,15 @@ pub fn Cast.on_offer(self) -> List<Text> { @ann.send(Server.shop.offers()).map(i
 // How many open pieces each apprentice has, with Lena's first.
 pub fn Cast.queues(self) -> List<Int> {
   @master.send(Server.records.everyone()).map(it => it.queue)
+}
+
+// A piece as the master sees it.
+pub fn Cast.ticket(self, id: Str) -> Ticket {
+  all = [copy @lena_id, copy @jonas_id].flat_map(it => @master.send(Server.pieces.bench(it)))
+  all.first_where(it => it.id == id) else panic("there's no such piece")
+}
+
+// Has `user` take a step with the piece as it is now.
+pub fn Cast.step(self, user: TestClient, id: Str, step: Step, remark: Str = "") {
+  user.send(Server.pieces.advance(Seen.of(@ticket(id).version), step, remark))
 }

@@ -8,6 +8,7 @@ import ./skills
 import ./apprentices
 import ./people
 import ./records
+import ./pieces
 import ./products
 import ./reset
 import ./state { database }
@@ -24,6 +25,7 @@ pub fn add(edit router: backend.Router) {
   account.add_routes(edit router)
   apprentices.add_routes(edit router)
   people.add_routes(edit router)
+  pieces.add_routes(edit router)
   products.add_routes(edit router)
   records.add_routes(edit router)
   reset.add_routes(edit router)

@@ -1,11 +1,8 @@
 // The tests that `State.rules` makes of each order that a change adds, edits or removes. They're
 // written apart from the code that does the work, so that one slip can't change both.
 import server/private_rows { Private }
-import ./model/order { Order }
+import ./model/order { Order, Piece, Stage }
 import ./state { State }
-
-// An order with its apprentice.
-pub data Piece { apprentice_id: Text, order: Order }
 
 // Only `State.rules` may call this, as the claim in main.stet makes sure.
 pub fn open(stored: Private<Order>?) -> Piece? {
@@ -31,6 +28,32 @@ pub fn is_placed_as_listed(before: State, user_id: Str, was: Piece?, now: Piece?
     and order.skills == product.skills
     and order.customer_id == user_id
     and order.stage is :queued
+}
+
+// Whether the change has just moved the piece to this stage.
+fn reaches(stage: Stage, was: Piece?, now: Piece?) -> Bool {
+  now?.order.stage == stage and was?.order.stage != stage
+}
+
+pub fn is_worked_by_its_apprentice(user_id: Str, was: Piece?, now: Piece?) -> Bool {
+  was?.apprentice_id == user_id or not (reaches(:started, was, now) or reaches(:finished, was, now))
+}
+
+pub fn is_judged_by_the_master(is_master: Bool, was: Piece?, now: Piece?) -> Bool {
+  (is_master and was?.order.stage == :finished)
+    or not (reaches(:passed, was, now) or reaches(:sent_back, was, now))
+}
+
+pub fn leaves_only_once_passed(is_master: Bool, was: Piece?, now: Piece?) -> Bool {
+  (is_master and was?.order.stage == :passed) or not reaches(:collected, was, now)
+}
+
+pub fn keeps_what_has_passed(was: Piece?, now: Piece?) -> Bool {
+  old_piece = was else return true
+  if old_piece.order.stage is not (:passed | :collected) { return true }
+  now is some(piece)
+    and piece.apprentice_id == old_piece.apprentice_id
+    and piece.order.stage is :passed | :collected
 }
 
 pub fn goes_to_the_best(before: State, was: Piece?, now: Piece?) -> Bool {

@@ -96,6 +96,34 @@ pub State is saved_state.Stored {
       tx.keeps_rule("an order is its sender's, for a product as it's listed", as_listed)
     proved require kept_as_listed
 
+    own_work = orders.all_changes(before.orders, (_, was, now) => {
+      rules.is_worked_by_its_apprentice(tx.user_id, open(was), open(now))
+    })
+
+    kept_own_work = tx.keeps_rule("only its apprentice begins or finishes a piece", own_work)
+    proved require kept_own_work
+
+    judged = orders.all_changes(before.orders, (_, was, now) => {
+      rules.is_judged_by_the_master(is_master, open(was), open(now))
+    })
+
+    kept_judged = tx.keeps_rule("only the master passes or sends back a finished piece", judged)
+    proved require kept_judged
+
+    passed_first = orders.all_changes(before.orders, (_, was, now) => {
+      rules.leaves_only_once_passed(is_master, open(was), open(now))
+    })
+
+    kept_passed_first = tx.keeps_rule("the master hands over only what has passed", passed_first)
+    proved require kept_passed_first
+
+    still_passed = orders.all_changes(before.orders, (_, was, now) => {
+      rules.keeps_what_has_passed(open(was), open(now))
+    })
+
+    kept_passes = tx.keeps_rule("passed practice is never taken away", still_passed)
+    proved require kept_passes
+
     to_the_best = orders.all_changes(
       before.orders,
       (_, was, now) => rules.goes_to_the_best(before, open(was), open(now)),

@@ -146,3 +146,37 @@ test "an order goes to the apprentice who gains the most" {
   covered.apprentices.put("jonas", Apprentice { enrolled_at: Moment.epoch(), presence: :away })
   expect placing(covered, each("lena", "jonas")) == rule
 }
+
+// Has `user_id` move Lena's piece from one stage to another.
+fn moving(user_id: Str, from: Stage, to: Stage) -> Text {
+  broken_rule(with_order(from), user_id, db => db.orders.put("1", Private("lena", anns_box(to))))
+}
+
+test "only its apprentice begins or finishes a piece" {
+  stage: Stage = each(:started, :finished)
+  expect moving("lena", :queued, stage) == ""
+  expect moving(each("jonas", "ann", "master"), :queued, stage)
+    == "only its apprentice begins or finishes a piece"
+}
+
+test "only the master passes or sends back a finished piece" {
+  rule = "only the master passes or sends back a finished piece"
+  verdict: Stage = each(:passed, :sent_back)
+  expect moving("master", :finished, verdict) == ""
+  expect moving(each("lena", "jonas", "ann"), :finished, verdict) == rule
+  expect moving("master", :started, verdict) == rule
+}
+
+test "the master hands over only what has passed" {
+  rule = "the master hands over only what has passed"
+  expect moving("master", :passed, :collected) == ""
+  expect moving("master", :finished, :collected) == rule
+    and moving("lena", :passed, :collected) == rule
+}
+
+test "passed practice is never taken away" {
+  rule = "passed practice is never taken away"
+  expect moving("master", each(:passed, :collected), :queued) == rule
+  moved = Private("jonas", anns_box(:passed))
+  expect broken_rule(with_order(:passed), "master", db => db.orders.put("1", moved)) == rule
+}

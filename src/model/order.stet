@@ -8,7 +8,22 @@ pub fn Stage.is_open(self) -> Bool { self is :queued | :started | :finished | :s
 
 pub fn Stage.has_passed(self) -> Bool { self is :passed | :collected }
 
+pub type Step = start | finish | send_back | pass | hand_over
+
+// The stage that a step leads to, or none if it can't be taken now.
+pub table Stage.after(self, step: Step) -> Stage? {
+  :queued                           | :start     => :started
+  :queued or :started or :sent_back | :finish    => :finished
+  :finished                         | :send_back => :sent_back
+  :finished                         | :pass      => :passed
+  :passed                           | :hand_over => :collected
+  _                                 | _          => none
+}
+
 pub type Remark = Text where it.char_count() <= 500, "Keep this to 500 characters."
+
+// `by` is the id of whoever took the step.
+pub data Event { at: Moment, by: Text, step: Step, remark: Remark }
 
 // How an apprentice compared when an order was given out. `gain` is how many of its skills were
 // unmet for them, and `queue` is how many open pieces they had.
@@ -27,4 +42,8 @@ pub data Order {
   placed_at: Moment,
   standings: List<Standing>,
   stage: Stage = :queued,
+  history: List<Event> = [],
 }
+
+// An order with the apprentice who has it.
+pub data Piece { apprentice_id: Text, order: Order }

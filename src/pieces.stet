@@ -1,0 +1,95 @@
+// Orders as the workshop sees them, and the steps that its people take.
+import calls { Seen }
+import server/backend { Tx, User }
+import server/private_rows { Private }
+import ./access { Caller }
+import ./account
+import ./model/catalog { Drawing, Euros }
+import ./model/order { Event, Piece, Remark, Stage, Step }
+import ./state { State }
+
+// A piece as someone saw it. Every step adds to `revision`, so a late press of Pass can't pass a
+// piece that has been sent back and finished again since.
+pub data Version { id: Text, revision: Int }
+
+// `steps` are the ones that the viewer may take now, and `remark` came with the latest step.
+pub data Ticket {
+  key id: Text,
+  version: Version,
+  number: Int,
+  name: Text,
+  drawing: Drawing,
+  price: Euros,
+  skills: List<Text>,
+  wishes: Text,
+  customer: Text,
+  apprentice: Text,
+  stage: Stage,
+  changed_at: Moment,
+  remark: Text,
+  steps: List<Step>,
+}
+
+fn version(id: Str, piece: Piece) -> Version { Version { id, revision: piece.order.history.size } }
+
+pub fn ticket(db: State, asking: Caller, id: Str, piece: Piece) -> Ticket {
+  order = piece.order
+  Ticket {
+    id,
+    version: version(id, piece),
+    number: order.number,
+    name: order.name,
+    drawing: order.drawing,
+    price: order.price,
+    skills: db.skill_names(order.skills),
+    wishes: order.wishes,
+    customer: account.name_of(db, order.customer_id),
+    apprentice: account.name_of(db, piece.apprentice_id),
+    stage: order.stage,
+    changed_at: order.history.last()?.at else order.placed_at,
+    remark: order.history.last()?.remark else "",
+    steps: Step.all.filter(step => {
+      access.step_refusal(asking, piece, step) is none and order.stage.after(step) is not none
+    }),
+  }
+}
+
+// An apprentice's pieces, with the oldest first.
+export query bench(user: User, db: State, apprentice_id: Text?) -> List<Ticket> {
+  asking = access.caller(user)
+  reader = access.reader_for(asking, apprentice_id else user.id)
+  ids = db.orders.all_with_key(it => it.apprentice, reader.owner).keys()
+  ids.map(id => ticket(db, asking, id, access.piece(db, asking, id)))
+}
+
+export mutation advance(
+  _user: User,
+  edit db: State,
+  edit tx: Tx,
+  seen: Seen<Version>,
+  step: Step,
+  remark: Remark = "",
+) {
+  (asking, id) = (access.author(tx), seen.value.id)
+  piece = access.piece(db, asking, id)
+  if access.step_refusal(asking, piece, step) is some(reason) { fail calls.forbidden(reason) }
+  seen.check_unchanged(version(id, piece))
+
+  var order = copy piece.order
+  order.stage = order.stage.after(step) else fail calls.invalid(why_not(order.stage))
+  if step is :send_back and remark.is_blank() {
+    fail calls.invalid("Say what needs more work.", field: "remark")
+  }
+
+  order.history.push(Event { at: tx.now, by: tx.user_id, step, remark })
+  db.orders.put(id, Private(piece.apprentice_id, order))
+}
+
+table why_not(stage: Stage) -> Str {
+  :queued                => "That piece hasn't been begun yet."
+  :started or :sent_back => "That piece is still being made."
+  :finished              => "That piece is waiting for inspection."
+  :passed                => "That piece has already passed."
+  :collected             => "That piece has been collected."
+  :canceled              => "That order has been canceled."
+}

@@ -1,0 +1,85 @@
+import server/scenarios
+import ./cast { assemble, Cast, order }
+import ./main { play }
+import ./records
+import ./people
+
+with scenarios
+
+// Lena's passed and assigned pieces for each skill.
+fn lenas_counts(cast: Cast) -> List<(Int, Int)> {
+  cast.lena.send(Server.records.mine()).lines.map(line => (line.passed, line.assigned))
+}
+
+test "a piece counts once, and as passed only when the master passes it" {
+  play(() => {
+    cast = assemble()
+    box = order(cast.ann, "Box")
+    cast.step(cast.lena, box, :finish)
+    cast.step(cast.master, box, :send_back, "The lid sticks.")
+    cast.step(cast.lena, box, :finish)
+    expect lenas_counts(cast) == [(0, 0), (0, 1)] and cast.queues() == [1, 0]
+    cast.step(cast.master, box, :pass)
+    expect lenas_counts(cast) == [(0, 0), (1, 0)] and cast.queues() == [0, 0]
+    cast.step(cast.master, box, :hand_over)
+    expect lenas_counts(cast) == [(0, 0), (1, 0)]
+  })
+}
+
+test "at each stage, the server accepts just the steps that it offers each person" {
+  play(() => {
+    cast = assemble()
+    box = order(cast.ann, "Box")
+    path: List<(Step, List<Step>, List<Step>)> = [
+      (:start, [:start, :finish], []),
+      (:finish, [:finish], []),
+      (:send_back, [], [:send_back, :pass]),
+      (:finish, [:finish], []),
+      (:pass, [], [:send_back, :pass]),
+      (:hand_over, [], [:hand_over]),
+    ]
+
+    for (next, lenas, masters) in path {
+      expect cast.lena.send(Server.pieces.bench(none))[0].steps == lenas
+      expect cast.ticket(box).steps == masters
+      for step in Step.all {
+        expect cast.step(cast.ann, box, step, "No.") fails e and e.kind is :forbidden
+        expect cast.step(cast.jonas, box, step, "No.") fails e and e.kind is :not_found
+        if not lenas.has(step) {
+          expect cast.step(cast.lena, box, step, "No.") fails e and e.kind is :forbidden | :invalid
+        }
+
+        if not masters.has(step) {
+          expect cast.step(cast.master, box, step, "No.") fails e
+            and e.kind is :forbidden | :invalid
+        }
+      }
+
+      cast.step(if lenas.has(next) { cast.lena } else { cast.master }, box, next, "A remark.")
+    }
+  })
+}
+
+test "a pass that arrives late doesn't pass a piece that has been reworked since" {
+  play(() => {
+    cast = assemble()
+    box = order(cast.ann, "Box")
+    cast.step(cast.lena, box, :finish)
+    late_pass = Server.pieces.advance(Seen.of(cast.ticket(box).version), :pass)
+    cast.step(cast.master, box, :send_back, "The lid sticks.")
+    cast.step(cast.lena, box, :finish)
+    expect cast.master.send(late_pass) fails e and e.code == "changed_elsewhere"
+  })
+}
+
+test "an apprentice sees only their own bench, and none once they're a customer" {
+  play(() => {
+    cast = assemble()
+    box = order(cast.ann, "Box")
+    expect cast.jonas.send(Server.pieces.bench(none)).is_empty()
+    expect cast.jonas.send(Server.pieces.bench(cast.lena_id)) fails e and e.kind is :not_found
+    cast.master.send(Server.people.set_role(cast.lena_id, :customer))
+    expect cast.lena.send(Server.pieces.bench(none)) fails e and e.kind is :forbidden
+    expect cast.step(cast.lena, box, :finish) fails e and e.kind is :forbidden
+  })
+}
