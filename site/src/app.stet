@@ -4,6 +4,7 @@ import site
 import ./layout { Shell }
 import ./account_screen
 import ./apprentice_screens
+import ./bench_screen
 import ./my_orders_screen
 import ./people_screen
 import ./product_editor
@@ -12,6 +13,7 @@ import ./reset_screens
 import ./shop_screens
 import ./sign_in { SignInForm }
 import ./skills_screen
+import ./workshop_screen
 
 const config = site.Config {}
 

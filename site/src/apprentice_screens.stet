@@ -5,8 +5,10 @@ import icons { Icon }
 import locale
 import ../../src/apprentices
 import ../../src/records { Record, RecordLine }
+import ./bench_screen { Bench }
 import ./layout { Field, Heading, Shell }
 import ./record { Legend, SkillLine, Summary }
+import ../../src/pieces
 
 view ApprenticesScreen() at "/apprentices" in Shell {
   live everyone = await Server.records.everyone()
@@ -53,6 +55,7 @@ view RecordCard(apprentice: Record) {
 
 view ApprenticeScreen(id: Text) at "/apprentices/{id}" in Shell {
   live apprentice = await Server.records.one(id)
+  live bench = await Server.pieces.bench(id)
 
   <Heading
     title={@apprentice.name}
@@ -72,11 +75,14 @@ view ApprenticeScreen(id: Text) at "/apprentices/{id}" in Shell {
     <p class="alert warning">"{@apprentice.name} gets no new orders while they're away."</p>
   }
   <div class="columns">
-    <div class="card stack">
+    <Bench tickets={@bench}/>
+    <div class="stack">
       <h2>"Skill record"</h2>
-      <Summary record={@apprentice}/>
-      for line in @apprentice.lines { <AdjustableLine apprentice_id={id} line={line}/> }
-      <Legend/>
+      <div class="card stack">
+        <Summary record={@apprentice}/>
+        for line in @apprentice.lines { <AdjustableLine apprentice_id={id} line={line}/> }
+        <Legend/>
+      </div>
     </div>
   </div>
 }

@@ -48,10 +48,14 @@ pub view Shell(children: view()) in Layout {
 view Navigation(me: Me) {
   <nav>
     if me.role is :master {
+      <NavLink to="/workshop"><Icon name={icons.clipboard_check}/>"Workshop"</NavLink>
       <NavLink to="/apprentices"><Icon name={icons.graduation_cap}/>"Apprentices"</NavLink>
       <NavLink to="/catalog"><Icon name={icons.ruler}/>"Catalog"</NavLink>
       <NavLink to="/"><Icon name={icons.store}/>"Shop"</NavLink>
     } else {
+      if me.role is :apprentice {
+        <NavLink to="/bench"><Icon name={icons.hammer}/>"My bench"</NavLink>
+      }
       <NavLink to="/"><Icon name={icons.store}/>"Shop"</NavLink>
       <NavLink to="/orders"><Icon name={icons.package}/>"My orders"</NavLink>
     }

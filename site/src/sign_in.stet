@@ -11,7 +11,12 @@ view SignInScreen() at "/sign-in" in Shell {
   task go_to_first_screen {
     restart on @me
 
-    if @me is not none { router.replace("/") }
+    match @me?.role {
+      some(:master) => router.replace("/workshop")
+      some(:apprentice) => router.replace("/bench")
+      some(:customer) => router.replace("/")
+      none => {}
+    }
   }
 
   if @me is none { <SignInForm/> }

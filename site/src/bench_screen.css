@@ -1,0 +1,2 @@
+.bench { --gap: 1.75rem }
+.bench > :global(*) { --gap: 1rem }

@@ -1,0 +1,49 @@
+// The master's first screen, with every piece that's in the building.
+import ../../src/workshop
+import ./layout { Heading, Shell }
+import ./parts { euros }
+import ./tickets { TicketList }
+import ../../src/shop
+import ../../src/records
+
+view WorkshopScreen() at "/workshop" in Shell {
+  live board = await Server.workshop.board()
+  live offers = await Server.shop.offers()
+  live everyone = await Server.records.everyone()
+  live making = @board.filter(it => it.stage is :queued | :started | :sent_back)
+  live finished = @board.filter(it => it.stage is :finished)
+  live passed = @board.filter(it => it.stage is :passed)
+
+  <Heading title="Workshop"/>
+  <dl class="stats">
+    <div><dt>"Products on offer"</dt><dd>"{@offers.size}"</dd></div>
+    <div>
+      <dt>"Apprentices taking orders"</dt>
+      <dd>"{@everyone.count(it => it.presence is :present)}"</dd>
+    </div>
+    <div><dt>"Due at collection"</dt><dd>{euros(@passed.sum(it => it.price))}</dd></div>
+  </dl>
+  <div class="columns">
+    <TicketList
+      id="to-inspect"
+      heading="To inspect"
+      tickets={@finished}
+      empty="Nothing is waiting for you."
+      shows_apprentice={true}
+    />
+    <TicketList
+      id="to-make"
+      heading="On the benches"
+      tickets={@making}
+      empty="Nothing is being made."
+      shows_apprentice={true}
+    />
+    <TicketList
+      id="to-collect"
+      heading="Ready to collect"
+      tickets={@passed}
+      empty="Nothing is waiting for a customer."
+      shows_apprentice={true}
+    />
+  </div>
+}

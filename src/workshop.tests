@@ -1,0 +1,83 @@
+import test_tabs { css }
+import server/scenarios { becomes_true }
+import ./cast { assemble, order }
+import ./main { play }
+import ./apprentices
+
+with scenarios
+
+test "a stool goes from the bench to its customer, with everyone's screen open" with test_tabs {
+  play(() => {
+    cast = assemble()
+    _ = order(cast.ann, "Stool", "In oak, please")
+    (bench, office, home) = (
+      cast.lena.open_tab("/bench"),
+      cast.master.open_tab("/workshop"),
+      cast.ann.open_tab("/orders"),
+    )
+    expect bench.is_visible("In oak, please") and bench.texts(css(".people")) == ["For ann"]
+    expect bench.texts(css(".tally")) == ["0 of 2 passed, 1 assigned", "0 of 1 passed, 1 assigned"]
+    bench.click("Begin: Stool no. 1")
+    bench.click("Mark finished: Stool no. 1")
+
+    expect becomes_true(15s, () => office.count(css("#to-inspect li")) == 1)
+    office.click("Send back: Stool no. 1")
+    office.type("What needs more work?", " ")
+    office.click("Send back")
+    expect office.is_visible("Say what needs more work.")
+    office.type("What needs more work?", "It wobbles.")
+    office.click("Send back")
+    expect becomes_true(15s, () => bench.is_visible("It wobbles."))
+    expect home.texts(css("[aria-current=step]")) == ["Being made"]
+    expect not home.screen().contains("wobbles") and not home.screen().contains("lena")
+
+    bench.click("Mark finished: Stool no. 1")
+    expect becomes_true(15s, () => office.count(css("#to-inspect li")) == 1)
+    office.click("Pass: Stool no. 1")
+    office.click("Pass")
+    expect becomes_true(15s, () => home.is_visible("Made by lena, and passed by the master."))
+    expect becomes_true(15s, () => bench.texts(css(".tally")) == ["1 of 2 passed", "1 of 1 passed"])
+
+    office.click("Hand over: Stool no. 1")
+    expect office.is_visible("ann owes €18.50 for the materials.")
+    office.click("Hand over")
+    expect office.count(css(".ticket")) == 0
+    expect becomes_true(15s, () => home.texts(css("[aria-current=step]")) == ["Collected"])
+  })
+}
+
+test "the board, the bench and the records show the right pieces and figures" with test_tabs {
+  play(() => {
+    cast = assemble()
+
+    // Lena gets the first, third and fifth, and the box is one gluing more than she needs.
+    ids = ["Box", "Stool", "Stool", "Stool", "Stool"].map(name => order(cast.ann, name))
+    for i in [0, 2, 4] { cast.step(cast.lena, ids[i], :finish) }
+    for i in [0, 2] { cast.step(cast.master, ids[i], :pass) }
+    cast.step(cast.jonas, ids[3], :finish)
+    cast.step(cast.master, ids[3], :send_back, "It wobbles.")
+    cast.master.send(Server.apprentices.set_away(cast.jonas_id, true))
+
+    office = cast.master.open_tab("/workshop")
+    expect office.texts(css(".stats dd")) == ["0", "1", "€27.50"]
+    expect office.texts(css("#to-inspect h3")) == ["Stool no. 5"]
+    expect office.texts(css("#to-make h3")) == ["Stool no. 2", "Stool no. 4"]
+    expect office.texts(css("#to-make .people")) == ["By jonas, for ann", "By jonas, for ann"]
+    expect office.texts(css("#to-collect h3")) == ["Box no. 1", "Stool no. 3"]
+
+    office.visit("/apprentices")
+    expect office.texts(css(".summary"))
+      == ["2 of 3 practices passed · 1 in the queue", "0 of 3 practices passed · 2 in the queue"]
+
+    bench = cast.lena.open_tab("/bench")
+    expect bench.texts(css(".tally"))
+      == ["1 of 2 passed, 1 assigned", "2 passed, 1 needed, 1 assigned"]
+    expect (
+      bench.count(css(".notches i")),
+      bench.count(css(".notches .passed")),
+      bench.count(css(".notches .assigned")),
+    ) == (3, 2, 1)
+    expect bench.count(css("#passed li")) == 2 and bench.count(css("#to-make li")) == 0
+    expect cast.jonas.open_tab("/bench").texts(css("#to-make h3")) == ["Stool no. 4", "Stool no. 2"]
+  })
+}
