@@ -1,6 +1,8 @@
 // Gives out orders. That takes everyone's skill record, even when it's a customer who is asking, so
 // these functions read the records themselves and tell a customer no more than yes or no.
+import server/backend { Staff }
 import server/private_rows { Private }
+import ./account
 import ./model/catalog { Product }
 import ./model/matching
 import ./model/order { Order }
@@ -15,6 +17,21 @@ pub fn offered(db: State) -> List<(Text, Product)> {
   db.products.all().to_list().filter(((_, product)) => {
     product.is_listed and matching.is_needed(trainees, product.skills)
   })
+}
+
+// Who'd get the next order for a product, and how many more it would take to close it.
+pub data Proposal { apprentice: Text, gain: Int, orders_left: Int }
+
+// Returns none if nobody needs these skills.
+pub fn proposal(_: Staff, db: State, skills: [Text]) -> Proposal? {
+  trainees = team(db)
+  if not matching.is_needed(trainees, skills) { return none }
+  chosen = trainees[try matching.best(trainees, skills)]
+  Proposal {
+    apprentice: account.name_of(db, chosen.id),
+    gain: chosen.gain(skills),
+    orders_left: matching.orders_to_cover(trainees, skills),
+  }
 }
 
 // Saves an order as the best apprentice's, with a note of how everyone compared.

@@ -23,6 +23,7 @@ claim never uses private_rows.read_as except [
   access.reader_for,
   access.receipt,
   dispatch.offered,
+  dispatch.proposal,
   dispatch.assign,
   state.State.rules,
 ]

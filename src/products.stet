@@ -1,6 +1,7 @@
 // The master's catalog of products. shop.stet has the part of it that customers see.
 import calls { Edit, Seen }
 import server/backend { Staff, Tx }
+import ./dispatch { Proposal }
 import ./model/catalog { Description, Drawing, Name, Price, Product, SkillIds }
 import ./state { State }
 
@@ -13,22 +14,28 @@ pub data ProductDetails {
   is_listed: Bool = true,
 }
 
-pub data ListedProduct { key id: Text, details: ProductDetails, skill_names: List<Text> }
+pub data ListedProduct {
+  key id: Text,
+  details: ProductDetails,
+  skill_names: List<Text>,
+  proposal: Proposal?,
+}
 
 fn ProductDetails.new(product: Product) -> ProductDetails {
   Product { name, description, drawing, price, skills, is_listed } = product
   ProductDetails { name, description, drawing, price, skills, is_listed }
 }
 
-export query list(_: Staff, db: State) -> List<ListedProduct> {
-  db.products.all().map(row => listed(db, row.key(), row.value()))
+export query list(staff: Staff, db: State) -> List<ListedProduct> {
+  db.products.all().map(row => listed(staff, db, row.key(), row.value()))
 }
 
-fn listed(db: State, id: Str, product: Product) -> ListedProduct {
+fn listed(staff: Staff, db: State, id: Str, product: Product) -> ListedProduct {
   ListedProduct {
     id,
     details: ProductDetails(product),
     skill_names: db.skill_names(product.skills),
+    proposal: dispatch.proposal(staff, db, product.skills),
   }
 }
 

@@ -1,6 +1,7 @@
 import test_tabs { css }
 import server/scenarios { TestClient }
 import ./account { signed_in }
+import ./cast { assemble, order }
 import ./main { play }
 import ./skills { add_skill, SkillDetails }
 
@@ -68,6 +69,25 @@ test "the master is warned of a skill that no listed product exercises" with tes
 
     expect master.open_tab("/catalog/skills").texts(css(".list small"))
       == ["Stool", "No listed product exercises this yet."]
+  })
+}
+
+test "the catalog says who is proposed for each product, and when it will close" with test_tabs {
+  play(() => {
+    cast = assemble()
+    _ = order(cast.ann, "Box")
+    tab = cast.master.open_tab("/catalog")
+    expect tab.texts(css(".availability p")) == [
+      "On offer for 4 more orders",
+      "Proposed next: jonas, with 2 unmet skills",
+      "On offer for 1 more order",
+      "Proposed next: jonas, with 1 unmet skill",
+    ]
+
+    _ = order(cast.ann, "Stool")
+    change_product(cast.master, cast.stool, it => { it.is_listed = false })
+    tab.reload()
+    expect tab.texts(css(".availability .status")) == ["Not listed", "Closed"]
   })
 }
 

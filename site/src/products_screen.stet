@@ -29,6 +29,7 @@ view ProductCard(product: ListedProduct) {
     <Picture drawing={@details.drawing}/>
     <h2>{@details.name}</h2>
     <SkillBadges names={product.skill_names}/>
+    <Availability product={product}/>
     <footer>
       <span class="price">{euros(@details.price)}</span>
       <a class="button" href="/catalog/products/{product.id}" aria-label="Edit {@details.name}">
@@ -36,4 +37,22 @@ view ProductCard(product: ListedProduct) {
       </a>
     </footer>
   </li>
+}
+
+view Availability(product: ListedProduct) {
+  <div class="availability">
+    if not product.details.is_listed {
+      <p class="status">"Not listed"</p>
+    } else if product.proposal is some(next) {
+      <p class="status success">
+        "On offer for {next.orders_left.with_noun("more order", "more orders")}"
+      </p>
+      <p class="muted">
+        "Proposed next: {next.apprentice}, with {next.gain.with_noun("unmet skill", "unmet skills")}"
+      </p>
+    } else {
+      <p class="status">"Closed"</p>
+      <p class="muted">"Nobody who is taking orders needs this practice."</p>
+    }
+  </div>
 }

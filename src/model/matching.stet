@@ -51,3 +51,9 @@ fn beats(challenger: Standing, leader: Standing) -> Bool {
 pub fn standing(trainee: Trainee, skills: [Text]) -> Standing {
   Standing { apprentice_id: trainee.id, gain: trainee.gain(skills), queue: trainee.queue() }
 }
+
+// How many more orders for these skills would cover everyone, if nothing else were ordered. Each
+// piece exercises all of them at once, so a trainee needs as many as their furthest skill does.
+pub fn orders_to_cover(trainees: [Trainee], skills: [Text]) -> Int {
+  trainees.sum(trainee => skills.map(skill_id => trainee.tally(skill_id).needed()).max() else 0)
+}

@@ -61,7 +61,8 @@ type TeamSize = Int where 1 <= it <= 6
 test "orders for one product cover everyone exactly, and then it closes" (size: TeamSize) {
   var team = List.filled(size, trainee([]))
   skills: SkillIds = ["saw", "glue"]
-  for _ in 0..size * 2 {
+  for placed in 0..size * 2 {
+    expect orders_to_cover(team, skills) == size * 2 - placed
     expect is_needed(team, skills)
     chosen = best(team, skills) else panic("the team isn't empty")
     team[chosen].orders.push(piece(skills, :queued))
