@@ -34,3 +34,5 @@ fieldset[name=code] { display: contents }
 
 /* What a person wrote. */
 .quote { padding-inline-start: 0.75rem; border-inline-start: 3px solid var(--border); white-space: pre-line; overflow-wrap: anywhere }
+.collection { display: flex; gap: 0.5rem; white-space: pre-line; overflow-wrap: anywhere }
+.collection svg { flex: none; margin-top: 0.25em; color: var(--primary-text) }

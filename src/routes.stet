@@ -3,6 +3,7 @@ import server/backend
 import server/http
 import ./account
 import ./account_mail
+import ./setup
 import ./shop
 import ./skills
 import ./apprentices
@@ -30,6 +31,7 @@ pub fn add(edit router: backend.Router) {
   products.add_routes(edit router)
   records.add_routes(edit router)
   reset.add_routes(edit router)
+  setup.add_routes(edit router)
   shop.add_routes(edit router)
   skills.add_routes(edit router)
   workshop.add_routes(edit router)

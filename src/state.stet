@@ -4,7 +4,7 @@ import server/members
 import server/private_rows { Private, Reader }
 import server/saved_state
 import server/store
-import ./model/catalog { Product, Skill, Times }
+import ./model/catalog { Description, Product, Skill, Times }
 import ./model/order { Order }
 import ./model/practice { Trainee }
 import ./roles { Role }
@@ -36,6 +36,7 @@ pub type State {
   pub names: store.Table<Text, UserName> = store.Table(),
   pub skills: store.Table<Text, Skill> = store.Table(),
   pub products: store.Table<Text, Product> = store.Table(),
+  pub collection: Description = "",  // where and when orders are collected
   pub apprentices: store.Table<Text, Apprentice> = store.Table(),  // by user id
 
   // A skill record is made from these two, so each row is private to its apprentice.
@@ -64,7 +65,7 @@ pub State is saved_state.Stored {
   // This runs after every change, whichever mutation, job or sign-up made it. If a rule is broken,
   // nothing is saved. Each `proved require` has `stet prove` show that no change can break one.
   fn rules(before: State, after: State, edit tx: saved_state.Tx) {
-    State { names, skills, products, apprentices, own_targets, orders } = after
+    State { names, skills, products, collection, apprentices, own_targets, orders } = after
     is_master = tx.role >= Role.master.rank()
 
     only_own_name = names.all_changes(before.names, (member_id, _, _) => member_id == tx.user_id)
@@ -72,6 +73,7 @@ pub State is saved_state.Stored {
 
     same_catalog = skills.all_changes(before.skills, (_, _, _) => false)
       and products.all_changes(before.products, (_, _, _) => false)
+      and collection == before.collection
     kept_catalog = tx.keeps_rule("only the master changes the catalog", is_master or same_catalog)
     proved require kept_catalog
 

@@ -74,6 +74,7 @@ test "only the master changes the catalog" {
   expect broken_rule(sample_state(), "master", db => db.skills.remove("glue")) == ""
   expect broken_rule(sample_state(), each("ann", "lena"), db => db.skills.remove("glue")) == rule
   expect broken_rule(sample_state(), "lena", db => db.products.put("box2", box())) == rule
+  expect broken_rule(sample_state(), "ann", db => { db.collection = "My house" }) == rule
 }
 
 test "a product's skills exist" {

@@ -3,9 +3,10 @@ import router
 import widgets/tabs
 import ./layout { Heading, Shell }
 
-table Tab  | label: Str | address: Href {
-  products | "Products" | "/catalog"
-  skills   | "Skills"   | "/catalog/skills"
+table Tab    | label: Str   | address: Href {
+  products   | "Products"   | "/catalog"
+  skills     | "Skills"     | "/catalog/skills"
+  collection | "Collection" | "/catalog/collection"
 }
 
 pub view Catalog(children: view()) in Shell {

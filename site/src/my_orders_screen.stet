@@ -4,7 +4,8 @@ import ../../src/access { Progress, Receipt }
 import ../../src/shop
 import ./drawings { Picture }
 import ./layout { Heading, Shell }
-import ./parts { euros }
+import ./parts { CollectionNote, euros }
+import ../../src/setup
 
 table label(progress: Progress) -> Str {
   :ordered    => "Ordered"
@@ -18,6 +19,7 @@ const milestones: List<Progress> = [:ordered, :being_made, :ready, :collected]
 
 view MyOrdersScreen() at "/orders" in Shell {
   live receipts = await Server.shop.my_orders()
+  live collection = await Server.setup.collection()
 
   <Heading title="My orders"/>
   if @receipts.is_empty() {
@@ -27,11 +29,13 @@ view MyOrdersScreen() at "/orders" in Shell {
     </div>
   }
   <ul class="slips">
-    for receipt in @receipts { <ReceiptCard receipt={receipt}/> }
+    for receipt in @receipts {
+      <ReceiptCard receipt={receipt} collection={@collection}/>
+    }
   </ul>
 }
 
-view ReceiptCard(receipt: Receipt) {
+view ReceiptCard(receipt: Receipt, collection: Str) {
   <li class="card slip">
     <Picture drawing={receipt.drawing}/>
     <div class="stack">
@@ -47,6 +51,7 @@ view ReceiptCard(receipt: Receipt) {
       if receipt.maker is some(maker) {
         <p class="maker">"Made by {maker}, and passed by the master."</p>
       }
+      if receipt.progress is :ready { <CollectionNote text={collection}/> }
     </div>
   </li>
 }

@@ -7,11 +7,13 @@ import ../../src/account
 import ../../src/shop { Offer }
 import ./drawings { Picture }
 import ./layout { Shell }
-import ./parts { euros }
+import ./parts { CollectionNote, euros }
 import ./sign_in { SignInForm }
+import ../../src/setup
 
 view ShopScreen() at "/" in Shell {
   live offers = await Server.shop.offers()
+  live collection = await Server.setup.collection()
 
   <div class="hero">
     <div class="stack">
@@ -39,6 +41,7 @@ view ShopScreen() at "/" in Shell {
   <ul class="cards">
     for offer in @offers { <OfferCard offer={offer}/> }
   </ul>
+  <CollectionNote text={@collection}/>
 }
 
 view OfferCard(offer: Offer) {

@@ -2,6 +2,7 @@
 import ../../src/workshop
 import ./layout { Heading, Shell }
 import ./parts { euros }
+import ./setup_screens { Checklist }
 import ./tickets { TicketList }
 import ../../src/shop
 import ../../src/records
@@ -15,6 +16,7 @@ view WorkshopScreen() at "/workshop" in Shell {
   live passed = @board.filter(it => it.stage is :passed)
 
   <Heading title="Workshop"/>
+  <Checklist has_apprentices={not @everyone.is_empty()}/>
   <dl class="stats">
     <div><dt>"Products on offer"</dt><dd>"{@offers.size}"</dd></div>
     <div>
