@@ -9,7 +9,10 @@
   --font-heading: "Iowan Old Style", "Palatino Linotype", Palatino, Georgia, serif;
 }
 
-.brand { font-family: var(--font-heading) }
+.brand, h2, h3 { font-family: var(--font-heading) }
+h2 { font-size: 1.35rem }
+h3 { font-size: 1.15rem }
+main.flow > * + * { margin-top: 1.5rem }
 
 .sign-in { width: 100%; max-width: 24rem; margin-inline: auto }
 .signed-out { visibility: hidden }
@@ -20,10 +23,12 @@
 fieldset[name=code] { display: contents }
 
 /* Cards that each begin with a drawing. */
-.cards { display: grid; grid-template-columns: repeat(auto-fill, minmax(min(16rem, 100%), 1fr)); gap: 1.25rem; padding: 0; list-style: none }
+.cards { display: grid; grid-template-columns: repeat(auto-fill, minmax(min(19rem, 100%), 1fr)); gap: 1.25rem; padding: 0; list-style: none }
 .cards > .card { position: relative; display: flex; flex-direction: column; gap: 0.5rem; margin: 0 }
-.cards h2, .cards h3 { font-size: 1.25rem }
-.cards footer { display: flex; align-items: center; justify-content: space-between; gap: 0.75rem; margin-top: auto; padding-top: 0.5rem }
+.cards > .card > * { margin: 0 }
+.cards h2, .cards h3 { font-size: 1.3rem }
+.cards .picture { aspect-ratio: 3 / 2; margin-bottom: 0.5rem }
+.cards > .card > footer { display: flex; align-items: center; justify-content: space-between; gap: 0.75rem; margin-top: auto; padding-top: 0.5rem }
 .badges { display: flex; flex-wrap: wrap; gap: 0.35rem }
 .price { font-size: 1.15rem; font-weight: 600; font-variant-numeric: tabular-nums }
 
@@ -36,3 +41,7 @@ fieldset[name=code] { display: contents }
 .quote { padding-inline-start: 0.75rem; border-inline-start: 3px solid var(--border); white-space: pre-line; overflow-wrap: anywhere }
 .collection { display: flex; gap: 0.5rem; white-space: pre-line; overflow-wrap: anywhere }
 .collection svg { flex: none; margin-top: 0.25em; color: var(--primary-text) }
+
+/* A main column with a narrower one beside it, which goes below on a phone. */
+.with-aside { display: grid; grid-template-columns: minmax(0, 1fr); align-items: start; gap: 2rem }
+@media (min-width: 56rem) { .with-aside { grid-template-columns: minmax(0, 3fr) minmax(0, 2fr) } }

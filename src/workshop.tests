@@ -62,7 +62,8 @@ test "the board, the bench and the records show the right pieces and figures" wi
     expect office.texts(css(".stats dd")) == ["0", "1", "€27.50"]
     expect office.texts(css("#to-inspect h3")) == ["Stool no. 5"]
     expect office.texts(css("#to-make h3")) == ["Stool no. 2", "Stool no. 4"]
-    expect office.texts(css("#to-make .people")) == ["By jonas, for ann", "By jonas, for ann"]
+    expect office.texts(css("#to-make .people span"))
+      == ["By jonas", "For ann", "By jonas", "For ann"]
     expect office.texts(css("#to-collect h3")) == ["Box no. 1", "Stool no. 3"]
 
     office.visit("/apprentices")

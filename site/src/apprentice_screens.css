@@ -1,2 +1,2 @@
-.records { grid-template-columns: repeat(auto-fill, minmax(min(20rem, 100%), 1fr)) }
-.records > .card { gap: 0.8rem }
+.records > .card { gap: 0.75rem }
+.records h2 a { color: inherit; text-decoration-color: var(--border) }

@@ -74,7 +74,7 @@ view ApprenticeScreen(id: Text) at "/apprentices/{id}" in Shell {
   if @apprentice.presence is :away {
     <p class="alert warning">"{@apprentice.name} gets no new orders while they're away."</p>
   }
-  <div class="columns">
+  <div class="with-aside">
     <Bench tickets={@bench}/>
     <div class="stack">
       <h2>"Skill record"</h2>

@@ -13,7 +13,7 @@ view BenchScreen() at "/bench" in Shell {
   if @mine.presence is :away {
     <p class="alert warning">"The master has marked you as away, so you get no new orders."</p>
   }
-  <div class="columns">
+  <div class="with-aside">
     <Bench tickets={@bench}/>
     <div class="stack">
       <h2>"My skill record"</h2>
@@ -35,7 +35,7 @@ pub view Bench(tickets: [Ticket]) {
   live finished = tickets.filter(it => it.stage is :finished)
   live passed = tickets.filter(it => it.stage is :passed | :collected).reversed()
 
-  <div class="stack wide bench">
+  <div class="stack bench">
     <TicketList
       id="to-make"
       heading="To make"

@@ -1,2 +1,3 @@
-.availability { margin-top: auto; padding-top: 0.5rem; font-size: 0.9rem }
-.card .availability + footer { margin-top: 0 }
+.card > .availability { margin-top: auto; padding-top: 0.5rem; font-size: 0.9rem }
+.availability p { margin: 0 }
+.card > .availability + footer { margin-top: 0 }

@@ -12,12 +12,10 @@ pub view Summary(record: Record) {
   </p>
 }
 
-// One notch for each time that the skill should be practiced. The children go after the figures.
+// One notch for each time that the skill should be practiced. The children go after its name.
 pub view SkillLine(line: RecordLine, children: view()) {
   <div class="skill-line">
-    <span class="skill">{line.skill}</span>
-    <small class="tally muted">{tally_text(line)}</small>
-    children()
+    <div class="skill">{line.skill} children()</div>
     <div class="notches" aria-hidden="true">
       for i in 0..line.target {
         <i
@@ -26,6 +24,7 @@ pub view SkillLine(line: RecordLine, children: view()) {
         ></i>
       }
     </div>
+    <small class="tally muted">{tally_text(line)}</small>
   </div>
 }
 

@@ -45,11 +45,8 @@ pub view TicketCard(ticket: Ticket, shows_apprentice: Bool = false) {
     <div class="heading">
       <h3>{title(ticket)}</h3>
       <small class="people muted">
-        if shows_apprentice {
-          "By {ticket.apprentice}, for {ticket.customer}"
-        } else {
-          "For {ticket.customer}"
-        }
+        if shows_apprentice { <span>"By {ticket.apprentice}"</span> }
+        <span>"For {ticket.customer}"</span>
       </small>
       <p>
         <StageBadge stage={ticket.stage}/>
