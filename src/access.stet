@@ -37,6 +37,9 @@ pub fn reader_for(asking: Caller, apprentice_id: Str) -> Reader {
   private_rows.read_as(apprentice_id)
 }
 
+// How the apprentices compared is part of their records, so one mustn't see it of another.
+pub fn may_see_everyone(asking: Caller) -> Bool { asking.role is :master }
+
 pub fn piece(db: State, asking: Caller, id: Str) -> Piece {
   // A piece that doesn't exist is refused in the same way as someone else's.
   stored = db.orders.get(id)

@@ -48,7 +48,7 @@ fn play_with_workshop(scene: fn()) {
 // These list what each role may use, so that a route that's added later has to refuse them too.
 const for_customers = "/_calls/account/* /_calls/reset/* /_calls/shop/* /_calls/setup/collection /_calls/session /_calls/sign_out"
 
-const for_apprentices = "{for_customers} /_calls/records/mine /_calls/pieces/*"
+const for_apprentices = "{for_customers} /_calls/records/mine /_calls/pieces/* /_calls/stories/one"
 
 // This is called for each of two users, on one server. If the test can't make an export work, it
 // prints a line to add here, and a release waits for that.

@@ -13,6 +13,7 @@ import ./pieces
 import ./products
 import ./reset
 import ./state { database }
+import ./stories
 import ./workshop
 
 // To keep one user from filling the server, add `calls_per_tenant` (`stet doc OVERLOAD`).
@@ -34,6 +35,7 @@ pub fn add(edit router: backend.Router) {
   setup.add_routes(edit router)
   shop.add_routes(edit router)
   skills.add_routes(edit router)
+  stories.add_routes(edit router)
   workshop.add_routes(edit router)
   backend.add_sign_out(edit router, database)
   router.background(() => account_mail.send_codes(database))

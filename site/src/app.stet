@@ -7,6 +7,7 @@ import ./apprentice_screens
 import ./bench_screen
 import ./my_orders_screen
 import ./people_screen
+import ./piece_screen
 import ./product_editor
 import ./products_screen
 import ./reset_screens

@@ -51,7 +51,10 @@ pub view Bench(tickets: [Ticket]) {
         <ul class="list">
           for ticket in @passed {
             <li>
-              <div><span>{title(ticket)}</span><small>{ticket.skills.join(", ")}</small></div>
+              <div>
+                <a href="/pieces/{ticket.id}">{title(ticket)}</a>
+                <small>{ticket.skills.join(", ")}</small>
+              </div>
             </li>
           }
         </ul>

@@ -10,3 +10,4 @@
 .people { display: grid }
 .heading p { display: flex; flex-wrap: wrap; align-items: center; gap: 0.5rem }
 .remark { white-space: pre-line; overflow-wrap: anywhere }
+h3 a { color: inherit; text-decoration-color: var(--border) }

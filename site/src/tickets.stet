@@ -43,7 +43,7 @@ pub view TicketCard(ticket: Ticket, shows_apprentice: Bool = false) {
   <li class="card ticket" tabindex="-1">
     <Picture drawing={ticket.drawing}/>
     <div class="heading">
-      <h3>{title(ticket)}</h3>
+      <h3><a href="/pieces/{ticket.id}">{title(ticket)}</a></h3>
       <small class="people muted">
         if shows_apprentice { <span>"By {ticket.apprentice}"</span> }
         <span>"For {ticket.customer}"</span>
