@@ -5,7 +5,7 @@ import server/backend { Staff, Tx, User }
 import server/private_rows { Private, Reader }
 import ./account
 import ./model/catalog { Drawing, Euros }
-import ./model/order { Order, Piece, Stage, Step }
+import ./model/order { Event, Order, Piece, Stage, Step }
 import ./roles { Role }
 import ./state { State }
 
@@ -91,6 +91,7 @@ pub data Receipt {
   placed_at: Moment,
   progress: Progress,
   maker: Text?,
+  why_canceled: Text,
 }
 
 // Returns none if it's someone else's order.
@@ -106,5 +107,21 @@ pub fn receipt(db: State, asking: Caller, id: Str, stored: Private<Order>) -> Re
     placed_at: order.placed_at,
     progress: progress(order.stage),
     maker: if order.stage.has_passed() { account.name_of(db, stored.owner) } else { none },
+    why_canceled: order.remark_at(:cancel),
   }
+}
+
+// This is the one change that a customer can make to an order.
+pub fn cancel_own_order(edit db: State, tx: Tx, id: Str) {
+  stored = db.orders.get(id) else fail calls.not_found("There's no such order.")
+  var order: Order =
+    stored.read(private_rows.read_as(stored.owner)) else panic("the reader is its owner's")
+  if order.customer_id != tx.user_id { fail calls.not_found("There's no such order.") }
+  if order.stage is :canceled { return }
+  if order.stage is not :queued {
+    fail calls.invalid("The work has begun, so please ask the workshop if you need to cancel.")
+  }
+
+  _ = order.advance(Event { at: tx.now, by: tx.user_id, step: :cancel, remark: "" })
+  db.orders.put(id, Private(stored.owner, order))
 }

@@ -22,6 +22,7 @@ import ./state { database }
 claim never uses private_rows.read_as except [
   access.reader_for,
   access.receipt,
+  access.cancel_own_order,
   dispatch.offered,
   dispatch.proposal,
   dispatch.assign,

@@ -12,7 +12,7 @@ import ./state { State }
 // piece that has been sent back and finished again since.
 pub data Version { id: Text, revision: Int }
 
-// `steps` are the ones that the viewer may take now, and `remark` came with the latest step.
+// `steps` are the ones that the viewer may take now, and `to_mend` is why it was last sent back.
 pub data Ticket {
   key id: Text,
   version: Version,
@@ -26,7 +26,7 @@ pub data Ticket {
   apprentice: Text,
   stage: Stage,
   changed_at: Moment,
-  remark: Text,
+  to_mend: Text,
   steps: List<Step>,
 }
 
@@ -47,7 +47,7 @@ pub fn ticket(db: State, asking: Caller, id: Str, piece: Piece) -> Ticket {
     apprentice: account.name_of(db, piece.apprentice_id),
     stage: order.stage,
     changed_at: order.history.last()?.at else order.placed_at,
-    remark: order.history.last()?.remark else "",
+    to_mend: order.remark_at(:send_back),
     steps: Step.all.filter(step => {
       access.step_refusal(asking, piece, step) is none and order.stage.after(step) is not none
     }),
@@ -75,14 +75,22 @@ export mutation advance(
   if access.step_refusal(asking, piece, step) is some(reason) { fail calls.forbidden(reason) }
   seen.check_unchanged(version(id, piece))
 
-  var order = copy piece.order
-  order.stage = order.stage.after(step) else fail calls.invalid(why_not(order.stage))
-  if step is :send_back and remark.is_blank() {
-    fail calls.invalid("Say what needs more work.", field: "remark")
+  if remark.is_blank() and missing_remark(step) is some(request) {
+    fail calls.invalid(request, field: "remark")
   }
 
-  order.history.push(Event { at: tx.now, by: tx.user_id, step, remark })
+  var order = copy piece.order
+  if not order.advance(Event { at: tx.now, by: tx.user_id, step, remark }) {
+    fail calls.invalid(why_not(order.stage))
+  }
+
   db.orders.put(id, Private(piece.apprentice_id, order))
+}
+
+table missing_remark(step: Step) -> Str? {
+  :send_back => "Say what needs more work."
+  :cancel    => "Tell the customer why."
+  else       => none
 }
 
 table why_not(stage: Stage) -> Str {

@@ -31,11 +31,11 @@ test "at each stage, the server accepts just the steps that it offers each perso
     cast = assemble()
     box = order(cast.ann, "Box")
     path: List<(Step, List<Step>, List<Step>)> = [
-      (:start, [:start, :finish], []),
-      (:finish, [:finish], []),
-      (:send_back, [], [:send_back, :pass]),
-      (:finish, [:finish], []),
-      (:pass, [], [:send_back, :pass]),
+      (:start, [:start, :finish], [:cancel]),
+      (:finish, [:finish], [:cancel]),
+      (:send_back, [], [:send_back, :pass, :cancel]),
+      (:finish, [:finish], [:cancel]),
+      (:pass, [], [:send_back, :pass, :cancel]),
       (:hand_over, [], [:hand_over]),
     ]
 

@@ -56,6 +56,12 @@ pub fn keeps_what_has_passed(was: Piece?, now: Piece?) -> Bool {
     and piece.order.stage is :passed | :collected
 }
 
+pub fn is_canceled_in_time(is_master: Bool, user_id: Str, was: Piece?, now: Piece?) -> Bool {
+  is_master
+    or (was is some(piece) and piece.order.customer_id == user_id and piece.order.stage is :queued)
+    or not reaches(:canceled, was, now)
+}
+
 pub fn goes_to_the_best(before: State, was: Piece?, now: Piece?) -> Bool {
   Piece { apprentice_id, order } = now else return true
   if was?.apprentice_id == apprentice_id { return true }

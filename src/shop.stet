@@ -60,6 +60,10 @@ fn check_has_room(db: State, user: User) {
   }
 }
 
+export mutation cancel(_user: User, edit db: State, edit tx: Tx, id: Text) {
+  access.cancel_own_order(edit db, tx, id)
+}
+
 // Gives the newest first.
 export query my_orders(user: User, db: State) -> List<Receipt> { receipts(db, user).reversed() }
 

@@ -7,6 +7,7 @@ import ./main { play }
 import ./products { add_product, change_product }
 import ./skills { add_skill }
 import ./apprentices
+import ./pieces
 
 with scenarios
 
@@ -146,5 +147,66 @@ test "an order is placed once, whatever the network does" with test_tabs {
     tab.click("Order for €18.50")
     wait(45s)
     expect tab.count(css(".slip")) == 1 and cast.queues() == [1, 0]
+  })
+}
+
+// ## Canceling
+
+test "a customer cancels an order, and its product is offered again" with test_tabs {
+  play(() => {
+    cast = assemble()
+    _ = (order(joined("bo"), "Box"), order(cast.ann, "Box"))
+    tab = cast.ann.open_tab("/orders")
+    tab.click("Cancel Box")
+    tab.click("Keep it")
+    expect cast.on_offer() == ["Stool"]
+    tab.click("Cancel Box")
+    tab.click("Cancel it")
+    expect tab.is_visible("Canceled") and not tab.is_visible("Cancel Box")
+    expect cast.on_offer() == ["Stool", "Box"] and cast.queues() == [1, 0]
+  })
+}
+
+test "nobody cancels another's order, or their own once it's begun" {
+  play(() => {
+    cast = assemble()
+    box = order(cast.ann, "Box")
+    expect each(joined("bo"), cast.lena).send(Server.shop.cancel(box)) fails e
+      and e.kind is :not_found
+    cast.step(cast.lena, box, :start)
+    expect cast.ann.send(Server.shop.cancel(box)) fails e and e.message.contains("work has begun")
+  })
+}
+
+test "if a customer cancels just as the apprentice begins, only one of them succeeds" {
+  play(() => {
+    cast = assemble()
+    box = order(cast.ann, "Box")
+    moves = [
+      (copy cast.ann, Server.shop.cancel(box)),
+      (copy cast.lena, Server.pieces.advance(Seen.of(cast.ticket(box).version), :start)),
+    ]
+
+    worked = simulate(
+      only: [],
+      () => tasks.map_index(2, i => moves[i].0.post_call(moves[i].1).status() < 300),
+    )
+    expect worked[0] != worked[1]
+    expect cast.ticket(box).stage == if worked[0] { :canceled } else { :started }
+  })
+}
+
+test "the master cancels a piece that has been begun, and the customer reads why" with test_tabs {
+  play(() => {
+    cast = assemble()
+    box = order(cast.ann, "Box")
+    cast.step(cast.lena, box, :start)
+    expect cast.step(cast.master, box, :cancel) fails e and e.message == "Tell the customer why."
+    office = cast.master.open_tab("/pieces/{box}")
+    office.click("Cancel order: Box no. 1")
+    office.type("Why? The customer will read this.", "We're out of cherry.")
+    office.click("Cancel order")
+    expect cast.ann.open_tab("/orders").is_visible("Canceled We're out of cherry.")
+    expect cast.lena.open_tab("/bench").texts(css("#earlier .stage")) == ["Canceled"]
   })
 }

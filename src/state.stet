@@ -126,6 +126,14 @@ pub State is saved_state.Stored {
     kept_passes = tx.keeps_rule("passed practice is never taken away", still_passed)
     proved require kept_passes
 
+    in_time = orders.all_changes(before.orders, (_, was, now) => {
+      rules.is_canceled_in_time(is_master, tx.user_id, open(was), open(now))
+    })
+
+    kept_in_time =
+      tx.keeps_rule("only the master, or its customer before it's begun, cancels an order", in_time)
+    proved require kept_in_time
+
     to_the_best = orders.all_changes(
       before.orders,
       (_, was, now) => rules.goes_to_the_best(before, open(was), open(now)),

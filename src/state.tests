@@ -181,3 +181,10 @@ test "passed practice is never taken away" {
   moved = Private("jonas", anns_box(:passed))
   expect broken_rule(with_order(:passed), "master", db => db.orders.put("1", moved)) == rule
 }
+
+test "only the master, or its customer before it's begun, cancels an order" {
+  rule = "only the master, or its customer before it's begun, cancels an order"
+  expect moving("ann", :queued, :canceled) == "" and moving("master", :finished, :canceled) == ""
+  expect moving("ann", :started, :canceled) == rule
+  expect moving(each("bo", "lena"), :queued, :canceled) == rule
+}

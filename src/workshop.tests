@@ -78,7 +78,7 @@ test "the board, the bench and the records show the right pieces and figures" wi
       bench.count(css(".notches .passed")),
       bench.count(css(".notches .assigned")),
     ) == (3, 2, 1)
-    expect bench.count(css("#passed li")) == 2 and bench.count(css("#to-make li")) == 0
+    expect bench.count(css("#earlier li")) == 2 and bench.count(css("#to-make li")) == 0
     expect cast.jonas.open_tab("/bench").texts(css("#to-make h3")) == ["Stool no. 4", "Stool no. 2"]
   })
 }

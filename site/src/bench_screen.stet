@@ -3,7 +3,7 @@ import ../../src/pieces { Ticket }
 import ../../src/records
 import ./layout { Heading, Shell }
 import ./record { Legend, SkillLine, Summary }
-import ./tickets { TicketList, title }
+import ./tickets { StageBadge, TicketList, title }
 
 view BenchScreen() at "/bench" in Shell {
   live mine = await Server.records.mine()
@@ -33,7 +33,7 @@ pub view Bench(tickets: [Ticket]) {
     .filter(it => it.stage is :queued | :started | :sent_back)
     .sorted_by(it => -Int(it.stage))
   live finished = tickets.filter(it => it.stage is :finished)
-  live passed = tickets.filter(it => it.stage is :passed | :collected).reversed()
+  live earlier = tickets.filter(it => it.stage is :passed | :collected | :canceled).reversed()
 
   <div class="stack bench">
     <TicketList
@@ -45,16 +45,17 @@ pub view Bench(tickets: [Ticket]) {
     if not @finished.is_empty() {
       <TicketList id="to-inspect" heading="Waiting for inspection" tickets={@finished} empty=""/>
     }
-    if not @passed.is_empty() {
-      <div id="passed" class="stack">
-        <h2>"Passed"</h2>
+    if not @earlier.is_empty() {
+      <div id="earlier" class="stack">
+        <h2>"Earlier pieces"</h2>
         <ul class="list">
-          for ticket in @passed {
+          for ticket in @earlier {
             <li>
               <div>
                 <a href="/pieces/{ticket.id}">{title(ticket)}</a>
                 <small>{ticket.skills.join(", ")}</small>
               </div>
+              <StageBadge stage={ticket.stage}/>
             </li>
           }
         </ul>

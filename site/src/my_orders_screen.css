@@ -3,3 +3,4 @@
 .milestones .reached { border-color: var(--primary) }
 .milestones [aria-current] { color: var(--foreground); font-weight: 600 }
 .maker { font-family: var(--font-heading); font-style: italic; font-size: 1.1rem }
+.canceled { overflow-wrap: anywhere }

@@ -1,5 +1,6 @@
 // A customer's own orders.
 import locale
+import widgets/dialog
 import ../../src/access { Progress, Receipt }
 import ../../src/shop
 import ./drawings { Picture }
@@ -47,13 +48,42 @@ view ReceiptCard(receipt: Receipt, collection: Str) {
         <span class="price end">{euros(receipt.price)}</span>
       </div>
       if not receipt.wishes.is_blank() { <p class="quote">{receipt.wishes}</p> }
-      if receipt.progress is not :canceled { <Milestones reached={receipt.progress}/> }
+      if receipt.progress is :canceled {
+        <p class="canceled">
+          <span class="badge">{label(:canceled)}</span> " {receipt.why_canceled}"
+        </p>
+      } else {
+        <Milestones reached={receipt.progress}/>
+      }
+      if receipt.progress is :ordered { <CancelButton receipt={receipt}/> }
       if receipt.maker is some(maker) {
         <p class="maker">"Made by {maker}, and passed by the master."</p>
       }
       if receipt.progress is :ready { <CollectionNote text={collection}/> }
     </div>
   </li>
+}
+
+view CancelButton(receipt: Receipt) {
+  <div>
+    <button
+      class="small"
+      aria-label="Cancel {receipt.name}"
+      on.click={
+        question = "Cancel your order for {receipt.name}?"
+        if await dialog.confirm(
+          question,
+          accept: "Cancel it",
+          decline: "Keep it",
+          is_destructive: true,
+        ) {
+          await Server.shop.cancel(receipt.id)
+        }
+      }
+    >
+      "Cancel order"
+    </button>
+  </div>
 }
 
 view Milestones(reached: Progress) {

@@ -13,6 +13,7 @@ table deed(step: Step) -> Str {
   :send_back => "Sent back"
   :pass      => "Passed"
   :hand_over => "Handed over"
+  :cancel    => "Canceled"
 }
 
 view PieceScreen(id: Text) at "/pieces/{id}" in Shell {

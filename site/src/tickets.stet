@@ -24,6 +24,7 @@ table step_label(step: Step) -> Str {
   :send_back => "Send back"
   :pass      => "Pass"
   :hand_over => "Hand over"
+  :cancel    => "Cancel order"
 }
 
 pub view StageBadge(stage: Stage) {
@@ -55,8 +56,8 @@ pub view TicketCard(ticket: Ticket, shows_apprentice: Bool = false) {
     </div>
     if not shows_apprentice { <SkillBadges names={ticket.skills}/> }
     if not ticket.wishes.is_blank() { <p class="quote">{ticket.wishes}</p> }
-    if ticket.stage is :sent_back { <p class="alert warning remark">{ticket.remark}</p> }
-    <StepButtons ticket={ticket} steps={ticket.steps}/>
+    if ticket.stage is :sent_back { <p class="alert warning remark">{ticket.to_mend}</p> }
+    <StepButtons ticket={ticket} steps={ticket.steps.filter(step => step is not :cancel)}/>
   </li>
 }
 
@@ -95,7 +96,9 @@ pub view StepButtons(ticket: Ticket, steps: [Step]) {
         <h2>"{step_label(step)}: {title(ticket)}"</h2>
         <StepQuestion ticket={ticket} step={step}/>
         <footer>
-          <button class="primary">{step_label(step)}</button>
+          <button class={if step is :cancel { "danger" } else { "primary" }}>
+            {step_label(step)}
+          </button>
           <button type="button" on.click={@asking = none}>"Not now"</button>
         </footer>
       </form>
@@ -106,6 +109,7 @@ pub view StepButtons(ticket: Ticket, steps: [Step]) {
 view StepQuestion(ticket: Ticket, step: Step) {
   match step {
     :send_back => <RemarkField label="What needs more work?" required/>
+    :cancel => <RemarkField label="Why? The customer will read this." required/>
     :pass => {
       <p>"It will count in {ticket.apprentice}'s record for these skills. This can't be undone."</p>
       <SkillBadges names={ticket.skills}/>
@@ -129,6 +133,7 @@ fn notice_after(ticket: Ticket, step: Step) -> Text {
     :send_back => "{title(ticket)} is back with {ticket.apprentice}."
     :pass => "{title(ticket)} has passed."
     :hand_over => "{title(ticket)} has been collected."
+    :cancel => "{title(ticket)} has been canceled."
   }
 }
 

@@ -8,16 +8,17 @@ pub fn Stage.is_open(self) -> Bool { self is :queued | :started | :finished | :s
 
 pub fn Stage.has_passed(self) -> Bool { self is :passed | :collected }
 
-pub type Step = start | finish | send_back | pass | hand_over
+pub type Step = start | finish | send_back | pass | hand_over | cancel
 
 // The stage that a step leads to, or none if it can't be taken now.
 pub table Stage.after(self, step: Step) -> Stage? {
-  :queued                           | :start     => :started
-  :queued or :started or :sent_back | :finish    => :finished
-  :finished                         | :send_back => :sent_back
-  :finished                         | :pass      => :passed
-  :passed                           | :hand_over => :collected
-  _                                 | _          => none
+  :queued                           | :start               => :started
+  :queued or :started or :sent_back | :finish              => :finished
+  :finished                         | :send_back           => :sent_back
+  :finished                         | :pass                => :passed
+  :passed                           | :hand_over           => :collected
+  :queued or :started or :finished or :sent_back | :cancel => :canceled
+  _                                 | _                    => none
 }
 
 pub type Remark = Text where it.char_count() <= 500, "Keep this to 500 characters."
@@ -47,3 +48,15 @@ pub data Order {
 
 // An order with the apprentice who has it.
 pub data Piece { apprentice_id: Text, order: Order }
+
+// Takes a step and adds it to the history. Returns false if it can't be taken now.
+pub fn Order.advance(edit self, event: Event) -> Bool {
+  @stage = @stage.after(event.step) else return false
+  @history.push(event)
+  true
+}
+
+// What was said the last time that this step was taken.
+pub fn Order.remark_at(self, step: Step) -> Text {
+  @history.last_where(event => event.step == step)?.remark else ""
+}
