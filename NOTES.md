@@ -2,7 +2,7 @@
 
 ## Open questions
 
-- **May the master overrule the app's choice of apprentice?** The brief says both that the app "proposes" an apprentice and that an order "goes to" the one with the most unmet skills. Here the rule decides, at the moment of ordering, and nobody can pick someone else. The master sees beforehand who is proposed for each product. They can mark an apprentice as away, or hand a piece on to the next best.
+- **May the master overrule the app's choice of apprentice?** The brief says both that the app "proposes" an apprentice and that an order "goes to" the one with the most unmet skills. Here the rule decides, at the moment of ordering, and nobody can pick someone else. The master sees beforehand who is proposed for each product. They can mark an apprentice as away, or reassign a piece to the next best.
 - **Does a changed practice number apply to those already in training?** The brief gives the numbers for "each new apprentice". Here a change applies to everyone at once, unless the master has set that apprentice a number of their own.
 - **May a customer know who made their piece?** Here they're told the maker's name once it has passed, and not before. A customer can also see that a product is on offer, and so that someone needs the practice, but never who or how much.
 - **Should the page be in German?** The shop is German, but the brief is in English. The page is in English, with prices in euros.
@@ -35,8 +35,8 @@ Making:
 
 - An apprentice's queue is their pieces that haven't passed yet, including those that wait for inspection. If the queues tie too, the order goes to whoever was enrolled first.
 - One piece counts once for each of its skills, however often it's sent back. A canceled piece doesn't count, so its product may be offered again.
-- An apprentice is given orders from when the master invites them or gives them the role. They get none while they're away, or once their account is disabled or has another role. Their record stays, and so do their pieces, until the master hands those on.
-- A piece that's handed on goes, by the same rule, to the best of the other apprentices who are taking orders. If none of them needs it, it goes to the shortest queue, since the customer is still waiting.
+- An apprentice is given orders from when the master invites them or gives them the role. They get none while they're away, or once their account is disabled or has another role. Their record stays, and so do their pieces, until the master reassigns those.
+- A piece that's reassigned goes, by the same rule, to the best of the other apprentices who are taking orders. If none of them needs it, it goes to the shortest queue, since the customer is still waiting. Only the master reassigns, and all of the practice goes to whoever finishes the piece.
 - The master can cancel any order that hasn't passed, and has to give a reason, which the customer sees.
 - A customer may have five orders in the workshop at a time, so that one person can't take all the work. The master has no limit, and orders for people who come to the counter.
 - Customers pay when they collect. The app takes no payments.

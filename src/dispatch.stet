@@ -1,15 +1,19 @@
 // Gives out orders. That takes everyone's skill record, even when it's a customer who is asking, so
 // these functions read the records themselves and tell a customer no more than yes or no.
+import calls
 import server/backend { Staff }
 import server/private_rows { Private }
 import ./account
 import ./model/catalog { Product }
 import ./model/matching
-import ./model/order { Order }
+import ./model/order { Order, Piece }
 import ./model/practice { Trainee }
 import ./state { State }
 
-fn team(db: State) -> List<Trainee> { db.present().map(id => db.trainee(private_rows.read_as(id))) }
+// The apprentices who are taking orders.
+fn team(db: State, without: Str = "") -> List<Trainee> {
+  db.present().filter(id => id != without).map(id => db.trainee(private_rows.read_as(id)))
+}
 
 // The products that are on offer, with their ids.
 pub fn offered(db: State) -> List<(Text, Product)> {
@@ -34,10 +38,17 @@ pub fn proposal(_: Staff, db: State, skills: [Text]) -> Proposal? {
   }
 }
 
+// The name of the apprentice who'd get this piece if it were reassigned.
+pub fn successor(_: Staff, db: State, piece: Piece) -> Text? {
+  trainees = team(db, without: piece.apprentice_id)
+  account.name_of(db, trainees[try matching.best(trainees, piece.order.skills)].id)
+}
+
 // Saves an order as the best apprentice's, with a note of how everyone compared.
-pub fn assign(edit db: State, id: Str, order: Order) {
-  trainees = team(db)
-  chosen = matching.best(trainees, order.skills) else panic("an offered product has an apprentice")
+pub fn assign(edit db: State, id: Str, order: Order, without: Str = "") {
+  trainees = team(db, without)
+  chosen = matching.best(trainees, order.skills)
+    else fail calls.invalid("No other apprentice is taking orders.")
   standings = trainees.map(trainee => matching.standing(trainee, order.skills))
   db.orders.put(id, Private(trainees[chosen].id, Order { ..order, standings }))
 }

@@ -25,6 +25,7 @@ claim never uses private_rows.read_as except [
   access.cancel_own_order,
   dispatch.offered,
   dispatch.proposal,
+  dispatch.successor,
   dispatch.assign,
   state.State.rules,
 ]

@@ -72,7 +72,7 @@ export mutation withdraw(staff: Staff, edit db: State, edit tx: Tx, id: Text) {
   members.withdraw_invitation(edit tx, id, members.as_staff(staff), database)
   apprentices.follow_account(staff, edit db, tx, id)
 
-  // If they've been given an order meanwhile, the master needs their name to hand it on.
+  // If they've been given an order meanwhile, the master needs their name to reassign it.
   if db.orders.count_by(it => it.apprentice, id) == 0 {
     db.apprentices.remove(id)
     db.own_targets.remove(id)

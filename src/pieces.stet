@@ -4,9 +4,10 @@ import server/backend { Tx, User }
 import server/private_rows { Private }
 import ./access { Caller }
 import ./account
+import ./dispatch
 import ./model/catalog { Drawing, Euros }
 import ./model/order { Event, Piece, Remark, Stage, Step }
-import ./state { State }
+import ./state { Presence, State }
 
 // A piece as someone saw it. Every step adds to `revision`, so a late press of Pass can't pass a
 // piece that has been sent back and finished again since.
@@ -24,6 +25,7 @@ pub data Ticket {
   wishes: Text,
   customer: Text,
   apprentice: Text,
+  presence: Presence,
   stage: Stage,
   changed_at: Moment,
   to_mend: Text,
@@ -45,6 +47,7 @@ pub fn ticket(db: State, asking: Caller, id: Str, piece: Piece) -> Ticket {
     wishes: order.wishes,
     customer: account.name_of(db, order.customer_id),
     apprentice: account.name_of(db, piece.apprentice_id),
+    presence: db.apprentices.get(piece.apprentice_id)?.presence else :left,
     stage: order.stage,
     changed_at: order.history.last()?.at else order.placed_at,
     to_mend: order.remark_at(:send_back),
@@ -84,7 +87,11 @@ export mutation advance(
     fail calls.invalid(why_not(order.stage))
   }
 
-  db.orders.put(id, Private(piece.apprentice_id, order))
+  if step is :reassign {
+    dispatch.assign(edit db, id, order, without: piece.apprentice_id)
+  } else {
+    db.orders.put(id, Private(piece.apprentice_id, order))
+  }
 }
 
 table missing_remark(step: Step) -> Str? {

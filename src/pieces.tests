@@ -2,7 +2,9 @@ import server/scenarios
 import ./cast { assemble, Cast, order }
 import ./main { play }
 import ./records
-import ./people
+import ./apprentices
+import ./people { invited }
+import ./stories
 
 with scenarios
 
@@ -31,10 +33,10 @@ test "at each stage, the server accepts just the steps that it offers each perso
     cast = assemble()
     box = order(cast.ann, "Box")
     path: List<(Step, List<Step>, List<Step>)> = [
-      (:start, [:start, :finish], [:cancel]),
-      (:finish, [:finish], [:cancel]),
+      (:start, [:start, :finish], [:reassign, :cancel]),
+      (:finish, [:finish], [:reassign, :cancel]),
       (:send_back, [], [:send_back, :pass, :cancel]),
-      (:finish, [:finish], [:cancel]),
+      (:finish, [:finish], [:reassign, :cancel]),
       (:pass, [], [:send_back, :pass, :cancel]),
       (:hand_over, [], [:hand_over]),
     ]
@@ -81,5 +83,31 @@ test "an apprentice sees only their own bench, and none once they're a customer"
     cast.master.send(Server.people.set_role(cast.lena_id, :customer))
     expect cast.lena.send(Server.pieces.bench(none)) fails e and e.kind is :forbidden
     expect cast.step(cast.lena, box, :finish) fails e and e.kind is :forbidden
+  })
+}
+
+test "a reassigned piece goes to the best of the others, and its practice goes with it" {
+  play(() => {
+    cast = assemble()
+    (emre, _) = invited("emre", :apprentice)
+    (stool, _) = (order(cast.ann, "Stool"), order(cast.ann, "Box"))  // for Lena and Jonas
+    cast.step(cast.lena, stool, :start)
+    cast.step(cast.master, stool, :reassign)
+    expect cast.queues() == [0, 1, 1] and lenas_counts(cast) == [(0, 0), (0, 0)]
+    expect emre.send(Server.pieces.bench(none)).map(it => it.stage) == [:started]
+    expect cast.lena.send(Server.stories.one(stool)) fails e and e.kind is :not_found
+  })
+}
+
+test "a piece is reassigned even if nobody else needs it, but not if nobody else is there" {
+  play(() => {
+    cast = assemble()
+    (box, _) = (order(cast.ann, "Box"), order(cast.ann, "Box"))
+    cast.master.send(Server.apprentices.set_away(cast.jonas_id, true))
+    expect cast.step(cast.master, box, :reassign) fails e
+      and e.message == "No other apprentice is taking orders."
+    cast.master.send(Server.apprentices.set_away(cast.jonas_id, false))
+    cast.step(cast.master, box, :reassign)
+    expect cast.queues() == [0, 2]
   })
 }

@@ -62,13 +62,19 @@ pub fn is_canceled_in_time(is_master: Bool, user_id: Str, was: Piece?, now: Piec
     or not reaches(:canceled, was, now)
 }
 
+pub fn is_reassigned_by_the_master(is_master: Bool, was: Piece?, now: Piece?) -> Bool {
+  is_master or was is none or was?.apprentice_id == now?.apprentice_id
+}
+
 pub fn goes_to_the_best(before: State, was: Piece?, now: Piece?) -> Bool {
   Piece { apprentice_id, order } = now else return true
   if was?.apprentice_id == apprentice_id { return true }
 
   rivals = before.present().filter(id => was?.apprentice_id != id)
   (gain, queue) = gain_and_queue(before, apprentice_id, order.skills)
-  rivals.has(apprentice_id) and gain > 0 and rivals.all(id => {
+
+  // A piece that's reassigned has to be made, even if nobody else needs the practice.
+  rivals.has(apprentice_id) and (gain > 0 or was is not none) and rivals.all(id => {
     (their_gain, their_queue) = gain_and_queue(before, id, order.skills)
     their_gain < gain or (their_gain == gain and their_queue >= queue)
   })

@@ -134,6 +134,13 @@ pub State is saved_state.Stored {
       tx.keeps_rule("only the master, or its customer before it's begun, cancels an order", in_time)
     proved require kept_in_time
 
+    by_the_master = orders.all_changes(before.orders, (_, was, now) => {
+      rules.is_reassigned_by_the_master(is_master, open(was), open(now))
+    })
+
+    kept_by_the_master = tx.keeps_rule("only the master reassigns a piece", by_the_master)
+    proved require kept_by_the_master
+
     to_the_best = orders.all_changes(
       before.orders,
       (_, was, now) => rules.goes_to_the_best(before, open(was), open(now)),

@@ -188,3 +188,13 @@ test "only the master, or its customer before it's begun, cancels an order" {
   expect moving("ann", :started, :canceled) == rule
   expect moving(each("bo", "lena"), :queued, :canceled) == rule
 }
+
+test "only the master reassigns a piece" {
+  moved = Private("jonas", anns_box())
+  expect broken_rule(with_order(:queued), "master", db => db.orders.put("1", moved)) == ""
+  expect broken_rule(
+    with_order(:queued),
+    each("lena", "jonas", "ann"),
+    db => db.orders.put("1", moved),
+  ) == "only the master reassigns a piece"
+}

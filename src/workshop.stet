@@ -1,12 +1,20 @@
 // The master's view of all the work.
 import server/backend { Staff }
 import ./access
+import ./dispatch
 import ./pieces { Ticket }
 import ./state { State }
+
+pub data Successor { name: Text? }
 
 // The pieces that are still in the building, with the oldest first.
 export query board(staff: Staff, db: State) -> List<Ticket> {
   all_tickets(staff, db).filter(ticket => ticket.stage is not (:collected | :canceled))
+}
+
+// Who'd get this piece if it were reassigned now.
+export query successor(staff: Staff, db: State, id: Text) -> Successor {
+  Successor { name: dispatch.successor(staff, db, access.piece(db, access.master(staff), id)) }
 }
 
 fn all_tickets(staff: Staff, db: State) -> List<Ticket> {

@@ -3,6 +3,7 @@ import server/scenarios { becomes_true }
 import ./cast { assemble, order }
 import ./main { play }
 import ./apprentices
+import ./people
 
 with scenarios
 
@@ -80,5 +81,21 @@ test "the board, the bench and the records show the right pieces and figures" wi
     ) == (3, 2, 1)
     expect bench.count(css("#earlier li")) == 2 and bench.count(css("#to-make li")) == 0
     expect cast.jonas.open_tab("/bench").texts(css("#to-make h3")) == ["Stool no. 4", "Stool no. 2"]
+  })
+}
+
+test "the board points out a piece whose apprentice has left, and proposes another" with test_tabs {
+  play(() => {
+    cast = assemble()
+    _ = order(cast.ann, "Stool")
+    tab = cast.master.open_tab("/workshop")
+    expect not tab.is_visible("Reassign: Stool no. 1")
+    cast.master.send(Server.people.set_disabled(cast.lena_id, true))
+    expect becomes_true(15s, () => tab.is_visible("lena has left the workshop."))
+    tab.click("Reassign: Stool no. 1")
+    expect tab.has_text(css("dialog"), "It will go to jonas")
+    tab.click("Reassign")
+    expect tab.texts(css(".people span")) == ["By jonas", "For ann"]
+      and tab.count(css("dialog")) == 0
   })
 }

@@ -5,7 +5,8 @@ import ../../src/stories { Contender, Story }
 import ./drawings { Picture }
 import ./layout { Heading, Shell }
 import ./parts { euros, SkillBadges }
-import ./tickets { StageBadge, StepButtons, title }
+import ./steps { StepButtons }
+import ./tickets { StageBadge, title }
 
 table deed(step: Step) -> Str {
   :start     => "Begun"
@@ -13,6 +14,7 @@ table deed(step: Step) -> Str {
   :send_back => "Sent back"
   :pass      => "Passed"
   :hand_over => "Handed over"
+  :reassign  => "Reassigned"
   :cancel    => "Canceled"
 }
 

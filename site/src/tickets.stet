@@ -1,12 +1,10 @@
-// A piece as the workshop sees it, with the buttons for whatever the viewer may do to it.
-import calls
-import widgets/dialog
+// Pieces as the workshop sees them.
 import widgets/relative_time { RelativeTime }
-import widgets/toasts
-import ../../src/model/order { Remark, Stage, Step }
+import ../../src/model/order { Stage }
 import ../../src/pieces { Ticket }
 import ./drawings { Picture }
-import ./parts { euros, SkillBadges }
+import ./parts { SkillBadges }
+import ./steps { StepButtons }
 
 pub table stage_label(stage: Stage) -> Str {
   :queued    => "Not begun"
@@ -16,15 +14,6 @@ pub table stage_label(stage: Stage) -> Str {
   :passed    => "Passed"
   :collected => "Collected"
   :canceled  => "Canceled"
-}
-
-table step_label(step: Step) -> Str {
-  :start     => "Begin"
-  :finish    => "Mark finished"
-  :send_back => "Send back"
-  :pass      => "Pass"
-  :hand_over => "Hand over"
-  :cancel    => "Cancel order"
 }
 
 pub view StageBadge(stage: Stage) {
@@ -41,6 +30,12 @@ pub view StageBadge(stage: Stage) {
 pub fn title(ticket: Ticket) -> Text { "{ticket.name} no. {ticket.number}" }
 
 pub view TicketCard(ticket: Ticket, shows_apprentice: Bool = false) {
+  live is_stranded = ticket.steps.has(:reassign) and ticket.presence is not :present
+
+  // The rest are on the piece's own screen.
+  live usual_steps =
+    ticket.steps.filter(step => step is not :cancel and (step is not :reassign or @is_stranded))
+
   <li class="card ticket" tabindex="-1">
     <Picture drawing={ticket.drawing}/>
     <div class="heading">
@@ -57,84 +52,17 @@ pub view TicketCard(ticket: Ticket, shows_apprentice: Bool = false) {
     if not shows_apprentice { <SkillBadges names={ticket.skills}/> }
     if not ticket.wishes.is_blank() { <p class="quote">{ticket.wishes}</p> }
     if ticket.stage is :sent_back { <p class="alert warning remark">{ticket.to_mend}</p> }
-    <StepButtons ticket={ticket} steps={ticket.steps.filter(step => step is not :cancel)}/>
+    if @is_stranded {
+      <p class="danger">
+        if ticket.presence is :away {
+          "{ticket.apprentice} is away."
+        } else {
+          "{ticket.apprentice} has left the workshop."
+        }
+      </p>
+    }
+    <StepButtons ticket={ticket} steps={@usual_steps}/>
   </li>
-}
-
-pub view StepButtons(ticket: Ticket, steps: [Step]) {
-  live decision = calls.deciding_on(ticket.version)
-  var asking: Step? = none
-
-  // The piece may move to another list as this is saved, so what's said afterward is read first.
-  fn take_step(step: Step, remark: Remark) {
-    notice = notice_after(ticket, step)
-    await Server.pieces.advance(@decision.seen, step, remark)
-    @asking = none
-    toasts.show(notice, kind: :success)
-  }
-
-  if not steps.is_empty() {
-    <div class="row steps">
-      for step in steps key step {
-        <button
-          class.primary={
-            step is :pass | :start or (step is :finish and ticket.stage is not :queued)
-          }
-          aria-label="{step_label(step)}: {title(ticket)}"
-          on.click={
-            if step is :start | :finish { await take_step(step, "") } else { @asking = step }
-          }
-        >
-          {step_label(step)}
-        </button>
-      }
-    </div>
-  }
-  if @asking is some(step) {
-    <dialog.Dialog aria-label={step_label(step)} on.close={@asking = none}>
-      <form on.submit={await take_step(step, form)}>
-        <h2>"{step_label(step)}: {title(ticket)}"</h2>
-        <StepQuestion ticket={ticket} step={step}/>
-        <footer>
-          <button class={if step is :cancel { "danger" } else { "primary" }}>
-            {step_label(step)}
-          </button>
-          <button type="button" on.click={@asking = none}>"Not now"</button>
-        </footer>
-      </form>
-    </dialog.Dialog>
-  }
-}
-
-view StepQuestion(ticket: Ticket, step: Step) {
-  match step {
-    :send_back => <RemarkField label="What needs more work?" required/>
-    :cancel => <RemarkField label="Why? The customer will read this." required/>
-    :pass => {
-      <p>"It will count in {ticket.apprentice}'s record for these skills. This can't be undone."</p>
-      <SkillBadges names={ticket.skills}/>
-      <RemarkField label="A word for the apprentice, if you like"/>
-    }
-    else => {
-      <p>"{ticket.customer} owes " <strong>{euros(ticket.price)}</strong> " for the materials."</p>
-      <RemarkField label="A note, if you like"/>
-    }
-  }
-}
-
-view RemarkField(label: Str, ...textarea) {
-  <div><label>{label} <textarea name="remark" rows="3" autofocus ...></textarea></label></div>
-}
-
-fn notice_after(ticket: Ticket, step: Step) -> Text {
-  match step {
-    :start => "You've begun {title(ticket)}."
-    :finish => "{title(ticket)} is waiting for the master."
-    :send_back => "{title(ticket)} is back with {ticket.apprentice}."
-    :pass => "{title(ticket)} has passed."
-    :hand_over => "{title(ticket)} has been collected."
-    :cancel => "{title(ticket)} has been canceled."
-  }
 }
 
 // A titled list of pieces.

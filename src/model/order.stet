@@ -8,7 +8,7 @@ pub fn Stage.is_open(self) -> Bool { self is :queued | :started | :finished | :s
 
 pub fn Stage.has_passed(self) -> Bool { self is :passed | :collected }
 
-pub type Step = start | finish | send_back | pass | hand_over | cancel
+pub type Step = start | finish | send_back | pass | hand_over | reassign | cancel
 
 // The stage that a step leads to, or none if it can't be taken now.
 pub table Stage.after(self, step: Step) -> Stage? {
@@ -17,6 +17,7 @@ pub table Stage.after(self, step: Step) -> Stage? {
   :finished                         | :send_back           => :sent_back
   :finished                         | :pass                => :passed
   :passed                           | :hand_over           => :collected
+  :queued or :started or :sent_back | :reassign            => self
   :queued or :started or :finished or :sent_back | :cancel => :canceled
   _                                 | _                    => none
 }

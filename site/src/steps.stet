@@ -1,0 +1,117 @@
+// The buttons that move a piece on, and what each asks first.
+import calls
+import widgets/dialog
+import widgets/toasts
+import ../../src/model/order { Remark, Step }
+import ../../src/pieces { Ticket }
+import ../../src/workshop
+import ./parts { euros, SkillBadges }
+import ./tickets { title }
+
+table step_label(step: Step) -> Str {
+  :start     => "Begin"
+  :finish    => "Mark finished"
+  :send_back => "Send back"
+  :pass      => "Pass"
+  :hand_over => "Hand over"
+  :reassign  => "Reassign"
+  :cancel    => "Cancel order"
+}
+
+pub view StepButtons(ticket: Ticket, steps: [Step]) {
+  live decision = calls.deciding_on(ticket.version)
+  var asking: Step? = none
+
+  // The piece may move to another list as this is saved, so what's said afterward is read first.
+  fn take_step(step: Step, remark: Remark) {
+    notice = notice_after(ticket, step)
+    await Server.pieces.advance(@decision.seen, step, remark)
+    @asking = none
+    toasts.show(notice, kind: :success)
+  }
+
+  if not steps.is_empty() {
+    <div class="row steps">
+      for step in steps key step {
+        <button
+          class.primary={
+            step is :pass | :start or (step is :finish and ticket.stage is not :queued)
+          }
+          aria-label="{step_label(step)}: {title(ticket)}"
+          on.click={
+            if step is :start | :finish { await take_step(step, "") } else { @asking = step }
+          }
+        >
+          {step_label(step)}
+        </button>
+      }
+    </div>
+  }
+  if @asking is some(step) {
+    <dialog.Dialog aria-label={step_label(step)} on.close={@asking = none}>
+      <form on.submit={await take_step(step, form)}>
+        <h2>"{step_label(step)}: {title(ticket)}"</h2>
+        <StepQuestion ticket={ticket} step={step}/>
+        <footer>
+          <button class={if step is :cancel { "danger" } else { "primary" }}>
+            {step_label(step)}
+          </button>
+          <button type="button" on.click={@asking = none}>"Not now"</button>
+        </footer>
+      </form>
+    </dialog.Dialog>
+  }
+}
+
+view StepQuestion(ticket: Ticket, step: Step) {
+  match step {
+    :send_back => <RemarkField label="What needs more work?" required/>
+    :cancel => <RemarkField label="Why? The customer will read this." required/>
+    :pass => {
+      <p>"It will count in {ticket.apprentice}'s record for these skills. This can't be undone."</p>
+      <SkillBadges names={ticket.skills}/>
+      <RemarkField label="A word for the apprentice, if you like"/>
+    }
+    :reassign => {
+      <Successor ticket={ticket}/>
+      <RemarkField label="A note for them, if you like"/>
+    }
+    :start | :finish => {}
+    :hand_over => {
+      <p>"{ticket.customer} owes " <strong>{euros(ticket.price)}</strong> " for the materials."</p>
+      <RemarkField label="A note, if you like"/>
+    }
+  }
+}
+
+view Successor(ticket: Ticket) {
+  live successor = Server.workshop.successor(ticket.id)
+
+  answer = @successor else return
+
+  if answer.name is some(name) {
+    <p>
+      "It will go to "
+      <strong>{name}</strong>
+      ", who is next in line for it. The practice will count for them, and not for {ticket.apprentice}."
+    </p>
+  } else {
+    <p class="alert warning">"There's nobody else to give it to."</p>
+  }
+}
+
+view RemarkField(label: Str, ...textarea) {
+  <div><label>{label} <textarea name="remark" rows="3" autofocus ...></textarea></label></div>
+}
+
+fn notice_after(ticket: Ticket, step: Step) -> Text {
+  match step {
+    :start => "You've begun {title(ticket)}."
+    :finish => "{title(ticket)} is waiting for the master."
+    :send_back => "{title(ticket)} is back with {ticket.apprentice}."
+    :pass => "{title(ticket)} has passed."
+    :hand_over => "{title(ticket)} has been collected."
+    :reassign => "{title(ticket)} has been reassigned."
+    :cancel => "{title(ticket)} has been canceled."
+  }
+}
