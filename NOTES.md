@@ -39,5 +39,6 @@ Making:
 - A piece that's reassigned goes, by the same rule, to the best of the other apprentices who are taking orders. If none of them needs it, it goes to the shortest queue, since the customer is still waiting. Only the master reassigns, and all of the practice goes to whoever finishes the piece.
 - The master can cancel any order that hasn't passed, and has to give a reason, which the customer sees.
 - A customer may have five orders in the workshop at a time, so that one person can't take all the work. The master has no limit, and orders for people who come to the counter.
+- A customer is mailed when their piece has passed, and if the master cancels it.
 - Customers pay when they collect. The app takes no payments.
 - A skill can't be removed while a product exercises it.

@@ -7,6 +7,7 @@ import ./account
 import ./dispatch
 import ./model/catalog { Drawing, Euros }
 import ./model/order { Event, Piece, Remark, Stage, Step }
+import ./notices
 import ./state { Presence, State }
 
 // A piece as someone saw it. Every step adds to `revision`, so a late press of Pass can't pass a
@@ -87,6 +88,7 @@ export mutation advance(
     fail calls.invalid(why_not(order.stage))
   }
 
+  notices.add_for(db, edit tx, Piece { ..piece, order }, step)
   if step is :reassign {
     dispatch.assign(edit db, id, order, without: piece.apprentice_id)
   } else {

@@ -112,7 +112,7 @@ view OrderForm(offer: Offer, is_at_counter: Bool) {
     </label>
     <button class="primary">"Order for {euros(offer.price)}"</button>
     <small class="muted">
-      "You pay when you collect it, and can cancel until the work begins."
+      "We'll email you when it's ready, and you pay when you collect it. You can cancel until the work begins."
     </small>
   </form>
 }

@@ -1,0 +1,75 @@
+// The mail that tells a customer that their piece is ready, or that the workshop has canceled it.
+import error
+import json { Json }
+import smtp
+import server/backend { Tx }
+import server/jobs
+import server/mail
+import ./account
+import ./mail_settings { Mailer }
+import ./model/order { Piece, Step }
+import ./state { database, State }
+
+// The address is looked up when it's sent, so nothing goes to an account that has been disabled.
+data Notice { customer_id: Text, subject: Text, text: Text }
+Notice is Json { is_saved = true }
+
+data Notices {}
+
+Notices is jobs.Queue {
+  name = "notices"
+  Value = Notice
+}
+
+// Call this in the change that takes the step, so that a crash can't lose the mail.
+pub fn add_for(db: State, edit tx: Tx, piece: Piece, step: Step) {
+  order = piece.order
+  if order.customer_id == tx.user_id { return }
+
+  maker = account.name_of(db, piece.apprentice_id)
+  (subject, text) = match step {
+    :pass => (
+      Text("Your order is ready"),
+      Text(
+        "Your order, {order.name}, was made by {maker} and has passed the master's inspection. Please pay €{order.price} for the materials when you collect it.\n\n{db.collection}\n"
+      ),
+    )
+    :cancel => (
+      Text("Your order has been canceled"),
+      Text(
+        "We're sorry, but we've had to cancel your order, {order.name}. You owe nothing.\n\n{order.remark_at(:cancel)}\n"
+      ),
+    )
+    else => return
+  }
+
+  Notices {}.add(edit tx, order.customer_id, Notice {
+    customer_id: order.customer_id,
+    subject,
+    text,
+  })
+}
+
+// Sends them until the server stops. account_mail.stet logs what's wrong with the settings.
+pub fn send_all() {
+  mailer = mail_settings.mailer() catch _ { return }
+  Notices {}.run_calls(database, :one_peer, job => send(mailer, job))
+}
+
+fn send(mailer: Mailer, job: jobs.Job<Notice>) {
+  customer = database.members().get(job.value.customer_id) else return
+  if customer.disabled { return }
+
+  address = smtp.Address.parse_international(customer.name)
+    else fail jobs.give_up(error.other("bad address"))
+  message = smtp.Mail {
+    sender: smtp.Mailbox { name: "Made by Our Apprentices", address: mailer.sender },
+    to: [smtp.Mailbox { name: "", address }],
+    subject: job.value.subject,
+    text: job.value.text,
+  }
+
+  with mail.Transport = mailer.relay {
+    jobs.require_sent(mail.try_send(job.idempotency_key, message))
+  }
+}
