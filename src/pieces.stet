@@ -28,6 +28,7 @@ pub data Ticket {
   apprentice: Text,
   presence: Presence,
   stage: Stage,
+  placed_at: Moment,
   changed_at: Moment,
   to_mend: Text,
   steps: List<Step>,
@@ -50,6 +51,7 @@ pub fn ticket(db: State, asking: Caller, id: Str, piece: Piece) -> Ticket {
     apprentice: account.name_of(db, piece.apprentice_id),
     presence: db.apprentices.get(piece.apprentice_id)?.presence else :left,
     stage: order.stage,
+    placed_at: order.placed_at,
     changed_at: order.history.last()?.at else order.placed_at,
     to_mend: order.remark_at(:send_back),
     steps: Step.all.filter(step => {

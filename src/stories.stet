@@ -12,7 +12,6 @@ pub data Contender { key id: Text, name: Text, gain: Int, queue: Int, is_chosen:
 // Only the master gets `contenders` and `customer_email`.
 pub data Story {
   ticket: Ticket,
-  placed_at: Moment,
   history: List<Entry>,
   contenders: List<Contender> = [],
   customer_email: Text? = none,
@@ -24,7 +23,6 @@ export query one(user: User, id: Text) -> Story {
   piece = access.piece(db, asking, id)
   var story = Story {
     ticket: pieces.ticket(db, asking, id, piece),
-    placed_at: piece.order.placed_at,
     history: piece.order.history.map(event => Entry {
       at: event.at,
       by: account.name_of(db, event.by),

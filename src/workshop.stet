@@ -12,6 +12,8 @@ export query board(staff: Staff, db: State) -> List<Ticket> {
   all_tickets(staff, db).filter(ticket => ticket.stage is not (:collected | :canceled))
 }
 
+export query order_book(staff: Staff, db: State) -> List<Ticket> { all_tickets(staff, db) }
+
 // Who'd get this piece if it were reassigned now.
 export query successor(staff: Staff, db: State, id: Text) -> Successor {
   Successor { name: dispatch.successor(staff, db, access.piece(db, access.master(staff), id)) }

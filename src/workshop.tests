@@ -99,3 +99,20 @@ test "the board points out a piece whose apprentice has left, and proposes anoth
       and tab.count(css("dialog")) == 0
   })
 }
+
+test "the order book lists every order, newest first, and finds one by its wishes" with test_tabs {
+  play(() => {
+    cast = assemble()
+    box = order(cast.ann, "Box")
+    _ = order(cast.master, "Stool", "For Frau Huber")
+    cast.step(cast.master, box, :cancel, "No wood.")
+    tab = cast.master.open_tab("/order-book")
+    expect tab.texts(css("tbody td")) == [
+      "2", "Stool", "The master For Frau Huber", "jonas", "Not begun", "Mar 1, 2027", "€18.50",
+      "1", "Box", "ann", "lena", "Canceled", "Mar 1, 2027", "€9.00",
+    ]
+
+    tab.type(css("input[type=search]"), "huber")
+    expect becomes_true(5s, () => tab.texts(css(".row-link")) == ["Stool"])
+  })
+}

@@ -6,6 +6,7 @@ import ./account_screen
 import ./apprentice_screens
 import ./bench_screen
 import ./my_orders_screen
+import ./order_book_screen
 import ./people_screen
 import ./piece_screen
 import ./product_editor

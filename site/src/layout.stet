@@ -49,6 +49,7 @@ view Navigation(me: Me) {
   <nav>
     if me.role is :master {
       <NavLink to="/workshop"><Icon name={icons.clipboard_check}/>"Workshop"</NavLink>
+      <NavLink to="/order-book"><Icon name={icons.book_open}/>"Orders"</NavLink>
       <NavLink to="/apprentices"><Icon name={icons.graduation_cap}/>"Apprentices"</NavLink>
       <NavLink to="/catalog"><Icon name={icons.ruler}/>"Catalog"</NavLink>
       <NavLink to="/"><Icon name={icons.store}/>"Shop"</NavLink>

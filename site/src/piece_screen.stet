@@ -55,7 +55,7 @@ view History(story: Story) {
   <ol class="history">
     <li>
       <strong>"Ordered by {story.ticket.customer}"</strong>
-      <small class="muted">{locale.date_time(story.placed_at)}</small>
+      <small class="muted">{locale.date_time(story.ticket.placed_at)}</small>
     </li>
     for i, entry in story.history key i {
       <li>

@@ -49,6 +49,7 @@ pub view StepButtons(ticket: Ticket, steps: [Step]) {
   }
   if @asking is some(step) {
     <dialog.Dialog aria-label={step_label(step)} on.close={@asking = none}>
+      // allow(unchecked-edit): The remark starts blank, and is only added to the history.
       <form on.submit={await take_step(step, form)}>
         <h2>"{step_label(step)}: {title(ticket)}"</h2>
         <StepQuestion ticket={ticket} step={step}/>

@@ -1,0 +1,1 @@
+.customer small { display: block; max-width: 16rem; overflow: hidden; white-space: nowrap; text-overflow: ellipsis }
