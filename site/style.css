@@ -45,3 +45,9 @@ fieldset[name=code] { display: contents }
 /* A main column with a narrower one beside it, which goes below on a phone. */
 .with-aside { display: grid; grid-template-columns: minmax(0, 1fr); align-items: start; gap: 2rem }
 @media (min-width: 56rem) { .with-aside { grid-template-columns: minmax(0, 3fr) minmax(0, 2fr) } }
+
+/* A short form whose fields and button share a line. */
+.inline-form { display: flex; flex-flow: row wrap; align-items: start; gap: 0.75rem; width: 100%; max-width: none }
+.inline-form > div { flex: 1 1 10rem }
+.inline-form > p { flex-basis: 100%; max-width: none }
+@media (min-width: 40rem) { .inline-form > button { margin-top: 1.85rem } }

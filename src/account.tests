@@ -92,3 +92,13 @@ test "someone joins by the form, and a sign-out clears every tab" with scenarios
     expect tab.is_visible("Sign in or join") and not tab.is_visible("Account menu")
   })
 }
+
+test "the master puts their own name on their account" with scenarios, test_tabs {
+  play(() => {
+    master = signed_in("master")
+    tab = master.open_tab("/account")
+    tab.type("Your name", "Meisterin Brandt")
+    tab.click("Save name")
+    expect master.send(Server.account.my_name()) == "Meisterin Brandt"
+  })
+}

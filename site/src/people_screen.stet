@@ -1,71 +1,131 @@
 // The master's list of accounts. For anyone else the query is refused, and they get the error page.
+import fields
+import icons { Icon }
+import extra/data_table { DataTable }
+import widgets/dialog
+import widgets/menus
+import widgets/toasts
 import ../../src/people { Person }
 import ../../src/roles { Role }
 import ./layout { Field, Heading, Shell }
 
+table label(role: Role) -> Str {
+  :customer   => "Customer"
+  :apprentice => "Apprentice"
+  :master     => "Master"
+}
+
+table meaning(role: Role) -> Str {
+  :customer   => "They'll only be able to order. Any pieces that they have will need reassigning."
+  :apprentice => "They'll be given orders from now on."
+  :master     => "A master sees every record, and can demote or disable any other, including you."
+}
+
+data Line { id: Text, name: Text, email: Text, role: Text, status: Text }
+
+Line is fields.Fields
+
+fn Line.new(person: Person) -> Line {
+  status = if person.is_disabled {
+    "Disabled"
+  } else if person.is_invited {
+    "Invited"
+  } else {
+    "Active"
+  }
+
+  Line { id: person.id, name: person.name, email: person.email, role: label(person.role), status }
+}
+
 view PeopleScreen() at "/people" in Shell {
   live everyone = await Server.people.list()
+  live columns = [
+    data_table.column("name", "Name"),
+    data_table.column("email", "Email"),
+    data_table.column("role", "Role", filter: true),
+    data_table.column("status", "Status", filter: true),
+    data_table.actions_column("Actions"),
+  ]
+  live table = data_table.table(
+    @everyone.map(person => Line(person)),
+    line => line.id,
+    @columns,
+    default_sort: "role",
+  )
 
-  <Heading title="People"/>
-  <ul class="list">
-    for person in @everyone { <PersonRow person={person}/> }
-  </ul>
-  <h2>"Invite someone"</h2>
+  <Heading
+    title="People"
+    note="Customers join by themselves. Invite an apprentice, or give someone that role."
+  />
+  <InviteForm/>
+  <DataTable table={@table} label="People">
+    view cell(line, field) {
+      if field != "actions" {
+        "{@table.cell_text(line, field)}"
+      } else if @everyone.first_where(it => it.id == line.id and it.may_change) is some(person) {
+        <PersonMenu person={person}/>
+      }
+    }
+  </DataTable>
+}
+
+view InviteForm() {
+  var role = Role.apprentice
+
   <form
-    class="card"
+    class="card inline-form"
     on.submit={
       await Server.people.invite(form)
       form.reset()
+      toasts.show("The invitation is on its way.", kind: :success)
     }
   >
     <Field label="Their name" name="name" required autocomplete="off"/>
     <Field label="Their email" name="email" type="email" required autocomplete="off"/>
-    <label>
-      "Their role"
-      <select name="role">
-        for role in Role.all key role {
-          <option value={role}>{role.name}</option>
-        }
-      </select>
-    </label>
-    <p class="muted">"A master can demote or disable any other master, including you."</p>
+    <div>
+      <label>
+        "Their role"
+        <select name="role" value={edit @role}>
+          for choice in Role.all key choice { <option value={choice}>{label(choice)}</option> }
+        </select>
+      </label>
+    </div>
     <button class="primary">"Invite"</button>
+    if @role is :master { <p class="muted">{meaning(:master)}</p> }
   </form>
 }
 
-view PersonRow(person: Person) {
-  <li tabindex="-1">
-    <div>
-      "{person.name} ({person.email})"
-      <small>
-        {person.role.name}
-        if person.is_invited { ", invited" }
-      </small>
-    </div>
-    if person.may_change {
-      for role in Role.all.filter(it => it != person.role) key role {
-        <button
-          aria-label="Make {person.email} {role.name}"
-          on.click={await Server.people.set_role(person.id, role)}
-        >
-          "Make {role.name}"
-        </button>
-      }
-      verb = if person.is_disabled { "Enable" } else { "Disable" }
-      <button
-        aria-label="{verb} {person.email}"
-        on.click={await Server.people.set_disabled(person.id, not person.is_disabled)}
-      >
-        {verb}
-      </button>
-      if person.is_invited {
-        <button
-          aria-label="Delete {person.email}"
-          on.click={await Server.people.withdraw(person.id)}
-        >
-          "Delete"
-        </button>
-      }
+view PersonMenu(person: Person) {
+  action give_role(role: Role) {
+    skip if running
+
+    if await dialog.confirm(
+      "Change {person.name}'s role to {role.name}?",
+      meaning(role),
+      "Change role",
+    ) {
+      await Server.people.set_role(person.id, role)
     }
-  </li>
+  }
+
+  action set_disabled(is_disabled: Bool) {
+    queue if running
+
+    await Server.people.set_disabled(person.id, is_disabled)
+  }
+
+  <menus.Menu class="ghost icon" aria-label="Change {person.email}">
+    view label() { <Icon name={icons.ellipsis}/> }
+    for role in Role.all if role != person.role key role {
+      <menus.MenuItem on.click={give_role(role)}>"Make {role.name}"</menus.MenuItem>
+    }
+    <menus.MenuItem on.click={set_disabled(not person.is_disabled)}>
+      if person.is_disabled { "Enable" } else { "Disable" }
+    </menus.MenuItem>
+    if person.is_invited {
+      <menus.MenuItem on.click={Server.people.withdraw(person.id)}>
+        "Withdraw invitation"
+      </menus.MenuItem>
+    }
+  </menus.Menu>
 }

@@ -18,7 +18,7 @@ view SkillsScreen() at "/catalog/skills" in Catalog {
     for row in @listed { <SkillRow row={row}/> }
   </ul>
   <form
-    class="card skill-form"
+    class="card inline-form"
     on.submit={
       _ = await Server.skills.add(form)
       form.reset()
@@ -71,7 +71,7 @@ view SkillEditor(row: ListedSkill, on.close) {
   var draft = Draft.of(row.skill)
 
   <form
-    class="skill-form"
+    class="inline-form"
     edits={edit @draft}
     key={row.id}
     on.submit={
