@@ -4,7 +4,7 @@
 
 - **May the master overrule the app's choice of apprentice?** The brief says both that the app "proposes" an apprentice and that an order "goes to" the one with the most unmet skills. Here the rule decides, at the moment of ordering, and nobody can pick someone else. The master sees beforehand who is proposed for each product. They can mark an apprentice as away, or reassign a piece to the next best.
 - **Does a changed practice number apply to those already in training?** The brief gives the numbers for "each new apprentice". Here a change applies to everyone at once, unless the master has set that apprentice a number of their own.
-- **May a customer know who made their piece?** Here they're told the maker's name once it has passed, and not before. A customer can also see that a product is on offer, and so that someone needs the practice, but never who or how much.
+- **May a customer know who made their piece?** Here they're told the maker's name once it has passed, and not before. A customer can also see that a product is on offer, and so that someone needs the practice, but never who or how much. An apprentice can likewise infer a little about the others from which orders come to them.
 - **Should the page be in German?** The shop is German, but the brief is in English. The page is in English, with prices in euros.
 
 ## Rules that always hold

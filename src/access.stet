@@ -96,8 +96,15 @@ pub data Receipt {
 
 // Returns none if it's someone else's order.
 pub fn receipt(db: State, asking: Caller, id: Str, stored: Private<Order>) -> Receipt? {
+  claim (result is not none)
+    == (stored.read(private_rows.read_as(stored.owner))?.customer_id == asking.id)
+
   order = try stored.read(private_rows.read_as(stored.owner))
   if order.customer_id != asking.id { return none }
+  customers_part(id, order, maker: account.name_of(db, stored.owner))
+}
+
+fn customers_part(id: Str, order: Order, maker: Str) -> Receipt {
   Receipt {
     id,
     name: order.name,
@@ -106,9 +113,27 @@ pub fn receipt(db: State, asking: Caller, id: Str, stored: Private<Order>) -> Re
     wishes: order.wishes,
     placed_at: order.placed_at,
     progress: progress(order.stage),
-    maker: if order.stage.has_passed() { account.name_of(db, stored.owner) } else { none },
-    why_canceled: order.remark_at(:cancel),
+    maker: if order.stage.has_passed() { Text(maker) } else { none },
+    why_canceled: if order.stage is :canceled { order.remark_at(:cancel) } else { "" },
   }
+}
+
+// While a piece is being made, its receipt is the same whoever has it, whatever it teaches them,
+// and whatever the master has said or done about it.
+pub fn receipt_hides_training(
+  id: Str,
+  order: Order,
+  other: Order,
+  maker: Str,
+  other_maker: Str,
+) -> Bool fails nothing {
+  claim result
+
+  if order.stage is not (:started | :finished | :sent_back) { return true }
+  if other.stage is not (:started | :finished | :sent_back) { return true }
+  Order { stage, skills, standings, history, .. } = other
+  customers_part(id, order, maker)
+    == customers_part(id, Order { ..order, stage, skills, standings, history }, other_maker)
 }
 
 // This is the one change that a customer can make to an order.

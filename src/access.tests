@@ -1,12 +1,17 @@
+import calls { Edit }
 import server/access_test { Customer }
-import server/scenarios { anonymous }
+import server/scenarios { Reply, TestClient, anonymous }
 import server/two_worlds
 import ./account { joined, signed_in }
-import ./cast { assemble, Cast, order }
+import ./cast { assemble, Cast, order, seen_offer }
 import ./main { play }
+import ./model/catalog { Times }
 import ./people { invited }
 import ./products { add_product }
 import ./skills { add_skill }
+import ./apprentices
+import ./shop
+import ./setup
 
 // This fails if a user can see or change what's another's, or use what's only for the master. It
 // finds each export by itself.
@@ -18,9 +23,10 @@ test "each route keeps users apart" with scenarios {
   ])
 }
 
-// The test above lets a `:shared` route send anything. This one plays a scene twice, changing only
-// a secret, and fails if any route then sends an outsider something different.
-test "only the master can tell what a member's email address is" with scenarios {
+// Each of these plays a scene twice, changing only a secret, and fails if any route then sends an
+// outsider something different.
+
+test "only the master can tell what someone's email address is" with scenarios {
   set_time_limit(5m)
   two_worlds.run(play, worlds => {
     Cast { master, ann, lena, .. } = assemble()
@@ -31,8 +37,48 @@ test "only the master can tell what a member's email address is" with scenarios 
       () => master.post_call(Server.people.invite("Amy", "amalia@example.com", :customer)),
     )
 
-    _ = order(ann, "Box")
+    try_remaining_writes([ann, lena, anonymous()])
   })
+}
+
+test "a customer can't tell how an apprentice is doing, and nor can another apprentice"
+    with scenarios {
+  set_time_limit(5m)
+  two_worlds.run(play, worlds => {
+    cast = assemble()
+    (anns_stool, masters_box) = (order(cast.ann, "Stool"), order(cast.master, "Box"))
+    cast.step(cast.master, masters_box, :reassign)
+    for id in [anns_stool, masters_box] { cast.step(cast.lena, id, :finish) }
+
+    // The rules themselves show an apprentice which orders they get, and everyone when a product
+    // closes. So Jonas gets no more, and Lena has plenty of sawing left in both worlds.
+    cast.master.send(Server.apprentices.set_away(cast.jonas_id, true))
+    _ = set_lenas_sawing(cast, none, 20)
+
+    // In one world, Lena has a piece sent back, has another passed, and is told to saw more.
+    outsiders = [copy cast.ann, copy cast.jonas, anonymous()]
+    _ = worlds.secretly(owner: cast.lena, outsiders: outsiders, () => {
+      cast.step(cast.master, anns_stool, :send_back, "It wobbles.")
+      cast.step(cast.master, masters_box, :pass, "Well done.")
+      set_lenas_sawing(cast, 20, 30)
+    })
+
+    try_remaining_writes(outsiders)
+  })
+}
+
+fn set_lenas_sawing(cast: Cast, was: Times?, now: Times) -> Reply {
+  change = Edit.of(was, some(now))
+  cast.master.post_call(Server.apprentices.set_target(cast.lena_id, cast.sawing, change))
+}
+
+// `two_worlds` can't work out the arguments for these by itself.
+fn try_remaining_writes(outsiders: [TestClient]) {
+  for outsider in outsiders {
+    _ = outsider.post_call(Server.shop.place(seen_offer(outsider, "Stool"), ""))
+    _ = outsider.post_call(Server.setup.set_collection(Edit.of("", "My house")))
+    _ = outsider.post_call(Server.setup.add_suggested_catalog())
+  }
 }
 
 // The catalog and the apprentice belong to no one customer, so they're made before either comes.

@@ -10,17 +10,12 @@ import ./model/order { Order, Piece }
 import ./model/practice { Trainee }
 import ./state { State }
 
-// The apprentices who are taking orders.
-fn team(db: State, without: Str = "") -> List<Trainee> {
-  db.present().filter(id => id != without).map(id => db.trainee(private_rows.read_as(id)))
+fn team(db: State, without: Text? = none) -> List<Trainee> {
+  db.taking_orders(without).map(id => db.trainee(private_rows.read_as(id)))
 }
 
-// The products that are on offer, with their ids.
-pub fn offered(db: State) -> List<(Text, Product)> {
-  trainees = team(db)
-  db.products.all().to_list().filter(((_, product)) => {
-    product.is_listed and matching.is_needed(trainees, product.skills)
-  })
+pub fn is_offered(db: State, product: Product) -> Bool {
+  product.is_listed and matching.is_needed(team(db), product.skills)
 }
 
 // Who'd get the next order for a product, and how many more it would take to close it.
@@ -45,7 +40,7 @@ pub fn successor(_: Staff, db: State, piece: Piece) -> Text? {
 }
 
 // Saves an order as the best apprentice's, with a note of how everyone compared.
-pub fn assign(edit db: State, id: Str, order: Order, without: Str = "") {
+pub fn assign(edit db: State, id: Str, order: Order, without: Text? = none) {
   trainees = team(db, without)
   chosen = matching.best(trainees, order.skills)
     else fail calls.invalid("No other apprentice is taking orders.")

@@ -23,7 +23,7 @@ claim never uses private_rows.read_as except [
   access.reader_for,
   access.receipt,
   access.cancel_own_order,
-  dispatch.offered,
+  dispatch.is_offered,
   dispatch.proposal,
   dispatch.successor,
   dispatch.assign,

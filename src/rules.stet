@@ -70,7 +70,7 @@ pub fn goes_to_the_best(before: State, was: Piece?, now: Piece?) -> Bool {
   Piece { apprentice_id, order } = now else return true
   if was?.apprentice_id == apprentice_id { return true }
 
-  rivals = before.present().filter(id => was?.apprentice_id != id)
+  rivals = before.taking_orders(without: was?.apprentice_id)
   (gain, queue) = gain_and_queue(before, apprentice_id, order.skills)
 
   // A piece that's reassigned has to be made, even if nobody else needs the practice.

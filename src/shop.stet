@@ -17,7 +17,8 @@ fn Offer.new(id: Str, product: Product) -> Offer {
 }
 
 export query offers(_user: User?, db: State) -> List<Offer> by anyone {
-  dispatch.offered(db).map(((id, product)) => Offer(id, product))
+  offered = db.products.all().to_list().filter(((_, product)) => dispatch.is_offered(db, product))
+  offered.map(((id, product)) => Offer(id, product))
 }
 
 // `seen` is the offer as it was shown, so nobody is bound to a price that they haven't read.
@@ -28,12 +29,13 @@ export mutation place(
   seen: Seen<Offer>,
   wishes: Remark,
 ) -> Text {
-  (product_id, product) = dispatch.offered(db).first_where(it => it.0 == seen.value.id)
-    else fail calls.invalid("Sorry, that's no longer on offer. Nothing has been ordered.")
+  product_id = seen.value.id
+  product = product_on_offer(db, product_id)
   seen.check_unchanged(Offer(product_id, product))
   check_has_room(db, user)
 
   id = tx.new_id()
+  if db.orders.has(id) { panic("a new id isn't in use") }
   dispatch.assign(edit db, id, Order {
     number: db.orders.size() + 1,
     customer_id: tx.user_id,
@@ -48,6 +50,11 @@ export mutation place(
   })
 
   id
+}
+
+fn product_on_offer(db: State, id: Str) -> Product {
+  if db.products.get(id) is some(product) and dispatch.is_offered(db, product) { return product }
+  fail calls.invalid("Sorry, that's no longer on offer. Nothing has been ordered.")
 }
 
 fn check_has_room(db: State, user: User) {

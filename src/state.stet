@@ -181,8 +181,8 @@ pub fn State.enrolled(self) -> List<Text> {
 }
 
 // The ids of the apprentices who are taking orders, in the same order.
-pub fn State.present(self) -> List<Text> {
-  @enrolled().filter(id => @apprentices.get(id)?.presence == :present)
+pub fn State.taking_orders(self, without: Text? = none) -> List<Text> {
+  @enrolled().filter(id => without != id and @apprentices.get(id)?.presence == :present)
 }
 
 pub fn State.own_targets_of(self, reader: Reader) -> OwnTargets {
