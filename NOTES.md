@@ -28,7 +28,7 @@ Making:
 - Only the apprentice who has a piece can begin it or mark it finished.
 - Only the master can pass a piece or send it back, and only once it's finished.
 - A piece is only handed to its customer after it has passed.
-- Practice that has been passed is never taken away, or moved to someone else.
+- A piece that has passed stays passed, and stays in the record of the apprentice who finished it.
 - An order keeps the price and the skills that its product had when it was placed. Orders are never deleted.
 
 ## Other rules that a user would notice
@@ -41,4 +41,4 @@ Making:
 - A customer may have five orders in the workshop at a time, so that one person can't take all the work. The master has no limit, and orders for people who come to the counter.
 - A customer is mailed when their piece has passed, and if the master cancels it.
 - Customers pay when they collect. The app takes no payments.
-- A skill can't be removed while a product exercises it.
+- A skill can't be removed while a product exercises it. Removing one takes it out of every record.

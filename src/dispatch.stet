@@ -8,9 +8,11 @@ import ./model/catalog { Product }
 import ./model/matching
 import ./model/order { Order, Piece }
 import ./model/practice { Trainee }
+import ./rules
 import ./state { State }
 
-fn team(db: State, without: Text? = none) -> List<Trainee> {
+// The records of those who are taking orders. Only the functions listed in main.stet may call this.
+pub fn team(db: State, without: Text? = none) -> List<Trainee> {
   db.taking_orders(without).map(id => db.trainee(private_rows.read_as(id)))
 }
 
@@ -41,9 +43,15 @@ pub fn successor(_: Staff, db: State, piece: Piece) -> Text? {
 
 // Saves an order as the best apprentice's, with a note of how everyone compared.
 pub fn assign(edit db: State, id: Str, order: Order, without: Text? = none) {
+  claim if succeeds {
+    db.orders.row(id) is some(saved)
+      and rules.is_best(team(old db, without), saved.owner, order.skills)
+  }
+
   trainees = team(db, without)
   chosen = matching.best(trainees, order.skills)
     else fail calls.invalid("No other apprentice is taking orders.")
+  prove rules.is_best(trainees, trainees[chosen].id, order.skills)
   standings = trainees.map(trainee => matching.standing(trainee, order.skills))
   db.orders.put(id, Private(trainees[chosen].id, Order { ..order, standings }))
 }

@@ -1,86 +1,110 @@
-// The tests that `State.rules` makes of each order that a change adds, edits or removes. They're
-// written apart from the code that does the work, so that one slip can't change both.
+// The tests that `State.rules` makes of each order that's added, edited or removed. They're written
+// apart from the code that does the work, so that one slip can't change both.
 import server/private_rows { Private }
+import server/saved_state { Tx }
+import ./dispatch
+import ./model/matching
 import ./model/order { Order, Piece, Stage }
+import ./model/practice { Trainee }
+import ./roles { Role }
 import ./state { State }
 
+// `was` is none for a new order, and `now` for one that's being removed.
+pub data Change { was: Piece?, now: Piece?, user_id: Text, is_by_master: Bool }
+
 // Only `State.rules` may call this, as the claim in main.stet makes sure.
-pub fn open(stored: Private<Order>?) -> Piece? {
+pub fn each_order(before: State, after: State, tx: Tx, rule: fn(Change) -> Bool) -> Bool {
+  is_by_master = tx.role >= Role.master.rank()
+  after.orders.all_changes(before.orders, (_, was, now) => {
+    rule(Change { was: open(was), now: open(now), user_id: tx.user_id, is_by_master })
+  })
+}
+
+fn open(stored: Private<Order>?) -> Piece? {
   row = try stored
   Piece { apprentice_id: row.owner, order: try row.read(private_rows.read_as(row.owner)) }
 }
 
-pub fn keeps_terms(was: Piece?, now: Piece?) -> Bool {
-  old_order = (was else return true).order
-  order = (now else return false).order
+// ## Terms
+
+pub fn Change.keeps_terms(self) -> Bool {
+  old_order = (@was else return true).order
+  order = (@now else return false).order
   order.customer_id == old_order.customer_id
     and order.name == old_order.name
     and order.price == old_order.price
     and order.skills == old_order.skills
 }
 
-pub fn is_placed_as_listed(before: State, user_id: Str, was: Piece?, now: Piece?) -> Bool {
-  if was is not none { return true }
-  order = (now else return true).order
+pub fn Change.is_placed_as_listed(self, before: State) -> Bool {
+  if @was is not none { return true }
+  order = (@now else return true).order
   product = before.products.get(order.product_id) else return false
   product.is_listed
     and order.price == product.price
     and order.skills == product.skills
-    and order.customer_id == user_id
+    and order.customer_id == @user_id
     and order.stage is :queued
 }
 
-// Whether the change has just moved the piece to this stage.
-fn reaches(stage: Stage, was: Piece?, now: Piece?) -> Bool {
-  now?.order.stage == stage and was?.order.stage != stage
+// ## Stages
+
+fn Change.reaches(self, stage: Stage) -> Bool {
+  @now?.order.stage == stage and @was?.order.stage != stage
 }
 
-pub fn is_worked_by_its_apprentice(user_id: Str, was: Piece?, now: Piece?) -> Bool {
-  was?.apprentice_id == user_id or not (reaches(:started, was, now) or reaches(:finished, was, now))
+pub fn Change.is_own_work(self) -> Bool {
+  @was?.apprentice_id == @user_id or not (@reaches(:started) or @reaches(:finished))
 }
 
-pub fn is_judged_by_the_master(is_master: Bool, was: Piece?, now: Piece?) -> Bool {
-  (is_master and was?.order.stage == :finished)
-    or not (reaches(:passed, was, now) or reaches(:sent_back, was, now))
+pub fn Change.is_fair_verdict(self) -> Bool {
+  (@is_by_master and @was?.order.stage == :finished)
+    or not (@reaches(:passed) or @reaches(:sent_back))
 }
 
-pub fn leaves_only_once_passed(is_master: Bool, was: Piece?, now: Piece?) -> Bool {
-  (is_master and was?.order.stage == :passed) or not reaches(:collected, was, now)
+pub fn Change.leaves_only_once_passed(self) -> Bool {
+  (@is_by_master and @was?.order.stage == :passed) or not @reaches(:collected)
 }
 
-pub fn keeps_what_has_passed(was: Piece?, now: Piece?) -> Bool {
-  old_piece = was else return true
+pub fn Change.keeps_a_pass(self) -> Bool {
+  old_piece = @was else return true
   if old_piece.order.stage is not (:passed | :collected) { return true }
-  now is some(piece)
+  @now is some(piece)
     and piece.apprentice_id == old_piece.apprentice_id
     and piece.order.stage is :passed | :collected
 }
 
-pub fn is_canceled_in_time(is_master: Bool, user_id: Str, was: Piece?, now: Piece?) -> Bool {
-  is_master
-    or (was is some(piece) and piece.order.customer_id == user_id and piece.order.stage is :queued)
-    or not reaches(:canceled, was, now)
+pub fn Change.cancels_in_time(self) -> Bool {
+  @is_by_master
+    or (@was is some(piece)
+      and piece.order.customer_id == @user_id
+      and piece.order.stage is :queued)
+    or not @reaches(:canceled)
 }
 
-pub fn is_reassigned_by_the_master(is_master: Bool, was: Piece?, now: Piece?) -> Bool {
-  is_master or was is none or was?.apprentice_id == now?.apprentice_id
+// ## Apprentices
+
+pub fn Change.moves_only_by_master(self) -> Bool {
+  @is_by_master or @was is none or @was?.apprentice_id == @now?.apprentice_id
 }
 
-pub fn goes_to_the_best(before: State, was: Piece?, now: Piece?) -> Bool {
-  Piece { apprentice_id, order } = now else return true
-  if was?.apprentice_id == apprentice_id { return true }
-
-  rivals = before.taking_orders(without: was?.apprentice_id)
-  (gain, queue) = gain_and_queue(before, apprentice_id, order.skills)
+pub fn Change.goes_to_the_best(self, before: State) -> Bool {
+  Piece { apprentice_id, order } = @now else return true
+  if @was?.apprentice_id == apprentice_id { return true }
+  team = dispatch.team(before, without: @was?.apprentice_id)
 
   // A piece that's reassigned has to be made, even if nobody else needs the practice.
-  rivals.has(apprentice_id) and (gain > 0 or was is not none) and rivals.all(id => {
-    (their_gain, their_queue) = gain_and_queue(before, id, order.skills)
-    their_gain < gain or (their_gain == gain and their_queue >= queue)
-  })
+  is_best(team, apprentice_id, order.skills)
+    and (@was is not none or matching.is_needed(team, order.skills))
 }
 
-fn gain_and_queue(db: State, apprentice_id: Str, skills: [Text]) -> (Int, Int) {
-  trainee = db.trainee(private_rows.read_as(apprentice_id))
-  (trainee.gain(skills), trainee.queue())
+pub fn is_best(team: [Trainee], apprentice_id: Str, skills: [Text]) -> Bool {
+  team.any(
+    chosen => chosen.id == apprentice_id and team.all(rival => is_no_better(rival, chosen, skills))
+  )
+}
+
+fn is_no_better(rival: Trainee, chosen: Trainee, skills: [Text]) -> Bool {
+  rival.gain(skills) < chosen.gain(skills)
+    or (rival.gain(skills) == chosen.gain(skills) and rival.queue() >= chosen.queue())
 }

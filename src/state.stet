@@ -8,7 +8,7 @@ import ./model/catalog { Description, Product, Skill, Times }
 import ./model/order { Order }
 import ./model/practice { Trainee }
 import ./roles { Role }
-import ./rules { open }
+import ./rules { each_order }
 
 pub type UserName = Text
   where not it.is_blank() and it.char_count() <= 100, "Enter a name of up to 100 characters."
@@ -65,7 +65,7 @@ pub State is saved_state.Stored {
   // This runs after every change, whichever mutation, job or sign-up made it. If a rule is broken,
   // nothing is saved. Each `proved require` has `stet prove` show that no change can break one.
   fn rules(before: State, after: State, edit tx: saved_state.Tx) {
-    State { names, skills, products, collection, apprentices, own_targets, orders } = after
+    State { names, skills, products, collection, apprentices, own_targets, orders: _ } = after
     is_master = tx.role >= Role.master.rank()
 
     only_own_name = names.all_changes(before.names, (member_id, _, _) => member_id == tx.user_id)
@@ -85,67 +85,43 @@ pub State is saved_state.Stored {
     )
     proved require kept_training
 
-    same_terms =
-      orders.all_changes(before.orders, (_, was, now) => rules.keeps_terms(open(was), open(now)))
+    same_terms = each_order(before, after, tx, change => change.keeps_terms())
     kept_terms = tx.keeps_rule("an order keeps its terms, and is never deleted", same_terms)
     proved require kept_terms
 
-    as_listed = orders.all_changes(before.orders, (_, was, now) => {
-      rules.is_placed_as_listed(before, tx.user_id, open(was), open(now))
-    })
-
+    as_listed = each_order(before, after, tx, change => change.is_placed_as_listed(before))
     kept_as_listed =
       tx.keeps_rule("an order is its sender's, for a product as it's listed", as_listed)
     proved require kept_as_listed
 
-    own_work = orders.all_changes(before.orders, (_, was, now) => {
-      rules.is_worked_by_its_apprentice(tx.user_id, open(was), open(now))
-    })
-
+    own_work = each_order(before, after, tx, change => change.is_own_work())
     kept_own_work = tx.keeps_rule("only its apprentice begins or finishes a piece", own_work)
     proved require kept_own_work
 
-    judged = orders.all_changes(before.orders, (_, was, now) => {
-      rules.is_judged_by_the_master(is_master, open(was), open(now))
-    })
+    verdicts = each_order(before, after, tx, change => change.is_fair_verdict())
+    kept_verdicts = tx.keeps_rule("only the master passes or sends back a finished piece", verdicts)
+    proved require kept_verdicts
 
-    kept_judged = tx.keeps_rule("only the master passes or sends back a finished piece", judged)
-    proved require kept_judged
-
-    passed_first = orders.all_changes(before.orders, (_, was, now) => {
-      rules.leaves_only_once_passed(is_master, open(was), open(now))
-    })
-
+    passed_first = each_order(before, after, tx, change => change.leaves_only_once_passed())
     kept_passed_first = tx.keeps_rule("the master hands over only what has passed", passed_first)
     proved require kept_passed_first
 
-    still_passed = orders.all_changes(before.orders, (_, was, now) => {
-      rules.keeps_what_has_passed(open(was), open(now))
-    })
-
+    still_passed = each_order(before, after, tx, change => change.keeps_a_pass())
     kept_passes = tx.keeps_rule("passed practice is never taken away", still_passed)
     proved require kept_passes
 
-    in_time = orders.all_changes(before.orders, (_, was, now) => {
-      rules.is_canceled_in_time(is_master, tx.user_id, open(was), open(now))
-    })
-
+    in_time = each_order(before, after, tx, change => change.cancels_in_time())
     kept_in_time =
       tx.keeps_rule("only the master, or its customer before it's begun, cancels an order", in_time)
     proved require kept_in_time
 
-    by_the_master = orders.all_changes(before.orders, (_, was, now) => {
-      rules.is_reassigned_by_the_master(is_master, open(was), open(now))
-    })
+    moves = each_order(before, after, tx, change => change.moves_only_by_master())
+    kept_moves = tx.keeps_rule("only the master reassigns a piece", moves)
+    proved require kept_moves
 
-    kept_by_the_master = tx.keeps_rule("only the master reassigns a piece", by_the_master)
-    proved require kept_by_the_master
-
-    to_the_best = orders.all_changes(
-      before.orders,
-      (_, was, now) => rules.goes_to_the_best(before, open(was), open(now)),
-    )
-    tx.guard_rule("an order goes to the apprentice who gains the most", to_the_best)
+    to_the_best = each_order(before, after, tx, change => change.goes_to_the_best(before))
+    kept_the_best = tx.keeps_rule("an order goes to the apprentice who gains the most", to_the_best)
+    proved require kept_the_best
   }
 
   fn invariants(before: State, after: State, edit checks: saved_state.Checks) {
@@ -193,11 +169,10 @@ pub fn State.own_targets_of(self, reader: Reader) -> OwnTargets {
 // All that makes up the record of the apprentice whom `reader` is for.
 pub fn State.trainee(self, reader: Reader) -> Trainee {
   own = @own_targets_of(reader)
-  var targets = Map<Text, Times>()
-  for row in @skills.all() {
-    targets[row.key()] = own.by_skill.get(row.key()) else row.value().target
-  }
-
+  targets = Map.of(
+    @skills.all().to_list(),
+    ((id, skill)) => (copy id, own.by_skill.get(id) else skill.target),
+  )
   stored_orders = @orders.all_with_key(it => it.apprentice, reader.owner).values()
   Trainee { id: reader.owner, targets, orders: stored_orders.filter_map(it => it.read(reader)) }
 }
