@@ -9,6 +9,9 @@ import ./state { State }
 
 const max_waiting_orders = 5
 
+// Orders are never deleted, so without this one could fill the books by ordering and canceling.
+const max_orders_in_a_day = 15
+
 pub data Offer { key id: Text, name: Text, description: Text, drawing: Drawing, price: Euros }
 
 fn Offer.new(id: Str, product: Product) -> Offer {
@@ -32,7 +35,7 @@ export mutation place(
   product_id = seen.value.id
   product = product_on_offer(db, product_id)
   seen.check_unchanged(Offer(product_id, product))
-  check_has_room(db, user)
+  check_has_room(db, user, tx.now)
 
   id = tx.new_id()
   if db.orders.has(id) { panic("a new id isn't in use") }
@@ -57,9 +60,14 @@ fn product_on_offer(db: State, id: Str) -> Product {
   fail calls.invalid("Sorry, that's no longer on offer. Nothing has been ordered.")
 }
 
-fn check_has_room(db: State, user: User) {
+fn check_has_room(db: State, user: User, now: Moment) {
   if access.may_order_for_others(access.caller(user)) { return }
-  waiting = receipts(db, user).count(receipt => receipt.progress is :ordered | :being_made)
+  theirs = receipts(db, user)
+  if theirs.count(receipt => now - receipt.placed_at < 24h) >= max_orders_in_a_day {
+    fail calls.invalid("You've placed a lot of orders today. Please try again tomorrow.")
+  }
+
+  waiting = theirs.count(receipt => receipt.progress is :ordered | :being_made)
   if waiting >= max_waiting_orders {
     fail calls.invalid(
       "You have {waiting} orders in the workshop. You can order again once one is ready."

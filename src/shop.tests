@@ -70,6 +70,17 @@ test "a customer may have five orders waiting, and the master any number" {
   })
 }
 
+test "ordering and canceling over and over is stopped until the next day" {
+  play(() => {
+    ann = assemble().ann
+    for _ in 0..15 { ann.send(Server.shop.cancel(order(ann, "Box"))) }
+    wait(23h)
+    expect order(ann, "Box") fails e and e.message.contains("try again tomorrow")
+    wait(1h)
+    _ = order(ann, "Box")
+  })
+}
+
 test "five people race for the last two boxes, and each apprentice gets one" {
   play(() => {
     cast = assemble()
