@@ -10,6 +10,7 @@
 }
 
 .brand, h2, h3 { font-family: var(--font-heading) }
+.brand { line-height: 1.1 }
 h2 { font-size: 1.35rem }
 h3 { font-size: 1.15rem }
 main.flow > * + * { margin-top: 1.5rem }
@@ -51,3 +52,6 @@ fieldset[name=code] { display: contents }
 .inline-form > div { flex: 1 1 10rem }
 .inline-form > p { flex-basis: 100%; max-width: none }
 @media (min-width: 40rem) { .inline-form > button { margin-top: 1.85rem } }
+
+.empty { max-width: none; border: 1px dashed var(--border); border-radius: var(--radius) }
+dialog form > p { margin-block: 0 }

@@ -22,7 +22,7 @@ pub fn add_first_master() {
     "ADMIN_PASSWORD",
     database,
     Role.master.rank(),
-    (draft, master) => { draft.state.names.insert(master.id, "The master") },
+    (draft, master) => { draft.state.names.insert(master.id, "Master") },
   )
 }
 

@@ -15,7 +15,7 @@ test "the master reads a piece's history, and why it went to whom it did" with t
     tab = cast.master.open_tab("/workshop")
     tab.click("Stool no. 2")
     expect tab.texts(css(".history strong"))
-      == ["Ordered by ann", "Marked finished by jonas", "Sent back by The master"]
+      == ["Ordered by ann", "Marked finished by jonas", "Sent back by Master"]
     expect tab.is_visible("It wobbles.") and tab.is_visible("For ann · ann@example.com")
     expect tab.texts(css(".contenders span")) == ["jonas", "Chosen", "lena"]
     expect tab.texts(css(".contenders small"))

@@ -108,7 +108,7 @@ test "the order book lists every order, newest first, and finds one by its wishe
     cast.step(cast.master, box, :cancel, "No wood.")
     tab = cast.master.open_tab("/order-book")
     expect tab.texts(css("tbody td")) == [
-      "2", "Stool", "The master For Frau Huber", "jonas", "Not begun", "Mar 1, 2027", "€18.50",
+      "2", "Stool", "Master For Frau Huber", "jonas", "Not begun", "Mar 1, 2027", "€18.50",
       "1", "Box", "ann", "lena", "Canceled", "Mar 1, 2027", "€9.00",
     ]
 

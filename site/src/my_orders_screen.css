@@ -4,3 +4,9 @@
 .milestones [aria-current] { color: var(--foreground); font-weight: 600 }
 .maker { font-family: var(--font-heading); font-style: italic; font-size: 1.1rem }
 .canceled { overflow-wrap: anywhere }
+
+/* A phone only has room to name the step that has been reached. */
+@media (max-width: 40rem) {
+  .milestones { grid-template-columns: repeat(4, minmax(0, 1fr)); white-space: nowrap }
+  .milestones li:not([aria-current]) { font-size: 0 }
+}

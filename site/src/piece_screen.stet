@@ -22,7 +22,7 @@ view PieceScreen(id: Text) at "/pieces/{id}" in Shell {
   live story = await Server.stories.one(id)
   live ticket = @story.ticket
 
-  <Heading title={title(@ticket)} note="With {@ticket.apprentice}">
+  <Heading title={title(@ticket)} note="Assigned to {@ticket.apprentice}">
     <StepButtons ticket={@ticket} steps={@ticket.steps}/>
   </Heading>
   <div class="with-aside">

@@ -19,6 +19,7 @@ view SignInScreen() at "/sign-in" in Shell {
     }
   }
 
+  <title>"Sign in · Made by Our Apprentices"</title>
   if @me is none { <SignInForm/> }
 }
 
