@@ -25,7 +25,7 @@ test "the master adds a product, edits it and removes it" with test_tabs {
     tab = master.open_tab("/catalog")
     tab.click("Add a product")
     tab.type("Name", "Stool")
-    tab.type("Cost of materials in euros", "18.50")
+    tab.type("Cost of materials in euros", "18,50")
     tab.click("Save")
     expect tab.is_visible("Choose from 1 to 50 different skills.")
     tab.click("Gluing")

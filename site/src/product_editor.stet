@@ -3,7 +3,7 @@ import calls
 import editing { Draft }
 import router
 import widgets/dialog
-import ../../src/model/catalog { Drawing }
+import ../../src/model/catalog { Drawing, Euros, Price }
 import ../../src/products { ProductDetails }
 import ../../src/skills { ListedSkill }
 import ./drawings { Picture }
@@ -61,12 +61,19 @@ view EditProduct(id: Text) at "/catalog/products/{id}" in Shell {
 }
 
 view ProductFields(edit product: Draft<ProductDetails>, skills: [ListedSkill]) {
+  // A German writes 18,50, and their phone's keypad has no point.
+  fn accept_comma() {
+    amount = Euros.read(@product.price.text().replace(",", ".")) else return
+    @product.price.set(Price.of(amount) else return)
+  }
+
   <div class="columns">
     <Field label="Name" value={edit @product.name} required/>
     <Field
       label="Cost of materials in euros"
       inputmode="decimal"
       value={edit @product.price}
+      on.change={accept_comma()}
       required
     />
   </div>
