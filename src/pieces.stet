@@ -20,6 +20,7 @@ pub data Ticket {
   version: Version,
   number: Int,
   name: Text,
+  description: Text,
   drawing: Drawing,
   price: Euros,
   skills: List<Text>,
@@ -43,6 +44,7 @@ pub fn ticket(db: State, asking: Caller, id: Str, piece: Piece) -> Ticket {
     version: version(id, piece),
     number: order.number,
     name: order.name,
+    description: order.description,
     drawing: order.drawing,
     price: order.price,
     skills: db.skill_names(order.skills),

@@ -44,6 +44,7 @@ export mutation place(
     customer_id: tx.user_id,
     product_id,
     name: product.name,
+    description: product.description,
     drawing: product.drawing,
     price: product.price,
     skills: product.skills,

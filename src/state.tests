@@ -27,6 +27,7 @@ fn anns_box(stage: Stage = :queued) -> Order {
     customer_id: "ann",
     product_id: "box",
     name: "Box",
+    description: "",
     drawing: :box,
     price: 12,
     skills: ["saw"],

@@ -2,6 +2,7 @@ import test_tabs { css }
 import server/scenarios { becomes_true }
 import ./cast { assemble, order }
 import ./main { play }
+import ./products { change_product }
 import ./apprentices
 import ./people
 
@@ -114,5 +115,22 @@ test "the order book lists every order, newest first, and finds one by its wishe
 
     tab.type(css("input[type=search]"), "huber")
     expect becomes_true(5s, () => tab.texts(css(".row-link")) == ["Stool"])
+  })
+}
+
+test "the bench describes a piece as it was ordered, even once the product has changed"
+    with test_tabs {
+  play(() => {
+    cast = assemble()
+    change_product(cast.master, cast.stool, it => { it.description = "Beech, 45 cm high." })
+    _ = order(cast.ann, "Stool")
+    change_product(cast.master, cast.stool, it => {
+      it.description = "Pine, 30 cm high."
+      it.skills = [copy cast.sawing]
+    })
+
+    bench = cast.lena.open_tab("/bench")
+    expect bench.is_visible("Beech, 45 cm high.")
+      and bench.texts(css(".badges .badge")) == ["Sawing", "Gluing"]
   })
 }

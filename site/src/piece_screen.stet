@@ -34,6 +34,7 @@ view PieceScreen(id: Text) at "/pieces/{id}" in Shell {
             <StageBadge stage={@ticket.stage}/>
             <span class="price end">{euros(@ticket.price)}</span>
           </div>
+          if not @ticket.description.is_blank() { <p>{@ticket.description}</p> }
           <p class="customer">
             "For {@ticket.customer}"
             if @story.customer_email is some(email) { <span class="muted">" · {email}"</span> }

@@ -49,7 +49,10 @@ pub view TicketCard(ticket: Ticket, shows_apprentice: Bool = false) {
         <small class="muted"><RelativeTime at={ticket.changed_at} is_past={true}/></small>
       </p>
     </div>
-    if not shows_apprentice { <SkillBadges names={ticket.skills}/> }
+    if not shows_apprentice {
+      if not ticket.description.is_blank() { <p>{ticket.description}</p> }
+      <SkillBadges names={ticket.skills}/>
+    }
     if not ticket.wishes.is_blank() { <p class="quote">{ticket.wishes}</p> }
     if ticket.stage is :sent_back { <p class="alert warning remark">{ticket.to_mend}</p> }
     if @is_stranded {

@@ -7,6 +7,7 @@ fn piece(skills: SkillIds, stage: Stage) -> Order {
     customer_id: "ann",
     product_id: "stool",
     name: "Stool",
+    description: "",
     drawing: :stool,
     price: 18,
     skills,

@@ -1,5 +1,5 @@
 // An order, and the stages that its piece goes through.
-import ./catalog { Drawing, Name, Price, SkillIds }
+import ./catalog { Description, Drawing, Name, Price, SkillIds }
 
 pub type Stage = queued | started | finished | sent_back | passed | collected | canceled
 
@@ -37,6 +37,7 @@ pub data Order {
   customer_id: Text,
   product_id: Text,
   name: Name,
+  description: Description,
   drawing: Drawing,
   price: Price,
   skills: SkillIds,
