@@ -1,9 +1,12 @@
+import calls { Seen }
 import test_tabs { css }
 import server/scenarios
-import ./cast { assemble }
+import ./cast { assemble, order }
 import ./main { play }
 import ./people { invited }
 import ./records
+import ./workshop
+import ./pieces
 
 with scenarios
 
@@ -79,5 +82,28 @@ test "an apprentice can't read another's record or change their own, and a custo
     expect cast.lena.send(easier) fails e and e.kind is :forbidden
     expect cast.lena.send(Server.apprentices.set_away(cast.lena_id, true)) fails e
       and e.kind is :forbidden
+  })
+}
+
+test "someone who has left gets no orders, and keeps no product open" {
+  play(() => {
+    cast = assemble()
+    cast.master.send(Server.people.set_disabled(cast.lena_id, true))
+    _ = order(cast.ann, "Box")
+    expect cast.queues() == [0, 1] and cast.on_offer() == ["Stool"]
+  })
+}
+
+test "a piece isn't lost if its apprentice's invitation is withdrawn" {
+  play(() => {
+    cast = assemble()
+    cast.master.send(Server.people.invite("Typo", "typo@example.com", :apprentice))
+    boxes = [1, 2, 3].map(_ => order(cast.ann, "Box"))
+    cast.master.send(Server.people.withdraw(cast.master.send(Server.records.everyone())[2].id))
+
+    stranded = copy cast.master.send(Server.workshop.board())[2]
+    expect stranded.id == boxes[2] and stranded.apprentice == "Typo" and stranded.presence is :left
+    cast.master.send(Server.pieces.advance(Seen.of(stranded.version), :reassign))
+    expect cast.queues() == [2, 1, 0]
   })
 }

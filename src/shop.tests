@@ -64,8 +64,11 @@ test "a customer may have five orders waiting, and the master any number" {
   play(() => {
     cast = assemble()
     _ = add_product(cast.master, "Shelf", 20, [add_skill(cast.master, "Planing", 10)])
-    for _ in 0..5 { _ = order(cast.ann, "Shelf") }
+    shelves = [1, 2, 3, 4, 5].map(_ => order(cast.ann, "Shelf"))
+    cast.step(cast.lena, shelves[0], :finish)
     expect order(cast.ann, "Shelf") fails e and e.message.contains("You have 5 orders")
+    cast.step(cast.master, shelves[0], :pass)
+    _ = order(cast.ann, "Shelf")
     for _ in 0..6 { _ = order(cast.master, "Shelf") }
   })
 }

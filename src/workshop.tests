@@ -1,3 +1,4 @@
+import calls { Edit }
 import test_tabs { css }
 import server/scenarios { becomes_true }
 import ./cast { assemble, order }
@@ -5,12 +6,14 @@ import ./main { play }
 import ./products { change_product }
 import ./apprentices
 import ./people
+import ./setup
 
 with scenarios
 
 test "a stool goes from the bench to its customer, with everyone's screen open" with test_tabs {
   play(() => {
     cast = assemble()
+    _ = cast.master.send(Server.setup.set_collection(Edit.of("", "Mühlgasse 4")))
     _ = order(cast.ann, "Stool", "In oak, please")
     (bench, office, home) = (
       cast.lena.open_tab("/bench"),
@@ -31,6 +34,8 @@ test "a stool goes from the bench to its customer, with everyone's screen open" 
     office.click("Send back")
     expect becomes_true(15s, () => bench.is_visible("It wobbles."))
     expect home.texts(css("[aria-current=step]")) == ["Being made"]
+    expect home.texts(css(".reached")) == ["Ordered", "Being made"]
+      and not home.is_visible("Mühlgasse 4")
     expect not home.screen().contains("wobbles") and not home.screen().contains("lena")
 
     bench.click("Mark finished: Stool no. 1")
@@ -38,6 +43,7 @@ test "a stool goes from the bench to its customer, with everyone's screen open" 
     office.click("Pass: Stool no. 1")
     office.click("Pass")
     expect becomes_true(15s, () => home.is_visible("Made by lena, and passed by the master."))
+    expect home.is_visible("Mühlgasse 4")
     expect becomes_true(15s, () => bench.texts(css(".tally")) == ["1 of 2 passed", "1 of 1 passed"])
 
     office.click("Hand over: Stool no. 1")
