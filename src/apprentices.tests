@@ -1,12 +1,13 @@
 import calls { Seen }
 import test_tabs { css }
 import server/scenarios
-import ./cast { assemble, order }
+import ./cast { assemble, Cast, order }
 import ./main { play }
 import ./people { invited }
 import ./records
 import ./workshop
 import ./pieces
+import ./stories
 
 with scenarios
 
@@ -31,12 +32,14 @@ test "an apprentice's record follows their account" {
   })
 }
 
-test "withdrawing an apprentice's invitation takes them off the list" {
+test "withdrawing an apprentice's invitation takes them off the list, but not out of history" {
   play(() => {
-    master = assemble().master
+    Cast { master, ann, .. } = assemble()
     master.send(Server.people.invite("Typo", "typo@example.com", :apprentice))
+    box = order(ann, "Box")
     master.send(Server.people.withdraw(master.send(Server.records.everyone())[2].id))
     expect master.send(Server.records.everyone()).size == 2
+    expect master.send(Server.stories.one(box)).contenders[2].name == "Typo"
   })
 }
 

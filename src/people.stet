@@ -72,11 +72,13 @@ export mutation withdraw(staff: Staff, edit db: State, edit tx: Tx, id: Text) {
   members.withdraw_invitation(edit tx, id, members.as_staff(staff), database)
   apprentices.follow_account(staff, edit db, tx, id)
 
-  // If they've been given an order meanwhile, the master needs their name to reassign it.
+  // An apprentice's name stays, since any order that was placed meanwhile says how they compared.
+  if not db.apprentices.has(id) { db.names.remove(id) }
+
+  // If they've been given an order, they stay on the list as a former apprentice.
   if db.orders.count_by(it => it.apprentice, id) == 0 {
     db.apprentices.remove(id)
     db.own_targets.remove(id)
-    db.names.remove(id)
   }
 }
 
