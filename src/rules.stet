@@ -82,10 +82,31 @@ pub fn Change.cancels_in_time(self) -> Bool {
     or not @reaches(:canceled)
 }
 
+pub fn Change.moves_forward(self) -> Bool {
+  (from, to) = ((@was else return true).order.stage, (@now else return true).order.stage)
+  to == from or may_follow(from, to)
+}
+
+table may_follow(from: Stage, to: Stage) -> Bool {
+  :queued                | :started or :finished or :canceled => true
+  :started or :sent_back | :finished or :canceled             => true
+  :finished              | :sent_back or :passed or :canceled => true
+  :passed                | :collected                         => true
+  _                      | _                                  => false
+}
+
 // ## Apprentices
 
 pub fn Change.moves_only_by_master(self) -> Bool {
   @is_by_master or @was is none or @was?.apprentice_id == @now?.apprentice_id
+}
+
+// Once a piece is finished, the credit for it is its apprentice's, unless it's sent back.
+pub fn Change.moves_only_unfinished(self) -> Bool {
+  (old_piece, piece) = (@was else return true, @now else return true)
+  piece.apprentice_id == old_piece.apprentice_id
+    or (old_piece.order.stage is :queued | :started | :sent_back
+      and piece.order.stage == old_piece.order.stage)
 }
 
 pub fn Change.goes_to_the_best(self, before: State) -> Bool {

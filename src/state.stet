@@ -115,9 +115,18 @@ pub State is saved_state.Stored {
       tx.keeps_rule("only the master, or its customer before it's begun, cancels an order", in_time)
     proved require kept_in_time
 
+    forward = each_order(before, after, tx, change => change.moves_forward())
+    kept_forward = tx.keeps_rule("a piece only moves forward, and stays canceled", forward)
+    proved require kept_forward
+
     moves = each_order(before, after, tx, change => change.moves_only_by_master())
     kept_moves = tx.keeps_rule("only the master reassigns a piece", moves)
     proved require kept_moves
+
+    unfinished = each_order(before, after, tx, change => change.moves_only_unfinished())
+    kept_unfinished =
+      tx.keeps_rule("only a piece that's still to be made is reassigned, as it is", unfinished)
+    proved require kept_unfinished
 
     to_the_best = each_order(before, after, tx, change => change.goes_to_the_best(before))
     kept_the_best = tx.keeps_rule("an order goes to the apprentice who gains the most", to_the_best)

@@ -149,9 +149,9 @@ test "an order goes to the apprentice who gains the most" {
   expect placing(covered, each("lena", "jonas")) == rule
 }
 
-// Has `user_id` move Lena's piece from one stage to another.
-fn moving(user_id: Str, from: Stage, to: Stage) -> Text {
-  broken_rule(with_order(from), user_id, db => db.orders.put("1", Private("lena", anns_box(to))))
+// Has `user_id` move Lena's piece from one stage to another, and leave it with `maker`.
+fn moving(user_id: Str, from: Stage, to: Stage, maker: Str = "lena") -> Text {
+  broken_rule(with_order(from), user_id, db => db.orders.put("1", Private(maker, anns_box(to))))
 }
 
 test "only its apprentice begins or finishes a piece" {
@@ -198,4 +198,49 @@ test "only the master reassigns a piece" {
     each("lena", "jonas", "ann"),
     db => db.orders.put("1", moved),
   ) == "only the master reassigns a piece"
+}
+
+test "a piece only moves forward, and stays canceled" {
+  rule = "a piece only moves forward, and stays canceled"
+  expect moving("bo", each(:canceled, :finished), :queued) == rule
+  expect moving("ann", :started, :queued) == rule
+  expect moving("lena", :canceled, :finished) == rule
+}
+
+test "only a piece that's still to be made is reassigned, as it is" {
+  rule = "only a piece that's still to be made is reassigned, as it is"
+  expect moving("master", :finished, each(:finished, :passed, :sent_back), maker: "jonas") == rule
+  expect moving("master", each(:queued, :canceled), :canceled, maker: "jonas") == rule
+}
+
+// Each test above tries one rule, so none of them would notice a move that no rule is about.
+test "of all the moves that anyone could make with a piece, the rules accept just these" {
+  var accepted = List<Text>()
+  for user_id in ["", "bo", "ann", "jonas", "lena", "master"] {
+    for from in Stage.all {
+      for to in Stage.all {
+        move = "{user_id}: {from.name} to {to.name}"
+        if to != from and moving(user_id, from, to) == "" { accepted.push(copy move) }
+        if moving(user_id, from, to, maker: "jonas") == "" { accepted.push("{move}, for Jonas") }
+      }
+    }
+  }
+
+  expect accepted == [
+    "ann: queued to canceled",
+    "lena: queued to started",
+    "lena: queued to finished",
+    "lena: started to finished",
+    "lena: sent_back to finished",
+    "master: queued to queued, for Jonas",
+    "master: queued to canceled",
+    "master: started to started, for Jonas",
+    "master: started to canceled",
+    "master: finished to sent_back",
+    "master: finished to passed",
+    "master: finished to canceled",
+    "master: sent_back to sent_back, for Jonas",
+    "master: sent_back to canceled",
+    "master: passed to collected",
+  ]
 }
