@@ -13,6 +13,8 @@ import ./state { State }
 
 // The records of those who are taking orders. Only the functions listed in main.stet may call this.
 pub fn team(db: State, without: Text? = none) -> List<Trainee> {
+  claim every trainee in result { without != trainee.id }
+
   db.taking_orders(without).map(id => db.trainee(private_rows.read_as(id)))
 }
 
@@ -45,6 +47,7 @@ pub fn successor(_: Staff, db: State, piece: Piece) -> Text? {
 pub fn assign(edit db: State, id: Str, order: Order, without: Text? = none) {
   claim if succeeds {
     db.orders.row(id) is some(saved)
+      and without != saved.owner
       and rules.is_best(team(old db, without), saved.owner, order.skills)
   }
 

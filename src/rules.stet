@@ -10,13 +10,13 @@ import ./roles { Role }
 import ./state { State }
 
 // `was` is none for a new order, and `now` for one that's being removed.
-pub data Change { was: Piece?, now: Piece?, user_id: Text, is_by_master: Bool }
+pub data Change { was: Piece?, now: Piece?, user_id: Text, is_by_master: Bool, at: Moment }
 
 // Only `State.rules` may call this, as the claim in main.stet makes sure.
 pub fn each_order(before: State, after: State, tx: Tx, rule: fn(Change) -> Bool) -> Bool {
   is_by_master = tx.role >= Role.master.rank()
   after.orders.all_changes(before.orders, (_, was, now) => {
-    rule(Change { was: open(was), now: open(now), user_id: tx.user_id, is_by_master })
+    rule(Change { was: open(was), now: open(now), user_id: tx.user_id, is_by_master, at: tx.now })
   })
 }
 
@@ -27,13 +27,13 @@ fn open(stored: Private<Order>?) -> Piece? {
 
 // ## Terms
 
+// This names what may change, so a field that's added later is fixed until it's listed here.
 pub fn Change.keeps_terms(self) -> Bool {
   old_order = (@was else return true).order
   order = (@now else return false).order
-  order.customer_id == old_order.customer_id
-    and order.name == old_order.name
-    and order.price == old_order.price
-    and order.skills == old_order.skills
+  Order { stage, history, standings, .. } = order
+  order == Order { ..old_order, stage, history, standings }
+    and (standings == old_order.standings or @was?.apprentice_id != @now?.apprentice_id)
 }
 
 pub fn Change.is_placed_as_listed(self, before: State) -> Bool {
@@ -41,10 +41,20 @@ pub fn Change.is_placed_as_listed(self, before: State) -> Bool {
   order = (@now else return true).order
   product = before.products.get(order.product_id) else return false
   product.is_listed
+    and order.name == product.name
+    and order.description == product.description
+    and order.drawing == product.drawing
     and order.price == product.price
     and order.skills == product.skills
     and order.customer_id == @user_id
     and order.stage is :queued
+}
+
+// The limit on a customer's orders in a day goes by `placed_at`.
+pub fn Change.is_next_in_the_book(self, before: State) -> Bool {
+  if @was is not none { return true }
+  order = (@now else return true).order
+  order.number == before.orders.size() + 1 and order.placed_at == @at
 }
 
 // ## Stages

@@ -94,6 +94,10 @@ pub State is saved_state.Stored {
       tx.keeps_rule("an order is its sender's, for a product as it's listed", as_listed)
     proved require kept_as_listed
 
+    in_turn = each_order(before, after, tx, change => change.is_next_in_the_book(before))
+    kept_in_turn = tx.keeps_rule("a new order has the next number, and the time", in_turn)
+    proved require kept_in_turn
+
     own_work = each_order(before, after, tx, change => change.is_own_work())
     kept_own_work = tx.keeps_rule("only its apprentice begins or finishes a piece", own_work)
     proved require kept_own_work

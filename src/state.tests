@@ -1,6 +1,6 @@
 // These tests break each rule on purpose. The mutations never do, so nothing else would notice if
 // one were weakened.
-import ./model/order { Stage }
+import ./model/order { Stage, Standing }
 
 fn sample_state() -> State {
   var sample = State {}
@@ -107,22 +107,33 @@ test "an order keeps its terms, and is never deleted" {
     Order { ..anns_box(), name: "Crate" },
     Order { ..anns_box(), skills: ["glue"] },
     Order { ..anns_box(), customer_id: "bo" },
+    Order { ..anns_box(), wishes: "In pink" },
+    Order { ..anns_box(), description: "Plywood" },
+    Order { ..anns_box(), number: 7 },
+    Order { ..anns_box(), drawing: :stool },
+    Order { ..anns_box(), product_id: "throne" },
+    Order { ..anns_box(), placed_at: Moment.epoch() + 1h },
+    Order { ..anns_box(), standings: [Standing { apprentice_id: "lena", gain: 9, queue: 0 }] },
   )
   expect broken_rule(
     with_order(:queued),
-    "master",
+    each("master", "lena", "ann", "bo"),
     db => db.orders.put("1", Private("lena", altered)),
   ) == rule
 }
 
 fn placing(before: State, apprentice_id: Str, order: Order = anns_box()) -> Text {
-  broken_rule(before, "ann", db => db.orders.insert("2", Private(apprentice_id, order)))
+  numbered = Order { ..order, number: before.orders.size() + 1 }
+  broken_rule(before, "ann", db => db.orders.insert("2", Private(apprentice_id, numbered)))
 }
 
 test "an order is its sender's, for a product as it's listed" {
   rule = "an order is its sender's, for a product as it's listed"
   expect placing(sample_state(), "lena") == ""
   odd = each(
+    Order { ..anns_box(), name: "Crate" },
+    Order { ..anns_box(), description: "Plywood" },
+    Order { ..anns_box(), drawing: :stool },
     Order { ..anns_box(), price: 0 },
     Order { ..anns_box(), skills: ["glue"] },
     Order { ..anns_box(), customer_id: "bo" },
@@ -134,6 +145,14 @@ test "an order is its sender's, for a product as it's listed" {
   var unlisted = sample_state()
   unlisted.products.put("box", Product { ..box(), is_listed: false })
   expect placing(unlisted, "lena") == rule
+}
+
+test "a new order has the next number, and the time" {
+  rule = "a new order has the next number, and the time"
+  repeat = Private("jonas", anns_box())
+  expect broken_rule(with_order(:queued), "ann", db => db.orders.insert("2", repeat)) == rule
+  misdated = Order { ..anns_box(), placed_at: Moment.epoch() + 1h }
+  expect placing(sample_state(), "lena", misdated) == rule
 }
 
 test "an order goes to the apprentice who gains the most" {
