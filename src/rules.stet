@@ -4,7 +4,7 @@ import server/private_rows { Private }
 import server/saved_state { Tx }
 import ./dispatch
 import ./model/matching
-import ./model/order { Order, Piece, Stage }
+import ./model/order { Order, Piece, Stage, Step }
 import ./model/practice { Trainee }
 import ./roles { Role }
 import ./state { State }
@@ -103,6 +103,43 @@ table may_follow(from: Stage, to: Stage) -> Bool {
   :finished              | :sent_back or :passed or :canceled => true
   :passed                | :collected                         => true
   _                      | _                                  => false
+}
+
+// ## History
+
+// So an order can't change without a step, and nobody can add a remark without taking one.
+pub fn Change.is_recorded(self) -> Bool {
+  history = (@now else return true).order.history
+  earlier = (@was else return history.is_empty()).order.history
+  event = history.last() else return false
+  history[..history.size - 1] == earlier
+    and event.by == @user_id
+    and event.at == @at
+    and @is_step(event.step)
+}
+
+fn Change.is_step(self, step: Step) -> Bool {
+  match step {
+    :start => @reaches(:started)
+    :finish => @reaches(:finished)
+    :send_back => @reaches(:sent_back)
+    :pass => @reaches(:passed)
+    :hand_over => @reaches(:collected)
+    :cancel => @reaches(:canceled)
+    :reassign => @was?.apprentice_id != @now?.apprentice_id
+  }
+}
+
+// The other rules should add up to this one, which says what an apprentice would lose if they
+// didn't. It's true of a new order, and stays true.
+pub fn Change.credits_the_finisher(self) -> Bool {
+  if @was is some(old_piece) and not is_with_its_finisher(old_piece) { return true }
+  is_with_its_finisher(@now else return true)
+}
+
+fn is_with_its_finisher(piece: Piece) -> Bool {
+  piece.order.stage is not (:finished | :passed | :collected)
+    or piece.order.history.last_where(event => event.step is :finish)?.by == piece.apprentice_id
 }
 
 // ## Apprentices

@@ -135,6 +135,14 @@ pub State is saved_state.Stored {
     to_the_best = each_order(before, after, tx, change => change.goes_to_the_best(before))
     kept_the_best = tx.keeps_rule("an order goes to the apprentice who gains the most", to_the_best)
     proved require kept_the_best
+
+    credited = each_order(before, after, tx, change => change.credits_the_finisher())
+    kept_credit = tx.keeps_rule("a piece counts for the apprentice who finished it", credited)
+    proved require kept_credit
+
+    recorded = each_order(before, after, tx, change => change.is_recorded())
+    kept_history = tx.keeps_rule("each step is added to the history, and nothing else is", recorded)
+    proved require kept_history
   }
 
   fn invariants(before: State, after: State, edit checks: saved_state.Checks) {

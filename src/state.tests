@@ -1,6 +1,6 @@
 // These tests break each rule on purpose. The mutations never do, so nothing else would notice if
 // one were weakened.
-import ./model/order { Stage, Standing }
+import ./model/order { Event, Stage, Standing, Step }
 
 fn sample_state() -> State {
   var sample = State {}
@@ -15,9 +15,9 @@ fn sample_state() -> State {
 }
 
 // Lena has Ann's order, whose id is "1".
-fn with_order(stage: Stage) -> State {
+fn with_order(stage: Stage, history: List<Event> = []) -> State {
   var sample = sample_state()
-  sample.orders.insert("1", Private("lena", anns_box(stage)))
+  sample.orders.insert("1", Private("lena", Order { ..anns_box(stage), history }))
   sample
 }
 
@@ -168,9 +168,30 @@ test "an order goes to the apprentice who gains the most" {
   expect placing(covered, each("lena", "jonas")) == rule
 }
 
+fn event(by: Str, step: Step, remark: Str = "") -> Event {
+  Event { at: Moment.epoch(), by, step, remark }
+}
+
+// Has `user_id` save Lena's piece as `maker`'s, with this stage and history.
+fn saving(before: State, user_id: Str, maker: Str, stage: Stage, history: List<Event>) -> Text {
+  saved = Private(maker, Order { ..anns_box(stage), history })
+  broken_rule(before, user_id, db => db.orders.put("1", saved))
+}
+
 // Has `user_id` move Lena's piece from one stage to another, and leave it with `maker`.
 fn moving(user_id: Str, from: Stage, to: Stage, maker: Str = "lena") -> Text {
-  broken_rule(with_order(from), user_id, db => db.orders.put("1", Private(maker, anns_box(to))))
+  step = if maker == "lena" { step_to(to) } else { :reassign }
+  saving(with_order(from), user_id, maker, to, [event(user_id, step)])
+}
+
+table step_to(stage: Stage) -> Step {
+  :queued    => :reassign
+  :started   => :start
+  :finished  => :finish
+  :sent_back => :send_back
+  :passed    => :pass
+  :collected => :hand_over
+  :canceled  => :cancel
 }
 
 test "only its apprentice begins or finishes a piece" {
@@ -210,13 +231,9 @@ test "only the master, or its customer before it's begun, cancels an order" {
 }
 
 test "only the master reassigns a piece" {
-  moved = Private("jonas", anns_box())
-  expect broken_rule(with_order(:queued), "master", db => db.orders.put("1", moved)) == ""
-  expect broken_rule(
-    with_order(:queued),
-    each("lena", "jonas", "ann"),
-    db => db.orders.put("1", moved),
-  ) == "only the master reassigns a piece"
+  expect moving("master", :queued, :queued, maker: "jonas") == ""
+  expect moving(each("lena", "jonas", "ann"), :queued, :queued, maker: "jonas")
+    == "only the master reassigns a piece"
 }
 
 test "a piece only moves forward, and stays canceled" {
@@ -232,34 +249,77 @@ test "only a piece that's still to be made is reassigned, as it is" {
   expect moving("master", each(:queued, :canceled), :canceled, maker: "jonas") == rule
 }
 
+test "a piece counts for the apprentice who finished it" {
+  rule = "a piece counts for the apprentice who finished it"
+  finished = with_order(:finished, [event("lena", :finish)])
+  passing = event("master", :pass)
+  expect saving(finished, "master", "lena", :passed, [event("lena", :finish), passing]) == ""
+  expect saving(finished, "master", "lena", :passed, [event("jonas", :finish), passing]) == rule
+  expect saving(with_order(:started), "lena", "lena", :finished, [event("jonas", :finish)]) == rule
+}
+
+test "each step is added to the history, and nothing else is" {
+  rule = "each step is added to the history, and nothing else is"
+  (scolding, finishing) = (event("master", :send_back, "It wobbles."), event("lena", :finish))
+  before = with_order(:sent_back, [scolding])
+  expect saving(before, "lena", "lena", :finished, [scolding, finishing]) == ""
+
+  untrue: List<Event> = each(
+    [finishing],
+    [event("master", :send_back, "Lovely."), finishing],
+    [scolding, event("master", :pass), finishing],
+    [scolding, Event { ..finishing, at: Moment.epoch() + 1h }],
+  )
+  expect saving(before, "lena", "lena", :finished, untrue) == rule
+  expect saving(before, "master", "lena", :canceled, [scolding]) == rule
+  expect saving(before, "master", "lena", :canceled, [scolding, event("ann", :cancel)]) == rule
+  expect saving(before, "bo", "lena", :sent_back, []) == rule
+  expect placing(sample_state(), "lena", Order { ..anns_box(), history: [scolding] }) == rule
+}
+
 // Each test above tries one rule, so none of them would notice a move that no rule is about.
 test "of all the moves that anyone could make with a piece, the rules accept just these" {
   var accepted = List<Text>()
   for user_id in ["", "bo", "ann", "jonas", "lena", "master"] {
-    for from in Stage.all {
-      for to in Stage.all {
-        move = "{user_id}: {from.name} to {to.name}"
-        if to != from and moving(user_id, from, to) == "" { accepted.push(copy move) }
-        if moving(user_id, from, to, maker: "jonas") == "" { accepted.push("{move}, for Jonas") }
+    for from in Stage.all { accepted.append(accepted_moves(user_id, from)) }
+  }
+
+  expect accepted == [
+    "ann may cancel: queued to canceled, with lena",
+    "lena may start: queued to started, with lena",
+    "lena may finish: queued to finished, with lena",
+    "lena may finish: started to finished, with lena",
+    "lena may finish: sent_back to finished, with lena",
+    "master may reassign: queued to queued, with jonas",
+    "master may cancel: queued to canceled, with lena",
+    "master may reassign: started to started, with jonas",
+    "master may cancel: started to canceled, with lena",
+    "master may send_back: finished to sent_back, with lena",
+    "master may pass: finished to passed, with lena",
+    "master may cancel: finished to canceled, with lena",
+    "master may reassign: sent_back to sent_back, with jonas",
+    "master may cancel: sent_back to canceled, with lena",
+    "master may hand_over: passed to collected, with lena",
+  ]
+}
+
+fn accepted_moves(user_id: Str, from: Stage) -> List<Text> {
+  var accepted = List<Text>()
+  before = with_order(from)
+  for to in Stage.all {
+    for maker in ["lena", "jonas", "bo"] {
+      move = "{from.name} to {to.name}, with {maker}"
+      if (to != from or maker != "lena") and saving(before, user_id, maker, to, []) == "" {
+        accepted.push("{user_id} may leave no trace: {move}")
+      }
+
+      for step in Step.all {
+        if saving(before, user_id, maker, to, [event(user_id, step)]) == "" {
+          accepted.push("{user_id} may {step.name}: {move}")
+        }
       }
     }
   }
 
-  expect accepted == [
-    "ann: queued to canceled",
-    "lena: queued to started",
-    "lena: queued to finished",
-    "lena: started to finished",
-    "lena: sent_back to finished",
-    "master: queued to queued, for Jonas",
-    "master: queued to canceled",
-    "master: started to started, for Jonas",
-    "master: started to canceled",
-    "master: finished to sent_back",
-    "master: finished to passed",
-    "master: finished to canceled",
-    "master: sent_back to sent_back, for Jonas",
-    "master: sent_back to canceled",
-    "master: passed to collected",
-  ]
+  accepted
 }
