@@ -81,7 +81,7 @@ table progress(stage: Stage) -> Progress {
   :canceled                           => :canceled
 }
 
-// All that a customer may see of their order.
+// All that a customer may see of their order. privacy.stet proves that it tells them no more.
 pub data Receipt {
   key id: Text,
   name: Text,
@@ -116,24 +116,6 @@ fn customers_part(id: Str, order: Order, maker: Str) -> Receipt {
     maker: if order.stage.has_passed() { Text(maker) } else { none },
     why_canceled: if order.stage is :canceled { order.remark_at(:cancel) } else { "" },
   }
-}
-
-// While a piece is being made, its receipt is the same whoever has it, whatever it teaches them,
-// and whatever the master has said or done about it.
-pub fn receipt_hides_training(
-  id: Str,
-  order: Order,
-  other: Order,
-  maker: Str,
-  other_maker: Str,
-) -> Bool fails nothing {
-  claim result
-
-  if order.stage is not (:started | :finished | :sent_back) { return true }
-  if other.stage is not (:started | :finished | :sent_back) { return true }
-  Order { stage, skills, standings, history, .. } = other
-  customers_part(id, order, maker)
-    == customers_part(id, Order { ..order, stage, skills, standings, history }, other_maker)
 }
 
 // This is the one change that a customer can make to an order.

@@ -1,4 +1,4 @@
-import calls { Edit }
+import calls { Edit, Seen }
 import server/access_test { Customer }
 import server/scenarios { Reply, TestClient, anonymous }
 import server/two_worlds
@@ -10,6 +10,7 @@ import ./people { invited }
 import ./products { add_product }
 import ./skills { add_skill }
 import ./apprentices
+import ./pieces
 import ./shop
 import ./setup
 
@@ -65,6 +66,45 @@ test "a customer can't tell how an apprentice is doing, and nor can another appr
 
     try_remaining_writes(outsiders)
   })
+}
+
+test "a customer can't tell what the master has said, whatever becomes of the piece"
+    with scenarios {
+  set_time_limit(5m)
+  two_worlds.run(play, worlds => {
+    cast = assemble()
+    cast.master.send(Server.apprentices.set_away(cast.jonas_id, true))
+    _ = set_lenas_sawing(cast, none, 20)
+    ids = [1, 2, 3, 4].map(_ => order(cast.ann, "Stool"))
+    cast.master.send(Server.apprentices.set_away(cast.jonas_id, false))
+    _ = worlds.secretly_either(
+      owner: cast.master,
+      outsiders: [cast.ann, anonymous()],
+      () => remark_at_every_step(cast, ids, "Good work."),
+      () => remark_at_every_step(cast, ids, "Poor work."),
+    )
+
+    try_remaining_writes([cast.ann, anonymous()])
+  })
+}
+
+// Sends four of Lena's pieces back. One is then canceled, one passed, one collected and one
+// reassigned.
+fn remark_at_every_step(cast: Cast, ids: [Text], remark: Str) -> Reply {
+  for id in ids {
+    cast.step(cast.lena, id, :finish)
+    cast.step(cast.master, id, :send_back, remark)
+  }
+
+  cast.step(cast.master, ids[0], :cancel, "No wood.")
+  for id in ids[1..3] {
+    cast.step(cast.lena, id, :finish)
+    cast.step(cast.master, id, :pass, remark)
+  }
+
+  cast.step(cast.master, ids[2], :hand_over, remark)
+  seen = Seen.of(cast.ticket(ids[3]).version)
+  cast.master.post_call(Server.pieces.advance(seen, :reassign, remark))
 }
 
 fn set_lenas_sawing(cast: Cast, was: Times?, now: Times) -> Reply {

@@ -7,7 +7,7 @@ import server/jobs
 import server/mail
 import ./account
 import ./mail_settings { Mailer }
-import ./model/order { Piece, Step }
+import ./model/order { Piece }
 import ./state { database, State }
 
 // The address is looked up when it's sent, so nothing goes to an account that has been disabled.
@@ -22,32 +22,32 @@ Notices is jobs.Queue {
 }
 
 // Call this in the change that takes the step, so that a crash can't lose the mail.
-pub fn add_for(db: State, edit tx: Tx, piece: Piece, step: Step) {
-  order = piece.order
-  if order.customer_id == tx.user_id { return }
+pub fn add_for(db: State, edit tx: Tx, piece: Piece) {
+  notice = notice_for(db, piece) else return
+  if notice.customer_id != tx.user_id { Notices {}.add(edit tx, notice.customer_id, notice) }
+}
 
+// What its customer is told when a piece has just reached this stage, if anything.
+pub fn notice_for(db: State, piece: Piece) -> Notice? {
+  order = piece.order
   maker = account.name_of(db, piece.apprentice_id)
-  (subject, text) = match step {
-    :pass => (
+  (subject, text) = match order.stage {
+    :passed => (
       Text("Your order is ready"),
       Text(
         "Your order, {order.name}, was made by {maker} and has passed the master's inspection. Please pay €{order.price} for the materials when you collect it.\n\n{db.collection}\n"
       ),
     )
-    :cancel => (
+    :canceled => (
       Text("Your order has been canceled"),
       Text(
         "We're sorry, but we've had to cancel your order, {order.name}. You owe nothing.\n\n{order.remark_at(:cancel)}\n"
       ),
     )
-    else => return
+    else => return none
   }
 
-  Notices {}.add(edit tx, order.customer_id, Notice {
-    customer_id: order.customer_id,
-    subject,
-    text,
-  })
+  Notice { customer_id: order.customer_id, subject, text }
 }
 
 // Sends them until the server stops. account_mail.stet logs what's wrong with the settings.

@@ -92,7 +92,7 @@ export mutation advance(
     fail calls.invalid(why_not(order.stage))
   }
 
-  notices.add_for(db, edit tx, Piece { ..piece, order }, step)
+  notices.add_for(db, edit tx, Piece { ..piece, order })
   if step is :reassign {
     dispatch.assign(edit db, id, order, without: piece.apprentice_id)
   } else {

@@ -81,7 +81,16 @@ export mutation cancel(_user: User, edit db: State, edit tx: Tx, id: Text) {
 }
 
 // Gives the newest first.
-export query my_orders(user: User, db: State) -> List<Receipt> { receipts(db, user).reversed() }
+export query my_orders(user: User, db: State) -> List<Receipt> {
+  // Nothing is added to a receipt on its way out, so what privacy.stet proves is true of the reply.
+  claim succeeds
+    and (every shown in result {
+      db.orders.row(shown.id) is some(stored)
+        and access.receipt(db, access.caller(user), shown.id, stored) == shown
+    })
+
+  receipts(db, user).reversed()
+}
 
 fn receipts(db: State, user: User) -> List<Receipt> {
   rows = db.orders.all_with_key(it => it.customer, user.id).to_list()
