@@ -4,6 +4,7 @@ import calls
 import server/backend { Staff }
 import server/private_rows { Private }
 import ./account
+import ./brief
 import ./model/catalog { Product }
 import ./model/matching
 import ./model/order { Order, Piece }
@@ -13,12 +14,24 @@ import ./state { State }
 
 // The records of those who are taking orders. Only the functions listed in main.stet may call this.
 pub fn team(db: State, without: Text? = none) -> List<Trainee> {
-  claim every trainee in result { without != trainee.id }
+  claim every trainee in result {
+    without != trainee.id
+      and brief.takes_orders(db, trainee.id)
+      and brief.is_true_record(db, trainee)
+  }
+
+  claim every id: Text {
+    if without != id and brief.takes_orders(db, id) {
+      any trainee in result { trainee.id == id }
+    }
+  }
 
   db.taking_orders(without).map(id => db.trainee(private_rows.read_as(id)))
 }
 
 pub fn is_offered(db: State, product: Product) -> Bool {
+  claim result == (product.is_listed and brief.would_help_someone(db, product.skills))
+
   product.is_listed and matching.is_needed(team(db), product.skills)
 }
 
@@ -45,6 +58,7 @@ pub fn successor(_: Staff, db: State, piece: Piece) -> Text? {
 
 // Saves an order as the best apprentice's, with a note of how everyone compared.
 pub fn assign(edit db: State, id: Str, order: Order, without: Text? = none) {
+  claim succeeds == (any other: Text { without != other and brief.takes_orders(old db, other) })
   claim if succeeds {
     db.orders.row(id) is some(saved)
       and without != saved.owner

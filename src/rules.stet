@@ -2,6 +2,7 @@
 // apart from the code that does the work, so that one slip can't change both.
 import server/private_rows { Private }
 import server/saved_state { Tx }
+import ./brief
 import ./dispatch
 import ./model/matching
 import ./model/order { Order, Piece, Stage, Step }
@@ -157,9 +158,20 @@ pub fn Change.moves_only_unfinished(self) -> Bool {
 }
 
 pub fn Change.goes_to_the_best(self, before: State) -> Bool {
+  // This gathers the records as the code does, so what it accepts is proved from the rows.
+  claim if result and @now is some(piece) and @was?.apprentice_id != piece.apprentice_id {
+    brief.gains_the_most(before, piece.apprentice_id, piece.order.skills, @was?.apprentice_id)
+      and (@was is not none or brief.unmet(before, piece.apprentice_id, piece.order.skills) > 0)
+  }
+
   Piece { apprentice_id, order } = @now else return true
   if @was?.apprentice_id == apprentice_id { return true }
   team = dispatch.team(before, without: @was?.apprentice_id)
+
+  prove every trainee in team {
+    trainee.gain(order.skills) == brief.unmet(before, trainee.id, order.skills)
+      and trainee.queue() == brief.queue(before, trainee.id)
+  }
 
   // A piece that's reassigned has to be made, even if nobody else needs the practice.
   is_best(team, apprentice_id, order.skills)

@@ -2,6 +2,7 @@
 import calls { Seen }
 import server/backend { Tx, User }
 import ./access { Receipt }
+import ./brief
 import ./dispatch
 import ./model/catalog { Drawing, Euros, Product }
 import ./model/order { Order, Remark }
@@ -20,6 +21,13 @@ fn Offer.new(id: Str, product: Product) -> Offer {
 }
 
 export query offers(_user: User?, db: State) -> List<Offer> by anyone {
+  // This is all that the shop gives away about the records: whether someone needs each product.
+  spec needed = db.products.entries().filter(((_, product)) => {
+    product.is_listed and brief.would_help_someone(db, product.skills)
+  })
+
+  claim succeeds and result == needed.map(((id, product)) => Offer(id, product))
+
   offered = db.products.all().to_list().filter(((_, product)) => dispatch.is_offered(db, product))
   offered.map(((id, product)) => Offer(id, product))
 }

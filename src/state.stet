@@ -4,6 +4,7 @@ import server/members
 import server/private_rows { Private, Reader }
 import server/saved_state
 import server/store
+import ./brief
 import ./model/catalog { Description, Product, Skill, Times }
 import ./model/order { Order }
 import ./model/practice { Trainee }
@@ -171,6 +172,8 @@ pub fn State.skill_names(self, ids: [Text]) -> List<Text> {
 
 // The ids of everyone who is or has been an apprentice, with the earliest enrolled first.
 pub fn State.enrolled(self) -> List<Text> {
+  claim every id: Text { result.has(id) == (@apprentices.row(id) is not none) }
+
   @apprentices.all()
     .to_list()
     .sorted_by(((_, apprentice)) => apprentice.enrolled_at)
@@ -179,6 +182,10 @@ pub fn State.enrolled(self) -> List<Text> {
 
 // The ids of the apprentices who are taking orders, in the same order.
 pub fn State.taking_orders(self, without: Text? = none) -> List<Text> {
+  claim every id: Text {
+    result.has(id) == (without != id and brief.takes_orders(self, id))
+  }
+
   @enrolled().filter(id => without != id and @apprentices.get(id)?.presence == :present)
 }
 
@@ -189,11 +196,38 @@ pub fn State.own_targets_of(self, reader: Reader) -> OwnTargets {
 
 // All that makes up the record of the apprentice whom `reader` is for.
 pub fn State.trainee(self, reader: Reader) -> Trainee {
+  claim result.id == reader.owner
+  claim every skill_id: Text {
+    result.targets.get(skill_id) == brief.target(self, reader.owner, skill_id)
+  }
+
+  claim brief.is_true_record(self, result)
+
   own = @own_targets_of(reader)
   targets = Map.of(
     @skills.all().to_list(),
     ((id, skill)) => (copy id, own.by_skill.get(id) else skill.target),
   )
-  stored_orders = @orders.all_with_key(it => it.apprentice, reader.owner).values()
-  Trainee { id: reader.owner, targets, orders: stored_orders.filter_map(it => it.read(reader)) }
+  rows = @rows_of(reader.owner)
+  orders: List<Order> = rows.filter_map(((_, stored)) => stored.read(reader))
+  proof brief.records_add_up(self, reader, rows, orders)
+  Trainee { id: reader.owner, targets, orders }
+}
+
+fn State.rows_of(self, apprentice_id: Str) -> List<(Text, Private<Order>)> {
+  spec theirs = brief.rows_of(self, apprentice_id)
+  claim is_permutation(result, theirs)
+
+  rows = @orders.all_with_key(it => it.apprentice, apprentice_id).to_list()
+  prove every (id, stored) in rows {
+    identical(@orders.row(id), some(stored)) and stored.owner == apprentice_id
+  }
+
+  prove rows.all_distinct(row => row.0)
+  prove @orders.entries().all_distinct(row => row.0)
+  prove theirs.all_distinct(row => row.0)
+  prove every row in rows { theirs.has(row) }
+  prove every row in theirs { rows.map(it => it.0).has(row.0) }
+  prove every row in theirs { rows.has(row) }
+  rows
 }

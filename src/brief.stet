@@ -1,0 +1,105 @@
+// The brief's rules for offering and assigning, stated on the saved rows. Only claims use these.
+// They share nothing with the code that gathers the records, so one slip can't change both.
+import server/private_rows { Private, Reader }
+import ./model/order { Order }
+import ./model/practice { Trainee }
+import ./state { State }
+
+pub spec fn takes_orders(db: State, id: Text) -> Bool {
+  db.apprentices.row(id)?.presence == :present
+}
+
+spec fn practices(order: Order, skill_id: Text) -> Bool {
+  order.skills.has(skill_id) and order.stage is not :canceled
+}
+
+spec fn is_unpassed(order: Order) -> Bool { order.stage is not (:passed | :collected | :canceled) }
+
+// A row only opens for the apprentice who has it, so this counts just their pieces.
+spec fn count_pieces(db: State, id: Text, counts: fn(Order) -> Bool) -> Int {
+  db.orders.entries().count(((_, stored)) => {
+    stored.read(private_rows.read_as(id)) is some(order) and counts(order)
+  })
+}
+
+spec fn practice(db: State, id: Text, skill_id: Text) -> Int {
+  count_pieces(db, id, order => practices(order, skill_id))
+}
+
+pub spec fn queue(db: State, id: Text) -> Int { count_pieces(db, id, order => is_unpassed(order)) }
+
+// Their own number comes before the usual one. A skill that has been removed has neither.
+pub spec fn target(db: State, id: Text, skill_id: Text) -> Int? {
+  usual = (try db.skills.row(skill_id)).target
+  own = db.own_targets.row(id) else return usual
+  own.read(private_rows.read_as(id))?.by_skill.get(skill_id) else usual
+}
+
+spec fn lacks(db: State, id: Text, skill_id: Text) -> Bool {
+  target(db, id, skill_id) is some(times) and practice(db, id, skill_id) < times
+}
+
+pub spec fn unmet(db: State, id: Text, skills: [Text]) -> Int {
+  skills.count(skill_id => lacks(db, id, skill_id))
+}
+
+pub spec fn would_help_someone(db: State, skills: [Text]) -> Bool {
+  any id: Text { takes_orders(db, id) and unmet(db, id, skills) > 0 }
+}
+
+// `without` is whoever has the piece now, if it's being reassigned.
+pub spec fn gains_the_most(db: State, id: Text, skills: [Text], without: Text?) -> Bool {
+  takes_orders(db, id) and without != id and every rival: Text {
+    if takes_orders(db, rival) and without != rival {
+      unmet(db, rival, skills) < unmet(db, id, skills)
+        or (unmet(db, rival, skills) == unmet(db, id, skills) and queue(db, rival) >= queue(db, id))
+    }
+  }
+}
+
+// A record that has been gathered says what the rows do.
+pub spec fn is_true_record(db: State, trainee: Trainee) -> Bool {
+  trainee.unpassed_pieces() == queue(db, trainee.id)
+    and every skill_id: Text { trainee.lacks(skill_id) == lacks(db, trainee.id, skill_id) }
+}
+
+// ## Lemmas
+
+type Row = (Text, Private<Order>)
+
+pub spec fn rows_of(db: State, id: Text) -> [Row] {
+  db.orders.entries().filter(((_, stored)) => stored.owner == id)
+}
+
+// Counting among the rows that the index finds comes to the same as counting in the whole table.
+pub proof fn records_add_up(db: State, reader: Reader, rows: [Row], orders: [Order]) {
+  require is_permutation(rows, rows_of(db, reader.owner))
+  require identical(orders, rows.filter_map(((_, stored)) => stored.read(reader)))
+  claim orders.count(order => is_unpassed(order)) == queue(db, reader.owner)
+  claim every skill_id: Text {
+    orders.count(order => practices(order, skill_id)) == practice(db, reader.owner, skill_id)
+  }
+
+  counts_agree(db, reader, rows, order => is_unpassed(order))
+  prove every skill_id: Text {
+    orders.count(order => practices(order, skill_id)) == practice(db, reader.owner, skill_id)
+  } by {
+    counts_agree(db, reader, rows, order => practices(order, skill_id))
+  }
+}
+
+proof fn counts_agree(db: State, reader: Reader, rows: [Row], counts: fn(Order) -> Bool) {
+  spec counted = rows.filter_map(((_, stored)) => stored.read(reader)).count(counts)
+
+  require is_permutation(rows, rows_of(db, reader.owner))
+
+  claim counted == count_pieces(db, reader.owner, counts)
+
+  prove counted == count_in(rows, reader, counts)
+  prove counted == count_in(rows_of(db, reader.owner), reader, counts)
+  prove counted == count_in(db.orders.entries(), reader, counts)
+}
+
+spec fn count_in(rows: [Row], reader: Reader, counts: fn(Order) -> Bool) -> Int {
+  rows.count(((_, stored)) => stored.read(reader) is some(order) and counts(order))
+}
