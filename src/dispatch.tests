@@ -1,113 +1,333 @@
 // Compares the whole server with a plain model, which keeps running counts where the server counts
-// orders. That covers what the proofs take for granted: gathering each apprentice's orders and
-// numbers, and knowing who is present.
-import calls { Edit }
-import server/scenarios
+// orders. The proofs start from the saved rows, so this covers how the master's changes reach those
+// rows, that what's allowed is accepted, and who wins a full tie.
+import calls { Edit, Seen }
+import random
+import server/scenarios { TestClient }
+import ./account { signed_in }
 import ./apprentices
-import ./cast { assemble, Cast, order }
+import ./cast { assemble }
 import ./main { play }
-import ./model/catalog { Times }
+import ./model/catalog { SkillIds, Times }
+import ./people { invited }
+import ./pieces
+import ./products { change_product }
 import ./records
+import ./roles { Role }
+import ./shop { Offer }
+import ./skills { add_skill, SkillDetails }
+import ./stories
+import ./workshop
 
-type Which = Int where 0 <= it <= 1
+// Which apprentice, product, skill or open piece. It wraps round if there are fewer.
+type Pick = Int where 0 <= it <= 2
 type Target = Int where 0 <= it <= 4
 
 type Move =
-  | order_stool
-  | order_box
-  | pass_oldest
-  | cancel_newest
-  | reassign_newest
-  | toggle_away(Which)
-  | set_sawing(Which, Target)
+  | place(Pick)
+  | pass(Pick)
+  | cancel(Pick)
+  | reassign(Pick)
+  | toggle_away(Pick)
+  | toggle_disabled(Pick)
+  | set_role(Pick, Role)
+  | set_own_target(who: Pick, skill: Pick, target: Target?)
+  | set_usual_target(Pick, Target)
+  | replace_skill(Pick)
+  | toggle_exercise(product: Pick, skill: Pick)
+  | toggle_listed(Pick)
 
 type Moves = List<Move> where it.size <= 25
 
-data Learner { sawn: Int = 0, glued: Int = 0, own_sawing: Target? = none, is_away: Bool = false }
-data Job { id: Text, is_stool: Bool, maker: Which }
-
-// Lena is the first learner. `jobs` are the open pieces.
-data Model { learners: List<Learner> = [Learner {}, Learner {}], jobs: List<Job> = [] }
-
-fn Model.queue(self, who: Which) -> Int { @jobs.count(job => job.maker == who) }
-
-// It's -1 for someone who is away.
-fn Model.gain(self, who: Which, is_stool: Bool) -> Int {
-  learner = @learners[who]
-  if learner.is_away { return -1 }
-  [is_stool and learner.sawn < (learner.own_sawing else 2), learner.glued < 1].count(it => it)
+data Learner {
+  id: Text,
+  name: Text,
+  client: TestClient,
+  given: Map<Text, Int> = Map(),  // by skill id
+  own_targets: Map<Text, Times> = Map(),
+  role: Role = :apprentice,
+  is_disabled: Bool = false,
+  is_away: Bool = false,
 }
 
-fn Model.offers(self, is_stool: Bool) -> Bool { @gain(0, is_stool) > 0 or @gain(1, is_stool) > 0 }
+fn Learner.is_here(self) -> Bool { @role is :apprentice and not @is_disabled }
+
+data Lesson { id: Text, details: SkillDetails }
+data Ware { offer: Offer, skills: List<Text>, is_listed: Bool = true }
+data Job { id: Text, skills: List<Text>, maker: Int }
+
+// The learners are in the order that they were enrolled. `jobs` are the open pieces.
+data Model {
+  master: TestClient,
+  learners: List<Learner>,
+  lessons: List<Lesson>,
+  wares: List<Ware>,
+  jobs: List<Job> = [],
+}
+
+// Emre's account is the oldest, but he is enrolled last.
+fn open_workshop() -> Model {
+  (emre, emre_id) = invited("emre")
+  cast = assemble()
+  cast.master.send(Server.people.set_role(emre_id, :apprentice))
+  offers = cast.master.send(Server.shop.offers())
+  Model {
+    master: cast.master,
+    learners: [
+      Learner { id: cast.lena_id, name: "lena", client: cast.lena },
+      Learner { id: cast.jonas_id, name: "jonas", client: cast.jonas },
+      Learner { id: emre_id, name: "emre", client: emre },
+    ],
+    lessons: [
+      Lesson { id: cast.sawing, details: SkillDetails { name: "Sawing", target: 2 } },
+      Lesson { id: cast.gluing, details: SkillDetails { name: "Gluing", target: 1 } },
+      Lesson {
+        id: add_skill(cast.master, "Planing", 3),
+        details: SkillDetails { name: "Planing", target: 3 },
+      },
+    ],
+    wares: [
+      Ware { offer: offers[0], skills: [copy cast.sawing, copy cast.gluing] },
+      Ware { offer: offers[1], skills: [copy cast.gluing] },
+    ],
+  }
+}
+
+// ## The rules
+
+fn Model.queue(self, who: Int) -> Int { @jobs.count(job => job.maker == who) }
+
+fn Model.still_needs(self, who: Int, lesson: Lesson) -> Int {
+  Learner { own_targets, given, .. } = @learners[who]
+  max(0, (own_targets.get(lesson.id) else lesson.details.target) - (given.get(lesson.id) else 0))
+}
+
+fn Model.gain(self, who: Int, skills: [Text]) -> Int {
+  @lessons.count(lesson => skills.has(lesson.id) and @still_needs(who, lesson) > 0)
+}
+
+fn Model.best(self, skills: [Text], without: Int? = none) -> Int? {
+  everyone: List<Int> = [0, 1, 2]
+  everyone
+    .filter(who => without != who and @learners[who].is_here() and not @learners[who].is_away)
+    .min_by(who => (-@gain(who, skills), @queue(who), who))
+}
+
+// Who'd get an order for this, or none if it isn't on offer.
+fn Model.taker(self, ware: Ware) -> Int? {
+  who = try @best(ware.skills)
+  if ware.is_listed and @gain(who, ware.skills) > 0 { who } else { none }
+}
 
 fn Model.count(edit self, job: Job, change: Int) {
-  @learners[job.maker].glued += change
-  if job.is_stool { @learners[job.maker].sawn += change }
+  for skill_id in job.skills {
+    @learners[job.maker].given.get_or_insert(skill_id, 0) += change
+  }
 }
 
-fn Model.order(edit self, cast: Cast, is_stool: Bool) {
-  if not @offers(is_stool) { return }
-  (lenas, jonases) = (@gain(0, is_stool), @gain(1, is_stool))
-  is_for_jonas = jonases > lenas or (jonases == lenas and @queue(1) < @queue(0))
-  id = order(cast.master, if is_stool { "Stool" } else { "Box" })
-  job = Job { id, is_stool, maker: if is_for_jonas { 1 } else { 0 } }
-  @count(job, 1)
-  @jobs.push(job)
-}
+// ## Moves, which are made in both the model and the server
 
-// Makes a move in both the model and the server.
-fn Model.apply(edit self, cast: Cast, move: Move) {
-  ids = [copy cast.lena_id, copy cast.jonas_id]
+fn Model.apply(edit self, move: Move) {
   match move {
-    :order_stool => @order(cast, is_stool: true)
-    :order_box => @order(cast, is_stool: false)
-    :pass_oldest => {
-      if @jobs.is_empty() { return }
-      job = @jobs.remove(0)
-      cast.step(if job.maker == 0 { cast.lena } else { cast.jonas }, job.id, :finish)
-      cast.step(cast.master, job.id, :pass)
-    }
-    :cancel_newest => {
-      job = @jobs.pop() else return
-      @count(job, -1)
-      cast.step(cast.master, job.id, :cancel, "No wood.")
-    }
-    :reassign_newest => {
-      job = copy (@jobs.last() else return)
-      if @learners[1 - job.maker].is_away { return }
-      moved = Job { ..job, maker: 1 - job.maker }
-      @count(job, -1)
-      @count(moved, 1)
-      @jobs[@jobs.size - 1] = moved
-      cast.step(cast.master, job.id, :reassign)
-    }
-    :toggle_away(who) => {
-      @learners[who].is_away = not @learners[who].is_away
-      cast.master.send(Server.apprentices.set_away(ids[who], @learners[who].is_away))
-    }
-    :set_sawing(who, target) => {
-      change = Edit<Times?>.of(@learners[who].own_sawing, target)
-      @learners[who].own_sawing = target
-      _ = cast.master.send(Server.apprentices.set_target(ids[who], cast.sawing, change))
+    :place(product) => @place(product % 2)
+    :pass(pick) => if not @jobs.is_empty() { @pass(pick % @jobs.size) }
+    :cancel(pick) => if not @jobs.is_empty() { @cancel(pick % @jobs.size) }
+    :reassign(pick) => if not @jobs.is_empty() { @reassign(pick % @jobs.size) }
+    :toggle_away(who) => @toggle_away(who)
+    :toggle_disabled(who) => @toggle_disabled(who)
+    :set_role(who, role) => @set_role(who, role)
+    :set_own_target(who, skill, target) => @set_own_target(who, copy @lessons[skill].id, target)
+    :set_usual_target(skill, target) => @set_usual_target(skill, target)
+    :replace_skill(skill) => @replace_skill(skill)
+    :toggle_exercise(product, skill) => @toggle_exercise(product % 2, copy @lessons[skill].id)
+    :toggle_listed(product) => {
+      edit ware = @wares[product % 2]
+      ware.is_listed = not ware.is_listed
+      change_product(@master, ware.offer.id, it => { it.is_listed = ware.is_listed })
     }
   }
 }
 
-test "offers, queues and records match a plain model" (moves: Moves) with scenarios {
-  set_time_limit(3m)
+fn Model.place(edit self, product: Int) {
+  ware = copy @wares[product]
+  placing = Server.shop.place(Seen.of(ware.offer), "")
+  maker = @taker(ware) else {
+    expect @master.send(placing) fails e and e.message.contains("no longer on offer")
+    return
+  }
+
+  job = Job { id: @master.send(placing), skills: ware.skills, maker }
+  @count(job, 1)
+  @jobs.push(job)
+}
+
+fn Model.step(self, user: TestClient, id: Str, step: order.Step) {
+  seen = Seen.of(@master.send(Server.stories.one(id)).ticket.version)
+  user.send(Server.pieces.advance(seen, step, "A remark."))
+}
+
+fn Model.pass(edit self, at: Int) {
+  if not @learners[@jobs[at].maker].is_here() { return }
+  job = @jobs.remove(at)
+  @step(@learners[job.maker].client, job.id, :finish)
+  @step(@master, job.id, :pass)
+}
+
+fn Model.cancel(edit self, at: Int) {
+  job = @jobs.remove(at)
+  @count(job, -1)
+  @step(@master, job.id, :cancel)
+}
+
+fn Model.reassign(edit self, at: Int) {
+  job = copy @jobs[at]
+  successor = @best(job.skills, without: job.maker)
+  expect @master.send(Server.workshop.successor(job.id)).name
+    == successor.map(who => copy @learners[who].name)
+  maker = successor else {
+    expect @step(@master, job.id, :reassign) fails e and e.message.contains("No other apprentice")
+    return
+  }
+
+  @count(job, -1)
+  @count(Job { ..job, maker }, 1)
+  @jobs[at].maker = maker
+  @step(@master, job.id, :reassign)
+}
+
+fn Model.toggle_away(edit self, who: Pick) {
+  edit learner = @learners[who]
+  toggling = Server.apprentices.set_away(learner.id, not learner.is_away)
+  if learner.is_here() {
+    @master.send(toggling)
+    learner.is_away = not learner.is_away
+  } else {
+    expect @master.send(toggling) fails e and e.message.contains("They've left")
+  }
+}
+
+// Someone who leaves and comes back is no longer away.
+fn Model.toggle_disabled(edit self, who: Pick) {
+  edit learner = @learners[who]
+  learner.is_disabled = not learner.is_disabled
+  learner.is_away = false
+  @master.send(Server.people.set_disabled(learner.id, learner.is_disabled))
+  if not learner.is_disabled { learner.client = signed_in(learner.name) }
+}
+
+fn Model.set_role(edit self, who: Pick, role: Role) {
+  edit learner = @learners[who]
+  learner.role = role
+  if role is not :apprentice { learner.is_away = false }
+  @master.send(Server.people.set_role(learner.id, role))
+}
+
+fn Model.set_own_target(edit self, who: Pick, skill_id: Str, target: Target?) {
+  edit learner = @learners[who]
+  change = Edit<Times?>.of(learner.own_targets.get(skill_id), target.map(it => Times(it)))
+  _ = @master.send(Server.apprentices.set_target(learner.id, skill_id, change))
+  _ = learner.own_targets.swap_remove(skill_id)
+  if target is some(times) { learner.own_targets[skill_id] = times }
+}
+
+fn Model.set_usual_target(edit self, skill: Pick, target: Target) {
+  edit lesson = @lessons[skill]
+  details = SkillDetails { ..lesson.details, target }
+  lesson.details = @master.send(Server.skills.update(lesson.id, Edit.of(lesson.details, details)))
+}
+
+// Removes a skill, and adds one with the same name, which nobody has practiced.
+fn Model.replace_skill(edit self, skill: Pick) {
+  Lesson { id, details } = copy @lessons[skill]
+  for product in 0..2 {
+    if @wares[product].skills.has(id) { @toggle_exercise(product, id) }
+  }
+
+  removing = Server.skills.remove(id, Seen.of(details))
+  if @wares.any(ware => ware.skills.has(id)) {
+    expect @master.send(removing) fails e and e.message.contains("exercises this skill")
+    return
+  }
+
+  @master.send(removing)
+  _ = @lessons.remove(skill)
+  @lessons.push(Lesson { id: add_skill(@master, details.name, details.target), details })
+}
+
+// A product keeps its last skill.
+fn Model.toggle_exercise(edit self, product: Int, skill_id: Str) {
+  edit ware = @wares[product]
+  var toggled = ware.skills.filter(id => id != skill_id)
+  if not ware.skills.has(skill_id) { toggled.push(skill_id) }
+  skills = SkillIds.of(toggled) else return
+  change_product(@master, ware.offer.id, it => { it.skills = copy skills })
+  ware.skills = skills
+}
+
+// ## Comparing
+
+fn Model.expect_server_agrees(self) {
+  on_offer = @wares.filter(ware => @taker(ware) is not none)
+  expect @master.send(Server.shop.offers()) == on_offer.map(ware => copy ware.offer)
+
+  in_progress = @master.send(Server.workshop.board()).filter(it => it.stage is not :passed)
+  expect in_progress.map(it => "{it.id} {it.apprentice}")
+    == @jobs.map(job => "{job.id} {@learners[job.maker].name}")
+
+  for i, listed in @master.send(Server.products.list()) {
+    proposed = @taker(Ware { ..@wares[i], is_listed: true })
+    expect listed.proposal?.apprentice == proposed.map(who => copy @learners[who].name)
+  }
+
+  everyone = @master.send(Server.records.everyone())
+  expect everyone.map(record => copy record.id) == @learners.map(learner => copy learner.id)
+  for who, record in everyone {
+    learner = @learners[who]
+    expect (record.presence is :left, record.presence is :away)
+      == (not learner.is_here(), learner.is_away)
+    expect record.queue == @queue(who)
+    expect record.lines.map(line => (line.passed + line.assigned, line.needed))
+      == @lessons.map(lesson => (learner.given.get(lesson.id) else 0, @still_needs(who, lesson)))
+  }
+}
+
+fn compare(moves: [Move]) {
   play(() => {
-    cast = assemble()
-    var model = Model {}
+    var model = open_workshop()
     for move in moves {
-      model.apply(cast, move)
-      offered = cast.on_offer()
-      expect (offered.has("Stool"), offered.has("Box")) == (model.offers(true), model.offers(false))
-      for who, record in cast.master.send(Server.records.everyone()) {
-        learner = model.learners[who]
-        expect record.queue == model.queue(who)
-        expect record.lines.map(line => line.passed + line.assigned)
-          == [learner.sawn, learner.glued]
-      }
+      model.apply(move)
+      model.expect_server_agrees()
     }
   })
+}
+
+test "offers, queues and records match a plain model" (moves: Moves) with scenarios {
+  set_time_limit(3m)
+  compare(moves)
+}
+
+// Generated lists are short, and seldom have enough orders for a reassignment to have a real
+// choice.
+test "they still match it in a busy workshop" with scenarios {
+  set_time_limit(3m)
+  var rng = random.new(each(1, 2, 3, 4, 5, 6))
+  compare(List.filled_by(120, _ => busy_move(edit rng)))
+}
+
+fn busy_move(edit rng: random.Rng) -> Move {
+  (first, second, target) = (Pick(rng.below(3)), Pick(rng.below(3)), Target(rng.below(5)))
+  match rng.below(24) {
+    0..=6 => :place(first)
+    7..=10 => :reassign(first)
+    11 | 12 => :pass(first)
+    13 => :cancel(first)
+    14 => :toggle_away(first)
+    15 => :toggle_disabled(first)
+    16 => :set_role(first, if target < 2 { Role.all[second] } else { :apprentice })
+    17 => :set_own_target(first, second, if target > 0 { target } else { none })
+    18 => :set_usual_target(first, target)
+    19 => :replace_skill(first)
+    20 => :toggle_listed(first)
+    else => :toggle_exercise(first, second)
+  }
 }
