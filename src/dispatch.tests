@@ -181,10 +181,7 @@ fn Model.cancel(edit self, at: Int) {
 
 fn Model.reassign(edit self, at: Int) {
   job = copy @jobs[at]
-  successor = @best(job.skills, without: job.maker)
-  expect @master.send(Server.workshop.successor(job.id)).name
-    == successor.map(who => copy @learners[who].name)
-  maker = successor else {
+  maker = @best(job.skills, without: job.maker) else {
     expect @step(@master, job.id, :reassign) fails e and e.message.contains("No other apprentice")
     return
   }
@@ -274,6 +271,11 @@ fn Model.expect_server_agrees(self) {
   expect in_progress.map(it => "{it.id} {it.apprentice}")
     == @jobs.map(job => "{job.id} {@learners[job.maker].name}")
 
+  for job in @jobs {
+    expect @master.send(Server.workshop.successor(job.id)).name
+      == @best(job.skills, without: job.maker).map(who => copy @learners[who].name)
+  }
+
   for i, listed in @master.send(Server.products.list()) {
     proposed = @taker(Ware { ..@wares[i], is_listed: true })
     expect listed.proposal?.apprentice == proposed.map(who => copy @learners[who].name)
@@ -304,6 +306,18 @@ fn compare(moves: [Move]) {
 test "offers, queues and records match a plain model" (moves: Moves) with scenarios {
   set_time_limit(3m)
   compare(moves)
+}
+
+test "a reassigned piece goes to whoever gains more, even if another's queue is shorter"
+    with scenarios {
+  // Lena and Emre each get a stool, and then Emre needs both of its skills, and Jonas only one.
+  compare([
+    :set_own_target(1, 0, 0),
+    :set_own_target(2, 1, 4),
+    :place(0),
+    :place(0),
+    :reassign(0),
+  ])
 }
 
 // Generated lists are short, and seldom have enough orders for a reassignment to have a real
