@@ -1,3 +1,4 @@
+import tasks
 import server/scenarios
 import ./cast { assemble, Cast, order }
 import ./main { play }
@@ -5,6 +6,7 @@ import ./records
 import ./apprentices
 import ./people { invited }
 import ./stories
+import ./shop
 
 with scenarios
 
@@ -109,5 +111,47 @@ test "a piece is reassigned even if nobody else needs it, but not if nobody else
     cast.master.send(Server.apprentices.set_away(cast.jonas_id, false))
     cast.step(cast.master, box, :reassign)
     expect cast.queues() == [0, 2]
+  })
+}
+
+test "if the master reassigns a piece just as it's finished, only one of them succeeds" {
+  play(() => {
+    cast = assemble()
+    box = order(cast.ann, "Box")
+    seen = Seen.of(cast.ticket(box).version)
+    moves = [
+      (copy cast.lena, Server.pieces.advance(seen, :finish)),
+      (copy cast.master, Server.pieces.advance(seen, :reassign)),
+    ]
+
+    worked = simulate(
+      only: [],
+      () => tasks.map_index(2, i => moves[i].0.post_call(moves[i].1).status() < 300),
+    )
+    expect worked[0] != worked[1]
+    ticket = cast.ticket(box)
+    expect "{ticket.stage.name}, with {ticket.apprentice}"
+      == if worked[0] { "finished, with lena" } else { "queued, with jonas" }
+  })
+}
+
+test "nobody can take a step with an order that's been canceled or collected" {
+  play(() => {
+    cast = assemble()
+    box = order(cast.ann, "Box")
+    if each(true, false) {
+      cast.ann.send(Server.shop.cancel(box))
+    } else {
+      cast.step(cast.lena, box, :finish)
+      for step in [Step.pass, :hand_over] { cast.step(cast.master, box, step) }
+    }
+
+    ended = cast.ticket(box)
+    for step in Step.all {
+      user = if step is :start | :finish { cast.lena } else { cast.master }
+      expect cast.step(user, box, step, "No.") fails e and e.kind is :invalid
+    }
+
+    expect ended.steps.is_empty() and cast.ticket(box) == ended
   })
 }
