@@ -85,6 +85,8 @@ export mutation add_suggested_catalog(_: Staff, edit db: State, edit tx: Tx) {
 
   var skill_ids = List<Text>()
   for craft in Craft.all {
+    invariant every skill_id in skill_ids { db.skills.row(skill_id) is not none }
+
     id = tx.new_id()
     db.skills.insert(id, Skill { name: craft.label, target: craft.target })
     skill_ids.push(id)

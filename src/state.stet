@@ -70,7 +70,9 @@ pub State is saved_state.Stored {
     is_master = tx.role >= Role.master.rank()
 
     only_own_name = names.all_changes(before.names, (member_id, _, _) => member_id == tx.user_id)
-    tx.guard_rule("only the master can set someone else's name", is_master or only_own_name)
+    kept_names =
+      tx.keeps_rule("only the master can set someone else's name", is_master or only_own_name)
+    proved require kept_names
 
     same_catalog = skills.all_changes(before.skills, (_, _, _) => false)
       and products.all_changes(before.products, (_, _, _) => false)
@@ -157,11 +159,16 @@ pub State is saved_state.Stored {
       skills.has(id) or after.products_with(id).is_empty()
     })
 
-    checks.guard_rule("a product's skills exist", skills_exist and none_in_use_removed)
+    kept_skills =
+      checks.keeps_rule("a product's skills exist", skills_exist and none_in_use_removed)
+    proved require kept_skills
   }
 }
 
 pub fn State.products_with(self, skill_id: Str) -> List<Product> {
+  claim result.is_empty()
+    == (every (_, product) in @products.entries() { not product.skills.has(skill_id) })
+
   @products.all().values().filter(product => product.skills.has(skill_id))
 }
 
