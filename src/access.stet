@@ -41,6 +41,12 @@ pub fn reader_for(asking: Caller, apprentice_id: Str) -> Reader {
 pub fn may_see_everyone(asking: Caller) -> Bool { asking.role is :master }
 
 pub fn piece(db: State, asking: Caller, id: Str) -> Piece {
+  claim if succeeds {
+    db.orders.row(id)?.owner == result.apprentice_id
+      and (asking.role is :master
+        or (asking.role is :apprentice and asking.id == result.apprentice_id))
+  }
+
   // A piece that doesn't exist is refused in the same way as someone else's.
   stored = db.orders.get(id)
   reader = reader_for(asking, stored?.owner else "")

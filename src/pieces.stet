@@ -8,6 +8,7 @@ import ./dispatch
 import ./model/catalog { Drawing, Euros }
 import ./model/order { Event, Piece, Remark, Stage, Step }
 import ./notices
+import ./roles { Role }
 import ./state { Presence, State }
 
 // A piece as someone saw it. Every step adds to `revision`, so a late press of Pass can't pass a
@@ -64,6 +65,11 @@ pub fn ticket(db: State, asking: Caller, id: Str, piece: Piece) -> Ticket {
 
 // An apprentice's pieces, with the oldest first.
 export query bench(user: User, db: State, apprentice_id: Text?) -> List<Ticket> {
+  claim if succeeds and user.role < Role.master.rank() {
+    user.role >= Role.apprentice.rank()
+      and (every shown in result { db.orders.row(shown.id)?.owner == user.id })
+  }
+
   asking = access.caller(user)
   reader = access.reader_for(asking, apprentice_id else user.id)
   ids = db.orders.all_with_key(it => it.apprentice, reader.owner).keys()

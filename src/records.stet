@@ -4,6 +4,7 @@ import server/backend { Staff, User }
 import ./access { Caller }
 import ./account
 import ./model/catalog { Times }
+import ./roles { Role }
 import ./state { Presence, State }
 
 pub data RecordLine {
@@ -38,7 +39,11 @@ export query one(staff: Staff, db: State, id: Text) -> Record {
   record_of(db, access.master(staff), id)
 }
 
-export query mine(user: User, db: State) -> Record { record_of(db, access.caller(user), user.id) }
+export query mine(user: User, db: State) -> Record {
+  claim if succeeds { user.role >= Role.apprentice.rank() and result.id == user.id }
+
+  record_of(db, access.caller(user), user.id)
+}
 
 fn record_of(db: State, asking: Caller, id: Str) -> Record {
   reader = access.reader_for(asking, id)

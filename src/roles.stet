@@ -12,6 +12,7 @@ pub table Role.rank(self) -> Int {
 
 pub fn with_rank(rank: Int) -> Role {
   claim (result is :master) == (rank >= Role.master.rank())
+  claim (result is :customer) == (rank < Role.apprentice.rank())
 
   if rank >= Role.master.rank() { return :master }
   if rank >= Role.apprentice.rank() { :apprentice } else { :customer }

@@ -226,15 +226,15 @@ fn State.rows_of(self, apprentice_id: Str) -> List<(Text, Private<Order>)> {
   claim is_permutation(result, theirs)
 
   rows = @orders.all_with_key(it => it.apprentice, apprentice_id).to_list()
+
+  // Each list has the other's rows, and has none of them twice.
   prove every (id, stored) in rows {
     identical(@orders.row(id), some(stored)) and stored.owner == apprentice_id
   }
 
   prove rows.all_distinct(row => row.0)
-  prove @orders.entries().all_distinct(row => row.0)
   prove theirs.all_distinct(row => row.0)
   prove every row in rows { theirs.has(row) }
-  prove every row in theirs { rows.map(it => it.0).has(row.0) }
   prove every row in theirs { rows.has(row) }
   rows
 }

@@ -4,6 +4,7 @@ import ./access
 import ./account
 import ./model/order { Piece, Step }
 import ./pieces { Ticket }
+import ./roles { Role }
 import ./state { database, State }
 
 pub data Entry { at: Moment, by: Text, step: Step, remark: Text }
@@ -18,6 +19,12 @@ pub data Story {
 }
 
 export query one(user: User, id: Text) -> Story {
+  claim if succeeds and user.role < Role.master.rank() {
+    user.role >= Role.apprentice.rank()
+      and result.contenders.is_empty()
+      and result.customer_email is none
+  }
+
   asking = access.caller(user)
   db = database.state()
   piece = access.piece(db, asking, id)
