@@ -21,7 +21,7 @@ Offering and assigning:
 - A skill is unmet for an apprentice while their passed pieces and their assigned pieces that exercise it are, together, fewer than their practice number.
 - A product is offered, and can be ordered, only while it exercises an unmet skill of an apprentice who is taking orders.
 - An order goes to the apprentice with the most unmet skills in it. A tie goes to the shorter queue.
-- Customers never see an apprentice's skill record, or the master's remarks on a piece.
+- Customers never see an apprentice's skill record, or the master's remarks on a piece, apart from the reason for canceling it.
 
 Making:
 
@@ -29,7 +29,10 @@ Making:
 - Only the master can pass a piece or send it back, and only once it's finished.
 - A piece is only handed to its customer after it has passed.
 - A piece that has passed stays passed, and stays in the record of the apprentice who finished it.
-- An order keeps the price and the skills that its product had when it was placed. Orders are never deleted.
+- A piece only goes back a stage when the master sends it back. A canceled order stays canceled.
+- A piece is only reassigned while it's still to be made, so a finished one has to be sent back first.
+- An order keeps its number, its customer and their wishes, and the name, description, price and skills that its product had when it was placed. Orders are never deleted.
+- Every step is added to the order's history, with who took it and when. Nothing there is ever changed or removed.
 
 ## Other rules that a user would notice
 

@@ -12,23 +12,34 @@ There can be several masters, and each can demote or disable the others.
 
 `stet prove` shows that no call to the server can break these. They're also checked each time that something is saved.
 
-- An order is placed only for a listed product that exercises someone's unmet skill, counting the work that's already assigned.
-- It goes to an apprentice with the most unmet skills in it, and of those, to one with the shortest queue. So does a reassigned piece, among the other apprentices.
+- An order is placed only for a listed product, and goes to an apprentice who is taking orders and has an unmet skill in it, counting the work that's already assigned.
+- Nobody else who is taking orders has more unmet skills in it, or as many and a shorter queue. The same goes for a reassigned piece, among the other apprentices.
 - Only its apprentice begins a piece or marks it finished.
-- Only the master passes a piece or sends it back, and only when it's finished. It's handed over only after it has passed, and a pass is never undone or moved to someone else.
-- Only the master reassigns a piece or cancels it, except that its customer may cancel before it's begun.
-- An order keeps its customer, price and skills, and is never deleted.
-- Only the master changes the catalog, who is enrolled or away, and the practice numbers.
+- Only the master passes a piece or sends it back, and only when it's finished. The master hands it over only after it has passed.
+- A piece never returns to an earlier stage unless the master sends it back. A pass is never undone, and a canceled or collected order never changes again.
+- Only the master reassigns a piece, and only while it's still to be made. So a pass counts for the apprentice who last marked the piece finished.
+- Only the master cancels an order, except that its customer may before it's begun.
+- An order copies its product as it's listed, and takes the next number. It keeps those, its customer and their wishes, and is never deleted.
+- Each step adds one entry to the order's history, which says truly what was done, by whom and when. Nothing else changes that history.
+- Only the master changes the catalog, who is enrolled or away, the practice numbers, or someone else's name. A product never has a skill that's been removed.
 
-The first two start from each apprentice's orders and practice numbers. Gathering those, and finding who is taking orders, is only tested, against a plain model.
+It's also proved that the shop shows exactly the listed products that someone who is taking orders needs. That and the first two rules are proved from the saved orders, practice numbers and list of apprentices, so they include gathering each record.
 
-About who sees what, it's proved that the function which opens an apprentice's pieces and record works only for them and for the master. A customer gets a receipt only for their own order, and while the piece is being made, it doesn't depend on who has it, its skills or the master's remarks. The compiler checks that only the functions listed in src/main.stet open those rows.
+About who sees what, these are proved:
+
+- A customer's list has only their own orders.
+- Their receipt, the wording of their mail and a refusal to cancel never depend on a skill record, the master's remarks, or whether a piece has been finished or sent back. That holds at every stage. They do give the reason for a cancellation, and the maker's name once a piece has passed.
+- A customer is refused a bench, a record of their own and a piece's history. An apprentice's bench and record are their own, and a piece's history doesn't give them the list of how the apprentices compared.
+- The function that opens an apprentice's pieces and record works only for them and for the master. The compiler checks that only the functions listed in src/main.stet open those rows.
+
+The proofs take Stet's store and its sign-in on trust, and say nothing of a call that panics, or of how long one takes. They cover the changes that this build makes, and not rows that an earlier one saved.
 
 ## What's only tested
 
-- That no reply to a customer gives a skill record away. A test changes a record, and compares every reply. What can be inferred from the offers is in NOTES.md.
-- That the server accepts what it should, that the shop lists all that can be ordered, and that a full tie goes to whoever was enrolled first.
-- Accounts and roles, the limits on a customer's orders, and the mail.
+- That no other reply gives away a skill record or a remark, whether to a customer or to another apprentice. Tests change a record or the remarks, and compare every reply. What can be inferred from the offers is in NOTES.md.
+- That an apprentice stops taking orders when their account is disabled or has another role, and starts again when it's restored. That a full tie goes to whoever was enrolled first, and that the master is shown the right apprentice as next in line. These are compared with a plain model, in which three apprentices come and go while the catalog changes.
+- That the server accepts what it should and saves what was asked for, and that a customer's list has all of their orders, with the newest first.
+- Accounts and roles, the limits on a customer's orders, and when and to whom mail is sent.
 - Everything on the page, including its figures, and what happens with stale screens, races, lost replies and restarts.
 
 Run `stet prove --thorough` and `stet test --thorough --scripts` to check it all.
@@ -37,6 +48,7 @@ Run `stet prove --thorough` and `stet test --thorough --scripts` to check it all
 
 - src/model/ has the plain rules: an order's stages, a skill record, and the choice of apprentice. Start with matching.stet.
 - src/state.stet has what's saved, and with src/rules.stet, the rules for every change. src/access.stet says who may see and do what.
+- src/brief.stet states the rules for offering and assigning on the saved rows, and src/privacy.stet what a customer may know. Both are only for proofs.
 - The other files in src/ export what the screens in site/src/ call. Their tests are beside them.
 
 The page uses Stet's look, data tables, dialogs, menus, tabs, toasts and icons. It leaves out MultiSelect, since a workshop has few enough skills to show them all as checkboxes, and uploads, since each product has a drawing in place of a photo.
