@@ -9,6 +9,7 @@ import ./products { add_product }
 import ./shop
 import ./skills { add_skill }
 import ./records
+import ./stories
 
 pub data Cast {
   master: TestClient,
@@ -53,10 +54,7 @@ pub fn Cast.queues(self) -> List<Int> {
 }
 
 // A piece as the master sees it.
-pub fn Cast.ticket(self, id: Str) -> Ticket {
-  all = [copy @lena_id, copy @jonas_id].flat_map(it => @master.send(Server.pieces.bench(it)))
-  all.first_where(it => it.id == id) else panic("there's no such piece")
-}
+pub fn Cast.ticket(self, id: Str) -> Ticket { @master.send(Server.stories.one(id)).ticket }
 
 // Has `user` take a step with the piece as it is now.
 pub fn Cast.step(self, user: TestClient, id: Str, step: Step, remark: Str = "") {

@@ -1,11 +1,11 @@
 import calls { Edit }
 import test_tabs { css }
-import server/scenarios { becomes_true }
+import server/scenarios { becomes_true, wait }
 import ./cast { assemble, order }
 import ./main { play }
 import ./products { change_product }
 import ./apprentices
-import ./people
+import ./people { invited }
 import ./setup
 
 with scenarios
@@ -104,6 +104,37 @@ test "the board points out a piece whose apprentice has left, and proposes anoth
     tab.click("Reassign")
     expect tab.texts(css(".people span")) == ["By jonas", "For ann"]
       and tab.count(css("dialog")) == 0
+  })
+}
+
+test "if someone else has become next in line, the master is asked again" with test_tabs {
+  play(() => {
+    cast = assemble()
+    stool = order(cast.ann, "Stool")
+    _ = invited("emre", :apprentice)
+    tab = cast.master.open_tab("/pieces/{stool}")
+    tab.click("Reassign: Stool no. 1")
+    expect tab.has_text(css("dialog"), "It will go to jonas")
+    tab.type(css("textarea"), "The legs are cut.")
+
+    // Jonas is given a box, either just before the press or while that's on its way.
+    if each(true, false) {
+      _ = order(cast.ann, "Box")
+      wait(2s)
+      tab.click("Reassign")
+    } else {
+      tab.set_network(:late_request(3s))
+      tab.click("Reassign")
+      _ = order(cast.ann, "Box")
+    }
+
+    wait(10s)
+    expect cast.ticket(stool).apprentice == "lena"
+    expect tab.has_text(css("dialog"), "It will go to emre")
+      and tab.value(css("textarea")) == "The legs are cut."
+    tab.set_network(:ok)
+    tab.click("Reassign")
+    expect cast.ticket(stool).apprentice == "emre" and tab.count(css("dialog")) == 0
   })
 }
 
