@@ -3,7 +3,8 @@
 // rows, that what's allowed is accepted, and who wins a full tie.
 import calls { Edit, Seen }
 import random
-import server/scenarios { TestClient }
+import test_tabs { css }
+import server/scenarios { TestClient, wait }
 import ./account { signed_in }
 import ./apprentices
 import ./cast { assemble }
@@ -326,6 +327,30 @@ test "they still match it in a busy workshop" with scenarios {
   set_time_limit(3m)
   var rng = random.new(each(1, 2, 3, 4, 5, 6))
   compare(List.filled_by(120, _ => busy_move(edit rng)))
+}
+
+test "a piece goes to whoever the master was shown, or stays put, whatever happens meanwhile"
+    with scenarios, test_tabs {
+  set_time_limit(3m)
+  var rng = random.new(each(0..30))
+  moves = List.filled_by(3, _ => busy_move(edit rng))
+  play(() => {
+    var model = open_workshop()
+    model.place(0)
+    job = copy model.jobs[0]
+    tab = model.master.open_tab("/pieces/{job.id}")
+    tab.click("Reassign: Stool no. 1")
+    expect tab.has_text(css("dialog"), "It will go to jonas")
+    tab.set_network(:late_request(10s))
+    tab.click("Reassign")
+    for move in moves { model.apply(move) }
+
+    before = model.master.send(Server.stories.one(job.id))
+    is_still_so = before.history.is_empty() and model.best(job.skills, without: job.maker) == 1
+    wait(30s)
+    after = model.master.send(Server.stories.one(job.id))
+    if is_still_so { expect after.ticket.apprentice == "jonas" } else { expect after == before }
+  })
 }
 
 fn busy_move(edit rng: random.Rng) -> Move {
