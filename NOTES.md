@@ -40,6 +40,7 @@ Making:
 - One piece counts once for each of its skills, however often it's sent back. A canceled piece doesn't count, so its product may be offered again.
 - An apprentice is given orders from when the master invites them or gives them the role. They get none while they're away, or once their account is disabled or has another role. Their record stays, and so do their pieces, until the master reassigns those.
 - A piece that's reassigned goes, by the same rule, to the best of the other apprentices who are taking orders. If none of them needs it, it goes to the shortest queue, since the customer is still waiting. Only the master reassigns, and all of the practice goes to whoever finishes the piece. They can read its whole history, including the master's earlier remarks.
+- A piece is only reassigned to the apprentice whom the master was shown. If someone else has become next in line, the master is asked again.
 - The master can cancel any order that hasn't passed, and has to give a reason, which the customer sees.
 - A customer may have five orders in the workshop at a time, and place fifteen in 24 hours, so that one person can't take all the work. The master has no limit, and orders for people who come to the counter.
 - A customer is mailed when their piece has passed, and if the master cancels it.

@@ -3,14 +3,13 @@ import server/access_test { Customer }
 import server/scenarios { Reply, TestClient, anonymous }
 import server/two_worlds
 import ./account { joined, signed_in }
-import ./cast { assemble, Cast, order, seen_offer }
+import ./cast { assemble, Cast, order, seen_offer, step_call }
 import ./main { play }
 import ./model/catalog { Times }
 import ./people { invited }
 import ./products { add_product }
 import ./skills { add_skill }
 import ./apprentices
-import ./pieces
 import ./shop
 import ./setup
 
@@ -103,8 +102,7 @@ fn remark_at_every_step(cast: Cast, ids: [Text], remark: Str) -> Reply {
   }
 
   cast.step(cast.master, ids[2], :hand_over, remark)
-  seen = Seen.of(cast.ticket(ids[3]).version)
-  cast.master.post_call(Server.pieces.advance(seen, :reassign, remark))
+  cast.master.post_call(step_call(cast.master, ids[3], :reassign, remark))
 }
 
 fn set_lenas_sawing(cast: Cast, was: Times?, now: Times) -> Reply {
@@ -144,6 +142,7 @@ fn set_up_users(name: Str) -> Customer {
   expect signed_out.post("/_calls/sign_out", "").status() == 204
   (leaver, leaver_id) = invited("left-{name}", :master)
   _ = order(user, "Stool", "From {name}")
+  take_each_step(master, lena, user)
   Customer {
     people: [user],
     staff: [copy master, copy lena],
@@ -154,4 +153,15 @@ fn set_up_users(name: Str) -> Customer {
     ],
     leavers: [(leaver, master.new_call(Server.people.set_disabled(leaver_id, true)))],
   }
+}
+
+// The test can't work out by itself which step a piece is ready for.
+fn take_each_step(master: TestClient, lena: TestClient, customer: TestClient) {
+  (made, canceled) = (order(customer, "Stool"), order(customer, "Stool"))
+  for step in [Step.start, :finish, :send_back, :finish, :pass, :hand_over] {
+    user = if step is :start | :finish { lena } else { master }
+    user.send(step_call(master, made, step, "A remark."))
+  }
+
+  master.send(step_call(master, canceled, :cancel, "No wood."))
 }

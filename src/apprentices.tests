@@ -6,7 +6,6 @@ import ./main { play }
 import ./people { invited }
 import ./records
 import ./workshop
-import ./pieces
 import ./stories
 
 with scenarios
@@ -106,7 +105,7 @@ test "a piece isn't lost if its apprentice's invitation is withdrawn" {
 
     stranded = copy cast.master.send(Server.workshop.board())[2]
     expect stranded.id == boxes[2] and stranded.apprentice == "Typo" and stranded.presence is :left
-    cast.master.send(Server.pieces.advance(Seen.of(stranded.version), :reassign))
+    cast.step(cast.master, stranded.id, :reassign)
     expect cast.queues() == [2, 1, 0]
   })
 }

@@ -1,5 +1,5 @@
 // The small workshop that most scenes start from.
-import calls { Seen }
+import calls { ExportCall, Seen }
 import server/scenarios { TestClient }
 import ./account { joined, signed_in }
 import ./model/order { Step }
@@ -10,6 +10,7 @@ import ./shop
 import ./skills { add_skill }
 import ./records
 import ./stories
+import ./workshop
 
 pub data Cast {
   master: TestClient,
@@ -58,5 +59,12 @@ pub fn Cast.ticket(self, id: Str) -> Ticket { @master.send(Server.stories.one(id
 
 // Has `user` take a step with the piece as it is now.
 pub fn Cast.step(self, user: TestClient, id: Str, step: Step, remark: Str = "") {
-  user.send(Server.pieces.advance(Seen.of(@ticket(id).version), step, remark))
+  user.send(step_call(@master, id, step, remark))
+}
+
+// The call that the page would make for that, from what `master` is shown now.
+pub fn step_call(master: TestClient, id: Str, step: Step, remark: Str = "") -> ExportCall<()> {
+  seen = Seen.of(master.send(Server.stories.one(id)).ticket.version)
+  if step is not :reassign { return Server.pieces.advance(seen, step, remark) }
+  Server.pieces.reassign(seen, Seen.of(master.send(Server.workshop.successor(id)).id), remark)
 }

@@ -50,10 +50,10 @@ pub fn proposal(_: Staff, db: State, skills: [Text]) -> Proposal? {
   }
 }
 
-// The name of the apprentice who'd get this piece if it were reassigned.
+// The id of the apprentice who'd get this piece if it were reassigned.
 pub fn successor(_: Staff, db: State, piece: Piece) -> Text? {
   trainees = team(db, without: piece.apprentice_id)
-  account.name_of(db, trainees[try matching.best(trainees, piece.order.skills)].id)
+  copy trainees[try matching.best(trainees, piece.order.skills)].id
 }
 
 // Saves an order as the best apprentice's, with a note of how everyone compared.

@@ -7,11 +7,10 @@ import test_tabs { css }
 import server/scenarios { TestClient, wait }
 import ./account { signed_in }
 import ./apprentices
-import ./cast { assemble }
+import ./cast { assemble, step_call }
 import ./main { play }
 import ./model/catalog { SkillIds, Times }
 import ./people { invited }
-import ./pieces
 import ./products { change_product }
 import ./records
 import ./roles { Role }
@@ -163,8 +162,7 @@ fn Model.place(edit self, product: Int) {
 }
 
 fn Model.step(self, user: TestClient, id: Str, step: order.Step) {
-  seen = Seen.of(@master.send(Server.stories.one(id)).ticket.version)
-  user.send(Server.pieces.advance(seen, step, "A remark."))
+  user.send(step_call(@master, id, step, "A remark."))
 }
 
 fn Model.pass(edit self, at: Int) {

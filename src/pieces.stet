@@ -76,6 +76,7 @@ export query bench(user: User, db: State, apprentice_id: Text?) -> List<Ticket> 
   ids.map(id => ticket(db, asking, id, access.piece(db, asking, id)))
 }
 
+// Takes any step but a reassignment.
 export mutation advance(
   _user: User,
   edit db: State,
@@ -84,6 +85,37 @@ export mutation advance(
   step: Step,
   remark: Remark = "",
 ) {
+  if step is :reassign {
+    fail calls.invalid("Reload the page to see who is next in line.")
+  }
+
+  piece = after_step(db, tx, seen, step, remark)
+  notices.add_for(db, edit tx, piece)
+  db.orders.put(seen.value.id, Private(piece.apprentice_id, piece.order))
+}
+
+// `successor` is the id of whoever the master was told it would go to. It doesn't choose them, but
+// stops the piece from going to anyone else.
+export mutation reassign(
+  _user: User,
+  edit db: State,
+  edit tx: Tx,
+  seen: Seen<Version>,
+  successor: Seen<Text?>,
+  remark: Remark = "",
+) {
+  claim if succeeds { db.orders.row(seen.value.id)?.owner == successor.value }
+
+  piece = after_step(db, tx, seen, :reassign, remark)
+  dispatch.assign(edit db, seen.value.id, piece.order, without: piece.apprentice_id)
+  successor.check_unchanged(
+    db.orders.get(seen.value.id)?.owner,
+    message: "Someone else is next in line now, so it hasn't been reassigned.",
+  )
+}
+
+// The piece as it is after this step, if the caller may take that now. It isn't saved yet.
+fn after_step(db: State, tx: Tx, seen: Seen<Version>, step: Step, remark: Remark) -> Piece {
   (asking, id) = (access.author(tx), seen.value.id)
   piece = access.piece(db, asking, id)
   if access.step_refusal(asking, piece, step) is some(reason) { fail calls.forbidden(reason) }
@@ -98,12 +130,7 @@ export mutation advance(
     fail calls.invalid(why_not(order.stage))
   }
 
-  notices.add_for(db, edit tx, Piece { ..piece, order })
-  if step is :reassign {
-    dispatch.assign(edit db, id, order, without: piece.apprentice_id)
-  } else {
-    db.orders.put(id, Private(piece.apprentice_id, order))
-  }
+  Piece { ..piece, order }
 }
 
 table missing_remark(step: Step) -> Str? {

@@ -114,6 +114,20 @@ test "a piece is reassigned even if nobody else needs it, but not if nobody else
   })
 }
 
+test "the master can't choose who gets a piece, or reassign one without naming who is next" {
+  play(() => {
+    cast = assemble()
+    (_, emre_id) = invited("emre", :apprentice)
+    was = cast.ticket(order(cast.ann, "Box"))
+    seen = Seen.of(was.version)
+    expect cast.master.send(Server.pieces.advance(seen, :reassign)) fails e and e.kind is :invalid
+    named = Seen<Text?>.of(each(some(emre_id), some(cast.lena_id), none))
+    expect cast.master.send(Server.pieces.reassign(seen, named)) fails e
+      and e.code == "changed_elsewhere"
+    expect cast.ticket(was.id) == was
+  })
+}
+
 test "if the master reassigns a piece just as it's finished, only one of them succeeds" {
   play(() => {
     cast = assemble()
@@ -121,7 +135,7 @@ test "if the master reassigns a piece just as it's finished, only one of them su
     seen = Seen.of(cast.ticket(box).version)
     moves = [
       (copy cast.lena, Server.pieces.advance(seen, :finish)),
-      (copy cast.master, Server.pieces.advance(seen, :reassign)),
+      (copy cast.master, Server.pieces.reassign(seen, Seen.of(some(cast.jonas_id)))),
     ]
 
     worked = simulate(

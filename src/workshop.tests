@@ -42,6 +42,7 @@ test "a stool goes from the bench to its customer, with everyone's screen open" 
     expect becomes_true(15s, () => office.count(css("#to-inspect li")) == 1)
     office.click("Pass: Stool no. 1")
     office.click("Pass")
+    expect office.is_visible("Stool no. 1 has passed.")
     expect becomes_true(15s, () => home.is_visible("Made by lena, and passed by the master."))
     expect home.is_visible("Mühlgasse 4")
     expect becomes_true(15s, () => bench.texts(css(".tally")) == ["1 of 2 passed", "1 of 1 passed"])
@@ -135,6 +136,7 @@ test "if someone else has become next in line, the master is asked again" with t
     tab.set_network(:ok)
     tab.click("Reassign")
     expect cast.ticket(stool).apprentice == "emre" and tab.count(css("dialog")) == 0
+    expect tab.is_visible("Stool no. 1 has been reassigned.")
   })
 }
 

@@ -1,10 +1,10 @@
 // The buttons that move a piece on, and what each asks first.
-import calls
+import calls { Seen }
 import widgets/dialog
 import widgets/toasts
 import ../../src/model/order { Remark, Step }
 import ../../src/pieces { Ticket }
-import ../../src/workshop
+import ../../src/workshop { Successor }
 import ./parts { euros, SkillBadges }
 import ./tickets { title }
 
@@ -30,6 +30,13 @@ pub view StepButtons(ticket: Ticket, steps: [Step]) {
     toasts.show(notice, kind: :success)
   }
 
+  fn reassign(choice: Reassignment) {
+    notice = notice_after(ticket, :reassign)
+    await Server.pieces.reassign(@decision.seen, choice.successor, choice.remark)
+    @asking = none
+    toasts.show(notice, kind: :success)
+  }
+
   if not steps.is_empty() {
     <div class="row steps">
       for step in steps key step {
@@ -49,19 +56,36 @@ pub view StepButtons(ticket: Ticket, steps: [Step]) {
   }
   if @asking is some(step) {
     <dialog.Dialog aria-label={step_label(step)} on.close={@asking = none}>
-      // allow(unchecked-edit): The remark starts blank, and is only added to the history.
-      <form on.submit={await take_step(step, form)}>
-        <h2>"{step_label(step)}: {title(ticket)}"</h2>
-        <StepQuestion ticket={ticket} step={step}/>
-        <footer>
-          <button class={if step is :cancel { "danger" } else { "primary" }}>
-            {step_label(step)}
-          </button>
-          <button type="button" on.click={@asking = none}>"Not now"</button>
-        </footer>
-      </form>
+      if step is :reassign {
+        <Reassigning ticket={ticket} on.confirm={await reassign(value)} on.close={@asking = none}/>
+      } else {
+        <StepForm
+          ticket={ticket}
+          step={step}
+          on.confirm={await take_step(step, value)}
+          on.close={@asking = none}
+        >
+          <StepQuestion ticket={ticket} step={step}/>
+        </StepForm>
+      }
     </dialog.Dialog>
   }
+}
+
+view StepForm(ticket: Ticket, step: Step, children: view(), on.confirm: Remark, on.close) {
+  fn confirm(remark: Remark) { await on.confirm(remark) }
+
+  // allow(unchecked-edit): The remark starts blank, and is only added to the history.
+  <form on.submit={await confirm(form)}>
+    <h2>"{step_label(step)}: {title(ticket)}"</h2>
+    children()
+    <footer>
+      <button class={if step is :cancel { "danger" } else { "primary" }}>
+        {step_label(step)}
+      </button>
+      <button type="button" on.click={on.close()}>"Not now"</button>
+    </footer>
+  </form>
 }
 
 view StepQuestion(ticket: Ticket, step: Step) {
@@ -73,11 +97,7 @@ view StepQuestion(ticket: Ticket, step: Step) {
       <SkillBadges names={ticket.skills}/>
       <RemarkField label="A word for the apprentice, if you like"/>
     }
-    :reassign => {
-      <Successor ticket={ticket}/>
-      <RemarkField label="A note for them, if you like"/>
-    }
-    :start | :finish => {}
+    :start | :finish | :reassign => {}
     :hand_over => {
       <p>"{ticket.customer} owes " <strong>{euros(ticket.price)}</strong> " for the materials."</p>
       <RemarkField label="A note, if you like"/>
@@ -85,20 +105,44 @@ view StepQuestion(ticket: Ticket, step: Step) {
   }
 }
 
-view Successor(ticket: Ticket) {
+data Reassignment { remark: Remark, successor: Seen<Text?> }
+
+view Reassigning(ticket: Ticket, on.confirm: Reassignment, on.close) {
   live successor = Server.workshop.successor(ticket.id)
 
-  answer = @successor else return
-
-  if answer.name is some(name) {
-    <p>
-      "It will go to "
-      <strong>{name}</strong>
-      ", who is next in line for it. The practice will count for them, and not for {ticket.apprentice}."
-    </p>
+  if @successor is some(successor) {
+    <ReassignForm
+      ticket={ticket}
+      successor={successor}
+      on.confirm={await on.confirm(value)}
+      on.close={on.close()}
+    />
   } else {
-    <p class="alert warning">"There's nobody else to give it to."</p>
+    <p class="muted">"Finding out who is next in line…"</p>
   }
+}
+
+// Who is next in line can change while the piece itself doesn't, so that's a decision of its own.
+view ReassignForm(ticket: Ticket, successor: Successor, on.confirm: Reassignment, on.close) {
+  live decision = calls.deciding_on(successor.id)
+
+  <StepForm
+    ticket={ticket}
+    step={:reassign}
+    on.confirm={await on.confirm(Reassignment { remark: value, successor: @decision.seen })}
+    on.close={on.close()}
+  >
+    if successor.name is some(name) {
+      <p>
+        "It will go to "
+        <strong>{name}</strong>
+        ", who is next in line for it. The practice will count for them, and not for {ticket.apprentice}."
+      </p>
+    } else {
+      <p class="alert warning">"There's nobody else to give it to."</p>
+    }
+    <RemarkField label="A note for them, if you like"/>
+  </StepForm>
 }
 
 view RemarkField(label: Str, ...textarea) {
