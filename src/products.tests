@@ -44,6 +44,17 @@ test "the master adds a product, edits it and removes it" with test_tabs {
   })
 }
 
+test "a price with a mark between its thousands isn't saved as a thousandth of it" with test_tabs {
+  play(() => {
+    cast = assemble()
+    tab = cast.master.open_tab("/catalog/products/{cast.stool}")
+    tab.type("Cost of materials in euros", each("1,250", "1.250", "2.000"))
+    if each(true, false) { tab.click("Save") } else { tab.press("enter") }
+    expect cast.master.send(Server.products.one(cast.stool)).price == 18.50
+    expect tab.has_text(css(".field-error"), "such as 1250 or 18,50")
+  })
+}
+
 test "a skill can't be removed while a product exercises it, or added to one afterward" {
   play(() => {
     master = signed_in("master")
