@@ -2,6 +2,7 @@ import test_tabs { css }
 import server/scenarios { TestClient }
 import ./account { signed_in }
 import ./cast { assemble, order }
+import ./model/catalog { Euros }
 import ./main { play }
 import ./skills { add_skill, SkillDetails }
 
@@ -52,6 +53,38 @@ test "a price with a mark between its thousands isn't saved as a thousandth of i
     if each(true, false) { tab.click("Save") } else { tab.press("enter") }
     expect cast.master.send(Server.products.one(cast.stool)).price == 18.50
     expect tab.has_text(css(".field-error"), "such as 1250 or 18,50")
+  })
+}
+
+test "however a price is written, it's saved as that price or not at all" with test_tabs {
+  set_time_limit(2m)
+  play(() => {
+    cast = assemble()
+    tab = cast.master.open_tab("/catalog")
+    (point, thousands) = each((".", ""), (",", ""), (".", ","), (",", "."), (",", " "))
+    for euros in [0, 999, 1000, 1250, 10_000] {
+      for (decimals, cents) in [("", 0), ("00", 0), ("5", 50), ("50", 50), ("05", 5)] {
+        price = Price.of(Euros.units(euros * 100 + cents)) else continue
+        whole: Text = if euros < 1000 {
+          "{euros}"
+        } else {
+          "{euros / 1000}{thousands}{(euros % 1000).zero_pad(3)}"
+        }
+
+        change_product(cast.master, cast.stool, it => { it.price = 18 })
+        tab.visit("/catalog/products/{cast.stool}")
+        typed: Text = if decimals.is_empty() { whole } else { "{whole}{point}{decimals}" }
+        tab.type("Cost of materials in euros", typed)
+        tab.click("Save")
+        saved = cast.master.send(Server.products.one(cast.stool)).price
+        if tab.address() == "/catalog" {
+          expect saved == price
+        } else {
+          expect saved == 18 and euros >= 1000 and not thousands.is_empty()
+          tab.click("Cancel")
+        }
+      }
+    }
   })
 }
 
