@@ -45,4 +45,5 @@ Making:
 - A customer may have five orders in the workshop at a time, and place fifteen in 24 hours, so that one person can't take all the work. The master has no limit, and orders for people who come to the counter.
 - A customer is mailed when their piece has passed, and if the master cancels it.
 - Customers pay when they collect. The app takes no payments. A piece that nobody collects stays on the board until the master hands it over to someone.
+- A price may have a decimal point or a decimal comma, and so no mark between its thousands. 1.250 is refused, and not read as 1.25.
 - A skill can't be removed while a product exercises it. Removing one takes it out of every record.

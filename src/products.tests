@@ -53,6 +53,10 @@ test "a price with a mark between its thousands isn't saved as a thousandth of i
     if each(true, false) { tab.click("Save") } else { tab.press("enter") }
     expect cast.master.send(Server.products.one(cast.stool)).price == 18.50
     expect tab.has_text(css(".field-error"), "such as 1250 or 18,50")
+
+    tab.type("Cost of materials in euros", "1250,5")
+    tab.press("enter")
+    expect cast.master.send(Server.products.one(cast.stool)).price == 1250.50
   })
 }
 

@@ -62,8 +62,14 @@ view EditProduct(id: Text) at "/catalog/products/{id}" in Shell {
 
 view ProductFields(edit product: Draft<ProductDetails>, skills: [ListedSkill]) {
   // A German writes 18,50, and their phone's keypad has no point.
+  live typed_price = @product.price.text().trim().replace(",", ".")
+
+  // So either mark is a decimal one, and 1.250 or 1,250 would be read as 1.25.
+  live may_mean_thousands = (@typed_price.cut('.').1 else "").size > 2
+
   fn accept_comma() {
-    amount = Euros.read(@product.price.text().replace(",", ".")) else return
+    if @may_mean_thousands { return }
+    amount = Euros.read(@typed_price) else return
     @product.price.set(Price.of(amount) else return)
   }
 
@@ -74,6 +80,9 @@ view ProductFields(edit product: Draft<ProductDetails>, skills: [ListedSkill]) {
       inputmode="decimal"
       value={edit @product.price}
       on.change={accept_comma()}
+      form-problem={
+        if @may_mean_thousands { "Enter a plain price, such as 1250 or 18,50." }
+      }
       required
     />
   </div>
