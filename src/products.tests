@@ -1,5 +1,5 @@
 import test_tabs { css }
-import server/scenarios { TestClient }
+import server/scenarios { TestClient, wait }
 import ./account { signed_in }
 import ./cast { assemble, order }
 import ./model/catalog { Euros }
@@ -103,6 +103,21 @@ test "a skill can't be removed while a product exercises it, or added to one aft
 
     master.send(Server.skills.remove(gluing, Seen.of(SkillDetails { name: "Gluing", target: 2 })))
     expect add_product(master, "Box", 9, [gluing]) fails e and e.message.contains("been removed")
+  })
+}
+
+test "a product can still be saved if a skill that was ticked for it is removed" with test_tabs {
+  play(() => {
+    master = signed_in("master")
+    (_, gluing) = (add_skill(master, "Sawing", 2), add_skill(master, "Gluing", 1))
+    tab = master.open_tab("/catalog/new")
+    tab.type("Name", "Stool")
+    tab.type("Cost of materials in euros", "18")
+    for skill in ["Sawing", "Gluing"] { tab.click(skill) }
+    master.send(Server.skills.remove(gluing, Seen.of(SkillDetails { name: "Gluing", target: 1 })))
+    wait(2s)
+    tab.click("Save")
+    expect tab.address() == "/catalog" and tab.texts(css(".badges .badge")) == ["Sawing"]
   })
 }
 
