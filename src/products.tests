@@ -121,6 +121,40 @@ test "a product can still be saved if a skill that was ticked for it is removed"
   })
 }
 
+test "a product is saved with just the skills that its form shows as ticked" with test_tabs {
+  set_time_limit(2m)
+  play(() => {
+    master = signed_in("master")
+    names: List<Name> = ["Sawing", "Gluing", "Planing"]
+    ids = names.map(name => add_skill(master, name, 1))
+    stool = add_product(master, "Stool", 18, [copy ids[0]])
+    tab = master.open_tab(
+      if each(true, false) { "/catalog/new" } else { "/catalog/products/{stool}" }
+    )
+    tab.type("Name", "Bench")
+    tab.type("Cost of materials in euros", "30")
+    for name in names {
+      if each(false, true) { tab.click(name) }
+    }
+
+    expected = names.filter(name => tab.is_checked(name)).filter(name => name != "Gluing")
+
+    // Gluing is removed, and may be added again, which makes it a different skill.
+    master.send(Server.skills.remove(ids[1], Seen.of(SkillDetails { name: "Gluing", target: 1 })))
+    if each(false, true) { _ = add_skill(master, "Gluing", 1) }
+    wait(2s)
+    expect names.filter(name => tab.is_visible(name) and tab.is_checked(name)) == expected
+
+    tab.click("Save")
+    saved = master.send(Server.products.list()).first_where(it => it.details.name == "Bench")
+    if expected.is_empty() {
+      expect saved is none and tab.is_visible("Choose from 1 to 50 different skills.")
+    } else {
+      expect saved?.skill_names == expected.map(name => Text(name))
+    }
+  })
+}
+
 test "the master is warned of a skill that no listed product exercises" with test_tabs {
   play(() => {
     master = signed_in("master")
