@@ -155,6 +155,31 @@ test "a product is saved with just the skills that its form shows as ticked" wit
   })
 }
 
+test "an open form follows another master who replaces one of the product's skills" with test_tabs {
+  play(() => {
+    cast = assemble()
+    tab = cast.master.open_tab("/catalog/products/{cast.stool}")
+    tab.type("Name", "Bench")
+    tab.hide()
+    planing = add_skill(cast.master, "Planing", 1)
+    change_product(cast.master, cast.stool, it => { it.skills = [copy cast.gluing, copy planing] })
+    sawing = Seen.of(SkillDetails { name: "Sawing", target: 2 })
+    cast.master.send(Server.skills.remove(cast.sawing, sawing))
+    tab.show()
+    wait(2s)
+    expect tab.is_checked("Gluing") and tab.is_checked("Planing")
+
+    // The first press only points out the other master's change.
+    for _ in 0..2 {
+      tab.click("Save")
+      wait(1s)
+    }
+
+    saved = cast.master.send(Server.products.one(cast.stool))
+    expect saved.name == "Bench" and saved.skills == [copy cast.gluing, planing]
+  })
+}
+
 test "the master is warned of a skill that no listed product exercises" with test_tabs {
   play(() => {
     master = signed_in("master")

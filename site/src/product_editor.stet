@@ -73,6 +73,13 @@ view ProductFields(edit product: Draft<ProductDetails>, skills: [ListedSkill]) {
     @product.price.set(Price.of(amount) else return)
   }
 
+  // A skill that has been removed has no box any more, so nobody could untick it.
+  task forget_removed_skills {
+    restart on skills
+
+    @product.skills.retain(id => skills.any(row => row.id == id.text()))
+  }
+
   <div class="columns">
     <Field label="Name" value={edit @product.name} required/>
     <Field
@@ -80,9 +87,7 @@ view ProductFields(edit product: Draft<ProductDetails>, skills: [ListedSkill]) {
       inputmode="decimal"
       value={edit @product.price}
       on.change={accept_comma()}
-      form-problem={
-        if @may_mean_thousands { "Enter a plain price, such as 1250 or 18,50." }
-      }
+      form-problem={if @may_mean_thousands { "Enter a plain price, such as 1250 or 18,50." }}
       required
     />
   </div>
