@@ -1,3 +1,4 @@
+import sim
 import tasks
 import test_tabs { css, open_tab }
 import server/scenarios { anonymous, becomes_true, kill, start, wait }
@@ -109,6 +110,22 @@ test "an order is saved once, even if the server crashes or its disk fails" {
     kill()
     start([])
     expect cast.ann.send(Server.shop.my_orders()).size == 1 and cast.queues() == [1, 0]
+  })
+}
+
+// What a call allocates stands for its work, and is the same on every machine.
+test "the shop and the catalog don't read every order again for each product" {
+  play(() => {
+    cast = assemble()
+    _ = add_product(cast.master, "Shelf", 20, [add_skill(cast.master, "Planing", 99)])
+    for _ in 0..100 { _ = order(cast.master, "Shelf", "In oak. ".repeat(60)) }
+    (user, call) =
+      each((anonymous(), "/_calls/shop/offers"), (cast.master, "/_calls/products/list"))
+
+    for_three = sim.bytes_allocated(() => { expect user.post(call, "\{}").status() == 200 })
+    for i in 0..27 { _ = add_product(cast.master, "Crate {i}", 5, [cast.gluing]) }
+    for_thirty = sim.bytes_allocated(() => { expect user.post(call, "\{}").status() == 200 })
+    expect for_thirty < 3 * for_three
   })
 }
 
