@@ -27,6 +27,8 @@ fn ProductDetails.new(product: Product) -> ProductDetails {
 }
 
 export query list(staff: Staff, db: State) -> List<ListedProduct> {
+  claim dispatch.team.calls.size <= 1  // It reads every order.
+
   db.products.all().map(row => listed(staff, db, row.key(), row.value()))
 }
 

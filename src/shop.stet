@@ -28,6 +28,9 @@ export query offers(_user: User?, db: State) -> List<Offer> by anyone {
 
   claim succeeds and result == needed.map(((id, product)) => Offer(id, product))
 
+  // Gathering the records reads every order, and anyone can ask for this.
+  claim dispatch.team.calls.size <= 1
+
   offered = db.products.all().to_list().filter(((_, product)) => dispatch.is_offered(db, product))
   offered.map(((id, product)) => Offer(id, product))
 }
