@@ -35,12 +35,37 @@ pub fn is_offered(db: State, product: Product) -> Bool {
   product.is_listed and matching.is_needed(team(db), product.skills)
 }
 
+// The products that are on offer, each with its id.
+pub fn offered(db: State) -> List<(Text, Product)> {
+  claim identical(result[..], db.products.entries().filter(((_, product)) => {
+    product.is_listed and brief.would_help_someone(db, product.skills)
+  }))
+
+  trainees = team(db)
+  prove every skills: [Text] {
+    matching.is_needed(trainees, skills) == brief.would_help_someone(db, skills)
+  }
+
+  db.products.all().to_list().filter(((_, product)) => {
+    product.is_listed and matching.is_needed(trainees, product.skills)
+  })
+}
+
 // Who'd get the next order for a product, and how many more it would take to close it.
 pub data Proposal { apprentice: Text, gain: Int, orders_left: Int }
 
-// Returns none if nobody needs these skills.
-pub fn proposal(_: Staff, db: State, skills: [Text]) -> Proposal? {
+// By product id. A product that nobody needs has none.
+pub fn proposals(_: Staff, db: State) -> Map<Text, Proposal> {
   trainees = team(db)
+  var found = Map<Text, Proposal>()
+  for row in db.products.all() {
+    if proposal(db, trainees, row.value().skills) is some(next) { found[row.key()] = next }
+  }
+
+  found
+}
+
+fn proposal(db: State, trainees: [Trainee], skills: [Text]) -> Proposal? {
   if not matching.is_needed(trainees, skills) { return none }
   chosen = trainees[try matching.best(trainees, skills)]
   Proposal {

@@ -25,7 +25,8 @@ claim never uses private_rows.read_as except [
   access.receipt,
   access.cancel_own_order,
   dispatch.is_offered,
-  dispatch.proposal,
+  dispatch.offered,
+  dispatch.proposals,
   dispatch.successor,
   dispatch.assign,
   state.State.rules,

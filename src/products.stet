@@ -29,16 +29,13 @@ fn ProductDetails.new(product: Product) -> ProductDetails {
 export query list(staff: Staff, db: State) -> List<ListedProduct> {
   claim dispatch.team.calls.size <= 1  // It reads every order.
 
-  db.products.all().map(row => listed(staff, db, row.key(), row.value()))
-}
-
-fn listed(staff: Staff, db: State, id: Str, product: Product) -> ListedProduct {
-  ListedProduct {
-    id,
-    details: ProductDetails(product),
-    skill_names: db.skill_names(product.skills),
-    proposal: dispatch.proposal(staff, db, product.skills),
-  }
+  proposals = dispatch.proposals(staff, db)
+  db.products.all().map(row => ListedProduct {
+    id: row.key(),
+    details: ProductDetails(row.value()),
+    skill_names: db.skill_names(row.value().skills),
+    proposal: proposals.get(row.key()),
+  })
 }
 
 export query one(_: Staff, db: State, id: Text) -> ProductDetails { find(db, id) }

@@ -31,8 +31,7 @@ export query offers(_user: User?, db: State) -> List<Offer> by anyone {
   // Gathering the records reads every order, and anyone can ask for this.
   claim dispatch.team.calls.size <= 1
 
-  offered = db.products.all().to_list().filter(((_, product)) => dispatch.is_offered(db, product))
-  offered.map(((id, product)) => Offer(id, product))
+  dispatch.offered(db).map(((id, product)) => Offer(id, product))
 }
 
 // `seen` is the offer as it was shown, so nobody is bound to a price that they haven't read.
