@@ -1,6 +1,6 @@
 import sim
 import tasks
-import test_tabs { css, open_tab }
+import test_tabs { browser_only, css, open_tab }
 import server/scenarios { anonymous, becomes_true, kill, start, wait }
 import ./account { join_by_form, joined }
 import ./cast { assemble, order, seen_offer }
@@ -239,5 +239,18 @@ test "the master cancels a piece that has been begun, and the customer reads why
     office.click("Cancel order")
     expect cast.ann.open_tab("/orders").is_visible("Canceled We're out of cherry.")
     expect cast.lena.open_tab("/bench").texts(css("#earlier .stage")) == ["Canceled"]
+  })
+}
+
+// ## On a phone, which takes `stet test --browser`
+
+test "the shop fits a phone when a product has a long German name" with test_tabs {
+  browser_only()
+  play(() => {
+    cast = assemble()
+    change_product(cast.master, cast.box, it => { it.name = "Schwalbenschwanzschmuckkästchen" })
+    tab = open_tab("/")
+    tab.resize(360, 740)
+    expect not tab.overflows_horizontally(css("html"))
   })
 }
