@@ -1,10 +1,12 @@
+import calls { Edit }
 import sim
 import tasks
 import test_tabs { browser_only, css, open_tab }
-import server/scenarios { anonymous, becomes_true, kill, start, wait }
+import server/scenarios { TestClient, anonymous, becomes_true, kill, start, wait }
 import ./account { join_by_form, joined }
 import ./cast { assemble, order, seen_offer }
 import ./main { play }
+import ./model/catalog { Name }
 import ./products { add_product, change_product }
 import ./skills { add_skill }
 import ./apprentices
@@ -252,5 +254,55 @@ test "the shop fits a phone when a product has a long German name" with test_tab
     tab = open_tab("/")
     tab.resize(360, 740)
     expect not tab.overflows_horizontally(css("html"))
+  })
+}
+
+test "every screen fits a phone, with each name and text as long as it may be" with test_tabs {
+  browser_only()
+  set_time_limit(2m)
+  play(() => {
+    cast = assemble()
+    name = Name("m".repeat(60))
+    skill = add_skill(cast.master, name, 2)
+    change_product(cast.master, cast.box, it => {
+      it.name = name
+      it.description = "m".repeat(300)
+      it.skills = [copy skill]
+    })
+
+    for user in [copy cast.lena, copy cast.ann] {
+      _ = user.send(
+        Server.account.rename(Edit.of(user.send(Server.account.my_name()), "m".repeat(100)))
+      )
+    }
+
+    box = order(cast.ann, name, "m".repeat(500))
+    cast.step(cast.lena, box, :finish)
+    cast.step(cast.master, box, :pass, "m".repeat(500))
+    _ = (order(cast.master, name), order(cast.master, name))
+    screens: List<(TestClient, List<Text>)> = [
+      (copy cast.ann, ["/", "/products/{cast.box}", "/orders", "/account"]),
+      (copy cast.lena, ["/bench", "/pieces/{box}"]),
+      (
+        copy cast.master,
+        [
+          "/workshop", "/order-book", "/pieces/{box}", "/apprentices",
+          "/apprentices/{cast.lena_id}",
+          "/catalog", "/catalog/skills", "/catalog/products/{cast.box}", "/people",
+        ],
+      ),
+    ]
+
+    var too_wide = List<Text>()
+    for (user, addresses) in screens {
+      tab = user.open_tab("/")
+      tab.resize(360, 740)
+      for address in addresses {
+        tab.visit(address)
+        if tab.overflows_horizontally(css("html")) { too_wide.push(address) }
+      }
+    }
+
+    expect too_wide == []
   })
 }
