@@ -15,6 +15,9 @@ h2 { font-size: 1.35rem }
 h3 { font-size: 1.15rem }
 main.flow > * + * { margin-top: 1.5rem }
 
+/* Any of these may hold a name, and a German one can be wider than a phone. */
+main :is(h1, h2, h3, p, li, fieldset) { overflow-wrap: anywhere }
+
 .sign-in { width: 100%; max-width: 24rem; margin-inline: auto }
 .signed-out { visibility: hidden }
 .sign-in-again { width: 26rem; border: 0; background: none; box-shadow: none }
@@ -31,7 +34,8 @@ fieldset[name=code] { display: contents }
 .cards .picture { aspect-ratio: 3 / 2; margin-bottom: 0.5rem }
 .cards > .card > footer { display: flex; align-items: center; justify-content: space-between; gap: 0.75rem; margin-top: auto; padding-top: 0.5rem }
 .badges { display: flex; flex-wrap: wrap; gap: 0.35rem }
-.price { font-size: 1.15rem; font-weight: 600; font-variant-numeric: tabular-nums }
+.badges .badge { max-width: 100%; white-space: normal }
+.price { font-size: 1.15rem; font-weight: 600; font-variant-numeric: tabular-nums; white-space: nowrap }
 
 /* An order on a card of its own, with its drawing at the side. */
 .slips { display: grid; gap: 1rem; max-width: 52rem; padding: 0; list-style: none }
