@@ -44,7 +44,7 @@ The proofs take Stet's store and its sign-in on trust, and say nothing of a call
 - Accounts and roles, the limits on a customer's orders, and when and to whom mail is sent.
 - Everything on the page, including its figures and how it reads a price, and what happens with stale screens, races, lost replies and restarts.
 
-Run `stet prove --thorough` and `stet test --thorough --scripts` to check it all. After changing the layout, also run `stet test --browser --only "fits a phone"`, which needs Chromium.
+Run `stet prove --thorough` and `stet test --thorough --scripts` to check it all. After changing the layout, also run `stet test src/shop.tests --browser --only "fits a phone"`, which needs Chromium.
 
 ## Where things are
 
