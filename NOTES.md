@@ -3,16 +3,9 @@
 ## Open questions
 
 - **Should an apprentice get orders before they've accepted their invitation?** Here they do, even once it has expired. A newcomer has the most unmet skills, so after a mistyped address the next orders go to nobody, and the board doesn't point that out. The alternative is to wait until they've chosen a password, which keeps the shop closed until one has.
-- **May one person have several accounts?** The limits on orders are for each account, and anyone can join again with another address, such as ann+2@example.com. So one person could hold all the work, until the master cancels it and disables each account. The alternative is for the master to invite or approve customers.
-- **May the master overrule the app's choice of apprentice?** The brief says both that the app "proposes" an apprentice and that an order "goes to" the one with the most unmet skills. Here the rule decides, at the moment of ordering, and nobody can pick someone else. The master sees beforehand who is proposed for each product. They can mark an apprentice as away, or reassign a piece to the next best.
-- **Does a changed practice number apply to those already in training?** The brief gives the numbers for "each new apprentice". Here a change applies to everyone at once, unless the master has set that apprentice a number of their own.
-- **May a customer know who made their piece?** Here they're told the maker's name once it has passed, and not before. That tells them one piece of that apprentice's record.
-- **Is it all right that the offers give something away?** A customer who orders a product until it closes, and then cancels, learns how many more the apprentices needed. If there's only one apprentice, that's part of their record. An apprentice can likewise infer a little about the others from which orders come to them. Only closing products late or at random would hide it.
-- **May an apprentice read what the master said to another?** Here whoever is given a reassigned piece reads its whole history, including who had it and why it was sent back. The alternative is to show them only the last remark, with no name.
-- **May someone pass their own work, or order it?** Here an apprentice who is made a master keeps their pieces, and can finish and pass them. An apprentice who orders something may be the one to make it. Either could be refused.
+- **May someone pass their own work?** Here an apprentice who is made a master keeps their pieces, and can finish and pass them.
 - **Should people choose their own names?** Here anyone can take any name, even another's or "Master", and the master can't correct it. An apprentice's name goes into the shop's mail to customers just as they wrote it. The alternative is for the master to name the apprentices.
 - **Whose is an order from the counter?** Here it belongs to the master who placed it. If they're demoted, they still see it, with the name and phone number in its wishes, and can cancel it until it's begun.
-- **Should the page be in German?** The shop is German, but the brief is in English. The page is in English, with prices in euros.
 
 ## Rules that always hold
 
@@ -43,14 +36,22 @@ Making:
 
 ## Other rules that a user would notice
 
+- The rule chooses the apprentice, at the moment of ordering, and the master can't pick another.
+- A changed practice number applies at once to everyone who has none of their own.
+- An apprentice may order something, and be the one to make it.
 - An apprentice's queue is their pieces that haven't passed yet, including those that wait for inspection. If the queues tie too, the order goes to whoever was enrolled first.
 - One piece counts once for each of its skills, however often it's sent back. A canceled piece doesn't count, so its product may be offered again.
 - An apprentice is given orders from when the master invites them or gives them the role. They get none while they're away, or once their account is disabled or has another role. When it's restored they take orders again, even if they had been away. Their record stays, and so do their pieces, until the master reassigns those.
 - A piece that's reassigned goes, by the same rule, to the best of the other apprentices who are taking orders. If none of them needs it, it goes to the shortest queue, since the customer is still waiting. Only the master reassigns, and all of the practice goes to whoever finishes the piece.
 - A piece is only reassigned to the apprentice whom the master was shown. If someone else has become next in line, the master is asked again.
+- Whoever is given a reassigned piece reads its whole history, including who had it and why it was sent back.
 - The master can cancel any order that hasn't passed, and has to give a reason, which the customer sees.
+- Customers join by themselves, and the limits are for each account, even if one person has several.
 - A customer's account may have five orders in the workshop at a time, and place fifteen in 24 hours. The master has no limit, and orders for people who come to the counter.
 - A customer is mailed when their piece has passed, and if the master cancels it.
+- A customer is told the maker's name once the piece has passed, and not before.
+- What can be inferred from the offers is accepted. A customer who orders a product until it closes learns how much practice was left, and an apprentice learns a little about the others from which orders come to them.
 - Customers pay when they collect. The app takes no payments. A piece that nobody collects stays on the board until the master hands it over to someone.
 - A price may have a decimal point or a decimal comma, and so no mark between its thousands. 1.250 is refused, and not read as 1.25.
 - A skill can't be removed while a product exercises it. Removing one takes it out of every record.
+- The page is in English, with prices in euros.
