@@ -1,9 +1,12 @@
 import calls { Seen }
 import test_tabs { css }
-import server/scenarios
-import ./cast { assemble, Cast, order }
+import server/scenarios { kill, start }
+import ./account { joined }
+import ./cast {
+  assemble, Cast, maker_of, offered_to, open_with_suggested_catalog, order, step_call,
+}
 import ./main { play }
-import ./people { invited }
+import ./people { invited, send_invitation }
 import ./records
 import ./workshop
 import ./stories
@@ -107,5 +110,35 @@ test "a piece isn't lost if its apprentice's invitation is withdrawn" {
     expect stranded.id == boxes[2] and stranded.apprentice == "Typo" and stranded.presence is :left
     cast.step(cast.master, stranded.id, :reassign)
     expect cast.queues() == [2, 1, 0]
+  })
+}
+
+// ## Invitations
+
+test "an invited apprentice takes orders only once they've chosen a password" {
+  play(() => {
+    master = open_with_suggested_catalog()
+    ((lena, _), ann) = (invited("lena", :apprentice), joined("ann"))
+    for _ in 0..3 {
+      stool = order(ann, "Kitchen stool")
+      lena.send(step_call(master, stool, :finish))
+      master.send(step_call(master, stool, :pass))
+    }
+
+    mia = send_invitation(master, "mia", :apprentice)
+    for _ in 0..3 {
+      expect maker_of(master, order(ann, "Kitchen stool")) == "lena"
+    }
+
+    expect not offered_to(ann).has("Kitchen stool")
+
+    _ = mia.accept()
+    if each(false, true) {
+      kill()
+      start([])
+    }
+
+    expect offered_to(ann).has("Kitchen stool")
+    expect maker_of(master, order(ann, "Kitchen stool")) == "mia"
   })
 }

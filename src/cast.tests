@@ -6,6 +6,7 @@ import ./model/order { Step }
 import ./people { invited }
 import ./pieces { Ticket }
 import ./products { add_product }
+import ./setup
 import ./shop
 import ./skills { add_skill }
 import ./records
@@ -37,6 +38,13 @@ pub fn assemble() -> Cast {
   Cast { master, lena, jonas, ann: joined("ann"), lena_id, jonas_id, sawing, gluing, stool, box }
 }
 
+// Returns the master of a workshop that has the suggested catalog, and nobody else yet.
+pub fn open_with_suggested_catalog() -> TestClient {
+  master = signed_in("master")
+  master.send(Server.setup.add_suggested_catalog())
+  master
+}
+
 // Orders a product that's on offer, and returns the order's id.
 pub fn order(customer: TestClient, name: Str, wishes: Str = "") -> Text {
   customer.send(Server.shop.place(seen_offer(customer, name), wishes))
@@ -47,7 +55,11 @@ pub fn seen_offer(customer: TestClient, name: Str) -> Seen<shop.Offer> {
   Seen.of(offer else panic("that isn't on offer"))
 }
 
-pub fn Cast.on_offer(self) -> List<Text> { @ann.send(Server.shop.offers()).map(it => copy it.name) }
+pub fn offered_to(customer: TestClient) -> List<Text> {
+  customer.send(Server.shop.offers()).map(it => copy it.name)
+}
+
+pub fn Cast.on_offer(self) -> List<Text> { offered_to(@ann) }
 
 // How many open pieces each apprentice has, with Lena's first.
 pub fn Cast.queues(self) -> List<Int> {
@@ -56,6 +68,11 @@ pub fn Cast.queues(self) -> List<Int> {
 
 // A piece as the master sees it.
 pub fn Cast.ticket(self, id: Str) -> Ticket { @master.send(Server.stories.one(id)).ticket }
+
+// The name of the apprentice who has a piece.
+pub fn maker_of(master: TestClient, id: Str) -> Text {
+  master.send(Server.stories.one(id)).ticket.apprentice
+}
 
 // Has `user` take a step with the piece as it is now.
 pub fn Cast.step(self, user: TestClient, id: Str, step: Step, remark: Str = "") {

@@ -6,12 +6,24 @@ import ./people
 import ./reset
 import ./roles { Role }
 
-// Returns someone whom the master has invited, and their account's id.
+// Returns someone who has accepted the master's invitation, and their account's id.
 pub fn invited(name: Str, role: Role = :customer) -> (TestClient, Text) {
-  (master, since) = (signed_in("master"), checkpoint())
+  invitee = send_invitation(signed_in("master"), name, role)
+  (invitee.accept(), copy invitee.id)
+}
+
+pub data Invitee { id: Text, name: Text, code: Text }
+
+pub fn send_invitation(master: TestClient, name: Str, role: Role) -> Invitee {
+  since = checkpoint()
   master.send(Server.people.invite(name, "{name}@example.com", role))
-  anonymous().send(Server.reset.set_password(mailed_code(name, since), "a-password"))
-  (signed_in(name), id_of(master, name))
+  Invitee { id: id_of(master, name), name, code: mailed_code(name, since) }
+}
+
+// Chooses a password, and signs in with it.
+pub fn Invitee.accept(self) -> TestClient {
+  anonymous().send(Server.reset.set_password(@code, "a-password"))
+  signed_in(@name)
 }
 
 fn id_of(master: TestClient, name: Str) -> Text {
