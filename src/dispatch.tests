@@ -10,7 +10,7 @@ import ./apprentices
 import ./cast { assemble, step_call }
 import ./main { play }
 import ./model/catalog { SkillIds, Times }
-import ./people { invited }
+import ./people { invited, Invitee, send_invitation }
 import ./products { change_product }
 import ./records
 import ./roles { Role }
@@ -19,8 +19,9 @@ import ./skills { add_skill, SkillDetails }
 import ./stories
 import ./workshop
 
-// Which apprentice, product, skill or open piece. It wraps round if there are fewer.
+// Which product, skill or open piece. It wraps round if there are fewer.
 type Pick = Int where 0 <= it <= 2
+type Who = Int where 0 <= it <= 3
 type Target = Int where 0 <= it <= 4
 
 type Move =
@@ -28,10 +29,12 @@ type Move =
   | pass(Pick)
   | cancel(Pick)
   | reassign(Pick)
-  | toggle_away(Pick)
-  | toggle_disabled(Pick)
-  | set_role(Pick, Role)
-  | set_own_target(who: Pick, skill: Pick, target: Target?)
+  | toggle_away(Who)
+  | toggle_disabled(Who)
+  | set_role(Who, Role)
+  | invite_mia_again(Role)
+  | mia_accepts
+  | set_own_target(who: Who, skill: Pick, target: Target?)
   | set_usual_target(Pick, Target)
   | replace_skill(Pick)
   | toggle_exercise(product: Pick, skill: Pick)
@@ -42,7 +45,7 @@ type Moves = List<Move> where it.size <= 25
 data Learner {
   id: Text,
   name: Text,
-  client: TestClient,
+  client: TestClient?,            // none until they've chosen a password
   given: Map<Text, Int> = Map(),  // by skill id
   own_targets: Map<Text, Times> = Map(),
   role: Role = :apprentice,
@@ -51,6 +54,8 @@ data Learner {
 }
 
 fn Learner.is_here(self) -> Bool { @role is :apprentice and not @is_disabled }
+
+fn Learner.takes_orders(self) -> Bool { @is_here() and not @is_away and @client is not none }
 
 data Lesson { id: Text, details: SkillDetails }
 data Ware { offer: Offer, skills: List<Text>, is_listed: Bool = true }
@@ -63,12 +68,16 @@ data Model {
   lessons: List<Lesson>,
   wares: List<Ware>,
   jobs: List<Job> = [],
+  mias_link: Invitee?,  // none once it has been used or has ended
 }
 
-// Emre's account is the oldest, but he is enrolled last.
+const mia = 2
+
+// Emre's account is the oldest, but he is enrolled last. Mia hasn't accepted her invitation.
 fn open_workshop() -> Model {
   (emre, emre_id) = invited("emre")
   cast = assemble()
+  invitee = send_invitation(cast.master, "mia", :apprentice)
   cast.master.send(Server.people.set_role(emre_id, :apprentice))
   offers = cast.master.send(Server.shop.offers())
   Model {
@@ -76,8 +85,10 @@ fn open_workshop() -> Model {
     learners: [
       Learner { id: cast.lena_id, name: "lena", client: cast.lena },
       Learner { id: cast.jonas_id, name: "jonas", client: cast.jonas },
+      Learner { id: invitee.id, name: "mia", client: none },
       Learner { id: emre_id, name: "emre", client: emre },
     ],
+    mias_link: invitee,
     lessons: [
       Lesson { id: cast.sawing, details: SkillDetails { name: "Sawing", target: 2 } },
       Lesson { id: cast.gluing, details: SkillDetails { name: "Gluing", target: 1 } },
@@ -107,9 +118,9 @@ fn Model.gain(self, who: Int, skills: [Text]) -> Int {
 }
 
 fn Model.best(self, skills: [Text], without: Int? = none) -> Int? {
-  everyone: List<Int> = [0, 1, 2]
+  everyone: List<Int> = [0, 1, 2, 3]
   everyone
-    .filter(who => without != who and @learners[who].is_here() and not @learners[who].is_away)
+    .filter(who => without != who and @learners[who].takes_orders())
     .min_by(who => (-@gain(who, skills), @queue(who), who))
 }
 
@@ -136,6 +147,8 @@ fn Model.apply(edit self, move: Move) {
     :toggle_away(who) => @toggle_away(who)
     :toggle_disabled(who) => @toggle_disabled(who)
     :set_role(who, role) => @set_role(who, role)
+    :invite_mia_again(role) => @invite_mia_again(role)
+    :mia_accepts => if @mias_link.take() is some(link) { @learners[mia].client = link.accept() }
     :set_own_target(who, skill, target) => @set_own_target(who, copy @lessons[skill].id, target)
     :set_usual_target(skill, target) => @set_usual_target(skill, target)
     :replace_skill(skill) => @replace_skill(skill)
@@ -167,8 +180,9 @@ fn Model.step(self, user: TestClient, id: Str, step: order.Step) {
 
 fn Model.pass(edit self, at: Int) {
   if not @learners[@jobs[at].maker].is_here() { return }
+  maker = copy @learners[@jobs[at].maker].client else panic("only those who've accepted get work")
   job = @jobs.remove(at)
-  @step(@learners[job.maker].client, job.id, :finish)
+  @step(maker, job.id, :finish)
   @step(@master, job.id, :pass)
 }
 
@@ -191,7 +205,7 @@ fn Model.reassign(edit self, at: Int) {
   @step(@master, job.id, :reassign)
 }
 
-fn Model.toggle_away(edit self, who: Pick) {
+fn Model.toggle_away(edit self, who: Who) {
   edit learner = @learners[who]
   toggling = Server.apprentices.set_away(learner.id, not learner.is_away)
   if learner.is_here() {
@@ -203,22 +217,34 @@ fn Model.toggle_away(edit self, who: Pick) {
 }
 
 // Someone who leaves and comes back is no longer away.
-fn Model.toggle_disabled(edit self, who: Pick) {
+fn Model.toggle_disabled(edit self, who: Who) {
   edit learner = @learners[who]
   learner.is_disabled = not learner.is_disabled
   learner.is_away = false
   @master.send(Server.people.set_disabled(learner.id, learner.is_disabled))
-  if not learner.is_disabled { learner.client = signed_in(learner.name) }
+  if not learner.is_disabled and learner.client is not none {
+    learner.client = signed_in(learner.name)
+  }
+
+  if who == mia { @mias_link = none }
 }
 
-fn Model.set_role(edit self, who: Pick, role: Role) {
+fn Model.set_role(edit self, who: Who, role: Role) {
   edit learner = @learners[who]
   learner.role = role
   if role is not :apprentice { learner.is_away = false }
   @master.send(Server.people.set_role(learner.id, role))
 }
 
-fn Model.set_own_target(edit self, who: Pick, skill_id: Str, target: Target?) {
+fn Model.invite_mia_again(edit self, role: Role) {
+  edit learner = @learners[mia]
+  if learner.is_disabled or learner.client is not none { return }
+  learner.role = role
+  if role is not :apprentice { learner.is_away = false }
+  @mias_link = send_invitation(@master, "mia", role)
+}
+
+fn Model.set_own_target(edit self, who: Who, skill_id: Str, target: Target?) {
   edit learner = @learners[who]
   change = Edit<Times?>.of(learner.own_targets.get(skill_id), target.map(it => Times(it)))
   _ = @master.send(Server.apprentices.set_target(learner.id, skill_id, change))
@@ -312,7 +338,7 @@ test "a reassigned piece goes to whoever gains more, even if another's queue is 
   // Lena and Emre each get a stool, and then Emre needs both of its skills, and Jonas only one.
   compare([
     :set_own_target(1, 0, 0),
-    :set_own_target(2, 1, 4),
+    :set_own_target(3, 1, 4),
     :place(0),
     :place(0),
     :reassign(0),
@@ -353,18 +379,21 @@ test "a piece goes to whoever the master was shown, or stays put, whatever happe
 
 fn busy_move(edit rng: random.Rng) -> Move {
   (first, second, target) = (Pick(rng.below(3)), Pick(rng.below(3)), Target(rng.below(5)))
-  match rng.below(24) {
+  (who, role) = (Who(rng.below(4)), if target < 2 { Role.all[second] } else { Role.apprentice })
+  match rng.below(26) {
     0..=6 => :place(first)
     7..=10 => :reassign(first)
     11 | 12 => :pass(first)
     13 => :cancel(first)
-    14 => :toggle_away(first)
-    15 => :toggle_disabled(first)
-    16 => :set_role(first, if target < 2 { Role.all[second] } else { :apprentice })
-    17 => :set_own_target(first, second, if target > 0 { target } else { none })
+    14 => :toggle_away(who)
+    15 => :toggle_disabled(who)
+    16 => :set_role(who, role)
+    17 => :set_own_target(who, second, if target > 0 { target } else { none })
     18 => :set_usual_target(first, target)
     19 => :replace_skill(first)
     20 => :toggle_listed(first)
+    20 => :invite_mia_again(role)
+    21 => :mia_accepts
     else => :toggle_exercise(first, second)
   }
 }

@@ -1,5 +1,6 @@
 // The tests that `State.rules` makes of each order that's added, edited or removed. They're written
 // apart from the code that does the work, so that one slip can't change both.
+import server/members { Members }
 import server/private_rows { Private }
 import server/saved_state { Tx }
 import ./brief
@@ -155,6 +156,12 @@ pub fn Change.moves_only_unfinished(self) -> Bool {
   piece.apprentice_id == old_piece.apprentice_id
     or (old_piece.order.stage is :queued | :started | :sent_back
       and piece.order.stage == old_piece.order.stage)
+}
+
+// This asks their account, so it holds even if the list of apprentices is wrong.
+pub fn Change.goes_to_no_invitee(self, accounts: Members) -> Bool {
+  apprentice_id = (@now else return true).apprentice_id
+  @was?.apprentice_id == apprentice_id or accounts.get(apprentice_id)?.invited != true
 }
 
 pub fn Change.goes_to_the_best(self, before: State) -> Bool {

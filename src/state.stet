@@ -139,6 +139,10 @@ pub State is saved_state.Stored {
     kept_the_best = tx.keeps_rule("an order goes to the apprentice who gains the most", to_the_best)
     proved require kept_the_best
 
+    // Stet keeps the accounts, and a proof can't follow what it does to them.
+    to_a_member = each_order(before, after, tx, change => change.goes_to_no_invitee(tx.members))
+    tx.guard_rule("no order is given to someone who hasn't chosen a password", to_a_member)
+
     credited = each_order(before, after, tx, change => change.credits_the_finisher())
     kept_credit = tx.keeps_rule("a piece counts for the apprentice who finished it", credited)
     proved require kept_credit

@@ -55,10 +55,17 @@ table role_of(user_id: Str) -> Role {
   else              => :customer
 }
 
+fn tx_of(user_id: Str) -> saved_state.Tx {
+  saved_state.fake_tx(user_id, Moment.epoch(), role_of(user_id).rank())
+}
+
 // Returns the rule that stops `user_id` from making this edit to `before`, or "" if none does.
 fn broken_rule(before: State, user_id: Str, make_edit: fn(edit State)) -> Text {
+  rule_broken_in(tx_of(user_id), before, make_edit)
+}
+
+fn rule_broken_in(take tx: saved_state.Tx, before: State, make_edit: fn(edit State)) -> Text {
   var after = copy before
-  var tx = saved_state.fake_tx(user_id, Moment.epoch(), role_of(user_id).rank())
   make_edit(edit after)
   saved_state.run_rules(before, after, edit tx)
   if tx.broken_rule is some(rule) { "{rule.text()}" } else { "" }
@@ -166,6 +173,19 @@ test "an order goes to the apprentice who gains the most" {
   expect placing(covered, "lena") == rule
   covered.apprentices.put("jonas", Apprentice { enrolled_at: Moment.epoch(), presence: :away })
   expect placing(covered, each("lena", "jonas")) == rule
+}
+
+// Adds an account that has no password yet, and returns its id.
+fn add_invitee(edit tx: saved_state.Tx) -> Text {
+  copy members.add_account(edit tx, "mia", members.no_password(), database).id
+}
+
+test "no order is given to someone who hasn't chosen a password" {
+  var tx = tx_of("ann"), before = sample_state()
+  mia = add_invitee(edit tx)
+  before.apprentices.insert(mia, Apprentice { enrolled_at: Moment.epoch(), presence: :present })
+  expect rule_broken_in(tx, before, db => db.orders.insert("1", Private(mia, anns_box())))
+    == "no order is given to someone who hasn't chosen a password"
 }
 
 fn event(by: Str, step: Step, remark: Str = "") -> Event {
