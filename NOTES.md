@@ -2,7 +2,6 @@
 
 ## Open questions
 
-- **Should an apprentice get orders before they've accepted their invitation?** Here they do, even once it has expired. A newcomer has the most unmet skills, so after a mistyped address the next orders go to nobody, and the board doesn't point that out. The alternative is to wait until they've chosen a password, which keeps the shop closed until one has.
 - **May someone pass their own work?** Here an apprentice who is made a master keeps their pieces, and can finish and pass them.
 - **Should people choose their own names?** Here anyone can take any name, even another's or "Master", and the master can't correct it. An apprentice's name goes into the shop's mail to customers just as they wrote it. The alternative is for the master to name the apprentices.
 - **Whose is an order from the counter?** Here it belongs to the master who placed it. If they're demoted, they still see it, with the name and phone number in its wishes, and can cancel it until it's begun.
@@ -20,6 +19,7 @@ Offering and assigning:
 
 - A skill is unmet for an apprentice while their passed pieces and their assigned pieces that exercise it are, together, fewer than their practice number.
 - A product is offered, and can be ordered, only while it exercises an unmet skill of an apprentice who is taking orders.
+- No order is ever given to someone who hasn't accepted their invitation, and only a master decides who is an apprentice or is away.
 - An order goes to the apprentice with the most unmet skills in it. A tie goes to the shorter queue.
 - Customers never see an apprentice's skill record, or the master's remarks on a piece, apart from the reason for canceling it.
 
@@ -41,7 +41,9 @@ Making:
 - An apprentice may order something, and be the one to make it.
 - An apprentice's queue is their pieces that haven't passed yet, including those that wait for inspection. If the queues tie too, the order goes to whoever was enrolled first.
 - One piece counts once for each of its skills, however often it's sent back. A canceled piece doesn't count, so its product may be offered again.
-- An apprentice is given orders from when the master invites them or gives them the role. They get none while they're away, or once their account is disabled or has another role. When it's restored they take orders again, even if they had been away. Their record stays, and so do their pieces, until the master reassigns those.
+- An invited apprentice takes orders only once they've chosen a password. Until then no product is offered for their sake, they're never proposed or next in line, and the master's list marks them as invited. Their own numbers, and being away, can be set beforehand and then hold. For a full tie, they're enrolled from the invitation.
+- A piece that was already given to someone who hasn't accepted stays with them until the master reassigns it, and the board points it out.
+- Someone who has a password is given orders from when the master makes them an apprentice. They get none while they're away, or once their account is disabled or has another role. When it's restored they take orders again, even if they had been away. Their record stays, and so do their pieces, until the master reassigns those.
 - A piece that's reassigned goes, by the same rule, to the best of the other apprentices who are taking orders. If none of them needs it, it goes to the shortest queue, since the customer is still waiting. Only the master reassigns, and all of the practice goes to whoever finishes the piece.
 - A piece is only reassigned to the apprentice whom the master was shown. If someone else has become next in line, the master is asked again.
 - Whoever is given a reassigned piece reads its whole history, including who had it and why it was sent back.

@@ -21,9 +21,10 @@ There can be several masters, and each can demote or disable the others.
 - Only the master cancels an order, except that its customer may before it's begun.
 - An order copies its product as it's listed, and takes the next number. It keeps those, its customer and their wishes, and is never deleted.
 - Each step adds one entry to the order's history, which says truly what was done, by whom and when. Nothing else changes that history.
+- Someone who is marked as invited isn't taking orders. An apprentice who is enrolled without a password gets that mark, and nobody can take it off until they have one.
 - Only the master changes the catalog, who is enrolled or away, the practice numbers, or someone else's name. A product never has a skill that's been removed.
 
-A reassigned piece goes to the apprentice whom the master was shown, or else stays where it is. That's checked on every call.
+A reassigned piece goes to the apprentice whom the master was shown, or else stays where it is. No order is given to an account that has no password yet, even if it lacks the mark. Those two are checked on every call.
 
 It's also proved that the server offers exactly the listed products that someone who is taking orders needs. That and the first two rules are proved from the saved orders, practice numbers and list of apprentices, so they include gathering each record.
 
@@ -39,7 +40,8 @@ The proofs take Stet's store and its sign-in on trust, and say nothing of a call
 ## What's only tested
 
 - That no other reply gives away a skill record or a remark, whether to a customer or to another apprentice. Tests change a record or the remarks, and compare every reply. What can be inferred from the offers is in NOTES.md.
-- That an apprentice stops taking orders when their account is disabled or has another role, and starts again when it's restored. That a full tie goes to whoever was enrolled first, and that the master is shown the right apprentice as next in line. These are compared with a plain model, in which three apprentices come and go while the catalog changes.
+- That an apprentice stops taking orders when their account is disabled or has another role, and starts again when it's restored. That a full tie goes to whoever was enrolled first, and that the master is shown the right apprentice as next in line. That an invited apprentice starts once they accept. These are compared with a plain model, in which four apprentices come and go while the catalog changes.
+- That a workshop which the first release saved still opens, and that those who haven't accepted are then marked as invited. src/first_release/ has one.
 - That the server accepts what it should and saves what was asked for, that an order has the price that its customer was shown, and that a customer's list has all of their orders, with the newest first.
 - Accounts and roles, the limits on a customer's orders, and when and to whom mail is sent.
 - Everything on the page, including its figures and how it reads a price, and what happens with stale screens, races, lost replies and restarts.

@@ -1,14 +1,16 @@
-// What the master decides about each apprentice.
+// What the master decides about each apprentice, and how the list of them follows their accounts.
 import calls { Edit }
 import server/backend { Staff, Tx }
+import server/members { Members }
 import server/private_rows { Private }
+import server/rules
 import ./access
 import ./model/catalog { Times }
 import ./roles { Role }
-import ./state { Apprentice, State }
+import ./state { Apprentice, database, State }
 
 // Enrolls someone, or marks them as having left, to match their account. Call this after every
-// change to an account.
+// change that the master makes to an account.
 pub fn follow_account(_: Staff, edit db: State, tx: Tx, id: Str) {
   is_apprentice = tx.members.get(id) is some(member)
     and member.role == Role.apprentice.rank()
@@ -21,8 +23,25 @@ pub fn follow_account(_: Staff, edit db: State, tx: Tx, id: Str) {
       presence: if is_apprentice { :present } else { :left },
     })
   } else if is_apprentice {
-    db.apprentices.insert(id, Apprentice { enrolled_at: tx.now, presence: :present })
+    is_invited = not has_accepted(tx.members, id)
+    db.apprentices.insert(id, Apprentice { enrolled_at: tx.now, presence: :present, is_invited })
   }
+}
+
+fn has_accepted(accounts: Members, id: Str) -> Bool { accounts.get(id)?.invited == false }
+
+// Call this when someone has chosen a password.
+pub fn follow_invitation(edit db: State, tx: Tx, id: Str) {
+  known = db.apprentices.get(id) else return
+  is_invited = not has_accepted(tx.members, id)
+  if is_invited != known.is_invited { db.apprentices.put(id, Apprentice { ..known, is_invited }) }
+}
+
+// Rows that the first release saved don't say who has yet to accept, so call this before serving.
+pub fn follow_all_invitations() {
+  database.change(rules.no_caller(), (db, tx) => {
+    for id in db.apprentices.all().keys() { follow_invitation(edit db, tx, id) }
+  })
 }
 
 export mutation set_away(_: Staff, edit db: State, id: Text, is_away: Bool) {

@@ -1,14 +1,15 @@
 import calls { Seen }
+import tasks
 import test_tabs { css }
-import server/scenarios { kill, start }
-import ./account { joined }
+import server/scenarios { TestClient, anonymous, checkpoint, kill, start, wait }
+import ./account { joined, mailed_code }
 import ./cast {
   assemble, Cast, maker_of, offered_to, open_with_suggested_catalog, order, step_call,
 }
 import ./main { play }
 import ./people { invited, send_invitation }
 import ./records
-import ./workshop
+import ./reset
 import ./stories
 
 with scenarios
@@ -34,14 +35,15 @@ test "an apprentice's record follows their account" {
   })
 }
 
-test "withdrawing an apprentice's invitation takes them off the list, but not out of history" {
+test "withdrawing an apprentice's invitation takes them off the list" {
   play(() => {
     Cast { master, ann, .. } = assemble()
     master.send(Server.people.invite("Typo", "typo@example.com", :apprentice))
     box = order(ann, "Box")
     master.send(Server.people.withdraw(master.send(Server.records.everyone())[2].id))
     expect master.send(Server.records.everyone()).size == 2
-    expect master.send(Server.stories.one(box)).contenders[2].name == "Typo"
+    expect master.send(Server.stories.one(box)).contenders.map(it => copy it.name)
+      == ["lena", "jonas"]
   })
 }
 
@@ -99,20 +101,6 @@ test "someone who has left gets no orders, and keeps no product open" {
   })
 }
 
-test "a piece isn't lost if its apprentice's invitation is withdrawn" {
-  play(() => {
-    cast = assemble()
-    cast.master.send(Server.people.invite("Typo", "typo@example.com", :apprentice))
-    boxes = [1, 2, 3].map(_ => order(cast.ann, "Box"))
-    cast.master.send(Server.people.withdraw(cast.master.send(Server.records.everyone())[2].id))
-
-    stranded = copy cast.master.send(Server.workshop.board())[2]
-    expect stranded.id == boxes[2] and stranded.apprentice == "Typo" and stranded.presence is :left
-    cast.step(cast.master, stranded.id, :reassign)
-    expect cast.queues() == [2, 1, 0]
-  })
-}
-
 // ## Invitations
 
 test "an invited apprentice takes orders only once they've chosen a password" {
@@ -140,5 +128,95 @@ test "an invited apprentice takes orders only once they've chosen a password" {
 
     expect offered_to(ann).has("Kitchen stool")
     expect maker_of(master, order(ann, "Kitchen stool")) == "mia"
+  })
+}
+
+fn expect_shop_is_closed(master: TestClient) {
+  expect offered_to(master).is_empty()
+  board = master.open_tab("/workshop")
+  expect board.texts(css(".stats dd")) == ["0", "0", "€0.00"]
+  board.close()
+}
+
+test "nothing that the master does opens the shop for someone who hasn't accepted" with test_tabs {
+  play(() => {
+    master = open_with_suggested_catalog()
+    id = copy send_invitation(master, "mia", :apprentice).id
+    expect_shop_is_closed(master)
+    expect master.open_tab("/apprentices").texts(css(".records .badge")) == ["Invited"]
+    for is_disabled in [true, false] { master.send(Server.people.set_disabled(id, is_disabled)) }
+    expect_shop_is_closed(master)
+    for role in [Role.customer, :apprentice] { master.send(Server.people.set_role(id, role)) }
+    expect_shop_is_closed(master)
+
+    mia = send_invitation(master, "mia", :apprentice)
+    tab = master.open_tab("/apprentices/{id}")
+    expect tab.is_visible("mia gets no orders until they've accepted their invitation.")
+    tab.click("Mark as away")
+    expect master.open_tab("/apprentices").texts(css(".records .badge")) == ["Invited", "Away"]
+    _ = mia.accept()
+    expect_shop_is_closed(master)
+    expect master.open_tab("/apprentices").texts(css(".records .badge")) == ["Away"]
+
+    tab.click("Mark as back")
+    expect master.open_tab("/workshop").texts(css(".stats dd")) == ["6", "1", "€0.00"]
+  })
+}
+
+test "an invited apprentice isn't next in line, but is enrolled from their invitation" {
+  play(() => {
+    master = open_with_suggested_catalog()
+    mia = send_invitation(master, "mia", :apprentice)
+    _ = invited("jonas", :apprentice)
+    ann = joined("ann")
+    stool = order(ann, "Kitchen stool")
+    expect maker_of(master, stool) == "jonas"
+    expect master.send(step_call(master, stool, :reassign)) fails e
+      and e.message == "No other apprentice is taking orders."
+
+    master.send(step_call(master, stool, :cancel, "No beech."))
+    _ = mia.accept()
+    expect maker_of(master, order(ann, "Kitchen stool")) == "mia"
+  })
+}
+
+test "choosing a password doesn't enroll anyone, or bring them back" {
+  play(() => {
+    cast = assemble()
+    cast.master.send(Server.apprentices.set_away(cast.lena_id, true))
+    cast.master.send(Server.people.set_role(cast.jonas_id, :customer))
+    wait(11m)  // Links are at least ten minutes apart.
+    for name in ["lena", "jonas", "ann"] {
+      since = checkpoint()
+      anonymous().send(Server.reset.send_link("{name}@example.com"))
+      anonymous().send(Server.reset.set_password(mailed_code(name, since), "another-password"))
+    }
+
+    expect cast.master.send(Server.records.everyone()).map(it => it.presence) == [:away, :left]
+  })
+}
+
+test "an apprentice takes orders just if their password was saved, even if the server crashes" {
+  play(() => {
+    master = open_with_suggested_catalog()
+    mia = send_invitation(master, "mia", :apprentice)
+    _ = simulate(() => anonymous().post_call(Server.reset.set_password(mia.code, "a-password")))
+    is_invited = master.send(Server.people.list())[1].is_invited
+    expect offered_to(master).size == if is_invited { 0 } else { 6 }
+  })
+}
+
+test "if the master marks someone as away just as they accept, both are saved" {
+  play(() => {
+    master = open_with_suggested_catalog()
+    mia = send_invitation(master, "mia", :apprentice)
+    moves = [
+      (anonymous(), Server.reset.set_password(mia.code, "a-password")),
+      (copy master, Server.apprentices.set_away(mia.id, true)),
+    ]
+
+    _ = simulate(only: [], () => tasks.map_index(2, i => moves[i].0.post_call(moves[i].1)))
+    record = master.send(Server.records.one(mia.id))
+    expect record.presence is :away and not record.is_invited
   })
 }

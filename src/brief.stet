@@ -6,7 +6,7 @@ import ./model/practice { Trainee }
 import ./state { State }
 
 pub spec fn takes_orders(db: State, id: Text) -> Bool {
-  db.apprentices.row(id)?.presence == :present
+  db.apprentices.row(id) is some(row) and row.presence is :present and not row.is_invited
 }
 
 spec fn practices(order: Order, skill_id: Text) -> Bool {

@@ -72,7 +72,7 @@ export mutation withdraw(staff: Staff, edit db: State, edit tx: Tx, id: Text) {
   members.withdraw_invitation(edit tx, id, members.as_staff(staff), database)
   apprentices.follow_account(staff, edit db, tx, id)
 
-  // An apprentice's name stays, since any order that was placed meanwhile says how they compared.
+  // An apprentice's name stays, since an order from the first release may say how they compared.
   if not db.apprentices.has(id) { db.names.remove(id) }
 
   // If they've been given an order, they stay on the list as a former apprentice.

@@ -26,7 +26,7 @@ pub fn Invitee.accept(self) -> TestClient {
   signed_in(@name)
 }
 
-fn id_of(master: TestClient, name: Str) -> Text {
+pub fn id_of(master: TestClient, name: Str) -> Text {
   everyone = master.send(Server.people.list())
   copy (everyone.first_where(it => it.email == "{name}@example.com") else panic("not listed")).id
 }

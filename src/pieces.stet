@@ -29,6 +29,7 @@ pub data Ticket {
   customer: Text,
   apprentice: Text,
   presence: Presence,
+  is_with_invitee: Bool,
   stage: Stage,
   placed_at: Moment,
   changed_at: Moment,
@@ -40,6 +41,7 @@ fn version(id: Str, piece: Piece) -> Version { Version { id, revision: piece.ord
 
 pub fn ticket(db: State, asking: Caller, id: Str, piece: Piece) -> Ticket {
   order = piece.order
+  apprentice = db.apprentices.get(piece.apprentice_id)
   Ticket {
     id,
     version: version(id, piece),
@@ -52,7 +54,8 @@ pub fn ticket(db: State, asking: Caller, id: Str, piece: Piece) -> Ticket {
     wishes: order.wishes,
     customer: account.name_of(db, order.customer_id),
     apprentice: account.name_of(db, piece.apprentice_id),
-    presence: db.apprentices.get(piece.apprentice_id)?.presence else :left,
+    presence: apprentice?.presence else :left,
+    is_with_invitee: apprentice?.is_invited == true,
     stage: order.stage,
     placed_at: order.placed_at,
     changed_at: order.history.last()?.at else order.placed_at,

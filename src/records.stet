@@ -25,6 +25,8 @@ pub data Record {
   name: Text,
   enrolled_at: Moment,
   presence: Presence,
+  is_invited: Bool,
+  takes_orders: Bool,
   queue: Int,
   practiced: Int,
   to_practice: Int,
@@ -68,6 +70,8 @@ fn record_of(db: State, asking: Caller, id: Str) -> Record {
     name: account.name_of(db, id),
     enrolled_at: apprentice.enrolled_at,
     presence: apprentice.presence,
+    is_invited: apprentice.is_invited,
+    takes_orders: apprentice.takes_orders(),
     queue: trainee.queue(),
     practiced: lines.sum(line => min(line.passed, line.target)),
     to_practice: lines.sum(line => line.target),

@@ -1,6 +1,6 @@
-// The tests that `State.rules` makes of each order that's added, edited or removed. They're written
-// apart from the code that does the work, so that one slip can't change both.
-import server/members { Members }
+// The tests that `State.rules` makes of each order or apprentice that's added, edited or removed.
+// They're written apart from the code that does the work, so that one slip can't change both.
+import server/members { Member, Members }
 import server/private_rows { Private }
 import server/saved_state { Tx }
 import ./brief
@@ -9,7 +9,7 @@ import ./model/matching
 import ./model/order { Order, Piece, Stage, Step }
 import ./model/practice { Trainee }
 import ./roles { Role }
-import ./state { State }
+import ./state { Apprentice, State }
 
 // `was` is none for a new order, and `now` for one that's being removed.
 pub data Change { was: Piece?, now: Piece?, user_id: Text, is_by_master: Bool, at: Moment }
@@ -194,4 +194,18 @@ pub fn is_best(team: [Trainee], apprentice_id: Str, skills: [Text]) -> Bool {
 fn is_no_better(rival: Trainee, chosen: Trainee, skills: [Text]) -> Bool {
   rival.gain(skills) < chosen.gain(skills)
     or (rival.gain(skills) == chosen.gain(skills) and rival.queue() >= chosen.queue())
+}
+
+// ## The list of apprentices
+
+// Accepting an invitation changes nothing that the master has decided.
+pub fn keeps_enrollment(was: Apprentice?, now: Apprentice?) -> Bool {
+  (old_row, row) = (was else return false, now else return false)
+  row == Apprentice { ..old_row, is_invited: row.is_invited }
+}
+
+// Someone whose invitation was withdrawn has no account.
+pub fn is_invited_as_account_says(was: Apprentice?, now: Apprentice?, account: Member?) -> Bool {
+  is_invited = (now else return true).is_invited
+  was?.is_invited == is_invited or is_invited == (account?.invited else true)
 }

@@ -14,11 +14,13 @@ import ./rules { each_order }
 pub type UserName = Text
   where not it.is_blank() and it.char_count() <= 100, "Enter a name of up to 100 characters."
 
-// Only someone who is present is given orders. They've left once their account is disabled or has
-// another role.
+// They've left once their account is disabled or has another role.
 pub type Presence = present | away | left
 
-pub data Apprentice { enrolled_at: Moment, presence: Presence }
+// `is_invited` is true until they've chosen a password.
+pub data Apprentice { enrolled_at: Moment, presence: Presence, is_invited: Bool = false }
+
+pub fn Apprentice.takes_orders(self) -> Bool { @presence is :present and not @is_invited }
 
 // The practice numbers that the master has set for one apprentice, by skill id.
 pub data OwnTargets { by_skill: Map<Text, Times> = Map() }
@@ -80,13 +82,23 @@ pub State is saved_state.Stored {
     kept_catalog = tx.keeps_rule("only the master changes the catalog", is_master or same_catalog)
     proved require kept_catalog
 
-    same_training = apprentices.all_changes(before.apprentices, (_, _, _) => false)
-      and own_targets.all_changes(before.own_targets, (_, _, _) => false)
+    same_enrollment =
+      apprentices.all_changes(before.apprentices, (_, was, now) => rules.keeps_enrollment(was, now))
+    same_training =
+      same_enrollment and own_targets.all_changes(before.own_targets, (_, _, _) => false)
     kept_training = tx.keeps_rule(
       "only the master enrolls apprentices and sets their numbers",
       is_master or same_training,
     )
     proved require kept_training
+
+    as_accounts_say = apprentices.all_changes(before.apprentices, (id, was, now) => {
+      rules.is_invited_as_account_says(was, now, tx.members.get(id))
+    })
+
+    kept_invitations =
+      tx.keeps_rule("an apprentice is invited until they've chosen a password", as_accounts_say)
+    proved require kept_invitations
 
     same_terms = each_order(before, after, tx, change => change.keeps_terms())
     kept_terms = tx.keeps_rule("an order keeps its terms, and is never deleted", same_terms)
@@ -197,7 +209,7 @@ pub fn State.taking_orders(self, without: Text? = none) -> List<Text> {
     result.has(id) == (without != id and brief.takes_orders(self, id))
   }
 
-  @enrolled().filter(id => without != id and @apprentices.get(id)?.presence == :present)
+  @enrolled().filter(id => without != id and @apprentices.get(id)?.takes_orders() == true)
 }
 
 pub fn State.own_targets_of(self, reader: Reader) -> OwnTargets {

@@ -180,6 +180,22 @@ fn add_invitee(edit tx: saved_state.Tx) -> Text {
   copy members.add_account(edit tx, "mia", members.no_password(), database).id
 }
 
+test "an apprentice is invited until they've chosen a password" {
+  rule = "an apprentice is invited until they've chosen a password"
+  var tx = tx_of(each("master", "lena", "")), before = sample_state()
+  mia = add_invitee(edit tx)
+  accepted = Apprentice { enrolled_at: Moment.epoch(), presence: :away }
+  for id in [copy mia, "lena"] {
+    before.apprentices.put(id, Apprentice { ..accepted, is_invited: true })
+  }
+
+  expect rule_broken_in(tx, before, db => db.apprentices.put(mia, accepted)) == rule
+
+  back = Apprentice { ..accepted, presence: :present }
+  expect broken_rule(before, "lena", db => db.apprentices.put("lena", back))
+    == "only the master enrolls apprentices and sets their numbers"
+}
+
 test "no order is given to someone who hasn't chosen a password" {
   var tx = tx_of("ann"), before = sample_state()
   mia = add_invitee(edit tx)

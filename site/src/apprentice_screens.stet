@@ -19,7 +19,7 @@ view ApprenticesScreen() at "/apprentices" in Shell {
     <a class="button" href="/people"><Icon name={icons.user_plus}/>"Invite an apprentice"</a>
   </Heading>
   if @current.is_empty() {
-    <p class="empty">"No apprentices yet. The shop opens once you've invited one."</p>
+    <p class="empty">"No apprentices yet. The shop opens once one has accepted your invitation."</p>
   } else {
     <Legend/>
   }
@@ -46,7 +46,10 @@ view RecordCard(apprentice: Record) {
     <div class="row">
       <Avatar name={apprentice.name}/>
       <h2><a href="/apprentices/{apprentice.id}">{apprentice.name}</a></h2>
-      if apprentice.presence is :away { <span class="badge warning end">"Away"</span> }
+      <span class="badges end">
+        if apprentice.is_invited { <span class="badge warning">"Invited"</span> }
+        if apprentice.presence is :away { <span class="badge warning">"Away"</span> }
+      </span>
     </div>
     <Summary record={apprentice}/>
     for line in apprentice.lines { <SkillLine line={line}/> }
@@ -71,6 +74,11 @@ view ApprenticeScreen(id: Text) at "/apprentices/{id}" in Shell {
       :left => <span class="badge">"Has left"</span>
     }
   </Heading>
+  if @apprentice.is_invited and @apprentice.presence is not :left {
+    <p class="alert warning">
+      "{@apprentice.name} gets no orders until they've accepted their invitation."
+    </p>
+  }
   if @apprentice.presence is :away {
     <p class="alert warning">"{@apprentice.name} gets no new orders while they're away."</p>
   }

@@ -17,7 +17,7 @@ table label(role: Role) -> Str {
 
 table meaning(role: Role) -> Str {
   :customer   => "They'll only be able to order. Any pieces that they have will need reassigning."
-  :apprentice => "They'll be given orders from now on."
+  :apprentice => "They'll be given orders, as long as they can sign in."
   :master     => "A master sees every record, and can demote or disable any other, including you."
 }
 

@@ -30,7 +30,8 @@ pub view StageBadge(stage: Stage) {
 pub fn title(ticket: Ticket) -> Text { "{ticket.name} no. {ticket.number}" }
 
 pub view TicketCard(ticket: Ticket, shows_apprentice: Bool = false) {
-  live is_stranded = ticket.steps.has(:reassign) and ticket.presence is not :present
+  live is_stranded =
+    ticket.steps.has(:reassign) and (ticket.presence is not :present or ticket.is_with_invitee)
 
   // The rest are on the piece's own screen.
   live usual_steps =
@@ -57,10 +58,12 @@ pub view TicketCard(ticket: Ticket, shows_apprentice: Bool = false) {
     if ticket.stage is :sent_back { <p class="alert warning remark">{ticket.to_mend}</p> }
     if @is_stranded {
       <p class="danger">
-        if ticket.presence is :away {
-          "{ticket.apprentice} is away."
-        } else {
+        if ticket.presence is :left {
           "{ticket.apprentice} has left the workshop."
+        } else if ticket.is_with_invitee {
+          "{ticket.apprentice} hasn't accepted their invitation."
+        } else {
+          "{ticket.apprentice} is away."
         }
       </p>
     }

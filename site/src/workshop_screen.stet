@@ -21,7 +21,7 @@ view WorkshopScreen() at "/workshop" in Shell {
     <div><dt>"Products on offer"</dt><dd>"{@offers.size}"</dd></div>
     <div>
       <dt>"Apprentices taking orders"</dt>
-      <dd>"{@everyone.count(it => it.presence is :present)}"</dd>
+      <dd>"{@everyone.count(it => it.takes_orders)}"</dd>
     </div>
     <div><dt>"Due at collection"</dt><dd>{euros(@passed.sum(it => it.price))}</dd></div>
   </dl>

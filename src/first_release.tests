@@ -1,0 +1,89 @@
+// Opens a workshop that the first release saved. The files in first_release/ are from its data
+// folder, and can't be made again by today's program. This is what had happened there:
+//
+// - The master added the suggested catalog. Lena accepted as an apprentice, and Otto as a master.
+// - Typo was invited as an apprentice, was compared for the first order, and was marked as away.
+// - Lena made three kitchen stools, which all passed. She was briefly a master, and passed the
+//   last.
+// - Mia was invited as an apprentice, and was given the three stools that Otto then ordered.
+import test_tabs { css }
+import server/scenarios { TestClient, anonymous, checkpoint, kill, start }
+import ./account { mailed_code, signed_in }
+import ./cast { maker_of, order, step_call }
+import ./main { play_with_files }
+import ./people { id_of, send_invitation }
+import ./records
+import ./reset
+import ./stories
+import ./workshop
+
+with scenarios
+
+const state_0: [u8] = embed "first_release/state.0"
+const state_1: [u8] = embed "first_release/state.1"
+const state_end: [u8] = embed "first_release/state.end"
+
+// The scene is given the master.
+fn play_upgraded(scene: fn(TestClient)) {
+  play_with_files(
+    [("data/state.0", state_0), ("data/state.1", state_1), ("data/state.end", state_end)],
+    () => scene(returning("master")),
+  )
+}
+
+// Tests hash passwords in a faster way, so the saved ones have to be replaced.
+fn returning(name: Str) -> TestClient {
+  since = checkpoint()
+  anonymous().send(Server.reset.send_link("{name}@example.com"))
+  anonymous().send(Server.reset.set_password(mailed_code(name, since), "a-password"))
+  signed_in(name)
+}
+
+test "someone who hasn't accepted keeps their pieces, and the board points those out"
+    with test_tabs {
+  play_upgraded(master => {
+    board = master.open_tab("/workshop")
+    expect board.texts(css(".stats dd"))[1] == "1"
+    expect board.texts(css("#to-make .danger"))
+      == List<Text>.filled(3, "mia hasn't accepted their invitation.")
+    for number in 4..=6 {
+      board.click("Reassign: Kitchen stool no. {number}")
+      expect board.has_text(css("dialog"), "It will go to lena")
+      board.click("Not now")
+    }
+
+    expect maker_of(master, order(master, "Kitchen stool")) == "lena"
+  })
+}
+
+test "once they accept, those pieces are on their bench, and aren't pointed out" with test_tabs {
+  play_upgraded(master => {
+    mia = send_invitation(master, "mia", :apprentice).accept()
+    expect mia.open_tab("/bench").count(css("#to-make li")) == 3
+    board = master.open_tab("/workshop")
+    expect board.texts(css(".stats dd"))[1] == "2" and board.count(css("#to-make .danger")) == 0
+  })
+}
+
+test "withdrawing an apprentice's invitation doesn't take them out of history" {
+  play_upgraded(master => {
+    master.send(Server.people.withdraw(id_of(master, "typo")))
+    expect master.send(Server.records.everyone()).size == 2
+    first = copy master.send(Server.workshop.board())[0].id
+    expect master.send(Server.stories.one(first)).contenders[1].name == "typo"
+  })
+}
+
+test "a piece isn't lost if its apprentice's invitation is withdrawn" {
+  play_upgraded(master => {
+    stool = copy master.send(Server.workshop.board())[3].id
+    master.send(Server.people.withdraw(id_of(master, "mia")))
+    kill()
+    start([])
+
+    stranded = copy master.send(Server.workshop.board())[3]
+    expect stranded.id == stool and stranded.apprentice == "mia" and stranded.presence is :left
+    master.send(step_call(master, stool, :reassign))
+    expect master.send(Server.records.everyone()).map(it => it.queue) == [1, 0, 2]
+  })
+}
