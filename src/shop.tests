@@ -2,15 +2,17 @@ import calls { Edit }
 import sim
 import tasks
 import test_tabs { browser_only, css, open_tab }
-import server/scenarios { TestClient, anonymous, becomes_true, kill, start, wait }
+import server/scenarios { TestClient, anonymous, becomes_true, checkpoint, kill, start, wait }
 import ./account { join_by_form, joined }
-import ./cast { assemble, order, seen_offer }
+import ./cast { assemble, open_with_suggested_catalog, order, seen_offer, step_call }
 import ./main { play }
 import ./model/catalog { Name }
 import ./products { add_product, change_product }
 import ./skills { add_skill }
 import ./apprentices
+import ./people { invited }
 import ./pieces
+import ./workshop
 
 with scenarios
 
@@ -241,6 +243,38 @@ test "the master cancels a piece that has been begun, and the customer reads why
     office.click("Cancel order")
     expect cast.ann.open_tab("/orders").is_visible("Canceled We're out of cherry.")
     expect cast.lena.open_tab("/bench").texts(css("#earlier .stage")) == ["Canceled"]
+  })
+}
+
+// ## At the counter
+
+test "a former master keeps only what they ordered for themselves" with test_tabs {
+  play(() => {
+    master = open_with_suggested_catalog()
+    ((lena, _), (otto, otto_id)) = (invited("lena", :apprentice), invited("otto"))
+    board = order(otto, "Bread board")
+    master.send(Server.people.set_role(otto_id, :master))
+    weber = "Frau Weber, 0171 555 0134"
+    shelves = [1, 2, 3, 4, 5].map(_ => order(otto, "Wall shelf", weber))
+    master.send(Server.people.set_role(otto_id, :customer))
+
+    tab = otto.open_tab("/orders")
+    expect tab.texts(css(".slip h2")) == ["Bread board"] and not tab.received_text().contains(weber)
+    expect otto.send(Server.shop.cancel(shelves[0])) fails e
+      and e.kind is :not_found
+      and e.message == "There's no such order."
+    _ = order(otto, "Kitchen stool")
+
+    for (id, mails) in [(copy shelves[0], 0), (board, 1)] {
+      since = checkpoint()
+      lena.send(step_call(master, id, :finish))
+      master.send(step_call(master, id, :pass))
+      wait(1m)
+      expect since.outgoing_calls("MAIL otto@example.com").size == mails
+    }
+
+    expect master.send(Server.workshop.order_book()).map(it => copy it.wishes)
+      == ["", weber, weber, weber, weber, weber, ""]
   })
 }
 
