@@ -4,7 +4,6 @@
 
 - **May someone pass their own work?** Here an apprentice who is made a master keeps their pieces, and can finish and pass them.
 - **Should people choose their own names?** Here anyone can take any name, even another's or "Master", and the master can't correct it. An apprentice's name goes into the shop's mail to customers just as they wrote it. The alternative is for the master to name the apprentices.
-- **Whose is an order from the counter?** Here it belongs to the master who placed it. If they're demoted, they still see it, with the name and phone number in its wishes, and can cancel it until it's begun.
 
 ## Rules that always hold
 
@@ -14,6 +13,7 @@ Who may see and do what:
 - **A customer** may order what's on offer, follow their own orders, and cancel one that hasn't been begun. They never see anyone else's order.
 - **An apprentice** may also see their own pieces and their own skill record, and nobody else's. They may begin their own pieces and mark them finished.
 - **The master** sees every order and every record. Only the master changes skills, products, practice numbers and roles.
+- **Someone who isn't a master** has among their orders, and can cancel, only what they ordered for themselves. README.md gives the limit on old orders.
 
 Offering and assigning:
 
@@ -50,6 +50,7 @@ Making:
 - The master can cancel any order that hasn't passed, and has to give a reason, which the customer sees.
 - Customers join by themselves, and the limits are for each account, even if one person has several.
 - A customer's account may have five orders in the workshop at a time, and place fifteen in 24 hours. The master has no limit, and orders for people who come to the counter.
+- Any order that a master places is the workshop's. While they aren't a master, they get no mail about it, even mail that was still waiting to be sent, and it doesn't count toward their limits. It's among their orders again if they're made a master again. The workshop still shows it under their name.
 - A customer is mailed when their piece has passed, and if the master cancels it.
 - A customer is told the maker's name once the piece has passed, and not before.
 - What can be inferred from the offers is accepted. A customer who orders a product until it closes learns how much practice was left, and an apprentice learns a little about the others from which orders come to them.

@@ -8,6 +8,8 @@ Open http://127.0.0.1:8081 and sign in with those, as the master. A checklist he
 
 There can be several masters, and each can demote or disable the others.
 
+An order that a master places is a counter order. It's the workshop's, so they lose it when they're demoted. **Orders that the first release saved are an exception,** since it didn't record who was a master at the time. Those stay with the account that placed them, so a former master still sees their wishes, is mailed about them, has them counted toward their limits, and can cancel one that hasn't been begun. Disabling the account stops that.
+
 ## What's proved
 
 `stet prove` shows that no call to the server can break these. They're also checked each time that something is saved.
@@ -18,7 +20,8 @@ There can be several masters, and each can demote or disable the others.
 - Only the master passes a piece or sends it back, and only when it's finished. The master hands it over only after it has passed.
 - A piece never returns to an earlier stage unless the master sends it back. A pass is never undone, and a canceled or collected order never changes again.
 - Only the master reassigns a piece, and only while it's still to be made. So a pass counts for the apprentice who last marked the piece finished.
-- Only the master cancels an order, except that its customer may before it's begun.
+- Only the master cancels an order, except that its customer may before it's begun, if it isn't a counter order.
+- A new order is a counter order exactly when a master places it, and that never changes.
 - An order copies its product as it's listed, and takes the next number. It keeps those, its customer and their wishes, and is never deleted.
 - Each step adds one entry to the order's history, which says truly what was done, by whom and when. Nothing else changes that history.
 - Someone who is marked as invited isn't taking orders. An apprentice who is enrolled without a password gets that mark, and nobody can take it off until they have one.
@@ -30,7 +33,7 @@ It's also proved that the server offers exactly the listed products that someone
 
 About who sees what, these are proved:
 
-- A customer's list has only their own orders.
+- The list of someone who isn't a master has only their own orders, and no counter order. If they try to cancel one, they're refused just as for a stranger's.
 - Their receipt, the wording of their mail and a refusal to cancel never depend on a skill record, the master's remarks, or whether a piece has been finished or sent back. That holds at every stage. They do give the reason for a cancellation, and the maker's name once a piece has passed.
 - A customer is refused a bench, a record of their own and a piece's history. An apprentice's bench and record are their own, and a piece's history doesn't give them the list of how the apprentices compared.
 - The function that opens an apprentice's pieces and record works only for them and for the master. The compiler checks that only the functions listed in src/main.stet open those rows.

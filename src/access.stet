@@ -76,6 +76,15 @@ table step_rules(step: Step, is_master: Bool, is_maker: Bool) -> Str? {
 // The master orders for people who come to the counter, and so has no limit.
 pub fn may_order_for_others(asking: Caller) -> Bool { asking.role is :master }
 
+// A counter order is the workshop's, so whoever placed it only has it while they're a master.
+pub fn is_still_theirs(role: Role, is_counter_order: Bool) -> Bool {
+  role is :master or not is_counter_order
+}
+
+fn owns(asking: Caller, order: Order) -> Bool {
+  order.customer_id == asking.id and is_still_theirs(asking.role, order.is_counter_order)
+}
+
 pub type Progress = ordered | being_made | ready | collected | canceled
 
 // A customer can't tell that a piece is waiting for inspection, or has been sent back.
@@ -103,10 +112,12 @@ pub data Receipt {
 // Returns none if it's someone else's order.
 pub fn receipt(db: State, asking: Caller, id: Str, stored: Private<Order>) -> Receipt? {
   claim (result is not none)
-    == (stored.read(private_rows.read_as(stored.owner))?.customer_id == asking.id)
+    == (stored.read(private_rows.read_as(stored.owner)) is some(saved)
+      and saved.customer_id == asking.id
+      and (asking.role is :master or not saved.is_counter_order))
 
   order = try stored.read(private_rows.read_as(stored.owner))
-  if order.customer_id != asking.id { return none }
+  if not owns(asking, order) { return none }
   customers_part(id, order, maker: account.name_of(db, stored.owner))
 }
 
@@ -129,7 +140,7 @@ pub fn cancel_own_order(edit db: State, tx: Tx, id: Str) {
   stored = db.orders.get(id) else fail calls.not_found("There's no such order.")
   var order: Order =
     stored.read(private_rows.read_as(stored.owner)) else panic("the reader is its owner's")
-  if order.customer_id != tx.user_id { fail calls.not_found("There's no such order.") }
+  if not owns(author(tx), order) { fail calls.not_found("There's no such order.") }
   if order.stage is :canceled { return }
   if order.stage is not :queued {
     fail calls.invalid("The work has begun, so please ask the workshop if you need to cancel.")

@@ -14,6 +14,7 @@ import ./main { play_with_files }
 import ./people { id_of, send_invitation }
 import ./records
 import ./reset
+import ./shop
 import ./stories
 import ./workshop
 
@@ -85,5 +86,15 @@ test "a piece isn't lost if its apprentice's invitation is withdrawn" {
     expect stranded.id == stool and stranded.apprentice == "mia" and stranded.presence is :left
     master.send(step_call(master, stool, :reassign))
     expect master.send(Server.records.everyone()).map(it => it.queue) == [1, 0, 2]
+  })
+}
+
+test "an order that a master placed back then stays with their account" {
+  play_upgraded(master => {
+    master.send(Server.people.set_role(id_of(master, "otto"), :customer))
+    otto = returning("otto")
+    otto.send(Server.shop.cancel(otto.send(Server.shop.my_orders())[0].id))
+    expect otto.send(Server.shop.my_orders()).map(it => it.progress)
+      == [:canceled, :ordered, :ordered]
   })
 }

@@ -5,13 +5,15 @@ import smtp
 import server/backend { Tx }
 import server/jobs
 import server/mail
+import ./access
 import ./account
 import ./mail_settings { Mailer }
 import ./model/order { Piece }
+import ./roles
 import ./state { database, State }
 
-// The address is looked up when it's sent, so nothing goes to an account that has been disabled.
-data Notice { customer_id: Text, subject: Text, text: Text }
+// The account is looked up when it's sent, since it may be disabled or demoted meanwhile.
+data Notice { customer_id: Text, subject: Text, text: Text, is_counter_order: Bool = false }
 Notice is Json { is_saved = true }
 
 data Notices {}
@@ -47,7 +49,7 @@ pub fn notice_for(db: State, piece: Piece) -> Notice? {
     else => return none
   }
 
-  Notice { customer_id: order.customer_id, subject, text }
+  Notice { customer_id: order.customer_id, subject, text, is_counter_order: order.is_counter_order }
 }
 
 // Sends them until the server stops. account_mail.stet logs what's wrong with the settings.
@@ -58,7 +60,8 @@ pub fn send_all() {
 
 fn send(mailer: Mailer, job: jobs.Job<Notice>) {
   customer = database.members().get(job.value.customer_id) else return
-  if customer.disabled { return }
+  role = roles.with_rank(customer.role)
+  if customer.disabled or not access.is_still_theirs(role, job.value.is_counter_order) { return }
 
   address = smtp.Address.parse_international(customer.name)
     else fail jobs.give_up(error.other("bad address"))

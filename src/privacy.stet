@@ -7,6 +7,7 @@ import ./access { Caller }
 import ./model/catalog { Drawing, Euros }
 import ./model/order { Piece, Stage }
 import ./notices
+import ./roles { Role }
 import ./shop
 import ./state { State }
 
@@ -14,6 +15,7 @@ import ./state { State }
 // a slip in one would change the rule along with the code.
 data Known {
   customer_id: Text,
+  is_counter_order: Bool,
   name: Text,
   drawing: Drawing,
   price: Euros,
@@ -30,6 +32,7 @@ fn known(db: State, piece: Piece) -> Known {
   canceling = order.history.last_where(event => event.step == :cancel)
   Known {
     customer_id: order.customer_id,
+    is_counter_order: order.is_counter_order,
     name: order.name,
     drawing: order.drawing,
     price: order.price,
@@ -87,6 +90,27 @@ pub fn canceling_tells_no_more(
   refusal = refusal_of(() => shop.cancel(user, edit db, edit tx, id))
   other_refusal = refusal_of(() => shop.cancel(user, edit other_db, edit tx, id))
   proof_only(identical(refusal, other_refusal))
+}
+
+// Whatever has become of a counter order, a former master is refused just as for a stranger's.
+pub fn counter_order_is_as_a_strangers(
+  user: User,
+  edit tx: Tx,
+  id: Text,
+  edit db: State,
+  piece: Piece,
+  edit other_db: State,
+  strangers: Piece,
+) -> ProofOnly<Bool> fails nothing {
+  claim result
+
+  if tx.role >= Role.master.rank() or not piece.order.is_counter_order { return proof_only(true) }
+  if strangers.order.customer_id == tx.user_id { return proof_only(true) }
+  db.orders.put(id, Private(piece.apprentice_id, piece.order))
+  other_db.orders.put(id, Private(strangers.apprentice_id, strangers.order))
+  refusal = refusal_of(() => shop.cancel(user, edit db, edit tx, id))
+  other_refusal = refusal_of(() => shop.cancel(user, edit other_db, edit tx, id))
+  proof_only(refusal is not none and identical(refusal, other_refusal))
 }
 
 fn refusal_of<E>(call: fn() fails E) -> E? {

@@ -49,6 +49,7 @@ pub fn Change.is_placed_as_listed(self, before: State) -> Bool {
     and order.price == product.price
     and order.skills == product.skills
     and order.customer_id == @user_id
+    and order.is_counter_order == @is_by_master
     and order.stage is :queued
 }
 
@@ -90,6 +91,7 @@ pub fn Change.cancels_in_time(self) -> Bool {
   @is_by_master
     or (@was is some(piece)
       and piece.order.customer_id == @user_id
+      and not piece.order.is_counter_order
       and piece.order.stage is :queued)
     or not @reaches(:canceled)
 }

@@ -61,6 +61,7 @@ export mutation place(
     wishes,
     placed_at: tx.now,
     standings: [],
+    is_counter_order: access.may_order_for_others(access.author(tx)),
   })
 
   id

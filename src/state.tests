@@ -114,6 +114,7 @@ test "an order keeps its terms, and is never deleted" {
     Order { ..anns_box(), name: "Crate" },
     Order { ..anns_box(), skills: ["glue"] },
     Order { ..anns_box(), customer_id: "bo" },
+    Order { ..anns_box(), is_counter_order: true },
     Order { ..anns_box(), wishes: "In pink" },
     Order { ..anns_box(), description: "Plywood" },
     Order { ..anns_box(), number: 7 },
@@ -144,10 +145,14 @@ test "an order is its sender's, for a product as it's listed" {
     Order { ..anns_box(), price: 0 },
     Order { ..anns_box(), skills: ["glue"] },
     Order { ..anns_box(), customer_id: "bo" },
+    Order { ..anns_box(), is_counter_order: true },
     Order { ..anns_box(), product_id: "throne" },
     anns_box(:passed),
   )
   expect placing(sample_state(), "lena", odd) == rule
+
+  unmarked = Private("lena", Order { ..anns_box(), customer_id: "master" })
+  expect broken_rule(sample_state(), "master", db => db.orders.insert("1", unmarked)) == rule
 
   var unlisted = sample_state()
   unlisted.products.put("box", Product { ..box(), is_listed: false })
@@ -264,6 +269,13 @@ test "only the master, or its customer before it's begun, cancels an order" {
   expect moving("ann", :queued, :canceled) == "" and moving("master", :finished, :canceled) == ""
   expect moving("ann", :started, :canceled) == rule
   expect moving(each("bo", "lena"), :queued, :canceled) == rule
+
+  // Ann placed this one while she was a master.
+  placed = Order { ..anns_box(), is_counter_order: true }
+  canceled = Order { ..placed, stage: :canceled, history: [event("ann", :cancel)] }
+  var before = sample_state()
+  before.orders.insert("1", Private("lena", placed))
+  expect broken_rule(before, "ann", db => db.orders.put("1", Private("lena", canceled))) == rule
 }
 
 test "only the master reassigns a piece" {

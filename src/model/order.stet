@@ -46,6 +46,7 @@ pub data Order {
   standings: List<Standing>,
   stage: Stage = :queued,
   history: List<Event> = [],
+  is_counter_order: Bool = false,  // A master placed it. The first release didn't record that.
 }
 
 // An order with the apprentice who has it.
