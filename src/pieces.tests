@@ -1,6 +1,8 @@
 import tasks
+import test_tabs
 import server/scenarios
-import ./cast { assemble, Cast, order }
+import ./account { joined }
+import ./cast { assemble, Cast, open_with_suggested_catalog, order, step_call }
 import ./main { play }
 import ./records
 import ./apprentices
@@ -167,5 +169,30 @@ test "nobody can take a step with an order that's been canceled or collected" {
     }
 
     expect ended.steps.is_empty() and cast.ticket(box) == ended
+  })
+}
+
+test "an apprentice who is made a master can't pass their own piece" with test_tabs {
+  play(() => {
+    master = open_with_suggested_catalog()
+    (lena, lena_id) = invited("lena", :apprentice)
+    board = order(joined("ann"), "Bread board")
+    lena.send(step_call(master, board, :finish))
+    master.send(Server.people.set_role(lena_id, :master))
+
+    finished = master.send(Server.stories.one(board))
+    expect lena.send(step_call(master, board, :pass)) fails e
+      and e.kind is :forbidden
+      and e.message == "You made this piece, so another master has to inspect it."
+    expect master.send(Server.stories.one(board)) == finished
+    for address in [Text("/workshop"), "/pieces/{board}"] {
+      tab = lena.open_tab(address)
+      expect tab.is_visible("Send back: Bread board no. 1")
+      expect not tab.is_visible("Pass: Bread board no. 1")
+    }
+
+    master.send(step_call(master, board, :pass))
+    expect master.send(Server.records.one(lena_id)).practiced == 3
+    lena.send(step_call(master, board, :hand_over))
   })
 }
