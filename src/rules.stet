@@ -75,6 +75,10 @@ pub fn Change.is_fair_verdict(self) -> Bool {
     or not (@reaches(:passed) or @reaches(:sent_back))
 }
 
+pub fn Change.is_inspected_by_another(self) -> Bool {
+  @was?.apprentice_id != @user_id or not @reaches(:passed)
+}
+
 pub fn Change.leaves_only_once_passed(self) -> Bool {
   (@is_by_master and @was?.order.stage == :passed) or not @reaches(:collected)
 }

@@ -121,6 +121,10 @@ pub State is saved_state.Stored {
     kept_verdicts = tx.keeps_rule("only the master passes or sends back a finished piece", verdicts)
     proved require kept_verdicts
 
+    inspected = each_order(before, after, tx, change => change.is_inspected_by_another())
+    kept_inspected = tx.keeps_rule("nobody passes a piece that they made", inspected)
+    proved require kept_inspected
+
     passed_first = each_order(before, after, tx, change => change.leaves_only_once_passed())
     kept_passed_first = tx.keeps_rule("the master hands over only what has passed", passed_first)
     proved require kept_passed_first

@@ -250,6 +250,13 @@ test "only the master passes or sends back a finished piece" {
   expect moving("master", :started, verdict) == rule
 }
 
+test "nobody passes a piece that they made" {
+  as_master = saved_state.fake_tx("lena", Moment.epoch(), Role.master.rank())
+  passed = Private("lena", Order { ..anns_box(:passed), history: [event("lena", :pass)] })
+  expect rule_broken_in(as_master, with_order(:finished), db => db.orders.put("1", passed))
+    == "nobody passes a piece that they made"
+}
+
 test "the master hands over only what has passed" {
   rule = "the master hands over only what has passed"
   expect moving("master", :passed, :collected) == ""
