@@ -2,7 +2,7 @@
 
 ## Open questions
 
-- **May someone pass their own work?** Here an apprentice who is made a master keeps their pieces, and can finish and pass them.
+- **Who made a piece that was reassigned?** Here it's whoever last marked it finished, as in the records and the customer's mail. So a master who worked on a piece before it was reassigned may pass it once another has finished it. The alternative is to refuse anyone who ever began or finished it.
 - **Should people choose their own names?** Here anyone can take any name, even another's or "Master", and the master can't correct it. An apprentice's name goes into the shop's mail to customers just as they wrote it. The alternative is for the master to name the apprentices.
 
 ## Rules that always hold
@@ -27,6 +27,7 @@ Making:
 
 - Only the apprentice who has a piece can begin it or mark it finished.
 - Only the master can pass a piece or send it back, and only once it's finished.
+- A piece is passed only by a master who didn't make it. Earlier passes stand.
 - A piece is only handed to its customer after it has passed.
 - A piece that has passed stays passed, and stays in the record of the apprentice who finished it.
 - A piece only goes back a stage when the master sends it back. A canceled order stays canceled.
@@ -47,6 +48,7 @@ Making:
 - A piece that's reassigned goes, by the same rule, to the best of the other apprentices who are taking orders. If none of them needs it, it goes to the shortest queue, since the customer is still waiting. Only the master reassigns, and all of the practice goes to whoever finishes the piece.
 - A piece is only reassigned to the apprentice whom the master was shown. If someone else has become next in line, the master is asked again.
 - Whoever is given a reassigned piece reads its whole history, including who had it and why it was sent back.
+- An apprentice who is made a master keeps their pieces. They may finish, send back, reassign, cancel or hand over one of those, but get no Pass button on it, even if they're the only master.
 - The master can cancel any order that hasn't passed, and has to give a reason, which the customer sees.
 - Customers join by themselves, and the limits are for each account, even if one person has several.
 - A customer's account may have five orders in the workshop at a time, and place fifteen in 24 hours. The master has no limit, and orders for people who come to the counter.

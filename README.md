@@ -18,6 +18,7 @@ An order that a master places is a counter order. It's the workshop's, so they l
 - Nobody else who is taking orders has more unmet skills in it, or as many and a shorter queue. The same goes for a reassigned piece, among the other apprentices.
 - Only its apprentice begins a piece or marks it finished.
 - Only the master passes a piece or sends it back, and only when it's finished. The master hands it over only after it has passed.
+- Nobody passes a piece that they made, which means one that's assigned to them.
 - A piece never returns to an earlier stage unless the master sends it back. A pass is never undone, and a canceled or collected order never changes again.
 - Only the master reassigns a piece, and only while it's still to be made. So a pass counts for the apprentice who last marked the piece finished.
 - Only the master cancels an order, except that its customer may before it's begun, if it isn't a counter order.

@@ -66,6 +66,7 @@ pub fn step_refusal(asking: Caller, of: Piece, step: Step) -> Str? {
 table step_rules(step: Step, is_master: Bool, is_maker: Bool) -> Str? {
   :start or :finish   | _    | true => none
   :start or :finish   | _    | _    => "Only the apprentice who has this piece can do that."
+  :pass               | true | true => "You made this piece, so another master has to inspect it."
   _                   | true | _    => none
   :pass or :send_back | _    | _    => "Only the master can pass a piece or send it back."
   _                   | _    | _    => "Only the master can do that."

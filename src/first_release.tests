@@ -98,3 +98,13 @@ test "an order that a master placed back then stays with their account" {
       == [:canceled, :ordered, :ordered]
   })
 }
+
+test "a piece that its own maker passed back then stays passed" {
+  play_upgraded(master => {
+    stool = copy master.send(Server.workshop.board())[2].id
+    expect master.send(Server.stories.one(stool)).history.map(it => "{it.step.name} by {it.by}")
+      == ["finish by lena", "pass by lena"]
+    master.send(step_call(master, stool, :hand_over))
+    expect master.send(Server.records.one(id_of(master, "lena"))).lines[0].passed == 3
+  })
+}

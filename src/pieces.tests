@@ -196,3 +196,22 @@ test "an apprentice who is made a master can't pass their own piece" with test_t
     lena.send(step_call(master, board, :hand_over))
   })
 }
+
+test "a master may still send back, reassign or cancel their own piece" {
+  play(() => {
+    cast = assemble()
+    box = order(cast.ann, "Box")
+    cast.master.send(Server.people.set_role(cast.lena_id, :master))
+    for step in [Step.finish, :send_back] { cast.step(cast.lena, box, step, "The lid sticks.") }
+    if each(true, false) {
+      cast.step(cast.lena, box, :cancel, "No cherry.")
+    } else {
+      // It's then Jonas who has made it.
+      cast.step(cast.lena, box, :reassign)
+      cast.step(cast.jonas, box, :finish)
+      cast.step(cast.lena, box, :pass)
+    }
+
+    expect cast.queues() == [0, 0]
+  })
+}
