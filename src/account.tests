@@ -1,8 +1,9 @@
 // Scenes get their users from `joined`, `signed_in` and `join_by_form`, and from people.tests.
 import test_tabs { BrowserTab, open_tab }
 import server/scenarios {
-  Checkpoint, Reply, TestClient, anonymous, as_user, becomes_true, checkpoint, last_as_reply,
+  Checkpoint, Reply, TestClient, anonymous, as_user, becomes_true, checkpoint, last_as_reply, wait,
 }
+import ./cast { open_with_suggested_catalog, order, step_call }
 import ./main { play }
 import ./people { invited }
 
@@ -100,5 +101,28 @@ test "the master puts their own name on their account" with scenarios, test_tabs
     tab.type("Your name", "Meisterin Brandt")
     tab.click("Save name")
     expect master.send(Server.account.my_name()) == "Meisterin Brandt"
+  })
+}
+
+fn rename_self(user: TestClient, name: UserName) {
+  _ = user.send(Server.account.rename(Edit.of(user.send(Server.account.my_name()), name)))
+}
+
+test "an apprentice can't write in the shop's mail by changing their name" with scenarios {
+  play(() => {
+    master = open_with_suggested_catalog()
+    ((lena, lena_id), ann) = (invited("lena", :apprentice), joined("ann"))
+    board = order(ann, "Bread board")
+    lena.send(step_call(master, board, :finish))
+    for role in [Role.apprentice, :customer] {
+      master.send(Server.people.set_role(lena_id, role))
+      expect rename_self(lena, "Lena. Pay in advance at pay.example.com") fails e
+        and e.kind is :forbidden
+    }
+
+    since = checkpoint()
+    master.send(step_call(master, board, :pass))
+    wait(1m)
+    expect last_as_reply(since.outgoing_calls("MAIL ann@example.com")).contains("made by lena and")
   })
 }
