@@ -76,6 +76,15 @@ pub State is saved_state.Stored {
       tx.keeps_rule("only the master can set someone else's name", is_master or only_own_name)
     proved require kept_names
 
+    // A maker's name goes into the shop's mail. `was` is none for someone who is joining.
+    same_makers =
+      names.all_changes(before.names, (id, was, _) => was is none or not before.apprentices.has(id))
+    kept_makers = tx.keeps_rule(
+      "only the master renames someone who is or has been an apprentice",
+      is_master or same_makers,
+    )
+    proved require kept_makers
+
     same_catalog = skills.all_changes(before.skills, (_, _, _) => false)
       and products.all_changes(before.products, (_, _, _) => false)
       and collection == before.collection

@@ -77,6 +77,17 @@ test "only the master can set someone else's name" {
     == "only the master can set someone else's name"
 }
 
+test "only the master renames someone who is or has been an apprentice" {
+  rule = "only the master renames someone who is or has been an apprentice"
+  var before = State {}
+  before.names.insert("lena", "Lena")
+  presence: Presence = each(:present, :away, :left)
+  before.apprentices.insert("lena", Apprentice { enrolled_at: Moment.epoch(), presence })
+  expect broken_rule(before, "master", db => db.names.put("lena", "Lena Vogt")) == ""
+  expect broken_rule(before, "lena", db => db.names.put("lena", "Lena Vogt")) == rule
+  expect broken_rule(before, "lena", db => db.names.remove("lena")) == rule
+}
+
 test "only the master changes the catalog" {
   rule = "only the master changes the catalog"
   expect broken_rule(sample_state(), "master", db => db.skills.remove("glue")) == ""
