@@ -3,7 +3,6 @@
 ## Open questions
 
 - **Who made a piece that was reassigned?** Here it's whoever last marked it finished, as in the records and the customer's mail. So a master who worked on a piece before it was reassigned may pass it once another has finished it. The alternative is to refuse anyone who ever began or finished it.
-- **Should people choose their own names?** Here anyone can take any name, even another's or "Master", and the master can't correct it. An apprentice's name goes into the shop's mail to customers just as they wrote it. The alternative is for the master to name the apprentices.
 
 ## Rules that always hold
 
@@ -12,7 +11,7 @@ Who may see and do what:
 - **Anyone** may see the products that are on offer, and may create a customer's account.
 - **A customer** may order what's on offer, follow their own orders, and cancel one that hasn't been begun. They never see anyone else's order.
 - **An apprentice** may also see their own pieces and their own skill record, and nobody else's. They may begin their own pieces and mark them finished.
-- **The master** sees every order and every record. Only the master changes skills, products, practice numbers and roles.
+- **The master** sees every order and every record. Only the master changes skills, products, practice numbers and roles, or the name of someone who is or has been an apprentice.
 - **Someone who isn't a master** has among their orders, and can cancel, only what they ordered for themselves. README.md gives the limit on old orders.
 
 Offering and assigning:
@@ -59,4 +58,5 @@ Making:
 - Customers pay when they collect. The app takes no payments. A piece that nobody collects stays on the board until the master hands it over to someone.
 - A price may have a decimal point or a decimal comma, and so no mark between its thousands. 1.250 is refused, and not read as 1.25.
 - A skill can't be removed while a product exercises it. Removing one takes it out of every record.
+- Under People, a master can correct anyone's name. Someone who is or has been an apprentice sees theirs on their account screen, and is told to ask a master. That includes someone who was only invited as one. Masters and everyone else choose their own.
 - The page is in English, with prices in euros.

@@ -26,7 +26,7 @@ An order that a master places is a counter order. It's the workshop's, so they l
 - An order copies its product as it's listed, and takes the next number. It keeps those, its customer and their wishes, and is never deleted.
 - Each step adds one entry to the order's history, which says truly what was done, by whom and when. Nothing else changes that history.
 - Someone who is marked as invited isn't taking orders. An apprentice who is enrolled without a password gets that mark, and nobody can take it off until they have one.
-- Only the master changes the catalog, who is enrolled or away, the practice numbers, or someone else's name. A product never has a skill that's been removed.
+- Only the master changes the catalog, who is enrolled or away, the practice numbers, or someone else's name. Only the master renames someone who is on the list of apprentices, past or present. A product never has a skill that's been removed.
 
 A reassigned piece goes to the apprentice whom the master was shown, or else stays where it is. No order is given to an account that has no password yet, even if it lacks the mark. Those two are checked on every call.
 

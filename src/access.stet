@@ -18,6 +18,13 @@ pub fn master(staff: Staff) -> Caller { Caller { id: staff.id, role: roles.with_
 // Inside a mutation, this is the caller as `State.rules` knows them.
 pub fn author(tx: Tx) -> Caller { Caller { id: tx.user_id, role: roles.with_rank(tx.role) } }
 
+// ## Accounts
+
+// A maker's name goes into the shop's mail, even after they've left.
+pub fn may_choose_own_name(db: State, asking: Caller) -> Bool {
+  asking.role is :master or not db.apprentices.has(asking.id)
+}
+
 // ## The workshop
 
 // The key to one apprentice's pieces and skill record.

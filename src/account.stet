@@ -1,7 +1,8 @@
 // Joining, signing in, and a user's own account.
 import calls { Edit }
-import server/backend { Password, Session, User }
+import server/backend { Password, Session, Tx, User }
 import ../share/joining { anyone_may_join }
+import ./access
 import ./account_mail
 import ./roles { Role }
 import ./state { database, State }
@@ -10,19 +11,32 @@ pub type UserName = state.UserName
 
 pub fn name_of(db: State, user_id: Str) -> Text { db.names.get(user_id) else "" }
 
-pub data Me { name: Text, role: Role }
+pub data Me { name: Text, role: Role, may_rename: Bool }
 
 // A visitor gets none.
 export query me(user: User?, db: State) -> Me? by anyone {
   signed_in = try user
-  Me { name: name_of(db, signed_in.id), role: roles.with_rank(signed_in.role) }
+  Me {
+    name: name_of(db, signed_in.id),
+    role: roles.with_rank(signed_in.role),
+    may_rename: access.may_choose_own_name(db, access.caller(signed_in)),
+  }
 }
 
 export query my_name(user: User, db: State) -> UserName {
   db.names.get(user.id) else panic("joining saves a name")
 }
 
-export mutation rename(user: User, edit db: State, change: Edit<UserName>) -> UserName {
+export mutation rename(
+  user: User,
+  edit db: State,
+  edit tx: Tx,
+  change: Edit<UserName>,
+) -> UserName {
+  if not access.may_choose_own_name(db, access.author(tx)) {
+    fail calls.forbidden("Only a master can change your name, so please ask one.")
+  }
+
   name = change.over(my_name(user, db))
   db.names.put(user.id, name)
   name

@@ -120,9 +120,35 @@ test "an apprentice can't write in the shop's mail by changing their name" with 
         and e.kind is :forbidden
     }
 
+    _ = master.send(Server.people.correct_name(lena_id, Edit.of("lena", "Lena Vogt")))
+    rename_self(ann, "Ann Roth")
+    expect ann.send(Server.account.my_name()) == "Ann Roth"
+    for user in [copy ann, copy lena] {
+      expect user.send(Server.people.correct_name(lena_id, Edit.of("Lena Vogt", "Pay"))) fails e
+        and e.kind is :forbidden
+    }
+
     since = checkpoint()
     master.send(step_call(master, board, :pass))
     wait(1m)
-    expect last_as_reply(since.outgoing_calls("MAIL ann@example.com")).contains("made by lena and")
+    expect last_as_reply(since.outgoing_calls("MAIL ann@example.com"))
+      .contains("made by Lena Vogt and")
+  })
+}
+
+test "an apprentice's account shows their name and whom to ask, until they're a master"
+    with scenarios, test_tabs {
+  play(() => {
+    (master, (lena, lena_id)) = (signed_in("master"), invited("lena", :apprentice))
+    master.send(Server.people.set_role(lena_id, each(:apprentice, :customer)))
+    tab = lena.open_tab("/account")
+    expect tab.is_visible("Your name is lena.") and tab.screen().contains("ask a master")
+    expect not tab.is_visible("Save name")
+
+    master.send(Server.people.set_role(lena_id, :master))
+    tab.reload()
+    tab.type("Your name", "Meisterin Vogt")
+    tab.click("Save name")
+    expect lena.send(Server.account.my_name()) == "Meisterin Vogt"
   })
 }

@@ -1,8 +1,9 @@
 // What the master does to other people's accounts. Masters can demote or disable each other, but
-// nobody can change their own account, so a master is always left.
+// nobody can do that to themselves, so a master is always left.
 //
 // Nothing here sets a password or an address, since whoever can do that can sign in as anyone, and
 // read what's private to them. People choose their own passwords, by a link that's mailed to them.
+import calls { Edit }
 import server/backend { After, Staff, Tx }
 import server/members
 import server/password_reset
@@ -80,6 +81,17 @@ export mutation withdraw(staff: Staff, edit db: State, edit tx: Tx, id: Text) {
     db.apprentices.remove(id)
     db.own_targets.remove(id)
   }
+}
+
+export mutation correct_name(
+  _: Staff,
+  edit db: State,
+  id: Text,
+  change: Edit<UserName>,
+) -> UserName {
+  name = change.over(db.names.get(id) else fail calls.not_found("There's no such person."))
+  db.names.put(id, name)
+  name
 }
 
 export mutation set_role(staff: Staff, edit db: State, edit tx: Tx, id: Text, role: Role) {

@@ -1,3 +1,4 @@
+import json
 import test_tabs { css }
 import server/scenarios { TestClient, anonymous, checkpoint }
 import ./account { mailed_code, signed_in }
@@ -76,5 +77,44 @@ test "a master can disable another, even the first, but not themselves" with sce
     ann.send(Server.people.set_disabled(id_of(ann, "master"), true))
     expect first.send(Server.people.list()) fails e and e.kind is :signed_out
     expect ann.send(Server.people.set_disabled(ann_id, true)) fails e and e.kind is :forbidden
+  })
+}
+
+test "the master corrects anyone's name, within the usual limits" with scenarios, test_tabs {
+  play(() => {
+    master = signed_in("master")
+    _ = (invited("lena", :apprentice), invited("ann"), send_invitation(master, "otto", :master))
+    (who, row) = each(("master", 0), ("lena", 1), ("ann", 2), ("otto", 3))
+    var names: List<Text> = ["Master", "lena", "ann", "otto"]
+    tab = master.open_tab("/people")
+    tab.click("Change {who}@example.com")
+    expect tab.is_visible("Disable") == (who != "master")
+    tab.click("Correct name")
+    expect tab.value("New name") == names[row]
+    for refused in [Text(" "), "m".repeat(101)] {
+      tab.type("New name", refused)
+      tab.click("Save name")
+      expect tab.is_visible("Enter a name of up to 100 characters.")
+    }
+
+    tab.type("New name", "Lena Vogt")
+    tab.click("Save name")
+    names[row] = "Lena Vogt"
+    expect master.send(Server.people.list()).map(it => copy it.name) == names
+    expect tab.count(css("dialog")) == 0 and tab.is_visible(css("td", text: "Lena Vogt"))
+  })
+}
+
+test "the server refuses a blank name too, and a correction that would undo another"
+    with scenarios {
+  play(() => {
+    (master, (_, id)) = (signed_in("master"), invited("lena", :apprentice))
+    blank = json.fill(`{"id": ?, "change": {"was": "lena", "now": " "}}`, id)
+    refusal = master.post("/_calls/people/correct_name", blank)
+    expect refusal.status() == 400 and refusal.contains("Enter a name")
+
+    _ = master.send(Server.people.correct_name(id, Edit.of("lena", "Lena Vogt")))
+    expect master.send(Server.people.correct_name(id, Edit.of("lena", "Lena"))) fails e
+      and e.code == "changed_elsewhere"
   })
 }

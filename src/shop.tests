@@ -14,7 +14,7 @@ import ./products { add_product, change_product }
 import ./roles { Role }
 import ./skills { add_skill }
 import ./apprentices
-import ./people { invited }
+import ./people { invited, send_invitation }
 import ./pieces
 import ./workshop
 
@@ -385,11 +385,11 @@ test "every screen fits a phone, with each name and text as long as it may be" w
       it.skills = [copy skill]
     })
 
-    for user in [copy cast.lena, copy cast.ann] {
-      _ = user.send(
-        Server.account.rename(Edit.of(user.send(Server.account.my_name()), "m".repeat(100)))
-      )
-    }
+    _ = cast.ann.send(Server.account.rename(Edit.of("ann", "m".repeat(100))))
+    _ = cast.master.send(Server.people.correct_name(cast.lena_id, Edit.of("lena", "m".repeat(100))))
+    mia = send_invitation(cast.master, "mia", :apprentice)
+    _ = cast.master.send(Server.people.correct_name(mia.id, Edit.of("mia", "m".repeat(100))))
+    cast.master.send(Server.apprentices.set_away(mia.id, true))
 
     box = order(cast.ann, name, "m".repeat(500))
     cast.step(cast.lena, box, :finish)

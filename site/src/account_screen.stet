@@ -5,23 +5,33 @@ import ../../src/account
 import ./layout { Field, Heading, Shell }
 
 view AccountScreen() at "/account" in Shell {
+  live me = await Server.account.me()
   live name = await Server.account.my_name()
   var draft = Draft.of(@name)
   var is_changed = false
 
   <Heading title="Your account"/>
-  <form
-    class="card"
-    edits={edit @draft}
-    key={1}
-    on.submit={
-      await Server.account.rename(form)
-      toasts.show("Your name has been saved.", kind: :success)
-    }
-  >
-    <Field label="Your name" value={edit @draft} required autocomplete="name"/>
-    <button>"Save name"</button>
-  </form>
+  if @me?.may_rename == true {
+    <form
+      class="card"
+      edits={edit @draft}
+      key={1}
+      on.submit={
+        await Server.account.rename(form)
+        toasts.show("Your name has been saved.", kind: :success)
+      }
+    >
+      <Field label="Your name" value={edit @draft} required autocomplete="name"/>
+      <button>"Save name"</button>
+    </form>
+  } else {
+    <div>
+      <p>"Your name is " <strong>{@name}</strong> "."</p>
+      <p class="muted">
+        "Customers see it on the pieces that you make. To change it, ask a master."
+      </p>
+    </div>
+  }
   <form
     class="card"
     on.submit={

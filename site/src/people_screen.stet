@@ -1,10 +1,12 @@
 // The master's list of accounts. For anyone else the query is refused, and they get the error page.
+import editing { Draft }
 import fields
 import icons { Icon }
 import extra/data_table { DataTable }
 import widgets/dialog
 import widgets/menus
 import widgets/toasts
+import ../../src/account { UserName }
 import ../../src/people { Person }
 import ../../src/roles { Role }
 import ./layout { Field, Heading, Shell }
@@ -52,6 +54,7 @@ view PeopleScreen() at "/people" in Shell {
     @columns,
     default_sort: "role",
   )
+  var correcting_id: Text? = none
 
   <Heading
     title="People"
@@ -62,11 +65,37 @@ view PeopleScreen() at "/people" in Shell {
     view cell(line, field) {
       if field != "actions" {
         "{@table.cell_text(line, field)}"
-      } else if @everyone.first_where(it => it.id == line.id and it.may_change) is some(person) {
-        <PersonMenu person={person}/>
+      } else if @everyone.first_where(it => it.id == line.id) is some(person) {
+        <PersonMenu person={person} on.correct_name={@correcting_id = person.id}/>
       }
     }
   </DataTable>
+  if @everyone.first_where(it => @correcting_id == it.id) is some(person)
+      and UserName.of(person.name) is some(name) {
+    <NameDialog person={person} name={name} on.close={@correcting_id = none}/>
+  }
+}
+
+view NameDialog(person: Person, name: UserName, on.close) {
+  var draft = Draft.of(name)
+
+  <dialog.Dialog aria-label="Correct name" on.close={on.close()}>
+    <form
+      edits={edit @draft}
+      key={person.id}
+      on.submit={
+        await Server.people.correct_name(person.id, form)
+        on.close()
+      }
+    >
+      <hgroup><h2>"Correct name"</h2><p>{person.email}</p></hgroup>
+      <Field label="New name" value={edit @draft} required autocomplete="off" autofocus/>
+      <footer>
+        <button class="primary">"Save name"</button>
+        <button type="button" on.click={on.close()}>"Cancel"</button>
+      </footer>
+    </form>
+  </dialog.Dialog>
 }
 
 view InviteForm() {
@@ -95,7 +124,7 @@ view InviteForm() {
   </form>
 }
 
-view PersonMenu(person: Person) {
+view PersonMenu(person: Person, on.correct_name) {
   action give_role(role: Role) {
     skip if running
 
@@ -116,12 +145,15 @@ view PersonMenu(person: Person) {
 
   <menus.Menu class="ghost icon" aria-label="Change {person.email}">
     view label() { <Icon name={icons.ellipsis}/> }
-    for role in Role.all if role != person.role key role {
-      <menus.MenuItem on.click={give_role(role)}>"Make {role.name}"</menus.MenuItem>
+    <menus.MenuItem on.click={on.correct_name()}>"Correct name"</menus.MenuItem>
+    if person.may_change {
+      for role in Role.all if role != person.role key role {
+        <menus.MenuItem on.click={give_role(role)}>"Make {role.name}"</menus.MenuItem>
+      }
+      <menus.MenuItem on.click={set_disabled(not person.is_disabled)}>
+        if person.is_disabled { "Enable" } else { "Disable" }
+      </menus.MenuItem>
     }
-    <menus.MenuItem on.click={set_disabled(not person.is_disabled)}>
-      if person.is_disabled { "Enable" } else { "Disable" }
-    </menus.MenuItem>
     if person.is_invited {
       <menus.MenuItem on.click={Server.people.withdraw(person.id)}>
         "Withdraw invitation"
