@@ -34,7 +34,7 @@ It's also proved that the server offers exactly the listed products that someone
 
 About who sees what, these are proved:
 
-- The list of someone who isn't a master has only their own orders, and no counter order. If they try to cancel one, they're refused just as for a stranger's.
+- The list of someone who isn't a master has only their own orders, and no counter order. If they try to cancel a counter order, they're refused just as for a stranger's.
 - Their receipt, the wording of their mail and a refusal to cancel never depend on a skill record, the master's remarks, or whether a piece has been finished or sent back. That holds at every stage. They do give the reason for a cancellation, and the maker's name once a piece has passed.
 - A customer is refused a bench, a record of their own and a piece's history. An apprentice's bench and record are their own, and a piece's history doesn't give them the list of how the apprentices compared.
 - The function that opens an apprentice's pieces and record works only for them and for the master. The compiler checks that only the functions listed in src/main.stet open those rows.
@@ -47,7 +47,7 @@ The proofs take Stet's store and its sign-in on trust, and say nothing of a call
 - That an apprentice stops taking orders when their account is disabled or has another role, and starts again when it's restored. That a full tie goes to whoever was enrolled first, and that the master is shown the right apprentice as next in line. That an invited apprentice starts once they accept. These are compared with a plain model, in which four apprentices come and go while the catalog changes.
 - That a workshop which the first release saved still opens, and that those who haven't accepted are then marked as invited. src/first_release/ has one.
 - That the server accepts what it should and saves what was asked for, that an order has the price that its customer was shown, and that a customer's list has all of their orders, with the newest first.
-- Accounts and roles, the limits on a customer's orders, and when and to whom mail is sent.
+- Accounts and roles, the limits on a customer's orders, and when and to whom mail is sent. That includes leaving a former master's counter orders out of both.
 - Everything on the page, including its figures and how it reads a price, and what happens with stale screens, races, lost replies and restarts.
 
 Run `stet prove --thorough` and `stet test --thorough --scripts` to check it all. After changing the layout, also run `stet test src/shop.tests --browser --only "fits a phone"`, which needs Chromium.
@@ -67,6 +67,6 @@ Stet's pages are experimental, and `stet doc KNOWN.pages` lists their known bugs
 For a hosting service, run `stet release --verify --target x86_64-linux-gnu` and then `stet deploy docker`, which adds a Dockerfile and out/backup. Ship everything in out/, and give it these settings. `stet doc DEPLOY BACKUPS` has the rest.
 - HOST=0.0.0.0 serves other machines, and PORT is 8080 by default. HOSTS lists the names that people call it by, separated by commas, such as notes.example.com or a router's nas.lan or nas.fritz.box. The server refuses any other, apart from an address or a local name such as localhost.
 - STET_BEHIND_PROXY=https says that a proxy in front of it handles TLS. With no proxy, as on a local network, set it to `none`. Passwords and cookies then travel unencrypted.
-- DATA is the folder that it saves in, which has to be on a disk that lasts. After the first start, set DATA_THERE=1, so that it won't start empty if that disk is missing. Back it up with `out/backup --from FOLDER --to NEW_FOLDER`, and never with cp.
+- DATA is the folder that it saves in, which has to be on a disk that lasts. After the first start, set DATA_THERE=1, so that it won't start empty if that disk is missing. Back it up with `out/backup --from FOLDER --to NEW_FOLDER`, and never with cp. Do that before upgrading from the first release, which can't open what this one saves.
 - ADMIN_EMAIL and ADMIN_PASSWORD add the master. Use an address that's yours, since its mail can reset the password. If no master can sign in, a new address adds another.
 - SMTP is the mail relay's HOST:PORT, and SMTP_LOGIN is user:password@HOST if it needs a login. MAIL_FROM is the sender's address, and SITE_URL is where a mail's links lead. Without mail, nobody can join or be invited.
