@@ -2,7 +2,7 @@
 // They share nothing with the code that gathers the records, so one slip can't change both.
 import server/private_rows { Private, Reader }
 import ./model/order { Order }
-import ./model/practice { Trainee }
+import ./model/practice { Bench, Trainee }
 import ./state { State }
 
 pub spec fn takes_orders(db: State, id: Text) -> Bool {
@@ -35,6 +35,10 @@ pub spec fn target(db: State, id: Text, skill_id: Text) -> Int? {
   own.read(private_rows.read_as(id))?.by_skill.get(skill_id) else usual
 }
 
+spec fn shortfall(db: State, id: Text, skill_id: Text) -> Int {
+  max(0, (target(db, id, skill_id) else 0) - practice(db, id, skill_id))
+}
+
 spec fn lacks(db: State, id: Text, skill_id: Text) -> Bool {
   target(db, id, skill_id) is some(times) and practice(db, id, skill_id) < times
 }
@@ -59,8 +63,14 @@ pub spec fn gains_the_most(db: State, id: Text, skills: [Text], without: Text?) 
 
 // A record that has been gathered says what the rows do.
 pub spec fn is_true_record(db: State, trainee: Trainee) -> Bool {
-  trainee.unpassed_pieces() == queue(db, trainee.id)
-    and every skill_id: Text { trainee.lacks(skill_id) == lacks(db, trainee.id, skill_id) }
+  trainee.unpassed_pieces() == queue(db, trainee.id) and every skill_id: Text {
+    trainee.shortfall(skill_id) == shortfall(db, trainee.id, skill_id)
+  }
+}
+
+pub spec fn is_true_bench(db: State, bench: Bench) -> Bool {
+  bench.queue == queue(db, bench.id)
+    and every skill_id: Text { bench.needed(skill_id) == shortfall(db, bench.id, skill_id) }
 }
 
 // ## Lemmas

@@ -8,25 +8,23 @@ import ./brief
 import ./model/catalog { Product }
 import ./model/matching
 import ./model/order { Order, Piece }
-import ./model/practice { Trainee }
+import ./model/practice { Bench }
 import ./rules
 import ./state { State }
 
-// The records of those who are taking orders. Only the functions listed in main.stet may call this.
-pub fn team(db: State, without: Text? = none) -> List<Trainee> {
-  claim every trainee in result {
-    without != trainee.id
-      and brief.takes_orders(db, trainee.id)
-      and brief.is_true_record(db, trainee)
+// The benches of those who are taking orders. Only the functions listed in main.stet may call this.
+pub fn team(db: State, without: Text? = none) -> List<Bench> {
+  claim every bench in result {
+    without != bench.id and brief.takes_orders(db, bench.id) and brief.is_true_bench(db, bench)
   }
 
   claim every id: Text {
     if without != id and brief.takes_orders(db, id) {
-      any trainee in result { trainee.id == id }
+      any bench in result { bench.id == id }
     }
   }
 
-  db.taking_orders(without).map(id => db.trainee(private_rows.read_as(id)))
+  db.taking_orders(without).map(id => db.trainee(private_rows.read_as(id)).bench())
 }
 
 pub fn is_offered(db: State, product: Product) -> Bool {
@@ -41,13 +39,13 @@ pub fn offered(db: State) -> List<(Text, Product)> {
     product.is_listed and brief.would_help_someone(db, product.skills)
   }))
 
-  trainees = team(db)
+  benches = team(db)
   prove every skills: [Text] {
-    matching.is_needed(trainees, skills) == brief.would_help_someone(db, skills)
+    matching.is_needed(benches, skills) == brief.would_help_someone(db, skills)
   }
 
   db.products.all().to_list().filter(((_, product)) => {
-    product.is_listed and matching.is_needed(trainees, product.skills)
+    product.is_listed and matching.is_needed(benches, product.skills)
   })
 }
 
@@ -56,29 +54,29 @@ pub data Proposal { apprentice: Text, gain: Int, orders_left: Int }
 
 // By product id. A product that nobody needs has none.
 pub fn proposals(_: Staff, db: State) -> Map<Text, Proposal> {
-  trainees = team(db)
+  benches = team(db)
   var found = Map<Text, Proposal>()
   for row in db.products.all() {
-    if proposal(db, trainees, row.value().skills) is some(next) { found[row.key()] = next }
+    if proposal(db, benches, row.value().skills) is some(next) { found[row.key()] = next }
   }
 
   found
 }
 
-fn proposal(db: State, trainees: [Trainee], skills: [Text]) -> Proposal? {
-  if not matching.is_needed(trainees, skills) { return none }
-  chosen = trainees[try matching.best(trainees, skills)]
+fn proposal(db: State, benches: [Bench], skills: [Text]) -> Proposal? {
+  if not matching.is_needed(benches, skills) { return none }
+  chosen = benches[try matching.best(benches, skills)]
   Proposal {
     apprentice: account.name_of(db, chosen.id),
     gain: chosen.gain(skills),
-    orders_left: matching.orders_to_cover(trainees, skills),
+    orders_left: matching.orders_to_cover(benches, skills),
   }
 }
 
 // The id of the apprentice who'd get this piece if it were reassigned.
 pub fn successor(_: Staff, db: State, piece: Piece) -> Text? {
-  trainees = team(db, without: piece.apprentice_id)
-  copy trainees[try matching.best(trainees, piece.order.skills)].id
+  benches = team(db, without: piece.apprentice_id)
+  copy benches[try matching.best(benches, piece.order.skills)].id
 }
 
 // Saves an order as the best apprentice's, with a note of how everyone compared.
@@ -90,10 +88,10 @@ pub fn assign(edit db: State, id: Str, order: Order, without: Text? = none) {
       and rules.is_best(team(old db, without), saved.owner, order.skills)
   }
 
-  trainees = team(db, without)
-  chosen = matching.best(trainees, order.skills)
+  benches = team(db, without)
+  chosen = matching.best(benches, order.skills)
     else fail calls.invalid("No other apprentice is taking orders.")
-  prove rules.is_best(trainees, trainees[chosen].id, order.skills)
-  standings = trainees.map(trainee => matching.standing(trainee, order.skills))
-  db.orders.put(id, Private(trainees[chosen].id, Order { ..order, standings }))
+  prove rules.is_best(benches, benches[chosen].id, order.skills)
+  standings = benches.map(bench => matching.standing(bench, order.skills))
+  db.orders.put(id, Private(benches[chosen].id, Order { ..order, standings }))
 }

@@ -7,7 +7,7 @@ import ./brief
 import ./dispatch
 import ./model/matching
 import ./model/order { Order, Piece, Stage, Step }
-import ./model/practice { Trainee }
+import ./model/practice { Bench }
 import ./roles { Role }
 import ./state { Apprentice, State }
 
@@ -181,9 +181,9 @@ pub fn Change.goes_to_the_best(self, before: State) -> Bool {
   if @was?.apprentice_id == apprentice_id { return true }
   team = dispatch.team(before, without: @was?.apprentice_id)
 
-  prove every trainee in team {
-    trainee.gain(order.skills) == brief.unmet(before, trainee.id, order.skills)
-      and trainee.queue() == brief.queue(before, trainee.id)
+  prove every bench in team {
+    bench.gain(order.skills) == brief.unmet(before, bench.id, order.skills)
+      and bench.queue == brief.queue(before, bench.id)
   }
 
   // A piece that's reassigned has to be made, even if nobody else needs the practice.
@@ -191,15 +191,15 @@ pub fn Change.goes_to_the_best(self, before: State) -> Bool {
     and (@was is not none or matching.is_needed(team, order.skills))
 }
 
-pub fn is_best(team: [Trainee], apprentice_id: Str, skills: [Text]) -> Bool {
+pub fn is_best(team: [Bench], apprentice_id: Str, skills: [Text]) -> Bool {
   team.any(
     chosen => chosen.id == apprentice_id and team.all(rival => is_no_better(rival, chosen, skills))
   )
 }
 
-fn is_no_better(rival: Trainee, chosen: Trainee, skills: [Text]) -> Bool {
+fn is_no_better(rival: Bench, chosen: Bench, skills: [Text]) -> Bool {
   rival.gain(skills) < chosen.gain(skills)
-    or (rival.gain(skills) == chosen.gain(skills) and rival.queue() >= chosen.queue())
+    or (rival.gain(skills) == chosen.gain(skills) and rival.queue >= chosen.queue)
 }
 
 // ## The list of apprentices

@@ -1,5 +1,6 @@
 import ./catalog { SkillIds, Times }
 import ./order { Order, Stage }
+import ./practice { Trainee }
 
 fn piece(skills: SkillIds, stage: Stage) -> Order {
   Order {
@@ -19,11 +20,11 @@ fn piece(skills: SkillIds, stage: Stage) -> Order {
 }
 
 // Someone who should saw twice and glue once.
-fn trainee(orders: List<Order>) -> Trainee {
+fn trainee(orders: List<Order>) -> Bench {
   var targets = Map<Text, Times>()
   targets["saw"] = 2
   targets["glue"] = 1
-  Trainee { id: "someone", targets, orders }
+  Trainee { id: "someone", targets, orders }.bench()
 }
 
 test "more unmet skills win, even against a shorter queue" {
@@ -60,14 +61,15 @@ test "nothing is needed with no apprentices, or for a skill that has been remove
 type TeamSize = Int where 1 <= it <= 6
 
 test "orders for one product cover everyone exactly, and then it closes" (size: TeamSize) {
-  var team = List.filled(size, trainee([]))
+  var pieces = List.filled(size, List<Order>()), team = List.filled(size, trainee([]))
   skills: SkillIds = ["saw", "glue"]
   for placed in 0..size * 2 {
     expect orders_to_cover(team, skills) == size * 2 - placed
     expect is_needed(team, skills)
     chosen = best(team, skills) else panic("the team isn't empty")
-    team[chosen].orders.push(piece(skills, :queued))
+    pieces[chosen].push(piece(skills, :queued))
+    team[chosen] = trainee(pieces[chosen])
   }
 
-  expect not is_needed(team, skills) and team.all(it => it.orders.size == 2)
+  expect not is_needed(team, skills) and team.all(it => it.queue == 2)
 }

@@ -12,11 +12,11 @@ pub data Tally { target: Times, passed: Size, assigned: Size }
 // How many more pieces they need to be given.
 pub fn Tally.needed(self) -> Int { max(0, @target - @passed - @assigned) }
 
-// The brief's definition, which the code below and in matching.stet is proved against. All work
+// The brief's definition, which the code below is proved against. All work
 // counts, whether it has passed or is only assigned, unless it was canceled.
-pub spec fn Trainee.lacks(self, skill_id: Text) -> Bool {
-  @targets.get(skill_id) is some(target)
-    and @orders.count(order => order.skills.has(skill_id) and order.stage is not :canceled) < target
+pub spec fn Trainee.shortfall(self, skill_id: Text) -> Int {
+  given = @orders.count(order => order.skills.has(skill_id) and order.stage is not :canceled)
+  max(0, (@targets.get(skill_id) else 0) - given)
 }
 
 pub spec fn Trainee.unpassed_pieces(self) -> Int {
@@ -24,7 +24,7 @@ pub spec fn Trainee.unpassed_pieces(self) -> Int {
 }
 
 pub fn Trainee.tally(self, skill_id: Text) -> Tally {
-  claim (result.needed() > 0) == @lacks(skill_id)
+  claim result.needed() == @shortfall(skill_id)
 
   // Nothing shows as passed that the master hasn't passed.
   claim result.passed
@@ -43,9 +43,19 @@ pub fn Trainee.queue(self) -> Size {
   @orders.count(order => order.stage.is_open())
 }
 
-// How many of these skills are unmet.
-pub fn Trainee.gain(self, skills: [Text]) -> Size {
-  claim result == skills.count(skill_id => @lacks(skill_id))
+// A record, added up, so that many pieces can be matched without reading the orders again. `needs`
+// has how many more pieces they need to be given for each skill, by its id.
+pub data Bench { id: Text, needs: Map<Text, Int>, queue: Int }
 
-  skills.count(skill_id => @tally(skill_id).needed() > 0)
+pub fn Trainee.bench(self) -> Bench {
+  claim result.id == @id and result.queue == @unpassed_pieces()
+  claim every skill_id: Text { result.needed(skill_id) == @shortfall(skill_id) }
+
+  needs = Map.of(@targets.keys(), skill_id => (copy skill_id, @tally(skill_id).needed()))
+  Bench { id: @id, needs, queue: @queue() }
 }
+
+pub fn Bench.needed(self, skill_id: Text) -> Int { @needs.get(skill_id) else 0 }
+
+// How many of these skills are unmet.
+pub fn Bench.gain(self, skills: [Text]) -> Size { skills.count(skill_id => @needed(skill_id) > 0) }
