@@ -3,9 +3,9 @@ import server/access_test { Customer }
 import server/scenarios { Reply, TestClient, anonymous }
 import server/two_worlds
 import ./account { joined, signed_in }
-import ./cast { assemble, Cast, order, seen_offer, step_call }
+import ./cast { assemble, Cast, order, seen_offer, set_usual_limit, step_call }
 import ./main { play }
-import ./model/catalog { Times }
+import ./model/catalog { Limit, Times }
 import ./people { invited }
 import ./products { add_product }
 import ./skills { add_skill }
@@ -29,7 +29,8 @@ test "each route keeps users apart" with scenarios {
 test "only the master can tell what someone's email address is" with scenarios {
   set_time_limit(5m)
   two_worlds.run(play, worlds => {
-    Cast { master, ann, lena, .. } = assemble()
+    cast = assemble()
+    Cast { master, ann, lena, .. } = cast
     _ = worlds.secretly_either(
       owner: master,
       outsiders: [ann, lena, anonymous()],
@@ -37,7 +38,7 @@ test "only the master can tell what someone's email address is" with scenarios {
       () => master.post_call(Server.people.invite("Amy", "amalia@example.com", :customer)),
     )
 
-    try_remaining_writes([ann, lena, anonymous()])
+    try_remaining_writes(cast, [ann, lena, anonymous()])
   })
 }
 
@@ -63,7 +64,7 @@ test "a customer can't tell how an apprentice is doing, and nor can another appr
       set_lenas_sawing(cast, 20, 30)
     })
 
-    try_remaining_writes(outsiders)
+    try_remaining_writes(cast, outsiders)
   })
 }
 
@@ -83,7 +84,7 @@ test "a customer can't tell what the master has said, whatever becomes of the pi
       () => remark_at_every_step(cast, ids, "Poor work."),
     )
 
-    try_remaining_writes([cast.ann, anonymous()])
+    try_remaining_writes(cast, [cast.ann, anonymous()])
   })
 }
 
@@ -111,10 +112,11 @@ fn set_lenas_sawing(cast: Cast, was: Times?, now: Times) -> Reply {
 }
 
 // `two_worlds` can't work out the arguments for these by itself.
-fn try_remaining_writes(outsiders: [TestClient]) {
+fn try_remaining_writes(cast: Cast, outsiders: [TestClient]) {
   for outsider in outsiders {
     _ = outsider.post_call(Server.shop.place(seen_offer(outsider, "Stool"), ""))
     _ = outsider.post_call(Server.setup.set_collection(Edit.of("", "My house")))
+    _ = outsider.post_call(Server.apprentices.set_limit(cast.lena_id, Edit<Limit?>.of(none, 1)))
     _ = outsider.post_call(Server.setup.add_suggested_catalog())
   }
 }
@@ -143,6 +145,8 @@ fn set_up_users(name: Str) -> Customer {
   (leaver, leaver_id) = invited("left-{name}", :master)
   _ = order(user, "Stool", "From {name}")
   take_each_step(master, lena, user)
+  set_usual_limit(master, 20)
+  set_usual_limit(master, none)
   Customer {
     people: [user],
     staff: [copy master, copy lena],

@@ -5,7 +5,7 @@ import server/members { Members }
 import server/private_rows { Private }
 import server/rules
 import ./access
-import ./model/catalog { Times }
+import ./model/catalog { Limit, Times }
 import ./roles { Role }
 import ./state { Apprentice, database, State }
 
@@ -52,6 +52,21 @@ export mutation set_away(_: Staff, edit db: State, id: Text, is_away: Bool) {
 
   apprentice.presence = if is_away { :away } else { :present }
   db.apprentices.put(id, apprentice)
+}
+
+export query usual_limit(_: Staff, db: State) -> Limit? { db.usual_limit }
+
+export mutation set_usual_limit(_: Staff, edit db: State, change: Edit<Limit?>) -> Limit? {
+  db.usual_limit = change.over(db.usual_limit)
+  db.usual_limit
+}
+
+// With none, they go back to the usual limit.
+export mutation set_limit(_: Staff, edit db: State, id: Text, change: Edit<Limit?>) -> Limit? {
+  known = find(db, id)
+  own_limit = change.over(known.own_limit)
+  db.apprentices.put(id, Apprentice { ..known, own_limit })
+  own_limit
 }
 
 // With none, they go back to the skill's usual number.

@@ -28,6 +28,15 @@ spec fn practice(db: State, id: Text, skill_id: Text) -> Int {
 
 pub spec fn queue(db: State, id: Text) -> Int { count_pieces(db, id, order => is_unpassed(order)) }
 
+pub spec fn limit(db: State, id: Text) -> Int? {
+  if db.apprentices.row(id)?.own_limit is some(own) { return own }
+  try db.usual_limit
+}
+
+pub spec fn has_room(db: State, id: Text) -> Bool {
+  if limit(db, id) is some(most) { queue(db, id) < most } else { true }
+}
+
 // Their own number comes before the usual one. A skill that has been removed has neither.
 pub spec fn target(db: State, id: Text, skill_id: Text) -> Int? {
   usual = (try db.skills.row(skill_id)).target
@@ -51,25 +60,43 @@ pub spec fn would_help_someone(db: State, skills: [Text]) -> Bool {
   any id: Text { takes_orders(db, id) and unmet(db, id, skills) > 0 }
 }
 
-// `without` is whoever has the piece now, if it's being reassigned.
+pub spec fn can_take(db: State, id: Text, skills: [Text]) -> Bool {
+  takes_orders(db, id) and has_room(db, id) and unmet(db, id, skills) > 0
+}
+
+pub spec fn can_be_taken(db: State, skills: [Text]) -> Bool {
+  any id: Text { can_take(db, id, skills) }
+}
+
+// Someone with room comes before anyone without. `without` is whoever has the piece now, if it's
+// being reassigned.
 pub spec fn gains_the_most(db: State, id: Text, skills: [Text], without: Text?) -> Bool {
   takes_orders(db, id) and without != id and every rival: Text {
     if takes_orders(db, rival) and without != rival {
-      unmet(db, rival, skills) < unmet(db, id, skills)
-        or (unmet(db, rival, skills) == unmet(db, id, skills) and queue(db, rival) >= queue(db, id))
+      if has_room(db, rival) == has_room(db, id) {
+        gains_no_more(db, rival, id, skills)
+      } else {
+        has_room(db, id)
+      }
     }
   }
 }
 
+spec fn gains_no_more(db: State, rival: Text, id: Text, skills: [Text]) -> Bool {
+  unmet(db, rival, skills) < unmet(db, id, skills)
+    or (unmet(db, rival, skills) == unmet(db, id, skills) and queue(db, rival) >= queue(db, id))
+}
+
 // A record that has been gathered says what the rows do.
 pub spec fn is_true_record(db: State, trainee: Trainee) -> Bool {
-  trainee.unpassed_pieces() == queue(db, trainee.id) and every skill_id: Text {
+  trainee.unpassed_pieces() == queue(db, trainee.id) and trainee.limit == limit(db, trainee.id) and every skill_id: Text {
     trainee.shortfall(skill_id) == shortfall(db, trainee.id, skill_id)
   }
 }
 
 pub spec fn is_true_bench(db: State, bench: Bench) -> Bool {
   bench.queue == queue(db, bench.id)
+    and bench.limit == limit(db, bench.id)
     and every skill_id: Text { bench.needed(skill_id) == shortfall(db, bench.id, skill_id) }
 }
 

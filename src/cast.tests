@@ -1,7 +1,9 @@
 // The small workshop that most scenes start from.
-import calls { ExportCall, Seen }
+import calls { Edit, ExportCall, Seen }
 import server/scenarios { TestClient }
 import ./account { joined, signed_in }
+import ./apprentices
+import ./model/catalog { Limit }
 import ./model/order { Step }
 import ./people { invited }
 import ./pieces { Ticket }
@@ -84,4 +86,20 @@ pub fn step_call(master: TestClient, id: Str, step: Step, remark: Str = "") -> E
   seen = Seen.of(master.send(Server.stories.one(id)).ticket.version)
   if step is not :reassign { return Server.pieces.advance(seen, step, remark) }
   Server.pieces.reassign(seen, Seen.of(master.send(Server.workshop.successor(id)).id), remark)
+}
+
+// Has a piece finished by its maker, and passed.
+pub fn see_through(master: TestClient, maker: TestClient, id: Str) {
+  maker.send(step_call(master, id, :finish))
+  master.send(step_call(master, id, :pass))
+}
+
+pub fn set_usual_limit(master: TestClient, limit: Limit?) {
+  was = master.send(Server.apprentices.usual_limit())
+  _ = master.send(Server.apprentices.set_usual_limit(Edit.of(was, limit)))
+}
+
+pub fn set_own_limit(master: TestClient, id: Str, limit: Limit?) {
+  was = master.send(Server.records.one(id)).own_limit
+  _ = master.send(Server.apprentices.set_limit(id, Edit.of(was, limit)))
 }

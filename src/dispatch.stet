@@ -28,31 +28,30 @@ pub fn team(db: State, without: Text? = none) -> List<Bench> {
 }
 
 pub fn is_offered(db: State, product: Product) -> Bool {
-  claim result == (product.is_listed and brief.would_help_someone(db, product.skills))
+  claim result == (product.is_listed and brief.can_be_taken(db, product.skills))
 
-  product.is_listed and matching.is_needed(team(db), product.skills)
+  product.is_listed and matching.can_be_taken(team(db), product.skills)
 }
 
 // The products that are on offer, each with its id.
 pub fn offered(db: State) -> List<(Text, Product)> {
-  claim identical(result[..], db.products.entries().filter(((_, product)) => {
-    product.is_listed and brief.would_help_someone(db, product.skills)
-  }))
+  claim identical(result[..], db.products.entries()
+    .filter(((_, product)) => { product.is_listed and brief.can_be_taken(db, product.skills) }))
 
   benches = team(db)
   prove every skills: [Text] {
-    matching.is_needed(benches, skills) == brief.would_help_someone(db, skills)
+    matching.can_be_taken(benches, skills) == brief.can_be_taken(db, skills)
   }
 
   db.products.all().to_list().filter(((_, product)) => {
-    product.is_listed and matching.is_needed(benches, product.skills)
+    product.is_listed and matching.can_be_taken(benches, product.skills)
   })
 }
 
-// Who'd get the next order for a product, and how many more it would take to close it.
+// Who'd get the next order for a product, and how many more it would take to end the offer.
 pub data Proposal { apprentice: Text, gain: Int, orders_left: Int }
 
-// By product id. A product that nobody needs has none.
+// By product id. A product that nobody can take has none.
 pub fn proposals(_: Staff, db: State) -> Map<Text, Proposal> {
   benches = team(db)
   var found = Map<Text, Proposal>()
@@ -64,7 +63,7 @@ pub fn proposals(_: Staff, db: State) -> Map<Text, Proposal> {
 }
 
 fn proposal(db: State, benches: [Bench], skills: [Text]) -> Proposal? {
-  if not matching.is_needed(benches, skills) { return none }
+  if not matching.can_be_taken(benches, skills) { return none }
   chosen = benches[try matching.best(benches, skills)]
   Proposal {
     apprentice: account.name_of(db, chosen.id),

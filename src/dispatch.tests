@@ -7,9 +7,9 @@ import test_tabs { css }
 import server/scenarios { TestClient, wait }
 import ./account { signed_in }
 import ./apprentices
-import ./cast { assemble, step_call }
+import ./cast { assemble, set_own_limit, set_usual_limit, step_call }
 import ./main { play }
-import ./model/catalog { SkillIds, Times }
+import ./model/catalog { Limit, SkillIds, Times }
 import ./people { invited, Invitee, send_invitation }
 import ./products { change_product }
 import ./records
@@ -24,6 +24,8 @@ type Pick = Int where 0 <= it <= 2
 type Who = Int where 0 <= it <= 3
 type Target = Int where 0 <= it <= 4
 
+type SmallLimit = Int where 1 <= it <= 3
+
 type Move =
   | place(Pick)
   | pass(Pick)
@@ -36,6 +38,8 @@ type Move =
   | mia_accepts
   | set_own_target(who: Who, skill: Pick, target: Target?)
   | set_usual_target(Pick, Target)
+  | set_own_limit(Who, SmallLimit?)
+  | set_usual_limit(SmallLimit?)
   | replace_skill(Pick)
   | toggle_exercise(product: Pick, skill: Pick)
   | toggle_listed(Pick)
@@ -48,6 +52,7 @@ data Learner {
   client: TestClient?,            // none until they've chosen a password
   given: Map<Text, Int> = Map(),  // by skill id
   own_targets: Map<Text, Times> = Map(),
+  own_limit: Int? = none,
   role: Role = :apprentice,
   is_disabled: Bool = false,
   is_away: Bool = false,
@@ -68,6 +73,7 @@ data Model {
   lessons: List<Lesson>,
   wares: List<Ware>,
   jobs: List<Job> = [],
+  usual_limit: Int? = none,
   mias_link: Invitee?,  // none once it has been used or has ended
 }
 
@@ -108,6 +114,10 @@ fn open_workshop() -> Model {
 
 fn Model.queue(self, who: Int) -> Int { @jobs.count(job => job.maker == who) }
 
+fn Model.has_room(self, who: Int) -> Bool {
+  @queue(who) < (@learners[who].own_limit else @usual_limit else return true)
+}
+
 fn Model.still_needs(self, who: Int, lesson: Lesson) -> Int {
   Learner { own_targets, given, .. } = @learners[who]
   max(0, (own_targets.get(lesson.id) else lesson.details.target) - (given.get(lesson.id) else 0))
@@ -117,17 +127,28 @@ fn Model.gain(self, who: Int, skills: [Text]) -> Int {
   @lessons.count(lesson => skills.has(lesson.id) and @still_needs(who, lesson) > 0)
 }
 
-fn Model.best(self, skills: [Text], without: Int? = none) -> Int? {
-  everyone: List<Int> = [0, 1, 2, 3]
-  everyone
-    .filter(who => without != who and @learners[who].takes_orders())
-    .min_by(who => (-@gain(who, skills), @queue(who), who))
+fn Model.taking_orders(self) -> List<Int> {
+  List.filled_by(@learners.size, who => who).filter(who => @learners[who].takes_orders())
+}
+
+fn Model.best(self, among: [Int], skills: [Text]) -> Int? {
+  among.min_by(who => (-@gain(who, skills), @queue(who), who))
+}
+
+fn Model.best_who_can_take(self, skills: [Text]) -> Int? {
+  @best(@taking_orders().filter(who => @has_room(who) and @gain(who, skills) > 0), skills)
 }
 
 // Who'd get an order for this, or none if it isn't on offer.
 fn Model.taker(self, ware: Ware) -> Int? {
-  who = try @best(ware.skills)
-  if ware.is_listed and @gain(who, ware.skills) > 0 { who } else { none }
+  if ware.is_listed { @best_who_can_take(ware.skills) } else { none }
+}
+
+// Who'd get this piece if it were reassigned.
+fn Model.successor(self, job: Job) -> Int? {
+  others = @taking_orders().filter(who => who != job.maker)
+  with_room = others.filter(who => @has_room(who))
+  @best(if with_room.is_empty() { others } else { with_room }, job.skills)
 }
 
 fn Model.count(edit self, job: Job, change: Int) {
@@ -151,6 +172,14 @@ fn Model.apply(edit self, move: Move) {
     :mia_accepts => if @mias_link.take() is some(link) { @learners[mia].client = link.accept() }
     :set_own_target(who, skill, target) => @set_own_target(who, copy @lessons[skill].id, target)
     :set_usual_target(skill, target) => @set_usual_target(skill, target)
+    :set_own_limit(who, limit) => {
+      @learners[who].own_limit = limit
+      set_own_limit(@master, @learners[who].id, limit.map(it => Limit(it)))
+    }
+    :set_usual_limit(limit) => {
+      @usual_limit = limit
+      set_usual_limit(@master, limit.map(it => Limit(it)))
+    }
     :replace_skill(skill) => @replace_skill(skill)
     :toggle_exercise(product, skill) => @toggle_exercise(product % 2, copy @lessons[skill].id)
     :toggle_listed(product) => {
@@ -194,7 +223,7 @@ fn Model.cancel(edit self, at: Int) {
 
 fn Model.reassign(edit self, at: Int) {
   job = copy @jobs[at]
-  maker = @best(job.skills, without: job.maker) else {
+  maker = @successor(job) else {
     expect @step(@master, job.id, :reassign) fails e and e.message.contains("No other apprentice")
     return
   }
@@ -298,7 +327,7 @@ fn Model.expect_server_agrees(self) {
 
   for job in @jobs {
     expect @master.send(Server.workshop.successor(job.id)).name
-      == @best(job.skills, without: job.maker).map(who => copy @learners[who].name)
+      == @successor(job).map(who => copy @learners[who].name)
   }
 
   for i, listed in @master.send(Server.products.list()) {
@@ -370,7 +399,7 @@ test "a piece goes to whoever the master was shown, or stays put, whatever happe
     for move in moves { model.apply(move) }
 
     before = model.master.send(Server.stories.one(job.id))
-    is_still_so = before.history.is_empty() and model.best(job.skills, without: job.maker) == 1
+    is_still_so = before.history.is_empty() and model.successor(job) == 1
     wait(30s)
     after = model.master.send(Server.stories.one(job.id))
     if is_still_so { expect after.ticket.apprentice == "jonas" } else { expect after == before }
@@ -380,7 +409,8 @@ test "a piece goes to whoever the master was shown, or stays put, whatever happe
 fn busy_move(edit rng: random.Rng) -> Move {
   (first, second, target) = (Pick(rng.below(3)), Pick(rng.below(3)), Target(rng.below(5)))
   (who, role) = (Who(rng.below(4)), if target < 2 { Role.all[second] } else { Role.apprentice })
-  match rng.below(26) {
+  limit = SmallLimit.of(target)
+  match rng.below(31) {
     0..=6 => :place(first)
     7..=10 => :reassign(first)
     11 | 12 => :pass(first)
@@ -392,8 +422,10 @@ fn busy_move(edit rng: random.Rng) -> Move {
     18 => :set_usual_target(first, target)
     19 => :replace_skill(first)
     20 => :toggle_listed(first)
-    20 => :invite_mia_again(role)
-    21 => :mia_accepts
+    21 => :invite_mia_again(role)
+    22 => :mia_accepts
+    23 | 24 => :set_own_limit(who, limit)
+    25 | 26 => :set_usual_limit(limit)
     else => :toggle_exercise(first, second)
   }
 }

@@ -3,7 +3,7 @@ import calls
 import server/backend { Staff, User }
 import ./access { Caller }
 import ./account
-import ./model/catalog { Times }
+import ./model/catalog { Limit, Times }
 import ./roles { Role }
 import ./state { Presence, State }
 
@@ -28,6 +28,8 @@ pub data Record {
   is_invited: Bool,
   takes_orders: Bool,
   queue: Int,
+  limit: Limit?,
+  own_limit: Limit?,
   practiced: Int,
   to_practice: Int,
   lines: List<RecordLine>,
@@ -73,6 +75,8 @@ fn record_of(db: State, asking: Caller, id: Str) -> Record {
     is_invited: apprentice.is_invited,
     takes_orders: apprentice.takes_orders(),
     queue: trainee.queue(),
+    limit: trainee.limit,
+    own_limit: apprentice.own_limit,
     practiced: lines.sum(line => min(line.passed, line.target)),
     to_practice: lines.sum(line => line.target),
     lines,

@@ -174,7 +174,7 @@ pub fn Change.goes_to_the_best(self, before: State) -> Bool {
   // This gathers the records as the code does, so what it accepts is proved from the rows.
   claim if result and @now is some(piece) and @was?.apprentice_id != piece.apprentice_id {
     brief.gains_the_most(before, piece.apprentice_id, piece.order.skills, @was?.apprentice_id)
-      and (@was is not none or brief.unmet(before, piece.apprentice_id, piece.order.skills) > 0)
+      and (@was is not none or brief.can_take(before, piece.apprentice_id, piece.order.skills))
   }
 
   Piece { apprentice_id, order } = @now else return true
@@ -184,11 +184,12 @@ pub fn Change.goes_to_the_best(self, before: State) -> Bool {
   prove every bench in team {
     bench.gain(order.skills) == brief.unmet(before, bench.id, order.skills)
       and bench.queue == brief.queue(before, bench.id)
+      and bench.has_room() == brief.has_room(before, bench.id)
   }
 
-  // A piece that's reassigned has to be made, even if nobody else needs the practice.
+  // A piece that's reassigned has to be made, even if nobody else needs the practice or has room.
   is_best(team, apprentice_id, order.skills)
-    and (@was is not none or matching.is_needed(team, order.skills))
+    and (@was is not none or matching.can_be_taken(team, order.skills))
 }
 
 pub fn is_best(team: [Bench], apprentice_id: Str, skills: [Text]) -> Bool {
@@ -198,6 +199,7 @@ pub fn is_best(team: [Bench], apprentice_id: Str, skills: [Text]) -> Bool {
 }
 
 fn is_no_better(rival: Bench, chosen: Bench, skills: [Text]) -> Bool {
+  if rival.has_room() != chosen.has_room() { return chosen.has_room() }
   rival.gain(skills) < chosen.gain(skills)
     or (rival.gain(skills) == chosen.gain(skills) and rival.queue >= chosen.queue)
 }

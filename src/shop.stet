@@ -21,10 +21,9 @@ fn Offer.new(id: Str, product: Product) -> Offer {
 }
 
 export query offers(_user: User?, db: State) -> List<Offer> by anyone {
-  // This is all that the shop gives away about the records: whether someone needs each product.
-  spec needed = db.products.entries().filter(((_, product)) => {
-    product.is_listed and brief.would_help_someone(db, product.skills)
-  })
+  // This is all that the shop gives away about the records: whether someone can take each product.
+  spec needed = db.products.entries()
+    .filter(((_, product)) => { product.is_listed and brief.can_be_taken(db, product.skills) })
 
   claim succeeds and result == needed.map(((id, product)) => Offer(id, product))
 

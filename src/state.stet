@@ -5,7 +5,7 @@ import server/private_rows { Private, Reader }
 import server/saved_state
 import server/store
 import ./brief
-import ./model/catalog { Description, Product, Skill, Times }
+import ./model/catalog { Description, Limit, Product, Skill, Times }
 import ./model/order { Order }
 import ./model/practice { Trainee }
 import ./roles { Role }
@@ -17,8 +17,14 @@ pub type UserName = Text
 // They've left once their account is disabled or has another role.
 pub type Presence = present | away | left
 
-// `is_invited` is true until they've chosen a password.
-pub data Apprentice { enrolled_at: Moment, presence: Presence, is_invited: Bool = false }
+// `is_invited` is true until they've chosen a password. With no `own_limit`, they have the usual
+// one.
+pub data Apprentice {
+  enrolled_at: Moment,
+  presence: Presence,
+  is_invited: Bool = false,
+  own_limit: Limit? = none,
+}
 
 pub fn Apprentice.takes_orders(self) -> Bool { @presence is :present and not @is_invited }
 
@@ -40,6 +46,7 @@ pub type State {
   pub skills: store.Table<Text, Skill> = store.Table(),
   pub products: store.Table<Text, Product> = store.Table(),
   pub collection: Description = "",  // where and when orders are collected
+  pub usual_limit: Limit? = none,
   pub apprentices: store.Table<Text, Apprentice> = store.Table(),  // by user id
 
   // A skill record is made from these two, so each row is private to its apprentice.
@@ -68,7 +75,17 @@ pub State is saved_state.Stored {
   // This runs after every change, whichever mutation, job or sign-up made it. If a rule is broken,
   // nothing is saved. Each `proved require` has `stet prove` show that no change can break one.
   fn rules(before: State, after: State, edit tx: saved_state.Tx) {
-    State { names, skills, products, collection, apprentices, own_targets, orders: _ } = after
+    State {
+      names,
+      skills,
+      products,
+      collection,
+      usual_limit,
+      apprentices,
+      own_targets,
+      orders: _,
+    } = after
+
     is_master = tx.role >= Role.master.rank()
 
     only_own_name = names.all_changes(before.names, (member_id, _, _) => member_id == tx.user_id)
@@ -90,6 +107,14 @@ pub State is saved_state.Stored {
       and collection == before.collection
     kept_catalog = tx.keeps_rule("only the master changes the catalog", is_master or same_catalog)
     proved require kept_catalog
+
+    same_limits = usual_limit == before.usual_limit
+      and apprentices.all_changes(
+        before.apprentices,
+        (_, was, now) => was?.own_limit == now?.own_limit,
+      )
+    kept_limits = tx.keeps_rule("only the master sets bench limits", is_master or same_limits)
+    proved require kept_limits
 
     same_enrollment =
       apprentices.all_changes(before.apprentices, (_, was, now) => rules.keeps_enrollment(was, now))
@@ -247,7 +272,9 @@ pub fn State.trainee(self, reader: Reader) -> Trainee {
   rows = @rows_of(reader.owner)
   orders: List<Order> = rows.filter_map(((_, stored)) => stored.read(reader))
   proof brief.records_add_up(self, reader, rows, orders)
-  Trainee { id: reader.owner, targets, orders }
+  own_limit = @apprentices.get(reader.owner)?.own_limit
+  limit = if own_limit is none { @usual_limit } else { own_limit }
+  Trainee { id: reader.owner, targets, orders, limit }
 }
 
 fn State.rows_of(self, apprentice_id: Str) -> List<(Text, Private<Order>)> {

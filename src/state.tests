@@ -117,6 +117,14 @@ test "only the master enrolls apprentices and sets their numbers" {
   expect broken_rule(sample_state(), user_id, db => db.own_targets.put("lena", targets)) == rule
 }
 
+test "only the master sets bench limits" {
+  user_id = each("master", "lena", "ann", "")
+  rule = if user_id == "master" { "" } else { "only the master sets bench limits" }
+  expect broken_rule(sample_state(), user_id, db => { db.usual_limit = 3 }) == rule
+  limited = Apprentice { enrolled_at: Moment.epoch(), presence: :present, own_limit: 3 }
+  expect broken_rule(sample_state(), user_id, db => db.apprentices.put("lena", limited)) == rule
+}
+
 test "an order keeps its terms, and is never deleted" {
   rule = "an order keeps its terms, and is never deleted"
   expect broken_rule(with_order(:queued), "master", db => db.orders.remove("1")) == rule
@@ -189,6 +197,17 @@ test "an order goes to the apprentice who gains the most" {
   expect placing(covered, "lena") == rule
   covered.apprentices.put("jonas", Apprentice { enrolled_at: Moment.epoch(), presence: :away })
   expect placing(covered, each("lena", "jonas")) == rule
+}
+
+test "no new order goes to an apprentice without room" {
+  rule = "an order goes to the apprentice who gains the most"
+  var full = with_order(:finished)
+  full.usual_limit = 1
+  expect placing(full, "jonas") == "" and placing(full, "lena") == rule
+  full.apprentices.put("jonas", Apprentice { enrolled_at: Moment.epoch(), presence: :away })
+  expect placing(full, "lena") == rule
+  full.usual_limit = 2
+  expect placing(full, "lena") == ""
 }
 
 // Adds an account that has no password yet, and returns its id.

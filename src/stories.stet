@@ -8,7 +8,15 @@ import ./roles { Role }
 import ./state { database, State }
 
 pub data Entry { at: Moment, by: Text, step: Step, remark: Text }
-pub data Contender { key id: Text, name: Text, gain: Int, queue: Int, is_chosen: Bool }
+
+pub data Contender {
+  key id: Text,
+  name: Text,
+  gain: Int,
+  queue: Int,
+  has_room: Bool,
+  is_chosen: Bool,
+}
 
 // Only the master gets `contenders` and `customer_email`.
 pub data Story {
@@ -48,11 +56,13 @@ export query one(user: User, id: Text) -> Story {
 
 // Gives the best first.
 fn contenders(db: State, piece: Piece) -> List<Contender> {
-  piece.order.standings.sorted_by(it => (-it.gain, it.queue)).map(standing => Contender {
+  ranked = piece.order.standings.sorted_by(it => (not it.has_room, -it.gain, it.queue))
+  ranked.map(standing => Contender {
     id: standing.apprentice_id,
     name: account.name_of(db, standing.apprentice_id),
     gain: standing.gain,
     queue: standing.queue,
+    has_room: standing.has_room,
     is_chosen: standing.apprentice_id == piece.apprentice_id,
   })
 }

@@ -5,6 +5,9 @@ pub type Name = Text
 
 pub type Times = Int where 0 <= it <= 99, "Enter a number from 0 to 99."
 
+// The most pieces that an apprentice should have in their queue.
+pub type Limit = Int where 1 <= it <= 20, "Enter a number from 1 to 20."
+
 // `target` is how many times each apprentice should practice it.
 pub data Skill { name: Name, target: Times }
 

@@ -6,7 +6,10 @@ spec fn unmet(bench: Bench, skills: [Text]) -> Int {
   skills.count(skill_id => bench.needs.get(skill_id) is some(times) and times > 0)
 }
 
+spec fn is_full(bench: Bench) -> Bool { bench.limit is some(limit) and bench.queue >= limit }
+
 spec fn comes_before(first: Bench, second: Bench, skills: [Text]) -> Bool {
+  if is_full(first) != is_full(second) { return is_full(second) }
   unmet(first, skills) > unmet(second, skills)
     or (unmet(first, skills) == unmet(second, skills) and first.queue < second.queue)
 }
@@ -17,8 +20,14 @@ pub fn is_needed(team: [Bench], skills: [Text]) -> Bool {
   team.any(bench => bench.gain(skills) > 0)
 }
 
-// Returns the position of the bench that should get a piece with these skills. If they tie in
-// everything, it's the earliest.
+pub fn can_be_taken(team: [Bench], skills: [Text]) -> Bool {
+  claim result == (any bench in team { not is_full(bench) and unmet(bench, skills) > 0 })
+
+  team.any(bench => bench.can_take(skills))
+}
+
+// Returns the position of the bench that should get a piece with these skills. Those with room come
+// first, and if they tie in everything, it's the earliest.
 pub fn best(team: [Bench], skills: [Text]) -> Size? {
   claim (result is none) == team.is_empty()
   claim if result is some(chosen) {
@@ -27,9 +36,9 @@ pub fn best(team: [Bench], skills: [Text]) -> Size? {
       and (every i in 0..chosen { comes_before(team[chosen], team[i], skills) })
   }
 
-  // A piece is never wasted on someone who'd learn nothing from it while another needs it.
-  claim if result is some(chosen) and (any other in team { unmet(other, skills) > 0 }) {
-    unmet(team[chosen], skills) > 0
+  // While anyone can take a piece, it never goes over a limit, or to someone who'd learn nothing.
+  claim if result is some(chosen) and can_be_taken(team, skills) {
+    not is_full(team[chosen]) and unmet(team[chosen], skills) > 0
   }
 
   if team.is_empty() { return none }
@@ -42,15 +51,25 @@ pub fn best(team: [Bench], skills: [Text]) -> Size? {
 }
 
 fn beats(challenger: Standing, leader: Standing) -> Bool {
-  (-challenger.gain, challenger.queue) < (-leader.gain, leader.queue)
+  (not challenger.has_room, -challenger.gain, challenger.queue)
+    < (not leader.has_room, -leader.gain, leader.queue)
 }
 
 pub fn standing(bench: Bench, skills: [Text]) -> Standing {
-  Standing { apprentice_id: bench.id, gain: bench.gain(skills), queue: bench.queue }
+  Standing {
+    apprentice_id: bench.id,
+    gain: bench.gain(skills),
+    queue: bench.queue,
+    has_room: bench.has_room(),
+  }
 }
 
-// How many more orders for these skills would cover everyone, if nothing else were ordered. Each
-// piece exercises all of them at once, so an apprentice needs as many as their furthest skill does.
+// How many more orders for these skills could be taken, if nothing else happened. Each piece
+// exercises all of them at once, so an apprentice needs as many as their furthest skill does.
 pub fn orders_to_cover(team: [Bench], skills: [Text]) -> Int {
-  team.sum(bench => skills.map(skill_id => bench.needed(skill_id)).max() else 0)
+  team.sum(bench => {
+    needed = skills.map(skill_id => bench.needed(skill_id)).max() else 0
+    room = max(0, (bench.limit else return needed) - bench.queue)
+    min(needed, room)
+  })
 }

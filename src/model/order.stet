@@ -29,7 +29,7 @@ pub data Event { at: Moment, by: Text, step: Step, remark: Remark }
 
 // How an apprentice compared when an order was given out. `gain` is how many of its skills were
 // unmet for them, and `queue` is how many open pieces they had.
-pub data Standing { apprentice_id: Text, gain: Int, queue: Int }
+pub data Standing { apprentice_id: Text, gain: Int, queue: Int, has_room: Bool = true }
 
 // The product is copied in, so that editing the catalog doesn't change what was agreed or learned.
 pub data Order {

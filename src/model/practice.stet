@@ -1,10 +1,10 @@
 // An apprentice's skill record. It's worked out from their orders each time, so there's no saved
 // count that could drift from them.
-import ./catalog { Times }
+import ./catalog { Limit, Times }
 import ./order { Order }
 
 // `targets` has their practice number for each skill, by its id.
-pub data Trainee { id: Text, targets: Map<Text, Times>, orders: List<Order> }
+pub data Trainee { id: Text, targets: Map<Text, Times>, orders: List<Order>, limit: Limit? = none }
 
 // One line of a record.
 pub data Tally { target: Times, passed: Size, assigned: Size }
@@ -45,17 +45,21 @@ pub fn Trainee.queue(self) -> Size {
 
 // A record, added up, so that many pieces can be matched without reading the orders again. `needs`
 // has how many more pieces they need to be given for each skill, by its id.
-pub data Bench { id: Text, needs: Map<Text, Int>, queue: Int }
+pub data Bench { id: Text, needs: Map<Text, Int>, queue: Int, limit: Limit? }
 
 pub fn Trainee.bench(self) -> Bench {
-  claim result.id == @id and result.queue == @unpassed_pieces()
+  claim result.id == @id and result.queue == @unpassed_pieces() and result.limit == @limit
   claim every skill_id: Text { result.needed(skill_id) == @shortfall(skill_id) }
 
   needs = Map.of(@targets.keys(), skill_id => (copy skill_id, @tally(skill_id).needed()))
-  Bench { id: @id, needs, queue: @queue() }
+  Bench { id: @id, needs, queue: @queue(), limit: @limit }
 }
 
 pub fn Bench.needed(self, skill_id: Text) -> Int { @needs.get(skill_id) else 0 }
 
 // How many of these skills are unmet.
 pub fn Bench.gain(self, skills: [Text]) -> Size { skills.count(skill_id => @needed(skill_id) > 0) }
+
+pub fn Bench.has_room(self) -> Bool { @queue < (@limit else return true) }
+
+pub fn Bench.can_take(self, skills: [Text]) -> Bool { @has_room() and @gain(skills) > 0 }
