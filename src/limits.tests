@@ -2,6 +2,7 @@
 import calls { Edit }
 import json
 import tasks
+import test_tabs { css }
 import server/scenarios
 import ./account { joined }
 import ./apprentices
@@ -15,11 +16,11 @@ import ./people { invited }
 import ./products
 import ./records
 import ./shop
-import ./stories
 
 with scenarios
 
-test "a newcomer gets no more than the limit, and the master reads that she had no room" {
+test "a newcomer gets no more than the limit, and the master reads that she had no room"
+    with test_tabs {
   play(() => {
     master = open_with_suggested_catalog()
     ((lena, _), ann) = (invited("lena", :apprentice), joined("ann"))
@@ -28,9 +29,8 @@ test "a newcomer gets no more than the limit, and the master reads that she had 
     set_usual_limit(master, 2)
     stools = [1, 2, 3, 4].map(_ => order(ann, "Kitchen stool"))
     expect stools.map(id => maker_of(master, id)) == ["mia", "mia", "lena", "lena"]
-    expect master.send(Server.stories.one(stools[2])).contenders
-        .map(it => "{it.name} {it.has_room}")
-      == ["lena true", "mia false"]
+    expect master.open_tab("/pieces/{stools[2]}").texts(css(".contenders span"))
+      == ["lena", "Chosen", "mia", "No room"]
   })
 }
 
@@ -77,5 +77,34 @@ test "five people race for the two free benches, and neither goes over its limit
     replies = simulate(only: [], () => tasks.map_index(5, i => customers[i].post_call(ordering)))
     expect replies.count(reply => reply.contains("no longer on offer")) == 3
     expect cast.queues() == [1, 1]
+  })
+}
+
+test "the master sets the limits, and they and each apprentice see how full a bench is"
+    with test_tabs {
+  play(() => {
+    cast = assemble()
+    _ = [1, 2, 3].map(_ => order(cast.ann, "Stool"))
+    office = cast.master.open_tab("/apprentices")
+    office.type("Usual bench limit", each("0", "21"))
+    office.click("Save limit")
+    expect office.is_visible("Enter a number from 1 to 20.")
+    office.type("Usual bench limit", "3")
+    office.click("Save limit")
+    expect office.texts(css(".summary .muted"))
+      == ["· 2 of 3 in the queue", "· 1 of 3 in the queue"]
+
+    office.click("lena")
+    expect office.attribute("Their own bench limit", "placeholder") == "Blank for the usual 3"
+    office.type("Their own bench limit", "1")
+    office.click("Save limit")
+    office.visit("/workshop")
+    expect office.texts(css(".benches a")) == ["lena: 2 of 1", "jonas: 1 of 3"]
+    expect cast.jonas.open_tab("/bench").has_text(css(".summary"), "1 of 3 in the queue")
+
+    office.visit("/apprentices")
+    office.type("Usual bench limit", "")
+    office.click("Save limit")
+    expect office.texts(css(".summary .muted")) == ["· 2 of 1 in the queue", "· 1 in the queue"]
   })
 }

@@ -3,7 +3,9 @@ import avatar { Avatar }
 import editing { Draft }
 import icons { Icon }
 import locale
+import widgets/toasts
 import ../../src/apprentices
+import ../../src/model/catalog { Limit }
 import ../../src/records { Record, RecordLine }
 import ./bench_screen { Bench }
 import ./layout { Field, Heading, Shell }
@@ -12,12 +14,14 @@ import ../../src/pieces
 
 view ApprenticesScreen() at "/apprentices" in Shell {
   live everyone = await Server.records.everyone()
+  live usual_limit = await Server.apprentices.usual_limit()
   live current = @everyone.filter(it => it.presence is not :left)
   live former = @everyone.filter(it => it.presence is :left)
 
   <Heading title="Apprentices" note="What each has passed, has been given, and still needs.">
     <a class="button" href="/people"><Icon name={icons.user_plus}/>"Invite an apprentice"</a>
   </Heading>
+  <UsualLimitForm limit={@usual_limit}/>
   if @current.is_empty() {
     <p class="empty">"No apprentices yet. The shop opens once one has accepted your invitation."</p>
   } else {
@@ -41,6 +45,24 @@ view ApprenticesScreen() at "/apprentices" in Shell {
   }
 }
 
+view UsualLimitForm(limit: Limit?) {
+  var draft = Draft.of(limit)
+
+  <form
+    class="card inline-form limit"
+    edits={edit @draft}
+    key={1}
+    on.submit={
+      await Server.apprentices.set_usual_limit(form)
+      toasts.show("Saved.", kind: :success)
+    }
+  >
+    <Field label="Usual bench limit" inputmode="numeric" value={edit @draft} placeholder="No limit"/>
+    <button>"Save limit"</button>
+    <p class="muted">"An apprentice with this many pieces in their queue gets no new orders."</p>
+  </form>
+}
+
 view RecordCard(apprentice: Record) {
   <li class="card">
     <div class="row">
@@ -59,6 +81,7 @@ view RecordCard(apprentice: Record) {
 view ApprenticeScreen(id: Text) at "/apprentices/{id}" in Shell {
   live apprentice = await Server.records.one(id)
   live bench = await Server.pieces.bench(id)
+  live usual_limit = await Server.apprentices.usual_limit()
 
   <Heading
     title={@apprentice.name}
@@ -85,6 +108,7 @@ view ApprenticeScreen(id: Text) at "/apprentices/{id}" in Shell {
   <div class="with-aside">
     <Bench tickets={@bench}/>
     <div class="stack">
+      <OwnLimitForm apprentice={@apprentice} usual={@usual_limit}/>
       <h2>"Skill record"</h2>
       <div class="card stack">
         <Summary record={@apprentice}/>
@@ -93,6 +117,28 @@ view ApprenticeScreen(id: Text) at "/apprentices/{id}" in Shell {
       </div>
     </div>
   </div>
+}
+
+view OwnLimitForm(apprentice: Record, usual: Limit?) {
+  var draft = Draft.of(apprentice.own_limit)
+
+  <form
+    class="card inline-form limit"
+    edits={edit @draft}
+    key={apprentice.id}
+    on.submit={
+      await Server.apprentices.set_limit(apprentice.id, form)
+      toasts.show("Saved.", kind: :success)
+    }
+  >
+    <Field
+      label="Their own bench limit"
+      inputmode="numeric"
+      value={edit @draft}
+      placeholder={if usual is some(limit) { "Blank for the usual {limit}" } else { "No limit" }}
+    />
+    <button>"Save limit"</button>
+  </form>
 }
 
 view AdjustableLine(apprentice_id: Str, line: RecordLine) {

@@ -72,7 +72,7 @@ view Comparison(apprentice: Str, contenders: [Contender]) {
   <div class="card stack">
     <h2>"Why {apprentice}?"</h2>
     <p class="muted">
-      "This is how things stood when the piece was given out. The most unmet skills win, then the shorter queue, and then whoever was enrolled first."
+      "This is how things stood when the piece was given out. Those with room come first. Among them the most unmet skills win, then the shorter queue, and then whoever was enrolled first."
     </p>
     <ol class="list contenders">
       for contender in contenders {
@@ -83,6 +83,7 @@ view Comparison(apprentice: Str, contenders: [Contender]) {
               "{contender.gain.with_noun("unmet skill", "unmet skills")}, {contender.queue} in the queue"
             </small>
           </div>
+          if not contender.has_room { <span class="badge warning">"No room"</span> }
           if contender.is_chosen { <span class="badge success">"Chosen"</span> }
         </li>
       }

@@ -8,8 +8,13 @@ pub view Summary(record: Record) {
     } else {
       <strong>"{record.practiced} of {record.to_practice} practices passed"</strong>
     }
-    <span class="muted">" · {record.queue} in the queue"</span>
+    <span class="muted">" · {fullness(record)} in the queue"</span>
   </p>
+}
+
+// How full their bench is, such as "2 of 3".
+pub fn fullness(record: Record) -> Text {
+  if record.limit is some(limit) { "{record.queue} of {limit}" } else { "{record.queue}" }
 }
 
 // One notch for each time that the skill should be practiced. The children go after its name.

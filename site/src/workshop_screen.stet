@@ -2,6 +2,7 @@
 import ../../src/workshop
 import ./layout { Heading, Shell }
 import ./parts { euros }
+import ./record { fullness }
 import ./setup_screens { Checklist }
 import ./tickets { TicketList }
 import ../../src/shop
@@ -11,6 +12,7 @@ view WorkshopScreen() at "/workshop" in Shell {
   live board = await Server.workshop.board()
   live offers = await Server.shop.offers()
   live everyone = await Server.records.everyone()
+  live limited = @everyone.filter(it => it.presence is not :left and it.limit is not none)
   live making = @board.filter(it => it.stage is :queued | :started | :sent_back)
   live finished = @board.filter(it => it.stage is :finished)
   live passed = @board.filter(it => it.stage is :passed)
@@ -25,6 +27,13 @@ view WorkshopScreen() at "/workshop" in Shell {
     </div>
     <div><dt>"Due at collection"</dt><dd>{euros(@passed.sum(it => it.price))}</dd></div>
   </dl>
+  if not @limited.is_empty() {
+    <p class="badges benches">
+      for apprentice in @limited {
+        <a class="badge" href="/apprentices/{apprentice.id}">"{apprentice.name}: {fullness(apprentice)}"</a>
+      }
+    </p>
+  }
   <div class="columns">
     <TicketList
       id="to-inspect"
