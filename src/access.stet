@@ -6,6 +6,7 @@ import server/private_rows { Private, Reader }
 import ./account
 import ./model/catalog { Drawing, Euros }
 import ./model/order { Event, Order, Piece, Stage, Step }
+import ./model/request { Request, Status }
 import ./roles { Role }
 import ./state { State }
 
@@ -156,4 +157,51 @@ pub fn cancel_own_order(edit db: State, tx: Tx, id: Str) {
 
   _ = order.advance(Event { at: tx.now, by: tx.user_id, step: :cancel, remark: "" })
   db.orders.put(id, Private(stored.owner, order))
+}
+
+// ## The waiting list
+
+// All that a customer may see of their request. `place` is none unless it's waiting.
+pub data RequestSlip {
+  key id: Text,
+  name: Text,
+  drawing: Drawing,
+  price: Euros,
+  wishes: Text,
+  asked_at: Moment,
+  status: Status,
+  place: Int?,
+}
+
+// Returns none if it's someone else's request, or the workshop's.
+fn own_request(asking: Caller, stored: Private<Request>) -> Request? {
+  request = try stored.read(private_rows.read_as(asking.id))
+  if is_still_theirs(asking.role, request.is_counter_request) { request } else { none }
+}
+
+pub fn request_slip(db: State, asking: Caller, id: Text, stored: Private<Request>) -> RequestSlip? {
+  claim (result is not none)
+    == (stored.owner == asking.id
+      and stored.read(private_rows.read_as(stored.owner)) is some(saved)
+      and (asking.role is :master or not saved.is_counter_request))
+
+  Request { product_id, product, wishes, asked_at, status, .. } = try own_request(asking, stored)
+  RequestSlip {
+    id,
+    name: product.name,
+    drawing: product.drawing,
+    price: product.price,
+    wishes,
+    asked_at,
+    status,
+    place: if status is :waiting { db.place_in_line(id, product_id) } else { none },
+  }
+}
+
+pub fn withdraw_own_request(edit db: State, tx: Tx, id: Str) {
+  stored = db.requests.get(id) else fail calls.not_found("There's no such request.")
+  request = own_request(author(tx), stored) else fail calls.not_found("There's no such request.")
+  if request.status is :waiting {
+    db.requests.put(id, Private(stored.owner, Request { ..request, status: :withdrawn }))
+  }
 }

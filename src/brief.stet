@@ -89,9 +89,11 @@ spec fn gains_no_more(db: State, rival: Text, id: Text, skills: [Text]) -> Bool 
 
 // A record that has been gathered says what the rows do.
 pub spec fn is_true_record(db: State, trainee: Trainee) -> Bool {
-  trainee.unpassed_pieces() == queue(db, trainee.id) and trainee.limit == limit(db, trainee.id) and every skill_id: Text {
-    trainee.shortfall(skill_id) == shortfall(db, trainee.id, skill_id)
-  }
+  trainee.unpassed_pieces() == queue(db, trainee.id)
+    and trainee.limit == limit(db, trainee.id)
+    and every skill_id: Text {
+      trainee.shortfall(skill_id) == shortfall(db, trainee.id, skill_id)
+    }
 }
 
 pub spec fn is_true_bench(db: State, bench: Bench) -> Bool {

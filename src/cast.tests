@@ -103,3 +103,34 @@ pub fn set_own_limit(master: TestClient, id: Str, limit: Limit?) {
   was = master.send(Server.records.one(id)).own_limit
   _ = master.send(Server.apprentices.set_limit(id, Edit.of(was, limit)))
 }
+
+// Joins the waiting list for a product, and returns the request's id.
+pub fn ask(customer: TestClient, name: Str, wishes: Str = "") -> Text {
+  customer.send(Server.shop.ask(seen_for_waiting_list(customer, name), wishes))
+}
+
+pub fn seen_for_waiting_list(customer: TestClient, name: Str) -> Seen<shop.Offer> {
+  offer = customer.send(Server.shop.front()).taking_requests.first_where(it => it.name == name)
+  Seen.of(offer else panic("that isn't taking requests"))
+}
+
+pub fn taking_requests(customer: TestClient) -> List<Text> {
+  customer.send(Server.shop.front()).taking_requests.map(it => copy it.name)
+}
+
+// A workshop with the suggested catalog, whose only apprentice has a piece of Ann's and no room.
+pub data FullShop {
+  master: TestClient,
+  lena: TestClient,
+  lena_id: Text,
+  ann: TestClient,
+  anns: Text,
+}
+
+pub fn fill_lenas_bench(product: Str) -> FullShop {
+  master = open_with_suggested_catalog()
+  ((lena, lena_id), ann) = (invited("lena", :apprentice), joined("ann"))
+  set_usual_limit(master, 1)
+  anns = order(ann, product)
+  FullShop { master, lena, lena_id, ann, anns }
+}

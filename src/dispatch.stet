@@ -6,9 +6,10 @@ import server/private_rows { Private }
 import ./account
 import ./brief
 import ./model/catalog { Product }
-import ./model/matching
+import ./model/matching { Availability }
 import ./model/order { Order, Piece }
 import ./model/practice { Bench }
+import ./model/request { Request }
 import ./rules
 import ./state { State }
 
@@ -45,6 +46,32 @@ pub fn offered(db: State) -> List<(Text, Product)> {
 
   db.products.all().to_list().filter(((_, product)) => {
     product.is_listed and matching.can_be_taken(benches, product.skills)
+  })
+}
+
+// The benches as they'd be if there were no limits, and the waiting requests were served.
+fn foresee(db: State, benches: [Bench]) -> List<Bench> {
+  matching.foresee(benches, db.waiting_ids().map(id => open_request(db, id).1))
+}
+
+// A request that has to be there, after the id of whoever asked.
+pub fn open_request(db: State, id: Str) -> (Text, Request) {
+  stored = db.requests.get(id) else panic("the id came from the table")
+  request: Request =
+    stored.read(private_rows.read_as(stored.owner)) else panic("the reader is its owner's")
+  (copy stored.owner, request)
+}
+
+pub data Stock { id: Text, product: Product, availability: Availability }
+
+// Every product, and whether it can be ordered or asked for.
+pub fn stock(db: State) -> List<Stock> {
+  benches = team(db)
+  foreseen = foresee(db, benches)
+  db.products.all().to_list().map(((id, product)) => Stock {
+    id,
+    product,
+    availability: matching.availability(benches, foreseen, product),
   })
 }
 

@@ -20,13 +20,16 @@ import ./privacy  // so that its claims are proved
 import ./routes
 import ./state { database }
 
-// These are the only ways to look inside an order or an apprentice's own numbers.
+// These are the only ways to look inside an order, a request or an apprentice's own numbers.
 claim never uses private_rows.read_as except [
   access.reader_for,
   access.receipt,
   access.cancel_own_order,
+  access.request_slip,
+  access.withdraw_own_request,
   dispatch.is_offered,
   dispatch.offered,
+  dispatch.stock,
   dispatch.proposals,
   dispatch.successor,
   dispatch.assign,

@@ -1,5 +1,6 @@
-// The tests that `State.rules` makes of each order or apprentice that's added, edited or removed.
-// They're written apart from the code that does the work, so that one slip can't change both.
+// The tests that `State.rules` makes of each order, request or apprentice that's added, edited or
+// removed. They're written apart from the code that does the work, so that one slip can't change
+// both.
 import server/members { Member, Members }
 import server/private_rows { Private }
 import server/saved_state { Tx }
@@ -8,6 +9,7 @@ import ./dispatch
 import ./model/matching
 import ./model/order { Order, Piece, Stage, Step }
 import ./model/practice { Bench }
+import ./model/request { Request, Status }
 import ./roles { Role }
 import ./state { Apprentice, State }
 
@@ -202,6 +204,65 @@ fn is_no_better(rival: Bench, chosen: Bench, skills: [Text]) -> Bool {
   if rival.has_room() != chosen.has_room() { return chosen.has_room() }
   rival.gain(skills) < chosen.gain(skills)
     or (rival.gain(skills) == chosen.gain(skills) and rival.queue >= chosen.queue)
+}
+
+// ## Requests
+
+data Asked { customer_id: Text, request: Request }
+
+// `was` is none for a new request, and `now` for one that's being removed.
+pub data RequestChange { was: Asked?, now: Asked?, user_id: Text, is_by_master: Bool, at: Moment }
+
+// Only `State.rules` may call this, too.
+pub fn each_request(before: State, after: State, tx: Tx, rule: fn(RequestChange) -> Bool) -> Bool {
+  is_by_master = tx.role >= Role.master.rank()
+  after.requests.all_changes(before.requests, (_, was, now) => {
+    rule(RequestChange {
+      was: open_request(was),
+      now: open_request(now),
+      user_id: tx.user_id,
+      is_by_master,
+      at: tx.now,
+    })
+  })
+}
+
+fn open_request(stored: Private<Request>?) -> Asked? {
+  row = try stored
+  Asked { customer_id: row.owner, request: try row.read(private_rows.read_as(row.owner)) }
+}
+
+pub fn RequestChange.keeps_terms(self) -> Bool {
+  (was, now) = (@was else return true, @now else return false)
+  now.customer_id == was.customer_id
+    and now.request == Request { ..was.request, status: now.request.status }
+}
+
+pub fn RequestChange.is_asked_as_listed(self, before: State) -> Bool {
+  if @was is not none { return true }
+  Asked { customer_id, request } = @now else return true
+  before.products.get(request.product_id) == request.product
+    and request.product.is_listed
+    and customer_id == @user_id
+    and request.is_counter_request == @is_by_master
+    and request.asked_at == @at
+}
+
+pub fn RequestChange.ends_only_once(self) -> Bool {
+  status = (@was else return true).request.status
+  status is :waiting or @now?.request.status == status
+}
+
+// The status that the request has just been given, if any.
+fn RequestChange.new_status(self) -> Status? {
+  status = (try @now).request.status
+  if @was?.request.status == status { none } else { status }
+}
+
+pub fn RequestChange.is_withdrawn_by_its_owner(self) -> Bool {
+  if @new_status() != :withdrawn { return true }
+  Asked { customer_id, request } = @now else return true
+  customer_id == @user_id and (@is_by_master or not request.is_counter_request)
 }
 
 // ## The list of apprentices

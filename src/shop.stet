@@ -1,11 +1,13 @@
 // What customers see and do. Nothing here says which skills are unmet, or whose they are.
 import calls { Seen }
 import server/backend { Tx, User }
-import ./access { Receipt }
+import server/private_rows { Private }
+import ./access { Receipt, RequestSlip }
 import ./brief
 import ./dispatch
 import ./model/catalog { Drawing, Euros, Product }
 import ./model/order { Order, Remark }
+import ./model/request { Request }
 import ./state { State }
 
 const max_waiting_orders = 5
@@ -31,6 +33,21 @@ export query offers(_user: User?, db: State) -> List<Offer> by anyone {
   claim dispatch.team.calls.size <= 1
 
   dispatch.offered(db).map(((id, product)) => Offer(id, product))
+}
+
+pub data Front { on_offer: List<Offer>, taking_requests: List<Offer> }
+
+// Both come in one reply, so that a product which moves from one list to the other never vanishes.
+export query front(_user: User?, db: State) -> Front by anyone {
+  claim dispatch.team.calls.size <= 1
+
+  stock = dispatch.stock(db)
+  Front {
+    on_offer: stock.filter(it => it.availability is :on_offer).map(it => Offer(it.id, it.product)),
+    taking_requests: stock
+      .filter(it => it.availability is :takes_requests)
+      .map(it => Offer(it.id, it.product)),
+  }
 }
 
 // `seen` is the offer as it was shown, so nobody is bound to a price that they haven't read.
@@ -71,23 +88,67 @@ fn product_on_offer(db: State, id: Str) -> Product {
   fail calls.invalid("Sorry, that's no longer on offer. Nothing has been ordered.")
 }
 
+// Joins the waiting list, on the terms that were shown.
+export mutation ask(
+  user: User,
+  edit db: State,
+  edit tx: Tx,
+  seen: Seen<Offer>,
+  wishes: Remark,
+) -> Text {
+  product_id = seen.value.id
+  check_takes_requests(db, product_id)
+  product = db.products.get(product_id) else panic("it takes requests")
+  seen.check_unchanged(Offer(product_id, product))
+  check_has_room(db, user, tx.now)
+
+  id = tx.new_id()
+  db.requests.insert(id, Private(tx.user_id, Request {
+    product_id,
+    product,
+    wishes,
+    asked_at: tx.now,
+    is_counter_request: access.may_order_for_others(access.author(tx)),
+  }))
+
+  id
+}
+
+fn check_takes_requests(db: State, id: Str) {
+  match dispatch.stock(db).first_where(it => it.id == id)?.availability {
+    some(:takes_requests) => {}
+    some(:on_offer) =>
+      fail calls.invalid("That's on offer now, so you can order it without waiting.")
+    else => fail calls.invalid(
+      "Sorry, that's no longer taking requests. You haven't been put on the list."
+    )
+  }
+}
+
 fn check_has_room(db: State, user: User, now: Moment) {
   if access.may_order_for_others(access.caller(user)) { return }
-  theirs = receipts(db, user)
-  if theirs.count(receipt => now - receipt.placed_at < 24h) >= max_orders_in_a_day {
+  (orders, requests) = (receipts(db, user), slips(db, user))
+  today = orders.count(receipt => now - receipt.placed_at < 24h)
+    + requests.count(slip => now - slip.asked_at < 24h)
+  if today >= max_orders_in_a_day {
     fail calls.invalid("You've placed a lot of orders today. Please try again tomorrow.")
   }
 
-  waiting = theirs.count(receipt => receipt.progress is :ordered | :being_made)
+  waiting = orders.count(receipt => receipt.progress is :ordered | :being_made)
+    + requests.count(slip => slip.status is :waiting)
   if waiting >= max_waiting_orders {
     fail calls.invalid(
-      "You have {waiting} orders in the workshop. You can order again once one is ready."
+      "You have {waiting} orders in the workshop or on the waiting list. You can order again once one is ready."
     )
   }
 }
 
 export mutation cancel(_user: User, edit db: State, edit tx: Tx, id: Text) {
   access.cancel_own_order(edit db, tx, id)
+}
+
+export mutation withdraw(_user: User, edit db: State, edit tx: Tx, id: Text) {
+  access.withdraw_own_request(edit db, tx, id)
 }
 
 // Gives the newest first.
@@ -105,4 +166,20 @@ export query my_orders(user: User, db: State) -> List<Receipt> {
 fn receipts(db: State, user: User) -> List<Receipt> {
   rows = db.orders.all_with_key(it => it.customer, user.id).to_list()
   rows.filter_map(((id, stored)) => access.receipt(db, access.caller(user), id, stored))
+}
+
+// Gives the newest first.
+export query my_requests(user: User, db: State) -> List<RequestSlip> {
+  claim succeeds
+    and (every shown in result {
+      db.requests.row(shown.id) is some(stored)
+        and access.request_slip(db, access.caller(user), shown.id, stored) == shown
+    })
+
+  slips(db, user).reversed()
+}
+
+fn slips(db: State, user: User) -> List<RequestSlip> {
+  rows = db.requests.all_with_key(it => it.customer, user.id).to_list()
+  rows.filter_map(((id, stored)) => access.request_slip(db, access.caller(user), id, stored))
 }

@@ -8,8 +8,9 @@ import ./brief
 import ./model/catalog { Description, Limit, Product, Skill, Times }
 import ./model/order { Order }
 import ./model/practice { Trainee }
+import ./model/request { Request }
 import ./roles { Role }
-import ./rules { each_order }
+import ./rules { each_order, each_request }
 
 pub type UserName = Text
   where not it.is_blank() and it.char_count() <= 100, "Enter a name of up to 100 characters."
@@ -40,6 +41,17 @@ pub OrderIndexes is store.Indexes<Text, Private<Order>> {
   }
 }
 
+// `waiting` has only the requests that are, by their product's id.
+pub data RequestIndexes { customer: store.Index<Text>, waiting: store.Index<Text> }
+
+pub RequestIndexes is store.Indexes<Text, Private<Request>> {
+  fn add_keys(edit self, _id: Text, stored: Private<Request>) {
+    @customer.add(stored.owner)
+    request = stored.read_for_index(@waiting)
+    if request.status is :waiting { @waiting.add(request.product_id) }
+  }
+}
+
 pub type State {
   // By user id. Show these to others, and not email addresses.
   pub names: store.Table<Text, UserName> = store.Table(),
@@ -52,6 +64,9 @@ pub type State {
   // A skill record is made from these two, so each row is private to its apprentice.
   pub own_targets: store.Table<Text, Private<OwnTargets>> = store.Table(),  // by user id
   pub orders: store.Table<Text, Private<Order>, store.InMemory, OrderIndexes> = store.Table(),
+
+  // Each row is private to whoever asked. A later request has a later id.
+  pub requests: store.Table<Text, Private<Request>, store.InMemory, RequestIndexes> = store.Table(),
 }
 
 pub State is store.Tables
@@ -84,6 +99,7 @@ pub State is saved_state.Stored {
       apprentices,
       own_targets,
       orders: _,
+      requests: _,
     } = after
 
     is_master = tx.role >= Role.master.rank()
@@ -200,6 +216,22 @@ pub State is saved_state.Stored {
     recorded = each_order(before, after, tx, change => change.is_recorded())
     kept_history = tx.keeps_rule("each step is added to the history, and nothing else is", recorded)
     proved require kept_history
+
+    same_request = each_request(before, after, tx, change => change.keeps_terms())
+    kept_request = tx.keeps_rule("a request keeps its terms, and is never deleted", same_request)
+    proved require kept_request
+
+    asked = each_request(before, after, tx, change => change.is_asked_as_listed(before))
+    kept_asked = tx.keeps_rule("a request is its sender's, for a product as it's listed", asked)
+    proved require kept_asked
+
+    final = each_request(before, after, tx, change => change.ends_only_once())
+    kept_final = tx.keeps_rule("an ended request never comes back", final)
+    proved require kept_final
+
+    own_request = each_request(before, after, tx, change => change.is_withdrawn_by_its_owner())
+    kept_own_request = tx.keeps_rule("only whoever asked withdraws a request", own_request)
+    proved require kept_own_request
   }
 
   fn invariants(before: State, after: State, edit checks: saved_state.Checks) {
@@ -248,6 +280,14 @@ pub fn State.taking_orders(self, without: Text? = none) -> List<Text> {
   }
 
   @enrolled().filter(id => without != id and @apprentices.get(id)?.takes_orders() == true)
+}
+
+// The ids of the requests that are waiting, with the oldest first.
+pub fn State.waiting_ids(self) -> List<Text> { @requests.all_by(it => it.waiting).keys().sorted() }
+
+// Where a waiting request stands among those for the same product, from 1.
+pub fn State.place_in_line(self, id: Text, product_id: Text) -> Int {
+  @requests.all_with_key(it => it.waiting, product_id).through(id).count()
 }
 
 pub fn State.own_targets_of(self, reader: Reader) -> OwnTargets {

@@ -1,6 +1,7 @@
 // These tests break each rule on purpose. The mutations never do, so nothing else would notice if
 // one were weakened.
 import ./model/order { Event, Stage, Standing, Step }
+import ./model/request { Status }
 
 fn sample_state() -> State {
   var sample = State {}
@@ -407,4 +408,70 @@ fn accepted_moves(user_id: Str, from: Stage) -> List<Text> {
   }
 
   accepted
+}
+
+// ## Requests
+
+fn bos_box(status: Status = :waiting) -> Request {
+  Request {
+    product_id: "box",
+    product: box(),
+    wishes: "In oak",
+    asked_at: Moment.epoch(),
+    is_counter_request: false,
+    status,
+  }
+}
+
+// Both benches are full, and Bo has made request "a".
+fn with_request(request: Request = bos_box()) -> State {
+  var sample = with_order(:queued)
+  sample.orders.insert("2", Private("jonas", Order { ..anns_box(), number: 2 }))
+  sample.usual_limit = 1
+  sample.requests.insert("a", Private("bo", request))
+  sample
+}
+
+// Has `user_id` give Bo's request this status.
+fn ending(user_id: Str, status: Status, request: Request = bos_box()) -> Text {
+  ended = Private("bo", Request { ..request, status })
+  broken_rule(with_request(request), user_id, db => db.requests.put("a", ended))
+}
+
+test "a request keeps its terms, and is never deleted" {
+  rule = "a request keeps its terms, and is never deleted"
+  expect broken_rule(with_request(), "master", db => db.requests.remove("a")) == rule
+  altered = each(
+    Private("cy", bos_box()),
+    Private("bo", Request { ..bos_box(), product: Product { ..box(), price: 99 } }),
+    Private("bo", Request { ..bos_box(), wishes: "In pink" }),
+    Private("bo", Request { ..bos_box(), is_counter_request: true }),
+  )
+  expect broken_rule(with_request(), each("master", "bo"), db => db.requests.put("a", altered))
+    == rule
+}
+
+test "a request is its sender's, for a product as it's listed" {
+  expect broken_rule(with_request(), "cy", db => db.requests.insert("b", Private("cy", bos_box())))
+    == ""
+  odd = each(
+    Private("bo", bos_box()),
+    Private("cy", Request { ..bos_box(), product: Product { ..box(), price: 0 } }),
+    Private("cy", Request { ..bos_box(), product_id: "throne" }),
+    Private("cy", Request { ..bos_box(), is_counter_request: true }),
+    Private("cy", Request { ..bos_box(), asked_at: Moment.epoch() + 1h }),
+  )
+  expect broken_rule(with_request(), "cy", db => db.requests.insert("b", odd))
+    == "a request is its sender's, for a product as it's listed"
+}
+
+test "an ended request never comes back" {
+  expect ending(each("bo", "master"), :waiting, bos_box(:withdrawn))
+    == "an ended request never comes back"
+}
+
+test "only whoever asked withdraws a request" {
+  rule = "only whoever asked withdraws a request"
+  expect ending("bo", :withdrawn) == "" and ending(each("cy", "lena", "master"), :withdrawn) == rule
+  expect ending("bo", :withdrawn, Request { ..bos_box(), is_counter_request: true }) == rule
 }

@@ -57,7 +57,12 @@ view UsualLimitForm(limit: Limit?) {
       toasts.show("Saved.", kind: :success)
     }
   >
-    <Field label="Usual bench limit" inputmode="numeric" value={edit @draft} placeholder="No limit"/>
+    <Field
+      label="Usual bench limit"
+      inputmode="numeric"
+      value={edit @draft}
+      placeholder="No limit"
+    />
     <button>"Save limit"</button>
     <p class="muted">"An apprentice with this many pieces in their queue gets no new orders."</p>
   </form>

@@ -30,7 +30,9 @@ view WorkshopScreen() at "/workshop" in Shell {
   if not @limited.is_empty() {
     <p class="badges benches">
       for apprentice in @limited {
-        <a class="badge" href="/apprentices/{apprentice.id}">"{apprentice.name}: {fullness(apprentice)}"</a>
+        <a class="badge" href="/apprentices/{apprentice.id}">
+          "{apprentice.name}: {fullness(apprentice)}"
+        </a>
       }
     </p>
   }

@@ -1,6 +1,8 @@
 // Which apprentice an order goes to, and whether a product is offered at all.
+import ./catalog { Product }
 import ./order { Standing }
 import ./practice { Bench }
+import ./request { Request }
 
 spec fn unmet(bench: Bench, skills: [Text]) -> Int {
   skills.count(skill_id => bench.needs.get(skill_id) is some(times) and times > 0)
@@ -50,6 +52,11 @@ pub fn best(team: [Bench], skills: [Text]) -> Size? {
   leader
 }
 
+// The position of the bench that gets a new order with these skills, or none if nobody can take it.
+pub fn taker(team: [Bench], skills: [Text]) -> Size? {
+  if can_be_taken(team, skills) { best(team, skills) } else { none }
+}
+
 fn beats(challenger: Standing, leader: Standing) -> Bool {
   (not challenger.has_room, -challenger.gain, challenger.queue)
     < (not leader.has_room, -leader.gain, leader.queue)
@@ -72,4 +79,26 @@ pub fn orders_to_cover(team: [Bench], skills: [Text]) -> Int {
     room = max(0, (bench.limit else return needed) - bench.queue)
     min(needed, room)
   })
+}
+
+// The benches as they'd be if there were no limits, and these requests were served in turn.
+pub fn foresee(team: [Bench], waiting: [Request]) -> List<Bench> {
+  var unlimited = team.map(bench => Bench { ..bench, limit: none })
+  for Request { product, .. } in waiting {
+    chosen = taker(unlimited, product.skills) else continue
+    unlimited[chosen] = unlimited[chosen].with_piece(product.skills)
+  }
+
+  unlimited
+}
+
+// To a customer, the last three are all just closed.
+pub type Availability = on_offer | takes_requests | spoken_for | not_needed | unlisted
+
+// `foreseen` is what `foresee` makes of the team.
+pub fn availability(team: [Bench], foreseen: [Bench], product: Product) -> Availability {
+  if not product.is_listed { return :unlisted }
+  if can_be_taken(team, product.skills) { return :on_offer }
+  if not is_needed(team, product.skills) { return :not_needed }
+  if can_be_taken(foreseen, product.skills) { :takes_requests } else { :spoken_for }
 }

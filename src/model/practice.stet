@@ -63,3 +63,19 @@ pub fn Bench.gain(self, skills: [Text]) -> Size { skills.count(skill_id => @need
 pub fn Bench.has_room(self) -> Bool { @queue < (@limit else return true) }
 
 pub fn Bench.can_take(self, skills: [Text]) -> Bool { @has_room() and @gain(skills) > 0 }
+
+// The bench as it is once it has been given a piece with these skills.
+pub fn Bench.with_piece(self, skills: [Text]) -> Bench {
+  claim result.id == @id and result.limit == @limit and result.queue == @queue + 1
+  claim every skill_id: Text {
+    result.needed(skill_id)
+      == if skills.has(skill_id) { max(0, @needed(skill_id) - 1) } else { @needed(skill_id) }
+  }
+
+  needs = Map.of(@needs.keys(), skill_id => {
+    needed = @needed(skill_id)
+    (copy skill_id, if skills.has(skill_id) { max(0, needed - 1) } else { needed })
+  })
+
+  Bench { id: @id, needs, queue: @queue + 1, limit: @limit }
+}

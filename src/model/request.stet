@@ -1,0 +1,16 @@
+// A place on the waiting list, for a product that nobody could take when it was asked for.
+import ./catalog { Product }
+import ./order { Remark }
+
+// A request only ever leaves `waiting`, and does that once.
+pub type Status = waiting | withdrawn
+
+// The product is copied in, so that the order has the terms that its customer read.
+pub data Request {
+  product_id: Text,
+  product: Product,
+  wishes: Remark,
+  asked_at: Moment,
+  is_counter_request: Bool,  // A master asked.
+  status: Status = :waiting,
+}
