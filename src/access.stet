@@ -201,6 +201,10 @@ pub fn request_slip(db: State, asking: Caller, id: Text, stored: Private<Request
 pub fn withdraw_own_request(edit db: State, tx: Tx, id: Str) {
   stored = db.requests.get(id) else fail calls.not_found("There's no such request.")
   request = own_request(author(tx), stored) else fail calls.not_found("There's no such request.")
+  if request.status is :served(_) {
+    fail calls.invalid("That has just become an order. You can cancel it until the work begins.")
+  }
+
   if request.status is :waiting {
     db.requests.put(id, Private(stored.owner, Request { ..request, status: :withdrawn }))
   }

@@ -1,6 +1,6 @@
 // The small workshop that most scenes start from.
 import calls { Edit, ExportCall, Seen }
-import server/scenarios { TestClient }
+import server/scenarios { Checkpoint, TestClient, last_as_reply, wait }
 import ./account { joined, signed_in }
 import ./apprentices
 import ./model/catalog { Limit }
@@ -133,4 +133,16 @@ pub fn fill_lenas_bench(product: Str) -> FullShop {
   set_usual_limit(master, 1)
   anns = order(ann, product)
   FullShop { master, lena, lena_id, ann, anns }
+}
+
+// Every order, as in "1 Stool for ann by lena".
+pub fn book(master: TestClient) -> List<Text> {
+  master.send(Server.workshop.order_book())
+    .map(it => "{it.number} {it.name} for {it.customer} by {it.apprentice}")
+}
+
+// The texts of the mail that someone has been sent.
+pub fn mail_to(name: Str, since: Checkpoint) -> List<Text> {
+  wait(1m)
+  since.outgoing_calls("MAIL {name}@example.com").map(call => Text(last_as_reply([call]).body))
 }

@@ -19,6 +19,7 @@ import ./people
 import ./privacy  // so that its claims are proved
 import ./routes
 import ./state { database }
+import ./waiting_list
 
 // These are the only ways to look inside an order, a request or an apprentice's own numbers.
 claim never uses private_rows.read_as except [
@@ -33,6 +34,7 @@ claim never uses private_rows.read_as except [
   dispatch.proposals,
   dispatch.successor,
   dispatch.assign,
+  waiting_list.serve,
   state.State.rules,
 ]
 

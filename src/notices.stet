@@ -1,4 +1,5 @@
-// The mail that tells a customer that their piece is ready, or that the workshop has canceled it.
+// The mail that tells a customer that their piece is ready, that the workshop has canceled it, or
+// what has become of their request.
 import error
 import json { Json }
 import smtp
@@ -9,6 +10,7 @@ import ./access
 import ./account
 import ./mail_settings { Mailer }
 import ./model/order { Piece }
+import ./model/request { Request }
 import ./roles
 import ./state { database, State }
 
@@ -50,6 +52,29 @@ pub fn notice_for(db: State, piece: Piece) -> Notice? {
   }
 
   Notice { customer_id: order.customer_id, subject, text, is_counter_order: order.is_counter_order }
+}
+
+// Call this in the change that ends its wait.
+pub fn add_for_request(edit tx: Tx, customer_id: Text, request: Request) {
+  if request_notice(customer_id, request) is some(notice) {
+    Notices {}.add(edit tx, customer_id, notice)
+  }
+}
+
+// This isn't given the workshop's rows, so it can't say anything of an apprentice.
+fn request_notice(customer_id: Text, request: Request) -> Notice? {
+  product = request.product
+  (subject, text) = match request.status {
+    :served(_) => (
+      Text("Your order is in the workshop"),
+      Text(
+        "Your wait is over: your order, {product.name}, is now in the workshop. We'll email you when it's ready, and you pay €{product.price} for the materials when you collect it. You can cancel until the work begins.\n"
+      ),
+    )
+    :waiting | :withdrawn => return none
+  }
+
+  Notice { customer_id, subject, text, is_counter_order: request.is_counter_request }
 }
 
 // Sends them until the server stops. account_mail.stet logs what's wrong with the settings.

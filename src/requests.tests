@@ -4,7 +4,7 @@ import tasks
 import server/scenarios { TestClient, anonymous, wait }
 import ./account { joined }
 import ./cast {
-  ask, fill_lenas_bench, FullShop, offered_to, order, seen_for_waiting_list, set_usual_limit,
+  ask, book, fill_lenas_bench, FullShop, offered_to, order, seen_for_waiting_list, set_usual_limit,
   taking_requests,
 }
 import ./main { play }
@@ -32,6 +32,14 @@ test "requests speak for practice until a product closes, and a withdrawal opens
 
     customers[0].send(Server.shop.withdraw(requests[0]))
     expect customers.map(place_of) == [none, 1, 2] and taking_requests(ann).size == 6
+
+    set_usual_limit(master, none)
+    expect book(master) == [
+      "1 Picture frame for ann by lena",
+      "2 Picture frame for cy by lena",
+      "3 Picture frame for di by lena",
+    ]
+    expect offered_to(ann).size == 6
   })
 }
 

@@ -14,13 +14,27 @@ import ./roles { Role }
 import ./state { Apprentice, State }
 
 // `was` is none for a new order, and `now` for one that's being removed.
-pub data Change { was: Piece?, now: Piece?, user_id: Text, is_by_master: Bool, at: Moment }
+pub data Change {
+  id: Text,
+  was: Piece?,
+  now: Piece?,
+  user_id: Text,
+  is_by_master: Bool,
+  at: Moment,
+}
 
 // Only `State.rules` may call this, as the claim in main.stet makes sure.
 pub fn each_order(before: State, after: State, tx: Tx, rule: fn(Change) -> Bool) -> Bool {
   is_by_master = tx.role >= Role.master.rank()
-  after.orders.all_changes(before.orders, (_, was, now) => {
-    rule(Change { was: open(was), now: open(now), user_id: tx.user_id, is_by_master, at: tx.now })
+  after.orders.all_changes(before.orders, (id, was, now) => {
+    rule(Change {
+      id,
+      was: open(was),
+      now: open(now),
+      user_id: tx.user_id,
+      is_by_master,
+      at: tx.now,
+    })
   })
 }
 
@@ -40,8 +54,12 @@ pub fn Change.keeps_terms(self) -> Bool {
     and (standings == old_order.standings or @was?.apprentice_id != @now?.apprentice_id)
 }
 
+// Whether it's a new order from the waiting list. The change that made it may be anyone's, and may
+// have made others first, so it has rules of its own.
+fn Change.is_served(self) -> Bool { @was is none and @now?.order.request_id is not none }
+
 pub fn Change.is_placed_as_listed(self, before: State) -> Bool {
-  if @was is not none { return true }
+  if @was is not none or @is_served() { return true }
   order = (@now else return true).order
   product = before.products.get(order.product_id) else return false
   product.is_listed
@@ -55,11 +73,30 @@ pub fn Change.is_placed_as_listed(self, before: State) -> Bool {
     and order.stage is :queued
 }
 
+// The request names its order, and never changes again, so it can't have a second.
+pub fn Change.is_made_as_asked(self, after: State) -> Bool {
+  if not @is_served() { return true }
+  order = (@now else return true).order
+  request_id = order.request_id else return true
+  Asked { customer_id, request } = open_request(after.requests.get(request_id)) else return false
+  request.status == :served(@id)
+    and order.product_id == request.product_id
+    and order.name == request.product.name
+    and order.description == request.product.description
+    and order.drawing == request.product.drawing
+    and order.price == request.product.price
+    and order.skills == request.product.skills
+    and order.wishes == request.wishes
+    and order.customer_id == customer_id
+    and order.is_counter_order == request.is_counter_request
+    and order.stage is :queued
+}
+
 // The limit on a customer's orders in a day goes by `placed_at`.
 pub fn Change.is_next_in_the_book(self, before: State) -> Bool {
   if @was is not none { return true }
   order = (@now else return true).order
-  order.number == before.orders.size() + 1 and order.placed_at == @at
+  (@is_served() or order.number == before.orders.size() + 1) and order.placed_at == @at
 }
 
 // ## Stages
@@ -174,13 +211,16 @@ pub fn Change.goes_to_no_invitee(self, accounts: Members) -> Bool {
 
 pub fn Change.goes_to_the_best(self, before: State) -> Bool {
   // This gathers the records as the code does, so what it accepts is proved from the rows.
-  claim if result and @now is some(piece) and @was?.apprentice_id != piece.apprentice_id {
+  claim if result
+      and not @is_served()
+      and @now is some(piece)
+      and @was?.apprentice_id != piece.apprentice_id {
     brief.gains_the_most(before, piece.apprentice_id, piece.order.skills, @was?.apprentice_id)
       and (@was is not none or brief.can_take(before, piece.apprentice_id, piece.order.skills))
   }
 
   Piece { apprentice_id, order } = @now else return true
-  if @was?.apprentice_id == apprentice_id { return true }
+  if @was?.apprentice_id == apprentice_id or @is_served() { return true }
   team = dispatch.team(before, without: @was?.apprentice_id)
 
   prove every bench in team {
@@ -211,13 +251,21 @@ fn is_no_better(rival: Bench, chosen: Bench, skills: [Text]) -> Bool {
 data Asked { customer_id: Text, request: Request }
 
 // `was` is none for a new request, and `now` for one that's being removed.
-pub data RequestChange { was: Asked?, now: Asked?, user_id: Text, is_by_master: Bool, at: Moment }
+pub data RequestChange {
+  id: Text,
+  was: Asked?,
+  now: Asked?,
+  user_id: Text,
+  is_by_master: Bool,
+  at: Moment,
+}
 
 // Only `State.rules` may call this, too.
 pub fn each_request(before: State, after: State, tx: Tx, rule: fn(RequestChange) -> Bool) -> Bool {
   is_by_master = tx.role >= Role.master.rank()
-  after.requests.all_changes(before.requests, (_, was, now) => {
+  after.requests.all_changes(before.requests, (id, was, now) => {
     rule(RequestChange {
+      id,
       was: open_request(was),
       now: open_request(now),
       user_id: tx.user_id,
@@ -263,6 +311,45 @@ pub fn RequestChange.is_withdrawn_by_its_owner(self) -> Bool {
   if @new_status() != :withdrawn { return true }
   Asked { customer_id, request } = @now else return true
   customer_id == @user_id and (@is_by_master or not request.is_counter_request)
+}
+
+pub fn RequestChange.is_served_by_an_order(self, after: State) -> Bool {
+  :served(order_id) = (@new_status() else return true) else return true
+  open(after.orders.get(order_id))?.order.request_id == @id
+}
+
+// Takes back the orders that this change made from requests, and goes down the list again. Each
+// request that someone can take has to be the next order, and with the best of them.
+pub fn serves_in_turn(before: State, after: State) -> Bool {
+  var line = after.waiting_ids(), unserved = copy after
+  _ = after.requests.all_changes(before.requests, (id, _, now) => {
+    if open_request(now)?.request.status is some(:served(order_id)) {
+      line.push(id)
+
+      // allow(lost-edit): This copy is only for working out how things stood.
+      unserved.orders.remove(order_id)
+    }
+
+    true
+  })
+
+  if line.is_empty() { return true }
+  var team = dispatch.team(unserved), number = unserved.orders.size() + 1
+  for id in line.sorted() {
+    Request { product, status, .. } =
+      (open_request(after.requests.get(id)) else return false).request
+    if team.any(bench => bench.can_take(product.skills)) == (status is :waiting) { return false }
+    :served(order_id) = status else continue
+    Piece { apprentice_id, order } = open(after.orders.get(order_id)) else return false
+    if order.number != number or not is_best(team, apprentice_id, product.skills) { return false }
+    for edit bench in team {
+      if bench.id == apprentice_id { bench = bench.with_piece(product.skills) }
+    }
+
+    number += 1
+  }
+
+  true
 }
 
 // ## The list of apprentices

@@ -128,7 +128,10 @@ fn check_takes_requests(db: State, id: Str) {
 fn check_has_room(db: State, user: User, now: Moment) {
   if access.may_order_for_others(access.caller(user)) { return }
   (orders, requests) = (receipts(db, user), slips(db, user))
-  today = orders.count(receipt => now - receipt.placed_at < 24h)
+
+  // An order that came from a request has already counted, from when they asked.
+  served = requests.filter_map(slip => if slip.status is :served(id) { copy id } else { none })
+  today = orders.count(receipt => now - receipt.placed_at < 24h and not served.has(receipt.id))
     + requests.count(slip => now - slip.asked_at < 24h)
   if today >= max_orders_in_a_day {
     fail calls.invalid("You've placed a lot of orders today. Please try again tomorrow.")
@@ -168,7 +171,7 @@ fn receipts(db: State, user: User) -> List<Receipt> {
   rows.filter_map(((id, stored)) => access.receipt(db, access.caller(user), id, stored))
 }
 
-// Gives the newest first.
+// Gives the newest first, and leaves out those that have become orders.
 export query my_requests(user: User, db: State) -> List<RequestSlip> {
   claim succeeds
     and (every shown in result {
@@ -176,7 +179,7 @@ export query my_requests(user: User, db: State) -> List<RequestSlip> {
         and access.request_slip(db, access.caller(user), shown.id, stored) == shown
     })
 
-  slips(db, user).reversed()
+  slips(db, user).filter(slip => slip.status is not :served(_)).reversed()
 }
 
 fn slips(db: State, user: User) -> List<RequestSlip> {

@@ -11,6 +11,7 @@ import ./model/practice { Trainee }
 import ./model/request { Request }
 import ./roles { Role }
 import ./rules { each_order, each_request }
+import ./waiting_list
 
 pub type UserName = Text
   where not it.is_blank() and it.char_count() <= 100, "Enter a name of up to 100 characters."
@@ -87,6 +88,10 @@ pub State is saved_state.Stored {
   keeps_jobs = true
   staff_role = Role.master.rank()
 
+  fn add_to_change(_before: State, edit after: State, edit tx: saved_state.Tx) {
+    waiting_list.serve(edit after, edit tx)
+  }
+
   // This runs after every change, whichever mutation, job or sign-up made it. If a rule is broken,
   // nothing is saved. Each `proved require` has `stet prove` show that no change can break one.
   fn rules(before: State, after: State, edit tx: saved_state.Tx) {
@@ -158,6 +163,13 @@ pub State is saved_state.Stored {
     kept_as_listed =
       tx.keeps_rule("an order is its sender's, for a product as it's listed", as_listed)
     proved require kept_as_listed
+
+    as_asked = each_order(before, after, tx, change => change.is_made_as_asked(after))
+    kept_as_asked = tx.keeps_rule(
+      "a request becomes at most one order, on its terms and for whoever asked",
+      as_asked,
+    )
+    proved require kept_as_asked
 
     in_turn = each_order(before, after, tx, change => change.is_next_in_the_book(before))
     kept_in_turn = tx.keeps_rule("a new order has the next number, and the time", in_turn)
@@ -232,6 +244,16 @@ pub State is saved_state.Stored {
     own_request = each_request(before, after, tx, change => change.is_withdrawn_by_its_owner())
     kept_own_request = tx.keeps_rule("only whoever asked withdraws a request", own_request)
     proved require kept_own_request
+
+    ordered = each_request(before, after, tx, change => change.is_served_by_an_order(after))
+    kept_ordered = tx.keeps_rule("a request that's served has its order", ordered)
+    proved require kept_ordered
+
+    // waiting_list.stet proves this one request at a time.
+    tx.guard_rule(
+      "requests are served in turn, as soon as someone can take them",
+      rules.serves_in_turn(before, after),
+    )
   }
 
   fn invariants(before: State, after: State, edit checks: saved_state.Checks) {

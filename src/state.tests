@@ -475,3 +475,64 @@ test "only whoever asked withdraws a request" {
   expect ending("bo", :withdrawn) == "" and ending(each("cy", "lena", "master"), :withdrawn) == rule
   expect ending("bo", :withdrawn, Request { ..bos_box(), is_counter_request: true }) == rule
 }
+
+// The order that Bo's request "a" should become.
+fn bos_order() -> Order {
+  Order { ..anns_box(), number: 3, customer_id: "bo", wishes: "In oak", request_id: "a" }
+}
+
+// Makes room on Jonas's bench, and gives him or `maker` this order for a request.
+fn serve_as(edit db: State, order: Order, maker: Str = "jonas", id: Str = "a") {
+  db.apprentices.put("jonas", Apprentice {
+    enrolled_at: Moment.epoch(),
+    presence: :present,
+    own_limit: 2,
+  })
+
+  db.orders.insert("3", Private(maker, order))
+  db.requests.put(id, Private("bo", bos_box(:served("3"))))
+}
+
+test "a request becomes at most one order, on its terms and for whoever asked" {
+  rule = "a request becomes at most one order, on its terms and for whoever asked"
+  expect broken_rule(with_request(), "master", db => serve_as(edit db, bos_order())) == ""
+  odd = each(
+    Order { ..bos_order(), price: 13 },
+    Order { ..bos_order(), name: "Crate" },
+    Order { ..bos_order(), description: "Plywood" },
+    Order { ..bos_order(), skills: ["glue"] },
+    Order { ..bos_order(), wishes: "" },
+    Order { ..bos_order(), customer_id: "master" },
+    Order { ..bos_order(), is_counter_order: true },
+    Order { ..bos_order(), request_id: "b" },
+  )
+  expect broken_rule(with_request(), "master", db => serve_as(edit db, odd)) == rule
+
+  ended = with_request(bos_box(each(:served("2"), :withdrawn)))
+  expect broken_rule(ended, "master", db => db.orders.insert("3", Private("jonas", bos_order())))
+    == rule
+}
+
+test "a request that's served has its order" {
+  expect ending("master", :served(each("2", "3"))) == "a request that's served has its order"
+}
+
+test "requests are served in turn, as soon as someone can take them" {
+  rule = "requests are served in turn, as soon as someone can take them"
+  expect broken_rule(with_request(), "master", db => serve_as(edit db, bos_order(), "lena")) == rule
+  expect broken_rule(with_request(), "master", db => serve_as(edit db, Order {
+    ..bos_order(),
+    number: 4,
+  })) == rule
+
+  // `run_rules` would serve this one before the rule saw it.
+  var roomy = with_request()
+  roomy.usual_limit = 2
+  expect not rules.serves_in_turn(roomy, roomy)
+
+  var two = with_request()
+  two.requests.insert("b", Private("bo", bos_box()))
+  expect broken_rule(two, "master", db => serve_as(edit db, bos_order())) == ""
+  later = Order { ..bos_order(), request_id: "b" }
+  expect broken_rule(two, "master", db => serve_as(edit db, later, id: "b")) == rule
+}

@@ -47,6 +47,7 @@ pub data Order {
   stage: Stage = :queued,
   history: List<Event> = [],
   is_counter_order: Bool = false,  // A master placed it. The first release didn't record that.
+  request_id: Text? = none,        // if it came from the waiting list
 }
 
 // An order with the apprentice who has it.

@@ -3,7 +3,7 @@ import ./catalog { Product }
 import ./order { Remark }
 
 // A request only ever leaves `waiting`, and does that once.
-pub type Status = waiting | withdrawn
+pub type Status = waiting | served(order_id: Text) | withdrawn
 
 // The product is copied in, so that the order has the terms that its customer read.
 pub data Request {

@@ -1,0 +1,169 @@
+// How requests become orders. dispatch.tests also compares that with a plain model.
+import calls { Edit }
+import tasks
+import server/scenarios { checkpoint, kill, start, wait }
+import ./account { joined }
+import ./apprentices
+import ./cast {
+  ask, book, fill_lenas_bench, FullShop, mail_to, maker_of, offered_to, open_with_suggested_catalog,
+  order, see_through, seen_for_waiting_list, set_own_limit, set_usual_limit, step_call,
+  taking_requests,
+}
+import ./main { play }
+import ./model/catalog { Times }
+import ./people { invited, send_invitation }
+import ./records
+import ./shop
+import ./skills
+import ./workshop
+
+with scenarios
+
+test "a request waits until a piece has passed and left room, and its customer is then mailed" {
+  play(() => {
+    master = open_with_suggested_catalog()
+    ((lena, lena_id), (jonas, _)) = (invited("lena", :apprentice), invited("jonas", :apprentice))
+    (ann, bo, since) = (joined("ann"), joined("bo"), checkpoint())
+    set_usual_limit(master, 2)
+    set_own_limit(master, lena_id, 1)
+    stools = [1, 2, 3].map(_ => order(ann, "Kitchen stool"))
+    expect stools.map(id => maker_of(master, id)) == ["lena", "jonas", "jonas"]
+    expect offered_to(bo).is_empty() and taking_requests(bo).size == 6
+
+    _ = ask(bo, "Wall shelf")
+    set_usual_limit(master, 1)
+    expect master.send(Server.records.everyone()).map(it => it.queue) == [1, 2]
+    see_through(master, jonas, stools[1])
+    lena.send(step_call(master, stools[0], :finish))
+    expect bo.send(Server.shop.my_requests())[0].place == 1 and book(master).size == 3
+
+    master.send(step_call(master, stools[0], :pass))
+    expect book(master)[3..] == ["4 Wall shelf for bo by lena"]
+    mail = mail_to("bo", since)
+    expect mail.size == 1 and mail[0].contains("€19.00") and mail[0].contains("now in the workshop")
+    expect not mail[0].contains("lena") and not mail[0].contains("jonas")
+  })
+}
+
+test "a request that nobody needs holds up nobody, and is served once a newcomer has accepted" {
+  play(() => {
+    FullShop { master, lena, lena_id, anns, .. } = fill_lenas_bench("Picture frame")
+    _ = (
+      ask(joined("bo"), "Picture frame"),
+      ask(joined("cy"), "Wall shelf"),
+      ask(joined("di"), "Kitchen stool"),
+    )
+    gluing = copy master.send(Server.skills.list())[7].id
+    _ = master.send(Server.apprentices.set_target(lena_id, gluing, Edit<Times?>.of(none, 1)))
+    see_through(master, lena, anns)
+    expect book(master)[1..] == ["2 Wall shelf for cy by lena"]
+
+    mia = send_invitation(master, "mia", :apprentice)
+    set_own_limit(master, mia.id, 2)
+    kill()
+    start([])
+    expect book(master).size == 2
+    _ = mia.accept()
+    expect book(master)[2..] == ["3 Picture frame for bo by mia", "4 Kitchen stool for di by mia"]
+  })
+}
+
+test "a reassigned piece goes over a limit only if nobody has room, and makes room for a request" {
+  play(() => {
+    master = open_with_suggested_catalog()
+    _ = (invited("lena", :apprentice), invited("jonas", :apprentice))
+    ann = joined("ann")
+    set_usual_limit(master, 1)
+    stools = [1, 2].map(_ => order(ann, "Kitchen stool"))
+    bo = joined("bo")
+    _ = ask(bo, "Wall shelf")
+    master.send(step_call(master, stools[0], :reassign))
+    expect book(master) == [
+      "1 Kitchen stool for ann by jonas",
+      "2 Kitchen stool for ann by jonas",
+      "3 Wall shelf for bo by lena",
+    ]
+
+    (_, emil_id) = invited("emil", :apprentice)
+    for skill in master.send(Server.skills.list()) {
+      _ = master.send(Server.apprentices.set_target(emil_id, skill.id, Edit<Times?>.of(none, 0)))
+    }
+
+    shelf = copy bo.send(Server.shop.my_orders())[0].id
+    expect master.send(Server.workshop.successor(shelf)).name == "emil"
+  })
+}
+
+test "a master's request is the workshop's, and a customer's stays theirs, whoever makes room" {
+  play(() => {
+    FullShop { master, lena, ann, anns, .. } = fill_lenas_bench("Bread board")
+    (otto, otto_id) = invited("otto", :master)
+    (shelf, since) = (ask(otto, "Wall shelf", "For Frau Weber"), checkpoint())
+    master.send(Server.people.set_role(otto_id, :customer))
+    expect otto.send(Server.shop.my_requests()).is_empty()
+    expect otto.send(Server.shop.withdraw(shelf)) fails e and e.kind is :not_found
+    for _ in 0..4 { _ = ask(ann, "Kitchen stool") }
+    expect ask(ann, "Dovetailed box") fails e and e.message.contains("You have 5 orders")
+
+    see_through(master, lena, anns)
+    expect book(master)[1..] == ["2 Wall shelf for otto by lena"]
+    expect otto.send(Server.shop.my_orders()).is_empty() and mail_to("otto", since).is_empty()
+    see_through(master, lena, master.send(Server.workshop.order_book())[1].id)
+    expect book(master)[2..] == ["3 Kitchen stool for ann by lena"]
+    expect ann.send(Server.shop.my_orders()).map(it => copy it.name)
+      == ["Kitchen stool", "Bread board"]
+    expect ann.send(Server.shop.my_requests()).map(it => it.place) == [3, 2, 1]
+  })
+}
+
+test "a request counts once toward the fifteen, from when they asked" {
+  play(() => {
+    FullShop { master, ann, anns, .. } = fill_lenas_bench("Bread board")
+    (bo, hours_waited) = (joined("bo"), each(1, 25))
+    _ = ask(bo, "Wall shelf")
+    wait(1h * hours_waited)
+    ann.send(Server.shop.cancel(anns))
+    set_usual_limit(master, none)
+    for _ in 0..if hours_waited < 24 { 14 } else { 15 } {
+      bo.send(Server.shop.cancel(order(bo, "Kitchen stool")))
+    }
+
+    expect order(bo, "Kitchen stool") fails e and e.message.contains("try again tomorrow")
+  })
+}
+
+test "when room is made, a withdrawal comes first or is refused, and no new order gets ahead" {
+  play(() => {
+    FullShop { master, ann, anns, .. } = fill_lenas_bench("Bread board")
+    (bo, cy, di) = (joined("bo"), joined("cy"), joined("di"))
+    (bos, _) = (ask(bo, "Wall shelf"), ask(cy, "Kitchen stool"))
+    ordering = Server.shop.place(seen_for_waiting_list(di, "Tool tote"), "")
+    replies = simulate(only: [], () => tasks.map_index(3, i => match i {
+      0 => bo.post_call(Server.shop.withdraw(bos))
+      1 => ann.post_call(Server.shop.cancel(anns))
+      else => di.post_call(ordering)
+    }))
+
+    expect replies[2].contains("no longer on offer")
+    if replies[0].status() < 300 {
+      expect book(master)[1..] == ["2 Kitchen stool for cy by lena"]
+    } else {
+      expect replies[0].contains("just become an order")
+        and book(master)[1..] == ["2 Wall shelf for bo by lena"]
+    }
+  })
+}
+
+test "a request becomes one order and its customer is mailed, even if the server crashes" {
+  play(() => {
+    FullShop { master, ann, anns, .. } = fill_lenas_bench("Bread board")
+    (_, since) = (ask(joined("bo"), "Wall shelf"), checkpoint())
+    _ = simulate(() => ann.post_call(Server.shop.cancel(anns)))
+    ann.send(Server.shop.cancel(anns))
+    kill()
+    start([])
+    expect book(master)[1..] == ["2 Wall shelf for bo by lena"]
+    wait(15m)
+    expect not mail_to("bo", since).is_empty()
+  })
+}
