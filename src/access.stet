@@ -6,7 +6,7 @@ import server/private_rows { Private, Reader }
 import ./account
 import ./model/catalog { Drawing, Euros }
 import ./model/order { Event, Order, Piece, Stage, Step }
-import ./model/request { Request, Status }
+import ./model/request { Asked, Request, Status }
 import ./roles { Role }
 import ./state { State }
 
@@ -160,6 +160,16 @@ pub fn cancel_own_order(edit db: State, tx: Tx, id: Str) {
 }
 
 // ## The waiting list
+
+// The master may open any request.
+pub fn request(_: Staff, db: State, id: Str) -> Asked {
+  stored = db.requests.get(id) else fail calls.not_found("There's no such request.")
+  Asked {
+    customer_id: stored.owner,
+    request: stored.read(private_rows.read_as(stored.owner))
+      else panic("the reader is its owner's"),
+  }
+}
 
 // All that a customer may see of their request. `place` is none unless it's waiting.
 pub data RequestSlip {

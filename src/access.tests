@@ -3,7 +3,10 @@ import server/access_test { Customer }
 import server/scenarios { Reply, TestClient, anonymous }
 import server/two_worlds
 import ./account { joined, signed_in }
-import ./cast { assemble, Cast, order, seen_offer, set_usual_limit, step_call }
+import ./cast {
+  ask, assemble, Cast, order, seen_for_waiting_list, seen_offer, set_own_limit, set_usual_limit,
+  step_call,
+}
 import ./main { play }
 import ./model/catalog { Limit, Times }
 import ./people { invited }
@@ -12,6 +15,7 @@ import ./skills { add_skill }
 import ./apprentices
 import ./shop
 import ./setup
+import ./workshop
 
 // This fails if a user can see or change what's another's, or use what's only for the master. It
 // finds each export by itself.
@@ -29,7 +33,7 @@ test "each route keeps users apart" with scenarios {
 test "only the master can tell what someone's email address is" with scenarios {
   set_time_limit(5m)
   two_worlds.run(play, worlds => {
-    cast = assemble()
+    cast = assemble_with_waiting_list()
     Cast { master, ann, lena, .. } = cast
     _ = worlds.secretly_either(
       owner: master,
@@ -46,7 +50,7 @@ test "a customer can't tell how an apprentice is doing, and nor can another appr
     with scenarios {
   set_time_limit(5m)
   two_worlds.run(play, worlds => {
-    cast = assemble()
+    cast = assemble_with_waiting_list()
     (anns_stool, masters_box) = (order(cast.ann, "Stool"), order(cast.master, "Box"))
     cast.step(cast.master, masters_box, :reassign)
     for id in [anns_stool, masters_box] { cast.step(cast.lena, id, :finish) }
@@ -72,7 +76,7 @@ test "a customer can't tell what the master has said, whatever becomes of the pi
     with scenarios {
   set_time_limit(5m)
   two_worlds.run(play, worlds => {
-    cast = assemble()
+    cast = assemble_with_waiting_list()
     cast.master.send(Server.apprentices.set_away(cast.jonas_id, true))
     _ = set_lenas_sawing(cast, none, 20)
     ids = [1, 2, 3, 4].map(_ => order(cast.ann, "Stool"))
@@ -85,6 +89,25 @@ test "a customer can't tell what the master has said, whatever becomes of the pi
     )
 
     try_remaining_writes(cast, [cast.ann, anonymous()])
+  })
+}
+
+test "only whoever asked and the masters can tell whose a request is, or what it says"
+    with scenarios {
+  set_time_limit(5m)
+  two_worlds.run(play, worlds => {
+    cast = assemble_with_waiting_list()
+    (bo, cy) = (joined("bo"), joined("cy"))
+    spoon = seen_for_waiting_list(bo, "Spoon")
+    outsiders = [copy cast.ann, copy cast.lena, copy cast.jonas, anonymous()]
+    _ = worlds.secretly_either(
+      owner: cast.master,
+      outsiders: outsiders,
+      () => bo.post_call(Server.shop.ask(spoon, "In pink")),
+      () => cy.post_call(Server.shop.ask(spoon, "In blue")),
+    )
+
+    try_remaining_writes(cast, outsiders)
   })
 }
 
@@ -106,6 +129,17 @@ fn remark_at_every_step(cast: Cast, ids: [Text], remark: Str) -> Reply {
   cast.master.post_call(step_call(cast.master, ids[3], :reassign, remark))
 }
 
+// Only Mia needs a spoon, and she has no room, so it takes requests.
+fn assemble_with_waiting_list() -> Cast {
+  cast = assemble()
+  (carving, (_, mia_id)) = (add_skill(cast.master, "Carving", 0), invited("mia", :apprentice))
+  _ = add_product(cast.master, "Spoon", 3, [carving])
+  _ = cast.master.send(Server.apprentices.set_target(mia_id, carving, Edit<Times?>.of(none, 20)))
+  set_own_limit(cast.master, mia_id, 1)
+  _ = order(cast.master, "Spoon")
+  cast
+}
+
 fn set_lenas_sawing(cast: Cast, was: Times?, now: Times) -> Reply {
   change = Edit.of(was, some(now))
   cast.master.post_call(Server.apprentices.set_target(cast.lena_id, cast.sawing, change))
@@ -115,18 +149,26 @@ fn set_lenas_sawing(cast: Cast, was: Times?, now: Times) -> Reply {
 fn try_remaining_writes(cast: Cast, outsiders: [TestClient]) {
   for outsider in outsiders {
     _ = outsider.post_call(Server.shop.place(seen_offer(outsider, "Stool"), ""))
+    _ = outsider.post_call(Server.shop.ask(seen_for_waiting_list(outsider, "Spoon"), ""))
     _ = outsider.post_call(Server.setup.set_collection(Edit.of("", "My house")))
     _ = outsider.post_call(Server.apprentices.set_limit(cast.lena_id, Edit<Limit?>.of(none, 1)))
     _ = outsider.post_call(Server.setup.add_suggested_catalog())
   }
 }
 
-// The catalog and the apprentice belong to no one customer, so they're made before either comes.
+// The catalog and the apprentices belong to no one customer, so they're made before either comes.
 fn play_with_workshop(scene: fn()) {
   play(() => {
     master = signed_in("master")
     _ = add_product(master, "Stool", 18, [add_skill(master, "Sawing", 99)])
-    _ = invited("lena", :apprentice)
+    (_, lena_id) = invited("lena", :apprentice)
+
+    // Only Jonas needs a shelf, and he has no room, so it takes requests.
+    planing = add_skill(master, "Planing", 99)
+    _ = add_product(master, "Shelf", 20, [planing])
+    _ = master.send(Server.apprentices.set_target(lena_id, planing, Edit<Times?>.of(none, 0)))
+    set_own_limit(master, invited("jonas", :apprentice).1, 1)
+    _ = order(master, "Shelf")
     scene()
   })
 }
@@ -145,8 +187,7 @@ fn set_up_users(name: Str) -> Customer {
   (leaver, leaver_id) = invited("left-{name}", :master)
   _ = order(user, "Stool", "From {name}")
   take_each_step(master, lena, user)
-  set_usual_limit(master, 20)
-  set_usual_limit(master, none)
+  wait_for_a_shelf(master, user, name)
   Customer {
     people: [user],
     staff: [copy master, copy lena],
@@ -168,4 +209,13 @@ fn take_each_step(master: TestClient, lena: TestClient, customer: TestClient) {
   }
 
   master.send(step_call(master, canceled, :cancel, "No wood."))
+}
+
+// The last request is still waiting when the others try it.
+fn wait_for_a_shelf(master: TestClient, customer: TestClient, name: Str) {
+  set_usual_limit(master, 20)
+  set_usual_limit(master, none)
+  customer.send(Server.shop.withdraw(ask(customer, "Shelf", "From {name}")))
+  master.send(Server.workshop.decline(ask(customer, "Shelf", "From {name}"), "Sorry, {name}."))
+  _ = ask(customer, "Shelf", "From {name}")
 }

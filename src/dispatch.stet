@@ -9,7 +9,7 @@ import ./model/catalog { Product }
 import ./model/matching { Availability }
 import ./model/order { Order, Piece }
 import ./model/practice { Bench }
-import ./model/request { Request }
+import ./model/request { Asked }
 import ./rules
 import ./state { State }
 
@@ -51,15 +51,25 @@ pub fn offered(db: State) -> List<(Text, Product)> {
 
 // The benches as they'd be if there were no limits, and the waiting requests were served.
 fn foresee(db: State, benches: [Bench]) -> List<Bench> {
-  matching.foresee(benches, db.waiting_ids().map(id => open_request(db, id).1))
+  matching.foresee(benches, db.waiting_ids().map(id => open_request(db, id).request))
 }
 
-// A request that has to be there, after the id of whoever asked.
-pub fn open_request(db: State, id: Str) -> (Text, Request) {
+// The request has to be there.
+pub fn open_request(db: State, id: Str) -> Asked {
   stored = db.requests.get(id) else panic("the id came from the table")
-  request: Request =
-    stored.read(private_rows.read_as(stored.owner)) else panic("the reader is its owner's")
-  (copy stored.owner, request)
+  Asked {
+    customer_id: stored.owner,
+    request: stored.read(private_rows.read_as(stored.owner))
+      else panic("the reader is its owner's"),
+  }
+}
+
+// The ids of the waiting requests in which nobody who is taking orders has an unmet skill.
+pub fn unneeded_requests(_: Staff, db: State) -> List<Text> {
+  waiting = db.waiting_ids()
+  if waiting.is_empty() { return [] }
+  benches = team(db)
+  waiting.filter(id => not matching.is_needed(benches, open_request(db, id).request.product.skills))
 }
 
 pub data Stock { id: Text, product: Product, availability: Availability }
@@ -78,15 +88,23 @@ pub fn stock(db: State) -> List<Stock> {
 // Who'd get the next order for a product, and how many more it would take to end the offer.
 pub data Proposal { apprentice: Text, gain: Int, orders_left: Int }
 
-// By product id. A product that nobody can take has none.
-pub fn proposals(_: Staff, db: State) -> Map<Text, Proposal> {
-  benches = team(db)
-  var found = Map<Text, Proposal>()
-  for row in db.products.all() {
-    if proposal(db, benches, row.value().skills) is some(next) { found[row.key()] = next }
-  }
+// A product that nobody can take has no proposal.
+pub data Outlook { availability: Availability, proposal: Proposal? }
 
-  found
+// By product id.
+pub fn outlooks(_: Staff, db: State) -> Map<Text, Outlook> {
+  benches = team(db)
+  foreseen = foresee(db, benches)
+  Map.of(
+    db.products.all().to_list(),
+    ((id, product)) => (
+      copy id,
+      Outlook {
+        availability: matching.availability(benches, foreseen, product),
+        proposal: proposal(db, benches, product.skills),
+      },
+    ),
+  )
 }
 
 fn proposal(db: State, benches: [Bench], skills: [Text]) -> Proposal? {

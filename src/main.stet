@@ -26,12 +26,14 @@ claim never uses private_rows.read_as except [
   access.reader_for,
   access.receipt,
   access.cancel_own_order,
+  access.request,
   access.request_slip,
   access.withdraw_own_request,
   dispatch.is_offered,
   dispatch.offered,
   dispatch.stock,
-  dispatch.proposals,
+  dispatch.outlooks,
+  dispatch.unneeded_requests,
   dispatch.successor,
   dispatch.assign,
   waiting_list.serve,

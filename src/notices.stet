@@ -6,6 +6,7 @@ import smtp
 import server/backend { Tx }
 import server/jobs
 import server/mail
+import ../share/wording { unlisted_reason }
 import ./access
 import ./account
 import ./mail_settings { Mailer }
@@ -71,10 +72,19 @@ fn request_notice(customer_id: Text, request: Request) -> Notice? {
         "Your wait is over: your order, {product.name}, is now in the workshop. We'll email you when it's ready, and you pay €{product.price} for the materials when you collect it. You can cancel until the work begins.\n"
       ),
     )
-    :waiting | :withdrawn => return none
+    :declined(reason) => refusal(product.name, reason)
+    :unlisted => refusal(product.name, unlisted_reason)
+    :waiting | :withdrawn | :account_disabled => return none
   }
 
   Notice { customer_id, subject, text, is_counter_order: request.is_counter_request }
+}
+
+fn refusal(name: Str, reason: Str) -> (Text, Text) {
+  (
+    "Your request has been declined",
+    "We're sorry, but we've had to take your request, {name}, off the waiting list. You owe nothing.\n\n{reason}\n",
+  )
 }
 
 // Sends them until the server stops. account_mail.stet logs what's wrong with the settings.

@@ -14,6 +14,7 @@ import ./apprentices
 import ./roles
 import ./roles { Role }
 import ./state { database, State }
+import ./waiting_list
 
 // If the role went to whoever joined first, a stranger could take over a new server. If no master
 // can sign in, a new ADMIN_EMAIL adds another, who can then disable the old ones.
@@ -109,6 +110,7 @@ export mutation set_disabled(
 ) {
   if is_disabled {
     members.disable(edit tx, id, members.as_staff(staff), database)
+    waiting_list.end_for_disabled_account(staff, edit db, id)
   } else {
     members.enable(edit tx, id, members.as_staff(staff), database)
   }

@@ -3,6 +3,7 @@ import calls { Edit, Seen }
 import server/backend { Staff, Tx }
 import ./dispatch { Proposal }
 import ./model/catalog { Description, Drawing, Name, Price, Product, SkillIds }
+import ./model/matching { Availability }
 import ./state { State }
 
 pub data ProductDetails {
@@ -18,7 +19,9 @@ pub data ListedProduct {
   key id: Text,
   details: ProductDetails,
   skill_names: List<Text>,
+  availability: Availability,
   proposal: Proposal?,
+  waiting: Int,
 }
 
 fn ProductDetails.new(product: Product) -> ProductDetails {
@@ -29,12 +32,14 @@ fn ProductDetails.new(product: Product) -> ProductDetails {
 export query list(staff: Staff, db: State) -> List<ListedProduct> {
   claim dispatch.team.calls.size <= 1  // It reads every order.
 
-  proposals = dispatch.proposals(staff, db)
+  outlooks = dispatch.outlooks(staff, db)
   db.products.all().map(row => ListedProduct {
     id: row.key(),
     details: ProductDetails(row.value()),
     skill_names: db.skill_names(row.value().skills),
-    proposal: proposals.get(row.key()),
+    availability: outlooks[row.key()].availability,
+    proposal: outlooks[row.key()].proposal,
+    waiting: db.requests.count_by(it => it.waiting, row.key()),
   })
 }
 

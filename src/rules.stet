@@ -9,7 +9,7 @@ import ./dispatch
 import ./model/matching
 import ./model/order { Order, Piece, Stage, Step }
 import ./model/practice { Bench }
-import ./model/request { Request, Status }
+import ./model/request { Asked, Request, Status }
 import ./roles { Role }
 import ./state { Apprentice, State }
 
@@ -80,6 +80,7 @@ pub fn Change.is_made_as_asked(self, after: State) -> Bool {
   request_id = order.request_id else return true
   Asked { customer_id, request } = open_request(after.requests.get(request_id)) else return false
   request.status == :served(@id)
+    and is_listed(after, order.product_id)
     and order.product_id == request.product_id
     and order.name == request.product.name
     and order.description == request.product.description
@@ -91,6 +92,8 @@ pub fn Change.is_made_as_asked(self, after: State) -> Bool {
     and order.is_counter_order == request.is_counter_request
     and order.stage is :queued
 }
+
+fn is_listed(db: State, product_id: Str) -> Bool { db.products.get(product_id)?.is_listed == true }
 
 // The limit on a customer's orders in a day goes by `placed_at`.
 pub fn Change.is_next_in_the_book(self, before: State) -> Bool {
@@ -248,8 +251,6 @@ fn is_no_better(rival: Bench, chosen: Bench, skills: [Text]) -> Bool {
 
 // ## Requests
 
-data Asked { customer_id: Text, request: Request }
-
 // `was` is none for a new request, and `now` for one that's being removed.
 pub data RequestChange {
   id: Text,
@@ -311,6 +312,16 @@ pub fn RequestChange.is_withdrawn_by_its_owner(self) -> Bool {
   if @new_status() != :withdrawn { return true }
   Asked { customer_id, request } = @now else return true
   customer_id == @user_id and (@is_by_master or not request.is_counter_request)
+}
+
+pub fn RequestChange.is_ended_for_cause(self, after: State) -> Bool {
+  request = (@now else return true).request
+  match @new_status() else return true {
+    :declined(reason) => @is_by_master and not reason.is_blank()
+    :unlisted => not is_listed(after, request.product_id)
+    :account_disabled => @is_by_master and not request.is_counter_request
+    :waiting | :served(_) | :withdrawn => true
+  }
 }
 
 pub fn RequestChange.is_served_by_an_order(self, after: State) -> Bool {

@@ -245,6 +245,11 @@ pub State is saved_state.Stored {
     kept_own_request = tx.keeps_rule("only whoever asked withdraws a request", own_request)
     proved require kept_own_request
 
+    for_cause = each_request(before, after, tx, change => change.is_ended_for_cause(after))
+    kept_for_cause =
+      tx.keeps_rule("only the master declines a request, and for a reason", for_cause)
+    proved require kept_for_cause
+
     ordered = each_request(before, after, tx, change => change.is_served_by_an_order(after))
     kept_ordered = tx.keeps_rule("a request that's served has its order", ordered)
     proved require kept_ordered

@@ -513,6 +513,15 @@ test "a request becomes at most one order, on its terms and for whoever asked" {
     == rule
 }
 
+test "only the master declines a request, and for a reason" {
+  rule = "only the master declines a request, and for a reason"
+  status: Status = each(:declined("No oak."), :account_disabled)
+  expect ending("master", status) == "" and ending(each("bo", "cy", "lena"), status) == rule
+  expect ending("master", each(:declined(" "), :unlisted)) == rule
+  expect ending("master", :account_disabled, Request { ..bos_box(), is_counter_request: true })
+    == rule
+}
+
 test "a request that's served has its order" {
   expect ending("master", :served(each("2", "3"))) == "a request that's served has its order"
 }

@@ -1,8 +1,9 @@
-// How requests become orders. dispatch.tests also compares that with a plain model.
-import calls { Edit }
+// How requests become orders, or are declined. dispatch.tests also compares that with a plain
+// model.
+import calls { Edit, Seen }
 import tasks
 import server/scenarios { checkpoint, kill, start, wait }
-import ./account { joined }
+import ./account { joined, signed_in }
 import ./apprentices
 import ./cast {
   ask, book, fill_lenas_bench, FullShop, mail_to, maker_of, offered_to, open_with_suggested_catalog,
@@ -11,7 +12,8 @@ import ./cast {
 }
 import ./main { play }
 import ./model/catalog { Times }
-import ./people { invited, send_invitation }
+import ./people { id_of, invited, send_invitation }
+import ./products { change_product }
 import ./records
 import ./shop
 import ./skills
@@ -55,6 +57,7 @@ test "a request that nobody needs holds up nobody, and is served once a newcomer
     )
     gluing = copy master.send(Server.skills.list())[7].id
     _ = master.send(Server.apprentices.set_target(lena_id, gluing, Edit<Times?>.of(none, 1)))
+    expect master.send(Server.workshop.waiting()).map(it => it.is_needed) == [false, true, true]
     see_through(master, lena, anns)
     expect book(master)[1..] == ["2 Wall shelf for cy by lena"]
 
@@ -165,5 +168,85 @@ test "a request becomes one order and its customer is mailed, even if the server
     expect book(master)[1..] == ["2 Wall shelf for bo by lena"]
     wait(15m)
     expect not mail_to("bo", since).is_empty()
+  })
+}
+
+// ## Ending
+
+test "an ended request never comes back, and the one that's left is served at its old price" {
+  play(() => {
+    FullShop { master, ann, anns, .. } = fill_lenas_bench("Bread board")
+    (cy, di, ed, bo) = (joined("cy"), joined("di"), joined("ed"), joined("bo"))
+    (shelf, stool) = (
+      seen_for_waiting_list(bo, "Wall shelf").value,
+      seen_for_waiting_list(bo, "Kitchen stool").value,
+    )
+    (_, dis, _) = (ask(cy, "Wall shelf"), ask(di, "Dovetailed box"), ask(ed, "Tool tote"))
+    (_, since) = (ask(bo, "Kitchen stool", "For a child"), checkpoint())
+
+    change_product(master, stool.id, it => { it.price = 30 })
+    for is_listed in [false, true] {
+      change_product(master, shelf.id, it => { it.is_listed = is_listed })
+    }
+
+    expect master.send(Server.workshop.decline(dis, " ")) fails e
+      and e.message == "Tell the customer why."
+    master.send(Server.workshop.decline(dis, "No cherry left"))
+    expect master.send(Server.workshop.decline(dis, "Again")) fails e
+      and e.message.contains("no longer waiting")
+    for is_disabled in [true, false] {
+      master.send(Server.people.set_disabled(id_of(master, "ed"), is_disabled))
+    }
+
+    expect mail_to("cy", since).map(it => it.contains("out of the shop")) == [true]
+    expect mail_to("di", since).map(it => it.contains("No cherry left")) == [true]
+    expect mail_to("ed", since).is_empty() and mail_to("bo", since).is_empty()
+    expect master.send(Server.workshop.waiting()).map(it => copy it.customer) == ["bo"]
+    expect [cy, di, signed_in("ed")].map(it => copy it.send(Server.shop.my_requests())[0].status)
+      == [:unlisted, :declined("No cherry left"), :account_disabled]
+
+    ann.send(Server.shop.cancel(anns))
+    expect book(master)[1..] == ["2 Kitchen stool for bo by lena"]
+    expect mail_to("bo", since).map(it => it.contains("€24.00")) == [true]
+    bos = bo.send(Server.shop.my_orders())
+    expect bos.map(it => "{it.price} {it.wishes}") == ["24.00 For a child"]
+    expect bo.send(Server.shop.my_requests()).is_empty()
+      and ann.send(Server.shop.my_orders()).size == 1
+    bo.send(Server.shop.cancel(bos[0].id))
+    expect book(master).size == 2
+  })
+}
+
+test "removing a product declines its requests, and disabling a master ends only their own" {
+  play(() => {
+    master = fill_lenas_bench("Bread board").master
+    (otto, otto_id) = invited("otto")
+    _ = ask(otto, "Kitchen stool")
+    master.send(Server.people.set_role(otto_id, :master))
+    (_, _, since) = (ask(otto, "Tool tote"), ask(otto, "Wall shelf"), checkpoint())
+    tote = copy seen_for_waiting_list(otto, "Tool tote").value.id
+    master.send(Server.products.remove(tote, Seen.of(master.send(Server.products.one(tote)))))
+    expect mail_to("otto", since).map(it => it.contains("Tool tote")) == [true]
+    master.send(Server.people.set_disabled(otto_id, true))
+    expect master.send(Server.workshop.waiting()).map(it => copy it.name) == ["Wall shelf"]
+  })
+}
+
+test "only the master sees the list or declines, and only whoever asked withdraws" {
+  play(() => {
+    FullShop { master, lena, ann, .. } = fill_lenas_bench("Bread board")
+    bos = ask(joined("bo"), "Wall shelf")
+    for user in [copy lena, copy ann] {
+      expect user.send(Server.workshop.waiting()) fails e and e.kind is :forbidden
+      expect user.send(Server.workshop.decline(bos, "No.")) fails e and e.kind is :forbidden
+    }
+
+    for user in [lena, ann, copy master] {
+      expect user.send(Server.shop.withdraw(each(copy bos, "none"))) fails e
+        and e.message == "There's no such request."
+      expect user.send(Server.shop.my_requests()).is_empty()
+    }
+
+    expect master.send(Server.workshop.waiting()).size == 1
   })
 }

@@ -1,10 +1,15 @@
 // The master's view of all the work.
-import server/backend { Staff }
+import calls
+import server/backend { Staff, Tx }
 import ./access
 import ./account
 import ./dispatch
+import ./model/catalog { Euros }
+import ./model/order { Remark }
+import ./model/request { Asked, Request }
 import ./pieces { Ticket }
 import ./state { State }
+import ./waiting_list
 
 // Both are none if nobody else is taking orders.
 pub data Successor { id: Text?, name: Text? }
@@ -25,4 +30,46 @@ export query successor(staff: Staff, db: State, id: Text) -> Successor {
 fn all_tickets(staff: Staff, db: State) -> List<Ticket> {
   master = access.master(staff)
   db.orders.all().keys().map(id => pieces.ticket(db, master, id, access.piece(db, master, id)))
+}
+
+// `is_needed` is false if nobody who is taking orders has an unmet skill in it.
+pub data WaitingRequest {
+  key id: Text,
+  name: Text,
+  price: Euros,
+  customer: Text,
+  wishes: Text,
+  asked_at: Moment,
+  is_needed: Bool,
+}
+
+// Gives the oldest first.
+export query waiting(staff: Staff, db: State) -> List<WaitingRequest> {
+  unneeded = dispatch.unneeded_requests(staff, db)
+  db.waiting_ids().map(id => {
+    Asked { customer_id, request } = access.request(staff, db, id)
+    WaitingRequest {
+      id,
+      name: request.product.name,
+      price: request.product.price,
+      customer: account.name_of(db, customer_id),
+      wishes: request.wishes,
+      asked_at: request.asked_at,
+      is_needed: not unneeded.has(id),
+    }
+  })
+}
+
+// Nothing about a request changes while it waits, so its id says all that the master saw.
+export mutation decline(staff: Staff, edit db: State, edit tx: Tx, id: Text, reason: Remark) {
+  Asked { customer_id, request } = access.request(staff, db, id)
+  if request.status is not :waiting { fail calls.invalid("That request is no longer waiting.") }
+  if reason.is_blank() {
+    fail calls.invalid("Tell the customer why.", field: "reason")
+  }
+
+  waiting_list.settle(edit db, edit tx, id, customer_id, Request {
+    ..request,
+    status: :declined(reason),
+  })
 }

@@ -3,7 +3,13 @@ import ./catalog { Product }
 import ./order { Remark }
 
 // A request only ever leaves `waiting`, and does that once.
-pub type Status = waiting | served(order_id: Text) | withdrawn
+pub type Status =
+  | waiting
+  | served(order_id: Text)
+  | withdrawn
+  | declined(reason: Remark)
+  | unlisted  // Its product was unlisted or removed.
+  | account_disabled
 
 // The product is copied in, so that the order has the terms that its customer read.
 pub data Request {
@@ -14,3 +20,6 @@ pub data Request {
   is_counter_request: Bool,  // A master asked.
   status: Status = :waiting,
 }
+
+// A request with whoever made it.
+pub data Asked { customer_id: Text, request: Request }
