@@ -1,16 +1,19 @@
 // Joining the waiting list and leaving it. waiting_list.tests has what the workshop then does.
 import calls { Seen }
 import tasks
-import server/scenarios { TestClient, anonymous, wait }
-import ./account { joined }
+import test_tabs { css, open_tab }
+import server/scenarios { TestClient, anonymous, becomes_true, wait }
+import ./account { join_by_form, joined, signed_in }
 import ./cast {
-  ask, book, fill_lenas_bench, FullShop, offered_to, order, seen_for_waiting_list, set_usual_limit,
-  taking_requests,
+  ask, book, fill_lenas_bench, FullShop, offered_to, order, seen_for_waiting_list, see_through,
+  set_usual_limit, taking_requests,
 }
 import ./main { play }
+import ./people { id_of }
 import ./products { change_product }
 import ./records
 import ./shop
+import ./workshop
 
 with scenarios
 
@@ -90,5 +93,82 @@ test "five people race for the last three frames on the waiting list" {
     expect replies.count(reply => reply.contains("no longer taking requests")) == 2
     places = customers.flat_map(it => it.send(Server.shop.my_requests())).filter_map(it => it.place)
     expect places.sorted() == [1, 2, 3]
+  })
+}
+
+// ## Through the page
+
+test "a visitor joins the waiting list, moves up, and sees their request become an order"
+    with test_tabs {
+  play(() => {
+    FullShop { master, lena, ann, anns, .. } = fill_lenas_bench("Bread board")
+    _ = ask(ann, "Wall shelf")
+    tab = open_tab("/")
+    expect tab.count(css(".cards h3")) == 6 and tab.count(css("#taking-requests h3")) == 6
+    expect tab.texts(css(".whole-card")).all(it => it == "Join the waiting list")
+    tab.click("Join the waiting list for Wall shelf")
+    join_by_form(tab, "bo")
+    tab.type(css("textarea"), "For paperbacks")
+    tab.click("Join the waiting list")
+    expect tab.address() == "/orders"
+      and tab.is_visible("For paperbacks")
+      and tab.is_visible("€19.00")
+    expect tab.texts(css(".fate")) == ["Waiting Number 2 in line for this product."]
+
+    home = ann.open_tab("/orders")
+    expect home.texts(css(".slip h2")) == ["Wall shelf", "Bread board"]
+    home.click("Withdraw Wall shelf")
+    home.click("Withdraw it")
+    expect home.texts(css(".fate")) == ["Withdrawn"] and not home.is_visible("Withdraw Wall shelf")
+    expect becomes_true(
+      15s,
+      () => tab.texts(css(".fate")) == ["Waiting Number 1 in line for this product."],
+    )
+
+    see_through(master, lena, anns)
+    expect becomes_true(15s, () => tab.texts(css("[aria-current=step]")) == ["Ordered"])
+    expect tab.texts(css(".slip h2")) == ["Wall shelf"] and not tab.received_text().contains("lena")
+  })
+}
+
+test "a customer's list says why each request ended, below what's still waiting" with test_tabs {
+  play(() => {
+    FullShop { master, ann, .. } = fill_lenas_bench("Bread board")
+    _ = ask(ann, "Tool tote")
+    for is_disabled in [true, false] {
+      master.send(Server.people.set_disabled(id_of(master, "ann"), is_disabled))
+    }
+
+    back = signed_in("ann")
+    shelf = copy seen_for_waiting_list(back, "Wall shelf").value.id
+    ids = ["Kitchen stool", "Wall shelf", "Dovetailed box"].map(name => ask(back, name))
+    change_product(master, shelf, it => { it.is_listed = false })
+    master.send(Server.workshop.decline(ids[2], "No cherry left"))
+    expect back.open_tab("/orders").texts(css(".fate")) == [
+      "Waiting Number 1 in line for this product.",
+      "Declined No cherry left",
+      "Declined The workshop has taken this product out of the shop.",
+      "Ended Your account was disabled while it was waiting.",
+    ]
+  })
+}
+
+test "if the last bench fills while someone is ordering, they can wait with the same wishes"
+    with test_tabs {
+  play(() => {
+    FullShop { master, ann, .. } = fill_lenas_bench("Bread board")
+    set_usual_limit(master, 2)
+    tab = joined("bo").open_tab("/")
+    tab.click("Order Wall shelf")
+    tab.type(css("textarea"), "For paperbacks")
+    tab.set_network(:late_request(2s))
+    tab.click("Order for €19.00")
+    _ = order(ann, "Tool tote")
+    wait(15s)
+    expect tab.has_text(css("body"), "Nothing has been ordered.")
+    tab.set_network(each(:ok, :lost_reply(1), :repeat(5s)))
+    tab.click("Join the waiting list")
+    wait(45s)
+    expect tab.count(css(".request")) == 1 and tab.is_visible("For paperbacks")
   })
 }

@@ -3,7 +3,7 @@
 .milestones .reached { border-color: var(--primary) }
 .milestones [aria-current] { color: var(--foreground); font-weight: 600 }
 .maker { font-family: var(--font-heading); font-style: italic; font-size: 1.1rem }
-.canceled { overflow-wrap: anywhere }
+.canceled, .fate { overflow-wrap: anywhere }
 
 /* A phone only has room to name the step that has been reached. */
 @media (max-width: 40rem) {

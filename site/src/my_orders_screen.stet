@@ -1,7 +1,9 @@
-// A customer's own orders.
+// A customer's own orders and requests.
 import locale
 import widgets/dialog
-import ../../src/access { Progress, Receipt }
+import ../../share/wording { unlisted_reason }
+import ../../src/access { Progress, Receipt, RequestSlip }
+import ../../src/model/request { Status }
 import ../../src/shop
 import ./drawings { Picture }
 import ./layout { Heading, Shell }
@@ -18,20 +20,46 @@ table label(progress: Progress) -> Str {
 
 const milestones: List<Progress> = [:ordered, :being_made, :ready, :collected]
 
+type Entry = order(Receipt) | request(RequestSlip)
+
+fn Entry.id(self) -> Text {
+  match self {
+    :order(receipt) => receipt.id
+    :request(slip) => slip.id
+  }
+}
+
+fn Entry.at(self) -> Moment {
+  match self {
+    :order(receipt) => receipt.placed_at
+    :request(slip) => slip.asked_at
+  }
+}
+
+fn Entry.is_waiting(self) -> Bool { self is :request(slip) and slip.status is :waiting }
+
 view MyOrdersScreen() at "/orders" in Shell {
   live receipts = await Server.shop.my_orders()
+  live requests = await Server.shop.my_requests()
   live collection = await Server.setup.collection()
 
+  // What's still waiting comes first, and the rest has the newest first.
+  live entries = (@requests.map(it => Entry.request(it)) + @receipts.map(it => Entry.order(it)))
+    .sorted_by(it => (not it.is_waiting(), -it.at().ms()))
+
   <Heading title="My orders"/>
-  if @receipts.is_empty() {
+  if @entries.is_empty() {
     <div class="empty">
       <p>"You haven't ordered anything yet."</p>
       <a class="button primary" href="/">"See what's on offer"</a>
     </div>
   }
   <ul class="slips">
-    for receipt in @receipts {
-      <ReceiptCard receipt={receipt} collection={@collection}/>
+    for entry in @entries key entry.id() {
+      match entry {
+        :order(receipt) => <ReceiptCard receipt={receipt} collection={@collection}/>
+        :request(slip) => <RequestCard slip={slip}/>
+      }
     }
   </ul>
 }
@@ -97,4 +125,65 @@ view Milestones(reached: Progress) {
       </li>
     }
   </ol>
+}
+
+view RequestCard(slip: RequestSlip) {
+  <li class="card slip request">
+    <Picture drawing={slip.drawing}/>
+    <div class="stack">
+      <div class="row">
+        <hgroup>
+          <h2>{slip.name}</h2>
+          <p>"Asked for on {locale.moment_date(slip.asked_at)}"</p>
+        </hgroup>
+        <span class="price end">{euros(slip.price)}</span>
+      </div>
+      if not slip.wishes.is_blank() { <p class="quote">{slip.wishes}</p> }
+      <p class="fate">
+        <span class="badge" class.primary={slip.status is :waiting}>{status_label(slip.status)}</span>
+        " {explanation(slip)}"
+      </p>
+      if slip.status is :waiting { <WithdrawButton slip={slip}/> }
+    </div>
+  </li>
+}
+
+table status_label(status: Status) -> Str {
+  :waiting => "Waiting"
+  :served(_) => "Ordered"
+  :withdrawn => "Withdrawn"
+  :declined(_) or :unlisted => "Declined"
+  :account_disabled => "Ended"
+}
+
+fn explanation(slip: RequestSlip) -> Text {
+  if slip.place is some(place) { return "Number {place} in line for this product." }
+  match slip.status {
+    :declined(reason) => reason
+    :unlisted => unlisted_reason
+    :account_disabled => "Your account was disabled while it was waiting."
+    :waiting | :served(_) | :withdrawn => ""
+  }
+}
+
+view WithdrawButton(slip: RequestSlip) {
+  <div>
+    <button
+      class="small"
+      aria-label="Withdraw {slip.name}"
+      on.click={
+        if await dialog.confirm(
+          "Withdraw your request for {slip.name}?",
+          "You'll lose your place on the waiting list.",
+          accept: "Withdraw it",
+          decline: "Keep it",
+          is_destructive: true,
+        ) {
+          await Server.shop.withdraw(slip.id)
+        }
+      }
+    >
+      "Withdraw request"
+    </button>
+  </div>
 }

@@ -1,4 +1,4 @@
-// The shop's front, and the screen where a customer orders one product.
+// The shop's front, and the screen where a customer orders one product or asks for it.
 import calls
 import icons { Icon }
 import router
@@ -12,7 +12,7 @@ import ./sign_in { SignInForm }
 import ../../src/setup
 
 view ShopScreen() at "/" in Shell {
-  live offers = await Server.shop.offers()
+  live front = await Server.shop.front()
   live collection = await Server.setup.collection()
 
   <div class="hero">
@@ -33,37 +33,52 @@ view ShopScreen() at "/" in Shell {
     <h2>"On offer now"</h2>
     <p>"A product is here only while an apprentice needs the practice."</p>
   </hgroup>
-  if @offers.is_empty() {
+  if @front.on_offer.is_empty() {
     <p class="empty">
-      "Our apprentices have all the work that they need for now. Please look again soon."
+      if @front.taking_requests.is_empty() {
+        "Our apprentices have all the work that they need for now. Please look again soon."
+      } else {
+        "There's no room on the benches for now, but you can join a waiting list."
+      }
     </p>
   }
   <ul class="cards">
-    for offer in @offers { <OfferCard offer={offer}/> }
+    for offer in @front.on_offer { <OfferCard offer={offer}/> }
   </ul>
+  if not @front.taking_requests.is_empty() {
+    <hgroup>
+      <h2>"Worth waiting for"</h2>
+      <p>"Ask for one of these, and it becomes an order as soon as an apprentice has room for it."</p>
+    </hgroup>
+    <ul id="taking-requests" class="cards">
+      for offer in @front.taking_requests { <OfferCard offer={offer} has_wait={true}/> }
+    </ul>
+  }
   <CollectionNote text={@collection}/>
 }
 
-view OfferCard(offer: Offer) {
+view OfferCard(offer: Offer, has_wait: Bool = false) {
   <li class="card">
     <Picture drawing={offer.drawing}/>
     <h3>{offer.name}</h3>
     <p class="muted">{offer.description}</p>
     <footer>
       <span class="price">{euros(offer.price)}</span>
-      <a class="button whole-card" href="/products/{offer.id}" aria-label="Order {offer.name}">
-        "Order"
+      <a class="button whole-card" href="/products/{offer.id}" aria-label={if has_wait { "Join the waiting list for {offer.name}" } else { "Order {offer.name}" }}>
+        if has_wait { "Join the waiting list" } else { "Order" }
       </a>
     </footer>
   </li>
 }
 
 view ProductScreen(id: Text) at "/products/{id}" in Shell {
-  live offers = await Server.shop.offers()
+  live front = await Server.shop.front()
   live me = await Server.account.me()
+  live has_wait = @front.taking_requests.any(it => it.id == id)
+  live shown = @front.on_offer + @front.taking_requests
 
   <a href="/">"← All products"</a>
-  if @offers.first_where(it => it.id == id) is some(offer) {
+  if @shown.first_where(it => it.id == id) is some(offer) {
     <title>"{offer.name} · Made by Our Apprentices"</title>
     <div class="product">
       <Picture drawing={offer.drawing}/>
@@ -75,10 +90,15 @@ view ProductScreen(id: Text) at "/products/{id}" in Shell {
             " for the materials. The work is free."
           </span>
         </p>
+        if @has_wait {
+          <p class="alert">
+            "Nobody has room to make this yet. Join the waiting list, and it becomes an order at this price when your turn comes."
+          </p>
+        }
         if @me is some(me) {
-          <OrderForm offer={offer} is_at_counter={me.role is :master}/>
+          <OrderForm offer={offer} has_wait={@has_wait} is_at_counter={me.role is :master}/>
         } else {
-          <SignInForm title="Sign in to order"/>
+          <SignInForm title={if @has_wait { "Sign in to join the waiting list" } else { "Sign in to order" }}/>
         }
       </div>
     </div>
@@ -89,13 +109,20 @@ view ProductScreen(id: Text) at "/products/{id}" in Shell {
   }
 }
 
-view OrderForm(offer: Offer, is_at_counter: Bool) {
+// One form serves for both, so the wishes stay if the benches fill up or clear meanwhile.
+view OrderForm(offer: Offer, has_wait: Bool, is_at_counter: Bool) {
   live decision = calls.deciding_on(offer)
 
   <form
     on.submit={
-      _ = await Server.shop.place(@decision.seen, form)
-      toasts.show("Thank you. Your order is in the workshop.", kind: :success)
+      if has_wait {
+        _ = await Server.shop.ask(@decision.seen, form)
+        toasts.show("Thank you. You're on the waiting list.", kind: :success)
+      } else {
+        _ = await Server.shop.place(@decision.seen, form)
+        toasts.show("Thank you. Your order is in the workshop.", kind: :success)
+      }
+
       router.push("/orders")
     }
   >
@@ -110,9 +137,15 @@ view OrderForm(offer: Offer, is_at_counter: Bool) {
         }
       </small>
     </label>
-    <button class="primary">"Order for {euros(offer.price)}"</button>
+    <button class="primary">
+      if has_wait { "Join the waiting list" } else { "Order for {euros(offer.price)}" }
+    </button>
     <small class="muted">
-      "We'll email you when it's ready, and you pay when you collect it. You can cancel until the work begins."
+      if has_wait {
+        "We'll email you when it's in the workshop, and you pay when you collect it. You can withdraw while you wait."
+      } else {
+        "We'll email you when it's ready, and you pay when you collect it. You can cancel until the work begins."
+      }
     </small>
   </form>
 }
