@@ -7,7 +7,7 @@ import server/scenarios {
   TestClient, anonymous, becomes_true, checkpoint, kill, set_peer, start, wait,
 }
 import ./account { join_by_form, joined }
-import ./cast { assemble, Cast, open_with_suggested_catalog, order, seen_offer, step_call }
+import ./cast { ask, assemble, Cast, open_with_suggested_catalog, order, seen_offer, set_usual_limit, step_call }
 import ./main { play }
 import ./model/catalog { Name }
 import ./products { add_product, change_product }
@@ -394,14 +394,18 @@ test "every screen fits a phone, with each name and text as long as it may be" w
     box = order(cast.ann, name, "m".repeat(500))
     cast.step(cast.lena, box, :finish)
     cast.step(cast.master, box, :pass, "m".repeat(500))
-    _ = (order(cast.master, name), order(cast.master, name))
+    set_usual_limit(cast.master, 1)
+    _ = order(cast.master, name)
+    compared = order(cast.master, name)
+    cast.master.send(Server.workshop.decline(ask(cast.ann, name), "m".repeat(500)))
+    _ = ask(cast.ann, name, "m".repeat(500))
     screens: List<(TestClient, List<Text>)> = [
       (copy cast.ann, ["/", "/products/{cast.box}", "/orders", "/account"]),
       (copy cast.lena, ["/bench", "/pieces/{box}"]),
       (
         copy cast.master,
         [
-          "/workshop", "/order-book", "/pieces/{box}", "/apprentices",
+          "/workshop", "/order-book", "/pieces/{box}", "/pieces/{compared}", "/apprentices",
           "/apprentices/{cast.lena_id}",
           "/catalog", "/catalog/skills", "/catalog/products/{cast.box}", "/people",
         ],
@@ -418,6 +422,9 @@ test "every screen fits a phone, with each name and text as long as it may be" w
       }
     }
 
-    expect too_wide == []
+    office = cast.master.open_tab("/workshop")
+    office.resize(360, 740)
+    office.click(css("#waiting tbody button"))
+    expect too_wide == [] and not office.overflows_horizontally(css("dialog"))
   })
 }

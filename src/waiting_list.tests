@@ -2,6 +2,7 @@
 // model.
 import calls { Edit, Seen }
 import tasks
+import test_tabs { css }
 import server/scenarios { checkpoint, kill, start, wait }
 import ./account { joined, signed_in }
 import ./apprentices
@@ -248,5 +249,72 @@ test "only the master sees the list or declines, and only whoever asked withdraw
     }
 
     expect master.send(Server.workshop.waiting()).size == 1
+  })
+}
+
+// ## The master's screens
+
+test "the board lists the requests, points out one that nobody needs, and declines it"
+    with test_tabs {
+  play(() => {
+    FullShop { master, lena_id, .. } = fill_lenas_bench("Picture frame")
+    (bo, cy) = (joined("bo"), joined("cy"))
+    expect master.open_tab("/workshop").count(css("#waiting")) == 0
+    _ = ask(cy, "Wall shelf", "For paperbacks")
+    wait(2h)
+    _ = ask(bo, "Picture frame")
+    wait(1h)
+    gluing = copy master.send(Server.skills.list())[7].id
+    _ = master.send(Server.apprentices.set_target(lena_id, gluing, Edit<Times?>.of(none, 1)))
+
+    tab = master.open_tab("/workshop")
+    expect tab.texts(css("#waiting tbody td")) == [
+      "Wall shelf", "cy For paperbacks", "3 hours ago", "Waiting for room", "Decline",
+      "Picture frame", "bo", "1 hour ago", "Nobody needs it", "Decline",
+    ]
+    expect tab.has_text(css("#waiting .alert"), "1 request is for practice that nobody")
+
+    tab.click("Decline Picture frame for bo")
+    tab.type("Why? The customer will read this.", " ")
+    tab.click("Decline request")
+    expect tab.is_visible("Tell the customer why.")
+    tab.type("Why? The customer will read this.", "No walnut left")
+    tab.click("Decline request")
+    expect tab.count(css("dialog")) == 0 and tab.count(css("#waiting .alert")) == 0
+    expect tab.texts(css("#waiting h2")) == ["Waiting list 1"]
+    expect tab.is_visible("bo's request has been declined.")
+    expect bo.send(Server.shop.my_requests())[0].status == :declined("No walnut left")
+  })
+}
+
+test "the catalog says what's on offer, taking requests or closed, and how many wait"
+    with test_tabs {
+  play(() => {
+    FullShop { master, ann, .. } = fill_lenas_bench("Picture frame")
+    ann.send(Server.shop.withdraw(ask(ann, "Wall shelf")))
+    for name in ["Picture frame", "Picture frame", "Picture frame", "Wall shelf"] {
+      _ = ask(ann, name)
+    }
+
+    // Mia needs only mortises, so she can take a stool and nothing that's waiting.
+    mia = send_invitation(master, "mia", :apprentice)
+    for i, skill in master.send(Server.skills.list()) {
+      if i != 3 {
+        _ = master.send(Server.apprentices.set_target(mia.id, skill.id, Edit<Times?>.of(none, 0)))
+      }
+    }
+
+    _ = mia.accept()
+    tab = master.open_tab("/catalog")
+    expect tab.texts(css(".availability .status")) == [
+      "On offer for 1 more order",
+      "Taking requests",
+      "Taking requests",
+      "Taking requests",
+      "Closed",
+      "Taking requests",
+    ]
+    expect tab.texts(css(".waiting")) == ["1 request waiting", "3 requests waiting"]
+    expect tab.is_visible("The waiting list has spoken for this practice.")
   })
 }

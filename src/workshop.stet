@@ -4,7 +4,6 @@ import server/backend { Staff, Tx }
 import ./access
 import ./account
 import ./dispatch
-import ./model/catalog { Euros }
 import ./model/order { Remark }
 import ./model/request { Asked, Request }
 import ./pieces { Ticket }
@@ -36,7 +35,6 @@ fn all_tickets(staff: Staff, db: State) -> List<Ticket> {
 pub data WaitingRequest {
   key id: Text,
   name: Text,
-  price: Euros,
   customer: Text,
   wishes: Text,
   asked_at: Moment,
@@ -51,7 +49,6 @@ export query waiting(staff: Staff, db: State) -> List<WaitingRequest> {
     WaitingRequest {
       id,
       name: request.product.name,
-      price: request.product.price,
       customer: account.name_of(db, customer_id),
       wishes: request.wishes,
       asked_at: request.asked_at,

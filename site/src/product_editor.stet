@@ -37,7 +37,7 @@ view EditProduct(id: Text) at "/catalog/products/{id}" in Shell {
     <button
       class="ghost"
       on.click={
-        detail = "The orders that have been placed for it will stay."
+        detail = "The orders that have been placed for it will stay. Any waiting requests will be declined."
         if await dialog.confirm("Remove {@product.name}?", detail, "Remove", is_destructive: true) {
           await Server.products.remove(id, @decision.seen)
           router.push("/catalog")
@@ -123,6 +123,9 @@ view ProductFields(edit product: Draft<ProductDetails>, skills: [ListedSkill]) {
     <input type="checkbox" role="switch" checked={edit @product.is_listed}/>
     "Offer it whenever someone needs the practice"
   </label>
+  if @product.is_listed.value() == false {
+    <p class="muted">"Any requests that are waiting for it will be declined, and their customers mailed."</p>
+  }
   <footer>
     <button class="primary">"Save"</button>
     <button type="button" on.click={router.push("/catalog")}>"Cancel"</button>

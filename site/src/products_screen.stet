@@ -9,7 +9,7 @@ view ProductsScreen() at "/catalog" in Catalog {
   live listed = await Server.products.list()
 
   <div class="row">
-    <p class="muted">"The shop offers a product only while an apprentice needs the practice."</p>
+    <p class="muted">"The shop offers a product only while an apprentice needs the practice and has room."</p>
     <a class="button primary end" href="/catalog/new"><Icon name={icons.plus}/>"Add a product"</a>
   </div>
   if @listed.is_empty() {
@@ -50,9 +50,21 @@ view Availability(product: ListedProduct) {
       <p class="muted">
         "Proposed next: {next.apprentice}, with {next.gain.with_noun("unmet skill", "unmet skills")}"
       </p>
+    } else if product.availability is :takes_requests {
+      <p class="status warning">"Taking requests"</p>
+      <p class="muted">"Nobody who needs this practice has room."</p>
     } else {
       <p class="status">"Closed"</p>
-      <p class="muted">"Nobody who is taking orders needs this practice."</p>
+      <p class="muted">
+        if product.availability is :spoken_for {
+          "The waiting list has spoken for this practice."
+        } else {
+          "Nobody who is taking orders needs this practice."
+        }
+      </p>
+    }
+    if product.waiting > 0 {
+      <p class="waiting">"{product.waiting.with_noun("request", "requests")} waiting"</p>
     }
   </div>
 }

@@ -1,16 +1,18 @@
-// The master's first screen, with every piece that's in the building.
+// The master's first screen, with every piece that's in the building, and the waiting list.
 import ../../src/workshop
 import ./layout { Heading, Shell }
 import ./parts { euros }
 import ./record { fullness }
 import ./setup_screens { Checklist }
 import ./tickets { TicketList }
+import ./waiting_table { WaitingTable }
 import ../../src/shop
 import ../../src/records
 
 view WorkshopScreen() at "/workshop" in Shell {
   live board = await Server.workshop.board()
   live offers = await Server.shop.offers()
+  live waiting = await Server.workshop.waiting()
   live everyone = await Server.records.everyone()
   live limited = @everyone.filter(it => it.presence is not :left and it.limit is not none)
   live making = @board.filter(it => it.stage is :queued | :started | :sent_back)
@@ -59,4 +61,5 @@ view WorkshopScreen() at "/workshop" in Shell {
       shows_apprentice={true}
     />
   </div>
+  if not @waiting.is_empty() { <WaitingTable requests={@waiting}/> }
 }
