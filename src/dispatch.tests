@@ -19,7 +19,7 @@ import ./skills { add_skill, SkillDetails }
 import ./stories
 import ./workshop
 
-// Which product, skill or open piece. It wraps round if there are fewer.
+// Which product, skill, open piece or request. It wraps round if there are fewer.
 type Pick = Int where 0 <= it <= 2
 type Who = Int where 0 <= it <= 3
 type Target = Int where 0 <= it <= 4
@@ -28,6 +28,8 @@ type SmallLimit = Int where 1 <= it <= 3
 
 type Move =
   | place(Pick)
+  | ask(Pick)
+  | withdraw(Pick)
   | pass(Pick)
   | cancel(Pick)
   | reassign(Pick)
@@ -65,14 +67,19 @@ fn Learner.takes_orders(self) -> Bool { @is_here() and not @is_away and @client 
 data Lesson { id: Text, details: SkillDetails }
 data Ware { offer: Offer, skills: List<Text>, is_listed: Bool = true }
 data Job { id: Text, skills: List<Text>, maker: Int }
+data Wish { id: Text, product_id: Text, skills: List<Text>, words: Text }
 
-// The learners are in the order that they were enrolled. `jobs` are the open pieces.
+// The learners are in the order that they were enrolled. `jobs` are the open pieces, and
+// `line` is the waiting list.
 data Model {
   master: TestClient,
   learners: List<Learner>,
   lessons: List<Lesson>,
   wares: List<Ware>,
   jobs: List<Job> = [],
+  line: List<Wish> = [],
+  order_count: Int = 0,
+  request_count: Int = 0,
   usual_limit: Int? = none,
   mias_link: Invitee?,  // none once it has been used or has ended
 }
@@ -157,11 +164,35 @@ fn Model.count(edit self, job: Job, change: Int) {
   }
 }
 
+fn Model.give(edit self, job: Job) {
+  @count(job, 1)
+  @jobs.push(job)
+  @order_count += 1
+}
+
+// Serves the oldest request that someone can take, and says which that was. The job has no id yet.
+fn Model.serve_oldest(edit self) -> Wish? {
+  wish = @line.remove(try @line.find_where(it => @best_who_can_take(it.skills) is not none))
+  @give(Job { id: "", skills: wish.skills, maker: try @best_who_can_take(wish.skills) })
+  wish
+}
+
+fn Model.takes_requests(self, ware: Ware) -> Bool {
+  var supposed = Model { ..self, usual_limit: none }
+  for edit learner in supposed.learners { learner.own_limit = none }
+  while supposed.serve_oldest() is not none {}
+  @taker(ware) is none and supposed.taker(ware) is not none
+}
+
 // ## Moves, which are made in both the model and the server
 
 fn Model.apply(edit self, move: Move) {
   match move {
     :place(product) => @place(product % 2)
+    :ask(product) => @ask(product % 2)
+    :withdraw(pick) => if not @line.is_empty() {
+      @master.send(Server.shop.withdraw(@line.remove(pick % @line.size).id))
+    }
     :pass(pick) => if not @jobs.is_empty() { @pass(pick % @jobs.size) }
     :cancel(pick) => if not @jobs.is_empty() { @cancel(pick % @jobs.size) }
     :reassign(pick) => if not @jobs.is_empty() { @reassign(pick % @jobs.size) }
@@ -188,6 +219,31 @@ fn Model.apply(edit self, move: Move) {
       change_product(@master, ware.offer.id, it => { it.is_listed = ware.is_listed })
     }
   }
+
+  @line.retain(wish => @wares.any(ware => ware.offer.id == wish.product_id and ware.is_listed))
+  while @serve_oldest() is some(wish) {
+    ticket = copy @master.send(Server.workshop.order_book())[@order_count - 1]
+    expect ticket.number == @order_count and ticket.wishes == wish.words
+    @jobs[@jobs.size - 1].id = ticket.id
+  }
+}
+
+fn Model.ask(edit self, product: Int) {
+  ware = copy @wares[product]
+  words: Text = "Request {@request_count}"
+  asking = Server.shop.ask(Seen.of(ware.offer), words)
+  if @takes_requests(ware) {
+    @line.push(Wish {
+      id: @master.send(asking),
+      product_id: ware.offer.id,
+      skills: ware.skills,
+      words,
+    })
+
+    @request_count += 1
+  } else {
+    expect @master.send(asking) fails e and e.kind is :invalid
+  }
 }
 
 fn Model.place(edit self, product: Int) {
@@ -198,9 +254,7 @@ fn Model.place(edit self, product: Int) {
     return
   }
 
-  job = Job { id: @master.send(placing), skills: ware.skills, maker }
-  @count(job, 1)
-  @jobs.push(job)
+  @give(Job { id: @master.send(placing), skills: ware.skills, maker })
 }
 
 fn Model.step(self, user: TestClient, id: Str, step: order.Step) {
@@ -321,6 +375,13 @@ fn Model.expect_server_agrees(self) {
   on_offer = @wares.filter(ware => @taker(ware) is not none)
   expect @master.send(Server.shop.offers()) == on_offer.map(ware => copy ware.offer)
 
+  front = @master.send(Server.shop.front())
+  expect front.on_offer == on_offer.map(ware => copy ware.offer)
+  expect front.taking_requests
+    == @wares.filter(ware => @takes_requests(ware)).map(ware => copy ware.offer)
+  expect @master.send(Server.workshop.waiting()).map(it => (copy it.id, it.is_needed))
+    == @line.map(wish => (copy wish.id, @taking_orders().any(who => @gain(who, wish.skills) > 0)))
+
   in_progress = @master.send(Server.workshop.board()).filter(it => it.stage is not :passed)
   expect in_progress.map(it => "{it.id} {it.apprentice}")
     == @jobs.map(job => "{job.id} {@learners[job.maker].name}")
@@ -331,6 +392,8 @@ fn Model.expect_server_agrees(self) {
   }
 
   for i, listed in @master.send(Server.products.list()) {
+    expect (listed.availability is :takes_requests) == @takes_requests(@wares[i])
+    expect listed.waiting == @line.count(wish => wish.product_id == listed.id)
     proposed = @taker(Ware { ..@wares[i], is_listed: true })
     expect listed.proposal?.apprentice == proposed.map(who => copy @learners[who].name)
   }
@@ -382,6 +445,32 @@ test "they still match it in a busy workshop" with scenarios {
   compare(List.filled_by(120, _ => busy_move(edit rng)))
 }
 
+// The benches start out short and the numbers high, so that there's usually a waiting list.
+test "they still match it with a waiting list" with scenarios {
+  set_time_limit(3m)
+  var rng = random.new(each(0..8))
+  moves = List.filled_by(120, _ => match rng.below(10) {
+    0..=3 => Move.ask(Pick(rng.below(3)))
+    4 => :cancel(Pick(rng.below(3)))
+    else => busy_move(edit rng)
+  })
+
+  play(() => {
+    var model = open_workshop(), served = 0
+    for move in [
+      Move.set_usual_target(0, 4), :set_usual_target(1, 4), :set_usual_limit(1), :place(0),
+      :place(1), :place(0),
+    ] + moves {
+      orders_before = model.order_count
+      model.apply(move)
+      model.expect_server_agrees()
+      if move is not :place(_) { served += model.order_count - orders_before }
+    }
+
+    expect served > 0
+  })
+}
+
 test "a piece goes to whoever the master was shown, or stays put, whatever happens meanwhile"
     with scenarios, test_tabs {
   set_time_limit(3m)
@@ -410,7 +499,7 @@ fn busy_move(edit rng: random.Rng) -> Move {
   (first, second, target) = (Pick(rng.below(3)), Pick(rng.below(3)), Target(rng.below(5)))
   (who, role) = (Who(rng.below(4)), if target < 2 { Role.all[second] } else { Role.apprentice })
   limit = SmallLimit.of(target)
-  match rng.below(31) {
+  match rng.below(33) {
     0..=6 => :place(first)
     7..=10 => :reassign(first)
     11 | 12 => :pass(first)
@@ -426,6 +515,8 @@ fn busy_move(edit rng: random.Rng) -> Move {
     22 => :mia_accepts
     23 | 24 => :set_own_limit(who, limit)
     25 | 26 => :set_usual_limit(limit)
+    27 => :ask(first)
+    28 => :withdraw(first)
     else => :toggle_exercise(first, second)
   }
 }

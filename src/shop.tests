@@ -7,7 +7,9 @@ import server/scenarios {
   TestClient, anonymous, becomes_true, checkpoint, kill, set_peer, start, wait,
 }
 import ./account { join_by_form, joined }
-import ./cast { ask, assemble, Cast, open_with_suggested_catalog, order, seen_offer, set_usual_limit, step_call }
+import ./cast {
+  ask, assemble, Cast, open_with_suggested_catalog, order, seen_offer, set_usual_limit, step_call,
+}
 import ./main { play }
 import ./model/catalog { Name }
 import ./products { add_product, change_product }

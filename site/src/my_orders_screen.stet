@@ -44,8 +44,9 @@ view MyOrdersScreen() at "/orders" in Shell {
   live collection = await Server.setup.collection()
 
   // What's still waiting comes first, and the rest has the newest first.
-  live entries = (@requests.map(it => Entry.request(it)) + @receipts.map(it => Entry.order(it)))
-    .sorted_by(it => (not it.is_waiting(), -it.at().ms()))
+  live entries = (
+    @requests.map(it => Entry.request(it)) + @receipts.map(it => Entry.order(it))
+  ).sorted_by(it => (not it.is_waiting(), -it.at().ms()))
 
   <Heading title="My orders"/>
   if @entries.is_empty() {
@@ -140,7 +141,9 @@ view RequestCard(slip: RequestSlip) {
       </div>
       if not slip.wishes.is_blank() { <p class="quote">{slip.wishes}</p> }
       <p class="fate">
-        <span class="badge" class.primary={slip.status is :waiting}>{status_label(slip.status)}</span>
+        <span class="badge" class.primary={slip.status is :waiting}>
+          {status_label(slip.status)}
+        </span>
         " {explanation(slip)}"
       </p>
       if slip.status is :waiting { <WithdrawButton slip={slip}/> }
@@ -149,11 +152,11 @@ view RequestCard(slip: RequestSlip) {
 }
 
 table status_label(status: Status) -> Str {
-  :waiting => "Waiting"
-  :served(_) => "Ordered"
-  :withdrawn => "Withdrawn"
+  :waiting                  => "Waiting"
+  :served(_)                => "Ordered"
+  :withdrawn                => "Withdrawn"
   :declined(_) or :unlisted => "Declined"
-  :account_disabled => "Ended"
+  :account_disabled         => "Ended"
 }
 
 fn explanation(slip: RequestSlip) -> Text {

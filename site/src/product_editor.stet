@@ -124,7 +124,9 @@ view ProductFields(edit product: Draft<ProductDetails>, skills: [ListedSkill]) {
     "Offer it whenever someone needs the practice"
   </label>
   if @product.is_listed.value() == false {
-    <p class="muted">"Any requests that are waiting for it will be declined, and their customers mailed."</p>
+    <p class="muted">
+      "Any requests that are waiting for it will be declined, and their customers mailed."
+    </p>
   }
   <footer>
     <button class="primary">"Save"</button>

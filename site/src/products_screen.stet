@@ -9,7 +9,9 @@ view ProductsScreen() at "/catalog" in Catalog {
   live listed = await Server.products.list()
 
   <div class="row">
-    <p class="muted">"The shop offers a product only while an apprentice needs the practice and has room."</p>
+    <p class="muted">
+      "The shop offers a product only while an apprentice needs the practice and has room."
+    </p>
     <a class="button primary end" href="/catalog/new"><Icon name={icons.plus}/>"Add a product"</a>
   </div>
   if @listed.is_empty() {

@@ -48,7 +48,9 @@ view ShopScreen() at "/" in Shell {
   if not @front.taking_requests.is_empty() {
     <hgroup>
       <h2>"Worth waiting for"</h2>
-      <p>"Ask for one of these, and it becomes an order as soon as an apprentice has room for it."</p>
+      <p>
+        "Ask for one of these, and it becomes an order as soon as an apprentice has room for it."
+      </p>
     </hgroup>
     <ul id="taking-requests" class="cards">
       for offer in @front.taking_requests { <OfferCard offer={offer} has_wait={true}/> }
@@ -64,7 +66,13 @@ view OfferCard(offer: Offer, has_wait: Bool = false) {
     <p class="muted">{offer.description}</p>
     <footer>
       <span class="price">{euros(offer.price)}</span>
-      <a class="button whole-card" href="/products/{offer.id}" aria-label={if has_wait { "Join the waiting list for {offer.name}" } else { "Order {offer.name}" }}>
+      <a
+        class="button whole-card"
+        href="/products/{offer.id}"
+        aria-label={
+          if has_wait { "Join the waiting list for {offer.name}" } else { "Order {offer.name}" }
+        }
+      >
         if has_wait { "Join the waiting list" } else { "Order" }
       </a>
     </footer>
@@ -98,7 +106,9 @@ view ProductScreen(id: Text) at "/products/{id}" in Shell {
         if @me is some(me) {
           <OrderForm offer={offer} has_wait={@has_wait} is_at_counter={me.role is :master}/>
         } else {
-          <SignInForm title={if @has_wait { "Sign in to join the waiting list" } else { "Sign in to order" }}/>
+          <SignInForm
+            title={if @has_wait { "Sign in to join the waiting list" } else { "Sign in to order" }}
+          />
         }
       </div>
     </div>
