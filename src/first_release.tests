@@ -33,7 +33,7 @@ fn play_upgraded(scene: fn(TestClient)) {
 }
 
 // Tests hash passwords in a faster way, so the saved ones have to be replaced.
-fn returning(name: Str) -> TestClient {
+pub fn returning(name: Str) -> TestClient {
   since = checkpoint()
   anonymous().send(Server.reset.send_link("{name}@example.com"))
   anonymous().send(Server.reset.set_password(mailed_code(name, since), "a-password"))
