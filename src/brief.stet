@@ -1,8 +1,11 @@
 // The brief's rules for offering and assigning, stated on the saved rows. Only claims use these.
 // They share nothing with the code that gathers the records, so one slip can't change both.
 import server/private_rows { Private, Reader }
+import ./model/catalog { SkillIds }
+import ./model/matching
 import ./model/order { Order }
 import ./model/practice { Bench, Trainee }
+import ./model/request { Request }
 import ./state { State }
 
 pub spec fn takes_orders(db: State, id: Text) -> Bool {
@@ -87,6 +90,39 @@ spec fn gains_no_more(db: State, rival: Text, id: Text, skills: [Text]) -> Bool 
     or (unmet(db, rival, skills) == unmet(db, id, skills) and queue(db, rival) >= queue(db, id))
 }
 
+pub spec fn request(db: State, id: Text) -> Request? {
+  stored = try db.requests.row(id)
+  try stored.read(private_rows.read_as(stored.owner))
+}
+
+pub spec fn is_waiting(db: State, id: Text) -> Bool {
+  request(db, id) is some(found) and found.status is :waiting
+}
+
+pub spec fn can_be_served(db: State, id: Text) -> Bool {
+  request(db, id) is some(found)
+    and found.status is :waiting
+    and can_be_taken(db, found.product.skills)
+}
+
+pub spec fn leaves_nobody_waiting(db: State) -> Bool {
+  every id: Text { not can_be_served(db, id) }
+}
+
+// Nobody ends up with more pieces than they had and more than their limit too.
+pub spec fn overloads_nobody(was: State, db: State) -> Bool {
+  every id: Text {
+    queue(db, id) <= queue(was, id) or queue(db, id) <= (limit(db, id) else queue(db, id))
+  }
+}
+
+// An older request has an earlier id.
+pub spec fn is_next_to_serve(db: State, id: Text) -> Bool {
+  can_be_served(db, id) and every other: Text {
+    if other < id { not can_be_served(db, other) }
+  }
+}
+
 // A record that has been gathered says what the rows do.
 pub spec fn is_true_record(db: State, trainee: Trainee) -> Bool {
   trainee.unpassed_pieces() == queue(db, trainee.id)
@@ -102,7 +138,129 @@ pub spec fn is_true_bench(db: State, bench: Bench) -> Bool {
     and every skill_id: Text { bench.needed(skill_id) == shortfall(db, bench.id, skill_id) }
 }
 
+pub spec fn is_true_team(db: State, team: [Bench]) -> Bool {
+  (every bench in team { takes_orders(db, bench.id) and is_true_bench(db, bench) })
+    and every id: Text {
+      if takes_orders(db, id) {
+        any bench in team { bench.id == id }
+      }
+    }
+}
+
 // ## Lemmas
+
+pub proof fn bench_agrees(db: State, bench: Bench, skills: SkillIds) {
+  require is_true_bench(db, bench)
+  claim bench.gain(skills) == unmet(db, bench.id, skills)
+  claim bench.has_room() == has_room(db, bench.id)
+
+  prove every skill_id: Text {
+    (bench.needed(skill_id) > 0) == lacks(db, bench.id, skill_id)
+  }
+}
+
+pub proof fn team_agrees(db: State, team: [Bench], skills: SkillIds) {
+  require is_true_team(db, team)
+  claim every bench in team {
+    bench.gain(skills) == unmet(db, bench.id, skills)
+      and bench.has_room() == has_room(db, bench.id)
+      and bench.can_take(skills) == can_take(db, bench.id, skills)
+  }
+
+  claim matching.can_be_taken(team, skills) == can_be_taken(db, skills)
+  claim matching.is_needed(team, skills) == would_help_someone(db, skills)
+
+  prove every bench in team {
+    bench.gain(skills) == unmet(db, bench.id, skills) and bench.has_room() == has_room(db, bench.id)
+  } by {
+    bench_agrees(db, bench, skills)
+  }
+
+  prove every bench in team { bench.can_take(skills) == can_take(db, bench.id, skills) }
+}
+
+// `db` is `was` with one more piece in this apprentice's queue.
+pub spec fn is_given(was: State, db: State, id: Text, skills: SkillIds) -> Bool {
+  identical(db, State { ..was, orders: db.orders, requests: db.requests })
+    and (every who: Text {
+      queue(db, who) == queue(was, who) + if who == id { 1 } else { 0 }
+    })
+    and every who: Text {
+      every skill_id: Text {
+        practice(db, who, skill_id)
+          == practice(was, who, skill_id) + if who == id and skills.has(skill_id) { 1 } else { 0 }
+      }
+    }
+}
+
+pub proof fn giving_frees_nothing(
+  was: State,
+  db: State,
+  id: Text,
+  given: SkillIds,
+  skills: SkillIds,
+) {
+  require is_given(was, db, id, given)
+  claim if can_be_taken(db, skills) { can_be_taken(was, skills) }
+
+  prove every who: Text {
+    if can_take(db, who, skills) { can_take(was, who, skills) }
+  } by {
+    prove every skill_id: Text {
+      if lacks(db, who, skill_id) { lacks(was, who, skill_id) }
+    }
+  }
+}
+
+pub proof fn bench_follows(
+  was: State,
+  db: State,
+  id: Text,
+  skills: SkillIds,
+  bench: Bench,
+  next: Bench,
+) {
+  require is_given(was, db, id, skills) and is_true_bench(was, bench)
+  require if bench.id == id { next.is_after_piece(bench, skills) } else { identical(next, bench) }
+  claim is_true_bench(db, next) and next.id == bench.id
+}
+
+// Adding a row adds 1 to a count that it belongs in.
+pub proof fn new_order_is_given(was: State, db: State, order_id: Text, id: Text, order: Order) {
+  require identical(db, State { ..was, orders: db.orders, requests: db.requests })
+  require db.orders.differs_only_at(was.orders, order_id) and was.orders.row(order_id) is none
+  require identical(db.orders.row(order_id), some(Private(id, order))) and order.stage is :queued
+  claim is_given(was, db, id, order.skills)
+
+  prove every who: Text {
+    queue(db, who) == queue(was, who) + if who == id { 1 } else { 0 }
+  } by {
+    count_grows(was, db, order_id, who, it => is_unpassed(it))
+  }
+
+  prove every who: Text {
+    every skill_id: Text {
+      practice(db, who, skill_id)
+        == practice(was, who, skill_id)
+          + if who == id and order.skills.has(skill_id) { 1 } else { 0 }
+    }
+  } by {
+    count_grows(was, db, order_id, who, it => practices(it, skill_id))
+  }
+}
+
+proof fn count_grows(was: State, db: State, order_id: Text, id: Text, counts: fn(Order) -> Bool) {
+  require db.orders.differs_only_at(was.orders, order_id) and was.orders.row(order_id) is none
+  claim count_pieces(db, id, counts)
+    == count_pieces(was, id, counts)
+      + if db.orders.row(order_id) is some(stored)
+          and stored.read(private_rows.read_as(id)) is some(order)
+          and counts(order) {
+            1
+          } else {
+            0
+          }
+}
 
 type Row = (Text, Private<Order>)
 

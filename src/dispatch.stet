@@ -31,7 +31,9 @@ pub fn team(db: State, without: Text? = none) -> List<Bench> {
 pub fn is_offered(db: State, product: Product) -> Bool {
   claim result == (product.is_listed and brief.can_be_taken(db, product.skills))
 
-  product.is_listed and matching.can_be_taken(team(db), product.skills)
+  benches = team(db)
+  proof brief.team_agrees(db, benches, product.skills)
+  product.is_listed and matching.can_be_taken(benches, product.skills)
 }
 
 // The products that are on offer, each with its id.
@@ -40,8 +42,10 @@ pub fn offered(db: State) -> List<(Text, Product)> {
     .filter(((_, product)) => { product.is_listed and brief.can_be_taken(db, product.skills) }))
 
   benches = team(db)
-  prove every skills: [Text] {
-    matching.can_be_taken(benches, skills) == brief.can_be_taken(db, skills)
+  prove every (_, product) in db.products.entries() {
+    matching.can_be_taken(benches, product.skills) == brief.can_be_taken(db, product.skills)
+  } by {
+    brief.team_agrees(db, benches, product.skills)
   }
 
   db.products.all().to_list().filter(((_, product)) => {
@@ -56,6 +60,8 @@ fn foresee(db: State, benches: [Bench]) -> List<Bench> {
 
 // The request has to be there.
 pub fn open_request(db: State, id: Str) -> Asked {
+  claim db.requests.row(id)?.owner == result.customer_id and brief.request(db, id) == result.request
+
   stored = db.requests.get(id) else panic("the id came from the table")
   Asked {
     customer_id: stored.owner,
@@ -76,8 +82,26 @@ pub data Stock { id: Text, product: Product, availability: Availability }
 
 // Every product, and whether it can be ordered or asked for.
 pub fn stock(db: State) -> List<Stock> {
+  claim result.size == db.products.entries().size
+  claim every i, it in result {
+    identical((it.id, it.product), db.products.entries()[i])
+      and (it.availability is :on_offer)
+        == (it.product.is_listed and brief.can_be_taken(db, it.product.skills))
+      and if it.availability is :takes_requests {
+        it.product.is_listed and brief.would_help_someone(db, it.product.skills)
+      }
+  }
+
   benches = team(db)
   foreseen = foresee(db, benches)
+  prove every (_, product) in db.products.entries() {
+    matching.can_be_taken(benches, product.skills) == brief.can_be_taken(db, product.skills)
+      and matching.is_needed(benches, product.skills)
+        == brief.would_help_someone(db, product.skills)
+  } by {
+    brief.team_agrees(db, benches, product.skills)
+  }
+
   db.products.all().to_list().map(((id, product)) => Stock {
     id,
     product,
@@ -130,7 +154,12 @@ pub fn assign(edit db: State, id: Str, order: Order, without: Text? = none) {
     db.orders.row(id) is some(saved)
       and without != saved.owner
       and rules.is_best(team(old db, without), saved.owner, order.skills)
+      and saved.read(private_rows.read_as(saved.owner)) is some(kept)
+      and identical(kept, Order { ..order, standings: kept.standings })
   }
+
+  claim identical(db, State { ..old db, orders: db.orders })
+    and db.orders.differs_only_at(old db.orders, id)
 
   benches = team(db, without)
   chosen = matching.best(benches, order.skills)

@@ -1,11 +1,12 @@
-// Proves that what a customer is told about an order depends only on what they may know of it. Each
-// proof takes two workshops that may differ in everything else, such as who has the piece, every
-// skill record and the master's remarks. Nothing calls this code.
+// Proves that what a customer is told about an order or a request depends only on what they may
+// know of it. Each proof takes two workshops that may differ in everything else, such as who has
+// the piece, every skill record and the master's remarks. Nothing calls this code.
 import server/backend { Tx, User }
 import server/private_rows { Private }
 import ./access { Caller }
 import ./model/catalog { Drawing, Euros }
 import ./model/order { Piece, Stage }
+import ./model/request { Request }
 import ./notices
 import ./roles { Role }
 import ./shop
@@ -110,6 +111,43 @@ pub fn counter_order_is_as_a_strangers(
   other_db.orders.put(id, Private(strangers.apprentice_id, strangers.order))
   refusal = refusal_of(() => shop.cancel(user, edit db, edit tx, id))
   other_refusal = refusal_of(() => shop.cancel(user, edit other_db, edit tx, id))
+  proof_only(refusal is not none and identical(refusal, other_refusal))
+}
+
+// Two workshops that share only their requests show a customer the same of each one.
+pub fn slip_tells_nothing_of_the_workshop(
+  asking: Caller,
+  id: Text,
+  stored: Private<Request>,
+  db: State,
+  edit other_db: State,
+) -> Bool fails nothing {
+  claim result
+
+  other_db.requests = copy db.requests
+  access.request_slip(db, asking, id, stored) == access.request_slip(other_db, asking, id, stored)
+}
+
+// Withdrawing a stranger's request, or the workshop's, is refused as if there were none.
+pub fn others_request_is_as_none(
+  user: User,
+  edit tx: Tx,
+  id: Text,
+  edit db: State,
+  asker: Text,
+  request: Request,
+  edit other_db: State,
+) -> ProofOnly<Bool> fails nothing {
+  claim result
+
+  if asker == tx.user_id and (tx.role >= Role.master.rank() or not request.is_counter_request) {
+    return proof_only(true)
+  }
+
+  db.requests.put(id, Private(asker, request))
+  other_db.requests.remove(id)
+  refusal = refusal_of(() => shop.withdraw(user, edit db, edit tx, id))
+  other_refusal = refusal_of(() => shop.withdraw(user, edit other_db, edit tx, id))
   proof_only(refusal is not none and identical(refusal, other_refusal))
 }
 

@@ -39,7 +39,7 @@ export query list(staff: Staff, db: State) -> List<ListedProduct> {
     skill_names: db.skill_names(row.value().skills),
     availability: outlooks[row.key()].availability,
     proposal: outlooks[row.key()].proposal,
-    waiting: db.requests.count_by(it => it.waiting, row.key()),
+    waiting: db.requests.count_by(it => it.waiting_for, row.key()),
   })
 }
 

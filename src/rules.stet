@@ -290,8 +290,9 @@ pub fn RequestChange.keeps_terms(self) -> Bool {
 pub fn RequestChange.is_asked_as_listed(self, before: State) -> Bool {
   if @was is not none { return true }
   Asked { customer_id, request } = @now else return true
-  before.products.get(request.product_id) == request.product
-    and request.product.is_listed
+  product = before.products.get(request.product_id) else return false
+  product.is_listed
+    and request.product == product
     and customer_id == @user_id
     and request.is_counter_request == @is_by_master
     and request.asked_at == @at
@@ -327,6 +328,12 @@ pub fn RequestChange.is_ended_for_cause(self, after: State) -> Bool {
 pub fn RequestChange.is_served_by_an_order(self, after: State) -> Bool {
   :served(order_id) = (@new_status() else return true) else return true
   open(after.orders.get(order_id))?.order.request_id == @id
+}
+
+pub spec fn serves_nothing(before: State, after: State) -> Bool {
+  every id: Text {
+    before.orders.row(id) is not none or open(after.orders.row(id))?.order.request_id is none
+  }
 }
 
 // Takes back the orders that this change made from requests, and goes down the list again. Each

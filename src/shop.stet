@@ -1,7 +1,6 @@
 // What customers see and do. Nothing here says which skills are unmet, or whose they are.
 import calls { Seen }
 import server/backend { Tx, User }
-import server/private_rows { Private }
 import ./access { Receipt, RequestSlip }
 import ./brief
 import ./dispatch
@@ -9,6 +8,7 @@ import ./model/catalog { Drawing, Euros, Product }
 import ./model/order { Order, Remark }
 import ./model/request { Request }
 import ./state { State }
+import ./waiting_list
 
 const max_waiting_orders = 5
 
@@ -39,6 +39,19 @@ pub data Front { on_offer: List<Offer>, taking_requests: List<Offer> }
 
 // Both come in one reply, so that a product which moves from one list to the other never vanishes.
 export query front(_user: User?, db: State) -> Front by anyone {
+  claim succeeds and every offer in result.on_offer {
+    db.products.row(offer.id) is some(product)
+      and product.is_listed
+      and brief.can_be_taken(db, product.skills)
+      and offer == Offer(offer.id, product)
+  }
+
+  claim succeeds and every (id, product) in db.products.entries() {
+    if product.is_listed and brief.can_be_taken(db, product.skills) {
+      result.on_offer.has(Offer(id, product))
+    }
+  }
+
   claim dispatch.team.calls.size <= 1
 
   stock = dispatch.stock(db)
@@ -96,28 +109,29 @@ export mutation ask(
   seen: Seen<Offer>,
   wishes: Remark,
 ) -> Text {
+  claim if succeeds { brief.request(db, result)?.product.price == seen.value.price }
+
   product_id = seen.value.id
-  check_takes_requests(db, product_id)
-  product = db.products.get(product_id) else panic("it takes requests")
+  product = product_taking_requests(db, product_id)
   seen.check_unchanged(Offer(product_id, product))
   check_has_room(db, user, tx.now)
 
   id = tx.new_id()
-  db.requests.insert(id, Private(tx.user_id, Request {
-    product_id,
-    product,
-    wishes,
-    asked_at: tx.now,
-    is_counter_request: access.may_order_for_others(access.author(tx)),
-  }))
-
+  is_counter_request = access.may_order_for_others(access.author(tx))
+  request = Request { product_id, product, wishes, asked_at: tx.now, is_counter_request }
+  if db.requests.has(id) { panic("a new id isn't in use") }
+  waiting_list.save(edit db, id, tx.user_id, request)
   id
 }
 
-fn check_takes_requests(db: State, id: Str) {
-  match dispatch.stock(db).first_where(it => it.id == id)?.availability {
-    some(:takes_requests) => {}
-    some(:on_offer) =>
+fn product_taking_requests(db: State, id: Str) -> Product {
+  claim if succeeds {
+    identical(db.products.row(id), some(result)) and result.is_listed
+  }
+
+  match dispatch.stock(db).first_where(it => it.id == id) {
+    some(found) if found.availability is :takes_requests => found.product
+    some(found) if found.availability is :on_offer =>
       fail calls.invalid("That's on offer now, so you can order it without waiting.")
     else => fail calls.invalid(
       "Sorry, that's no longer taking requests. You haven't been put on the list."

@@ -42,14 +42,19 @@ pub OrderIndexes is store.Indexes<Text, Private<Order>> {
   }
 }
 
-// `waiting` has only the requests that are, by their product's id.
-pub data RequestIndexes { customer: store.Index<Text>, waiting: store.Index<Text> }
+// `waiting_for` has only the requests that are waiting, by their product's id.
+pub data RequestIndexes {
+  customer: store.Index<Text>,
+  is_waiting: store.Index<Bool>,
+  waiting_for: store.Index<Text>,
+}
 
 pub RequestIndexes is store.Indexes<Text, Private<Request>> {
   fn add_keys(edit self, _id: Text, stored: Private<Request>) {
     @customer.add(stored.owner)
-    request = stored.read_for_index(@waiting)
-    if request.status is :waiting { @waiting.add(request.product_id) }
+    request = stored.read_for_index(@waiting_for)
+    @is_waiting.add(request.status is :waiting)
+    if request.status is :waiting { @waiting_for.add(request.product_id) }
   }
 }
 
@@ -88,7 +93,12 @@ pub State is saved_state.Stored {
   keeps_jobs = true
   staff_role = Role.master.rank()
 
-  fn add_to_change(_before: State, edit after: State, edit tx: saved_state.Tx) {
+  fn add_to_change(before: State, edit after: State, edit tx: saved_state.Tx) {
+    // So what waiting_list.stet proves of the orders that it makes is true of all such orders.
+    if not tx.skips_proof {
+      proved require rules.serves_nothing(before, after)
+    }
+
     waiting_list.serve(edit after, edit tx)
   }
 
@@ -254,11 +264,12 @@ pub State is saved_state.Stored {
     kept_ordered = tx.keeps_rule("a request that's served has its order", ordered)
     proved require kept_ordered
 
-    // waiting_list.stet proves this one request at a time.
+    // waiting_list.stet proves the turns, one request at a time.
     tx.guard_rule(
       "requests are served in turn, as soon as someone can take them",
       rules.serves_in_turn(before, after),
     )
+    proved require brief.leaves_nobody_waiting(after)
   }
 
   fn invariants(before: State, after: State, edit checks: saved_state.Checks) {
@@ -310,11 +321,18 @@ pub fn State.taking_orders(self, without: Text? = none) -> List<Text> {
 }
 
 // The ids of the requests that are waiting, with the oldest first.
-pub fn State.waiting_ids(self) -> List<Text> { @requests.all_by(it => it.waiting).keys().sorted() }
+pub fn State.waiting_ids(self) -> List<Text> {
+  claim every id: Text { result.has(id) == brief.is_waiting(self, id) }
+  claim every j in 0..result.size {
+    every i in 0..j { result[i] < result[j] }
+  }
+
+  @requests.all_with_key(it => it.is_waiting, true).keys()
+}
 
 // Where a waiting request stands among those for the same product, from 1.
 pub fn State.place_in_line(self, id: Text, product_id: Text) -> Int {
-  @requests.all_with_key(it => it.waiting, product_id).through(id).count()
+  @requests.all_with_key(it => it.waiting_for, product_id).through(id).count()
 }
 
 pub fn State.own_targets_of(self, reader: Reader) -> OwnTargets {

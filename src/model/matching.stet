@@ -5,7 +5,7 @@ import ./practice { Bench }
 import ./request { Request }
 
 spec fn unmet(bench: Bench, skills: [Text]) -> Int {
-  skills.count(skill_id => bench.needs.get(skill_id) is some(times) and times > 0)
+  skills.count(skill_id => bench.needed(skill_id) > 0)
 }
 
 spec fn is_full(bench: Bench) -> Bool { bench.limit is some(limit) and bench.queue >= limit }
@@ -97,6 +97,9 @@ pub type Availability = on_offer | takes_requests | spoken_for | not_needed | un
 
 // `foreseen` is what `foresee` makes of the team.
 pub fn availability(team: [Bench], foreseen: [Bench], product: Product) -> Availability {
+  claim (result is :on_offer) == (product.is_listed and can_be_taken(team, product.skills))
+  claim if result is :takes_requests { product.is_listed and is_needed(team, product.skills) }
+
   if not product.is_listed { return :unlisted }
   if can_be_taken(team, product.skills) { return :on_offer }
   if not is_needed(team, product.skills) { return :not_needed }

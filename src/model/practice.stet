@@ -66,16 +66,19 @@ pub fn Bench.can_take(self, skills: [Text]) -> Bool { @has_room() and @gain(skil
 
 // The bench as it is once it has been given a piece with these skills.
 pub fn Bench.with_piece(self, skills: [Text]) -> Bench {
-  claim result.id == @id and result.limit == @limit and result.queue == @queue + 1
-  claim every skill_id: Text {
-    result.needed(skill_id)
-      == if skills.has(skill_id) { max(0, @needed(skill_id) - 1) } else { @needed(skill_id) }
+  claim result.is_after_piece(self, skills)
+
+  var needs = copy @needs
+  for skill_id, edit needed in needs {
+    if skills.has(skill_id) { needed = max(0, needed - 1) }
   }
 
-  needs = Map.of(@needs.keys(), skill_id => {
-    needed = @needed(skill_id)
-    (copy skill_id, if skills.has(skill_id) { max(0, needed - 1) } else { needed })
-  })
-
   Bench { id: @id, needs, queue: @queue + 1, limit: @limit }
+}
+
+pub spec fn Bench.is_after_piece(self, was: Bench, skills: [Text]) -> Bool {
+  @id == was.id and @limit == was.limit and @queue == was.queue + 1 and every skill_id: Text {
+    @needed(skill_id)
+      == if skills.has(skill_id) { max(0, was.needed(skill_id) - 1) } else { was.needed(skill_id) }
+  }
 }
