@@ -135,7 +135,7 @@ view RequestCard(slip: RequestSlip) {
       <div class="row">
         <hgroup>
           <h2>{slip.name}</h2>
-          <p>"Asked for on {locale.moment_date(slip.asked_at)}"</p>
+          <p>"Asked on {locale.moment_date(slip.asked_at)}"</p>
         </hgroup>
         <span class="price end">{euros(slip.price)}</span>
       </div>

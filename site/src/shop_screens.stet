@@ -38,7 +38,7 @@ view ShopScreen() at "/" in Shell {
       if @front.taking_requests.is_empty() {
         "Our apprentices have all the work that they need for now. Please look again soon."
       } else {
-        "There's no room on the benches for now, but you can join a waiting list."
+        "Nothing can be ordered straight away, but you can join a waiting list."
       }
     </p>
   }
@@ -100,7 +100,7 @@ view ProductScreen(id: Text) at "/products/{id}" in Shell {
         </p>
         if @has_wait {
           <p class="alert">
-            "Nobody has room to make this yet. Join the waiting list, and it becomes an order at this price when your turn comes."
+            "Nobody can take this on just yet. Join the waiting list, and it becomes an order at this price when your turn comes."
           </p>
         }
         if @me is some(me) {

@@ -26,7 +26,7 @@ pub view WaitingTable(requests: [WaitingRequest]) {
     data_table.column("customer", "Customer", also_shows: ["wishes"]),
     data_table.column("asked_at", "Asked", searchable: false),
     data_table.column("state", "Status", filter: true),
-    data_table.actions_column("Actions"),
+    data_table.actions_column("Actions", width: 110),
   ]
   live table = data_table.table(requests.map(it => Line(it)), line => line.id, @columns)
   live stuck = requests.count(it => not it.is_needed)
