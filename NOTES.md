@@ -62,7 +62,7 @@ Making:
 - An apprentice who is made a master keeps their pieces. They may finish, send back, reassign, cancel or hand over one of those, but get no Pass button on it, even if they're the only master.
 - The master can cancel any order that hasn't passed, and has to give a reason, which the customer sees.
 - The catalog's "On offer for 3 more orders" counts only those that the benches have room for now.
-- Someone who presses Order just as the benches fill, or joins the waiting list just as the product comes on offer, is refused and shown the other button.
+- Someone who presses Order just as the benches fill, or joins the waiting list just as the product comes on offer, is refused and shown the other button, with their wishes kept.
 - A request that becomes an order is dated from then. A customer sees its place among all the requests for that product, including the workshop's.
 - Unlisting or removing a product declines its requests, and listing it again doesn't bring them back.
 - Disabling an account ends its own requests, with no mail, but not the workshop's. A request that has ended stays in its customer's list, which says why.

@@ -1,6 +1,6 @@
 # Made by Our Apprentices
 
-The order list of a woodworking shop that trains apprentices. Townspeople order stools, boxes and shelves at the cost of the materials. A product is offered only while an apprentice needs the practice, and each order goes to the one who'd gain the most. Apprentices mark their pieces finished, and the master passes them or sends them back. NOTES.md has the rules and the open questions.
+The order list of a woodworking shop that trains apprentices. Townspeople order stools, boxes and shelves at the cost of the materials. A product is offered only while an apprentice needs the practice, and each order goes to the one who'd gain the most. The master can limit each bench, and customers then join a waiting list while there's no room. Apprentices mark their pieces finished, and the master passes them or sends them back. NOTES.md has the rules and the open questions.
 
     ADMIN_EMAIL=you@example.com ADMIN_PASSWORD=a-long-password stet run --watch
 
@@ -8,46 +8,51 @@ Open http://127.0.0.1:8081 and sign in with those, as the master. A checklist he
 
 There can be several masters, and each can demote or disable the others.
 
-An order that a master places is a counter order. It's the workshop's, so they lose it when they're demoted. **Orders that the first release saved are an exception,** since it didn't record who was a master at the time. Those stay with the account that placed them, so a former master still sees their wishes, is mailed about them, has them counted toward their limits, and can cancel one that hasn't been begun. Disabling the account stops that.
+An order that a master places or asks for is a counter order. It's the workshop's, so they lose it when they're demoted. **Orders that the first release saved are an exception,** since it didn't record who was a master at the time. Those stay with the account that placed them, so a former master still sees their wishes, is mailed about them, has them counted toward their limits, and can cancel one that hasn't been begun. Disabling the account stops that.
 
 ## What's proved
 
 `stet prove` shows that no call to the server can break these. They're also checked each time that something is saved.
 
-- An order is placed only for a listed product, and goes to an apprentice who is taking orders and has an unmet skill in it, counting the work that's already assigned.
-- Nobody else who is taking orders has more unmet skills in it, or as many and a shorter queue. The same goes for a reassigned piece, among the other apprentices.
+- An order is placed only for a listed product, and goes to an apprentice who is taking orders, has room under their limit, and has an unmet skill in it, counting the work that's already assigned. That includes an order from the waiting list.
+- Nobody else who is taking orders and has room has more unmet skills in it, or as many and a shorter queue. The same goes for a reassigned piece, among the other apprentices. That only goes over a limit if none of them has room, and then to the best of them all.
 - Only its apprentice begins a piece or marks it finished.
 - Only the master passes a piece or sends it back, and only when it's finished. The master hands it over only after it has passed.
 - Nobody passes a piece that they made, which means one that's assigned to them.
 - A piece never returns to an earlier stage unless the master sends it back. A pass is never undone, and a canceled or collected order never changes again.
 - Only the master reassigns a piece, and only while it's still to be made. So a pass counts for the apprentice who last marked the piece finished.
 - Only the master cancels an order, except that its customer may before it's begun, if it isn't a counter order.
-- A new order is a counter order exactly when a master places it, and that never changes.
-- An order copies its product as it's listed, and takes the next number. It keeps those, its customer and their wishes, and is never deleted.
+- A new order is a counter order exactly when a master placed it or asked for it, and that never changes.
+- An order copies its product as it was listed when it was placed or asked for, and takes the next number. It keeps those, its customer and their wishes, and is never deleted.
 - Each step adds one entry to the order's history, which says truly what was done, by whom and when. Nothing else changes that history.
 - Someone who is marked as invited isn't taking orders. An apprentice who is enrolled without a password gets that mark, and nobody can take it off until they have one.
-- Only the master changes the catalog, who is enrolled or away, the practice numbers, or someone else's name. Only the master renames someone who is on the list of apprentices, past or present. A product never has a skill that's been removed.
+- Only the master changes the catalog, who is enrolled or away, the practice numbers, the bench limits, or someone else's name. Only the master renames someone who is on the list of apprentices, past or present. A product never has a skill that's been removed.
+- No change leaves a request waiting while someone can take it, so a new order can't overtake one. A request is only served when no older one can be taken.
+- A request is its sender's, keeps its terms and wishes, and is never deleted. It becomes at most one order, which has those terms and wishes and belongs to whoever asked. Once it has been served or has ended, it never changes again.
+- Only whoever asked withdraws a request, and a master's only while they're a master. Only a master declines one, with a reason that isn't blank. One only ends as unlisted if its product is unlisted or gone, and the workshop's never ends with an account.
 
 A reassigned piece goes to the apprentice whom the master was shown, or else stays where it is. No order is given to an account that has no password yet, even if it lacks the mark. Those two are checked on every call.
 
-It's also proved that the server offers exactly the listed products that someone who is taking orders needs. That and the first two rules are proved from the saved orders, practice numbers and list of apprentices, so they include gathering each record.
+It's also proved that the server offers exactly the listed products that someone can take, and that a request has the price that its customer sent back as seen. The offers, the first two rules and the rule for serving are proved from the saved orders, practice numbers, limits and list of apprentices, so they include gathering each record. A request's age goes by its id, and that later ids sort later is Stet's promise.
 
 About who sees what, these are proved:
 
 - The list of someone who isn't a master has only their own orders, and no counter order. If they try to cancel a counter order, they're refused just as for a stranger's.
 - Their receipt, the wording of their mail and a refusal to cancel never depend on a skill record, the master's remarks, or whether a piece has been finished or sent back. That holds at every stage. They do give the reason for a cancellation, and the maker's name once a piece has passed.
+- Anyone's list of requests has only their own, and the workshop's only while they're a master. What it shows depends on nothing but the requests, so it says nothing of any apprentice. Withdrawing anyone else's is refused as if there were no such request.
 - A customer is refused a bench, a record of their own and a piece's history. An apprentice's bench and record are their own, and a piece's history doesn't give them the list of how the apprentices compared.
-- The function that opens an apprentice's pieces and record works only for them and for the master. The compiler checks that only the functions listed in src/main.stet open those rows.
+- The function that opens an apprentice's pieces and record works only for them and for the master. The compiler checks that only the functions listed in src/main.stet open those rows, or a request.
 
 The proofs take Stet's store and its sign-in on trust, and say nothing of a call that panics, or of how long one takes. They cover the changes that this build makes, and not rows that an earlier one saved.
 
 ## What's only tested
 
 - That no other reply gives away a skill record or a remark, whether to a customer or to another apprentice. Tests change a record or the remarks, and compare every reply. What can be inferred from the offers is in NOTES.md.
-- That an apprentice stops taking orders when their account is disabled or has another role, and starts again when it's restored. That a full tie goes to whoever was enrolled first, and that the master is shown the right apprentice as next in line. That an invited apprentice starts once they accept. These are compared with a plain model, in which four apprentices come and go while the catalog changes.
-- That a workshop which the first release saved still opens, and that those who haven't accepted are then marked as invited. src/first_release/ has one.
+- That an apprentice stops taking orders when their account is disabled or has another role, and starts again when it's restored. That a full tie goes to whoever was enrolled first, and that the master is shown the right apprentice as next in line. That an invited apprentice starts once they accept. Whether a product that isn't on offer takes requests or is spoken for, and which requests the board points out. These are compared with a plain model, in which four apprentices come and go while the catalog, the limits and the waiting list change.
+- That a workshop which the first release saved still opens, and that those who haven't accepted are then marked as invited. src/first_release/ has one. That one from before bench limits opens with none, and with the same offers and proposals. src/second_release/ has one.
+- That unlisting or removing a product declines all its requests, and that disabling an account ends its own. A request's place in line, the wording of its mail, and that no other reply shows whose it is or what it says.
 - That the server accepts what it should and saves what was asked for, that an order has the price that its customer was shown, and that a customer's list has all of their orders, with the newest first.
-- Accounts and roles, the limits on a customer's orders, and when and to whom mail is sent. That includes leaving a former master's counter orders out of both.
+- Accounts and roles, the limits on a customer's orders and requests, and when and to whom mail is sent. That includes leaving a former master's counter orders out of both.
 - Everything on the page, including its figures and how it reads a price, and what happens with stale screens, races, lost replies and restarts.
 
 Run `stet prove --thorough` and `stet test --thorough --scripts` to check it all. After changing the layout, also run `stet test src/shop.tests --browser --only "fits a phone"`, which needs Chromium.
@@ -56,7 +61,8 @@ Run `stet prove --thorough` and `stet test --thorough --scripts` to check it all
 
 - src/model/ has the plain rules: an order's stages, a skill record, and the choice of apprentice. Start with matching.stet.
 - src/state.stet has what's saved, and with src/rules.stet, the rules for every change. src/access.stet says who may see and do what.
-- src/brief.stet states the rules for offering and assigning on the saved rows, and src/privacy.stet what a customer may know. Both are only for proofs.
+- src/waiting_list.stet serves the requests, at the end of every change and as part of it.
+- src/brief.stet states the rules for offering, assigning and serving on the saved rows, src/settling.stet what serving may change, and src/privacy.stet what a customer may know. Those are only for proofs.
 - The other files in src/ export what the screens in site/src/ call. Their tests are beside them.
 
 The page uses Stet's look, data tables, dialogs, menus, tabs, toasts and icons. It leaves out MultiSelect, since a workshop has few enough skills to show them all as checkboxes, and uploads, since each product has a drawing in place of a photo.
@@ -67,6 +73,6 @@ Stet's pages are experimental, and `stet doc KNOWN.pages` lists their known bugs
 For a hosting service, run `stet release --verify --target x86_64-linux-gnu` and then `stet deploy docker`, which adds a Dockerfile and out/backup. Ship everything in out/, and give it these settings. `stet doc DEPLOY BACKUPS` has the rest.
 - HOST=0.0.0.0 serves other machines, and PORT is 8080 by default. HOSTS lists the names that people call it by, separated by commas, such as notes.example.com or a router's nas.lan or nas.fritz.box. The server refuses any other, apart from an address or a local name such as localhost.
 - STET_BEHIND_PROXY=https says that a proxy in front of it handles TLS. With no proxy, as on a local network, set it to `none`. Passwords and cookies then travel unencrypted.
-- DATA is the folder that it saves in, which has to be on a disk that lasts. After the first start, set DATA_THERE=1, so that it won't start empty if that disk is missing. Back it up with `out/backup --from FOLDER --to NEW_FOLDER`, and never with cp. Do that before upgrading from the first release, which can't open what this one saves.
+- DATA is the folder that it saves in, which has to be on a disk that lasts. After the first start, set DATA_THERE=1, so that it won't start empty if that disk is missing. Back it up with `out/backup --from FOLDER --to NEW_FOLDER`, and never with cp. Do that before upgrading, since an earlier release can't open what this one saves.
 - ADMIN_EMAIL and ADMIN_PASSWORD add the master. Use an address that's yours, since its mail can reset the password. If no master can sign in, a new address adds another.
 - SMTP is the mail relay's HOST:PORT, and SMTP_LOGIN is user:password@HOST if it needs a login. MAIL_FROM is the sender's address, and SITE_URL is where a mail's links lead. Without mail, nobody can join or be invited.
