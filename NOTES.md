@@ -2,7 +2,7 @@
 
 ## Open questions
 
-- **Should the board also point out a request whose practice older requests will use up?** Here it points one out only once nobody who is taking orders has an unmet skill in it, counting their pieces and not the waiting list. So if a number is lowered until one of three frames is needed, the other two are pointed out only after the first has become an order.
+- **What should become of a disabled account's piece that has passed but hasn't been collected?** "Disable and cancel orders" was asked to cancel every order that isn't collected or canceled. But a piece that has passed stays passed, and canceling it would take practice out of its apprentice's record. So it's left on the board to be handed over to someone, and the master is told how many were left.
 
 ## Rules that always hold
 
@@ -32,6 +32,12 @@ The waiting list:
 - Only whoever asked and the masters see a request, and it shows a customer nothing of any apprentice.
 - A request that a master makes is the workshop's, and becomes a counter order. Their role when they asked decides that.
 - Only a master declines a request, and has to give a reason. An ended request never comes back.
+
+Disabling an account and canceling its orders:
+
+- Only a master does it, never to their own account, and it happens whole or not at all.
+- It cancels all of that account's own orders that are still to be made or inspected, and never anyone else's or the workshop's. README.md gives the limit on old orders.
+- The room that it frees goes to the waiting list in the usual turn, and never to that account's own requests.
 
 Making:
 
@@ -63,13 +69,15 @@ Making:
 - The master can cancel any order that hasn't passed, and has to give a reason, which the customer sees.
 - The catalog's "On offer for 3 more orders" counts only those that the benches have room for now.
 - Someone who presses Order just as the benches fill, or joins the waiting list just as the product comes on offer, is refused and shown the other button, with their wishes kept.
+- The board points out a request only once nobody who is taking orders has an unmet skill in it, counting their pieces and not the waiting list.
 - A request that becomes an order is dated from then. A customer sees its place among all the requests for that product, including the workshop's.
 - Unlisting or removing a product declines its requests, and listing it again doesn't bring them back.
 - Disabling an account ends its own requests, with no mail, but not the workshop's. A request that has ended stays in its customer's list, which says why.
+- "Disable" leaves an account's orders alone. "Disable and cancel orders" asks for one reason, which can't be blank, and says how many it canceled. Each is an ordinary cancellation, but with no mail, and enabling the account brings none back. It also works on an account that's already disabled.
 - Customers join by themselves, and the limits are for each account, even if one person has several.
 - A customer's account may have five orders in the workshop at a time, and place fifteen in 24 hours. A waiting request counts toward the five. Each request counts once toward the fifteen, from when it was made, whatever becomes of it. The master has no limit, and orders for people who come to the counter.
 - Any order or request that a master makes is the workshop's. While they aren't a master, they get no mail about it, even mail that was still waiting to be sent, and it doesn't count toward their limits. It's among their orders again if they're made a master again. The workshop still shows it under their name.
-- A customer is mailed when their piece has passed, and if the master cancels it. They're also mailed when their request becomes an order, with its price, or is declined, even if it was their own step that did it.
+- A customer is mailed when their piece has passed, and if the master cancels it, unless that's done as their account is disabled. They're also mailed when their request becomes an order, with its price, or is declined, even if it was their own step that did it.
 - A customer is told the maker's name once the piece has passed, and not before.
 - What can be inferred from the offers is accepted. A customer who orders or asks for a product until it closes learns how much practice and room were left, and an apprentice learns a little about the others from which orders come to them.
 - Customers pay when they collect. The app takes no payments. A piece that nobody collects stays on the board until the master hands it over to someone.
