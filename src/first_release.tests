@@ -99,6 +99,14 @@ test "an order that a master placed back then stays with their account" {
   })
 }
 
+test "so it's canceled with that account's own orders" {
+  play_upgraded(master => {
+    expect master.send(Server.people.disable_and_cancel(id_of(master, "otto"), "Left")).canceled
+      == 3
+    expect master.send(Server.workshop.board()).map(it => it.number) == [1, 2, 3]
+  })
+}
+
 test "a piece that its own maker passed back then stays passed" {
   play_upgraded(master => {
     stool = copy master.send(Server.workshop.board())[2].id

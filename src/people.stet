@@ -11,6 +11,8 @@ import ./account
 import ./account { UserName }
 import ./account_mail
 import ./apprentices
+import ./model/order { Remark }
+import ./pieces { Cancellations }
 import ./roles
 import ./roles { Role }
 import ./state { database, State }
@@ -116,4 +118,20 @@ export mutation set_disabled(
   }
 
   apprentices.follow_account(staff, edit db, tx, id)
+}
+
+// Their requests end in the same change, so none of them gets the room that this frees.
+export mutation disable_and_cancel(
+  staff: Staff,
+  edit db: State,
+  edit tx: Tx,
+  id: Text,
+  reason: Remark,
+) -> Cancellations {
+  if reason.is_blank() {
+    fail calls.invalid("Tell the customer why.", field: "reason")
+  }
+
+  set_disabled(staff, edit db, edit tx, id, true)
+  pieces.cancel_for_disabled_account(staff, edit db, tx, id, reason)
 }

@@ -1,6 +1,6 @@
 // Orders as the workshop sees them, and the steps that its people take.
 import calls { Seen }
-import server/backend { Tx, User }
+import server/backend { Staff, Tx, User }
 import server/private_rows { Private }
 import ./access { Caller }
 import ./account
@@ -115,6 +115,33 @@ export mutation reassign(
     db.orders.get(seen.value.id)?.owner,
     message: "Someone else is next in line now, so it hasn't been reassigned.",
   )
+}
+
+// `passed` is how many were left to be collected, since a pass is never undone.
+pub data Cancellations { canceled: Int = 0, passed: Int = 0 }
+
+// Counter orders are the workshop's, and stay. This sends no mail, which would otherwise go out if
+// the account were enabled again soon enough.
+pub fn cancel_for_disabled_account(
+  staff: Staff,
+  edit db: State,
+  tx: Tx,
+  customer_id: Text,
+  reason: Remark,
+) -> Cancellations {
+  var tally = Cancellations {}
+  for id in db.orders.all_with_key(it => it.customer, customer_id).keys() {
+    var piece = access.piece(db, access.master(staff), id)
+    if piece.order.is_counter_order { continue }
+    if piece.order.advance(Event { at: tx.now, by: tx.user_id, step: :cancel, remark: reason }) {
+      db.orders.put(id, Private(piece.apprentice_id, piece.order))
+      tally.canceled += 1
+    } else if piece.order.stage is :passed {
+      tally.passed += 1
+    }
+  }
+
+  tally
 }
 
 // The piece as it is after this step, if the caller may take that now. It isn't saved yet.
