@@ -1,7 +1,7 @@
 // Disabling an account and canceling its orders.
 import tasks
-import test_tabs { css }
-import server/scenarios { TestClient, anonymous, checkpoint, kill, start, wait }
+import test_tabs { BrowserTab, css }
+import server/scenarios { TestClient, anonymous, becomes_true, checkpoint, kill, start, wait }
 import ./account { joined, signed_in }
 import ./cast {
   ask, book, fill_lenas_bench, FullShop, mail_to, offered_to, open_with_suggested_catalog, order,
@@ -238,5 +238,100 @@ test "an order or a pass at the same moment either comes first or is refused" {
     var expected: List<Stage> = [if replies[1].status() < 300 { :passed } else { :canceled }]
     if replies[0].status() < 300 { expected.push(:canceled) }
     expect stages(master) == expected and is_disabled(master, "ann")
+  })
+}
+
+// ## The master's screen
+
+const question = "Why? They'll read this if they're enabled again."
+
+fn open_dialog(tab: BrowserTab, name: Str) {
+  tab.click("Change {name}@example.com")
+  tab.click("Disable and cancel orders")
+}
+
+test "the master is asked once for a reason, and is told how many were canceled or left"
+    with test_tabs {
+  play(() => {
+    master = open_with_suggested_catalog()
+    ((lena, _), ed) = (invited("lena", :apprentice), joined("ed"))
+    (unfinished, passed, told) = each(
+      (0, 0, "No orders were canceled."),
+      (1, 0, "1 order was canceled."),
+      (3, 1, "3 orders were canceled. 1 has passed, and stays on the board."),
+      (0, 2, "No orders were canceled. 2 have passed, and stay on the board."),
+    )
+    for _ in 0..passed { see_through(master, lena, order(ed, "Wall shelf")) }
+    for _ in 0..unfinished { _ = order(ed, "Kitchen stool") }
+
+    tab = master.open_tab("/people")
+    open_dialog(tab, "ed")
+    expect tab.has_text(css("dialog"), "ed, ed@example.com")
+    for (refused, why) in [
+      (Text(" "), "Tell the customer why."),
+      ("m".repeat(501), "Keep this to 500 characters."),
+    ] {
+      tab.type(question, refused)
+      tab.click("Disable and cancel")
+      expect tab.is_visible(why) and not is_disabled(master, "ed")
+    }
+
+    tab.type(question, "Prank orders")
+    tab.click("Disable and cancel")
+    expect tab.is_visible("ed's account is disabled. {told}") and tab.count(css("dialog")) == 0
+    expect tab.is_visible(css("td", text: "Disabled"))
+    expect stages(master).count(it => it is :canceled) == unfinished
+  })
+}
+
+test "the master can back out, and isn't offered it for their own account" with test_tabs {
+  play(() => {
+    master = fill_lenas_bench("Bread board").master
+    tab = master.open_tab("/people")
+    open_dialog(tab, "ann")
+    tab.type(question, "Prank orders")
+    tab.click("Not now")
+    expect tab.count(css("dialog")) == 0
+    expect stages(master) == [:queued] and not is_disabled(master, "ann")
+
+    open_dialog(tab, "lena")
+    expect tab.value(question) == ""
+    tab.click("Not now")
+    tab.click("Change master@example.com")
+    expect tab.is_visible("Correct name") and not tab.is_visible("Disable and cancel orders")
+  })
+}
+
+test "the count takes in what was ordered while the master typed, even if the reply is lost"
+    with test_tabs {
+  play(() => {
+    FullShop { master, ann, .. } = fill_lenas_bench("Bread board")
+    set_usual_limit(master, none)
+    tab = master.open_tab("/people")
+    open_dialog(tab, "ann")
+    tab.type(question, "Prank orders")
+    _ = order(ann, "Wall shelf")
+    if each(false, true) {
+      master.send(Server.people.set_disabled(id_of(master, "ann"), true))
+    }
+
+    tab.set_network(:lost_reply(1))
+    tab.click("Disable and cancel")
+    expect becomes_true(30s, () => {
+      tab.is_visible("ann's account is disabled. 2 orders were canceled.")
+    })
+  })
+}
+
+test "it's still offered for an account that's already disabled" with test_tabs {
+  play(() => {
+    master = fill_lenas_bench("Bread board").master
+    tab = master.open_tab("/people")
+    tab.click("Change ann@example.com")
+    tab.click("Disable")
+    open_dialog(tab, "ann")
+    tab.type(question, "Prank orders")
+    tab.click("Disable and cancel")
+    expect tab.is_visible("ann's account is disabled. 1 order was canceled.")
   })
 }

@@ -428,5 +428,13 @@ test "every screen fits a phone, with each name and text as long as it may be" w
     office.resize(360, 740)
     office.click(css("#waiting tbody button"))
     expect too_wide == [] and not office.overflows_horizontally(css("dialog"))
+
+    office.visit("/people")
+    office.click("Change ann@example.com")
+    office.click("Disable and cancel orders")
+    expect not office.overflows_horizontally(css("dialog"))
+    office.type(css("dialog textarea"), "m".repeat(500))
+    office.click("Disable and cancel")
+    expect office.count(css("dialog")) == 0 and not office.overflows_horizontally(css("html"))
   })
 }

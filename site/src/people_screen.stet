@@ -7,7 +7,9 @@ import widgets/dialog
 import widgets/menus
 import widgets/toasts
 import ../../src/account { UserName }
+import ../../src/model/order { Remark }
 import ../../src/people { Person }
+import ../../src/pieces { Cancellations }
 import ../../src/roles { Role }
 import ./layout { Field, Heading, Shell }
 
@@ -55,6 +57,7 @@ view PeopleScreen() at "/people" in Shell {
     default_sort: "role",
   )
   var correcting_id: Text? = none
+  var disabling_id: Text? = none
 
   <Heading
     title="People"
@@ -66,13 +69,20 @@ view PeopleScreen() at "/people" in Shell {
       if field != "actions" {
         "{@table.cell_text(line, field)}"
       } else if @everyone.first_where(it => it.id == line.id) is some(person) {
-        <PersonMenu person={person} on.correct_name={@correcting_id = person.id}/>
+        <PersonMenu
+          person={person}
+          on.correct_name={@correcting_id = person.id}
+          on.disable_and_cancel={@disabling_id = person.id}
+        />
       }
     }
   </DataTable>
   if @everyone.first_where(it => @correcting_id == it.id) is some(person)
       and UserName.of(person.name) is some(name) {
     <NameDialog person={person} name={name} on.close={@correcting_id = none}/>
+  }
+  if @everyone.first_where(it => @disabling_id == it.id) is some(person) {
+    <DisableDialog person={person} on.close={@disabling_id = none}/>
   }
 }
 
@@ -96,6 +106,50 @@ view NameDialog(person: Person, name: UserName, on.close) {
       </footer>
     </form>
   </dialog.Dialog>
+}
+
+view DisableDialog(person: Person, on.close) {
+  fn disable(reason: Remark) {
+    tally = await Server.people.disable_and_cancel(person.id, reason)
+    toasts.show(outcome(person.name, tally), kind: :success, duration: 10s)
+    await on.close()
+  }
+
+  <dialog.Dialog aria-label="Disable and cancel orders" on.close={on.close()}>
+    <form key={person.id} on.submit={await disable(form)}>
+      <hgroup><h2>"Disable and cancel orders"</h2><p>"{person.name}, {person.email}"</p></hgroup>
+      <p>
+        "This cancels their own orders, apart from pieces that have passed. They won't be mailed, and enabling the account brings no order back."
+      </p>
+      <div>
+        <label>
+          "Why? They'll read this if they're enabled again."
+          <textarea name="reason" rows="3" autofocus required></textarea>
+        </label>
+      </div>
+      <footer>
+        <button class="danger">"Disable and cancel"</button>
+        <button type="button" on.click={on.close()}>"Not now"</button>
+      </footer>
+    </form>
+  </dialog.Dialog>
+}
+
+fn outcome(name: Str, tally: Cancellations) -> Text {
+  canceled: Text = if tally.canceled == 0 {
+    "No orders were"
+  } else {
+    tally.canceled.with_noun("order was", "orders were")
+  }
+
+  var told: Text = "{name}'s account is disabled. {canceled} canceled."
+  if tally.passed > 0 {
+    told.add(
+      " {tally.passed.with_noun("has passed, and stays", "have passed, and stay")} on the board."
+    )
+  }
+
+  told
 }
 
 view InviteForm() {
@@ -124,7 +178,7 @@ view InviteForm() {
   </form>
 }
 
-view PersonMenu(person: Person, on.correct_name) {
+view PersonMenu(person: Person, on.correct_name, on.disable_and_cancel) {
   action give_role(role: Role) {
     skip if running
 
@@ -152,6 +206,9 @@ view PersonMenu(person: Person, on.correct_name) {
       }
       <menus.MenuItem on.click={set_disabled(not person.is_disabled)}>
         if person.is_disabled { "Enable" } else { "Disable" }
+      </menus.MenuItem>
+      <menus.MenuItem on.click={on.disable_and_cancel()}>
+        "Disable and cancel orders"
       </menus.MenuItem>
     }
     if person.is_invited {
