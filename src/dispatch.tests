@@ -11,6 +11,7 @@ import ./cast { assemble, set_own_limit, set_usual_limit, step_call }
 import ./main { play }
 import ./model/catalog { Limit, SkillIds, Times }
 import ./people { invited, Invitee, send_invitation }
+import ./pieces { Cancellations }
 import ./products { change_product }
 import ./records
 import ./roles { Role }
@@ -29,12 +30,14 @@ type SmallLimit = Int where 1 <= it <= 3
 type Move =
   | place(Pick)
   | ask(Pick)
+  | shop_as(Who, Pick)
   | withdraw(Pick)
   | pass(Pick)
   | cancel(Pick)
   | reassign(Pick)
   | toggle_away(Who)
   | toggle_disabled(Who)
+  | disable_and_cancel(Who)
   | set_role(Who, Role)
   | invite_mia_again(Role)
   | mia_accepts
@@ -58,6 +61,8 @@ data Learner {
   role: Role = :apprentice,
   is_disabled: Bool = false,
   is_away: Bool = false,
+  ordered: Int = 0,  // for themselves, including requests
+  ready: Int = 0,    // how many of those have passed
 }
 
 fn Learner.is_here(self) -> Bool { @role is :apprentice and not @is_disabled }
@@ -66,8 +71,10 @@ fn Learner.takes_orders(self) -> Bool { @is_here() and not @is_away and @client 
 
 data Lesson { id: Text, details: SkillDetails }
 data Ware { offer: Offer, skills: List<Text>, is_listed: Bool = true }
-data Job { id: Text, skills: List<Text>, maker: Int }
-data Wish { id: Text, product_id: Text, skills: List<Text>, words: Text }
+
+// `owner` is the learner that it's for, or none if it's the workshop's.
+data Job { id: Text, skills: List<Text>, maker: Int, owner: Int? }
+data Wish { id: Text, product_id: Text, skills: List<Text>, words: Text, owner: Int?, asker: Int? }
 
 // The learners are in the order that they were enrolled. `jobs` are the open pieces, and
 // `line` is the waiting list.
@@ -173,7 +180,13 @@ fn Model.give(edit self, job: Job) {
 // Serves the oldest request that someone can take, and says which that was. The job has no id yet.
 fn Model.serve_oldest(edit self) -> Wish? {
   wish = @line.remove(try @line.find_where(it => @best_who_can_take(it.skills) is not none))
-  @give(Job { id: "", skills: wish.skills, maker: try @best_who_can_take(wish.skills) })
+  @give(Job {
+    id: "",
+    skills: wish.skills,
+    maker: try @best_who_can_take(wish.skills),
+    owner: wish.owner,
+  })
+
   wish
 }
 
@@ -190,14 +203,14 @@ fn Model.apply(edit self, move: Move) {
   match move {
     :place(product) => @place(product % 2)
     :ask(product) => @ask(product % 2)
-    :withdraw(pick) => if not @line.is_empty() {
-      @master.send(Server.shop.withdraw(@line.remove(pick % @line.size).id))
-    }
+    :shop_as(who, product) => @shop_as(who, product % 2)
+    :withdraw(pick) => if not @line.is_empty() { @withdraw(pick % @line.size) }
     :pass(pick) => if not @jobs.is_empty() { @pass(pick % @jobs.size) }
     :cancel(pick) => if not @jobs.is_empty() { @cancel(pick % @jobs.size) }
     :reassign(pick) => if not @jobs.is_empty() { @reassign(pick % @jobs.size) }
     :toggle_away(who) => @toggle_away(who)
     :toggle_disabled(who) => @toggle_disabled(who)
+    :disable_and_cancel(who) => @disable_and_cancel(who)
     :set_role(who, role) => @set_role(who, role)
     :invite_mia_again(role) => @invite_mia_again(role)
     :mia_accepts => if @mias_link.take() is some(link) { @learners[mia].client = link.accept() }
@@ -228,33 +241,64 @@ fn Model.apply(edit self, move: Move) {
   }
 }
 
-fn Model.ask(edit self, product: Int) {
+// A learner's, or else the first master's.
+fn Model.client(self, who: Int?) -> TestClient {
+  copy @learners[who else return copy @master].client else panic("they haven't accepted")
+}
+
+// Whose it is if they order now.
+fn Model.owner(self, who: Int?) -> Int? {
+  if @learners[try who].role is :master { none } else { who }
+}
+
+// They order it or ask for it, if they can sign in and are within a customer's limits.
+fn Model.shop_as(edit self, who: Who, product: Int) {
+  Learner { client, is_disabled, ordered, .. } = copy @learners[who]
+  pending = @jobs.count(job => job.owner == who) + @line.count(wish => wish.owner == who)
+  if client is none or is_disabled or pending >= 5 or ordered >= 15 { return }
+  if @owner(who) == who { @learners[who].ordered += 1 }
+  if @taker(@wares[product]) is none { @ask(product, who) } else { @place(product, who) }
+}
+
+// Whoever asked for the workshop may have left since, so the master declines those.
+fn Model.withdraw(edit self, at: Int) {
+  wish = @line.remove(at)
+  if wish.asker == wish.owner {
+    @client(wish.asker).send(Server.shop.withdraw(wish.id))
+  } else {
+    @master.send(Server.workshop.decline(wish.id, "A reason."))
+  }
+}
+
+fn Model.ask(edit self, product: Int, who: Int? = none) {
   ware = copy @wares[product]
   words: Text = "Request {@request_count}"
   asking = Server.shop.ask(Seen.of(ware.offer), words)
   if @takes_requests(ware) {
     @line.push(Wish {
-      id: @master.send(asking),
+      id: @client(who).send(asking),
       product_id: ware.offer.id,
       skills: ware.skills,
       words,
+      owner: @owner(who),
+      asker: who,
     })
 
     @request_count += 1
   } else {
-    expect @master.send(asking) fails e and e.kind is :invalid
+    expect @client(who).send(asking) fails e and e.kind is :invalid
   }
 }
 
-fn Model.place(edit self, product: Int) {
+fn Model.place(edit self, product: Int, who: Int? = none) {
   ware = copy @wares[product]
   placing = Server.shop.place(Seen.of(ware.offer), "")
   maker = @taker(ware) else {
-    expect @master.send(placing) fails e and e.message.contains("no longer on offer")
+    expect @client(who).send(placing) fails e and e.message.contains("no longer on offer")
     return
   }
 
-  @give(Job { id: @master.send(placing), skills: ware.skills, maker })
+  @give(Job { id: @client(who).send(placing), skills: ware.skills, maker, owner: @owner(who) })
 }
 
 fn Model.step(self, user: TestClient, id: Str, step: order.Step) {
@@ -265,6 +309,7 @@ fn Model.pass(edit self, at: Int) {
   if not @learners[@jobs[at].maker].is_here() { return }
   maker = copy @learners[@jobs[at].maker].client else panic("only those who've accepted get work")
   job = @jobs.remove(at)
+  if job.owner is some(who) { @learners[who].ready += 1 }
   @step(maker, job.id, :finish)
   @step(@master, job.id, :pass)
 }
@@ -309,7 +354,22 @@ fn Model.toggle_disabled(edit self, who: Who) {
     learner.client = signed_in(learner.name)
   }
 
+  @line.retain(wish => wish.owner != who)
   if who == mia { @mias_link = none }
+}
+
+fn Model.disable_and_cancel(edit self, who: Who) {
+  theirs = @jobs.filter(job => job.owner == who)
+  for job in theirs { @count(job, -1) }
+  @jobs.retain(job => job.owner != who)
+  @line.retain(wish => wish.owner != who)
+  if who == mia { @mias_link = none }
+
+  edit learner = @learners[who]
+  learner.is_disabled = true
+  learner.is_away = false
+  expect @master.send(Server.people.disable_and_cancel(learner.id, "A reason."))
+    == Cancellations { canceled: theirs.size, passed: learner.ready }
 }
 
 fn Model.set_role(edit self, who: Who, role: Role) {
@@ -468,6 +528,34 @@ test "they still match it with a waiting list" with scenarios {
     }
 
     expect served > 0
+  })
+}
+
+test "they still match it when people order for themselves, and are disabled with their orders"
+    with scenarios {
+  set_time_limit(3m)
+  var rng = random.new(each(0..6))
+  play(() => {
+    var model = open_workshop(), canceled = 0
+    for move in [Move.set_usual_target(0, 4), :set_usual_target(1, 4), :set_usual_limit(2)] {
+      model.apply(move)
+    }
+
+    for _ in 0..120 {
+      who = Who(rng.below(4))
+      move = match rng.below(10) {
+        0..=6 if model.learners[who].is_disabled => Move.toggle_disabled(who)
+        0..=5 => :shop_as(who, Pick(rng.below(3)))
+        7 => :disable_and_cancel(who)
+        else => busy_move(edit rng)
+      }
+
+      if move is :disable_and_cancel(_) { canceled += model.jobs.count(job => job.owner == who) }
+      model.apply(move)
+      model.expect_server_agrees()
+    }
+
+    expect canceled > 0
   })
 }
 
