@@ -6,9 +6,9 @@ The order list of a woodworking shop that trains apprentices. Townspeople order 
 
 Open http://127.0.0.1:8081 and sign in with those, as the master. A checklist helps you open the shop, and can add a suggested catalog. `stet run` prints the mail that it would send, including invitations and the codes to join. It needs Node 22.15 or later.
 
-There can be several masters, and each can demote or disable the others.
+There can be several masters, and each can demote or disable the others. Under People, a master can also disable an account and cancel its own orders in one step. A piece that has passed isn't canceled, and stays on the board.
 
-An order that a master places or asks for is a counter order. It's the workshop's, so they lose it when they're demoted. **Orders that the first release saved are an exception,** since it didn't record who was a master at the time. Those stay with the account that placed them, so a former master still sees their wishes, is mailed about them, has them counted toward their limits, and can cancel one that hasn't been begun. Disabling the account stops that.
+An order that a master places or asks for is a counter order. It's the workshop's, so they lose it when they're demoted. **Orders that the first release saved are an exception,** since it didn't record who was a master at the time. Those stay with the account that placed them, so a former master still sees their wishes, is mailed about them, has them counted toward their limits, and can cancel one that hasn't been begun. Disabling the account stops that. "Disable and cancel orders" takes them for the account's own, and cancels them too.
 
 ## What's proved
 
@@ -35,6 +35,8 @@ A reassigned piece goes to the apprentice whom the master was shown, or else sta
 
 It's also proved that the server offers exactly the listed products that someone can take, and that a request has the price that its customer sent back as seen. The offers, the first two rules and the rule for serving are proved from the saved orders, practice numbers, limits and list of apprentices, so they include gathering each record. A request's age goes by its id, and that later ids sort later is Stet's promise.
 
+When "Disable and cancel orders" succeeds, it's proved that the reason isn't blank, and that each of that account's own orders that was still to be made or inspected is canceled, with one new entry that gives who did it, when and why. It changes no other order: not anyone else's, not a counter order, and not one that has passed. None of the account's own requests is still waiting when the list is then served.
+
 About who sees what, these are proved:
 
 - The list of someone who isn't a master has only their own orders, and no counter order. If they try to cancel a counter order, they're refused just as for a stranger's.
@@ -50,7 +52,8 @@ The proofs take Stet's store and its sign-in on trust, and say nothing of a call
 - That no other reply gives away a skill record or a remark, whether to a customer or to another apprentice. Tests change a record or the remarks, and compare every reply. What can be inferred from the offers is in NOTES.md.
 - That an apprentice stops taking orders when their account is disabled or has another role, and starts again when it's restored. That a full tie goes to whoever was enrolled first, and that the master is shown the right apprentice as next in line. That an invited apprentice starts once they accept. Whether a product that isn't on offer takes requests or is spoken for, and which requests the board points out. These are compared with a plain model, in which four apprentices come and go while the catalog, the limits and the waiting list change.
 - That a workshop which the first release saved still opens, and that those who haven't accepted are then marked as invited. src/first_release/ has one. That one from before bench limits opens with none, and with the same offers and proposals. src/second_release/ has one.
-- That unlisting or removing a product declines all its requests, and that disabling an account ends its own. A request's place in line, the wording of its mail, and that no other reply shows whose it is or what it says.
+- That unlisting or removing a product declines all its requests, and that plain "Disable" ends an account's own. A request's place in line, the wording of its mail, and that no other reply shows whose it is or what it says.
+- That "Disable and cancel orders" disables the account, is refused to anyone but a master and on their own account, sends that customer no mail, gives the right counts, and is saved whole or not at all in a crash. The plain model has this step too.
 - That the server accepts what it should and saves what was asked for, that an order has the price that its customer was shown, and that a customer's list has all of their orders, with the newest first.
 - Accounts and roles, the limits on a customer's orders and requests, and when and to whom mail is sent. That includes leaving a former master's counter orders out of both.
 - Everything on the page, including its figures and how it reads a price, and what happens with stale screens, races, lost replies and restarts.
@@ -62,7 +65,7 @@ Run `stet prove --thorough` and `stet test --thorough --scripts` to check it all
 - src/model/ has the plain rules: an order's stages, a skill record, and the choice of apprentice. Start with matching.stet.
 - src/state.stet has what's saved, and with src/rules.stet, the rules for every change. src/access.stet says who may see and do what.
 - src/waiting_list.stet serves the requests, at the end of every change and as part of it.
-- src/brief.stet states the rules for offering, assigning and serving on the saved rows, src/settling.stet what serving may change, and src/privacy.stet what a customer may know. Those are only for proofs.
+- src/brief.stet states the rules for offering, assigning and serving on the saved rows, src/settling.stet what serving may change, src/canceling.stet which orders go with a disabled account, and src/privacy.stet what a customer may know. Those are only for proofs.
 - The other files in src/ export what the screens in site/src/ call. Their tests are beside them.
 
 The page uses Stet's look, data tables, dialogs, menus, tabs, toasts and icons. It leaves out MultiSelect, since a workshop has few enough skills to show them all as checkboxes, and uploads, since each product has a drawing in place of a photo.

@@ -82,6 +82,13 @@ pub proof fn adds_up(first: State, second: State, third: State, now: Moment) {
   }
 }
 
+pub spec fn is_own_and_waiting(db: State, id: Text, customer_id: Text) -> Bool {
+  db.requests.row(id)?.owner == customer_id
+    and brief.request(db, id) is some(request)
+    and request.status is :waiting
+    and not request.is_counter_request
+}
+
 pub spec fn only_ends_own_requests(was: State, db: State) -> Bool {
   identical(db, State { ..was, requests: db.requests })
     and db.requests.has_same_origin(was.requests)

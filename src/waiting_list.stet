@@ -143,9 +143,14 @@ fn make_order(
 // The workshop's requests stay, whoever made them.
 pub fn end_for_disabled_account(staff: Staff, edit db: State, customer_id: Text) {
   claim only_ends_own_requests(old db, db)
+  claim if succeeds {
+    every id: Text { not settling.is_own_and_waiting(db, id, customer_id) }
+  }
 
-  for id in db.requests.all_with_key(it => it.customer, customer_id).keys() {
+  ids = db.requests.all_with_key(it => it.customer, customer_id).keys()
+  for done, id in ids {
     invariant only_ends_own_requests(old db, db)
+    invariant every i in 0..done { not settling.is_own_and_waiting(db, ids[i], customer_id) }
 
     asked = access.request(staff, db, id)
     if asked.request.status is :waiting and not asked.request.is_counter_request {
