@@ -12,47 +12,70 @@ An order that a master places or asks for is a counter order. It's the workshop'
 
 ## What's proved
 
-`stet prove` shows that no call to the server can break these. They're also checked each time that something is saved.
+`stet prove` shows that no call to the server can break these rules. An apprentice *can take* a piece if they're taking orders, have room under their limit, and have an unmet skill in it, counting the work that's already assigned.
 
-- An order is placed only for a listed product, and goes to an apprentice who is taking orders, has room under their limit, and has an unmet skill in it, counting the work that's already assigned. That includes an order from the waiting list.
-- Nobody else who is taking orders and has room has more unmet skills in it, or as many and a shorter queue. The same goes for a reassigned piece, among the other apprentices. That only goes over a limit if none of them has room, and then to the best of them all.
+Offering and assigning:
+
+- The shop offers exactly the listed products that someone can take.
+- A new order is for a listed product, and goes to someone who can take it. Nobody else who can take it has more unmet skills in it, or as many and a shorter queue. That includes an order from the waiting list.
+- A reassigned piece goes to the best of the other apprentices, ranked in the same way. It only goes over a limit if none of them has room.
+- An apprentice who is enrolled without a password is marked as invited, and takes no orders. That mark can't be taken off before they've chosen one.
+
+Making:
+
 - Only its apprentice begins a piece or marks it finished.
-- Only the master passes a piece or sends it back, and only when it's finished. The master hands it over only after it has passed.
-- Nobody passes a piece that they made, which means one that's assigned to them.
-- A piece never returns to an earlier stage unless the master sends it back. A pass is never undone, and a canceled or collected order never changes again.
-- Only the master reassigns a piece, and only while it's still to be made. So a pass counts for the apprentice who last marked the piece finished.
-- Only the master cancels an order, except that its customer may before it's begun, if it isn't a counter order.
+- Only a master passes a piece or sends it back, and only when it's finished. Nobody passes a piece that's assigned to them.
+- Only a master hands a piece over, and only after it has passed.
+- Only a master reassigns a piece, and only while it's still to be made. So a pass counts for the apprentice who last marked the piece finished.
+- Only a master cancels an order, except that its customer may before it's begun, if it isn't a counter order.
+- A piece only goes back a stage when a master sends it back. A pass is never undone, and a canceled or collected order never changes again.
+
+Orders and settings:
+
+- An order takes the next number, and copies its product as it was listed when it was placed or asked for. It keeps those, its customer and their wishes, and is never deleted.
 - A new order is a counter order exactly when a master placed it or asked for it, and that never changes.
-- An order copies its product as it was listed when it was placed or asked for, and takes the next number. It keeps those, its customer and their wishes, and is never deleted.
-- Each step adds one entry to the order's history, which says truly what was done, by whom and when. Nothing else changes that history.
-- Someone who is marked as invited isn't taking orders. An apprentice who is enrolled without a password gets that mark, and nobody can take it off until they have one.
-- Only the master changes the catalog, who is enrolled or away, the practice numbers, the bench limits, or someone else's name. Only the master renames someone who is on the list of apprentices, past or present. A product never has a skill that's been removed.
-- No change leaves a request waiting while someone can take it, so a new order can't overtake one. A request is only served when no older one can be taken.
-- A request is its sender's, keeps its terms and wishes, and is never deleted. It becomes at most one order, which has those terms and wishes and belongs to whoever asked. Once it has been served or has ended, it never changes again.
-- Only whoever asked withdraws a request, and a master's only while they're a master. Only a master declines one, with a reason that isn't blank. One only ends as unlisted if its product is unlisted or gone, and the workshop's never ends with an account.
+- Each step adds one entry to the order's history, which says what was done, when, and from which account. Nothing else changes that history. The page shows that account's present name, which a customer chooses.
+- Only a master changes the catalog, the practice numbers, the bench limits, or who is enrolled or away. A product never has a skill that's been removed.
+- Only a master changes someone else's name, or that of a past or present apprentice.
 
-A reassigned piece goes to the apprentice whom the master was shown, or else stays where it is. No order is given to an account that has no password yet, even if it lacks the mark. Those two are checked on every call.
+The waiting list:
 
-It's also proved that the server offers exactly the listed products that someone can take, and that a request has the price that its customer sent back as seen. The offers, the first two rules and the rule for serving are proved from the saved orders, practice numbers, limits and list of apprentices, so they include gathering each record. A request's age goes by its id, and that later ids sort later is Stet's promise.
+- No request is left waiting while someone can take it, so a new order can't overtake one. A request is only served when no older one can be taken.
+- A request belongs to whoever asked, and has the price that their page sent back as the one shown. It keeps its terms and wishes, and is never deleted.
+- It becomes at most one order, for the same person and with the same terms and wishes. Once it has been served or has ended, it never changes again.
+- Only whoever asked withdraws a request. If they asked as a master, they have to be one still.
+- Only a master declines a request, with a reason that isn't blank. One is only declined as unlisted if its product is unlisted or gone.
+- Disabling an account never ends a request that was made as a master. That it ends nobody else's is only tested.
 
-When "Disable and cancel orders" succeeds, it's proved that the reason isn't blank, and that each of that account's own orders that was still to be made or inspected is canceled, with one new entry that gives who did it, when and why. It changes no other order: not anyone else's, not a counter order, and not one that has passed. None of the account's own requests is still waiting when the list is then served.
+When "Disable and cancel orders" succeeds:
 
-About who sees what, these are proved:
+- The reason isn't blank.
+- Each of that account's own orders that was still to be made or inspected is canceled, with one new entry that gives who did it, when and why.
+- Nobody else's order changes, and nor does a counter order or a piece that has passed.
+- None of the account's own requests is left waiting, so none gets the room that's freed.
 
-- The list of someone who isn't a master has only their own orders, and no counter order. If they try to cancel a counter order, they're refused just as for a stranger's.
-- Their receipt, the wording of their mail and a refusal to cancel never depend on a skill record, the master's remarks, or whether a piece has been finished or sent back. That holds at every stage. They do give the reason for a cancellation, and the maker's name once a piece has passed.
-- Anyone's list of requests has only their own, and the workshop's only while they're a master. What it shows depends on nothing but the requests, so it says nothing of any apprentice. Withdrawing anyone else's is refused as if there were no such request.
-- A customer is refused a bench, a record of their own and a piece's history. An apprentice's bench and record are their own, and a piece's history doesn't give them the list of how the apprentices compared.
-- The function that opens an apprentice's pieces and record works only for them and for the master. The compiler checks that only the functions listed in src/main.stet open those rows, or a request.
+Who sees what:
 
-The proofs take Stet's store and its sign-in on trust, and say nothing of a call that panics, or of how long one takes. They cover the changes that this build makes, and not rows that an earlier one saved.
+- For anyone but a master, "My orders" has only their own orders, and no counter order. If they try to cancel a counter order, they're refused just as for a stranger's.
+- An order in that list, the mail that it's ready or canceled, and a refusal to cancel it never depend on a skill record or the master's remarks. Nor do they tell a finished or sent-back piece from one that's being made. They may give the reason for a cancellation, and the maker's name once the piece has passed.
+- People see only their own requests in that list, and those that they made as a master only while they are one. A request there shows nothing of any apprentice. Withdrawing anyone else's is refused as if there were no such request.
+- A customer can't open a bench, a skill record or a piece's history. An apprentice can open only their own, and a history doesn't show them how the apprentices compared.
+- Only the functions listed in src/main.stet can look inside an order, a request or an apprentice's own numbers. Some of those read every record, to work out the offers. That their other answers give nothing away is only tested.
+
+Two more rules are checked on every call, and not proved. A reassigned piece goes to the apprentice whom the master was shown, or else stays where it is. No order is given to an account that has no password yet, even if it isn't marked as invited.
+
+Where the proofs stop:
+
+- They go by each account's role and by the saved list of apprentices. Who may change a role, and that the list follows the accounts, are only tested.
+- They cover what this build saves, and not what an earlier one did. The first release marked no order as a counter order, so the rules for counter orders don't protect any of its orders.
+- They trust Stet's store and its sign-in, and that a later request gets a later id. They say nothing of a call that panics, or of how long one takes.
 
 ## What's only tested
 
 - That no other reply gives away a skill record or a remark, whether to a customer or to another apprentice. Tests change a record or the remarks, and compare every reply. What can be inferred from the offers is in NOTES.md.
 - That an apprentice stops taking orders when their account is disabled or has another role, and starts again when it's restored. That a full tie goes to whoever was enrolled first, and that the master is shown the right apprentice as next in line. That an invited apprentice starts once they accept. Whether a product that isn't on offer takes requests or is spoken for, and which requests the board points out. These are compared with a plain model, in which four apprentices come and go while the catalog, the limits and the waiting list change.
 - That a workshop which the first release saved still opens, and that those who haven't accepted are then marked as invited. src/first_release/ has one. That one from before bench limits opens with none, and with the same offers and proposals. src/second_release/ has one.
-- That unlisting or removing a product declines all its requests, and that plain "Disable" ends an account's own. A request's place in line, the wording of its mail, and that no other reply shows whose it is or what it says.
+- That unlisting or removing a product declines all its requests, that plain "Disable" ends an account's own, and that disabling ends nobody else's. A request's place in line, the wording of its mail, and that no other reply shows whose it is or what it says.
 - That "Disable and cancel orders" disables the account, is refused to anyone but a master and on their own account, sends that customer no mail, gives the right counts, and is saved whole or not at all in a crash. The plain model has this step too.
 - That the server accepts what it should and saves what was asked for, that an order has the price that its customer was shown, and that a customer's list has all of their orders, with the newest first.
 - Accounts and roles, the limits on a customer's orders and requests, and when and to whom mail is sent. That includes leaving a former master's counter orders out of both.
