@@ -146,3 +146,9 @@ pub fn mail_to(name: Str, since: Checkpoint) -> List<Text> {
   wait(1m)
   since.outgoing_calls("MAIL {name}@example.com").map(call => Text(last_as_reply([call]).body))
 }
+
+// The address of each mail that has been sent.
+pub fn recipients(since: Checkpoint) -> List<Text> {
+  wait(1m)
+  since.outgoing_calls("MAIL").map(call => Text(call.text.words().list()[1]))
+}

@@ -6,8 +6,12 @@ import ./account { joined }  // so that stet eval has it
 pub fn play(scene: fn()) { play_with_files([], scene) }
 
 pub fn play_with_files(files: [(Str, [u8])], scene: fn()) {
+  play_with_master("master@example.com", files, scene)
+}
+
+pub fn play_with_master(address: Str, files: [(Str, [u8])], scene: fn()) {
   settings: [Str] = [
-    "ADMIN_EMAIL=master@example.com",
+    "ADMIN_EMAIL={address}",
     "ADMIN_PASSWORD=a-password",
     "SMTP={scenarios.mail_relay_address("smtp")}",
     "MAIL_FROM=app@example.com",
