@@ -1,7 +1,8 @@
 // The simulated browser hands a test to Chromium if it types such an address into a field that
 // would rewrite it.
+import random
 import test_tabs { BrowserTab, css, open_tab }
-import server/scenarios { anonymous, checkpoint, start }
+import server/scenarios { anonymous, checkpoint, start, wait }
 import ./account { code_sent_to, signed_in }
 import ./cast { recipients }
 import ./main { play, play_with_master }
@@ -31,10 +32,14 @@ pub fn role_on_signing_in(address: Str, password: Str = "a-password") -> Role? {
     else => :customer
   }
 
-  tab.click("Account menu")
-  tab.click("Sign out")
+  sign_out(tab)
   tab.close()
   role
+}
+
+fn sign_out(tab: BrowserTab) {
+  tab.click("Account menu")
+  tab.click("Sign out")
 }
 
 pub fn ask_for_link(address: Str) {
@@ -125,5 +130,77 @@ test "their address gets no second account by joining, by an invitation or by a 
     start([])
     office.reload()
     expect office.count(css("tbody tr")) == 1
+  })
+}
+
+// ## Any address, wherever it's given
+
+// Each row is one domain. Its first spelling is the one that a relay is given.
+const domains: List<List<Text>> = [
+  ["xn--wei-7ka.de", "weiß.de", "WEIẞ.DE", "XN--WEI-7KA.DE"],
+  ["weiss.de", "WEISS.de"],
+  ["xn--mller-kva.de", "müller.de", "MÜLLER.de", "mu\u{308}ller.de"],
+  ["mueller.de"],
+  ["muller.de"],
+  ["xn--bro-hoa.xn--mller-kva.de", "büro.müller.de", "xn--bro-hoa.müller.de"],
+  ["xn--0xaajbq.gr", "σοφος.gr"],
+  ["xn--0xaakcn.gr", "σοφοσ.gr"],
+]
+
+type Door = invitation | joining | forgotten_password | signing_in | admin_email
+
+// Gives an address at one door. `role` is that of its account, and so is the result, afterward.
+fn give_address(door: Door, typed: Str, mailbox: Str, role: Role?) -> Role? {
+  since = checkpoint()
+  match door {
+    :invitation => {
+      office = signed_in("master").open_tab("/people")
+      invite_by_form(office, typed, :apprentice)
+      expect office.screen().contains("already has an account") == (role is not none)
+      office.close()
+      if role is none {
+        anonymous().send(Server.reset.set_password(code_sent_to(mailbox, since), "a-password"))
+      }
+    }
+    :joining => {
+      tab = begin_joining(typed)
+      tab.type("Code", code_sent_to(mailbox, since))
+      tab.click("Join")
+      expect tab.screen().contains("already has an account") == (role is not none)
+      if role is none { sign_out(tab) }
+      tab.close()
+    }
+    :forgotten_password => ask_for_link(typed)
+    :signing_in => expect role_on_signing_in(typed) == role
+    :admin_email => start(["ADMIN_EMAIL={typed}"])
+  }
+
+  (is_mailed, new_role): (Bool, Role?) = match door {
+    :invitation => (role is none, :apprentice)
+    :joining => (true, :customer)
+    :forgotten_password => (role is not none, none)
+    :signing_in => (false, none)
+    :admin_email => (false, :master)
+  }
+
+  sent = recipients(since).map(it => it.lower_ascii())
+  expect sent.all(it => it == mailbox) and sent.size == if is_mailed { 1 } else { 0 }
+  if role is none { new_role } else { role }
+}
+
+test "mail only goes to the address that was given, which has one account in all its spellings" {
+  set_time_limit(3m)
+  var rng = random.new(each(0..8))
+  draws = List.filled_by(30, _ => (Door.all[rng.below(5)], rng.below(domains.size), rng.below(12)))
+  play(() => {
+    var accounts = List<Role?>.filled(domains.size, none)
+    for (door, at, pick) in draws {
+      (typed, mailbox) = (domains[at][pick % domains[at].size], domains[at][0])
+      accounts[at] = give_address(door, "otto@{typed}", "otto@{mailbox}", accounts[at])
+      expect signed_in("master").send(Server.people.list()).size
+        == 1 + accounts.count(it => it is not none)
+
+      wait(1h, jumps: 1)  // so that no limit on links or codes is reached
+    }
   })
 }
