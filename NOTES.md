@@ -2,7 +2,7 @@
 
 ## Open questions
 
-- **What should become of a disabled account's piece that has passed but hasn't been collected?** "Disable and cancel orders" was asked to cancel every order that isn't collected or canceled. But a piece that has passed stays passed, and canceling it would take practice out of its apprentice's record. So it's left on the board to be handed over to someone, and the master is told how many were left.
+None.
 
 ## Rules that always hold
 
@@ -13,6 +13,11 @@ Who may see and do what:
 - **An apprentice** may also see their own pieces and their own skill record, and nobody else's. They may begin their own pieces and mark them finished.
 - **The master** sees every order and every record. Only the master changes skills, products, practice numbers, bench limits and roles, or the name of someone who is or has been an apprentice.
 - **Someone who isn't a master** has among their orders, and can cancel or withdraw, only what they ordered or requested for themselves. README.md gives the limit on old orders.
+
+Addresses and mail:
+
+- A link or a code only goes to the address that was typed, and one address never gets a second account.
+- Wherever an address is given, a domain with an umlaut or ß is the same as its `xn--` spelling, and never the same as one with "ue" or "ss". README.md has the rule for an address that already has two accounts.
 
 Offering and assigning:
 
@@ -73,7 +78,8 @@ Making:
 - A request that becomes an order is dated from then. A customer sees its place among all the requests for that product, including the workshop's.
 - Unlisting or removing a product declines its requests, and listing it again doesn't bring them back.
 - Disabling an account ends its own requests, with no mail, but not the workshop's. A request that has ended stays in its customer's list, which says why.
-- "Disable" leaves an account's orders alone. "Disable and cancel orders" asks for one reason, which can't be blank, and says how many it canceled. Each is an ordinary cancellation, but with no mail, and enabling the account brings none back. It also works on an account that's already disabled.
+- "Disable" leaves an account's orders alone. "Disable and cancel orders" asks for one reason, which can't be blank, and says how many it canceled. Each is an ordinary cancellation, but with no mail, and enabling the account brings none back. It also works on an account that's already disabled. A piece that has passed stays in its maker's record and on the board, to be handed over, and the master is told how many were left.
+- Spaces around a typed address are left out. Joining and inviting take only ASCII before the @. A domain with an emoji or a look-alike character, such as a full-width letter, has to be typed in its ASCII spelling.
 - Customers join by themselves, and the limits are for each account, even if one person has several.
 - A customer's account may have five orders in the workshop at a time, and place fifteen in 24 hours. A waiting request counts toward the five. Each request counts once toward the fifteen, from when it was made, whatever becomes of it. The master has no limit, and orders for people who come to the counter.
 - Any order or request that a master makes is the workshop's. While they aren't a master, they get no mail about it, even mail that was still waiting to be sent, and it doesn't count toward their limits. It's among their orders again if they're made a master again. The workshop still shows it under their name.

@@ -10,6 +10,8 @@ There can be several masters, and each can demote or disable the others. Under P
 
 An order that a master places or asks for is a counter order. It's the workshop's, so they lose it when they're demoted. **Orders that the first release saved are an exception,** since it didn't record who was a master at the time. Those stay with the account that placed them, so a former master still sees their wishes, is mailed about them, has them counted toward their limits, and can cancel one that hasn't been begun. Disabling the account stops that. "Disable and cancel orders" takes them for the account's own, and cancels them too.
 
+An address such as mia@müller.de is the same as mia@xn--mller-kva.de, and People may list either. **If an earlier release gave it an account in both spellings, both are kept, and each spelling reaches the account that People lists under it,** whether to sign in or to reset a password.
+
 ## What's proved
 
 `stet prove` shows that no call to the server can break these rules. An apprentice *can take* a piece if they're taking orders, have room under their limit, and have an unmet skill in it, counting the work that's already assigned.
@@ -78,6 +80,7 @@ Where the proofs stop:
 - That unlisting or removing a product declines all its requests, that plain "Disable" ends an account's own, and that disabling ends nobody else's. A request's place in line, the wording of its mail, and that no other reply shows whose it is or what it says.
 - That "Disable and cancel orders" disables the account, is refused to anyone but a master and on their own account, sends that customer no mail, gives the right counts, and is saved whole or not at all in a crash. The plain model has this step too.
 - That the server accepts what it should and saves what was asked for, that an order has the price that its customer was shown, and that a customer's list has all of their orders, with the newest first.
+- That links and codes go to the address that was typed, and that no spelling of it gets a second account. A drawn test gives look-alike domains on every form and in ADMIN_EMAIL. That accounts which were saved in either spelling, or in both, still sign in. src/third_release/ has those.
 - Accounts and roles, the limits on a customer's orders and requests, and when and to whom mail is sent. That includes leaving a former master's counter orders out of both.
 - Everything on the page, including its figures and how it reads a price, and what happens with stale screens, races, lost replies and restarts.
 

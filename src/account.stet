@@ -4,6 +4,7 @@ import server/backend { Password, Session, Tx, User }
 import ../share/joining { anyone_may_join }
 import ./access
 import ./account_mail
+import ./addresses
 import ./roles { Role }
 import ./state { database, State }
 
@@ -57,7 +58,8 @@ export mutation join(
 
   if not anyone_may_join { fail calls.forbidden("You need an invitation to join.") }
   account_mail.check_can_send()
-  backend.sign_up_with_code(edit session, email, password, code, database, (draft, user) => {
+  address = addresses.mailable_account_name(database.members(), email)
+  backend.sign_up_with_code(edit session, address, password, code, database, (draft, user) => {
     draft.state.names.insert(user.id, name)
   })
 }
@@ -65,7 +67,8 @@ export mutation join(
 export mutation sign_in(edit session: Session, email: Text, password: Password) by anyone {
   safe to repeat
 
-  backend.sign_in(edit session, email, password, database)
+  address = addresses.account_name(database.members(), email)
+  backend.sign_in(edit session, address, password, database)
 }
 
 export mutation change_password(

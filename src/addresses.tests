@@ -133,6 +133,46 @@ test "their address gets no second account by joining, by an invitation or by a 
   })
 }
 
+test "spaces around an address are left out, and one that can't be mailed is refused" {
+  play(() => {
+    (office, since) = (signed_in("master").open_tab("/people"), checkpoint())
+    expect role_on_signing_in(" master@example.com ") == some(:master)
+    for typed in [
+      "otto", "otto@", "o tto@weiß.de", "jörg@weiß.de", "otto@ｗeiß.de", "otto@weiß。de",
+    ] {
+      invite_by_form(office, typed, :customer)
+      tab = begin_joining(typed)
+      expect office.is_visible("Enter an email address.")
+        and tab.is_visible("Enter an email address.")
+      tab.close()
+    }
+
+    forgetful = open_tab("/forgot-password")
+    forgetful.type("Email", "otto")
+    forgetful.click("Send a link")
+    expect forgetful.is_visible("Enter an email address.")
+
+    invite_by_form(office, " otto@weiß.de\u{a0}", :customer)
+    expect recipients(since) == ["otto@xn--wei-7ka.de"]
+  })
+}
+
+test "a first master may have an umlaut before the @ too" {
+  play_with_master("jörg@müller.de", [], () => {
+    expect role_on_signing_in(each("jörg@müller.de", "jörg@xn--mller-kva.de")) == some(:master)
+  })
+}
+
+test "the sender's domain may have an umlaut" {
+  play(() => {
+    start(["MAIL_FROM=werkstatt@müller.de"])
+    since = checkpoint()
+    ask_for_link("master@example.com")
+    expect recipients(since) == ["master@example.com"]
+    expect since.outgoing_calls("MAIL")[0].header("from") == "werkstatt@xn--mller-kva.de"
+  })
+}
+
 // ## Any address, wherever it's given
 
 // Each row is one domain. Its first spelling is the one that a relay is given.

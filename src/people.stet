@@ -4,12 +4,14 @@
 // Nothing here sets a password or an address, since whoever can do that can sign in as anyone, and
 // read what's private to them. People choose their own passwords, by a link that's mailed to them.
 import calls { Edit }
+import logging
 import server/backend { After, Staff, Tx }
 import server/members
 import server/password_reset
 import ./account
 import ./account { UserName }
 import ./account_mail
+import ./addresses
 import ./apprentices
 import ./canceling
 import ./model/order { Event, Remark }
@@ -23,6 +25,12 @@ import ./waiting_list
 // If the role went to whoever joined first, a stranger could take over a new server. If no master
 // can sign in, a new ADMIN_EMAIL adds another, who can then disable the old ones.
 pub fn add_first_master() {
+  if Env.get("ADMIN_EMAIL") is some(address)
+      and addresses.is_saved_otherwise(database.members(), address) {
+    logging.warn("ADMIN_EMAIL adds no master, since another spelling of it has an account")
+    return
+  }
+
   members.add_admin_from_env_with(
     "ADMIN_EMAIL",
     "ADMIN_PASSWORD",
@@ -66,7 +74,8 @@ data Invitation { name: UserName, email: Text, role: Role }
 
 Invitation is backend.Change {
   fn save(self, staff: Staff, edit db: State, edit tx: Tx) {
-    member = password_reset.invite(edit tx, @email, members.as_staff(staff), database)
+    address = addresses.mailable_account_name(tx.members, @email)
+    member = password_reset.invite(edit tx, address, members.as_staff(staff), database)
     members.set_role(edit tx, member.id, @role.rank(), members.as_staff(staff), database)
     db.names.put(member.id, @name)
     apprentices.follow_account(staff, edit db, tx, member.id)

@@ -91,6 +91,20 @@ view AccountMenu(me: Me) {
 // the div.
 pub view Field(label: Str, ...input) {<div><label>{label} <input .../></label></div>}
 
+// This isn't type="email", in which Chromium rewrites the domain, and makes weiss.de of weiß.de.
+pub view EmailField(label: Str, ...input) {
+  <Field
+    label={label}
+    name="email"
+    inputmode="email"
+    autocapitalize="none"
+    autocorrect="off"
+    spellcheck="false"
+    required
+    ...
+  />
+}
+
 // A screen's heading, and the browser's title for it. The children are its buttons.
 pub view Heading(title: Str, note: Str = "", children: view()) {
   <title>"{title} · Made by Our Apprentices"</title>

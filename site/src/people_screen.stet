@@ -11,7 +11,7 @@ import ../../src/model/order { Remark }
 import ../../src/people { Person }
 import ../../src/pieces { Cancellations }
 import ../../src/roles { Role }
-import ./layout { Field, Heading, Shell }
+import ./layout { EmailField, Field, Heading, Shell }
 
 table label(role: Role) -> Str {
   :customer   => "Customer"
@@ -164,7 +164,7 @@ view InviteForm() {
     }
   >
     <Field label="Their name" name="name" required autocomplete="off"/>
-    <Field label="Their email" name="email" type="email" required autocomplete="off"/>
+    <EmailField label="Their email" autocomplete="off"/>
     <div>
       <label>
         "Their role"

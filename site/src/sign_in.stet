@@ -3,7 +3,7 @@ import calls
 import router
 import ../../share/joining { anyone_may_join }
 import ../../src/account
-import ./layout { Field, Shell }
+import ./layout { EmailField, Field, Shell }
 
 view SignInScreen() at "/sign-in" in Shell {
   live me = await Server.account.me()
@@ -32,7 +32,7 @@ pub view SignInForm(title: Str = "Welcome") {
       <JoinForm/>
     } else {
       <form on.submit={await Server.account.sign_in(form)}>
-        <Field label="Email" name="email" type="email" required autocomplete="username"/>
+        <EmailField label="Email" autocomplete="username"/>
         <Field
           label="Password"
           name="password"
@@ -72,15 +72,7 @@ view JoinForm() {
   }
 
   <form on.submit={join(form)}>
-    <Field
-      label="Email"
-      name="email"
-      type="email"
-      required
-      readonly={@needs_code}
-      autocomplete="username"
-      autofocus
-    />
+    <EmailField label="Email" readonly={@needs_code} autocomplete="username" autofocus/>
     <Field label="Name" name="name" required autocomplete="name"/>
     <Field label="Password" name="password" type="password" required autocomplete="new-password"/>
     <fieldset name="code">
