@@ -1,5 +1,5 @@
 import json
-import test_tabs { css }
+import test_tabs { BrowserTab, css }
 import server/scenarios { TestClient, anonymous, checkpoint }
 import ./account { mailed_code, signed_in }
 import ./main { play }
@@ -116,5 +116,40 @@ test "the server refuses a blank name too, and a correction that would undo anot
     _ = master.send(Server.people.correct_name(id, Edit.of("lena", "Lena Vogt")))
     expect master.send(Server.people.correct_name(id, Edit.of("lena", "Lena"))) fails e
       and e.code == "changed_elsewhere"
+  })
+}
+
+// ## The invitation form
+
+fn form_of(office: BrowserTab) -> List<Text> {
+  ["Their name", "Their email", "Their role"].map(label => office.value(label))
+}
+
+fn warns_of_masters(office: BrowserTab) -> Bool {
+  office.screen().contains("A master sees every record")
+}
+
+test "whoever is invited after a master is an apprentice, and a refusal keeps the form"
+    with scenarios, test_tabs {
+  play(() => {
+    master = signed_in("master")
+    office = master.open_tab("/people")
+    office.type("Their name", "Otto")
+    office.type("Their email", "otto@example.com")
+    office.type("Their role", "master")
+    office.click("Invite")
+    expect form_of(office) == ["", "", "apprentice"] and not warns_of_masters(office)
+
+    office.type("Their name", "Mia")
+    office.type("Their email", "mia@example.com")
+    office.click("Invite")
+    expect master.send(Server.people.list()).map(it => it.role) == [:master, :master, :apprentice]
+
+    office.type("Their role", "master")
+    office.type("Their name", "Me")
+    office.type("Their email", "master@example.com")
+    office.click("Invite")
+    expect office.screen().contains("already has an account")
+    expect form_of(office) == ["Me", "master@example.com", "master"] and warns_of_masters(office)
   })
 }

@@ -6,7 +6,7 @@ import test_tabs { browser_only, css, open_tab }
 import server/scenarios {
   TestClient, anonymous, becomes_true, checkpoint, kill, set_peer, start, wait,
 }
-import ./account { join_by_form, joined }
+import ./account { join_by_form, joined, signed_in }
 import ./cast {
   ask, assemble, Cast, open_with_suggested_catalog, order, seen_offer, set_usual_limit, step_call,
 }
@@ -436,5 +436,15 @@ test "every screen fits a phone, with each name and text as long as it may be" w
     office.type(css("dialog textarea"), "m".repeat(500))
     office.click("Disable and cancel")
     expect office.count(css("dialog")) == 0 and not office.overflows_horizontally(css("html"))
+  })
+}
+
+test "the invitation form fits a phone, with its button level with the role or below it"
+    with test_tabs {
+  browser_only()
+  play(() => {
+    office = signed_in("master").open_tab("/people")
+    office.resize(360, 740)
+    expect office.bounding_box("Invite").y >= office.bounding_box("Their role").y - 1.0
   })
 }
