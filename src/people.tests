@@ -153,3 +153,52 @@ test "whoever is invited after a master is an apprentice, and a refusal keeps th
     expect form_of(office) == ["Me", "master@example.com", "master"] and warns_of_masters(office)
   })
 }
+
+type Attempt = new_address | taken_address | no_address
+
+// A choice is none if the master leaves the role alone.
+test "an invitation that's sent leaves the form as new, and one that's refused leaves it as typed"
+    with scenarios, test_tabs {
+  (first_choice, first) = (each(Role.all), each(Attempt.all))
+  second_choice = each(none, some(Role.customer), some(Role.master))
+  attempts = [
+    (some(first_choice), first),
+    (second_choice, Attempt.new_address),
+    (none, :new_address),
+  ]
+  play(() => {
+    master = signed_in("master")
+    office = master.open_tab("/people")
+    as_new = form_of(office)
+    var role = Role.apprentice
+    for number, (choice, attempt) in attempts {
+      address: Text = match attempt {
+        :new_address => "guest{number}@example.com"
+        :taken_address => "master@example.com"
+        :no_address => "guest"
+      }
+
+      office.type("Their name", "Guest")
+      office.type("Their email", address)
+      if choice is some(chosen) {
+        office.type("Their role", chosen.name)
+        role = chosen
+      }
+
+      office.click("Invite")
+      if attempt is :new_address {
+        expect master.send(Server.people.list()).last()?.role == some(role)
+        expect form_of(office) == as_new
+
+        // The page puts back what was typed and never sent.
+        if number == 1 { office.reload() }
+        expect form_of(office) == as_new
+        role = :apprentice
+      } else {
+        expect form_of(office) == ["Guest", address, role.name]
+      }
+
+      expect warns_of_masters(office) == (role is :master)
+    }
+  })
+}

@@ -448,3 +448,31 @@ test "the invitation form fits a phone, with its button level with the role or b
     expect office.bounding_box("Invite").y >= office.bounding_box("Their role").y - 1.0
   })
 }
+
+test "every short form fits a phone and any wider screen, with no button above a field's line"
+    with test_tabs {
+  browser_only()
+  set_time_limit(2m)
+  play(() => {
+    cast = assemble()
+    office = cast.master.open_tab("/")
+    var too_high = List<Text>()
+    for address in ["/people", "/catalog/skills", "/apprentices", "/apprentices/{cast.lena_id}"] {
+      office.visit(address)
+      if address == "/catalog/skills" { office.click("Edit Sawing") }
+      for width in [320, 360, 420, 500, 600, 660, 800, 1200] {
+        office.resize(width, 740)
+        fields = office.bounding_boxes(css(".inline-form :is(input, select)"))
+        buttons = office.bounding_boxes(css(".inline-form > button"))
+        expect not fields.is_empty() and not buttons.is_empty()
+        if buttons.any(
+          button => fields.any(it => button.y + 2.0 < it.y < button.y + button.height)
+        ) {
+          too_high.push("{address} at {width}")
+        }
+      }
+    }
+
+    expect too_high == []
+  })
+}
