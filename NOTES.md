@@ -79,6 +79,7 @@ Making:
 - Unlisting or removing a product declines its requests, and listing it again doesn't bring them back.
 - Disabling an account ends its own requests, with no mail, but not the workshop's. A request that has ended stays in its customer's list, which says why.
 - "Disable" leaves an account's orders alone. "Disable and cancel orders" asks for one reason, which can't be blank, and says how many it canceled. Each is an ordinary cancellation, but with no mail, and enabling the account brings none back. It also works on an account that's already disabled. A piece that has passed stays in its maker's record and on the board, to be handed over, and the master is told how many were left.
+- Once an invitation is sent, its form is cleared and the role goes back to Apprentice. A refused one keeps the name, the address and the role.
 - Spaces around a typed address are left out. Joining and inviting take only ASCII before the @. A domain with an emoji or a look-alike character, such as a full-width letter, has to be typed in its ASCII spelling.
 - Customers join by themselves, and the limits are for each account, even if one person has several.
 - A customer's account may have five orders in the workshop at a time, and place fifteen in 24 hours. A waiting request counts toward the five. Each request counts once toward the fifteen, from when it was made, whatever becomes of it. The master has no limit, and orders for people who come to the counter.

@@ -55,7 +55,8 @@ fieldset[name=code] { display: contents }
 .inline-form { display: flex; flex-flow: row wrap; align-items: start; gap: 0.75rem; width: 100%; max-width: none }
 .inline-form > div { flex: 1 1 10rem }
 .inline-form > p { flex-basis: 100%; max-width: none }
-@media (min-width: 40rem) { .inline-form > button { margin-top: 1.85rem } }
+.inline-form > button { align-self: end }
+@media (min-width: 40rem) { .inline-form > button { align-self: start; margin-top: 1.85rem } }
 
 .empty { max-width: none; border: 1px dashed var(--border); border-radius: var(--radius) }
 dialog form > p { margin-block: 0 }

@@ -4,4 +4,3 @@
 
 /* The field is short, so its button stays beside it on a phone too. */
 .limit > :global(div) { flex-basis: 6rem }
-.limit > button { margin-top: 1.85rem }

@@ -160,6 +160,7 @@ view InviteForm() {
     on.submit={
       await Server.people.invite(form)
       form.reset()
+      @role = :apprentice  // A reset leaves a field that's tied to a var.
       toasts.show("The invitation is on its way.", kind: :success)
     }
   >
