@@ -1,10 +1,16 @@
+import calls { Edit, ExportCall }
+import random
 import server/scenarios {
-  Checkpoint, TestClient, checkpoint, day, kill, last_as_reply, set_peer, start, wait,
+  Checkpoint, TestClient, checkpoint, day, kill, last_as_reply, listen_at, set_peer, start, wait,
+  write,
 }
-import ./account { joined }
+import ./account { joined, UserName }
 import ./cast { ask, assemble, fill_lenas_bench, FullShop, mail_to, order, see_through, step_call }
 import ./main { play }
+import ./model/catalog { Description }
+import ./model/order as stages { Stage, Step }
 import ./people { id_of }
+import ./setup
 import ./shop
 
 with scenarios
@@ -155,5 +161,152 @@ test "a piece that was sent back meanwhile is still in the workshop" {
     see_through(master, lena, shelf)
     wait(1m)
     expect outage.subjects("cy") == [in_the_workshop, ready]
+  })
+}
+
+// ## Whatever happens to the orders and the relay
+
+// A plain model of one of Cy's orders. `told` has the subjects that he has been sent.
+data Followed {
+  name: Text,
+  stage: Stage = :queued,
+  is_own_cancel: Bool = false,
+  told: List<Text> = [],
+}
+
+// The one mail that would be true now, if any.
+fn Followed.due(self) -> Str? {
+  match @stage {
+    :queued | :started | :finished | :sent_back => in_the_workshop
+    :passed => ready
+    :canceled if not @is_own_cancel => canceled
+    :canceled | :collected => none
+  }
+}
+
+// Judges the mail that Cy has been sent since `since`, while nothing else happened.
+fn read_mail(edit orders: List<Followed>, since: Checkpoint, maker: Str, collection: Str) {
+  for call in since.outgoing_calls("MAIL cy@example.com") {
+    (subject, text) = (call.header("subject"), copy last_as_reply([call]).body)
+    edit about = orders[orders.find_where(it => text.contains(it.name)) else panic("it names one")]
+    expect about.due() == subject and not about.told.has(subject)
+    if subject == ready {
+      expect text.contains("made by {maker} ") and text.contains(collection)
+    }
+
+    about.told.push(subject)
+  }
+}
+
+test "each mail is true when it's sent, and each that stays true is sent once" {
+  set_time_limit(3m)
+  var rng = random.new(each(0..8))
+  draws = List.filled_by(50, _ => (rng.below(12), rng.below(60)))
+  play(() => {
+    FullShop { master, lena, lena_id, ann, anns } = fill_lenas_bench("Kitchen stool")
+    cy = joined("cy")
+
+    // The bench has room for one, so each of these becomes an order as the one before leaves it.
+    names: List<Text> = [
+      "Wall shelf", "Bread board", "Tool tote", "Picture frame", "Dovetailed box",
+    ]
+    for name in names { _ = ask(cy, name) }
+    var orders: List<Followed> = [Followed { name: names[0] }]
+    var maker = UserName("lena"), collection = Description("")
+    var since = checkpoint()
+    set_peer("smtp", :down)
+    ann.send(Server.shop.cancel(anns))
+    for number, (move, pick) in draws {
+      wait(Duration.from_ms(1_000 + pick * pick * 200), jumps: 10)
+      read_mail(edit orders, since, maker, collection)
+      since = checkpoint()
+
+      ids = cy.send(Server.shop.my_orders()).reversed().map(it => copy it.id)
+      at = if pick % 4 == 0 { pick / 4 % orders.size } else { orders.size - 1 }
+      match move {
+        0 => set_peer("smtp", :ok)
+        1 => set_peer("smtp", :down, optional: true)
+        2 => start([])
+        3 => {
+          maker = master.send(Server.people.correct_name(lena_id, Edit.of(maker, "Lena {number}")))
+          collection =
+            master.send(Server.setup.set_collection(Edit.of(collection, "Door {number}.")))
+        }
+        4 if orders[at].stage is :queued => {
+          cy.send(Server.shop.cancel(ids[at]))
+          orders[at] = Followed { ..orders[at], stage: :canceled, is_own_cancel: true }
+        }
+        else => {
+          steps =
+            Step.all.filter(it => it is not :reassign and orders[at].stage.after(it) is not none)
+          if steps.is_empty() { continue }
+          step = steps[(move + pick) % steps.size]
+          call = step_call(master, ids[at], step, "A remark.")
+          if step is :start | :finish { lena.send(call) } else { master.send(call) }
+          orders[at].stage = orders[at].stage.after(step) else panic("it may be taken")
+        }
+      }
+
+      if orders.size < names.size and not orders.any(it => it.stage.is_open()) {
+        orders.push(Followed { name: names[orders.size] })
+      }
+    }
+
+    end_outage()
+    read_mail(edit orders, since, maker, collection)
+    for followed in orders {
+      if followed.due() is some(subject) { expect followed.told.last() == subject }
+    }
+  })
+}
+
+// ## A slow relay, which the test plays by hand
+
+// Cy's request becomes an order, and the relay takes that mail up to the command DATA. Returns the
+// master, and their call to cancel the order.
+fn begin_slow_mail() -> (TestClient, ExportCall<()>) {
+  (shop, cy) = (fill_lenas_bench("Kitchen stool"), joined("cy"))
+  _ = ask(cy, "Wall shelf")
+  start(["SMTP=127.0.0.1:2525"])
+  listen_at("first", 2525)
+  shop.ann.send(Server.shop.cancel(shop.anns))
+  answer_up_to_data("first")
+  shelf = copy cy.send(Server.shop.my_orders())[0].id
+  (shop.master, step_call(shop.master, shelf, :cancel, "No spruce left"))
+}
+
+fn answer(connection: Str, line: Str) -> Text {
+  write(connection, "{line}\r\n", 5s).map(reply => copy reply.body).join("")
+}
+
+fn answer_up_to_data(connection: Str) {
+  for line in ["220 relay", "250 relay", "250 ok"] { _ = answer(connection, line) }
+  expect answer(connection, "250 ok").starts_with("DATA")
+}
+
+// A relay discards a mail that doesn't end with a lone dot.
+fn is_whole(mail: Str, subject: Str) -> Bool {
+  mail.contains(subject) and mail.ends_with("\r\n.\r\n")
+}
+
+test "a mail that becomes untrue on its way to the relay is never completed" {
+  play(() => {
+    (master, canceling) = begin_slow_mail()
+    master.send(canceling)
+    expect not is_whole(answer("first", "354 go on"), in_the_workshop)
+  })
+}
+
+test "a later mail waits until the relay has accepted the one before" {
+  play(() => {
+    (master, canceling) = begin_slow_mail()
+    expect is_whole(answer("first", "354 go on"), in_the_workshop)
+    listen_at("second", 2525)
+    master.send(canceling)
+    expect answer("second", "220 relay") == ""
+
+    _ = (answer("first", "250 ok"), answer("first", "221 bye"))
+    answer_up_to_data("second")
+    expect is_whole(answer("second", "354 go on"), canceled)
   })
 }
