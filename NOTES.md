@@ -18,6 +18,7 @@ Addresses and mail:
 
 - A link or a code only goes to the address that was typed, and one address never gets a second account.
 - Wherever an address is given, a domain with an umlaut or ß is the same as its `xn--` spelling, and never the same as one with "ue" or "ss". README.md has the rule for an address that already has two accounts.
+- Mail about an order is true when it's sent, and never follows a later mail about that order. Mail that an earlier release left waiting may go as it is.
 
 Offering and assigning:
 
@@ -85,6 +86,7 @@ Making:
 - A customer's account may have five orders in the workshop at a time, and place fifteen in 24 hours. A waiting request counts toward the five. Each request counts once toward the fifteen, from when it was made, whatever becomes of it. The master has no limit, and orders for people who come to the counter.
 - Any order or request that a master makes is the workshop's. While they aren't a master, they get no mail about it, even mail that was still waiting to be sent, and it doesn't count toward their limits. It's among their orders again if they're made a master again. The workshop still shows it under their name.
 - A customer is mailed when their piece has passed, and if the master cancels it, unless that's done as their account is disabled. They're also mailed when their request becomes an order, with its price, or is declined, even if it was their own step that did it.
+- "Your order is in the workshop" is dropped if it's still waiting when the piece passes or is canceled, by anyone, and "Your order is ready" when it's handed over. That one gives the maker's name and the details for collecting as they are when it's sent.
 - A customer is told the maker's name once the piece has passed, and not before.
 - What can be inferred from the offers is accepted. A customer who orders or asks for a product until it closes learns how much practice and room were left, and an apprentice learns a little about the others from which orders come to them.
 - Customers pay when they collect. The app takes no payments. A piece that nobody collects stays on the board until the master hands it over to someone.

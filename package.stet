@@ -9,6 +9,8 @@ limits src/main.stet
   may edit ($DATA or data) including $MORE_DATA
   // A change that called this would be left out of the proofs in `State.rules`.
   nobody may use saved_state.Tx.skip_proof
+  // This reads an order for someone who isn't the caller.
+  only src/notices may use src/access.receipt_for_mail
 
 // The sites that the page may load from or send to. It checks each address against this as it runs (stet doc NEEDS, Pages).
 limits site

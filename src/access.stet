@@ -2,6 +2,7 @@
 // the user themselves.
 import calls
 import server/backend { Staff, Tx, User }
+import server/members { Member }
 import server/private_rows { Private, Reader }
 import ./account
 import ./model/catalog { Drawing, Euros }
@@ -128,6 +129,12 @@ pub fn receipt(db: State, asking: Caller, id: Str, stored: Private<Order>) -> Re
   order = try stored.read(private_rows.read_as(stored.owner))
   if not owns(asking, order) { return none }
   customers_part(id, order, maker: account.name_of(db, stored.owner))
+}
+
+// What this account would be shown if it signed in now. package.stet keeps this for the mail.
+pub fn receipt_for_mail(db: State, customer: Member, id: Str, stored: Private<Order>) -> Receipt? {
+  if customer.disabled { return none }
+  receipt(db, Caller { id: customer.id, role: roles.with_rank(customer.role) }, id, stored)
 }
 
 fn customers_part(id: Str, order: Order, maker: Str) -> Receipt {

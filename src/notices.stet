@@ -6,16 +6,96 @@ import smtp
 import server/backend { Tx }
 import server/jobs
 import server/mail
+import server/members { Member }
+import server/private_rows { Private }
 import ../share/wording { unlisted_reason }
-import ./access
-import ./account
+import ./access { Progress }
 import ./mail_settings { Mailer }
-import ./model/order { Piece }
+import ./model/order { Order }
 import ./model/request { Request }
 import ./roles
 import ./state { database, State }
 
-// The account is looked up when it's sent, since it may be disabled or demoted meanwhile.
+// A mail as it would be sent now. The account is looked up at each try, since it may have been
+// disabled or demoted meanwhile.
+pub data Letter { to: Text, subject: Text, text: Text }
+
+// ## Orders
+
+pub table News    | subject: Str {
+  in_the_workshop | "Your order is in the workshop"
+  ready           | "Your order is ready"
+  canceled        | "Your order has been canceled"
+}
+
+News is Json { is_saved = true }
+
+// An order never comes back to earlier news, so news that's still true is also its latest.
+table true_news(progress: Progress) -> News? {
+  :ordered or :being_made => :in_the_workshop
+  :ready                  => :ready
+  :canceled               => :canceled
+  :collected              => none
+}
+
+// This holds no text, which could be out of date by the time that it's sent.
+data OrderNotice { customer_id: Text, order_id: Text, news: News }
+OrderNotice is Json { is_saved = true }
+
+data OrderNotices {}
+
+OrderNotices is jobs.Queue {
+  name = "order_notices"
+  Value = OrderNotice
+}
+
+// Call this in the change that takes the step, so that a crash can't lose the mail.
+pub fn add_for(edit tx: Tx, order_id: Text, order: Order) {
+  news: News = match order.stage {
+    :passed => :ready
+    :canceled => :canceled
+    else => return
+  }
+
+  customer_id = order.customer_id
+  if customer_id != tx.user_id {
+    OrderNotices {}.add(edit tx, customer_id, OrderNotice { customer_id, order_id, news })
+  }
+}
+
+// Returns none if the news is no longer true, or if this account may not be mailed about it.
+pub fn order_letter(
+  db: State,
+  customer: Member,
+  id: Str,
+  stored: Private<Order>,
+  news: News,
+) -> Letter? {
+  receipt = try access.receipt_for_mail(db, customer, id, stored)
+  if true_news(receipt.progress) != news { return none }
+
+  text: Text = match news {
+    :in_the_workshop => "Your wait is over: your order, {receipt.name}, is now in the workshop. We'll email you when it's ready, and you pay €{receipt.price} for the materials when you collect it. You can cancel until the work begins.\n"
+    :ready => {
+      maker = receipt.maker else panic("a piece that has passed has a maker")
+      "Your order, {receipt.name}, was made by {maker} and has passed the master's inspection. Please pay €{receipt.price} for the materials when you collect it.\n\n{db.collection}\n"
+    }
+    :canceled => "We're sorry, but we've had to cancel your order, {receipt.name}. You owe nothing.\n\n{receipt.why_canceled}\n"
+  }
+
+  Letter { to: customer.name, subject: news.subject, text }
+}
+
+fn OrderNotice.letter_now(self) -> Letter? {
+  (db, customer) = (database.state(), try database.members().get(@customer_id))
+  stored = db.orders.get(@order_id) else panic("orders are never deleted")
+  order_letter(db, customer, @order_id, stored, @news)
+}
+
+// ## Requests
+
+// A declined request never changes again, so its text is saved. Earlier releases saved the mail
+// about orders in this way too, and some of that may still be waiting.
 data Notice { customer_id: Text, subject: Text, text: Text, is_counter_order: Bool = false }
 Notice is Json { is_saved = true }
 
@@ -26,88 +106,75 @@ Notices is jobs.Queue {
   Value = Notice
 }
 
-// Call this in the change that takes the step, so that a crash can't lose the mail.
-pub fn add_for(db: State, edit tx: Tx, piece: Piece) {
-  notice = notice_for(db, piece) else return
-  if notice.customer_id != tx.user_id { Notices {}.add(edit tx, notice.customer_id, notice) }
-}
-
-// What its customer is told when a piece has just reached this stage, if anything.
-pub fn notice_for(db: State, piece: Piece) -> Notice? {
-  order = piece.order
-  maker = account.name_of(db, piece.apprentice_id)
-  (subject, text) = match order.stage {
-    :passed => (
-      Text("Your order is ready"),
-      Text(
-        "Your order, {order.name}, was made by {maker} and has passed the master's inspection. Please pay €{order.price} for the materials when you collect it.\n\n{db.collection}\n"
-      ),
-    )
-    :canceled => (
-      Text("Your order has been canceled"),
-      Text(
-        "We're sorry, but we've had to cancel your order, {order.name}. You owe nothing.\n\n{order.remark_at(:cancel)}\n"
-      ),
-    )
-    else => return none
-  }
-
-  Notice { customer_id: order.customer_id, subject, text, is_counter_order: order.is_counter_order }
-}
-
 // Call this in the change that ends its wait.
 pub fn add_for_request(edit tx: Tx, customer_id: Text, request: Request) {
-  if request_notice(customer_id, request) is some(notice) {
-    Notices {}.add(edit tx, customer_id, notice)
+  match request.status {
+    :served(order_id) => {
+      notice = OrderNotice { customer_id, order_id, news: :in_the_workshop }
+      OrderNotices {}.add(edit tx, customer_id, notice)
+    }
+    :declined(reason) => Notices {}.add(edit tx, customer_id, refusal(customer_id, request, reason))
+    :unlisted =>
+      Notices {}.add(edit tx, customer_id, refusal(customer_id, request, unlisted_reason))
+    :waiting | :withdrawn | :account_disabled => {}
   }
 }
 
 // This isn't given the workshop's rows, so it can't say anything of an apprentice.
-fn request_notice(customer_id: Text, request: Request) -> Notice? {
-  product = request.product
-  (subject, text) = match request.status {
-    :served(_) => (
-      Text("Your order is in the workshop"),
-      Text(
-        "Your wait is over: your order, {product.name}, is now in the workshop. We'll email you when it's ready, and you pay €{product.price} for the materials when you collect it. You can cancel until the work begins.\n"
-      ),
-    )
-    :declined(reason) => refusal(product.name, reason)
-    :unlisted => refusal(product.name, unlisted_reason)
-    :waiting | :withdrawn | :account_disabled => return none
+fn refusal(customer_id: Text, request: Request, reason: Str) -> Notice {
+  Notice {
+    customer_id,
+    subject: "Your request has been declined",
+    text: "We're sorry, but we've had to take your request, {request.product.name}, off the waiting list. You owe nothing.\n\n{reason}\n",
+    is_counter_order: request.is_counter_request,
   }
-
-  Notice { customer_id, subject, text, is_counter_order: request.is_counter_request }
 }
 
-fn refusal(name: Str, reason: Str) -> (Text, Text) {
-  (
-    "Your request has been declined",
-    "We're sorry, but we've had to take your request, {name}, off the waiting list. You owe nothing.\n\n{reason}\n",
+fn Notice.letter_now(self) -> Letter? {
+  customer = try database.members().get(@customer_id)
+  role = roles.with_rank(customer.role)
+  if customer.disabled or not access.is_still_theirs(role, @is_counter_order) { return none }
+  Letter { to: customer.name, subject: @subject, text: @text }
+}
+
+// ## Sending
+
+// These two run until the server stops. account_mail.stet logs what's wrong with the settings.
+pub fn send_for_orders() {
+  mailer = mail_settings.mailer() catch _ { return }
+
+  // A customer gets one at a time, so that a slow mail can't be overtaken by a later one.
+  OrderNotices {}.run_calls(
+    database,
+    :one_peer,
+    job => send(mailer, job.idempotency_key, () => job.value.letter_now()),
+    options: jobs.Options { max_concurrent_per_owner: 1 },
   )
 }
 
-// Sends them until the server stops. account_mail.stet logs what's wrong with the settings.
-pub fn send_all() {
+pub fn send_for_requests() {
   mailer = mail_settings.mailer() catch _ { return }
-  Notices {}.run_calls(database, :one_peer, job => send(mailer, job))
+  Notices {}.run_calls(
+    database,
+    :one_peer,
+    job => send(mailer, job.idempotency_key, () => job.value.letter_now()),
+  )
 }
 
-fn send(mailer: Mailer, job: jobs.Job<Notice>) {
-  customer = database.members().get(job.value.customer_id) else return
-  role = roles.with_rank(customer.role)
-  if customer.disabled or not access.is_still_theirs(role, job.value.is_counter_order) { return }
-
-  address = smtp.Address.parse_international(customer.name)
-    else fail jobs.give_up(error.other("bad address"))
+fn send(mailer: Mailer, key: Str, letter_now: fn() -> Letter?) {
+  letter = letter_now() else return
+  address =
+    smtp.Address.parse_international(letter.to) else fail jobs.give_up(error.other("bad address"))
   message = smtp.Mail {
     sender: smtp.Mailbox { name: "Made by Our Apprentices", address: mailer.sender },
     to: [smtp.Mailbox { name: "", address }],
-    subject: job.value.subject,
-    text: job.value.text,
+    subject: letter.subject,
+    text: letter.text,
   }
 
-  with mail.Transport = mailer.relay {
-    jobs.require_sent(mail.try_send(job.idempotency_key, message))
-  }
+  // A relay can be slow, so this looks again just before the mail's last line. If anything has
+  // changed, the relay discards it, and the next try starts afresh.
+  jobs.require_sent(
+    mail.try_send_smtp_if(mailer.relay, key, message, confirm: () => letter_now() == letter)
+  )
 }

@@ -1,11 +1,13 @@
 import calls { Edit, ExportCall }
 import random
 import server/scenarios {
-  Checkpoint, TestClient, checkpoint, day, kill, last_as_reply, listen_at, set_peer, start, wait,
-  write,
+  Checkpoint, TestClient, anonymous, as_user, checkpoint, day, kill, last_as_reply, listen_at,
+  set_peer, start, wait, write,
 }
 import ./account { joined, UserName }
-import ./cast { ask, assemble, fill_lenas_bench, FullShop, mail_to, order, see_through, step_call }
+import ./cast {
+  ask, assemble, fill_lenas_bench, FullShop, mail_to, order, recipients, see_through, step_call,
+}
 import ./main { play }
 import ./model/catalog { Description }
 import ./model/order as stages { Stage, Step }
@@ -30,6 +32,7 @@ test "a customer is mailed once their piece has passed, without the master's rem
     cast.step(cast.master, stool, :send_back, "It wobbles.")
     cast.step(cast.lena, stool, :finish)
     cast.step(cast.master, stool, :pass, "Only just.")
+    wait(1m)
     cast.step(cast.master, stool, :hand_over)
     text = only_mail_to_ann(since)
     expect text.contains("made by lena") and text.contains("18.50")
@@ -71,6 +74,17 @@ test "a customer isn't mailed about their own cancellation, or about another's o
     cast.step(cast.master, masters, :cancel, "No beech.")
     wait(1m)
     expect since.outgoing_calls("MAIL {each("ann", "master")}@example.com").is_empty()
+  })
+}
+
+test "a customer whose saved address has an umlaut in its domain is mailed there" {
+  play(() => {
+    cast = assemble()
+    start(["ADMIN_EMAIL=otto@müller.de"])
+    signing_in = anonymous().post_call(Server.account.sign_in("otto@müller.de", "a-password"))
+    (stool, since) = (order(as_user("otto").with_login(signing_in), "Stool"), checkpoint())
+    cast.step(cast.master, stool, :cancel, "No beech.")
+    expect recipients(since) == ["otto@xn--mller-kva.de"]
   })
 }
 

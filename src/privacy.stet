@@ -2,12 +2,13 @@
 // know of it. Each proof takes two workshops that may differ in everything else, such as who has
 // the piece, every skill record and the master's remarks. Nothing calls this code.
 import server/backend { Tx, User }
+import server/members { Member }
 import server/private_rows { Private }
 import ./access { Caller }
 import ./model/catalog { Drawing, Euros }
 import ./model/order { Piece, Stage }
 import ./model/request { Request }
-import ./notices
+import ./notices { News }
 import ./roles { Role }
 import ./shop
 import ./state { State }
@@ -65,12 +66,20 @@ pub fn receipt_tells_no_more(
     == access.receipt(other_db, asking, id, Private(other.apprentice_id, other.order))
 }
 
-pub fn mail_tells_no_more(db: State, piece: Piece, other_db: State, other: Piece) -> Bool
-    fails nothing {
+pub fn mail_tells_no_more(
+  customer: Member,
+  id: Str,
+  news: News,
+  db: State,
+  piece: Piece,
+  other_db: State,
+  other: Piece,
+) -> Bool fails nothing {
   claim result
 
   if known(db, piece) != known(other_db, other) { return true }
-  notices.notice_for(db, piece) == notices.notice_for(other_db, other)
+  notices.order_letter(db, customer, id, Private(piece.apprentice_id, piece.order), news)
+    == notices.order_letter(other_db, customer, id, Private(other.apprentice_id, other.order), news)
 }
 
 // A refusal could give away as much as a receipt.

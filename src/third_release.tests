@@ -6,9 +6,10 @@
 // - twins/ goes on from there. The master's address joined as a customer, in its xn-- spelling.
 //   Mia made Ann's kitchen stool, which passed while mail was down, so that mail is still waiting.
 import test_tabs
-import server/scenarios { anonymous, as_user, checkpoint }
+import server/scenarios { Checkpoint, anonymous, as_user, checkpoint }
 import ./account { code_sent_to }
 import ./addresses { ask_for_link, meister, meister_in_ascii, role_on_signing_in }
+import ./cast { mail_to }
 import ./main { play_with_master }
 import ./people
 import ./reset
@@ -61,5 +62,12 @@ test "if an address has an account in both spellings, each spelling opens its ow
     expect role_on_signing_in("Meister@Tischlerei-MÜLLER.de") == some(:master)
     expect role_on_signing_in(meister_in_ascii) == some(:customer)
     expect everyone() == ["Master", "Mia", "Twin", "Ann"]
+  })
+}
+
+test "mail that was left waiting goes as it is" {
+  play_saved(twins_0, twins_1, twins_end, () => {
+    mail = mail_to("ann", Checkpoint {})
+    expect mail.size == 1 and mail[0].contains("Kitchen stool, was made by Mia")
   })
 }
