@@ -178,6 +178,21 @@ test "a piece that was sent back meanwhile is still in the workshop" {
   })
 }
 
+test "mail still comes after a long weekend, or after 13 days and a restart" {
+  play(() => {
+    outage = begin_outage()
+    see_through(outage.shop.master, outage.shop.lena, outage.shop.anns)
+    wait(80h)
+    if each(false, true) {
+      start([])
+      wait(day * 13 - 80h)
+    }
+
+    end_outage()
+    expect outage.subjects("ann") == [ready] and outage.subjects("cy") == [in_the_workshop]
+  })
+}
+
 // ## Whatever happens to the orders and the relay
 
 // A plain model of one of Cy's orders. `told` has the subjects that he has been sent.
