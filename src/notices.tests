@@ -1,19 +1,22 @@
-import calls { Edit, ExportCall }
+import calls { Edit, ExportCall, Seen }
 import random
 import server/scenarios {
-  Checkpoint, TestClient, anonymous, as_user, checkpoint, day, kill, last_as_reply, listen_at,
-  set_peer, start, wait, write,
+  Checkpoint, PeerResponse, TestClient, anonymous, as_user, checkpoint, day, kill, last_as_reply,
+  listen_at, set_peer, start, wait, write,
 }
 import ./account { joined, UserName }
 import ./cast {
-  ask, assemble, fill_lenas_bench, FullShop, mail_to, order, recipients, see_through, step_call,
+  ask, assemble, fill_lenas_bench, FullShop, mail_to, order, recipients, see_through,
+  seen_for_waiting_list, step_call,
 }
 import ./main { play }
 import ./model/catalog { Description }
 import ./model/order as stages { Stage, Step }
 import ./people { id_of }
+import ./products
 import ./setup
 import ./shop
+import ./workshop
 
 with scenarios
 
@@ -93,14 +96,15 @@ test "a customer whose saved address has an umlaut in its domain is mailed there
 const in_the_workshop = "Your order is in the workshop"
 const ready = "Your order is ready"
 const canceled = "Your order has been canceled"
+const declined = "Your request has been declined"
 
 data Outage { shop: FullShop, cy: TestClient, since: Checkpoint }
 
 // Ann has ordered a stool, Cy has asked for a shelf, and then the relay goes down.
-fn begin_outage() -> Outage {
+fn begin_outage(fault: PeerResponse = :down) -> Outage {
   (shop, cy) = (fill_lenas_bench("Kitchen stool"), joined("cy"))
   _ = ask(cy, "Wall shelf")
-  set_peer("smtp", :down)
+  set_peer("smtp", fault)
   Outage { shop, cy, since: checkpoint() }
 }
 
@@ -286,6 +290,33 @@ test "each mail is true when it's sent, and each that stays true is sent once" {
     for followed in orders {
       if followed.due() is some(subject) { expect followed.told.last() == subject }
     }
+  })
+}
+
+test "every kind of mail about an order or a request outlasts any outage of up to 14 days" {
+  set_time_limit(2m)
+  fault = each(PeerResponse.down, PeerResponse.drop, PeerResponse.stall)
+  (length, restarts) = each((day * 5, true), (day * 14, false), (day * 14, true))
+  play(() => {
+    (di, ed, flo) = (joined("di"), joined("ed"), joined("flo"))
+    outage = begin_outage(fault)
+    FullShop { master, lena, ann, anns, .. } = outage.shop
+    (_, refused, _) = (ask(di, "Bread board"), ask(ed, "Picture frame"), ask(flo, "Tool tote"))
+    tote = copy seen_for_waiting_list(ann, "Tool tote").value.id
+
+    master.send(Server.workshop.decline(refused, "No walnut."))
+    master.send(Server.products.remove(tote, Seen.of(master.send(Server.products.one(tote)))))
+    see_through(master, lena, anns)
+    shelf = copy outage.cy.send(Server.shop.my_orders())[0].id
+    master.send(step_call(master, shelf, :cancel, "No spruce."))
+    wait(length / 2)
+    if restarts { start([]) }
+    wait(length / 2)
+
+    back = Outage { ..outage, since: checkpoint() }
+    end_outage()
+    expect ["ann", "cy", "di", "ed", "flo"].map(name => back.subjects(name))
+      == [[ready], [canceled], [in_the_workshop], [declined], [declined]]
   })
 }
 
