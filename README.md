@@ -12,6 +12,8 @@ An order that a master places or asks for is a counter order. It's the workshop'
 
 An address such as mia@müller.de is the same as mia@xn--mller-kva.de, and People may list either. **If an earlier release gave it an account in both spellings, both are kept, and each spelling reaches the account that People lists under it,** whether to sign in or to reset a password.
 
+**Mail about an order or a request outlasts an outage of up to 14 days.** It's tried for 15 days from its first failure, and only sent while it's still true. After that, or at once if the relay refuses the address or the message, it's given up, which only the log shows.
+
 ## What's proved
 
 `stet prove` shows that no call to the server can break these rules. An apprentice *can take* a piece if they're taking orders, have room under their limit, and have an unmet skill in it, counting the work that's already assigned.
@@ -82,6 +84,7 @@ Where the proofs stop:
 - That the server accepts what it should and saves what was asked for, that an order has the price that its customer was shown, and that a customer's list has all of their orders, with the newest first.
 - That links and codes go to the address that was typed, and that no spelling of it gets a second account. A drawn test gives look-alike domains on every form and in ADMIN_EMAIL. That accounts which were saved in either spelling, or in both, still sign in. src/third_release/ has those.
 - Accounts and roles, the limits on a customer's orders and requests, and when and to whom mail is sent. That includes leaving a former master's counter orders out of both.
+- That an order's mail is written afresh at each try, is checked again just before the relay takes it, never follows a later one, and outlasts an outage. A drawn test judges each mail by a plain model, and others play a slow relay and outages of 14 days. That mail which an earlier release left waiting still goes.
 - Everything on the page, including its figures and how it reads a price, and what happens with stale screens, races, lost replies and restarts.
 
 Run `stet prove --thorough` and `stet test --thorough --scripts` to check it all. After changing the layout, also run `stet test src/shop.tests --browser --only "fits a phone"`, which needs Chromium.

@@ -139,6 +139,9 @@ fn Notice.letter_now(self) -> Letter? {
 
 // ## Sending
 
+// Fifteen days, so that there are tries left when an outage of fourteen ends.
+const retry_for = 360h
+
 // These two run until the server stops. account_mail.stet logs what's wrong with the settings.
 pub fn send_for_orders() {
   mailer = mail_settings.mailer() catch _ { return }
@@ -148,7 +151,7 @@ pub fn send_for_orders() {
     database,
     :one_peer,
     job => send(mailer, job.idempotency_key, () => job.value.letter_now()),
-    options: jobs.Options { max_concurrent_per_owner: 1 },
+    options: jobs.Options { give_up: :after(retry_for), max_concurrent_per_owner: 1 },
   )
 }
 
@@ -158,6 +161,7 @@ pub fn send_for_requests() {
     database,
     :one_peer,
     job => send(mailer, job.idempotency_key, () => job.value.letter_now()),
+    options: jobs.Options { give_up: :after(retry_for) },
   )
 }
 
