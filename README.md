@@ -58,10 +58,15 @@ When "Disable and cancel orders" succeeds:
 - Nobody else's order changes, and nor does a counter order or a piece that has passed.
 - None of the account's own requests is left waiting, so none gets the room that's freed.
 
+Whenever a mail about an order is written:
+
+- Its news is true of that order: "in the workshop" until the piece passes or is canceled, "ready" from its pass until it's handed over, and "canceled" once it is.
+- It's addressed to that order's customer, and isn't written if their account is disabled, or if it's a counter order and they aren't a master. Nothing else stops true news from being written. Queuing and sending it are only tested.
+
 Who sees what:
 
 - For anyone but a master, "My orders" has only their own orders, and no counter order. If they try to cancel a counter order, they're refused just as for a stranger's.
-- An order in that list, the mail that it's ready or canceled, and a refusal to cancel it never depend on a skill record or the master's remarks. Nor do they tell a finished or sent-back piece from one that's being made. They may give the reason for a cancellation, and the maker's name once the piece has passed.
+- An order in that list, the mail that it's in the workshop, ready or canceled, and a refusal to cancel it never depend on a skill record or the master's remarks. Nor do they tell a finished or sent-back piece from one that's being made. They may give the reason for a cancellation, and the maker's name once the piece has passed.
 - People see only their own requests in that list, and those that they made as a master only while they are one. A request there shows nothing of any apprentice. Withdrawing anyone else's is refused as if there were no such request.
 - A customer can't open a bench, a skill record or a piece's history. An apprentice can open only their own, and a history doesn't show them how the apprentices compared.
 - Only the functions listed in src/main.stet can look inside an order, a request or an apprentice's own numbers. Some of those read every record, to work out the offers. That their other answers give nothing away is only tested.
@@ -95,6 +100,7 @@ Run `stet prove --thorough` and `stet test --thorough --scripts` to check it all
 - src/state.stet has what's saved, and with src/rules.stet, the rules for every change. src/access.stet says who may see and do what.
 - src/waiting_list.stet serves the requests, at the end of every change and as part of it.
 - src/brief.stet states the rules for offering, assigning and serving on the saved rows, src/settling.stet what serving may change, src/canceling.stet which orders go with a disabled account, and src/privacy.stet what a customer may know. Those are only for proofs.
+- src/notices.stet writes and sends the mail about orders and requests, and src/addresses.stet finds the account for any spelling of an address.
 - The other files in src/ export what the screens in site/src/ call. Their tests are beside them.
 
 The page uses Stet's look, data tables, dialogs, menus, tabs, toasts and icons. It leaves out MultiSelect, since a workshop has few enough skills to show them all as checkboxes, and uploads, since each product has a drawing in place of a photo.

@@ -13,7 +13,7 @@ import ./access { Progress }
 import ./mail_settings { Mailer }
 import ./model/order { Order }
 import ./model/request { Request }
-import ./roles
+import ./roles { Role }
 import ./state { database, State }
 
 // A mail as it would be sent now. The account is looked up at each try, since it may have been
@@ -71,6 +71,26 @@ pub fn order_letter(
   stored: Private<Order>,
   news: News,
 ) -> Letter? {
+  spec saved = stored.read(private_rows.read_as(stored.owner))
+  claim (result is not none)
+    == (saved is some(order)
+      and order.customer_id == customer.id
+      and not customer.disabled
+      and (customer.role >= Role.master.rank() or not order.is_counter_order)
+      and match news {
+        :in_the_workshop => order.stage is :queued | :started | :finished | :sent_back
+        :ready => order.stage is :passed
+        :canceled => order.stage is :canceled
+      })
+
+  // Nobody is left waiting for a piece that won't be made, or sent to fetch one that isn't there.
+  claim if result is some(letter) {
+    letter.to == customer.name
+      and (saved?.stage == :canceled) == (letter.subject == "Your order has been canceled")
+      and (saved?.stage == :passed) == (letter.subject == "Your order is ready")
+      and saved?.stage != :collected
+  }
+
   receipt = try access.receipt_for_mail(db, customer, id, stored)
   if true_news(receipt.progress) != news { return none }
 
