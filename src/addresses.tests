@@ -1,6 +1,7 @@
 // The simulated browser hands a test to Chromium if it types such an address into a field that
 // would rewrite it.
 import random
+import tasks
 import test_tabs { BrowserTab, css, open_tab }
 import server/scenarios { anonymous, checkpoint, start, wait }
 import ./account { code_sent_to, signed_in }
@@ -170,6 +171,24 @@ test "the sender's domain may have an umlaut" {
     ask_for_link("master@example.com")
     expect recipients(since) == ["master@example.com"]
     expect since.outgoing_calls("MAIL")[0].header("from") == "werkstatt@xn--mller-kva.de"
+  })
+}
+
+test "joining and being invited at the same time, in two spellings, makes one account" {
+  play(() => {
+    (master, since) = (signed_in("master"), checkpoint())
+    anonymous().send(Server.account.join("Mia", "mia@müller.de", "a-password", none))
+    code = code_sent_to("mia@xn--mller-kva.de", since)
+    moves = [
+      (anonymous(), Server.account.join("Mia", "mia@müller.de", "a-password", code)),
+      (copy master, Server.people.invite("Mia", "mia@xn--mller-kva.de", :apprentice)),
+    ]
+
+    worked = simulate(
+      only: [],
+      () => tasks.map_index(2, i => moves[i].0.post_call(moves[i].1).status() < 300),
+    )
+    expect worked[0] != worked[1] and master.send(Server.people.list()).size == 2
   })
 }
 
