@@ -60,8 +60,8 @@ When "Disable and cancel orders" succeeds:
 
 Whenever a mail about an order is written:
 
-- Its news is true of that order: "in the workshop" until the piece passes or is canceled, "ready" from its pass until it's handed over, and "canceled" once it is.
-- It's addressed to that order's customer, and isn't written if their account is disabled, or if it's a counter order and they aren't a master. Nothing else stops true news from being written. Queuing and sending it are only tested.
+- Its subject is true of that order: "in the workshop" until the piece passes or is canceled, "ready" from its pass until it's handed over, and "canceled" once it is.
+- It's addressed to that order's customer, and isn't written if their account is disabled, or if it's a counter order and they aren't a master. Nothing else stops true news from being written. Its wording, and queuing and sending it, are only tested.
 
 Who sees what:
 
