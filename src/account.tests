@@ -1,11 +1,14 @@
 // Scenes get their users from `joined`, `signed_in` and `join_by_form`, and from people.tests.
 import test_tabs { BrowserTab, open_tab }
 import server/scenarios {
-  Checkpoint, Reply, TestClient, anonymous, as_user, becomes_true, checkpoint, last_as_reply, wait,
+  Checkpoint, Reply, TestClient, anonymous, as_user, becomes_true, checkpoint, last_as_reply, start,
+  wait,
 }
-import ./cast { open_with_suggested_catalog, order, step_call }
+import ./cast { fill_lenas_bench, FullShop, open_with_suggested_catalog, order, step_call }
 import ./main { play }
 import ./people { invited }
+import ./reset
+import ./shop
 
 // `Server.FILE.NAME(…)` makes the call that the page would. A client's `send` sends it and returns
 // the result, or fails as it would on the page. `post_call` returns the whole reply.
@@ -95,6 +98,27 @@ test "someone joins by the form, and a sign-out clears every tab" with scenarios
     other_tab.click("Account menu")
     other_tab.click("Sign out")
     expect tab.is_visible("Sign in or join") and not tab.is_visible("Account menu")
+  })
+}
+
+test "with no sender's address, only what needs a mail is refused" with scenarios {
+  play(() => {
+    FullShop { master, anns, .. } = fill_lenas_bench("Kitchen stool")
+    everyone = master.send(Server.people.list())
+    start(["MAIL_FROM="])
+    for (user, call) in [
+      (anonymous(), Server.account.join("bo", "bo@example.com", "a-password", none)),
+      (copy master, Server.people.invite("cy", "cy@example.com", :apprentice)),
+      (anonymous(), Server.reset.send_link("ann@example.com")),
+    ] {
+      expect user.send(call) fails e and e.message == "This site can't send email yet."
+    }
+
+    expect master.send(Server.people.list()) == everyone
+    ann = signed_in("ann")
+    ann.send(Server.shop.cancel(anns))
+    _ = order(ann, "Bread board")
+    expect ann.send(Server.shop.my_orders()).map(it => it.progress) == [:ordered, :canceled]
   })
 }
 

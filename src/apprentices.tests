@@ -4,7 +4,8 @@ import test_tabs { css }
 import server/scenarios { TestClient, anonymous, checkpoint, kill, start, wait }
 import ./account { joined, mailed_code }
 import ./cast {
-  assemble, Cast, maker_of, offered_to, open_with_suggested_catalog, order, step_call,
+  assemble, Cast, fill_lenas_bench, FullShop, maker_of, offered_to, open_with_suggested_catalog,
+  order, step_call,
 }
 import ./main { play }
 import ./people { invited, send_invitation }
@@ -98,6 +99,21 @@ test "someone who has left gets no orders, and keeps no product open" {
     cast.master.send(Server.people.set_disabled(cast.lena_id, true))
     _ = order(cast.ann, "Box")
     expect cast.queues() == [0, 1] and cast.on_offer() == ["Stool"]
+  })
+}
+
+test "a former apprentice is listed apart, and their screen still has their pieces" with test_tabs {
+  play(() => {
+    FullShop { master, lena_id, .. } = fill_lenas_bench("Kitchen stool")
+    master.send(Server.people.set_role(lena_id, :customer))
+    tab = master.open_tab("/apprentices")
+    expect tab.texts(css("section h2")) == ["Former apprentices"]
+    expect tab.texts(css("section a")) == ["lena"] and tab.count(css(".records li")) == 0
+    expect tab.has_text(css("section .summary"), "0 of 34 practices passed")
+
+    tab.click("lena")
+    expect tab.is_visible("Has left") and not tab.is_visible("Mark as away")
+    expect tab.texts(css("#to-make h3")) == ["Kitchen stool no. 1"]
   })
 }
 

@@ -12,7 +12,7 @@ import ./cast {
 import ./main { play }
 import ./model/catalog { Description }
 import ./model/order as stages { Stage, Step }
-import ./people { id_of }
+import ./people { id_of, invited }
 import ./products
 import ./setup
 import ./shop
@@ -179,6 +179,29 @@ test "a piece that was sent back meanwhile is still in the workshop" {
     see_through(master, lena, shelf)
     wait(1m)
     expect outage.subjects("cy") == [in_the_workshop, ready]
+  })
+}
+
+test "a decline isn't mailed to a former master, or to someone who was disabled meanwhile" {
+  play(() => {
+    shop = fill_lenas_bench("Kitchen stool")
+    (master, (otto, otto_id), cy, bo) =
+      (copy shop.master, invited("otto", :master), joined("cy"), joined("bo"))
+    requests = [otto, copy cy, bo].map(customer => ask(customer, "Wall shelf"))
+    master.send(Server.people.set_role(otto_id, :customer))
+
+    outage = Outage { shop, cy, since: checkpoint() }
+    set_peer("smtp", :down)
+    for id in requests { master.send(Server.workshop.decline(id, "No spruce left")) }
+    master.send(Server.people.set_disabled(id_of(master, "cy"), true))
+    wait(1m)
+    end_outage()
+    expect ["otto", "cy", "bo"].map(name => outage.subjects(name)) == [[], [], [declined]]
+    expect mail_to("bo", outage.since)[0].trim().lines() == [
+      "We're sorry, but we've had to take your request, Wall shelf, off the waiting list. You owe nothing.",
+      "",
+      "No spruce left",
+    ]
   })
 }
 

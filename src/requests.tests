@@ -13,6 +13,7 @@ import ./people { id_of }
 import ./products { change_product }
 import ./records
 import ./shop
+import ./stories
 import ./workshop
 
 with scenarios
@@ -81,6 +82,21 @@ test "asking and withdrawing over and over is stopped until the next day" {
     expect ask(ann, "Wall shelf") fails e and e.message.contains("try again tomorrow")
     wait(1h)
     _ = ask(ann, "Wall shelf")
+  })
+}
+
+test "withdrawing or canceling what has already ended is accepted, and changes nothing" {
+  play(() => {
+    (FullShop { master, ann, anns, .. }, cy) = (fill_lenas_bench("Kitchen stool"), joined("cy"))
+    shelf = ask(cy, "Wall shelf")
+    master.send(Server.workshop.decline(shelf, "No spruce left"))
+    tote = ask(cy, "Tool tote")
+    for id in [copy tote, tote, shelf] { cy.send(Server.shop.withdraw(id)) }
+    for _ in 0..2 { ann.send(Server.shop.cancel(anns)) }
+
+    expect cy.send(Server.shop.my_requests()).map(it => copy it.status)
+      == [:withdrawn, :declined("No spruce left")]
+    expect master.send(Server.stories.one(anns)).history.map(it => it.step) == [:cancel]
   })
 }
 

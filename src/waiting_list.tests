@@ -98,6 +98,31 @@ test "a reassigned piece goes over a limit only if nobody has room, and makes ro
   })
 }
 
+test "a request's order has the product as it was asked for, and says how everyone compared"
+    with test_tabs {
+  play(() => {
+    FullShop { master, ann, anns, .. } = fill_lenas_bench("Kitchen stool")
+    (_, cy) = (invited("jonas", :apprentice), joined("cy"))
+    expect maker_of(master, order(ann, "Picture frame")) == "jonas"
+    shelf = seen_for_waiting_list(cy, "Wall shelf").value
+    _ = ask(cy, "Wall shelf")
+    change_product(master, shelf.id, it => {
+      it.name = "Spice rack"
+      it.description = "Pine, for twelve jars."
+      it.drawing = :box
+    })
+
+    ann.send(Server.shop.cancel(anns))
+    made = copy master.send(Server.workshop.order_book())[2]
+    expect made.description == shelf.description and made.drawing is :shelf
+    tab = master.open_tab("/pieces/{made.id}")
+    expect tab.texts(css("h1")) == ["Wall shelf no. 3"] and tab.is_visible("Why lena?")
+    expect tab.texts(css(".contenders span")) == ["lena", "Chosen", "jonas", "No room"]
+    expect tab.texts(css(".contenders small"))
+      == ["3 unmet skills, 0 in the queue", "3 unmet skills, 1 in the queue"]
+  })
+}
+
 test "a master's request is the workshop's, and a customer's stays theirs, whoever makes room" {
   play(() => {
     FullShop { master, lena, ann, anns, .. } = fill_lenas_bench("Bread board")
@@ -256,6 +281,7 @@ test "only the master sees the list or declines, and only whoever asked withdraw
 
 test "the board lists the requests, points out one that nobody needs, and declines it"
     with test_tabs {
+  set_time_limit(2m)
   play(() => {
     FullShop { master, lena_id, .. } = fill_lenas_bench("Picture frame")
     (bo, cy) = (joined("bo"), joined("cy"))

@@ -1,12 +1,14 @@
 import calls { Edit }
 import test_tabs { css }
 import server/scenarios { becomes_true, wait }
-import ./cast { assemble, order }
+import ./cast { assemble, fill_lenas_bench, FullShop, order, seen_offer, set_usual_limit }
 import ./main { play }
 import ./products { change_product }
 import ./apprentices
 import ./people { invited }
 import ./setup
+import ./shop
+import ./stories
 
 with scenarios
 
@@ -89,6 +91,57 @@ test "the board, the bench and the records show the right pieces and figures" wi
     ) == (3, 2, 1)
     expect bench.count(css("#earlier li")) == 2 and bench.count(css("#to-make li")) == 0
     expect cast.jonas.open_tab("/bench").texts(css("#to-make h3")) == ["Stool no. 4", "Stool no. 2"]
+  })
+}
+
+test "the board counts the products on offer, and not those that take requests or are unlisted"
+    with test_tabs {
+  play(() => {
+    FullShop { master, ann, .. } = fill_lenas_bench("Kitchen stool")
+    office = master.open_tab("/workshop")
+    expect ann.send(Server.shop.front()).taking_requests.size == 6
+    expect office.texts(css(".stats dt"))[0] == "Products on offer"
+    expect office.texts(css(".stats dd"))[0] == "0"
+    set_usual_limit(master, 2)
+    expect becomes_true(15s, () => office.texts(css(".stats dd"))[0] == "6")
+
+    frame = copy seen_offer(ann, "Picture frame").value.id
+    change_product(master, frame, it => { it.is_listed = false })
+    expect becomes_true(15s, () => office.texts(css(".stats dd"))[0] == "5")
+    expect ann.open_tab("/products/{frame}").is_visible(
+      "This product isn't on offer now. It may come back when an apprentice needs the practice."
+    )
+  })
+}
+
+test "spaces are no reason to cancel an order" with test_tabs {
+  play(() => {
+    FullShop { master, anns, .. } = fill_lenas_bench("Kitchen stool")
+    tab = master.open_tab("/pieces/{anns}")
+    tab.click("Cancel order: Kitchen stool no. 1")
+    tab.type("Why? The customer will read this.", "   ")
+    tab.click("Cancel order")
+    expect tab.texts(css("dialog label + .field-error")) == ["Tell the customer why."]
+    expect tab.texts(css(".stage")) == ["Not begun"]
+    expect master.send(Server.stories.one(anns)).ticket.stage is :queued
+  })
+}
+
+test "the board points out a piece whose apprentice is away, even with nobody to give it to"
+    with test_tabs {
+  play(() => {
+    FullShop { master, lena, lena_id, anns, .. } = fill_lenas_bench("Kitchen stool")
+    master.send(Server.apprentices.set_away(lena_id, true))
+    expect lena.open_tab("/bench")
+      .is_visible("The master has marked you as away, so you get no new orders.")
+
+    tab = master.open_tab("/workshop")
+    expect tab.texts(css("#to-make .danger")) == ["lena is away."]
+    tab.click("Reassign: Kitchen stool no. 1")
+    expect tab.is_visible("There's nobody else to give it to.")
+    tab.click("Reassign")
+    expect tab.is_visible("No other apprentice is taking orders.")
+    expect master.send(Server.stories.one(anns)).history.is_empty()
   })
 }
 
