@@ -53,12 +53,12 @@ pub fn order(customer: TestClient, name: Str, wishes: Str = "") -> Text {
 }
 
 pub fn seen_offer(customer: TestClient, name: Str) -> Seen<shop.Offer> {
-  offer = customer.send(Server.shop.offers()).first_where(it => it.name == name)
+  offer = customer.send(Server.shop.front()).on_offer.first_where(it => it.name == name)
   Seen.of(offer else panic("that isn't on offer"))
 }
 
 pub fn offered_to(customer: TestClient) -> List<Text> {
-  customer.send(Server.shop.offers()).map(it => copy it.name)
+  customer.send(Server.shop.front()).on_offer.map(it => copy it.name)
 }
 
 pub fn Cast.on_offer(self) -> List<Text> { offered_to(@ann) }

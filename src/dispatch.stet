@@ -36,23 +36,6 @@ pub fn is_offered(db: State, product: Product) -> Bool {
   product.is_listed and matching.can_be_taken(benches, product.skills)
 }
 
-// The products that are on offer, each with its id.
-pub fn offered(db: State) -> List<(Text, Product)> {
-  claim identical(result[..], db.products.entries()
-    .filter(((_, product)) => { product.is_listed and brief.can_be_taken(db, product.skills) }))
-
-  benches = team(db)
-  prove every (_, product) in db.products.entries() {
-    matching.can_be_taken(benches, product.skills) == brief.can_be_taken(db, product.skills)
-  } by {
-    brief.team_agrees(db, benches, product.skills)
-  }
-
-  db.products.all().to_list().filter(((_, product)) => {
-    product.is_listed and matching.can_be_taken(benches, product.skills)
-  })
-}
-
 // The benches as they'd be if there were no limits, and the waiting requests were served.
 fn foresee(db: State, benches: [Bench]) -> List<Bench> {
   matching.foresee(benches, db.waiting_ids().map(id => open_request(db, id).request))
@@ -81,7 +64,10 @@ pub fn unneeded_requests(_: Staff, db: State) -> List<Text> {
 pub data Stock { id: Text, product: Product, availability: Availability }
 
 // Every product, and whether it can be ordered or asked for.
-pub fn stock(db: State) -> List<Stock> {
+pub fn stock(db: State) -> List<Stock> { stock_for(db, team(db)) }
+
+fn stock_for(db: State, benches: [Bench]) -> List<Stock> {
+  proved require brief.is_true_team(db, benches)
   claim result.size == db.products.entries().size
   claim every i, it in result {
     identical((it.id, it.product), db.products.entries()[i])
@@ -92,7 +78,6 @@ pub fn stock(db: State) -> List<Stock> {
       }
   }
 
-  benches = team(db)
   foreseen = foresee(db, benches)
   prove every (_, product) in db.products.entries() {
     matching.can_be_taken(benches, product.skills) == brief.can_be_taken(db, product.skills)
@@ -112,28 +97,14 @@ pub fn stock(db: State) -> List<Stock> {
 // Who'd get the next order for a product, and how many more it would take to end the offer.
 pub data Proposal { apprentice: Text, gain: Int, orders_left: Int }
 
-// A product that nobody can take has no proposal.
-pub data Outlook { availability: Availability, proposal: Proposal? }
-
-// By product id.
-pub fn outlooks(_: Staff, db: State) -> Map<Text, Outlook> {
+// The stock as the master sees it. A product that nobody can take has no proposal.
+pub fn stock_with_proposals(_: Staff, db: State) -> List<(Stock, Proposal?)> {
   benches = team(db)
-  foreseen = foresee(db, benches)
-  Map.of(
-    db.products.all().to_list(),
-    ((id, product)) => (
-      copy id,
-      Outlook {
-        availability: matching.availability(benches, foreseen, product),
-        proposal: proposal(db, benches, product.skills),
-      },
-    ),
-  )
+  stock_for(db, benches).map(it => (copy it, proposal(db, benches, it.product.skills)))
 }
 
 fn proposal(db: State, benches: [Bench], skills: [Text]) -> Proposal? {
-  if not matching.can_be_taken(benches, skills) { return none }
-  chosen = benches[try matching.best(benches, skills)]
+  chosen = benches[try matching.taker(benches, skills)]
   Proposal {
     apprentice: account.name_of(db, chosen.id),
     gain: chosen.gain(skills),

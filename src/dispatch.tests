@@ -99,7 +99,7 @@ fn open_workshop() -> Model {
   cast = assemble()
   invitee = send_invitation(cast.master, "mia", :apprentice)
   cast.master.send(Server.people.set_role(emre_id, :apprentice))
-  offers = cast.master.send(Server.shop.offers())
+  offers = cast.master.send(Server.shop.front()).on_offer
   Model {
     master: cast.master,
     learners: [
@@ -433,8 +433,6 @@ fn Model.toggle_exercise(edit self, product: Int, skill_id: Str) {
 
 fn Model.expect_server_agrees(self) {
   on_offer = @wares.filter(ware => @taker(ware) is not none)
-  expect @master.send(Server.shop.offers()) == on_offer.map(ware => copy ware.offer)
-
   front = @master.send(Server.shop.front())
   expect front.on_offer == on_offer.map(ware => copy ware.offer)
   expect front.taking_requests
@@ -452,6 +450,7 @@ fn Model.expect_server_agrees(self) {
   }
 
   for i, listed in @master.send(Server.products.list()) {
+    expect (listed.availability is :on_offer) == (@taker(@wares[i]) is not none)
     expect (listed.availability is :takes_requests) == @takes_requests(@wares[i])
     expect listed.waiting == @line.count(wish => wish.product_id == listed.id)
     proposed = @taker(Ware { ..@wares[i], is_listed: true })

@@ -30,9 +30,8 @@ claim never uses private_rows.read_as except [
   access.request_slip,
   access.withdraw_own_request,
   dispatch.is_offered,
-  dispatch.offered,
   dispatch.stock,
-  dispatch.outlooks,
+  dispatch.stock_with_proposals,
   dispatch.unneeded_requests,
   dispatch.successor,
   dispatch.assign,

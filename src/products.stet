@@ -1,6 +1,7 @@
 // The master's catalog of products. shop.stet has the part of it that customers see.
 import calls { Edit, Seen }
 import server/backend { Staff, Tx }
+import ./brief
 import ./dispatch { Proposal }
 import ./model/catalog { Description, Drawing, Name, Price, Product, SkillIds }
 import ./model/matching { Availability }
@@ -30,16 +31,22 @@ fn ProductDetails.new(product: Product) -> ProductDetails {
 }
 
 export query list(staff: Staff, db: State) -> List<ListedProduct> {
+  // The board counts the products that are on offer from this list.
+  claim succeeds and result.size == db.products.entries().size and every i, listed in result {
+    db.products.entries()[i] is (_, product)
+      and (listed.availability is :on_offer)
+        == (product.is_listed and brief.can_be_taken(db, product.skills))
+  }
+
   claim dispatch.team.calls.size <= 1  // It reads every order.
 
-  outlooks = dispatch.outlooks(staff, db)
-  db.products.all().map(row => ListedProduct {
-    id: row.key(),
-    details: ProductDetails(row.value()),
-    skill_names: db.skill_names(row.value().skills),
-    availability: outlooks[row.key()].availability,
-    proposal: outlooks[row.key()].proposal,
-    waiting: db.requests.count_by(it => it.waiting_for, row.key()),
+  dispatch.stock_with_proposals(staff, db).map(((stock, proposal)) => ListedProduct {
+    id: stock.id,
+    details: ProductDetails(stock.product),
+    skill_names: db.skill_names(stock.product.skills),
+    availability: stock.availability,
+    proposal,
+    waiting: db.requests.count_by(it => it.waiting_for, stock.id),
   })
 }
 

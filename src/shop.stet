@@ -3,7 +3,7 @@ import calls { Seen }
 import server/backend { Tx, User }
 import ./access { Receipt, RequestSlip }
 import ./brief
-import ./dispatch
+import ./dispatch { Stock }
 import ./model/catalog { Drawing, Euros, Product }
 import ./model/order { Order, Remark }
 import ./model/request { Request }
@@ -22,44 +22,46 @@ fn Offer.new(id: Str, product: Product) -> Offer {
   Offer { id, name, description, drawing, price }
 }
 
-export query offers(_user: User?, db: State) -> List<Offer> by anyone {
-  // This is all that the shop gives away about the records: whether someone can take each product.
-  spec needed = db.products.entries()
-    .filter(((_, product)) => { product.is_listed and brief.can_be_taken(db, product.skills) })
-
-  claim succeeds and result == needed.map(((id, product)) => Offer(id, product))
-
-  // Gathering the records reads every order, and anyone can ask for this.
-  claim dispatch.team.calls.size <= 1
-
-  dispatch.offered(db).map(((id, product)) => Offer(id, product))
-}
-
 pub data Front { on_offer: List<Offer>, taking_requests: List<Offer> }
 
 // Both come in one reply, so that a product which moves from one list to the other never vanishes.
 export query front(_user: User?, db: State) -> Front by anyone {
-  claim succeeds and every offer in result.on_offer {
-    db.products.row(offer.id) is some(product)
-      and product.is_listed
-      and brief.can_be_taken(db, product.skills)
-      and offer == Offer(offer.id, product)
-  }
+  // Both lists say something of the records. `on_offer` says just whether someone can take each
+  // product, and `taking_requests` which of the others someone still needs.
+  spec needed = db.products.entries()
+    .filter(((_, product)) => { product.is_listed and brief.can_be_taken(db, product.skills) })
 
-  claim succeeds and every (id, product) in db.products.entries() {
-    if product.is_listed and brief.can_be_taken(db, product.skills) {
-      result.on_offer.has(Offer(id, product))
-    }
-  }
+  claim succeeds and result.on_offer == needed.map(((id, product)) => Offer(id, product))
 
+  // Gathering the records reads every order, and anyone can ask for this.
   claim dispatch.team.calls.size <= 1
 
   stock = dispatch.stock(db)
+  proof stock_agrees(db, stock, db.products.entries())
   Front {
     on_offer: stock.filter(it => it.availability is :on_offer).map(it => Offer(it.id, it.product)),
     taking_requests: stock
       .filter(it => it.availability is :takes_requests)
       .map(it => Offer(it.id, it.product)),
+  }
+}
+
+// Picking from the stock comes to the same as picking from the rows that it was made of.
+proof fn stock_agrees(db: State, stock: [Stock], rows: [(Text, Product)]) {
+  spec needed =
+    rows.filter(((_, product)) => { product.is_listed and brief.can_be_taken(db, product.skills) })
+
+  require stock.size == rows.size and every i, it in stock {
+    identical((it.id, it.product), rows[i])
+      and (it.availability is :on_offer)
+        == (it.product.is_listed and brief.can_be_taken(db, it.product.skills))
+  }
+
+  claim stock.filter(it => it.availability is :on_offer).map(it => Offer(it.id, it.product))
+    == needed.map(((id, product)) => Offer(id, product))
+
+  if stock.size > 0 {
+    stock_agrees(db, stock[..stock.size - 1], rows[..rows.size - 1])
   }
 }
 

@@ -129,8 +129,7 @@ test "the shop and the catalog don't read every order again for each product" {
     cast = assemble()
     _ = add_product(cast.master, "Shelf", 20, [add_skill(cast.master, "Planing", 99)])
     for _ in 0..100 { _ = order(cast.master, "Shelf", "In oak. ".repeat(60)) }
-    (user, call) =
-      each((anonymous(), "/_calls/shop/offers"), (cast.master, "/_calls/products/list"))
+    (user, call) = each((anonymous(), "/_calls/shop/front"), (cast.master, "/_calls/products/list"))
 
     for_three = sim.bytes_allocated(() => { expect user.post(call, "\{}").status() == 200 })
     for i in 0..27 { _ = add_product(cast.master, "Crate {i}", 5, [cast.gluing]) }

@@ -2,19 +2,16 @@
 import editing { Draft }
 import icons { Icon }
 import widgets/toasts
-import ../../src/products
 import ../../src/setup
 import ../../src/skills
 import ./catalog_layout { Catalog }
 
 // It goes away once everything is done.
-pub view Checklist(has_apprentices: Bool) {
+pub view Checklist(has_products: Bool, has_apprentices: Bool) {
   live skill_list = Server.skills.list()
-  live product_list = Server.products.list()
   live collection = Server.setup.collection()
 
   has_skills = not (@skill_list else return).is_empty()
-  has_products = not (@product_list else return).is_empty()
   has_collection = not (@collection else return).is_blank()
 
   if not (has_skills and has_products and has_apprentices and has_collection) {

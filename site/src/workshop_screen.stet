@@ -1,4 +1,6 @@
 // The master's first screen, with every piece that's in the building, and the waiting list.
+import ../../src/products
+import ../../src/records
 import ../../src/workshop
 import ./layout { Heading, Shell }
 import ./parts { euros }
@@ -6,12 +8,10 @@ import ./record { fullness }
 import ./setup_screens { Checklist }
 import ./tickets { TicketList }
 import ./waiting_table { WaitingTable }
-import ../../src/shop
-import ../../src/records
 
 view WorkshopScreen() at "/workshop" in Shell {
   live board = await Server.workshop.board()
-  live offers = await Server.shop.offers()
+  live catalog = await Server.products.list()
   live waiting = await Server.workshop.waiting()
   live everyone = await Server.records.everyone()
   live limited = @everyone.filter(it => it.presence is not :left and it.limit is not none)
@@ -20,9 +20,12 @@ view WorkshopScreen() at "/workshop" in Shell {
   live passed = @board.filter(it => it.stage is :passed)
 
   <Heading title="Workshop"/>
-  <Checklist has_apprentices={not @everyone.is_empty()}/>
+  <Checklist has_products={not @catalog.is_empty()} has_apprentices={not @everyone.is_empty()}/>
   <dl class="stats">
-    <div><dt>"Products on offer"</dt><dd>"{@offers.size}"</dd></div>
+    <div>
+      <dt>"Products on offer"</dt>
+      <dd>"{@catalog.count(it => it.availability is :on_offer)}"</dd>
+    </div>
     <div>
       <dt>"Apprentices taking orders"</dt>
       <dd>"{@everyone.count(it => it.takes_orders)}"</dd>
