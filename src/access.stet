@@ -170,12 +170,8 @@ pub fn cancel_own_order(edit db: State, tx: Tx, id: Str) {
 
 // The master may open any request.
 pub fn request(_: Staff, db: State, id: Str) -> Asked {
-  stored = db.requests.get(id) else fail calls.not_found("There's no such request.")
-  Asked {
-    customer_id: stored.owner,
-    request: stored.read(private_rows.read_as(stored.owner))
-      else panic("the reader is its owner's"),
-  }
+  if not db.requests.has(id) { fail calls.not_found("There's no such request.") }
+  db.open_request(id)
 }
 
 // All that a customer may see of their request. `place` is none unless it's waiting.
@@ -223,6 +219,6 @@ pub fn withdraw_own_request(edit db: State, tx: Tx, id: Str) {
   }
 
   if request.status is :waiting {
-    db.requests.put(id, Private(stored.owner, Request { ..request, status: :withdrawn }))
+    db.save_request(id, stored.owner, Request { ..request, status: :withdrawn })
   }
 }

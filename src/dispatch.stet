@@ -38,19 +38,7 @@ pub fn is_offered(db: State, product: Product) -> Bool {
 
 // The benches as they'd be if there were no limits, and the waiting requests were served.
 fn foresee(db: State, benches: [Bench]) -> List<Bench> {
-  matching.foresee(benches, db.waiting_ids().map(id => open_request(db, id).request))
-}
-
-// The request has to be there.
-pub fn open_request(db: State, id: Str) -> Asked {
-  claim db.requests.row(id)?.owner == result.customer_id and brief.request(db, id) == result.request
-
-  stored = db.requests.get(id) else panic("the id came from the table")
-  Asked {
-    customer_id: stored.owner,
-    request: stored.read(private_rows.read_as(stored.owner))
-      else panic("the reader is its owner's"),
-  }
+  matching.foresee(benches, db.waiting_ids().map(id => db.open_request(id).request))
 }
 
 // The ids of the waiting requests in which nobody who is taking orders has an unmet skill.
@@ -58,7 +46,7 @@ pub fn unneeded_requests(_: Staff, db: State) -> List<Text> {
   waiting = db.waiting_ids()
   if waiting.is_empty() { return [] }
   benches = team(db)
-  waiting.filter(id => not matching.is_needed(benches, open_request(db, id).request.product.skills))
+  waiting.filter(id => not matching.is_needed(benches, db.open_request(id).request.product.skills))
 }
 
 pub data Stock { id: Text, product: Product, availability: Availability }

@@ -8,7 +8,6 @@ import ./model/catalog { Drawing, Euros, Product }
 import ./model/order { Order, Remark }
 import ./model/request { Request }
 import ./state { State }
-import ./waiting_list
 
 const max_waiting_orders = 5
 
@@ -80,21 +79,16 @@ export mutation place(
 
   id = tx.new_id()
   if db.orders.has(id) { panic("a new id isn't in use") }
-  dispatch.assign(edit db, id, Order {
+  order = Order(
     number: db.orders.size() + 1,
     customer_id: tx.user_id,
     product_id,
-    name: product.name,
-    description: product.description,
-    drawing: product.drawing,
-    price: product.price,
-    skills: product.skills,
+    product,
     wishes,
     placed_at: tx.now,
-    standings: [],
     is_counter_order: access.may_order_for_others(access.author(tx)),
-  })
-
+  )
+  dispatch.assign(edit db, id, order)
   id
 }
 
@@ -122,7 +116,7 @@ export mutation ask(
   is_counter_request = access.may_order_for_others(access.author(tx))
   request = Request { product_id, product, wishes, asked_at: tx.now, is_counter_request }
   if db.requests.has(id) { panic("a new id isn't in use") }
-  waiting_list.save(edit db, id, tx.user_id, request)
+  db.save_request(id, tx.user_id, request)
   id
 }
 

@@ -8,7 +8,7 @@ import ./brief
 import ./model/catalog { Description, Limit, Product, Skill, Times }
 import ./model/order { Order }
 import ./model/practice { Trainee }
-import ./model/request { Request }
+import ./model/request { Asked, Request }
 import ./roles { Role }
 import ./rules { each_order, each_request }
 import ./waiting_list
@@ -318,6 +318,28 @@ pub fn State.taking_orders(self, without: Text? = none) -> List<Text> {
   }
 
   @enrolled().filter(id => without != id and @apprentices.get(id)?.takes_orders() == true)
+}
+
+// The request has to be there. Only the functions listed in main.stet may call this.
+pub fn State.open_request(self, id: Str) -> Asked {
+  claim @requests.row(id)?.owner == result.customer_id and brief.request(self, id) == result.request
+
+  stored = @requests.get(id) else panic("the id came from the table")
+  Asked {
+    customer_id: stored.owner,
+    request: stored.read(private_rows.read_as(stored.owner))
+      else panic("the reader is its owner's"),
+  }
+}
+
+// Every request is saved through this. If its customer should be mailed, call `waiting_list.settle`.
+pub fn State.save_request(edit self, id: Text, customer_id: Text, request: Request) {
+  claim identical(self, State { ..old self, requests: @requests })
+  claim @requests.differs_only_at(old @requests, id)
+  claim @requests.row(id)?.owner == customer_id
+    and identical(brief.request(self, id), some(request))
+
+  @requests.put(id, Private(customer_id, request))
 }
 
 // The ids of the requests that are waiting, with the oldest first.

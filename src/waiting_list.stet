@@ -62,7 +62,7 @@ fn take_turn(edit db: State, edit tx: Tx, edit benches: List<Bench>, id: Text) {
     if brief.can_be_served(db, other) { other != id and brief.can_be_served(old db, other) }
   }
 
-  Asked { customer_id, request } = dispatch.open_request(db, id)
+  Asked { customer_id, request } = db.open_request(id)
   if db.products.get(request.product_id)?.is_listed != true {
     settle(edit db, edit tx, id, customer_id, Request { ..request, status: :unlisted })
     prove every wanted: SkillIds {
@@ -116,22 +116,16 @@ fn make_order(
     and settling.order_in(db, made)?.number == (old db).orders.size() + 1
 
   order_id = tx.new_id()
-  product = request.product
-  order = Order {
+  as_asked = Order(
     number: db.orders.size() + 1,
     customer_id,
     product_id: request.product_id,
-    name: product.name,
-    description: product.description,
-    drawing: product.drawing,
-    price: product.price,
-    skills: product.skills,
+    product: request.product,
     wishes: request.wishes,
     placed_at: tx.now,
-    standings,
     is_counter_order: request.is_counter_request,
-    request_id: id,
-  }
+  )
+  order = Order { ..as_asked, standings, request_id: id }
 
   spec new_id = order_id
   spec new_order = order
@@ -152,23 +146,11 @@ pub fn end_for_disabled_account(staff: Staff, edit db: State, customer_id: Text)
     invariant only_ends_own_requests(old db, db)
     invariant every i in 0..done { not settling.is_own_and_waiting(db, ids[i], customer_id) }
 
-    asked = access.request(staff, db, id)
-    if asked.request.status is :waiting and not asked.request.is_counter_request {
-      db.requests.put(id, Private(asked.customer_id, Request {
-        ..asked.request,
-        status: :account_disabled,
-      }))
+    request = access.request(staff, db, id).request
+    if request.status is :waiting and not request.is_counter_request {
+      db.save_request(id, customer_id, Request { ..request, status: :account_disabled })
     }
   }
-}
-
-pub fn save(edit db: State, id: Text, customer_id: Text, request: Request) {
-  claim identical(db, State { ..old db, requests: db.requests })
-  claim db.requests.differs_only_at(old db.requests, id)
-  claim db.requests.row(id)?.owner == customer_id
-    and identical(brief.request(db, id), some(request))
-
-  db.requests.put(id, Private(customer_id, request))
 }
 
 // Saves a request that has stopped waiting, along with any mail about that.
@@ -178,6 +160,6 @@ pub fn settle(edit db: State, edit tx: Tx, id: Text, customer_id: Text, request:
   claim db.requests.row(id)?.owner == customer_id
     and identical(brief.request(db, id), some(request))
 
-  save(edit db, id, customer_id, request)
+  db.save_request(id, customer_id, request)
   notices.add_for_request(edit tx, customer_id, request)
 }

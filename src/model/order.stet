@@ -1,5 +1,5 @@
 // An order, and the stages that its piece goes through.
-import ./catalog { Description, Drawing, Name, Price, SkillIds }
+import ./catalog { Description, Drawing, Name, Price, Product, SkillIds }
 
 pub type Stage = queued | started | finished | sent_back | passed | collected | canceled
 
@@ -48,6 +48,33 @@ pub data Order {
   history: List<Event> = [],
   is_counter_order: Bool = false,  // A master placed it. The first release didn't record that.
   request_id: Text? = none,        // if it came from the waiting list
+}
+
+// An order for this product, which hasn't been given to anyone yet.
+pub fn Order.new(
+  number: Int,
+  customer_id: Text,
+  product_id: Text,
+  product: Product,
+  wishes: Remark,
+  placed_at: Moment,
+  is_counter_order: Bool,
+) -> Order {
+  Product { name, description, drawing, price, skills, .. } = product
+  Order {
+    number,
+    customer_id,
+    product_id,
+    name,
+    description,
+    drawing,
+    price,
+    skills,
+    wishes,
+    placed_at,
+    standings: [],
+    is_counter_order,
+  }
 }
 
 // An order with the apprentice who has it.
