@@ -99,7 +99,7 @@ Run `stet prove --thorough` and `stet test --thorough --scripts` to check it all
 - src/model/ has the plain rules: an order's stages, a skill record, and the choice of apprentice. Start with matching.stet.
 - src/state.stet has what's saved, and with src/rules.stet, the rules for every change. src/access.stet says who may see and do what.
 - src/waiting_list.stet serves the requests, at the end of every change and as part of it.
-- src/brief.stet states the rules for offering, assigning and serving on the saved rows, src/settling.stet what serving may change, src/canceling.stet which orders go with a disabled account, and src/privacy.stet what a customer may know. Those are only for proofs.
+- src/brief.stet states the rules for offering, assigning and serving on the saved rows, src/settling.stet what serving may change, src/disabling.stet which orders and requests go with a disabled account, and src/privacy.stet what a customer may know. Those are only for proofs.
 - src/notices.stet writes and sends the mail about orders and requests, and src/addresses.stet finds the account for any spelling of an address.
 - The other files in src/ export what the screens in site/src/ call. Their tests are beside them.
 

@@ -90,6 +90,11 @@ spec fn gains_no_more(db: State, rival: Text, id: Text, skills: [Text]) -> Bool 
     or (unmet(db, rival, skills) == unmet(db, id, skills) and queue(db, rival) >= queue(db, id))
 }
 
+pub spec fn order(db: State, id: Text) -> Order? {
+  stored = try db.orders.row(id)
+  try stored.read(private_rows.read_as(stored.owner))
+}
+
 pub spec fn request(db: State, id: Text) -> Request? {
   stored = try db.requests.row(id)
   try stored.read(private_rows.read_as(stored.owner))

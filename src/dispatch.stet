@@ -9,7 +9,6 @@ import ./model/catalog { Product }
 import ./model/matching { Availability }
 import ./model/order { Order, Piece }
 import ./model/practice { Bench }
-import ./model/request { Asked }
 import ./rules
 import ./state { State }
 

@@ -13,12 +13,12 @@ import ./account { UserName }
 import ./account_mail
 import ./addresses
 import ./apprentices
-import ./canceling
+import ./brief
+import ./disabling
 import ./model/order { Event, Remark }
 import ./pieces { Cancellations }
 import ./roles
 import ./roles { Role }
-import ./settling
 import ./state { database, State }
 import ./waiting_list
 
@@ -142,22 +142,22 @@ export mutation disable_and_cancel(
   spec event = Event { at: (old tx).now, by: (old tx).user_id, step: :cancel, remark: reason }
   claim if succeeds {
     not reason.is_blank() and every order_id: Text {
-      if canceling.is_due(old db, order_id, id) {
-        canceling.is_canceled(old db, db, order_id, event)
+      if disabling.is_due(old db, order_id, id) {
+        disabling.is_canceled(old db, db, order_id, event)
       }
     }
   }
 
   // Nobody else loses an order, and no apprentice loses a pass.
   claim every order_id: Text {
-    if not canceling.is_own_order(old db, order_id, id)
-        or settling.order_in(old db, order_id)?.stage is some(:passed | :collected | :canceled) {
+    if not disabling.is_own_order(old db, order_id, id)
+        or brief.order(old db, order_id)?.stage is some(:passed | :collected | :canceled) {
       identical(db.orders.row(order_id), (old db).orders.row(order_id))
     }
   }
 
   claim if succeeds {
-    every request_id: Text { not settling.is_own_and_waiting(db, request_id, id) }
+    every request_id: Text { not disabling.is_own_and_waiting(db, request_id, id) }
   }
 
   if reason.is_blank() {

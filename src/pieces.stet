@@ -4,13 +4,13 @@ import server/backend { Staff, Tx, User }
 import server/private_rows { Private }
 import ./access { Caller }
 import ./account
-import ./canceling
+import ./brief
+import ./disabling
 import ./dispatch
 import ./model/catalog { Drawing, Euros }
 import ./model/order { Event, Piece, Remark, Stage, Step }
 import ./notices
 import ./roles { Role }
-import ./settling
 import ./state { Presence, State }
 
 // A piece as someone saw it. Every step adds to `revision`, so a late press of Pass can't pass a
@@ -133,32 +133,32 @@ pub fn cancel_for_disabled_account(
 ) -> Cancellations {
   spec event = Event { at: tx.now, by: tx.user_id, step: :cancel, remark: reason }
   claim identical(db, State { ..old db, orders: db.orders })
-  claim canceling.only_cancels_own_orders(old db, db, customer_id, event)
+  claim disabling.only_cancels_own_orders(old db, db, customer_id, event)
   claim if succeeds {
-    every id: Text { not canceling.is_due(db, id, customer_id) }
+    every id: Text { not disabling.is_due(db, id, customer_id) }
   }
 
   var tally = Cancellations {}
   ids = db.orders.all_with_key(it => it.customer, customer_id).keys()
   prove every id: Text {
-    ids.has(id) == (settling.order_in(db, id)?.customer_id == customer_id)
+    ids.has(id) == (brief.order(db, id)?.customer_id == customer_id)
   }
 
   for done, id in ids {
     invariant identical(db, State { ..old db, orders: db.orders })
-    invariant canceling.only_cancels_own_orders(old db, db, customer_id, event)
-    invariant every i in 0..done { not canceling.is_due(db, ids[i], customer_id) }
+    invariant disabling.only_cancels_own_orders(old db, db, customer_id, event)
+    invariant every i in 0..done { not disabling.is_due(db, ids[i], customer_id) }
 
     var piece = access.piece(db, access.master(staff), id)
-    prove identical(settling.order_in(db, id), some(piece.order))
+    prove identical(brief.order(db, id), some(piece.order))
     prove piece.order.customer_id == customer_id
     spec was = db
     if piece.order.is_counter_order { continue }
     if piece.order.advance(Event { at: tx.now, by: tx.user_id, step: :cancel, remark: reason }) {
       db.orders.put(id, Private(piece.apprentice_id, piece.order))
-      prove canceling.is_due(was, id, customer_id)
+      prove disabling.is_due(was, id, customer_id)
       prove identical(was.orders.row(id), (old db).orders.row(id))
-      prove canceling.is_canceled(was, db, id, event)
+      prove disabling.is_canceled(was, db, id, event)
       tally.canceled += 1
     } else if piece.order.stage is :passed {
       tally.passed += 1

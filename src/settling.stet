@@ -1,9 +1,7 @@
-// All that waiting_list.stet's loops do to the rows. The proofs of `State.rules` can't see into a
-// loop, so they go by this. Only claims use it.
-import server/private_rows
+// All that serving the waiting list does to the rows. The proofs of `State.rules` can't see into
+// its loop, so they go by this. Only claims use it.
 import server/saved_state { Tx }
 import ./brief
-import ./model/order { Order }
 import ./model/request { Request }
 import ./state { State }
 
@@ -27,13 +25,8 @@ pub spec fn only_settles_requests(was: State, db: State, now: Moment) -> Bool {
     })
 }
 
-pub spec fn order_in(db: State, id: Text) -> Order? {
-  stored = try db.orders.row(id)
-  try stored.read(private_rows.read_as(stored.owner))
-}
-
 spec fn is_new_order(db: State, id: Text, now: Moment) -> Bool {
-  made = order_in(db, id) else return false
+  made = brief.order(db, id) else return false
   request_id = made.request_id else return false
   request = brief.request(db, request_id) else return false
   request.status == :served(id)
@@ -59,7 +52,7 @@ spec fn is_settled(was: State, db: State, id: Text) -> Bool {
     and db.requests.row(id)?.owner == was.requests.row(id)?.owner
     and identical(request, Request { ..asked, status: request.status })
     and match request.status {
-      :served(order_id) => order_in(db, order_id)?.request_id == id
+      :served(order_id) => brief.order(db, order_id)?.request_id == id
       :unlisted => db.products.row(request.product_id)?.is_listed != true
       else => false
     }
@@ -80,24 +73,4 @@ pub proof fn adds_up(first: State, second: State, third: State, now: Moment) {
   prove every id: Text {
     if is_settled(second, third, id) { is_settled(first, third, id) }
   }
-}
-
-pub spec fn is_own_and_waiting(db: State, id: Text, customer_id: Text) -> Bool {
-  db.requests.row(id)?.owner == customer_id
-    and brief.request(db, id) is some(request)
-    and request.status is :waiting
-    and not request.is_counter_request
-}
-
-pub spec fn only_ends_own_requests(was: State, db: State) -> Bool {
-  identical(db, State { ..was, requests: db.requests })
-    and db.requests.has_same_origin(was.requests)
-    and every id: Text {
-      identical(db.requests.row(id), was.requests.row(id))
-        or (brief.request(was, id) is some(asked)
-          and asked.status is :waiting
-          and not asked.is_counter_request
-          and db.requests.row(id)?.owner == was.requests.row(id)?.owner
-          and brief.request(db, id) == Request { ..asked, status: :account_disabled })
-    }
 }

@@ -332,7 +332,8 @@ pub fn State.open_request(self, id: Str) -> Asked {
   }
 }
 
-// Every request is saved through this. If its customer should be mailed, call `waiting_list.settle`.
+// Every request is saved through this. If its customer should be mailed, call
+// `waiting_list.settle`.
 pub fn State.save_request(edit self, id: Text, customer_id: Text, request: Request) {
   claim identical(self, State { ..old self, requests: @requests })
   claim @requests.differs_only_at(old @requests, id)

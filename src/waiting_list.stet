@@ -4,6 +4,7 @@ import server/private_rows { Private }
 import server/saved_state { Tx }
 import ./access
 import ./brief
+import ./disabling
 import ./dispatch
 import ./model/catalog { SkillIds }
 import ./model/matching
@@ -11,7 +12,7 @@ import ./model/order { Order, Standing }
 import ./model/practice { Bench }
 import ./model/request { Asked, Request }
 import ./notices
-import ./settling { is_same_change, only_ends_own_requests, only_settles_requests }
+import ./settling { is_same_change, only_settles_requests }
 import ./state { State }
 
 // This runs at the end of every change, so no export has to remember it. It also declines the
@@ -113,7 +114,7 @@ fn make_order(
   claim only_settles_requests(old db, db, tx.now) and is_same_change(old tx, tx)
   claim db.requests.differs_only_at(old db.requests, id) and not brief.is_waiting(db, id)
   claim brief.request(db, id)?.status is some(:served(made))
-    and settling.order_in(db, made)?.number == (old db).orders.size() + 1
+    and brief.order(db, made)?.number == (old db).orders.size() + 1
 
   order_id = tx.new_id()
   as_asked = Order(
@@ -136,15 +137,15 @@ fn make_order(
 
 // The workshop's requests stay, whoever made them.
 pub fn end_for_disabled_account(staff: Staff, edit db: State, customer_id: Text) {
-  claim only_ends_own_requests(old db, db)
+  claim disabling.only_ends_own_requests(old db, db)
   claim if succeeds {
-    every id: Text { not settling.is_own_and_waiting(db, id, customer_id) }
+    every id: Text { not disabling.is_own_and_waiting(db, id, customer_id) }
   }
 
   ids = db.requests.all_with_key(it => it.customer, customer_id).keys()
   for done, id in ids {
-    invariant only_ends_own_requests(old db, db)
-    invariant every i in 0..done { not settling.is_own_and_waiting(db, ids[i], customer_id) }
+    invariant disabling.only_ends_own_requests(old db, db)
+    invariant every i in 0..done { not disabling.is_own_and_waiting(db, ids[i], customer_id) }
 
     request = access.request(staff, db, id).request
     if request.status is :waiting and not request.is_counter_request {
