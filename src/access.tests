@@ -3,6 +3,7 @@ import server/access_test { Customer }
 import server/scenarios { Reply, TestClient, anonymous }
 import server/two_worlds
 import ./account { joined, signed_in }
+import ./apprentices
 import ./cast {
   ask, assemble, Cast, order, seen_for_waiting_list, seen_offer, set_own_limit, set_usual_limit,
   step_call,
@@ -11,10 +12,9 @@ import ./main { play }
 import ./model/catalog { Limit, Times }
 import ./people { invited }
 import ./products { add_product }
-import ./skills { add_skill }
-import ./apprentices
-import ./shop
 import ./setup
+import ./shop
+import ./skills { add_skill }
 import ./workshop
 
 // This fails if a user can see or change what's another's, or use what's only for the master. It

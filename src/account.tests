@@ -5,6 +5,7 @@ import server/scenarios {
   wait,
 }
 import ./cast { fill_lenas_bench, FullShop, open_with_suggested_catalog, order, step_call }
+import ./helpers/mailbox { mail_to, mailed_code, only_text }
 import ./main { play }
 import ./people { invited }
 import ./reset
@@ -20,19 +21,6 @@ pub fn joined(name: Str) -> TestClient {
 
 fn post_join(name: Str, code: Text?) -> Reply {
   anonymous().post_call(Server.account.join(name, "{name}@example.com", "a-password", code))
-}
-
-// Returns the code in the newest mail to them, which starts with that or with a link that ends in
-// it.
-pub fn mailed_code(name: Str, since: Checkpoint) -> Text {
-  code_sent_to("{name.lower_ascii()}@example.com", since)
-}
-
-pub fn code_sent_to(address: Str, since: Checkpoint) -> Text {
-  to_them: Text = "MAIL {address}"
-  expect becomes_true(20s, () => not since.outgoing_calls(to_them).is_empty())
-  line = copy last_as_reply(since.outgoing_calls(to_them)).body.lines()[0]
-  Text(line.cut('#').1 else line)
 }
 
 // The settings in `play` add a master, who is `signed_in("master")`.
@@ -150,9 +138,7 @@ test "an apprentice can't write in the shop's mail by changing their name" with 
 
     since = checkpoint()
     master.send(step_call(master, board, :pass))
-    wait(1m)
-    expect last_as_reply(since.outgoing_calls("MAIL ann@example.com"))
-      .contains("made by Lena Vogt and")
+    expect only_text(mail_to("ann", since)).contains("made by Lena Vogt and")
   })
 }
 

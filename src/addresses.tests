@@ -4,8 +4,8 @@ import random
 import tasks
 import test_tabs { BrowserTab, css, open_tab }
 import server/scenarios { anonymous, checkpoint, start, wait }
-import ./account { code_sent_to, signed_in }
-import ./cast { recipients }
+import ./account { signed_in }
+import ./helpers/mailbox { all_mail, mailed_code, recipients }
 import ./main { play, play_with_master }
 import ./people
 import ./reset
@@ -81,8 +81,8 @@ test "an invitation to a domain with ß goes there, and not to the one with ss" 
     (master, since) = (signed_in("master"), checkpoint())
     office = master.open_tab("/people")
     invite_by_form(office, "otto@weiß.de", :master)
-    expect recipients(since) == ["otto@xn--wei-7ka.de"]
-    code = code_sent_to("otto@xn--wei-7ka.de", since)
+    expect recipients(all_mail(since)) == ["otto@xn--wei-7ka.de"]
+    code = mailed_code("otto@xn--wei-7ka.de", since)
     anonymous().send(Server.reset.set_password(code, "a-password"))
     expect role_on_signing_in("otto@weiß.de") == some(:master)
     expect role_on_signing_in("otto@xn--wei-7ka.de") == some(:master)
@@ -90,7 +90,8 @@ test "an invitation to a domain with ß goes there, and not to the one with ss" 
 
     later = checkpoint()
     invite_by_form(office, "otto@weiss.de", :customer)
-    expect recipients(later) == ["otto@weiss.de"] and master.send(Server.people.list()).size == 3
+    expect recipients(all_mail(later)) == ["otto@weiss.de"]
+      and master.send(Server.people.list()).size == 3
   })
 }
 
@@ -98,8 +99,8 @@ test "so does a code to join" {
   play(() => {
     since = checkpoint()
     tab = begin_joining("x@straße.de")
-    expect recipients(since) == ["x@xn--strae-oqa.de"]
-    tab.type("Code", code_sent_to("x@xn--strae-oqa.de", since))
+    expect recipients(all_mail(since)) == ["x@xn--strae-oqa.de"]
+    tab.type("Code", mailed_code("x@xn--strae-oqa.de", since))
     tab.click("Join")
     expect tab.is_visible("Account menu")
   })
@@ -110,8 +111,8 @@ test "a first master whose domain has an umlaut signs in, and resets their passw
     (typed, since) = (each(meister, meister_in_ascii), checkpoint())
     expect role_on_signing_in(typed) == some(:master)
     ask_for_link(typed)
-    expect recipients(since) == [meister_in_ascii]
-    code = code_sent_to(meister_in_ascii, since)
+    expect recipients(all_mail(since)) == [meister_in_ascii]
+    code = mailed_code(meister_in_ascii, since)
     anonymous().send(Server.reset.set_password(code, "another-password"))
     expect role_on_signing_in(typed, "another-password") == some(:master)
   })
@@ -121,7 +122,7 @@ test "their address gets no second account by joining, by an invitation or by a 
   play_with_master(meister, [], () => {
     (typed, since) = (each(meister, meister_in_ascii), checkpoint())
     tab = begin_joining(typed)
-    tab.type("Code", code_sent_to(meister_in_ascii, since))
+    tab.type("Code", mailed_code(meister_in_ascii, since))
     tab.click("Join")
     expect tab.screen().contains("already has an account")
 
@@ -154,7 +155,7 @@ test "spaces around an address are left out, and one that can't be mailed is ref
     expect forgetful.is_visible("Enter an email address.")
 
     invite_by_form(office, " otto@weiß.de\u{a0}", :customer)
-    expect recipients(since) == ["otto@xn--wei-7ka.de"]
+    expect recipients(all_mail(since)) == ["otto@xn--wei-7ka.de"]
   })
 }
 
@@ -169,8 +170,9 @@ test "the sender's domain may have an umlaut" {
     start(["MAIL_FROM=werkstatt@müller.de"])
     since = checkpoint()
     ask_for_link("master@example.com")
-    expect recipients(since) == ["master@example.com"]
-    expect since.outgoing_calls("MAIL")[0].header("from") == "werkstatt@xn--mller-kva.de"
+    mail = all_mail(since)
+    expect recipients(mail) == ["master@example.com"]
+      and mail[0].sender == "werkstatt@xn--mller-kva.de"
   })
 }
 
@@ -178,7 +180,7 @@ test "joining and being invited at the same time, in two spellings, makes one ac
   play(() => {
     (master, since) = (signed_in("master"), checkpoint())
     anonymous().send(Server.account.join("Mia", "mia@müller.de", "a-password", none))
-    code = code_sent_to("mia@xn--mller-kva.de", since)
+    code = mailed_code("mia@xn--mller-kva.de", since)
     moves = [
       (anonymous(), Server.account.join("Mia", "mia@müller.de", "a-password", code)),
       (copy master, Server.people.invite("Mia", "mia@xn--mller-kva.de", :apprentice)),
@@ -218,12 +220,12 @@ fn give_address(door: Door, typed: Str, mailbox: Str, role: Role?) -> Role? {
       expect office.screen().contains("already has an account") == (role is not none)
       office.close()
       if role is none {
-        anonymous().send(Server.reset.set_password(code_sent_to(mailbox, since), "a-password"))
+        anonymous().send(Server.reset.set_password(mailed_code(mailbox, since), "a-password"))
       }
     }
     :joining => {
       tab = begin_joining(typed)
-      tab.type("Code", code_sent_to(mailbox, since))
+      tab.type("Code", mailed_code(mailbox, since))
       tab.click("Join")
       expect tab.screen().contains("already has an account") == (role is not none)
       if role is none { sign_out(tab) }
@@ -242,7 +244,7 @@ fn give_address(door: Door, typed: Str, mailbox: Str, role: Role?) -> Role? {
     :admin_email => (false, :master)
   }
 
-  sent = recipients(since).map(it => it.lower_ascii())
+  sent = recipients(all_mail(since)).map(it => it.lower_ascii())
   expect sent.all(it => it == mailbox) and sent.size == if is_mailed { 1 } else { 0 }
   if role is none { new_role } else { role }
 }

@@ -2,11 +2,12 @@ import calls { Seen }
 import tasks
 import test_tabs { css }
 import server/scenarios { TestClient, anonymous, checkpoint, kill, start, wait }
-import ./account { joined, mailed_code }
+import ./account { joined }
 import ./cast {
   assemble, Cast, fill_lenas_bench, FullShop, maker_of, offered_to, open_with_suggested_catalog,
   order, step_call,
 }
+import ./helpers/mailbox { mailed_code }
 import ./main { play }
 import ./people { invited, send_invitation }
 import ./records

@@ -8,10 +8,10 @@ import ./model/order { Step }
 import ./people { invited }
 import ./pieces { Ticket }
 import ./products { add_product }
+import ./records
 import ./setup
 import ./shop
 import ./skills { add_skill }
-import ./records
 import ./stories
 import ./workshop
 
@@ -139,16 +139,4 @@ pub fn fill_lenas_bench(product: Str) -> FullShop {
 pub fn book(master: TestClient) -> List<Text> {
   master.send(Server.workshop.order_book())
     .map(it => "{it.number} {it.name} for {it.customer} by {it.apprentice}")
-}
-
-// The texts of the mail that someone has been sent.
-pub fn mail_to(name: Str, since: Checkpoint) -> List<Text> {
-  wait(1m)
-  since.outgoing_calls("MAIL {name}@example.com").map(call => Text(last_as_reply([call]).body))
-}
-
-// The address of each mail that has been sent.
-pub fn recipients(since: Checkpoint) -> List<Text> {
-  wait(1m)
-  since.outgoing_calls("MAIL").map(call => Text(call.text.words().list()[1]))
 }

@@ -4,9 +4,10 @@ import test_tabs { BrowserTab, css }
 import server/scenarios { TestClient, anonymous, becomes_true, checkpoint, kill, start, wait }
 import ./account { joined, signed_in }
 import ./cast {
-  ask, book, fill_lenas_bench, FullShop, mail_to, offered_to, open_with_suggested_catalog, order,
+  ask, book, fill_lenas_bench, FullShop, offered_to, open_with_suggested_catalog, order,
   see_through, seen_offer, set_usual_limit, step_call,
 }
+import ./helpers/mailbox { mail_to }
 import ./main { play }
 import ./model/order as orders { Stage }
 import ./people { id_of, invited }

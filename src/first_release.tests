@@ -8,8 +8,9 @@
 // - Mia was invited as an apprentice, and was given the three stools that Otto then ordered.
 import test_tabs { css }
 import server/scenarios { TestClient, anonymous, checkpoint, kill, start }
-import ./account { mailed_code, signed_in }
+import ./account { signed_in }
 import ./cast { maker_of, order, step_call }
+import ./helpers/mailbox { mailed_code }
 import ./main { play_with_files }
 import ./people { id_of, send_invitation }
 import ./records

@@ -6,9 +6,9 @@ import server/scenarios {
 }
 import ./account { joined, UserName }
 import ./cast {
-  ask, assemble, fill_lenas_bench, FullShop, mail_to, order, recipients, see_through,
-  seen_for_waiting_list, step_call,
+  ask, assemble, fill_lenas_bench, FullShop, order, see_through, seen_for_waiting_list, step_call,
 }
+import ./helpers/mailbox { all_mail, Mail, mail_so_far, mail_to, only_text, recipients, subjects }
 import ./main { play }
 import ./model/catalog { Description }
 import ./model/order as stages { Stage, Step }
@@ -20,13 +20,6 @@ import ./workshop
 
 with scenarios
 
-fn only_mail_to_ann(since: Checkpoint) -> Text {
-  wait(1m)
-  sent = since.outgoing_calls("MAIL ann@example.com")
-  expect sent.size == 1
-  Text(last_as_reply(sent).body)
-}
-
 test "a customer is mailed once their piece has passed, without the master's remarks" {
   play(() => {
     cast = assemble()
@@ -37,7 +30,7 @@ test "a customer is mailed once their piece has passed, without the master's rem
     cast.step(cast.master, stool, :pass, "Only just.")
     wait(1m)
     cast.step(cast.master, stool, :hand_over)
-    text = only_mail_to_ann(since)
+    text = only_text(mail_to("ann", since))
     expect text.contains("made by lena") and text.contains("18.50")
     expect not text.contains("wobbles") and not text.contains("Only just")
   })
@@ -50,8 +43,7 @@ test "a customer is told why the master canceled, even if the server stops at on
     cast.step(cast.master, stool, :cancel, "We're out of beech.")
     kill()
     start([])
-    wait(1m)
-    expect last_as_reply(since.outgoing_calls("MAIL ann@example.com")).contains("out of beech")
+    expect mail_to("ann", since).last()?.text.contains("out of beech") == true
   })
 }
 
@@ -63,7 +55,7 @@ test "the mail about a cancellation gives the reason, and no earlier remark or a
     cast.step(cast.master, stool, :send_back, "It wobbles.")
     cast.step(cast.master, stool, :reassign, "She can't manage it.")
     cast.step(cast.master, stool, :cancel, "No beech.")
-    text = only_mail_to_ann(since)
+    text = only_text(mail_to("ann", since))
     expect text.contains("No beech.")
     for secret in ["wobbles", "manage", "lena", "jonas"] { expect not text.contains(secret) }
   })
@@ -75,8 +67,7 @@ test "a customer isn't mailed about their own cancellation, or about another's o
     (anns, masters, since) = (order(cast.ann, "Stool"), order(cast.master, "Stool"), checkpoint())
     cast.ann.send(Server.shop.cancel(anns))
     cast.step(cast.master, masters, :cancel, "No beech.")
-    wait(1m)
-    expect since.outgoing_calls("MAIL {each("ann", "master")}@example.com").is_empty()
+    expect mail_to(each("ann", "master"), since).is_empty()
   })
 }
 
@@ -87,7 +78,7 @@ test "a customer whose saved address has an umlaut in its domain is mailed there
     signing_in = anonymous().post_call(Server.account.sign_in("otto@müller.de", "a-password"))
     (stool, since) = (order(as_user("otto").with_login(signing_in), "Stool"), checkpoint())
     cast.step(cast.master, stool, :cancel, "No beech.")
-    expect recipients(since) == ["otto@xn--mller-kva.de"]
+    expect recipients(all_mail(since)) == ["otto@xn--mller-kva.de"]
   })
 }
 
@@ -120,10 +111,6 @@ fn end_outage() {
   wait(day)
 }
 
-fn Outage.subjects(self, name: Str) -> List<Text> {
-  @since.outgoing_calls("MAIL {name}@example.com").map(call => call.header("subject"))
-}
-
 test "a customer whose order was canceled meanwhile is only told that" {
   play(() => {
     outage = begin_outage()
@@ -131,8 +118,8 @@ test "a customer whose order was canceled meanwhile is only told that" {
     master.send(step_call(master, outage.serve_cy(), :cancel, "No spruce left"))
     wait(1m)
     end_outage()
-    expect outage.subjects("cy") == [canceled]
-    expect mail_to("cy", outage.since)[0].contains("No spruce left")
+    mail = mail_so_far("cy", outage.since)
+    expect subjects(mail) == [canceled] and only_text(mail).contains("No spruce left")
   })
 }
 
@@ -149,7 +136,7 @@ test "they're told nothing if they canceled it, or if it was canceled with their
 
     wait(1m)
     end_outage()
-    expect outage.subjects("cy") == []
+    expect mail_so_far("cy", outage.since).is_empty()
   })
 }
 
@@ -160,7 +147,7 @@ test "a customer whose piece passed meanwhile is only told that it's ready, unle
     see_through(master, outage.shop.lena, shelf)
     if is_handed_over { master.send(step_call(master, shelf, :hand_over)) }
     end_outage()
-    expect outage.subjects("cy") == if is_handed_over { [] } else { [ready] }
+    expect subjects(mail_so_far("cy", outage.since)) == if is_handed_over { [] } else { [ready] }
   })
 }
 
@@ -172,32 +159,30 @@ test "a piece that was sent back meanwhile is still in the workshop" {
     master.send(step_call(master, shelf, :send_back, "It sags."))
     wait(50m)
     end_outage()
-    expect mail_to("cy", outage.since).map(it => Text(it.trim())) == [
-      "Your wait is over: your order, Wall shelf, is now in the workshop. We'll email you when it's ready, and you pay €19.00 for the materials when you collect it. You can cancel until the work begins.",
-    ]
+    expect only_text(mail_to("cy", outage.since)).trim()
+      == "Your wait is over: your order, Wall shelf, is now in the workshop. We'll email you when it's ready, and you pay €19.00 for the materials when you collect it. You can cancel until the work begins."
 
     see_through(master, lena, shelf)
-    wait(1m)
-    expect outage.subjects("cy") == [in_the_workshop, ready]
+    expect subjects(mail_to("cy", outage.since)) == [in_the_workshop, ready]
   })
 }
 
 test "a decline isn't mailed to a former master, or to someone who was disabled meanwhile" {
   play(() => {
-    shop = fill_lenas_bench("Kitchen stool")
-    (master, (otto, otto_id), cy, bo) =
-      (copy shop.master, invited("otto", :master), joined("cy"), joined("bo"))
-    requests = [otto, copy cy, bo].map(customer => ask(customer, "Wall shelf"))
+    master = fill_lenas_bench("Kitchen stool").master
+    (otto, otto_id) = invited("otto", :master)
+    requests = [otto, joined("cy"), joined("bo")].map(customer => ask(customer, "Wall shelf"))
     master.send(Server.people.set_role(otto_id, :customer))
 
-    outage = Outage { shop, cy, since: checkpoint() }
+    since = checkpoint()
     set_peer("smtp", :down)
     for id in requests { master.send(Server.workshop.decline(id, "No spruce left")) }
     master.send(Server.people.set_disabled(id_of(master, "cy"), true))
     wait(1m)
     end_outage()
-    expect ["otto", "cy", "bo"].map(name => outage.subjects(name)) == [[], [], [declined]]
-    expect mail_to("bo", outage.since)[0].trim().lines() == [
+    expect ["otto", "cy", "bo"].map(name => subjects(mail_so_far(name, since)))
+      == [[], [], [declined]]
+    expect only_text(mail_so_far("bo", since)).trim().lines() == [
       "We're sorry, but we've had to take your request, Wall shelf, off the waiting list. You owe nothing.",
       "",
       "No spruce left",
@@ -216,7 +201,8 @@ test "mail still comes after a long weekend, or after 13 days and a restart" {
     }
 
     end_outage()
-    expect outage.subjects("ann") == [ready] and outage.subjects("cy") == [in_the_workshop]
+    expect subjects(mail_so_far("ann", outage.since)) == [ready]
+    expect subjects(mail_so_far("cy", outage.since)) == [in_the_workshop]
   })
 }
 
@@ -241,9 +227,8 @@ fn Followed.due(self) -> Str? {
 }
 
 // Judges the mail that Cy has been sent since `since`, while nothing else happened.
-fn read_mail(edit orders: List<Followed>, since: Checkpoint, maker: Str, collection: Str) {
-  for call in since.outgoing_calls("MAIL cy@example.com") {
-    (subject, text) = (call.header("subject"), copy last_as_reply([call]).body)
+fn judge_mail(edit orders: List<Followed>, since: Checkpoint, maker: Str, collection: Str) {
+  for Mail { subject, text, .. } in mail_so_far("cy", since) {
     edit about = orders[orders.find_where(it => text.contains(it.name)) else panic("it names one")]
     expect about.due() == subject and not about.told.has(subject)
     if subject == ready {
@@ -274,7 +259,7 @@ test "each mail is true when it's sent, and each that stays true is sent once" {
     ann.send(Server.shop.cancel(anns))
     for number, (move, pick) in draws {
       wait(Duration.from_ms(1_000 + pick * pick * 200), jumps: 10)
-      read_mail(edit orders, since, maker, collection)
+      judge_mail(edit orders, since, maker, collection)
       since = checkpoint()
 
       ids = cy.send(Server.shop.my_orders()).reversed().map(it => copy it.id)
@@ -309,7 +294,7 @@ test "each mail is true when it's sent, and each that stays true is sent once" {
     }
 
     end_outage()
-    read_mail(edit orders, since, maker, collection)
+    judge_mail(edit orders, since, maker, collection)
     for followed in orders {
       if followed.due() is some(subject) { expect followed.told.last() == subject }
     }
@@ -336,9 +321,9 @@ test "every kind of mail about an order or a request outlasts any outage of up t
     if restarts { start([]) }
     wait(length / 2)
 
-    back = Outage { ..outage, since: checkpoint() }
+    back = checkpoint()
     end_outage()
-    expect ["ann", "cy", "di", "ed", "flo"].map(name => back.subjects(name))
+    expect ["ann", "cy", "di", "ed", "flo"].map(name => subjects(mail_so_far(name, back)))
       == [[ready], [canceled], [in_the_workshop], [declined], [declined]]
   })
 }

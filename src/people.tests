@@ -1,7 +1,8 @@
 import json
 import test_tabs { BrowserTab, css }
 import server/scenarios { TestClient, anonymous, checkpoint }
-import ./account { mailed_code, signed_in }
+import ./account { signed_in }
+import ./helpers/mailbox { mailed_code }
 import ./main { play }
 import ./people
 import ./reset

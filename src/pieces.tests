@@ -2,13 +2,13 @@ import tasks
 import test_tabs
 import server/scenarios
 import ./account { joined }
+import ./apprentices
 import ./cast { assemble, Cast, open_with_suggested_catalog, order, step_call }
 import ./main { play }
-import ./records
-import ./apprentices
 import ./people { invited }
-import ./stories
+import ./records
 import ./shop
+import ./stories
 
 with scenarios
 

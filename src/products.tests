@@ -2,8 +2,8 @@ import test_tabs { css }
 import server/scenarios { TestClient, wait }
 import ./account { signed_in }
 import ./cast { assemble, order }
-import ./model/catalog { Euros }
 import ./main { play }
+import ./model/catalog { Euros }
 import ./skills { add_skill, SkillDetails }
 
 with scenarios

@@ -7,17 +7,18 @@ import server/scenarios {
   TestClient, anonymous, becomes_true, checkpoint, kill, set_peer, start, wait,
 }
 import ./account { join_by_form, joined, signed_in }
+import ./apprentices
 import ./cast {
   ask, assemble, Cast, open_with_suggested_catalog, order, seen_offer, set_usual_limit, step_call,
 }
+import ./helpers/mailbox { mail_so_far, mail_to }
 import ./main { play }
 import ./model/catalog { Name }
+import ./people { invited, send_invitation }
+import ./pieces
 import ./products { add_product, change_product }
 import ./roles { Role }
 import ./skills { add_skill }
-import ./apprentices
-import ./people { invited, send_invitation }
-import ./pieces
 import ./workshop
 
 with scenarios
@@ -274,8 +275,7 @@ test "a former master keeps only what they ordered for themselves" with test_tab
       since = checkpoint()
       lena.send(step_call(master, id, :finish))
       master.send(step_call(master, id, :pass))
-      wait(1m)
-      expect since.outgoing_calls("MAIL otto@example.com").size == mails
+      expect mail_to("otto", since).size == mails
     }
 
     expect master.send(Server.workshop.order_book()).map(it => copy it.wishes)
@@ -328,8 +328,7 @@ fn Otto.await_mail(edit self, cast: Cast, at: Int, passes: Bool, role: Role) {
   since = checkpoint()
   set_peer("smtp", :ok)
   wait(2m)
-  expect since.outgoing_calls("MAIL otto@example.com").size
-    == if was_his and @owns(@placed[at]) { 1 } else { 0 }
+  expect mail_so_far("otto", since).size == if was_his and @owns(@placed[at]) { 1 } else { 0 }
 }
 
 test "a counter order is listed, canceled, mailed and counted as theirs only while they're a master" {

@@ -7,9 +7,9 @@
 //   Mia made Ann's kitchen stool, which passed while mail was down, so that mail is still waiting.
 import test_tabs
 import server/scenarios { Checkpoint, anonymous, as_user, checkpoint }
-import ./account { code_sent_to }
+import ./account
 import ./addresses { ask_for_link, meister, meister_in_ascii, role_on_signing_in }
-import ./cast { mail_to }
+import ./helpers/mailbox { mail_to, mailed_code, only_text }
 import ./main { play_with_master }
 import ./people
 import ./reset
@@ -36,7 +36,7 @@ fn play_saved(state_0: [u8], state_1: [u8], state_end: [u8], scene: fn()) {
 fn replace_password(typed: Str, mailbox: Str) {
   since = checkpoint()
   ask_for_link(typed)
-  anonymous().send(Server.reset.set_password(code_sent_to(mailbox, since), "a-password"))
+  anonymous().send(Server.reset.set_password(mailed_code(mailbox, since), "a-password"))
 }
 
 fn everyone() -> List<Text> {
@@ -67,7 +67,6 @@ test "if an address has an account in both spellings, each spelling opens its ow
 
 test "mail that was left waiting goes as it is" {
   play_saved(twins_0, twins_1, twins_end, () => {
-    mail = mail_to("ann", Checkpoint {})
-    expect mail.size == 1 and mail[0].contains("Kitchen stool, was made by Mia")
+    expect only_text(mail_to("ann", Checkpoint {})).contains("Kitchen stool, was made by Mia")
   })
 }

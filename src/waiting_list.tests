@@ -7,10 +7,10 @@ import server/scenarios { checkpoint, kill, start, wait }
 import ./account { joined, signed_in }
 import ./apprentices
 import ./cast {
-  ask, book, fill_lenas_bench, FullShop, mail_to, maker_of, offered_to, open_with_suggested_catalog,
-  order, see_through, seen_for_waiting_list, set_own_limit, set_usual_limit, step_call,
-  taking_requests,
+  ask, book, fill_lenas_bench, FullShop, maker_of, offered_to, open_with_suggested_catalog, order,
+  see_through, seen_for_waiting_list, set_own_limit, set_usual_limit, step_call, taking_requests,
 }
+import ./helpers/mailbox { mail_to, only_text }
 import ./main { play }
 import ./model/catalog { Times }
 import ./people { id_of, invited, send_invitation }
@@ -42,9 +42,9 @@ test "a request waits until a piece has passed and left room, and its customer i
 
     master.send(step_call(master, stools[0], :pass))
     expect book(master)[3..] == ["4 Wall shelf for bo by lena"]
-    mail = mail_to("bo", since)
-    expect mail.size == 1 and mail[0].contains("€19.00") and mail[0].contains("now in the workshop")
-    expect not mail[0].contains("lena") and not mail[0].contains("jonas")
+    text = only_text(mail_to("bo", since))
+    expect text.contains("€19.00") and text.contains("now in the workshop")
+    expect not text.contains("lena") and not text.contains("jonas")
   })
 }
 
@@ -224,8 +224,8 @@ test "an ended request never comes back, and the one that's left is served at it
       master.send(Server.people.set_disabled(id_of(master, "ed"), is_disabled))
     }
 
-    expect mail_to("cy", since).map(it => it.contains("out of the shop")) == [true]
-    expect mail_to("di", since).map(it => it.contains("No cherry left")) == [true]
+    expect only_text(mail_to("cy", since)).contains("out of the shop")
+    expect only_text(mail_to("di", since)).contains("No cherry left")
     expect mail_to("ed", since).is_empty() and mail_to("bo", since).is_empty()
     expect master.send(Server.workshop.waiting()).map(it => copy it.customer) == ["bo"]
     expect [cy, di, signed_in("ed")].map(it => copy it.send(Server.shop.my_requests())[0].status)
@@ -233,7 +233,7 @@ test "an ended request never comes back, and the one that's left is served at it
 
     ann.send(Server.shop.cancel(anns))
     expect book(master)[1..] == ["2 Kitchen stool for bo by lena"]
-    expect mail_to("bo", since).map(it => it.contains("€24.00")) == [true]
+    expect only_text(mail_to("bo", since)).contains("€24.00")
     bos = bo.send(Server.shop.my_orders())
     expect bos.map(it => "{it.price} {it.wishes}") == ["24.00 For a child"]
     expect bo.send(Server.shop.my_requests()).is_empty()
@@ -252,7 +252,7 @@ test "removing a product declines its requests, and disabling a master ends only
     (_, _, since) = (ask(otto, "Tool tote"), ask(otto, "Wall shelf"), checkpoint())
     tote = copy seen_for_waiting_list(otto, "Tool tote").value.id
     master.send(Server.products.remove(tote, Seen.of(master.send(Server.products.one(tote)))))
-    expect mail_to("otto", since).map(it => it.contains("Tool tote")) == [true]
+    expect only_text(mail_to("otto", since)).contains("Tool tote")
     master.send(Server.people.set_disabled(otto_id, true))
     expect master.send(Server.workshop.waiting()).map(it => copy it.name) == ["Wall shelf"]
   })

@@ -1,11 +1,11 @@
 import calls { Edit }
 import test_tabs { css }
 import server/scenarios { becomes_true, wait }
+import ./apprentices
 import ./cast { assemble, fill_lenas_bench, FullShop, order, seen_offer, set_usual_limit }
 import ./main { play }
-import ./products { change_product }
-import ./apprentices
 import ./people { invited }
+import ./products { change_product }
 import ./setup
 import ./shop
 import ./stories
