@@ -2,15 +2,15 @@ import calls { Edit, Seen }
 import server/access_test { Customer }
 import server/scenarios { Reply, TestClient, anonymous }
 import server/two_worlds
-import ./account { joined, signed_in }
 import ./apprentices
 import ./cast {
   ask, assemble, Cast, order, seen_for_waiting_list, seen_offer, set_own_limit, set_usual_limit,
   step_call,
 }
+import ./helpers/accounts { invited, joined, signed_in }
 import ./main { play }
 import ./model/catalog { Limit, Times }
-import ./people { invited }
+import ./people
 import ./products { add_product }
 import ./setup
 import ./shop

@@ -1,57 +1,24 @@
-// Scenes get their users from `joined`, `signed_in` and `join_by_form`, and from people.tests.
 import test_tabs { BrowserTab, open_tab }
 import server/scenarios {
   Checkpoint, Reply, TestClient, anonymous, as_user, becomes_true, checkpoint, last_as_reply, start,
   wait,
 }
 import ./cast { fill_lenas_bench, FullShop, open_with_suggested_catalog, order, step_call }
+import ./helpers/accounts {
+  invited, join_by_form, joined, post_join, sign_in_by_form, sign_out, signed_in,
+}
 import ./helpers/mailbox { mail_to, mailed_code, only_text }
 import ./main { play }
-import ./people { invited }
+import ./people
 import ./reset
 import ./shop
-
-// `Server.FILE.NAME(…)` makes the call that the page would. A client's `send` sends it and returns
-// the result, or fails as it would on the page. `post_call` returns the whole reply.
-pub fn joined(name: Str) -> TestClient {
-  since = checkpoint()
-  _ = post_join(name, none)
-  as_user(name).with_login(post_join(name, mailed_code(name, since)))
-}
-
-fn post_join(name: Str, code: Text?) -> Reply {
-  anonymous().post_call(Server.account.join(name, "{name}@example.com", "a-password", code))
-}
-
-// The settings in `play` add a master, who is `signed_in("master")`.
-pub fn signed_in(name: Str) -> TestClient {
-  signing_in = Server.account.sign_in("{name}@example.com", "a-password")
-  as_user(name).with_login(anonymous().post_call(signing_in))
-}
-
-pub fn join_by_form(tab: BrowserTab, name: Str) {
-  tab.click("Create an account")
-  tab.type("Email", "{name}@example.com")
-  tab.type("Name", name)
-  tab.type("Password", "a-password")
-  since = checkpoint()
-  tab.click("Join")
-  tab.type("Code", mailed_code(name, since))
-  tab.click("Join")
-}
-
-pub fn sign_in_by_form(tab: BrowserTab, name: Str, password: Str) {
-  tab.type("Email", "{name}@example.com")
-  tab.type("Password", password)
-  tab.click("Sign in")
-}
 
 test "signing in takes the right password, which its owner can change" with scenarios, test_tabs {
   play(() => {
     (_, tab) = (joined("ann"), open_tab("/sign-in"))
     sign_in_by_form(tab, "ann", "a-wrong-one")
     expect tab.is_visible("Those details don't match an account.")
-    sign_in_by_form(tab, "ann", "a-password")
+    sign_in_by_form(tab, "ann")
     tab.visit("/account")
     tab.type("Current password", "a-password")
     tab.type("New password", "another-password")
@@ -74,9 +41,7 @@ test "someone joins by the form, and a sign-out clears every tab" with scenarios
     tab = open_tab("/sign-in")
     join_by_form(tab, "ann")
     expect tab.address() == "/" and tab.is_visible("Account menu")
-    other_tab = open_tab("/")
-    other_tab.click("Account menu")
-    other_tab.click("Sign out")
+    sign_out(open_tab("/"))
     expect tab.is_visible("Sign in or join") and not tab.is_visible("Account menu")
   })
 }

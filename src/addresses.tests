@@ -4,11 +4,14 @@ import random
 import tasks
 import test_tabs { BrowserTab, css, open_tab }
 import server/scenarios { anonymous, checkpoint, start, wait }
-import ./account { signed_in }
+import ./account
+import ./helpers/accounts {
+  ask_for_link, begin_joining, finish_joining, follow_link, invite_by_form, role_on_signing_in,
+  sign_in_by_form, sign_out, signed_in,
+}
 import ./helpers/mailbox { all_mail, mailed_code, recipients }
 import ./main { play, play_with_master }
 import ./people
-import ./reset
 import ./roles { Role }
 
 with scenarios, test_tabs
@@ -16,63 +19,10 @@ with scenarios, test_tabs
 pub const meister = "meister@tischlerei-müller.de"
 pub const meister_in_ascii = "meister@xn--tischlerei-mller-uzb.de"
 
-// Types these into the page, and returns the role of the account that they open, if any.
-pub fn role_on_signing_in(address: Str, password: Str = "a-password") -> Role? {
-  tab = open_tab("/sign-in", browser: "elsewhere")
-  tab.type("Email", address)
-  tab.type("Password", password)
-  tab.click("Sign in")
-  if tab.is_visible("Those details don't match an account.") {
-    tab.close()
-    return none
-  }
-
-  role: Role = match tab.address() {
-    "/workshop" => :master
-    "/bench" => :apprentice
-    else => :customer
-  }
-
-  sign_out(tab)
-  tab.close()
-  role
-}
-
-fn sign_out(tab: BrowserTab) {
-  tab.click("Account menu")
-  tab.click("Sign out")
-}
-
-pub fn ask_for_link(address: Str) {
-  tab = open_tab("/forgot-password")
-  tab.type("Email", address)
-  tab.click("Send a link")
-  tab.close()
-}
-
-fn invite_by_form(office: BrowserTab, address: Str, role: Role) {
-  office.type("Their name", "Otto")
-  office.type("Their email", address)
-  office.type("Their role", role.name)
-  office.click("Invite")
-}
-
 // Leaves the form asking for the code.
-fn begin_joining(address: Str) -> BrowserTab {
+fn open_joining(typed: Str) -> BrowserTab {
   tab = open_tab("/sign-in", browser: "newcomer")
-  tab.click("Create an account")
-  tab.type("Email", address)
-  tab.type("Name", "Newcomer")
-  tab.type("Password", "a-password")
-  tab.click("Join")
-  tab
-}
-
-fn open_people_as(address: Str) -> BrowserTab {
-  tab = open_tab("/people", browser: "office")
-  tab.type("Email", address)
-  tab.type("Password", "a-password")
-  tab.click("Sign in")
+  begin_joining(tab, "Newcomer", typed)
   tab
 }
 
@@ -80,16 +30,15 @@ test "an invitation to a domain with ß goes there, and not to the one with ss" 
   play(() => {
     (master, since) = (signed_in("master"), checkpoint())
     office = master.open_tab("/people")
-    invite_by_form(office, "otto@weiß.de", :master)
+    invite_by_form(office, "Otto", "otto@weiß.de", :master)
     expect recipients(all_mail(since)) == ["otto@xn--wei-7ka.de"]
-    code = mailed_code("otto@xn--wei-7ka.de", since)
-    anonymous().send(Server.reset.set_password(code, "a-password"))
+    follow_link("otto@xn--wei-7ka.de", since)
     expect role_on_signing_in("otto@weiß.de") == some(:master)
     expect role_on_signing_in("otto@xn--wei-7ka.de") == some(:master)
     expect role_on_signing_in("otto@weiss.de") is none
 
     later = checkpoint()
-    invite_by_form(office, "otto@weiss.de", :customer)
+    invite_by_form(office, "Otto", "otto@weiss.de", :customer)
     expect recipients(all_mail(later)) == ["otto@weiss.de"]
       and master.send(Server.people.list()).size == 3
   })
@@ -98,10 +47,9 @@ test "an invitation to a domain with ß goes there, and not to the one with ss" 
 test "so does a code to join" {
   play(() => {
     since = checkpoint()
-    tab = begin_joining("x@straße.de")
+    tab = open_joining("x@straße.de")
     expect recipients(all_mail(since)) == ["x@xn--strae-oqa.de"]
-    tab.type("Code", mailed_code("x@xn--strae-oqa.de", since))
-    tab.click("Join")
+    finish_joining(tab, mailed_code("x@xn--strae-oqa.de", since))
     expect tab.is_visible("Account menu")
   })
 }
@@ -112,8 +60,7 @@ test "a first master whose domain has an umlaut signs in, and resets their passw
     expect role_on_signing_in(typed) == some(:master)
     ask_for_link(typed)
     expect recipients(all_mail(since)) == [meister_in_ascii]
-    code = mailed_code(meister_in_ascii, since)
-    anonymous().send(Server.reset.set_password(code, "another-password"))
+    follow_link(meister_in_ascii, since, "another-password")
     expect role_on_signing_in(typed, "another-password") == some(:master)
   })
 }
@@ -121,13 +68,13 @@ test "a first master whose domain has an umlaut signs in, and resets their passw
 test "their address gets no second account by joining, by an invitation or by a restart" {
   play_with_master(meister, [], () => {
     (typed, since) = (each(meister, meister_in_ascii), checkpoint())
-    tab = begin_joining(typed)
-    tab.type("Code", mailed_code(meister_in_ascii, since))
-    tab.click("Join")
+    tab = open_joining(typed)
+    finish_joining(tab, mailed_code(meister_in_ascii, since))
     expect tab.screen().contains("already has an account")
 
-    office = open_people_as(meister)
-    invite_by_form(office, typed, :customer)
+    office = open_tab("/people", browser: "office")
+    sign_in_by_form(office, meister)
+    invite_by_form(office, "Otto", typed, :customer)
     expect office.screen().contains("already has an account")
     start([])
     office.reload()
@@ -142,8 +89,8 @@ test "spaces around an address are left out, and one that can't be mailed is ref
     for typed in [
       "otto", "otto@", "o tto@weiß.de", "jörg@weiß.de", "otto@ｗeiß.de", "otto@weiß。de",
     ] {
-      invite_by_form(office, typed, :customer)
-      tab = begin_joining(typed)
+      invite_by_form(office, "Otto", typed, :customer)
+      tab = open_joining(typed)
       expect office.is_visible("Enter an email address.")
         and tab.is_visible("Enter an email address.")
       tab.close()
@@ -154,7 +101,7 @@ test "spaces around an address are left out, and one that can't be mailed is ref
     forgetful.click("Send a link")
     expect forgetful.is_visible("Enter an email address.")
 
-    invite_by_form(office, " otto@weiß.de\u{a0}", :customer)
+    invite_by_form(office, "Otto", " otto@weiß.de\u{a0}", :customer)
     expect recipients(all_mail(since)) == ["otto@xn--wei-7ka.de"]
   })
 }
@@ -216,17 +163,14 @@ fn give_address(door: Door, typed: Str, mailbox: Str, role: Role?) -> Role? {
   match door {
     :invitation => {
       office = signed_in("master").open_tab("/people")
-      invite_by_form(office, typed, :apprentice)
+      invite_by_form(office, "Otto", typed, :apprentice)
       expect office.screen().contains("already has an account") == (role is not none)
       office.close()
-      if role is none {
-        anonymous().send(Server.reset.set_password(mailed_code(mailbox, since), "a-password"))
-      }
+      if role is none { follow_link(mailbox, since) }
     }
     :joining => {
-      tab = begin_joining(typed)
-      tab.type("Code", mailed_code(mailbox, since))
-      tab.click("Join")
+      tab = open_joining(typed)
+      finish_joining(tab, mailed_code(mailbox, since))
       expect tab.screen().contains("already has an account") == (role is not none)
       if role is none { sign_out(tab) }
       tab.close()

@@ -2,14 +2,13 @@ import calls { Seen }
 import tasks
 import test_tabs { css }
 import server/scenarios { TestClient, anonymous, checkpoint, kill, start, wait }
-import ./account { joined }
 import ./cast {
   assemble, Cast, fill_lenas_bench, FullShop, maker_of, offered_to, open_with_suggested_catalog,
   order, step_call,
 }
-import ./helpers/mailbox { mailed_code }
+import ./helpers/accounts { follow_link, invited, joined, send_invitation }
 import ./main { play }
-import ./people { invited, send_invitation }
+import ./people
 import ./records
 import ./reset
 import ./stories
@@ -206,7 +205,7 @@ test "choosing a password doesn't enroll anyone, or bring them back" {
     for name in ["lena", "jonas", "ann"] {
       since = checkpoint()
       anonymous().send(Server.reset.send_link("{name}@example.com"))
-      anonymous().send(Server.reset.set_password(mailed_code(name, since), "another-password"))
+      follow_link(name, since, "another-password")
     }
 
     expect cast.master.send(Server.records.everyone()).map(it => it.presence) == [:away, :left]

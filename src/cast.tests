@@ -1,11 +1,10 @@
 // The small workshop that most scenes start from.
 import calls { Edit, ExportCall, Seen }
 import server/scenarios { Checkpoint, TestClient, last_as_reply, wait }
-import ./account { joined, signed_in }
 import ./apprentices
+import ./helpers/accounts { invited, joined, signed_in }
 import ./model/catalog { Limit }
 import ./model/order { Step }
-import ./people { invited }
 import ./pieces { Ticket }
 import ./products { add_product }
 import ./records

@@ -2,15 +2,16 @@
 import tasks
 import test_tabs { BrowserTab, css }
 import server/scenarios { TestClient, anonymous, becomes_true, checkpoint, kill, start, wait }
-import ./account { joined, signed_in }
+import ./account
 import ./cast {
   ask, book, fill_lenas_bench, FullShop, offered_to, open_with_suggested_catalog, order,
   see_through, seen_offer, set_usual_limit, step_call,
 }
+import ./helpers/accounts { id_of, invited, joined, signed_in }
 import ./helpers/mailbox { mail_to }
 import ./main { play }
 import ./model/order as orders { Stage }
-import ./people { id_of, invited }
+import ./people
 import ./pieces { Cancellations }
 import ./records
 import ./shop

@@ -5,12 +5,12 @@ import calls { Edit, Seen }
 import random
 import test_tabs { css }
 import server/scenarios { TestClient, wait }
-import ./account { signed_in }
 import ./apprentices
 import ./cast { assemble, set_own_limit, set_usual_limit, step_call }
+import ./helpers/accounts { invited, Invitee, send_invitation, signed_in }
 import ./main { play }
 import ./model/catalog { Limit, SkillIds, Times }
-import ./people { invited, Invitee, send_invitation }
+import ./people
 import ./pieces { Cancellations }
 import ./products { change_product }
 import ./records

@@ -8,11 +8,10 @@
 // - Mia was invited as an apprentice, and was given the three stools that Otto then ordered.
 import test_tabs { css }
 import server/scenarios { TestClient, anonymous, checkpoint, kill, start }
-import ./account { signed_in }
 import ./cast { maker_of, order, step_call }
-import ./helpers/mailbox { mailed_code }
+import ./helpers/accounts { follow_link, id_of, send_invitation, signed_in }
 import ./main { play_with_files }
-import ./people { id_of, send_invitation }
+import ./people
 import ./records
 import ./reset
 import ./shop
@@ -37,7 +36,7 @@ fn play_upgraded(scene: fn(TestClient)) {
 pub fn returning(name: Str) -> TestClient {
   since = checkpoint()
   anonymous().send(Server.reset.send_link("{name}@example.com"))
-  anonymous().send(Server.reset.set_password(mailed_code(name, since), "a-password"))
+  follow_link(name, since)
   signed_in(name)
 }
 

@@ -4,15 +4,14 @@ import json
 import tasks
 import test_tabs { css }
 import server/scenarios
-import ./account { joined }
 import ./apprentices
 import ./cast {
   assemble, maker_of, open_with_suggested_catalog, order, see_through, seen_offer, set_own_limit,
   set_usual_limit,
 }
+import ./helpers/accounts { invited, joined }
 import ./main { play }
 import ./model/catalog { Limit }
-import ./people { invited }
 import ./products
 import ./records
 import ./shop

@@ -4,15 +4,16 @@ import server/scenarios {
   Checkpoint, PeerResponse, TestClient, anonymous, as_user, checkpoint, day, kill, last_as_reply,
   listen_at, set_peer, start, wait, write,
 }
-import ./account { joined, UserName }
+import ./account { UserName }
 import ./cast {
   ask, assemble, fill_lenas_bench, FullShop, order, see_through, seen_for_waiting_list, step_call,
 }
+import ./helpers/accounts { id_of, invited, joined, signed_in }
 import ./helpers/mailbox { all_mail, Mail, mail_so_far, mail_to, only_text, recipients, subjects }
 import ./main { play }
 import ./model/catalog { Description }
 import ./model/order as stages { Stage, Step }
-import ./people { id_of, invited }
+import ./people
 import ./products
 import ./setup
 import ./shop
@@ -75,8 +76,7 @@ test "a customer whose saved address has an umlaut in its domain is mailed there
   play(() => {
     cast = assemble()
     start(["ADMIN_EMAIL=otto@müller.de"])
-    signing_in = anonymous().post_call(Server.account.sign_in("otto@müller.de", "a-password"))
-    (stool, since) = (order(as_user("otto").with_login(signing_in), "Stool"), checkpoint())
+    (stool, since) = (order(signed_in("otto@müller.de"), "Stool"), checkpoint())
     cast.step(cast.master, stool, :cancel, "No beech.")
     expect recipients(all_mail(since)) == ["otto@xn--mller-kva.de"]
   })

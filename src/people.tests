@@ -1,37 +1,11 @@
 import json
 import test_tabs { BrowserTab, css }
 import server/scenarios { TestClient, anonymous, checkpoint }
-import ./account { signed_in }
-import ./helpers/mailbox { mailed_code }
+import ./helpers/accounts {
+  follow_link, id_of, invite_by_form, invited, send_invitation, signed_in,
+}
 import ./main { play }
-import ./people
-import ./reset
 import ./roles { Role }
-
-// Returns someone who has accepted the master's invitation, and their account's id.
-pub fn invited(name: Str, role: Role = :customer) -> (TestClient, Text) {
-  invitee = send_invitation(signed_in("master"), name, role)
-  (invitee.accept(), copy invitee.id)
-}
-
-pub data Invitee { id: Text, name: Text, code: Text }
-
-pub fn send_invitation(master: TestClient, name: Str, role: Role) -> Invitee {
-  since = checkpoint()
-  master.send(Server.people.invite(name, "{name}@example.com", role))
-  Invitee { id: id_of(master, name), name, code: mailed_code(name, since) }
-}
-
-// Chooses a password, and signs in with it.
-pub fn Invitee.accept(self) -> TestClient {
-  anonymous().send(Server.reset.set_password(@code, "a-password"))
-  signed_in(@name)
-}
-
-pub fn id_of(master: TestClient, name: Str) -> Text {
-  everyone = master.send(Server.people.list())
-  copy (everyone.first_where(it => it.email == "{name}@example.com") else panic("not listed")).id
-}
 
 test "the master invites another master, demotes them, and disables them"
     with scenarios, test_tabs {
@@ -39,11 +13,8 @@ test "the master invites another master, demotes them, and disables them"
     (office, since) = (signed_in("master").open_tab("/"), checkpoint())
     office.click("Account menu")
     office.click("People")
-    office.type("Their name", "ann")
-    office.type("Their email", "ann@example.com")
-    office.type("Their role", "master")
-    office.click("Invite")
-    anonymous().send(Server.reset.set_password(mailed_code("ann", since), "a-password"))
+    invite_by_form(office, "ann", "ann@example.com", :master)
+    follow_link("ann", since)
 
     ann = signed_in("ann")
     expect ann.send(Server.people.list()).size == 2
@@ -135,21 +106,13 @@ test "whoever is invited after a master is an apprentice, and a refusal keeps th
   play(() => {
     master = signed_in("master")
     office = master.open_tab("/people")
-    office.type("Their name", "Otto")
-    office.type("Their email", "otto@example.com")
-    office.type("Their role", "master")
-    office.click("Invite")
+    invite_by_form(office, "Otto", "otto@example.com", :master)
     expect form_of(office) == ["", "", "apprentice"] and not warns_of_masters(office)
 
-    office.type("Their name", "Mia")
-    office.type("Their email", "mia@example.com")
-    office.click("Invite")
+    invite_by_form(office, "Mia", "mia@example.com", none)
     expect master.send(Server.people.list()).map(it => it.role) == [:master, :master, :apprentice]
 
-    office.type("Their role", "master")
-    office.type("Their name", "Me")
-    office.type("Their email", "master@example.com")
-    office.click("Invite")
+    invite_by_form(office, "Me", "master@example.com", :master)
     expect office.screen().contains("already has an account")
     expect form_of(office) == ["Me", "master@example.com", "master"] and warns_of_masters(office)
   })
@@ -179,14 +142,8 @@ test "an invitation that's sent leaves the form as new, and one that's refused l
         :no_address => "guest"
       }
 
-      office.type("Their name", "Guest")
-      office.type("Their email", address)
-      if choice is some(chosen) {
-        office.type("Their role", chosen.name)
-        role = chosen
-      }
-
-      office.click("Invite")
+      invite_by_form(office, "Guest", address, choice)
+      role = choice else role
       if attempt is :new_address {
         expect master.send(Server.people.list()).last()?.role == some(role)
         expect form_of(office) == as_new

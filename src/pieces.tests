@@ -1,11 +1,11 @@
 import tasks
 import test_tabs
 import server/scenarios
-import ./account { joined }
 import ./apprentices
 import ./cast { assemble, Cast, open_with_suggested_catalog, order, step_call }
+import ./helpers/accounts { invited, joined }
 import ./main { play }
-import ./people { invited }
+import ./people
 import ./records
 import ./shop
 import ./stories

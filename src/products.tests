@@ -1,7 +1,7 @@
 import test_tabs { css }
 import server/scenarios { TestClient, wait }
-import ./account { signed_in }
 import ./cast { assemble, order }
+import ./helpers/accounts { signed_in }
 import ./main { play }
 import ./model/catalog { Euros }
 import ./skills { add_skill, SkillDetails }

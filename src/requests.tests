@@ -3,13 +3,13 @@ import calls { Seen }
 import tasks
 import test_tabs { css, open_tab }
 import server/scenarios { TestClient, anonymous, becomes_true, wait }
-import ./account { join_by_form, joined, signed_in }
 import ./cast {
   ask, book, fill_lenas_bench, FullShop, offered_to, order, seen_for_waiting_list, see_through,
   set_usual_limit, taking_requests,
 }
+import ./helpers/accounts { id_of, join_by_form, joined, signed_in }
 import ./main { play }
-import ./people { id_of }
+import ./people
 import ./products { change_product }
 import ./records
 import ./shop

@@ -1,8 +1,7 @@
 import test_tabs { css, open_tab }
 import server/scenarios { becomes_true }
-import ./account { sign_in_by_form, signed_in }
+import ./helpers/accounts { invited, sign_in_by_form, signed_in }
 import ./main { play }
-import ./people { invited }
 
 with scenarios
 
@@ -10,7 +9,7 @@ test "the checklist takes a new master from an empty server to an open shop" wit
   play(() => {
     (office, street) = (open_tab("/sign-in"), open_tab("/", browser: "phone"))
     expect street.has_text(css(".empty"), "Please look again soon")
-    sign_in_by_form(office, "master", "a-password")
+    sign_in_by_form(office, "master")
     expect office.address() == "/workshop" and office.count(css(".checklist .done")) == 0
     office.click("Start with a suggested catalog")
     expect office.count(css(".checklist .done")) == 2

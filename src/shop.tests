@@ -6,15 +6,16 @@ import test_tabs { browser_only, css, open_tab }
 import server/scenarios {
   TestClient, anonymous, becomes_true, checkpoint, kill, set_peer, start, wait,
 }
-import ./account { join_by_form, joined, signed_in }
+import ./account
 import ./apprentices
 import ./cast {
   ask, assemble, Cast, open_with_suggested_catalog, order, seen_offer, set_usual_limit, step_call,
 }
+import ./helpers/accounts { invited, join_by_form, joined, send_invitation, signed_in }
 import ./helpers/mailbox { mail_so_far, mail_to }
 import ./main { play }
 import ./model/catalog { Name }
-import ./people { invited, send_invitation }
+import ./people
 import ./pieces
 import ./products { add_product, change_product }
 import ./roles { Role }

@@ -7,12 +7,11 @@
 //   Mia made Ann's kitchen stool, which passed while mail was down, so that mail is still waiting.
 import test_tabs
 import server/scenarios { Checkpoint, anonymous, as_user, checkpoint }
-import ./account
-import ./addresses { ask_for_link, meister, meister_in_ascii, role_on_signing_in }
-import ./helpers/mailbox { mail_to, mailed_code, only_text }
+import ./addresses { meister, meister_in_ascii }
+import ./helpers/accounts { ask_for_link, follow_link, role_on_signing_in, signed_in }
+import ./helpers/mailbox { mail_to, only_text }
 import ./main { play_with_master }
 import ./people
-import ./reset
 
 with scenarios, test_tabs
 
@@ -36,12 +35,11 @@ fn play_saved(state_0: [u8], state_1: [u8], state_end: [u8], scene: fn()) {
 fn replace_password(typed: Str, mailbox: Str) {
   since = checkpoint()
   ask_for_link(typed)
-  anonymous().send(Server.reset.set_password(mailed_code(mailbox, since), "a-password"))
+  follow_link(mailbox, since)
 }
 
 fn everyone() -> List<Text> {
-  signing_in = anonymous().post_call(Server.account.sign_in(meister, "a-password"))
-  as_user("master").with_login(signing_in).send(Server.people.list()).map(it => copy it.name)
+  signed_in(meister).send(Server.people.list()).map(it => copy it.name)
 }
 
 test "saved accounts sign in with an umlaut, whichever spelling they were saved in" {

@@ -4,16 +4,16 @@ import calls { Edit, Seen }
 import tasks
 import test_tabs { css }
 import server/scenarios { checkpoint, kill, start, wait }
-import ./account { joined, signed_in }
 import ./apprentices
 import ./cast {
   ask, book, fill_lenas_bench, FullShop, maker_of, offered_to, open_with_suggested_catalog, order,
   see_through, seen_for_waiting_list, set_own_limit, set_usual_limit, step_call, taking_requests,
 }
+import ./helpers/accounts { id_of, invited, joined, send_invitation, signed_in }
 import ./helpers/mailbox { mail_to, only_text }
 import ./main { play }
 import ./model/catalog { Times }
-import ./people { id_of, invited, send_invitation }
+import ./people
 import ./products { change_product }
 import ./records
 import ./shop

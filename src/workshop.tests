@@ -3,8 +3,9 @@ import test_tabs { css }
 import server/scenarios { becomes_true, wait }
 import ./apprentices
 import ./cast { assemble, fill_lenas_bench, FullShop, order, seen_offer, set_usual_limit }
+import ./helpers/accounts { invited }
 import ./main { play }
-import ./people { invited }
+import ./people
 import ./products { change_product }
 import ./setup
 import ./shop
