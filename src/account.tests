@@ -1,8 +1,5 @@
-import test_tabs { BrowserTab, open_tab }
-import server/scenarios {
-  Checkpoint, Reply, TestClient, anonymous, as_user, becomes_true, checkpoint, last_as_reply, start,
-  wait,
-}
+import test_tabs { open_tab }
+import server/scenarios { TestClient, anonymous, checkpoint, start }
 import ./cast { fill_lenas_bench, FullShop, open_with_suggested_catalog, order, step_call }
 import ./helpers/accounts {
   invited, join_by_form, joined, post_join, sign_in_by_form, sign_out, signed_in,

@@ -10,7 +10,7 @@ import ./helpers/accounts {
   sign_in_by_form, sign_out, signed_in,
 }
 import ./helpers/mailbox { all_mail, mailed_code, recipients }
-import ./main { play, play_with_master }
+import ./main { play, play_with }
 import ./people
 import ./roles { Role }
 
@@ -55,7 +55,7 @@ test "so does a code to join" {
 }
 
 test "a first master whose domain has an umlaut signs in, and resets their password" {
-  play_with_master(meister, [], () => {
+  play_with(admin: meister, () => {
     (typed, since) = (each(meister, meister_in_ascii), checkpoint())
     expect role_on_signing_in(typed) == some(:master)
     ask_for_link(typed)
@@ -66,7 +66,7 @@ test "a first master whose domain has an umlaut signs in, and resets their passw
 }
 
 test "their address gets no second account by joining, by an invitation or by a restart" {
-  play_with_master(meister, [], () => {
+  play_with(admin: meister, () => {
     (typed, since) = (each(meister, meister_in_ascii), checkpoint())
     tab = open_joining(typed)
     finish_joining(tab, mailed_code(meister_in_ascii, since))
@@ -107,7 +107,7 @@ test "spaces around an address are left out, and one that can't be mailed is ref
 }
 
 test "a first master may have an umlaut before the @ too" {
-  play_with_master("jörg@müller.de", [], () => {
+  play_with(admin: "jörg@müller.de", () => {
     expect role_on_signing_in(each("jörg@müller.de", "jörg@xn--mller-kva.de")) == some(:master)
   })
 }

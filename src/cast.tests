@@ -1,6 +1,6 @@
 // The small workshop that most scenes start from.
 import calls { Edit, ExportCall, Seen }
-import server/scenarios { Checkpoint, TestClient, last_as_reply, wait }
+import server/scenarios { TestClient }
 import ./apprentices
 import ./helpers/accounts { invited, joined, signed_in }
 import ./model/catalog { Limit }

@@ -7,42 +7,23 @@
 //   last.
 // - Mia was invited as an apprentice, and was given the three stools that Otto then ordered.
 import test_tabs { css }
-import server/scenarios { TestClient, anonymous, checkpoint, kill, start }
+import server/scenarios { kill, start }
 import ./cast { maker_of, order, step_call }
-import ./helpers/accounts { follow_link, id_of, send_invitation, signed_in }
-import ./main { play_with_files }
+import ./helpers/accounts { id_of, returning, send_invitation }
+import ./main { play_with }
 import ./people
 import ./records
-import ./reset
 import ./shop
 import ./stories
 import ./workshop
 
-with scenarios
+with scenarios, test_tabs
 
-const state_0: [u8] = embed "first_release/state.0"
-const state_1: [u8] = embed "first_release/state.1"
-const state_end: [u8] = embed "first_release/state.end"
+const saved = embed "first_release/"
 
-// The scene is given the master.
-fn play_upgraded(scene: fn(TestClient)) {
-  play_with_files(
-    [("data/state.0", state_0), ("data/state.1", state_1), ("data/state.end", state_end)],
-    () => scene(returning("master")),
-  )
-}
-
-// Tests hash passwords in a faster way, so the saved ones have to be replaced.
-pub fn returning(name: Str) -> TestClient {
-  since = checkpoint()
-  anonymous().send(Server.reset.send_link("{name}@example.com"))
-  follow_link(name, since)
-  signed_in(name)
-}
-
-test "someone who hasn't accepted keeps their pieces, and the board points those out"
-    with test_tabs {
-  play_upgraded(master => {
+test "someone who hasn't accepted keeps their pieces, and the board points those out" {
+  play_with(saved: saved, () => {
+    master = returning("master")
     board = master.open_tab("/workshop")
     expect board.texts(css(".stats dd"))[1] == "1"
     expect board.texts(css("#to-make .danger"))
@@ -57,8 +38,9 @@ test "someone who hasn't accepted keeps their pieces, and the board points those
   })
 }
 
-test "once they accept, those pieces are on their bench, and aren't pointed out" with test_tabs {
-  play_upgraded(master => {
+test "once they accept, those pieces are on their bench, and aren't pointed out" {
+  play_with(saved: saved, () => {
+    master = returning("master")
     mia = send_invitation(master, "mia", :apprentice).accept()
     expect mia.open_tab("/bench").count(css("#to-make li")) == 3
     board = master.open_tab("/workshop")
@@ -67,7 +49,8 @@ test "once they accept, those pieces are on their bench, and aren't pointed out"
 }
 
 test "withdrawing an apprentice's invitation doesn't take them out of history" {
-  play_upgraded(master => {
+  play_with(saved: saved, () => {
+    master = returning("master")
     master.send(Server.people.withdraw(id_of(master, "typo")))
     expect master.send(Server.records.everyone()).size == 2
     first = copy master.send(Server.workshop.board())[0].id
@@ -76,7 +59,8 @@ test "withdrawing an apprentice's invitation doesn't take them out of history" {
 }
 
 test "a piece isn't lost if its apprentice's invitation is withdrawn" {
-  play_upgraded(master => {
+  play_with(saved: saved, () => {
+    master = returning("master")
     stool = copy master.send(Server.workshop.board())[3].id
     master.send(Server.people.withdraw(id_of(master, "mia")))
     kill()
@@ -90,7 +74,8 @@ test "a piece isn't lost if its apprentice's invitation is withdrawn" {
 }
 
 test "an order that a master placed back then stays with their account" {
-  play_upgraded(master => {
+  play_with(saved: saved, () => {
+    master = returning("master")
     master.send(Server.people.set_role(id_of(master, "otto"), :customer))
     otto = returning("otto")
     otto.send(Server.shop.cancel(otto.send(Server.shop.my_orders())[0].id))
@@ -100,7 +85,8 @@ test "an order that a master placed back then stays with their account" {
 }
 
 test "so it's canceled with that account's own orders" {
-  play_upgraded(master => {
+  play_with(saved: saved, () => {
+    master = returning("master")
     expect master.send(Server.people.disable_and_cancel(id_of(master, "otto"), "Left")).canceled
       == 3
     expect master.send(Server.workshop.board()).map(it => it.number) == [1, 2, 3]
@@ -108,7 +94,8 @@ test "so it's canceled with that account's own orders" {
 }
 
 test "a piece that its own maker passed back then stays passed" {
-  play_upgraded(master => {
+  play_with(saved: saved, () => {
+    master = returning("master")
     stool = copy master.send(Server.workshop.board())[2].id
     expect master.send(Server.stories.one(stool)).history.map(it => "{it.step.name} by {it.by}")
       == ["finish by lena", "pass by lena"]

@@ -2,21 +2,20 @@
 import server/scenarios
 import ./helpers/accounts { joined }  // so that stet eval has it
 
-// Starts the server and runs a scene.
-pub fn play(scene: fn()) { play_with_files([], scene) }
+// Starts a new server and runs a scene.
+pub fn play(scene: fn()) { play_with(scene) }
 
-pub fn play_with_files(files: [(Str, [u8])], scene: fn()) {
-  play_with_master("master@example.com", files, scene)
-}
-
-pub fn play_with_master(address: Str, files: [(Str, [u8])], scene: fn()) {
+// `admin` is ADMIN_EMAIL, and `saved` is an embedded data folder for the server to start from.
+pub fn play_with(admin: Str = "master@example.com", saved: [(Str, [u8])] = [], scene: fn()) {
   settings: [Str] = [
-    "ADMIN_EMAIL={address}",
+    "ADMIN_EMAIL={admin}",
     "ADMIN_PASSWORD=a-password",
     "SMTP={scenarios.mail_relay_address("smtp")}",
     "MAIL_FROM=app@example.com",
     "SITE_URL=https://app.example",
   ]
 
+  paths = saved.map(((name, _)) => Text("data/{name}"))
+  files = List.filled_by(saved.size, i => (paths[i][..], saved[i].1))
   scenarios.run(main, settings: settings, files: files, scene)
 }

@@ -1,8 +1,8 @@
 import calls { Edit, ExportCall, Seen }
 import random
 import server/scenarios {
-  Checkpoint, PeerResponse, TestClient, anonymous, as_user, checkpoint, day, kill, last_as_reply,
-  listen_at, set_peer, start, wait, write,
+  Checkpoint, PeerResponse, TestClient, checkpoint, day, kill, listen_at, set_peer, start, wait,
+  write,
 }
 import ./account { UserName }
 import ./cast {

@@ -1,6 +1,6 @@
 import json
 import test_tabs { BrowserTab, css }
-import server/scenarios { TestClient, anonymous, checkpoint }
+import server/scenarios { checkpoint }
 import ./helpers/accounts {
   follow_link, id_of, invite_by_form, invited, send_invitation, signed_in,
 }

@@ -4,27 +4,23 @@
 // - The master added the suggested catalog, and Lena and Jonas accepted as apprentices.
 // - Lena made Ann's kitchen stool, which passed.
 // - The master ordered eight picture frames, and then Ann a wall shelf.
+import test_tabs
 import server/scenarios { kill, start }
 import ./apprentices
 import ./cast { ask, book, offered_to, set_usual_limit, taking_requests }
-import ./first_release { returning }
-import ./main { play_with_files }
+import ./helpers/accounts { returning }
+import ./main { play_with }
 import ./products
 import ./records
 import ./stories
 import ./workshop
 
-const state_0: [u8] = embed "second_release/state.0"
-const state_1: [u8] = embed "second_release/state.1"
-const state_end: [u8] = embed "second_release/state.end"
+with scenarios, test_tabs
 
-test "it opens with no limits, no requests, and the same offers and proposals" with scenarios {
-  files: [(Str, [u8])] = [
-    ("data/state.0", state_0),
-    ("data/state.1", state_1),
-    ("data/state.end", state_end),
-  ]
-  play_with_files(files, () => {
+const saved = embed "second_release/"
+
+test "it opens with no limits, no requests, and the same offers and proposals" {
+  play_with(saved: saved, () => {
     master = returning("master")
     expect master.send(Server.apprentices.usual_limit()) is none
     expect master.send(Server.records.everyone()).map(it => (it.queue, it.limit is none))

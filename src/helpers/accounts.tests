@@ -125,3 +125,12 @@ pub fn ask_for_link(who: Str) {
   tab.click("Send a link")
   tab.close()
 }
+
+// Signs in to an account that an earlier release saved. Tests hash passwords in a faster way, so
+// this replaces theirs first. Give `mailbox` if the link goes to another spelling of the address.
+pub fn returning(who: Str, mailbox: Str? = none) -> TestClient {
+  since = checkpoint()
+  ask_for_link(who)
+  follow_link(mailbox else who, since)
+  signed_in(who)
+}
