@@ -3,18 +3,16 @@ import server/access_test { Customer }
 import server/scenarios { Reply, TestClient, anonymous }
 import server/two_worlds
 import ./apprentices
-import ./cast {
-  ask, assemble, Cast, order, seen_for_waiting_list, seen_offer, set_own_limit, set_usual_limit,
-  step_call,
-}
 import ./helpers/accounts { invited, joined, signed_in }
+import ./helpers/cast {
+  add_product, add_skill, ask, assemble, Cast, order, seen_for_waiting_list, seen_offer,
+  set_own_limit, set_own_target, set_usual_limit, step_call,
+}
 import ./main { play }
 import ./model/catalog { Limit, Times }
 import ./people
-import ./products { add_product }
 import ./setup
 import ./shop
-import ./skills { add_skill }
 import ./workshop
 
 // This fails if a user can see or change what's another's, or use what's only for the master. It
@@ -134,7 +132,7 @@ fn assemble_with_waiting_list() -> Cast {
   cast = assemble()
   (carving, (_, mia_id)) = (add_skill(cast.master, "Carving", 0), invited("mia", :apprentice))
   _ = add_product(cast.master, "Spoon", 3, [carving])
-  _ = cast.master.send(Server.apprentices.set_target(mia_id, carving, Edit<Times?>.of(none, 20)))
+  set_own_target(cast.master, mia_id, carving, 20)
   set_own_limit(cast.master, mia_id, 1)
   _ = order(cast.master, "Spoon")
   cast
@@ -166,7 +164,7 @@ fn play_with_workshop(scene: fn()) {
     // Only Jonas needs a shelf, and he has no room, so it takes requests.
     planing = add_skill(master, "Planing", 99)
     _ = add_product(master, "Shelf", 20, [planing])
-    _ = master.send(Server.apprentices.set_target(lena_id, planing, Edit<Times?>.of(none, 0)))
+    set_own_target(master, lena_id, planing, 0)
     set_own_limit(master, invited("jonas", :apprentice).1, 1)
     _ = order(master, "Shelf")
     scene()

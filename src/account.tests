@@ -1,9 +1,9 @@
 import test_tabs { open_tab }
 import server/scenarios { TestClient, anonymous, checkpoint, start }
-import ./cast { fill_lenas_bench, FullShop, open_with_suggested_catalog, order, step_call }
 import ./helpers/accounts {
   invited, join_by_form, joined, post_join, sign_in_by_form, sign_out, signed_in,
 }
+import ./helpers/cast { fill_lenas_bench, FullShop, open_with_suggested_catalog, order, step_call }
 import ./helpers/mailbox { mail_to, mailed_code, only_text }
 import ./main { play }
 import ./people

@@ -2,11 +2,11 @@ import calls
 import tasks
 import test_tabs { css }
 import server/scenarios { TestClient, anonymous, checkpoint, kill, start, wait }
-import ./cast {
+import ./helpers/accounts { follow_link, invited, joined, send_invitation }
+import ./helpers/cast {
   assemble, Cast, fill_lenas_bench, FullShop, maker_of, offered_to, open_with_suggested_catalog,
   order, step_call,
 }
-import ./helpers/accounts { follow_link, invited, joined, send_invitation }
 import ./main { play }
 import ./people
 import ./records

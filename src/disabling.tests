@@ -3,11 +3,11 @@ import tasks
 import test_tabs { BrowserTab, css }
 import server/scenarios { TestClient, anonymous, becomes_true, checkpoint, kill, start, wait }
 import ./account
-import ./cast {
+import ./helpers/accounts { id_of, invited, joined, signed_in }
+import ./helpers/cast {
   ask, book, fill_lenas_bench, FullShop, offered_to, open_with_suggested_catalog, order,
   see_through, seen_offer, set_usual_limit, step_call,
 }
-import ./helpers/accounts { id_of, invited, joined, signed_in }
 import ./helpers/mailbox { mail_to }
 import ./main { play }
 import ./model/order as orders { Stage }

@@ -6,17 +6,20 @@ import random
 import test_tabs { css }
 import server/scenarios { TestClient, wait }
 import ./apprentices
-import ./cast { assemble, set_own_limit, set_usual_limit, step_call }
 import ./helpers/accounts { invited, Invitee, send_invitation, signed_in }
+import ./helpers/cast {
+  add_skill, ask, assemble, change_product, set_own_limit, set_own_target, set_usual_limit,
+  step_call,
+}
 import ./main { play }
 import ./model/catalog { Limit, SkillIds, Times }
 import ./people
 import ./pieces { Cancellations }
-import ./products { change_product }
+import ./products
 import ./records
 import ./roles { Role }
 import ./shop { Offer }
-import ./skills { add_skill, SkillDetails }
+import ./skills { SkillDetails }
 import ./stories
 import ./workshop
 

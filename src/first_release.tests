@@ -8,8 +8,8 @@
 // - Mia was invited as an apprentice, and was given the three stools that Otto then ordered.
 import test_tabs { css }
 import server/scenarios { kill, start }
-import ./cast { maker_of, order, step_call }
 import ./helpers/accounts { id_of, returning, send_invitation }
+import ./helpers/cast { maker_of, order, step_call }
 import ./main { play_with }
 import ./people
 import ./records

@@ -5,11 +5,11 @@ import tasks
 import test_tabs { css }
 import server/scenarios
 import ./apprentices
-import ./cast {
+import ./helpers/accounts { invited, joined }
+import ./helpers/cast {
   assemble, maker_of, open_with_suggested_catalog, order, see_through, seen_offer, set_own_limit,
   set_usual_limit,
 }
-import ./helpers/accounts { invited, joined }
 import ./main { play }
 import ./model/catalog { Limit }
 import ./products

@@ -5,10 +5,10 @@ import server/scenarios {
   write,
 }
 import ./account { UserName }
-import ./cast {
+import ./helpers/accounts { id_of, invited, joined, signed_in }
+import ./helpers/cast {
   ask, assemble, fill_lenas_bench, FullShop, order, see_through, seen_for_waiting_list, step_call,
 }
-import ./helpers/accounts { id_of, invited, joined, signed_in }
 import ./helpers/mailbox { all_mail, Mail, mail_so_far, mail_to, only_text, recipients, subjects }
 import ./main { play }
 import ./model/catalog { Description }

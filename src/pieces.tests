@@ -2,8 +2,8 @@ import tasks
 import test_tabs
 import server/scenarios
 import ./apprentices
-import ./cast { assemble, Cast, open_with_suggested_catalog, order, step_call }
 import ./helpers/accounts { invited, joined }
+import ./helpers/cast { assemble, Cast, open_with_suggested_catalog, order, step_call }
 import ./main { play }
 import ./people
 import ./records

@@ -1,23 +1,12 @@
 import test_tabs { css }
-import server/scenarios { TestClient, wait }
-import ./cast { assemble, order }
+import server/scenarios { wait }
 import ./helpers/accounts { signed_in }
+import ./helpers/cast { add_product, add_skill, assemble, change_product, order }
 import ./main { play }
 import ./model/catalog { Euros }
-import ./skills { add_skill, SkillDetails }
+import ./skills { SkillDetails }
 
 with scenarios
-
-pub fn add_product(master: TestClient, name: Name, price: Price, skills: SkillIds) -> Text {
-  master.send(Server.products.add(ProductDetails { name, price, skills }))
-}
-
-pub fn change_product(master: TestClient, id: Str, change: fn(edit ProductDetails)) {
-  was = master.send(Server.products.one(id))
-  var now = copy was
-  change(edit now)
-  _ = master.send(Server.products.update(id, Edit.of(was, now)))
-}
 
 test "the master adds a product, edits it and removes it" with test_tabs {
   play(() => {

@@ -3,14 +3,13 @@ import calls
 import tasks
 import test_tabs { css, open_tab }
 import server/scenarios { TestClient, anonymous, becomes_true, wait }
-import ./cast {
-  ask, book, fill_lenas_bench, FullShop, offered_to, order, seen_for_waiting_list, see_through,
-  set_usual_limit, taking_requests,
-}
 import ./helpers/accounts { id_of, join_by_form, joined, signed_in }
+import ./helpers/cast {
+  ask, book, change_product, fill_lenas_bench, FullShop, offered_to, order, see_through,
+  seen_for_waiting_list, set_usual_limit, taking_requests,
+}
 import ./main { play }
 import ./people
-import ./products { change_product }
 import ./records
 import ./shop
 import ./stories
@@ -31,8 +30,8 @@ test "requests speak for practice until a product closes, and a withdrawal opens
       and e.message.contains("no longer taking requests")
     expect taking_requests(ann)
       == ["Kitchen stool", "Dovetailed box", "Wall shelf", "Bread board", "Tool tote"]
-    gluing = lena.send(Server.records.mine()).lines[7]
-    expect gluing.skill == "Gluing and clamping" and gluing.assigned == 1
+    lines = lena.send(Server.records.mine()).lines
+    expect lines.first_where(it => it.skill == "Gluing and clamping")?.assigned == 1
 
     customers[0].send(Server.shop.withdraw(requests[0]))
     expect customers.map(place_of) == [none, 1, 2] and taking_requests(ann).size == 6

@@ -7,8 +7,8 @@
 import test_tabs
 import server/scenarios { kill, start }
 import ./apprentices
-import ./cast { ask, book, offered_to, set_usual_limit, taking_requests }
 import ./helpers/accounts { returning }
+import ./helpers/cast { ask, book, offered_to, set_usual_limit, taking_requests }
 import ./main { play_with }
 import ./products
 import ./records

@@ -8,18 +8,17 @@ import server/scenarios {
 }
 import ./account
 import ./apprentices
-import ./cast {
-  ask, assemble, Cast, open_with_suggested_catalog, order, seen_offer, set_usual_limit, step_call,
-}
 import ./helpers/accounts { invited, join_by_form, joined, send_invitation, signed_in }
+import ./helpers/cast {
+  add_product, add_skill, ask, assemble, Cast, change_product, open_with_suggested_catalog, order,
+  seen_offer, set_usual_limit, step_call,
+}
 import ./helpers/mailbox { mail_so_far, mail_to }
 import ./main { play }
 import ./model/catalog { Name }
 import ./people
 import ./pieces
-import ./products { add_product, change_product }
 import ./roles { Role }
-import ./skills { add_skill }
 import ./workshop
 
 with scenarios

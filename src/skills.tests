@@ -1,14 +1,10 @@
 import test_tabs { css }
-import server/scenarios { TestClient }
+import server/scenarios
 import ./helpers/accounts { joined, signed_in }
+import ./helpers/cast { add_skill }
 import ./main { play }
-import ./model/catalog { Name, Times }
 
 with scenarios
-
-pub fn add_skill(master: TestClient, name: Name, target: Times) -> Text {
-  master.send(Server.skills.add(SkillDetails { name, target }))
-}
 
 test "the master adds a skill, changes its number and removes it" with test_tabs {
   play(() => {

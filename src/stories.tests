@@ -1,6 +1,6 @@
 import test_tabs { css }
 import server/scenarios
-import ./cast { assemble, order }
+import ./helpers/cast { assemble, order }
 import ./main { play }
 
 with scenarios

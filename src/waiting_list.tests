@@ -1,20 +1,19 @@
 // How requests become orders, or are declined. dispatch.tests also compares that with a plain
 // model.
-import calls { Edit, Seen }
+import calls { Seen }
 import tasks
 import test_tabs { css }
 import server/scenarios { checkpoint, kill, start, wait }
-import ./apprentices
-import ./cast {
-  ask, book, fill_lenas_bench, FullShop, maker_of, offered_to, open_with_suggested_catalog, order,
-  see_through, seen_for_waiting_list, set_own_limit, set_usual_limit, step_call, taking_requests,
-}
 import ./helpers/accounts { id_of, invited, joined, send_invitation, signed_in }
+import ./helpers/cast {
+  ask, book, change_product, fill_lenas_bench, FullShop, maker_of, offered_to,
+  open_with_suggested_catalog, order, see_through, seen_for_waiting_list, set_own_limit,
+  set_own_target, set_usual_limit, skill_named, step_call, taking_requests,
+}
 import ./helpers/mailbox { mail_to, only_text }
 import ./main { play }
-import ./model/catalog { Times }
 import ./people
-import ./products { change_product }
+import ./products
 import ./records
 import ./shop
 import ./skills
@@ -56,8 +55,8 @@ test "a request that nobody needs holds up nobody, and is served once a newcomer
       ask(joined("cy"), "Wall shelf"),
       ask(joined("di"), "Kitchen stool"),
     )
-    gluing = copy master.send(Server.skills.list())[7].id
-    _ = master.send(Server.apprentices.set_target(lena_id, gluing, Edit<Times?>.of(none, 1)))
+    gluing = skill_named(master, "Gluing and clamping")
+    set_own_target(master, lena_id, gluing, 1)
     expect master.send(Server.workshop.waiting()).map(it => it.is_needed) == [false, true, true]
     see_through(master, lena, anns)
     expect book(master)[1..] == ["2 Wall shelf for cy by lena"]
@@ -89,9 +88,7 @@ test "a reassigned piece goes over a limit only if nobody has room, and makes ro
     ]
 
     (_, emil_id) = invited("emil", :apprentice)
-    for skill in master.send(Server.skills.list()) {
-      _ = master.send(Server.apprentices.set_target(emil_id, skill.id, Edit<Times?>.of(none, 0)))
-    }
+    for skill in master.send(Server.skills.list()) { set_own_target(master, emil_id, skill.id, 0) }
 
     shelf = copy bo.send(Server.shop.my_orders())[0].id
     expect master.send(Server.workshop.successor(shelf)).name == "emil"
@@ -290,8 +287,8 @@ test "the board lists the requests, points out one that nobody needs, and declin
     wait(2h)
     _ = ask(bo, "Picture frame")
     wait(1h)
-    gluing = copy master.send(Server.skills.list())[7].id
-    _ = master.send(Server.apprentices.set_target(lena_id, gluing, Edit<Times?>.of(none, 1)))
+    gluing = skill_named(master, "Gluing and clamping")
+    set_own_target(master, lena_id, gluing, 1)
 
     tab = master.open_tab("/workshop")
     expect tab.texts(css("#waiting tbody td")) == [
@@ -324,10 +321,9 @@ test "the catalog says what's on offer, taking requests or closed, and how many 
 
     // Mia needs only mortises, so she can take a stool and nothing that's waiting.
     mia = send_invitation(master, "mia", :apprentice)
-    for i, skill in master.send(Server.skills.list()) {
-      if i != 3 {
-        _ = master.send(Server.apprentices.set_target(mia.id, skill.id, Edit<Times?>.of(none, 0)))
-      }
+    mortises = skill_named(master, "Mortise and tenon")
+    for skill in master.send(Server.skills.list()) {
+      if skill.id != mortises { set_own_target(master, mia.id, skill.id, 0) }
     }
 
     _ = mia.accept()

@@ -2,11 +2,12 @@ import calls { Edit }
 import test_tabs { css }
 import server/scenarios { becomes_true, wait }
 import ./apprentices
-import ./cast { assemble, fill_lenas_bench, FullShop, order, seen_offer, set_usual_limit }
 import ./helpers/accounts { invited }
+import ./helpers/cast {
+  assemble, change_product, fill_lenas_bench, FullShop, order, seen_offer, set_usual_limit,
+}
 import ./main { play }
 import ./people
-import ./products { change_product }
 import ./setup
 import ./shop
 import ./stories

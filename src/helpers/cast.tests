@@ -1,18 +1,20 @@
-// The small workshop that most scenes start from.
+// The workshops that scenes start from, and the steps that people take in them.
 import calls { Edit, ExportCall, Seen }
 import server/scenarios { TestClient }
-import ./apprentices
-import ./helpers/accounts { invited, joined, signed_in }
-import ./model/catalog { Limit }
-import ./model/order { Step }
-import ./pieces { Ticket }
-import ./products { add_product }
-import ./records
-import ./setup
-import ./shop
-import ./skills { add_skill }
-import ./stories
-import ./workshop
+import ../apprentices
+import ../model/catalog { Limit, Name, Price, SkillIds, Times }
+import ../model/order { Step }
+import ../pieces { Ticket }
+import ../products { ProductDetails }
+import ../records
+import ../setup
+import ../shop
+import ../skills { SkillDetails }
+import ../stories
+import ../workshop
+import ./accounts { invited, joined, signed_in }
+
+// ## Workshops to start from
 
 pub data Cast {
   master: TestClient,
@@ -45,6 +47,64 @@ pub fn open_with_suggested_catalog() -> TestClient {
   master.send(Server.setup.add_suggested_catalog())
   master
 }
+
+// A workshop with the suggested catalog, whose only apprentice has a piece of Ann's and no room.
+pub data FullShop {
+  master: TestClient,
+  lena: TestClient,
+  lena_id: Text,
+  ann: TestClient,
+  anns: Text,
+}
+
+pub fn fill_lenas_bench(product: Str) -> FullShop {
+  master = open_with_suggested_catalog()
+  ((lena, lena_id), ann) = (invited("lena", :apprentice), joined("ann"))
+  set_usual_limit(master, 1)
+  anns = order(ann, product)
+  FullShop { master, lena, lena_id, ann, anns }
+}
+
+// ## What the master sets
+
+pub fn add_skill(master: TestClient, name: Name, target: Times) -> Text {
+  master.send(Server.skills.add(SkillDetails { name, target }))
+}
+
+pub fn skill_named(master: TestClient, name: Str) -> Text {
+  skills = master.send(Server.skills.list())
+  copy (skills.first_where(it => it.skill.name == name) else panic("there's no such skill")).id
+}
+
+pub fn add_product(master: TestClient, name: Name, price: Price, skills: SkillIds) -> Text {
+  master.send(Server.products.add(ProductDetails { name, price, skills }))
+}
+
+pub fn change_product(master: TestClient, id: Str, change: fn(edit ProductDetails)) {
+  was = master.send(Server.products.one(id))
+  var now = copy was
+  change(edit now)
+  _ = master.send(Server.products.update(id, Edit.of(was, now)))
+}
+
+pub fn set_usual_limit(master: TestClient, limit: Limit?) {
+  was = master.send(Server.apprentices.usual_limit())
+  _ = master.send(Server.apprentices.set_usual_limit(Edit.of(was, limit)))
+}
+
+pub fn set_own_limit(master: TestClient, id: Str, limit: Limit?) {
+  was = master.send(Server.records.one(id)).own_limit
+  _ = master.send(Server.apprentices.set_limit(id, Edit.of(was, limit)))
+}
+
+// With none, they go back to the skill's usual number.
+pub fn set_own_target(master: TestClient, id: Str, skill_id: Str, target: Times?) {
+  lines = master.send(Server.records.one(id)).lines
+  was = lines.first_where(it => it.skill_id == skill_id)?.own_target
+  _ = master.send(Server.apprentices.set_target(id, skill_id, Edit.of(was, target)))
+}
+
+// ## Orders
 
 // Orders a product that's on offer, and returns the order's id.
 pub fn order(customer: TestClient, name: Str, wishes: Str = "") -> Text {
@@ -93,15 +153,13 @@ pub fn see_through(master: TestClient, maker: TestClient, id: Str) {
   master.send(step_call(master, id, :pass))
 }
 
-pub fn set_usual_limit(master: TestClient, limit: Limit?) {
-  was = master.send(Server.apprentices.usual_limit())
-  _ = master.send(Server.apprentices.set_usual_limit(Edit.of(was, limit)))
+// Every order, as in "1 Stool for ann by lena".
+pub fn book(master: TestClient) -> List<Text> {
+  master.send(Server.workshop.order_book())
+    .map(it => "{it.number} {it.name} for {it.customer} by {it.apprentice}")
 }
 
-pub fn set_own_limit(master: TestClient, id: Str, limit: Limit?) {
-  was = master.send(Server.records.one(id)).own_limit
-  _ = master.send(Server.apprentices.set_limit(id, Edit.of(was, limit)))
-}
+// ## Requests
 
 // Joins the waiting list for a product, and returns the request's id.
 pub fn ask(customer: TestClient, name: Str, wishes: Str = "") -> Text {
@@ -115,27 +173,4 @@ pub fn seen_for_waiting_list(customer: TestClient, name: Str) -> Seen<shop.Offer
 
 pub fn taking_requests(customer: TestClient) -> List<Text> {
   customer.send(Server.shop.front()).taking_requests.map(it => copy it.name)
-}
-
-// A workshop with the suggested catalog, whose only apprentice has a piece of Ann's and no room.
-pub data FullShop {
-  master: TestClient,
-  lena: TestClient,
-  lena_id: Text,
-  ann: TestClient,
-  anns: Text,
-}
-
-pub fn fill_lenas_bench(product: Str) -> FullShop {
-  master = open_with_suggested_catalog()
-  ((lena, lena_id), ann) = (invited("lena", :apprentice), joined("ann"))
-  set_usual_limit(master, 1)
-  anns = order(ann, product)
-  FullShop { master, lena, lena_id, ann, anns }
-}
-
-// Every order, as in "1 Stool for ann by lena".
-pub fn book(master: TestClient) -> List<Text> {
-  master.send(Server.workshop.order_book())
-    .map(it => "{it.number} {it.name} for {it.customer} by {it.apprentice}")
 }
