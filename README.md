@@ -92,7 +92,7 @@ Where the proofs stop:
 - That an order's mail is written afresh at each try, is checked again just before the relay takes it, never follows a later one, and outlasts an outage. A drawn test judges each mail by a plain model, and others play a slow relay and outages of 14 days. That mail which an earlier release left waiting still goes.
 - Everything on the page, including its figures and how it reads a price, and what happens with stale screens, races, lost replies and restarts.
 
-Run `stet prove --thorough` and `stet test --thorough --scripts` to check it all. After changing the layout, also run `stet test src/shop.tests --browser --only "fits a phone"`, which needs Chromium.
+Run `stet prove --thorough` and `stet test --thorough --scripts` to check it all. After changing the layout, also run `stet test src/layout.tests --browser`, which needs Chromium.
 
 ## Where things are
 

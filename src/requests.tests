@@ -1,5 +1,4 @@
 // Joining the waiting list and leaving it. waiting_list.tests has what the workshop then does.
-import calls
 import tasks
 import test_tabs { css, open_tab }
 import server/scenarios { TestClient, anonymous, becomes_true, wait }
