@@ -87,7 +87,7 @@ table step_rules(step: Step, is_master: Bool, is_maker: Bool) -> Str? {
 pub fn may_order_for_others(asking: Caller) -> Bool { asking.role is :master }
 
 // A counter order is the workshop's, so whoever placed it only has it while they're a master.
-pub fn is_still_theirs(role: Role, is_counter_order: Bool) -> Bool {
+fn is_still_theirs(role: Role, is_counter_order: Bool) -> Bool {
   role is :master or not is_counter_order
 }
 
@@ -129,12 +129,6 @@ pub fn receipt(db: State, asking: Caller, id: Str, stored: Private<Order>) -> Re
   order = try stored.read(private_rows.read_as(stored.owner))
   if not owns(asking, order) { return none }
   customers_part(id, order, maker: account.name_of(db, stored.owner))
-}
-
-// What this account would be shown if it signed in now. package.stet keeps this for the mail.
-pub fn receipt_for_mail(db: State, customer: Member, id: Str, stored: Private<Order>) -> Receipt? {
-  if customer.disabled { return none }
-  receipt(db, Caller { id: customer.id, role: roles.with_rank(customer.role) }, id, stored)
 }
 
 fn customers_part(id: Str, order: Order, maker: Str) -> Receipt {
@@ -221,4 +215,25 @@ pub fn withdraw_own_request(edit db: State, tx: Tx, id: Str) {
   if request.status is :waiting {
     db.save_request(id, stored.owner, Request { ..request, status: :withdrawn })
   }
+}
+
+// ## Mail
+
+// Mail tells an account only what it would be shown if it signed in now.
+fn as_if_signed_in(customer: Member) -> Caller? {
+  if customer.disabled { return none }
+  Caller { id: customer.id, role: roles.with_rank(customer.role) }
+}
+
+// This reads for someone who isn't the caller, so package.stet keeps it for the mail.
+pub fn receipt_for_mail(db: State, customer: Member, id: Str, stored: Private<Order>) -> Receipt? {
+  receipt(db, try as_if_signed_in(customer), id, stored)
+}
+
+// Whether this account may be sent a mail that's already written, about its order or its request.
+pub fn may_be_mailed(customer: Member, is_counter_order: Bool) -> Bool {
+  claim result
+    == (not customer.disabled and (customer.role >= Role.master.rank() or not is_counter_order))
+
+  as_if_signed_in(customer) is some(asking) and is_still_theirs(asking.role, is_counter_order)
 }

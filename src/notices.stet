@@ -3,7 +3,7 @@
 import error
 import json { Json }
 import smtp
-import server/backend { Tx }
+import server/backend { Router, Tx }
 import server/jobs
 import server/mail
 import server/members { Member }
@@ -50,7 +50,7 @@ OrderNotices is jobs.Queue {
 }
 
 // Call this in the change that takes the step, so that a crash can't lose the mail.
-pub fn add_for(edit tx: Tx, order_id: Text, order: Order) {
+pub fn add_for_order(edit tx: Tx, order_id: Text, order: Order) {
   news: News = match order.stage {
     :passed => :ready
     :canceled => :canceled
@@ -114,16 +114,16 @@ fn OrderNotice.letter_now(self) -> Letter? {
 
 // ## Requests
 
-// A declined request never changes again, so its text is saved. Earlier releases saved the mail
-// about orders in this way too, and some of that may still be waiting.
-data Notice { customer_id: Text, subject: Text, text: Text, is_counter_order: Bool = false }
-Notice is Json { is_saved = true }
+// A mail that's saved with its text. That suits a declined request, which never changes again.
+// Earlier releases saved the mail about orders in this way too, and some may still be waiting.
+data WrittenNotice { customer_id: Text, subject: Text, text: Text, is_counter_order: Bool = false }
+WrittenNotice is Json { is_saved = true }
 
-data Notices {}
+data WrittenNotices {}
 
-Notices is jobs.Queue {
-  name = "notices"
-  Value = Notice
+WrittenNotices is jobs.Queue {
+  name = "notices"  // Mail that's waiting is saved under this name.
+  Value = WrittenNotice
 }
 
 // Call this in the change that ends its wait.
@@ -133,27 +133,25 @@ pub fn add_for_request(edit tx: Tx, customer_id: Text, request: Request) {
       notice = OrderNotice { customer_id, order_id, news: :in_the_workshop }
       OrderNotices {}.add(edit tx, customer_id, notice)
     }
-    :declined(reason) => Notices {}.add(edit tx, customer_id, refusal(customer_id, request, reason))
-    :unlisted =>
-      Notices {}.add(edit tx, customer_id, refusal(customer_id, request, unlisted_reason))
+    :declined(reason) => add_for_decline(edit tx, customer_id, request, reason)
+    :unlisted => add_for_decline(edit tx, customer_id, request, unlisted_reason)
     :waiting | :withdrawn | :account_disabled => {}
   }
 }
 
 // This isn't given the workshop's rows, so it can't say anything of an apprentice.
-fn refusal(customer_id: Text, request: Request, reason: Str) -> Notice {
-  Notice {
+fn add_for_decline(edit tx: Tx, customer_id: Text, request: Request, reason: Str) {
+  WrittenNotices {}.add(edit tx, customer_id, WrittenNotice {
     customer_id,
     subject: "Your request has been declined",
     text: "We're sorry, but we've had to take your request, {request.product.name}, off the waiting list. You owe nothing.\n\n{reason}\n",
     is_counter_order: request.is_counter_request,
-  }
+  })
 }
 
-fn Notice.letter_now(self) -> Letter? {
+fn WrittenNotice.letter_now(self) -> Letter? {
   customer = try database.members().get(@customer_id)
-  role = roles.with_rank(customer.role)
-  if customer.disabled or not access.is_still_theirs(role, @is_counter_order) { return none }
+  if not access.may_be_mailed(customer, @is_counter_order) { return none }
   Letter { to: customer.name, subject: @subject, text: @text }
 }
 
@@ -162,26 +160,24 @@ fn Notice.letter_now(self) -> Letter? {
 // Fifteen days, so that there are tries left when an outage of fourteen ends.
 const retry_for = 360h
 
-// These two run until the server stops. account_mail.stet logs what's wrong with the settings.
-pub fn send_for_orders() {
-  mailer = mail_settings.mailer() catch _ { return }
-
-  // A customer gets one at a time, so that a slow mail can't be overtaken by a later one.
-  OrderNotices {}.run_calls(
-    database,
-    :one_peer,
-    job => send(mailer, job.idempotency_key, () => job.value.letter_now()),
-    options: jobs.Options { give_up: :after(retry_for), max_concurrent_per_owner: 1 },
-  )
+pub fn add_senders(edit router: Router) {
+  // A customer gets these one at a time, so that a slow mail can't be overtaken by a later one.
+  router.background(() => send_queued(OrderNotices {}, OrderNotice.letter_now, at_a_time: 1))
+  router.background(() => send_queued(WrittenNotices {}, WrittenNotice.letter_now))
 }
 
-pub fn send_for_requests() {
+// This runs until the server stops. account_mail.stet logs what's wrong with the settings.
+fn send_queued<Q: jobs.Queue>(
+  queue: Q,
+  letter_now: concurrent fn(Q.Value) -> Letter?,
+  at_a_time: Int? = none,
+) {
   mailer = mail_settings.mailer() catch _ { return }
-  Notices {}.run_calls(
+  queue.run_calls(
     database,
     :one_peer,
-    job => send(mailer, job.idempotency_key, () => job.value.letter_now()),
-    options: jobs.Options { give_up: :after(retry_for) },
+    job => send(mailer, job.idempotency_key, () => letter_now(job.value)),
+    options: jobs.Options { give_up: :after(retry_for), max_concurrent_per_owner: at_a_time },
   )
 }
 

@@ -95,7 +95,7 @@ export mutation advance(
   }
 
   piece = after_step(db, tx, seen, step, remark)
-  notices.add_for(edit tx, seen.value.id, piece.order)
+  notices.add_for_order(edit tx, seen.value.id, piece.order)
   db.orders.put(seen.value.id, Private(piece.apprentice_id, piece.order))
 }
 

@@ -41,8 +41,7 @@ pub fn add(edit router: backend.Router) {
   backend.add_sign_out(edit router, database)
   router.background(() => account_mail.send_codes(database))
   router.background(() => account_mail.send_links(database))
-  router.background(() => notices.send_for_orders())
-  router.background(() => notices.send_for_requests())
+  notices.add_senders(edit router)
 }
 
 // Says who sent each request.
