@@ -2,7 +2,7 @@
 // the reply is sent.
 import server/members
 import server/private_rows { Private, Reader }
-import server/saved_state
+import server/saved_state { Tx }
 import server/store
 import ./brief
 import ./model/catalog { Description, Limit, Product, Skill, Times }
@@ -93,7 +93,7 @@ pub State is saved_state.Stored {
   keeps_jobs = true
   staff_role = Role.master.rank()
 
-  fn add_to_change(before: State, edit after: State, edit tx: saved_state.Tx) {
+  fn add_to_change(before: State, edit after: State, edit tx: Tx) {
     // So what waiting_list.stet proves of the orders that it makes is true of all such orders.
     if not tx.skips_proof {
       proved require rules.serves_nothing(before, after)
@@ -104,171 +104,32 @@ pub State is saved_state.Stored {
 
   // This runs after every change, whichever mutation, job or sign-up made it. If a rule is broken,
   // nothing is saved. Each `proved require` has `stet prove` show that no change can break one.
-  fn rules(before: State, after: State, edit tx: saved_state.Tx) {
+  fn rules(before: State, after: State, edit tx: Tx) {
+    // A new field won't compile until it's listed here, so that someone decides on its rules.
     State {
-      names,
-      skills,
-      products,
-      collection,
-      usual_limit,
-      apprentices,
-      own_targets,
+      names: _,
+      skills: _,
+      products: _,
+      collection: _,
+      usual_limit: _,
+      apprentices: _,
+      own_targets: _,
       orders: _,
       requests: _,
     } = after
 
-    is_master = tx.role >= Role.master.rank()
+    name_rules(before, after, edit tx)
+    catalog_rules(before, after, edit tx)
+    apprentice_rules(before, after, edit tx)
+    order_term_rules(before, after, edit tx)
+    stage_rules(before, after, edit tx)
+    assignment_rules(before, after, edit tx)
+    history_rules(before, after, edit tx)
+    request_rules(before, after, edit tx)
+    serving_rules(before, after, edit tx)
 
-    only_own_name = names.all_changes(before.names, (member_id, _, _) => member_id == tx.user_id)
-    kept_names =
-      tx.keeps_rule("only the master can set someone else's name", is_master or only_own_name)
-    proved require kept_names
-
-    // A maker's name goes into the shop's mail. `was` is none for someone who is joining.
-    same_makers =
-      names.all_changes(before.names, (id, was, _) => was is none or not before.apprentices.has(id))
-    kept_makers = tx.keeps_rule(
-      "only the master renames someone who is or has been an apprentice",
-      is_master or same_makers,
-    )
-    proved require kept_makers
-
-    same_catalog = skills.all_changes(before.skills, (_, _, _) => false)
-      and products.all_changes(before.products, (_, _, _) => false)
-      and collection == before.collection
-    kept_catalog = tx.keeps_rule("only the master changes the catalog", is_master or same_catalog)
-    proved require kept_catalog
-
-    same_limits = usual_limit == before.usual_limit
-      and apprentices.all_changes(
-        before.apprentices,
-        (_, was, now) => was?.own_limit == now?.own_limit,
-      )
-    kept_limits = tx.keeps_rule("only the master sets bench limits", is_master or same_limits)
-    proved require kept_limits
-
-    same_enrollment =
-      apprentices.all_changes(before.apprentices, (_, was, now) => rules.keeps_enrollment(was, now))
-    same_training =
-      same_enrollment and own_targets.all_changes(before.own_targets, (_, _, _) => false)
-    kept_training = tx.keeps_rule(
-      "only the master enrolls apprentices and sets their numbers",
-      is_master or same_training,
-    )
-    proved require kept_training
-
-    as_accounts_say = apprentices.all_changes(before.apprentices, (id, was, now) => {
-      rules.is_invited_as_account_says(was, now, tx.members.get(id))
-    })
-
-    kept_invitations =
-      tx.keeps_rule("an apprentice is invited until they've chosen a password", as_accounts_say)
-    proved require kept_invitations
-
-    same_terms = each_order(before, after, tx, change => change.keeps_terms())
-    kept_terms = tx.keeps_rule("an order keeps its terms, and is never deleted", same_terms)
-    proved require kept_terms
-
-    as_listed = each_order(before, after, tx, change => change.is_placed_as_listed(before))
-    kept_as_listed =
-      tx.keeps_rule("an order is its sender's, for a product as it's listed", as_listed)
-    proved require kept_as_listed
-
-    as_asked = each_order(before, after, tx, change => change.is_made_as_asked(after))
-    kept_as_asked = tx.keeps_rule(
-      "a request becomes at most one order, on its terms and for whoever asked",
-      as_asked,
-    )
-    proved require kept_as_asked
-
-    in_turn = each_order(before, after, tx, change => change.is_next_in_the_book(before))
-    kept_in_turn = tx.keeps_rule("a new order has the next number, and the time", in_turn)
-    proved require kept_in_turn
-
-    own_work = each_order(before, after, tx, change => change.is_own_work())
-    kept_own_work = tx.keeps_rule("only its apprentice begins or finishes a piece", own_work)
-    proved require kept_own_work
-
-    verdicts = each_order(before, after, tx, change => change.is_fair_verdict())
-    kept_verdicts = tx.keeps_rule("only the master passes or sends back a finished piece", verdicts)
-    proved require kept_verdicts
-
-    inspected = each_order(before, after, tx, change => change.is_inspected_by_another())
-    kept_inspected = tx.keeps_rule("nobody passes a piece that they made", inspected)
-    proved require kept_inspected
-
-    passed_first = each_order(before, after, tx, change => change.leaves_only_once_passed())
-    kept_passed_first = tx.keeps_rule("the master hands over only what has passed", passed_first)
-    proved require kept_passed_first
-
-    still_passed = each_order(before, after, tx, change => change.keeps_a_pass())
-    kept_passes = tx.keeps_rule("passed practice is never taken away", still_passed)
-    proved require kept_passes
-
-    in_time = each_order(before, after, tx, change => change.cancels_in_time())
-    kept_in_time =
-      tx.keeps_rule("only the master, or its customer before it's begun, cancels an order", in_time)
-    proved require kept_in_time
-
-    forward = each_order(before, after, tx, change => change.moves_forward())
-    kept_forward = tx.keeps_rule("a piece only moves forward, and stays canceled", forward)
-    proved require kept_forward
-
-    moves = each_order(before, after, tx, change => change.moves_only_by_master())
-    kept_moves = tx.keeps_rule("only the master reassigns a piece", moves)
-    proved require kept_moves
-
-    unfinished = each_order(before, after, tx, change => change.moves_only_unfinished())
-    kept_unfinished =
-      tx.keeps_rule("only a piece that's still to be made is reassigned, as it is", unfinished)
-    proved require kept_unfinished
-
-    to_the_best = each_order(before, after, tx, change => change.goes_to_the_best(before))
-    kept_the_best = tx.keeps_rule("an order goes to the apprentice who gains the most", to_the_best)
-    proved require kept_the_best
-
-    // Stet keeps the accounts, and a proof can't follow what it does to them.
-    to_a_member = each_order(before, after, tx, change => change.goes_to_no_invitee(tx.members))
-    tx.guard_rule("no order is given to someone who hasn't chosen a password", to_a_member)
-
-    credited = each_order(before, after, tx, change => change.credits_the_finisher())
-    kept_credit = tx.keeps_rule("a piece counts for the apprentice who finished it", credited)
-    proved require kept_credit
-
-    recorded = each_order(before, after, tx, change => change.is_recorded())
-    kept_history = tx.keeps_rule("each step is added to the history, and nothing else is", recorded)
-    proved require kept_history
-
-    same_request = each_request(before, after, tx, change => change.keeps_terms())
-    kept_request = tx.keeps_rule("a request keeps its terms, and is never deleted", same_request)
-    proved require kept_request
-
-    asked = each_request(before, after, tx, change => change.is_asked_as_listed(before))
-    kept_asked = tx.keeps_rule("a request is its sender's, for a product as it's listed", asked)
-    proved require kept_asked
-
-    final = each_request(before, after, tx, change => change.ends_only_once())
-    kept_final = tx.keeps_rule("an ended request never comes back", final)
-    proved require kept_final
-
-    own_request = each_request(before, after, tx, change => change.is_withdrawn_by_its_owner())
-    kept_own_request = tx.keeps_rule("only whoever asked withdraws a request", own_request)
-    proved require kept_own_request
-
-    for_cause = each_request(before, after, tx, change => change.is_ended_for_cause(after))
-    kept_for_cause =
-      tx.keeps_rule("only the master declines a request, and for a reason", for_cause)
-    proved require kept_for_cause
-
-    ordered = each_request(before, after, tx, change => change.is_served_by_an_order(after))
-    kept_ordered = tx.keeps_rule("a request that's served has its order", ordered)
-    proved require kept_ordered
-
-    // waiting_list.stet proves the turns, one request at a time.
-    tx.guard_rule(
-      "requests are served in turn, as soon as someone can take them",
-      rules.serves_in_turn(before, after),
-    )
+    // This has to stay here. Stet only passes those functions' `proved require` lines on to each
+    // change if `rules` has one of its own.
     proved require brief.leaves_nobody_waiting(after)
   }
 
@@ -288,6 +149,189 @@ pub State is saved_state.Stored {
     proved require kept_skills
   }
 }
+
+// ## The rules, by subject
+
+fn is_by_master(tx: Tx) -> Bool { tx.role >= Role.master.rank() }
+
+fn name_rules(before: State, after: State, edit tx: Tx) {
+  only_own_name = after.names.all_changes(before.names, (id, _, _) => id == tx.user_id)
+  kept_own_name =
+    tx.keeps_rule("only the master can set someone else's name", is_by_master(tx) or only_own_name)
+  proved require kept_own_name
+
+  // A maker's name goes into the shop's mail. `was` is none for someone who is joining.
+  same_makers = after.names.all_changes(
+    before.names,
+    (id, was, _) => was is none or not before.apprentices.has(id),
+  )
+  kept_makers = tx.keeps_rule(
+    "only the master renames someone who is or has been an apprentice",
+    is_by_master(tx) or same_makers,
+  )
+  proved require kept_makers
+}
+
+fn catalog_rules(before: State, after: State, edit tx: Tx) {
+  same_catalog = after.skills.all_changes(before.skills, (_, _, _) => false)
+    and after.products.all_changes(before.products, (_, _, _) => false)
+    and after.collection == before.collection
+  kept_catalog =
+    tx.keeps_rule("only the master changes the catalog", is_by_master(tx) or same_catalog)
+  proved require kept_catalog
+}
+
+fn apprentice_rules(before: State, after: State, edit tx: Tx) {
+  State { usual_limit, apprentices, own_targets, .. } = after
+
+  same_limits = usual_limit == before.usual_limit
+    and apprentices.all_changes(
+      before.apprentices,
+      (_, was, now) => was?.own_limit == now?.own_limit,
+    )
+  kept_limits = tx.keeps_rule("only the master sets bench limits", is_by_master(tx) or same_limits)
+  proved require kept_limits
+
+  same_enrollment =
+    apprentices.all_changes(before.apprentices, (_, was, now) => rules.keeps_enrollment(was, now))
+  same_targets = own_targets.all_changes(before.own_targets, (_, _, _) => false)
+  kept_training = tx.keeps_rule(
+    "only the master enrolls apprentices and sets their numbers",
+    is_by_master(tx) or (same_enrollment and same_targets),
+  )
+  proved require kept_training
+
+  as_accounts_say = apprentices.all_changes(before.apprentices, (id, was, now) => {
+    rules.is_invited_as_account_says(was, now, tx.members.get(id))
+  })
+
+  kept_invitations =
+    tx.keeps_rule("an apprentice is invited until they've chosen a password", as_accounts_say)
+  proved require kept_invitations
+}
+
+fn order_term_rules(before: State, after: State, edit tx: Tx) {
+  same_terms = each_order(before, after, tx, change => change.keeps_terms())
+  kept_terms = tx.keeps_rule("an order keeps its terms, and is never deleted", same_terms)
+  proved require kept_terms
+
+  as_listed = each_order(before, after, tx, change => change.is_placed_as_listed(before))
+  kept_as_listed =
+    tx.keeps_rule("an order is its sender's, for a product as it's listed", as_listed)
+  proved require kept_as_listed
+
+  as_asked = each_order(before, after, tx, change => change.is_made_as_asked(after))
+  kept_as_asked = tx.keeps_rule(
+    "a request becomes at most one order, on its terms and for whoever asked",
+    as_asked,
+  )
+  proved require kept_as_asked
+
+  next_in_book = each_order(before, after, tx, change => change.is_next_in_the_book(before))
+  kept_next_in_book = tx.keeps_rule("a new order has the next number, and the time", next_in_book)
+  proved require kept_next_in_book
+}
+
+fn stage_rules(before: State, after: State, edit tx: Tx) {
+  own_work = each_order(before, after, tx, change => change.is_own_work())
+  kept_own_work = tx.keeps_rule("only its apprentice begins or finishes a piece", own_work)
+  proved require kept_own_work
+
+  fair_verdict = each_order(before, after, tx, change => change.is_fair_verdict())
+  kept_fair_verdict =
+    tx.keeps_rule("only the master passes or sends back a finished piece", fair_verdict)
+  proved require kept_fair_verdict
+
+  not_own_pass = each_order(before, after, tx, change => change.is_inspected_by_another())
+  kept_not_own_pass = tx.keeps_rule("nobody passes a piece that they made", not_own_pass)
+  proved require kept_not_own_pass
+
+  passed_first = each_order(before, after, tx, change => change.leaves_only_once_passed())
+  kept_passed_first = tx.keeps_rule("the master hands over only what has passed", passed_first)
+  proved require kept_passed_first
+
+  still_passed = each_order(before, after, tx, change => change.keeps_a_pass())
+  kept_still_passed = tx.keeps_rule("passed practice is never taken away", still_passed)
+  proved require kept_still_passed
+
+  canceled_in_time = each_order(before, after, tx, change => change.cancels_in_time())
+  kept_canceled_in_time = tx.keeps_rule(
+    "only the master, or its customer before it's begun, cancels an order",
+    canceled_in_time,
+  )
+  proved require kept_canceled_in_time
+
+  only_forward = each_order(before, after, tx, change => change.moves_forward())
+  kept_only_forward = tx.keeps_rule("a piece only moves forward, and stays canceled", only_forward)
+  proved require kept_only_forward
+}
+
+fn assignment_rules(before: State, after: State, edit tx: Tx) {
+  moved_by_master = each_order(before, after, tx, change => change.moves_only_by_master())
+  kept_moved_by_master = tx.keeps_rule("only the master reassigns a piece", moved_by_master)
+  proved require kept_moved_by_master
+
+  moved_unfinished = each_order(before, after, tx, change => change.moves_only_unfinished())
+  kept_moved_unfinished =
+    tx.keeps_rule("only a piece that's still to be made is reassigned, as it is", moved_unfinished)
+  proved require kept_moved_unfinished
+
+  to_the_best = each_order(before, after, tx, change => change.goes_to_the_best(before))
+  kept_the_best = tx.keeps_rule("an order goes to the apprentice who gains the most", to_the_best)
+  proved require kept_the_best
+
+  // This one isn't proved. Stet keeps the accounts, and a proof can't follow what it does to them.
+  to_no_invitee = each_order(before, after, tx, change => change.goes_to_no_invitee(tx.members))
+  tx.guard_rule("no order is given to someone who hasn't chosen a password", to_no_invitee)
+
+  finisher_credited = each_order(before, after, tx, change => change.credits_the_finisher())
+  kept_finisher_credited =
+    tx.keeps_rule("a piece counts for the apprentice who finished it", finisher_credited)
+  proved require kept_finisher_credited
+}
+
+fn history_rules(before: State, after: State, edit tx: Tx) {
+  step_recorded = each_order(before, after, tx, change => change.is_recorded())
+  kept_step_recorded =
+    tx.keeps_rule("each step is added to the history, and nothing else is", step_recorded)
+  proved require kept_step_recorded
+}
+
+fn request_rules(before: State, after: State, edit tx: Tx) {
+  same_terms = each_request(before, after, tx, change => change.keeps_terms())
+  kept_terms = tx.keeps_rule("a request keeps its terms, and is never deleted", same_terms)
+  proved require kept_terms
+
+  as_listed = each_request(before, after, tx, change => change.is_asked_as_listed(before))
+  kept_as_listed =
+    tx.keeps_rule("a request is its sender's, for a product as it's listed", as_listed)
+  proved require kept_as_listed
+
+  stays_ended = each_request(before, after, tx, change => change.ends_only_once())
+  kept_stays_ended = tx.keeps_rule("an ended request never comes back", stays_ended)
+  proved require kept_stays_ended
+
+  own_withdrawal = each_request(before, after, tx, change => change.is_withdrawn_by_its_owner())
+  kept_own_withdrawal = tx.keeps_rule("only whoever asked withdraws a request", own_withdrawal)
+  proved require kept_own_withdrawal
+
+  ended_for_cause = each_request(before, after, tx, change => change.is_ended_for_cause(after))
+  kept_ended_for_cause =
+    tx.keeps_rule("only the master declines a request, and for a reason", ended_for_cause)
+  proved require kept_ended_for_cause
+}
+
+fn serving_rules(before: State, after: State, edit tx: Tx) {
+  has_its_order = each_request(before, after, tx, change => change.is_served_by_an_order(after))
+  kept_has_its_order = tx.keeps_rule("a request that's served has its order", has_its_order)
+  proved require kept_has_its_order
+
+  // waiting_list.stet proves the turns, one request at a time.
+  in_turn = rules.serves_in_turn(before, after)
+  tx.guard_rule("requests are served in turn, as soon as someone can take them", in_turn)
+}
+
+// ## Reading and saving rows
 
 pub fn State.products_with(self, skill_id: Str) -> List<Product> {
   claim result.is_empty()
