@@ -17,7 +17,7 @@ import ./brief
 import ./disabling
 import ./model/order { Event, Remark }
 import ./pieces { Cancellations }
-import ./roles
+import ./reasons
 import ./roles { Role }
 import ./state { database, State }
 import ./waiting_list
@@ -160,10 +160,7 @@ export mutation disable_and_cancel(
     every request_id: Text { not disabling.is_own_and_waiting(db, request_id, id) }
   }
 
-  if reason.is_blank() {
-    fail calls.invalid("Tell the customer why.", field: "reason")
-  }
-
+  reasons.check_given(reason, field: "reason")
   set_disabled(staff, edit db, edit tx, id, true)
   pieces.cancel_for_disabled_account(staff, edit db, tx, id, reason)
 }

@@ -10,6 +10,7 @@ import ./dispatch
 import ./model/catalog { Drawing, Euros }
 import ./model/order { Event, Piece, Remark, Stage, Step }
 import ./notices
+import ./reasons
 import ./roles { Role }
 import ./state { Presence, State }
 
@@ -175,8 +176,9 @@ fn after_step(db: State, tx: Tx, seen: Seen<Version>, step: Step, remark: Remark
   if access.step_refusal(asking, piece, step) is some(reason) { fail calls.forbidden(reason) }
   seen.check_unchanged(version(id, piece))
 
-  if remark.is_blank() and missing_remark(step) is some(request) {
-    fail calls.invalid(request, field: "remark")
+  if step is :cancel { reasons.check_given(remark, field: "remark") }
+  if step is :send_back and remark.is_blank() {
+    fail calls.invalid("Say what needs more work.", field: "remark")
   }
 
   var order = copy piece.order
@@ -185,12 +187,6 @@ fn after_step(db: State, tx: Tx, seen: Seen<Version>, step: Step, remark: Remark
   }
 
   Piece { ..piece, order }
-}
-
-table missing_remark(step: Step) -> Str? {
-  :send_back => "Say what needs more work."
-  :cancel    => "Tell the customer why."
-  else       => none
 }
 
 table why_not(stage: Stage) -> Str {

@@ -7,6 +7,7 @@ import ./dispatch
 import ./model/order { Remark }
 import ./model/request { Asked, Request }
 import ./pieces { Ticket }
+import ./reasons
 import ./state { State }
 import ./waiting_list
 
@@ -61,10 +62,7 @@ export query waiting(staff: Staff, db: State) -> List<WaitingRequest> {
 export mutation decline(staff: Staff, edit db: State, edit tx: Tx, id: Text, reason: Remark) {
   Asked { customer_id, request } = access.request(staff, db, id)
   if request.status is not :waiting { fail calls.invalid("That request is no longer waiting.") }
-  if reason.is_blank() {
-    fail calls.invalid("Tell the customer why.", field: "reason")
-  }
-
+  reasons.check_given(reason, field: "reason")
   waiting_list.settle(edit db, edit tx, id, customer_id, Request {
     ..request,
     status: :declined(reason),

@@ -12,6 +12,7 @@ import ../../src/people { Person }
 import ../../src/pieces { Cancellations }
 import ../../src/roles { Role }
 import ./layout { EmailField, Field, Heading, Shell }
+import ./remark_form { RemarkField, RemarkForm }
 
 table label(role: Role) -> Str {
   :customer   => "Customer"
@@ -116,22 +117,19 @@ view DisableDialog(person: Person, on.close) {
   }
 
   <dialog.Dialog aria-label="Disable and cancel orders" on.close={on.close()}>
-    <form key={person.id} on.submit={await disable(form)}>
+    <RemarkForm
+      key={person.id}
+      accept="Disable and cancel"
+      is_destructive={true}
+      on.submit={await disable(form)}
+      on.close={on.close()}
+    >
       <hgroup><h2>"Disable and cancel orders"</h2><p>"{person.name}, {person.email}"</p></hgroup>
       <p>
         "This cancels their own orders, apart from pieces that have passed. They won't be mailed, and enabling the account brings no order back."
       </p>
-      <div>
-        <label>
-          "Why? They'll read this if they're enabled again."
-          <textarea name="reason" rows="3" autofocus required></textarea>
-        </label>
-      </div>
-      <footer>
-        <button class="danger">"Disable and cancel"</button>
-        <button type="button" on.click={on.close()}>"Not now"</button>
-      </footer>
-    </form>
+      <RemarkField label="Why? They'll read this if they're enabled again." name="reason" required/>
+    </RemarkForm>
   </dialog.Dialog>
 }
 

@@ -6,6 +6,7 @@ import ../../src/model/order { Remark, Step }
 import ../../src/pieces { Ticket }
 import ../../src/workshop { Successor }
 import ./parts { euros, SkillBadges }
+import ./remark_form { RemarkField, RemarkForm }
 import ./tickets { title }
 
 table step_label(step: Step) -> Str {
@@ -76,31 +77,30 @@ view StepForm(ticket: Ticket, step: Step, children: view(), on.confirm: Remark, 
   fn confirm(remark: Remark) { await on.confirm(remark) }
 
   // allow(unchecked-edit): The remark starts blank, and is only added to the history.
-  <form on.submit={await confirm(form)}>
+  <RemarkForm
+    accept={step_label(step)}
+    is_destructive={step is :cancel}
+    on.submit={await confirm(form)}
+    on.close={on.close()}
+  >
     <h2>"{step_label(step)}: {title(ticket)}"</h2>
     children()
-    <footer>
-      <button class={if step is :cancel { "danger" } else { "primary" }}>
-        {step_label(step)}
-      </button>
-      <button type="button" on.click={on.close()}>"Not now"</button>
-    </footer>
-  </form>
+  </RemarkForm>
 }
 
 view StepQuestion(ticket: Ticket, step: Step) {
   match step {
-    :send_back => <RemarkField label="What needs more work?" required/>
-    :cancel => <RemarkField label="Why? The customer will read this." required/>
+    :send_back => <RemarkField label="What needs more work?" name="remark" required/>
+    :cancel => <RemarkField label="Why? The customer will read this." name="remark" required/>
     :pass => {
       <p>"It will count in {ticket.apprentice}'s record for these skills. This can't be undone."</p>
       <SkillBadges names={ticket.skills}/>
-      <RemarkField label="A word for the apprentice, if you like"/>
+      <RemarkField label="A word for the apprentice, if you like" name="remark"/>
     }
     :start | :finish | :reassign => {}
     :hand_over => {
       <p>"{ticket.customer} owes " <strong>{euros(ticket.price)}</strong> " for the materials."</p>
-      <RemarkField label="A note, if you like"/>
+      <RemarkField label="A note, if you like" name="remark"/>
     }
   }
 }
@@ -141,12 +141,8 @@ view ReassignForm(ticket: Ticket, successor: Successor, on.confirm: Reassignment
     } else {
       <p class="alert warning">"There's nobody else to give it to."</p>
     }
-    <RemarkField label="A note for them, if you like"/>
+    <RemarkField label="A note for them, if you like" name="remark"/>
   </StepForm>
-}
-
-view RemarkField(label: Str, ...textarea) {
-  <div><label>{label} <textarea name="remark" rows="3" autofocus ...></textarea></label></div>
 }
 
 fn notice_after(ticket: Ticket, step: Step) -> Text {

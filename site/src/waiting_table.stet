@@ -6,6 +6,7 @@ import widgets/relative_time { RelativeTime }
 import widgets/toasts
 import ../../src/model/order { Remark }
 import ../../src/workshop { WaitingRequest }
+import ./remark_form { RemarkField, RemarkForm }
 
 data Line { id: Text, product: Text, customer: Text, wishes: Text, asked_at: Moment, state: Text }
 
@@ -74,18 +75,15 @@ view DeclineDialog(request: WaitingRequest, on.close) {
   }
 
   <dialog.Dialog aria-label="Decline" on.close={on.close()}>
-    <form key={request.id} on.submit={await decline(form)}>
+    <RemarkForm
+      key={request.id}
+      accept="Decline request"
+      is_destructive={true}
+      on.submit={await decline(form)}
+      on.close={on.close()}
+    >
       <hgroup><h2>"Decline: {request.name}"</h2><p>"For {request.customer}"</p></hgroup>
-      <div>
-        <label>
-          "Why? The customer will read this."
-          <textarea name="reason" rows="3" autofocus required></textarea>
-        </label>
-      </div>
-      <footer>
-        <button class="danger">"Decline request"</button>
-        <button type="button" on.click={on.close()}>"Not now"</button>
-      </footer>
-    </form>
+      <RemarkField label="Why? The customer will read this." name="reason" required/>
+    </RemarkForm>
   </dialog.Dialog>
 }
