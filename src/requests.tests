@@ -131,6 +131,8 @@ test "a visitor joins the waiting list, moves up, and sees their request become 
 
     home = ann.open_tab("/orders")
     expect home.texts(css(".slip h2")) == ["Wall shelf", "Bread board"]
+    expect home.texts(css(".slip hgroup p")) == ["Asked on Mar 1, 2027", "Ordered on Mar 1, 2027"]
+    expect home.texts(css(".slip .price")) == ["€19.00", "€8.00"]
     home.click("Withdraw Wall shelf")
     home.click("Withdraw it")
     expect home.texts(css(".fate")) == ["Withdrawn"] and not home.is_visible("Withdraw Wall shelf")

@@ -3,6 +3,7 @@ import locale
 import widgets/dialog
 import ../../share/wording { unlisted_reason }
 import ../../src/access { Progress, Receipt, RequestSlip }
+import ../../src/model/catalog { Drawing, Euros }
 import ../../src/model/request { Status }
 import ../../src/shop
 import ./drawings { Picture }
@@ -65,32 +66,50 @@ view MyOrdersScreen() at "/orders" in Shell {
   </ul>
 }
 
-view ReceiptCard(receipt: Receipt, collection: Str) {
-  <li class="card slip">
-    <Picture drawing={receipt.drawing}/>
+// What an order's card and a request's both begin with. The children say how it stands.
+view EntryCard(
+  name: Str,
+  drawing: Drawing,
+  price: Euros,
+  wishes: Str,
+  dated: Str,
+  children: view(),
+  ...li,
+) {
+  <li class="card slip" ...>
+    <Picture drawing={drawing}/>
     <div class="stack">
       <div class="row">
-        <hgroup>
-          <h2>{receipt.name}</h2>
-          <p>"Ordered on {locale.moment_date(receipt.placed_at)}"</p>
-        </hgroup>
-        <span class="price end">{euros(receipt.price)}</span>
+        <hgroup><h2>{name}</h2><p>{dated}</p></hgroup>
+        <span class="price end">{euros(price)}</span>
       </div>
-      if not receipt.wishes.is_blank() { <p class="quote">{receipt.wishes}</p> }
-      if receipt.progress is :canceled {
-        <p class="canceled">
-          <span class="badge">{label(:canceled)}</span> " {receipt.why_canceled}"
-        </p>
-      } else {
-        <Milestones reached={receipt.progress}/>
-      }
-      if receipt.progress is :ordered { <CancelButton receipt={receipt}/> }
-      if receipt.maker is some(maker) {
-        <p class="maker">"Made by {maker}, and passed by the master."</p>
-      }
-      if receipt.progress is :ready { <CollectionNote text={collection}/> }
+      if not wishes.is_blank() { <p class="quote">{wishes}</p> }
+      children()
     </div>
   </li>
+}
+
+view ReceiptCard(receipt: Receipt, collection: Str) {
+  <EntryCard
+    name={receipt.name}
+    drawing={receipt.drawing}
+    price={receipt.price}
+    wishes={receipt.wishes}
+    dated="Ordered on {locale.moment_date(receipt.placed_at)}"
+  >
+    if receipt.progress is :canceled {
+      <p class="canceled">
+        <span class="badge">{label(:canceled)}</span> " {receipt.why_canceled}"
+      </p>
+    } else {
+      <Milestones reached={receipt.progress}/>
+    }
+    if receipt.progress is :ordered { <CancelButton receipt={receipt}/> }
+    if receipt.maker is some(maker) {
+      <p class="maker">"Made by {maker}, and passed by the master."</p>
+    }
+    if receipt.progress is :ready { <CollectionNote text={collection}/> }
+  </EntryCard>
 }
 
 view CancelButton(receipt: Receipt) {
@@ -129,26 +148,20 @@ view Milestones(reached: Progress) {
 }
 
 view RequestCard(slip: RequestSlip) {
-  <li class="card slip request">
-    <Picture drawing={slip.drawing}/>
-    <div class="stack">
-      <div class="row">
-        <hgroup>
-          <h2>{slip.name}</h2>
-          <p>"Asked on {locale.moment_date(slip.asked_at)}"</p>
-        </hgroup>
-        <span class="price end">{euros(slip.price)}</span>
-      </div>
-      if not slip.wishes.is_blank() { <p class="quote">{slip.wishes}</p> }
-      <p class="fate">
-        <span class="badge" class.primary={slip.status is :waiting}>
-          {status_label(slip.status)}
-        </span>
-        " {explanation(slip)}"
-      </p>
-      if slip.status is :waiting { <WithdrawButton slip={slip}/> }
-    </div>
-  </li>
+  <EntryCard
+    class="request"
+    name={slip.name}
+    drawing={slip.drawing}
+    price={slip.price}
+    wishes={slip.wishes}
+    dated="Asked on {locale.moment_date(slip.asked_at)}"
+  >
+    <p class="fate">
+      <span class="badge" class.primary={slip.status is :waiting}>{status_label(slip.status)}</span>
+      " {explanation(slip)}"
+    </p>
+    if slip.status is :waiting { <WithdrawButton slip={slip}/> }
+  </EntryCard>
 }
 
 table status_label(status: Status) -> Str {
