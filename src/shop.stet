@@ -75,7 +75,7 @@ export mutation place(
   product_id = seen.value.id
   product = product_on_offer(db, product_id)
   seen.check_unchanged(Offer(product_id, product))
-  check_has_room(db, user, tx.now)
+  check_customer_limits(db, user, tx.now)
 
   id = tx.new_id()
   if db.orders.has(id) { panic("a new id isn't in use") }
@@ -110,7 +110,7 @@ export mutation ask(
   product_id = seen.value.id
   product = product_taking_requests(db, product_id)
   seen.check_unchanged(Offer(product_id, product))
-  check_has_room(db, user, tx.now)
+  check_customer_limits(db, user, tx.now)
 
   id = tx.new_id()
   is_counter_request = access.may_order_for_others(access.author(tx))
@@ -135,7 +135,7 @@ fn product_taking_requests(db: State, id: Str) -> Product {
   }
 }
 
-fn check_has_room(db: State, user: User, now: Moment) {
+fn check_customer_limits(db: State, user: User, now: Moment) {
   if access.may_order_for_others(access.caller(user)) { return }
   (orders, requests) = (receipts(db, user), slips(db, user))
 
