@@ -8,7 +8,7 @@ Who may see and do what:
 - **A customer** may order what's on offer, follow their own orders, and cancel one that hasn't been begun. They may ask for a product that's taking requests, and follow and withdraw their own request. They never see anyone else's order or request, an apprentice's skill record, or the master's remarks on a piece, apart from the reason for canceling it.
 - **An apprentice** may also see their own pieces and their own skill record, and nobody else's.
 - **The master** sees every order, request and record. Only a master changes skills, products, practice numbers, bench limits and roles, who is away, or the name of someone who is or has been an apprentice.
-- **A counter order or request is the workshop's.** That's any that someone makes while they're a master, and such a request becomes a counter order. While they aren't a master, they can't see, cancel or withdraw it, it doesn't count toward their limits, and they get no mail about it, even mail that was already waiting. It's theirs again if they're made a master again, and the workshop always shows it under their name. README.md has the exception for the oldest orders.
+- **A counter order or request is the workshop's.** That's any that someone makes while they're a master, and such a request becomes a counter order. While they aren't a master, it isn't among their orders, they can't cancel or withdraw it, it doesn't count toward their limits, and they get no mail about it, even mail that was already waiting. It's theirs again if they're made a master again, and the workshop always shows it under their name. README.md has the exception for the oldest orders.
 
 Offering and assigning:
 
@@ -65,7 +65,7 @@ Apprentices:
 
 Who gets a piece:
 
-- The rule chooses the apprentice, at the moment of ordering, and the master can't pick another. If the queues tie too, the order goes to whoever was enrolled first, counting from their invitation.
+- The rule chooses the apprentice, at the moment of ordering, and the master can't pick another. If the queues tie too, the order goes to whoever was enrolled first. An invited apprentice is enrolled from the invitation.
 - A piece that's reassigned goes, by the same rule, to the best of the other apprentices who are taking orders and have room. If none of those needs it, it goes to the shortest of their queues, since the customer is still waiting. If nobody else has room, it goes to the best of all the others, over their limit. All of the practice goes to whoever finishes it.
 - A piece is only reassigned to the apprentice whom the master was shown. If someone else has become next in line, the master is asked again.
 - Whoever is given a reassigned piece reads its whole history, including who had it and why it was sent back.
